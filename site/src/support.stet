@@ -1,0 +1,87 @@
+// What a person gives the worm to work with: twigs, and corners of boxes. Places are in
+// millimeters.
+import shading { Vec2, Vec3, mix, vec2 }
+import ./rules/point { Point, micrometers_per_mm }
+import ./rules/rod { Rod }
+
+pub const card_radius: F32 = 1.5
+const longest_limb: F32 = 4
+
+// A twig follows a path from its thick end. A box's two walls meet at `apex`, and are two sides of
+// the rectangle from there to `opposite`.
+pub type Support = twig(path: List<Vec2>) | corner(apex: Vec2, opposite: Vec2)
+
+// A straight piece of a support. `start` is how far along the support it begins.
+pub data Limb { from: Vec2, to: Vec2, radius: F32, start: F32 = 0, is_card: Bool = false }
+
+pub fn Support.limbs(self) -> List<Limb> {
+  match self {
+    :twig(path) => twig_limbs(rounded(rounded(path)))
+    :corner(apex, opposite) => [vec2(opposite.x, apex.y), vec2(apex.x, opposite.y)].map(to => Limb {
+      from: apex,
+      to,
+      radius: card_radius,
+      is_card: true,
+    })
+  }
+}
+
+pub fn limbs_of(supports: [Support]) -> List<Limb> { supports.flat_map(support => support.limbs()) }
+
+// Cuts off each corner of a path, and keeps its ends.
+fn rounded(path: [Vec2]) -> List<Vec2> {
+  var result = List<Vec2>()
+  for k, place in path {
+    if k == 0 or k == path.size - 1 {
+      result.push(place)
+    } else {
+      result.extend([place.mix(path[k - 1], 0.22), place.mix(path[k + 1], 0.22)])
+    }
+  }
+
+  result
+}
+
+// A twig tapers toward its tip, and a longer one is thicker at its base.
+fn twig_limbs(path: [Vec2]) -> List<Limb> {
+  var limbs = List<Limb>(), length: F32 = 0
+  for k in 1..path.size {
+    (from, span) = (path[k - 1], path[k] - path[k - 1])
+    pieces = (span.length() / longest_limb).ceil().to_int_clamped(0, 1000)
+    for piece in 0..pieces {
+      step = span / F32(pieces)
+      at = from + step * F32(piece)
+      limbs.push(Limb { from: at, to: at + step, radius: 0, start: length })
+      length += step.length()
+    }
+  }
+
+  thickest = min(1.1 + length * 0.011, 2.8)
+  for edit limb in limbs { limb.radius = mix(thickest, 0.8, limb.start / length) }
+  limbs
+}
+
+pub fn Limb.rod(self) -> Rod {
+  Rod {
+    from: Point.from_mm(Vec3.of(@from, 0)),
+    to: Point.from_mm(Vec3.of(@to, 0)),
+    radius: (@radius * F32(micrometers_per_mm)).to_int_clamped(0, 10_000),
+  }
+}
+
+pub fn Limb.length(self) -> F32 { (@to - @from).length() }
+
+// The place on its axis that's nearest to another.
+pub fn Limb.nearest(self, place: Vec2) -> Vec2 {
+  span = @to - @from
+  @from + span * ((place - @from).dot(span) / max(span.length_squared(), 1e-6)).clamp(0, 1)
+}
+
+// If the way from `from` to `to` crosses its axis, this is how far along the way, from 0 to 1.
+pub fn Limb.crossing(self, from: Vec2, to: Vec2) -> F32? {
+  (way, span) = (to - from, @to - @from)
+  turn = way.cross(span)
+  if turn == 0 { return none }
+  (along_way, along_limb) = ((@from - from).cross(span) / turn, (@from - from).cross(way) / turn)
+  if 0 <= along_way <= 1 and 0 <= along_limb <= 1 { along_way } else { none }
+}
