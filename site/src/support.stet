@@ -85,3 +85,9 @@ pub fn Limb.crossing(self, from: Vec2, to: Vec2) -> F32? {
   (along_way, along_limb) = ((@from - from).cross(span) / turn, (@from - from).cross(way) / turn)
   if 0 <= along_way <= 1 and 0 <= along_limb <= 1 { along_way } else { none }
 }
+
+// The unit vector straight out from a place on its axis, on the side that faces `viewer`.
+pub fn Limb.side_facing(self, at: Vec2, viewer: Vec2) -> Vec2 {
+  side = (@to - @from).normalize()?.perpendicular() else vec2(0, -1)
+  if side.dot(viewer - at) < 0 { -side } else { side }
+}

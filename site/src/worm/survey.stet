@@ -1,0 +1,146 @@
+// How a worm sizes up the place where it's put. It looks for a spot close by where an oval would
+// fit with supports all around it. If there's none, it goes to the nearest support to spin a sheet.
+import math { pi }
+import shading { Vec2, Vec3, direction, vec2 }
+import ../rules/point { Point, micrometers_per_mm }
+import ../rules/room { Chamber }
+import ../rules/thread { reach }
+import ../support { Limb }
+import ./shell {
+  Shell, chamber_radius, full_girth, least_girth, sector_direction, sector_of, sectors,
+}
+
+pub const reach_mm: F32 = F32(reach) / F32(micrometers_per_mm)
+
+// It doesn't count on the very end of its reach.
+pub const easy_reach: F32 = reach_mm - 2
+
+// It will shuffle up to 15 mm from where it's put, to find room for an oval.
+const shuffle_step: F32 = 2.5
+const shuffle_steps = 6
+
+// An oval can't be slung across an opening of more than 165 degrees.
+const widest_opening = 22
+
+pub type Site = oval(Shell) | sheet(center: Vec2)
+
+pub fn Site.center(self) -> Vec2 {
+  match self {
+    :oval(shell) => shell.center.xy()
+    :sheet(center) => center
+  }
+}
+
+// A place on the axis of limb number `limb`.
+pub data Footing { at: Vec2, radius: F32, limb: Size }
+
+// Footings a millimeter apart, on all the limbs within some distance of a place.
+pub fn footings_near(limbs: [Limb], place: Vec2, distance: F32) -> List<Footing> {
+  var footings = List<Footing>()
+  for index, limb in limbs {
+    steps = limb.length().ceil().to_int_clamped(1, 2000)
+    for step in 0..=steps {
+      at = limb.from.mix(limb.to, F32(step) / F32(steps))
+      if (at - place).length() <= distance {
+        footings.push(Footing { at, radius: limb.radius, limb: index })
+      }
+    }
+  }
+
+  footings
+}
+
+// It's none if there's nothing within reach, and the worm then can't begin.
+pub fn survey(limbs: [Limb], put: Vec2) -> Site? {
+  nearest = try footings_near(limbs, put, easy_reach).min_by(footing => (footing.at - put).length())
+  if best_shell(limbs, put) is some(shell) { return :oval(shell) }
+
+  // It stops beside the support, on the side that it came from.
+  side = limbs[nearest.limb].side_facing(nearest.at, put)
+  :sheet(nearest.at + side * (nearest.radius + 1))
+}
+
+data Fit { chamber: Chamber, clearances: List<F32>, score: F32 }
+
+fn best_shell(limbs: [Limb], put: Vec2) -> Shell? {
+  footings = footings_near(limbs, put, easy_reach + shuffle_step * shuffle_steps)
+  var fits = List<Fit>()
+  for center in spots_around(put) {
+    if limbs.any(limb => limb.is_card and limb.crossing(put, center) is not none) { continue }
+    clearances = clearances_around(center, footings)
+    opening = widest_gap(clearances)
+    if opening > widest_opening { continue }
+
+    // It would rather not go far, and likes to be well surrounded.
+    effort = (center - put).length() * 0.012 + F32(opening) * 0.003
+    for turn in 0..16 {
+      chamber = chamber_at(center, F32(turn) * pi / 16)
+      comfort = comfort_of(chamber, clearances) else continue
+      fits.push(Fit { chamber, clearances, score: comfort - effort })
+    }
+  }
+
+  best = try fits.max_by(fit => fit.score)
+  Shell.new(best.chamber, best.clearances)
+}
+
+fn spots_around(put: Vec2) -> List<Vec2> {
+  var spots = List<Vec2>()
+  for row in -shuffle_steps..=shuffle_steps {
+    for column in -shuffle_steps..=shuffle_steps {
+      if row * row + column * column <= shuffle_steps * shuffle_steps {
+        spots.push(put + vec2(F32(column), F32(row)) * shuffle_step)
+      }
+    }
+  }
+
+  spots
+}
+
+fn chamber_at(center: Vec2, angle: F32) -> Chamber {
+  axis = direction(angle) * 24
+  Chamber {
+    center: Point.from_mm(Vec3.of(center, 0)),
+    run: axis.x.round().to_int_clamped(-24, 24),
+    fall: axis.y.round().to_int_clamped(-24, 24),
+  }
+}
+
+// How far it is to a support in each sector. That's infinity if there's none within reach.
+fn clearances_around(center: Vec2, footings: [Footing]) -> List<F32> {
+  var clearances = List.filled(sectors, F32.infinity())
+  for footing in footings {
+    distance = (footing.at - center).length()
+    if distance > easy_reach { continue }
+    edit clearance = clearances[sector_of(footing.at - center)]
+    clearance = min(clearance, distance - footing.radius)
+  }
+
+  clearances
+}
+
+// The most sectors in a row that have no support.
+fn widest_gap(clearances: [F32]) -> Int {
+  var widest = 0, gap = 0
+  for k in 0..2 * sectors {
+    gap = if clearances[k % sectors].is_finite() { 0 } else { gap + 1 }
+    widest = max(widest, gap)
+  }
+
+  widest
+}
+
+// It's none if no shell would fit. Otherwise it's highest for one that just leans on its supports
+// in many places.
+fn comfort_of(chamber: Chamber, clearances: [F32]) -> F32? {
+  axis = vec2(F32(chamber.run), F32(chamber.fall)).normalize_or_zero()
+  var tightest = full_girth, snugness: F32 = 0
+  for k, clearance in clearances {
+    girth = clearance / chamber_radius(axis, sector_direction(k))
+    if girth < least_girth { return none }
+    tightest = min(tightest, girth)
+    snugness += full_girth / max(girth, full_girth) / sectors
+  }
+
+  tightest * 0.5 + snugness
+}

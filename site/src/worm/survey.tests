@@ -1,0 +1,45 @@
+import ../scene { Example }
+import ../support { Support, limbs_of }
+
+fn site_of(example: Example) -> Site? {
+  scene = example.scene()
+  survey(limbs_of(scene.supports), try scene.worm)
+}
+
+// Two long twigs, this far apart, with the worm between them.
+fn between_twigs(gap: F32) -> Site? {
+  twigs = [-gap / 2, gap / 2].map(x => Support.twig([vec2(x, -90), vec2(x, 90)]))
+  survey(limbs_of(twigs), vec2(0, 0))
+}
+
+test "supports around a roomy space allow an oval" {
+  for example in [Example.fork, :corner, :brush, :cell] {
+    expect site_of(example) is some(:oval(_))
+  }
+}
+
+test "a lone twig, a flat wall or a tight gap allows only a sheet" {
+  expect site_of(:lone_twig) is some(:sheet(_))
+  expect site_of(:tight_gap) is some(:sheet(_))
+  wall = Support.corner(vec2(-90, 12), vec2(90, 12))
+  expect survey(wall.limbs(), vec2(0, 0))?.center() == vec2(0, 9.5)
+}
+
+test "a gap has to be wider than the worm's chamber and a wall on each side" {
+  expect between_twigs(21) is some(:sheet(_))
+  some(:oval(shell)) = between_twigs(23) else panic("there's room")
+  expect shell.axis == vec2(0, 1)
+}
+
+test "a worm with nothing in reach has no site" {
+  expect survey([], vec2(0, 0)) is none
+  expect between_twigs(82) is none
+  expect between_twigs(78) is not none
+}
+
+test "a worm doesn't go through a box's wall to find a better place" {
+  corner = Support.corner(vec2(0, 0), vec2(90, -90)).limbs()
+  expect survey(corner, vec2(8, -8)) is some(:oval(_))
+  outside = survey(corner, vec2(18, 1)) else panic("the wall is within reach")
+  expect outside is :sheet(_) and outside.center().y > 0
+}
