@@ -83,11 +83,16 @@ pub fn Limb.crossing(self, from: Vec2, to: Vec2) -> F32? {
   turn = way.cross(span)
   if turn == 0 { return none }
   (along_way, along_limb) = ((@from - from).cross(span) / turn, (@from - from).cross(way) / turn)
-  if 0 <= along_way <= 1 and 0 <= along_limb <= 1 { along_way } else { none }
+  if 0 < along_way <= 1 and 0 <= along_limb <= 1 { along_way } else { none }
 }
 
 // The unit vector straight out from a place on its axis, on the side that faces `viewer`.
 pub fn Limb.side_facing(self, at: Vec2, viewer: Vec2) -> Vec2 {
   side = (@to - @from).normalize()?.perpendicular() else vec2(0, -1)
   if side.dot(viewer - at) < 0 { -side } else { side }
+}
+
+// Silk can pass over a twig, but not through the wall of a box.
+pub fn is_blocked(limbs: [Limb], from: Vec2, to: Vec2) -> Bool {
+  limbs.any(limb => limb.is_card and limb.crossing(from, to) is not none)
 }

@@ -1,19 +1,17 @@
 // The scaffold: long, loose lines from support to support, and then between the lines themselves.
-import math { pi }
+import math { pi, tau }
 import random { Rng }
-import shading { Vec2, Vec3, sin, vec3 }
+import shading { Vec3, direction, sin, vec3 }
 import ../rules/point { Point }
 import ../rules/thread { Hold, Thread }
-import ../support { Limb }
+import ../support { Limb, is_blocked }
 import ./chance { between, either_sign }
+import ./sheet { sheet_radius }
 import ./shell { Shell, full_girth }
 import ./survey { Site, easy_reach, footings_near }
 
 // A line bends about this often, in millimeters. Later silk can be fastened at any bend.
 const bend_spacing: F32 = 1.4
-
-// A sheet's scaffold stays this close to the worm.
-const sheet_radius: F32 = 30
 
 // A place where the thread could be fastened.
 pub data Anchor { at: Point, hold: Hold }
@@ -21,46 +19,39 @@ pub data Anchor { at: Point, hold: Hold }
 // A path for the thread, and what to fasten it to at the end.
 pub data Line { path: List<Point>, hold: Hold }
 
-pub type Rigger { site: Site, pub readonly anchors: List<Anchor>, cards: List<Limb> }
+pub type Rigger { site: Site, pub readonly anchors: List<Anchor> }
 
 pub fn Rigger.new(take site: Site, limbs: [Limb]) -> Rigger {
   center = site.center()
-  cards = limbs.filter(limb => limb.is_card)
   range = if site is :oval(_) { easy_reach } else { sheet_radius }
   anchors = footings_near(limbs, center, range).filter_map(footing => {
-    at = footing.at + limbs[footing.limb].side_facing(footing.at, center) * (footing.radius * 0.55)
-    if is_blocked(cards, center, at) { return none }
-    Anchor { at: Point.from_mm(Vec3.of(at, 0)), hold: :support(footing.limb) }
+    limb = limbs[footing.limb]
+    side = Vec3.of(footing.at + limb.side_facing(footing.at, center) * (limb.radius * 0.55), 0)
+    at = Point.from_mm(if site is :sheet(sheet) { sheet.settle(side) } else { side })
+    if is_blocked(limbs, center, at.mm().xy()) or not limb.rod().touches(at) { return none }
+    Anchor { at, hold: :support(footing.limb) }
   })
 
-  Rigger { site, anchors, cards }
-}
-
-// Silk can pass over a twig, but not through the wall of a box.
-pub fn is_blocked(cards: [Limb], from: Vec2, to: Vec2) -> Bool {
-  cards.any(card => card.crossing(from, to) is not none)
+  Rigger { site, anchors }
 }
 
 // The next line to try. `progress` runs from 0 to 1 as the scaffold is built, and the lines close
-// in on the place where the wall will be.
-pub fn Rigger.propose(self, thread: Thread, progress: F32, edit rng: Rng) -> Line? {
+// in on the place where the wall will be. After many setbacks the worm is less choosy.
+pub fn Rigger.propose(self, thread: Thread, progress: F32, setbacks: Int, edit rng: Rng) -> Line? {
   from = thread.end().at.mm()
-  is_to_silk =
-    thread.bends.size > 80 and rng.chance(if thread.end().hold is :silk(_) { 0.35 } else { 0.65 })
+  is_to_silk = (thread.bends.size > 80 or setbacks > 30)
+    and rng.chance(if thread.end().hold is :silk(_) { 0.35 } else { 0.65 })
   var choices = List<(Anchor, F32)>()
-  for _ in 0..10 {
+  for _ in 0..max(10 - setbacks / 3, 1) {
     anchor = if is_to_silk { any_silk(thread, edit rng) } else { try rng.choice(@anchors) }
     choices.push((anchor, @appeal(from, anchor.at.mm(), progress) + between(edit rng, 0, 5)))
   }
 
   (anchor, _) = try choices.max_by(((_, appeal)) => appeal)
   var path = slack_line(from, anchor.at.mm(), @slack(from, anchor.at.mm(), edit rng))
-  if @site is :oval(shell) {
-    drape(edit path, shell, between(edit rng, 0.01, 0.3 - progress * 0.2))
-  }
-
-  for k in 1..path.size {
-    if is_blocked(@cards, path[k - 1].xy(), path[k].xy()) { return none }
+  match @site {
+    :oval(shell) => drape(edit path, shell, between(edit rng, 0.01, 0.3 - progress * 0.2))
+    :sheet(sheet) => path = path.map(place => sheet.settle(place))
   }
 
   Line { path: path[1..path.size - 1].map(Point.from_mm) + [anchor.at], hold: anchor.hold }
@@ -77,7 +68,7 @@ fn Rigger.appeal(self, from: Vec3, to: Vec3, progress: F32) -> F32 {
   openness = @anchors.map(anchor => (anchor.at.mm() - middle).length()).min() else 0
   placing = match @site {
     :oval(shell) => (shell.girth_through(middle) - full_girth * (1.35 - progress * 0.4)).abs() * -6
-    :sheet(center) => max((to.xy() - center).length() - sheet_radius * 0.8, 0) * -0.5
+    :sheet(sheet) => max((to.xy() - sheet.center).length() - sheet_radius * 0.8, 0) * -0.5
   }
 
   min(openness, 4) + placing - (length - 26).abs() * 0.15 - max(6 - length, 0) * 5
@@ -87,7 +78,11 @@ fn Rigger.appeal(self, from: Vec3, to: Vec3, progress: F32) -> F32 {
 // loops, since it may have nothing to stretch them across.
 fn Rigger.slack(self, from: Vec3, to: Vec3, edit rng: Rng) -> Vec3 {
   sideways = Vec3.of((to - from).xy().perpendicular(), 0) * either_sign(edit rng)
-  if @site is :sheet(_) { return sideways * between(edit rng, 0.02, 0.24) }
+  if @site is :sheet(_) {
+    // On a stub of twig, a line comes back to where it began, so it's thrown out in any direction.
+    thrown = Vec3.of(direction(between(edit rng, 0, tau)), 0) * max(5 - sideways.length(), 0)
+    return sideways * between(edit rng, 0.02, 0.24) + thrown
+  }
 
   // A line goes round the worm on whichever side it's already nearer.
   depth = from.z + to.z
@@ -96,7 +91,8 @@ fn Rigger.slack(self, from: Vec3, to: Vec3, edit rng: Rng) -> Vec3 {
 }
 
 fn slack_line(from: Vec3, to: Vec3, slack: Vec3) -> List<Vec3> {
-  steps = ((to - from).length() / bend_spacing).ceil().to_int_clamped(2, 100)
+  length = (to - from).length().hypot(2 * slack.length())
+  steps = (length / bend_spacing).ceil().to_int_clamped(2, 100)
   List.filled_by(steps + 1, k => {
     share = F32(k) / F32(steps)
     from.mix(to, share) + slack * sin(share * pi)

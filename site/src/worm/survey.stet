@@ -1,16 +1,19 @@
 // How a worm sizes up the place where it's put. It looks for a spot close by where an oval would
 // fit with supports all around it. If there's none, it goes to the nearest support to spin a sheet.
 import math { pi }
-import shading { Vec2, Vec3, direction, vec2 }
+import shading { Vec2, Vec3, direction, vec2, vec3 }
 import ../rules/point { Point, micrometers_per_mm }
 import ../rules/room { Chamber }
 import ../rules/thread { reach }
-import ../support { Limb }
+import ../support { Limb, is_blocked }
+import ./sheet { Sheet }
 import ./shell {
   Shell, chamber_radius, full_girth, least_girth, sector_direction, sector_of, sectors,
 }
 
 pub const reach_mm: F32 = F32(reach) / F32(micrometers_per_mm)
+
+pub const body_radius: F32 = 3
 
 // It doesn't count on the very end of its reach.
 pub const easy_reach: F32 = reach_mm - 2
@@ -22,13 +25,26 @@ const shuffle_steps = 6
 // An oval can't be slung across an opening of more than 165 degrees.
 const widest_opening = 22
 
-pub type Site = oval(Shell) | sheet(center: Vec2)
+pub type Site = oval(Shell) | sheet(Sheet)
 
 pub fn Site.center(self) -> Vec2 {
   match self {
     :oval(shell) => shell.center.xy()
-    :sheet(center) => center
+    :sheet(sheet) => sheet.center
   }
+}
+
+// The place in the wall that's in line with another. `layer` runs from 0 outside to 1 inside.
+pub fn Site.settle(self, place: Vec3, layer: F32) -> Vec3 {
+  match self {
+    :oval(shell) => shell.settle(place, layer)
+    :sheet(sheet) => sheet.settle(place)
+  }
+}
+
+// The unit vector at right angles to the wall near a place.
+pub fn Site.normal(self, place: Vec3) -> Vec3 {
+  if self is :oval(shell) { shell.normal(place) } else { vec3(0, 0, -1) }
 }
 
 // A place on the axis of limb number `limb`.
@@ -50,14 +66,26 @@ pub fn footings_near(limbs: [Limb], place: Vec2, distance: F32) -> List<Footing>
   footings
 }
 
-// It's none if there's nothing within reach, and the worm then can't begin.
+// It's none if there's nothing within reach, or the worm is boxed in with no room for its body.
 pub fn survey(limbs: [Limb], put: Vec2) -> Site? {
   nearest = try footings_near(limbs, put, easy_reach).min_by(footing => (footing.at - put).length())
   if best_shell(limbs, put) is some(shell) { return :oval(shell) }
 
   // It stops beside the support, on the side that it came from.
-  side = limbs[nearest.limb].side_facing(nearest.at, put)
-  :sheet(nearest.at + side * (nearest.radius + 1))
+  beside =
+    nearest.at + limbs[nearest.limb].side_facing(nearest.at, put) * (nearest.radius + body_radius)
+  spots =
+    spots_around(beside).filter(spot => not is_blocked(limbs, put, spot) and can_lie(limbs, spot))
+  center = try spots.min_by(spot => (spot - beside).length())
+  :sheet(Sheet.new(center, limbs))
+}
+
+// It can lie across a twig, but not across the wall of a box.
+fn can_lie(limbs: [Limb], spot: Vec2) -> Bool {
+  limbs.all(
+    limb => not limb.is_card
+      or (limb.nearest(spot) - spot).length() > limb.radius + body_radius * 0.9
+  )
 }
 
 data Fit { chamber: Chamber, clearances: List<F32>, score: F32 }
@@ -66,7 +94,7 @@ fn best_shell(limbs: [Limb], put: Vec2) -> Shell? {
   footings = footings_near(limbs, put, easy_reach + shuffle_step * shuffle_steps)
   var fits = List<Fit>()
   for center in spots_around(put) {
-    if limbs.any(limb => limb.is_card and limb.crossing(put, center) is not none) { continue }
+    if is_blocked(limbs, put, center) { continue }
     clearances = clearances_around(center, footings)
     opening = widest_gap(clearances)
     if opening > widest_opening { continue }

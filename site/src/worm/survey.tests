@@ -22,7 +22,7 @@ test "a lone twig, a flat wall or a tight gap allows only a sheet" {
   expect site_of(:lone_twig) is some(:sheet(_))
   expect site_of(:tight_gap) is some(:sheet(_))
   wall = Support.corner(vec2(-90, 12), vec2(90, 12))
-  expect survey(wall.limbs(), vec2(0, 0))?.center() == vec2(0, 9.5)
+  expect survey(wall.limbs(), vec2(0, 0))?.center() == vec2(0, 7.5)
 }
 
 test "a gap has to be wider than the worm's chamber and a wall on each side" {
@@ -42,4 +42,9 @@ test "a worm doesn't go through a box's wall to find a better place" {
   expect survey(corner, vec2(8, -8)) is some(:oval(_))
   outside = survey(corner, vec2(18, 1)) else panic("the wall is within reach")
   expect outside is :sheet(_) and outside.center().y > 0
+}
+
+test "a worm that's boxed in too tightly for its body has no site" {
+  (a, b) = (vec2(-30, -3), vec2(30, 3))
+  expect survey(limbs_of([:corner(a, b), :corner(b, a)]), vec2(0, 0)) is none
 }

@@ -5,21 +5,28 @@ import shading { Vec2, Vec3 }
 import ../rules/point { Point }
 import ../rules/room { Room }
 import ../rules/thread { Berth, Thread }
-import ../support { Limb }
-import ./rigging { Rigger }
+import ../support { Limb, is_blocked }
+import ./rigging { Line, Rigger }
+import ./spinning { Spinner }
 import ./survey { Site, survey }
 
 // The scaffold takes the first 5 m of silk.
 pub const scaffold_silk = 5_000_000
 
-// It gives up after this many moves in a row have come to nothing.
+// It stops when it hasn't the silk for another eight.
+const shortest_eight = 25_000
+
+// It gives up after this many moves in a row have each laid less than a millimeter.
 const patience = 300
+const shortest_move = 1000
 
 pub type Worm {
   pub readonly site: Site,
   pub readonly thread: Thread,
   pub readonly is_done: Bool = false,
+  pub readonly spinner: Spinner? = none,
   rigger: Rigger,
+  cards: List<Limb>,
   setbacks: Int = 0,
   rng: Rng,
 }
@@ -32,18 +39,54 @@ pub fn Worm.settle(limbs: [Limb], put: Vec2, seed: Int) -> Worm? {
   rigger = Rigger.new(site, limbs)
   first = try rigger.anchors.min_by(anchor => (anchor.at.mm().xy() - put).length())
   :support(rod) = first.hold else return none
-  Worm { site, thread: try Thread.start(berth, rod, first.at), rigger, rng: random.new(seed) }
+  cards = limbs.filter(limb => limb.is_card)
+  Worm {
+    site,
+    thread: try Thread.start(berth, rod, first.at),
+    rigger,
+    cards,
+    rng: random.new(seed),
+  }
 }
 
-// Makes one move, which may come to nothing.
-pub fn Worm.work(edit self) {
-  if @is_done { return }
-  @setbacks = if @rig() { 0 } else { @setbacks + 1 }
-  @is_done = @setbacks > patience or @thread.end().spent >= scaffold_silk
+// Works on until this much silk has been spent, or it's done.
+pub fn Worm.work_until(edit self, spent: Int) {
+  while not @is_done and @thread.end().spent < spent { @work() }
 }
 
-fn Worm.rig(edit self) -> Bool {
-  progress = F32(@thread.end().spent) / F32(scaffold_silk)
-  line = @rigger.propose(@thread, progress, edit @rng) else return false
-  @thread.lay(line.path, line.hold)
+// Makes one move, which is a line of the scaffold or a figure eight. It may come to nothing.
+fn Worm.work(edit self) {
+  if @spinner is none and @is_ready_to_spin() { @spinner = Spinner.new(@site, @thread) }
+
+  proposal: Line? = if edit @spinner is some(spinner) {
+    spinner.propose(@thread, edit @rng)
+  } else {
+    progress = min(F32(@thread.end().spent) / F32(scaffold_silk), 1)
+    @rigger.propose(@thread, progress, @setbacks, edit @rng)
+  }
+
+  had = @thread.left
+  if proposal is some(line) and not @meets_card(line) { _ = @thread.lay(line.path, line.hold) }
+  @setbacks = if had - @thread.left >= shortest_move { 0 } else { @setbacks + 1 }
+  @is_done = @setbacks > patience or @thread.left < shortest_eight
+}
+
+// The wall is begun from a line of the scaffold that runs where the wall will be.
+fn Worm.is_ready_to_spin(self) -> Bool {
+  head = @thread.end().at.mm()
+  @thread.end().spent >= scaffold_silk
+    and (@site.settle(head, 0) - head).length() < 1.5
+    and (head.xy() - @site.center()).length() < 20
+}
+
+fn Worm.meets_card(self, line: Line) -> Bool {
+  if @cards.is_empty() { return false }
+  var from = @thread.end().at.mm().xy()
+  for place in line.path {
+    to = place.mm().xy()
+    if is_blocked(@cards, from, to) { return true }
+    from = to
+  }
+
+  false
 }

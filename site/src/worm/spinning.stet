@@ -1,0 +1,123 @@
+// The wall: rows of figure eights, each row leading toward the thinnest patch that the worm can
+// reach.
+import math { pi, tau }
+import random { Rng }
+import shading { Vec3, sin, vec3 }
+import ../rules/point { Point }
+import ../rules/thread { Silk, Thread, supply }
+import ../rules/wall { Stretch, Wall }
+import ./chance { between }
+import ./footholds { Footholds }
+import ./rigging { Line }
+import ./survey { Site }
+
+pub const bends_per_eight = 14
+
+// The head moves on this many millimeters with each eight, and makes a few more once it arrives.
+const stride: F32 = 0.8
+const eights_on_arrival = 7
+
+// The moment when the worm chose a patch: where its head was, and the wall as it felt then.
+pub data Turn { spent: Silk, head: Point, patch: Size, thicknesses: List<Int> }
+
+// A row of eights. `sway` is the line that the head swings along, and its length is how far.
+data Row { goal: Vec3 = Vec3.zero(), sway: Vec3 = Vec3.zero(), eights_left: Int = 0 }
+
+// `middle` is where the last eight was centered. The first `felt` bends are counted in the wall.
+pub type Spinner {
+  pub readonly wall: Wall,
+  pub readonly turns: List<Turn> = [],
+  pub readonly first_bend: Size,
+  site: Site,
+  footholds: Footholds = Footholds.new(),
+  felt: Size = 1,
+  middle: Vec3,
+  row: Row = Row {},
+}
+
+pub fn Spinner.new(take site: Site, scaffold: Thread) -> Spinner {
+  patches = match site {
+    :oval(shell) => shell.patches()
+    :sheet(sheet) => sheet.patches(scaffold)
+  }
+
+  Spinner {
+    wall: Wall.new(patches.map(Point.from_mm)),
+    first_bend: scaffold.bends.size - 1,
+    site,
+    middle: scaffold.end().at.mm(),
+  }
+}
+
+// The next eight to try.
+pub fn Spinner.propose(edit self, thread: Thread, edit rng: Rng) -> Line {
+  @feel(thread)
+  if @row.eights_left == 0 {
+    goal = @turn(thread)
+    @row = @row_toward(goal, edit rng)
+  }
+
+  @row.eights_left -= 1
+
+  layer = F32(thread.end().spent) / F32(supply) * 0.8 + between(edit rng, 0, 0.2)
+  wobble = vec3(between(edit rng, -1, 1), between(edit rng, -1, 1), between(edit rng, -1, 1))
+  ahead = @row.goal - @middle
+  from = @middle
+  @middle = @site.settle(from + ahead * (stride / max(ahead.length(), 2)) + wobble * 0.3, layer)
+  @eight(thread, from, @row.sway + wobble * 0.6, layer)
+}
+
+fn Spinner.feel(edit self, thread: Thread) {
+  var stretches = List<Stretch>()
+  for k in @felt..thread.bends.size {
+    bend = thread.bends[k]
+    stretches.push(Stretch { end: bend.at, length: bend.spent - thread.bends[k - 1].spent })
+  }
+
+  @wall.thicken(stretches)
+  @footholds.catch_up(thread)
+  @felt = thread.bends.size
+}
+
+// Chooses where to go next. A worm that has strayed out of reach of all its wall heads back.
+fn Spinner.turn(edit self, thread: Thread) -> Vec3 {
+  patch = @wall.thinnest_within_swing(thread.end().at) else return Vec3.of(@site.center(), 0)
+  thicknesses = @wall.patches.map(each => each.thickness)
+  @turns.push(Turn { spent: thread.end().spent, head: thread.end().at, patch, thicknesses })
+  @wall.patches[patch].at.mm()
+}
+
+fn Spinner.row_toward(self, goal: Vec3, edit rng: Rng) -> Row {
+  across = @site.normal(@middle).cross(goal - @middle).normalize() else vec3(1, 0, 0)
+  Row {
+    goal,
+    sway: across * between(edit rng, 2.9, 4.4),
+    eights_left: ((goal - @middle).length() / stride).to_int_clamped(0, 20) + eights_on_arrival,
+  }
+}
+
+// An eight whose center glides from `from` to `middle`. It begins and ends at the back of one lobe,
+// which lies over the eights before it, so there's always silk close by to fasten it to.
+fn Spinner.eight(self, thread: Thread, from: Vec3, sway: Vec3, layer: F32) -> Line {
+  normal = @site.normal(@middle)
+  side = sway - normal * sway.dot(normal)
+  forward = side.cross(normal) * 0.44
+  ideal = List.filled_by(bends_per_eight + 1, k => {
+    share = F32(k) / bends_per_eight
+    angle = share * tau + pi * 0.75
+    from.mix(@middle, share) + side * sin(angle) + forward * sin(2 * angle)
+  })
+
+  bend = @footholds.near(Point.from_mm(@site.settle(ideal[bends_per_eight], layer)), thread)
+  end = thread.bends[bend].at
+
+  // The curve is eased over to meet the fastening at each end.
+  (first_miss, last_miss) = (thread.end().at.mm() - ideal[0], end.mm() - ideal[bends_per_eight])
+  path = List.filled_by(bends_per_eight, k => {
+    share = F32(k + 1) / bends_per_eight
+    place = ideal[k + 1] + first_miss.mix(last_miss, share)
+    if k + 1 == bends_per_eight { end } else { Point.from_mm(@site.settle(place, layer)) }
+  })
+
+  Line { path, hold: :silk(bend) }
+}
