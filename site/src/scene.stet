@@ -18,9 +18,9 @@ pub fn Example.scene(self) -> Scene {
   match self {
     :fork => Scene {
       supports: [
-        twig([(-24, 22), (-27, 4), (-21, -15), (-8, -30), (-3, -52)]),
-        twig([(26, 9), (31, -8), (27, -24), (33, -41)]),
-        twig([(-22, -12), (-38, -22), (-47, -40)]),
+        twig([(-25, -4), (-40, -8), (-54, -19)]),
+        twig([(-24, 23), (-27, 4), (-21, -15), (-8, -30), (-3, -56)]),
+        twig([(26, 9), (31, -6), (27, -19), (36, -29)]),
         twig([(-105, 62), (-62, 36), (-26, 23), (4, 21), (30, 7), (58, 4), (84, -12)]),
       ],
       worm: vec2(1, -1),

@@ -1,0 +1,51 @@
+import test_tabs { BrowserTab, TestColor, css, open_blank_tab, open_tab, wait }
+
+with test_tabs
+
+const width = 640
+const height = 480
+
+// The software GPU is slow, so it only draws when a test is about to look.
+fn open_table() -> BrowserTab {
+  tab = open_blank_tab()
+  tab.add_gpu()
+  tab.resize(width, height)
+  tab.set_frame_rate(10)
+  tab.visit("/")
+  tab.set_gpu_drawing(false)
+  wait(200ms)
+  tab
+}
+
+fn draw(tab: BrowserTab) {
+  tab.set_gpu_drawing(true)
+  wait(200ms)
+  tab.set_gpu_drawing(false)
+}
+
+// At first the window shows 5 pixels to the millimeter, and (0, 3) mm is in its middle.
+fn pixel_of(x: F64, y: F64) -> (F64, F64) { (320 + x * 5, 240 + (y - 3) * 5) }
+
+fn color_at_mm(tab: BrowserTab, x: F64, y: F64) -> TestColor {
+  (across, down) = pixel_of(x, y)
+  tab.color_at(css("canvas"), across, down)
+}
+
+fn is_cloth(color: TestColor) -> Bool { color.b > color.r + 10 and color.b < 90 }
+fn is_brown(color: TestColor) -> Bool { color.r > color.g > color.b and 50 < color.r < 200 }
+fn is_green(color: TestColor) -> Bool { color.g > color.r and color.g > color.b + 10 }
+
+test "the first screen has twigs and leaves on an indigo cloth" {
+  set_time_limit(2m)
+  tab = open_table()
+  draw(tab)
+  expect is_cloth(color_at_mm(tab, 50, 30))
+  expect is_brown(color_at_mm(tab, -45, 29.5))
+  expect is_green(color_at_mm(tab, 43, -39))
+}
+
+test "a browser without a GPU is told what it needs" {
+  tab = open_tab("/")
+  wait(100ms)
+  expect tab.is_visible("This page needs WebGPU.")
+}

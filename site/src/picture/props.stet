@@ -1,0 +1,69 @@
+// Draws the supports, and their shadows.
+import gpu
+import graphics { RenderPass }
+import shading { Quad, black, smoothstep }
+import ../support { Limb, Support }
+import ./bark { Leaf, bark_color, leaves_on }
+import ./cardboard { Floor, wall_color }
+import ./light { Shot, shadow_fall }
+
+pub type Props { limbs: gpu.Buffer<Limb>, leaves: gpu.Buffer<Leaf>, floors: gpu.Buffer<Floor> }
+
+pub fn Props.new(supports: [Support]) -> Props {
+  var limbs = List<Limb>(), leaves = List<Leaf>(), floors = List<Floor>()
+  for support in supports {
+    parts = support.limbs()
+    limbs.extend(parts)
+    match support {
+      :twig(_) => leaves.extend(leaves_on(parts))
+      :corner(apex, opposite) => floors.push(Floor { apex, opposite })
+    }
+  }
+
+  Props {
+    limbs: gpu.Buffer.of(limbs),
+    leaves: gpu.Buffer.of(leaves),
+    floors: gpu.Buffer.of(floors),
+  }
+}
+
+// Shadows go on a picture of their own, where those that overlap don't darken each other.
+pub fn Props.draw_shadows(self, edit pass: RenderPass) {
+  fall = shadow_fall * 3
+  pass.draw_quads(
+    @limbs,
+    :max,
+    limb => Quad.stroke(limb.from + fall, limb.to + fall, limb.radius + 3),
+    (pixel, limb) => {
+      at = pixel.position_2d() - fall
+      black.with_alpha(smoothstep(3, -1.5, (at - limb.nearest(at)).length() - limb.radius))
+    },
+  )
+}
+
+pub fn Props.draw_floors(self, edit pass: RenderPass, shot: Shot) {
+  pass.draw_quads(
+    @floors,
+    :alpha,
+    floor => floor.quad(),
+    (pixel, floor) => floor.color(pixel.position_2d(), shot),
+  )
+}
+
+pub fn Props.draw(self, edit pass: RenderPass, shot: Shot) {
+  pass.draw_quads(
+    @leaves,
+    :alpha,
+    leaf => leaf.quad(),
+    (pixel, leaf) => leaf.color(pixel.uv, pixel.position_2d(), shot),
+  )
+  pass.draw_quads(
+    @limbs,
+    :alpha,
+    limb => Quad.stroke(limb.from, limb.to, limb.radius * 1.2 + shot.pixel),
+    (pixel, limb) => {
+      at = pixel.position_2d()
+      if limb.is_card { wall_color(limb, at, shot) } else { bark_color(limb, at, shot) }
+    },
+  )
+}
