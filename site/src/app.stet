@@ -4,7 +4,9 @@ import gpu
 import graphics
 import ./lens { Lens }
 import ./picture/painter { Painter }
+import ./playhead { Playhead }
 import ./scene { Example }
+import ./world { World }
 
 // Every loop of silk is drawn afresh in each frame, so a very large screen gets fewer pixels.
 const most_pixels = 3_000_000
@@ -28,11 +30,22 @@ task find_gpu {
 task play {
   run while @has_gpu == true and @screen is some(canvas)
 
-  painter = Painter.new(Example.fork.scene().supports)
+  scene = Example.fork.scene()
+  var painter = Painter.new(scene.supports), world = World.of(scene), playhead = Playhead.at(0)
+  var last_frame = await Window.next_frame()
   loop {
-    _ = await Window.next_frame()
+    now = await Window.next_frame()
+
+    // A hidden tab gets no frames, so the gap is limited.
+    seconds = min(now - last_frame, 250) / 1000
+    last_frame = now
+    if edit world is some(working) {
+      playhead.advance(seconds, working.is_spinning(), true)
+      working.show(playhead.spent)
+    }
+
     graphics.resize_to_display(canvas, most_pixels)
-    painter.draw(canvas, Lens {})
+    painter.draw(canvas, Lens {}, world)
   }
 }
 

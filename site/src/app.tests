@@ -19,7 +19,7 @@ fn open_table() -> BrowserTab {
 
 fn draw(tab: BrowserTab) {
   tab.set_gpu_drawing(true)
-  wait(200ms)
+  wait(300ms)
   tab.set_gpu_drawing(false)
 }
 
@@ -42,6 +42,16 @@ test "the first screen has twigs and leaves on an indigo cloth" {
   expect is_cloth(color_at_mm(tab, 50, 30))
   expect is_brown(color_at_mm(tab, -45, 29.5))
   expect is_green(color_at_mm(tab, 43, -39))
+}
+
+test "silk builds up into a bright oval between the twigs" {
+  set_time_limit(3m)
+  tab = open_table()
+  tab.set_frame_rate(4)
+  wait(80s)
+  draw(tab)
+  expect color_at_mm(tab, 3, 7).r > 190
+  expect is_cloth(color_at_mm(tab, 50, 30))
 }
 
 test "a browser without a GPU is told what it needs" {

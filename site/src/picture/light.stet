@@ -16,6 +16,9 @@ pub fn Shot.coverage(self, outside: F32) -> F32 { saturate(0.5 - outside / @pixe
 // Fades from 1 to 0 as details of this size become too fine to draw.
 pub fn Shot.detail(self, size: F32) -> F32 { saturate(size / @pixel * 0.5 - 0.8) }
 
+// The mipmap of a full-sized picture whose pixels are this many millimeters wide.
+pub fn Shot.blur(self, size: F32) -> F32 { max((size / @pixel).log2(), 0) }
+
 // The lamp makes a warm pool in the middle of the table, which fades to a cool dusk.
 pub fn lamplight(at: Vec2) -> Rgb {
   pool = exp(-((at + vec2(6, 6)) / vec2(88, 68)).length_squared())

@@ -1,0 +1,102 @@
+// The thread on the GPU, drawn as one long ribbon that curves through every bend.
+import gpu
+import graphics { Blend, RenderPass }
+import shading { Rgba, Vec3, random, saturate }
+import ../rules/thread { Thread }
+import ../worm/spinning { bends_per_eight }
+import ./light { Shot }
+
+// The thread is sent up in reels of this many bends, so that only the last has to be sent again.
+const reel_size = 4096
+
+// `gauge` is the thread's width in millimeters.
+data Bead { at: Vec3, gauge: F32 }
+
+// A reel also has one bend from before its own and two from after, to shape its first and last
+// curves.
+pub type Strands { reels: List<gpu.Buffer<Bead>> = [], wound: Size = 0 }
+
+pub fn Strands.new() -> Strands { Strands {} }
+
+// Sends up whatever has been added to the thread. Its wall begins at `first_eight`.
+pub fn Strands.wind(edit self, thread: Thread, first_eight: Int) {
+  count = thread.bends.size
+  if count == @wound { return }
+  @reels.truncate(max(@wound - 2, 0) / reel_size)
+  for start in @reels.size * reel_size..count by reel_size {
+    beads = List.filled_by(min(count - start, reel_size) + 3, k => {
+      bend = (start + k - 1).clamp(0, count - 1)
+      Bead { at: thread.bends[bend].at.mm(), gauge: gauge_at(bend, first_eight) }
+    })
+
+    @reels.push(gpu.Buffer.of(beads))
+  }
+
+  @wound = count
+}
+
+// The scaffold is coarse. In the wall, a loop here and there is stouter than the rest.
+fn gauge_at(bend: Int, first_eight: Int) -> F32 {
+  if bend <= first_eight { return 0.016 + random(bend / 24) * 0.014 }
+  0.007 + random((bend - first_eight) / bends_per_eight).powi(8) * 0.03
+}
+
+// A place on the thread. `behind` is how many bends it is from the tip.
+pub data Fiber { at: Vec3, heading: Vec3, gauge: F32, behind: F32 }
+
+// What's blended across the ribbon. `side` runs from -1 at one edge to 1 at the other.
+data Edge { color: Rgba, side: F32 }
+
+// Draws the thread from bend `from` to bend `to`, which needn't be whole. A pixel gets the fiber's
+// color, scaled by how much of the pixel the thread covers.
+pub inline fn Strands.draw(
+  self,
+  edit pass: RenderPass,
+  shot: Shot,
+  from: Int,
+  to: F64,
+  color: pure fn(Fiber) -> Rgba,
+) {
+  // Each stretch is cut into more pieces as the viewer comes closer.
+  pieces = (0.3 / shot.pixel).sqrt().round().to_int_clamped(1, 5)
+  for index, reel in @reels {
+    start = index * reel_size
+    (first, tip) = (max(from - start, 0), F32(to - F64(start)))
+    last = min(tip, F32(reel_size))
+    if last <= F32(first) { continue }
+    steps = ((last - F32(first)) * F32(pieces)).ceil().to_int_clamped(1, 5 * reel_size)
+    pass.draw(
+      :triangle_strip,
+      2 * steps + 2,
+      1,
+      :sum,
+      (corner, _) => {
+        along = min(F32(first) + F32(corner / 2) / F32(pieces), last)
+        fiber = try fiber_at(reel, along, tip)
+        side: F32 = if corner % 2 == 0 { -1 } else { 1 }
+        half_width = max(shot.pixel * 0.9, fiber.gauge)
+        across = fiber.heading.xy().normalize_or_zero().perpendicular() * (side * half_width)
+        edge = Edge { color: color(fiber) * (fiber.gauge / half_width), side }
+        (shot.camera.project(fiber.at.xy() + across), edge)
+      },
+      (_, edge, _) => edge.color * saturate(1 - edge.side.abs()),
+    )
+  }
+}
+
+// This is a Catmull-Rom curve, which passes through each bead.
+fn fiber_at(reel: gpu.Buffer<Bead>, along: F32, tip: F32) -> Fiber? {
+  k = (along - 0.001).to_int_clamped(0, reel_size)
+  beads = reel.items()
+  (a, b, c, d) =
+    (try beads.get(k), try beads.get(k + 1), try beads.get(k + 2), try beads.get(k + 3))
+  t = along - F32(k)
+  (leaving, arriving, span) = ((c.at - a.at) * 0.5, (d.at - b.at) * 0.5, c.at - b.at)
+  (square, cube) = (span * 3 - leaving * 2 - arriving, leaving + arriving - span * 2)
+  Fiber {
+    at: b.at + (leaving + (square + cube * t) * t) * t,
+    heading: (leaving + (square * 2 + cube * (3 * t)) * t).normalize_or_zero(),
+    gauge: c.gauge,
+    behind: tip - along,
+  }
+}

@@ -1,0 +1,26 @@
+// How fast the thread plays out. A real cocoon takes three days, so this starts at about a real
+// worm's pace, where each swing of the head can be followed, and then speeds up into a time-lapse.
+import ./rules/thread { Silk, supply }
+
+// Paces are in micrometers a second.
+data Paces { slowest: F64, fastest: F64, growth: F64 }
+
+const rigging_paces = Paces { slowest: 45_000, fastest: 500_000, growth: 0.22 }
+const spinning_paces = Paces { slowest: 26_000, fastest: 6_000_000, growth: 0.15 }
+
+// `warmed` is how many seconds it has been speeding up for.
+pub type Playhead { pub readonly spent: Silk = 0, warmed: F64 = 0, was_spinning: Bool = false }
+
+pub fn Playhead.at(spent: Silk) -> Playhead { Playhead { spent } }
+
+pub fn Playhead.pace(self) -> F64 {
+  paces = if @was_spinning { spinning_paces } else { rigging_paces }
+  min(paces.slowest * (@warmed * paces.growth).exp(), paces.fastest)
+}
+
+// It slows down again for the first figure eights.
+pub fn Playhead.advance(edit self, seconds: F64, is_spinning: Bool, may_hurry: Bool) {
+  @warmed = if may_hurry and is_spinning == @was_spinning { min(@warmed + seconds, 60) } else { 0 }
+  @was_spinning = is_spinning
+  @spent = (F64(@spent) + @pace() * seconds).round().to_int_clamped(0, supply)
+}

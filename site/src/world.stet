@@ -1,0 +1,51 @@
+// One worm's whole work, and how far along its thread the viewer has got. The worm is only asked to
+// spin as far as anyone has looked, and what it has spun never changes, so going back costs
+// nothing.
+import shading { Vec3 }
+import ./rules/thread { Silk, Thread, supply }
+import ./scene { Scene }
+import ./support { limbs_of }
+import ./worm/worm { Worm }
+
+// After a long jump ahead, the worm catches up by this much a frame, so that the page stays lively.
+const most_per_frame = 15_000_000
+
+// It keeps a little ahead of what's shown, since a curve is drawn from the bends on both sides.
+const lead = 20_000
+
+pub type World { pub readonly worm: Worm, pub readonly shown: Silk = 0 }
+
+// It's none if the scene has no worm, or the worm can't begin where it was put.
+pub fn World.of(scene: Scene) -> World? {
+  put = try scene.worm
+  seed = (put.x * 1000 + put.y * 37).to_int_clamped()
+  World { worm: try Worm.settle(limbs_of(scene.supports), put, seed) }
+}
+
+// Shows the thread as far as `spent`, or as near to that as it can for now.
+pub fn World.show(edit self, spent: Silk) {
+  @worm.work_until(min(spent + lead, @worm.thread.end().spent + most_per_frame))
+  @shown = min(spent, @worm.thread.end().spent)
+}
+
+pub fn World.is_finished(self) -> Bool { @worm.is_done and @shown == @worm.thread.end().spent }
+
+// How many bends are shown. The fraction is how far the tip is toward the next.
+pub fn World.progress(self) -> F64 {
+  bends = @worm.thread.bends
+  k = @worm.thread.bend_at(@shown)
+  next = bends.get(k + 1) else return F64(k)
+  F64(k) + F64(@shown - bends[k].spent) / F64(next.spent - bends[k].spent)
+}
+
+// Where the thread that's shown comes to an end.
+pub fn World.tip(self) -> Vec3 {
+  bends = @worm.thread.bends
+  k = @worm.thread.bend_at(@shown)
+  bends[k].at.mm().mix(bends[min(k + 1, bends.size - 1)].at.mm(), F32(@progress() - F64(k)))
+}
+
+// Whether the scaffold is finished, at the moment that's shown.
+pub fn World.is_spinning(self) -> Bool {
+  @worm.spinner is some(spinner) and @shown >= @worm.thread.bends[spinner.first_bend].spent
+}
