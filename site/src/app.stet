@@ -41,7 +41,7 @@ task play {
     last_frame = now
     if edit world is some(working) {
       playhead.advance(seconds, working.is_spinning(), true)
-      working.show(playhead.spent)
+      working.show(playhead.spent, ease: playhead.head_ease(seconds))
     }
 
     graphics.resize_to_display(canvas, most_pixels)

@@ -2,7 +2,7 @@
 import shading { Camera2d, Vec2, vec2 }
 
 // `span` is how many millimeters fit across the window's shorter side.
-pub data Lens { center: Vec2 = vec2(0, 3), span: F32 = 96 }
+pub data Lens { center: Vec2 = vec2(0, 3), span: F32 = 80 }
 
 // `window` is the window's size, in any unit.
 pub fn Lens.camera(self, window: Vec2) -> Camera2d {

@@ -18,6 +18,13 @@ pub fn Playhead.pace(self) -> F64 {
   min(paces.slowest * (@warmed * paces.growth).exp(), paces.fastest)
 }
 
+// How much of the way to the thread's tip the worm's head should go in this time. In a time-lapse
+// it only follows the drift of the work, since chasing every swing would be a flicker.
+pub fn Playhead.head_ease(self, seconds: F64) -> F32 {
+  lag = 0.012 + min(@pace() / (if @was_spinning { 1_500_000 } else { 8_000_000 }), 0.22)
+  F32(1 - (-seconds / lag).exp())
+}
+
 // It slows down again for the first figure eights.
 pub fn Playhead.advance(edit self, seconds: F64, is_spinning: Bool, may_hurry: Bool) {
   @warmed = if may_hurry and is_spinning == @was_spinning { min(@warmed + seconds, 60) } else { 0 }

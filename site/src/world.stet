@@ -2,7 +2,8 @@
 // spin as far as anyone has looked, and what it has spun never changes, so going back costs
 // nothing.
 import shading { Vec3 }
-import ./rules/thread { Silk, Thread, supply }
+import ./body { Body }
+import ./rules/thread { Silk, supply }
 import ./scene { Scene }
 import ./support { limbs_of }
 import ./worm/worm { Worm }
@@ -13,19 +14,23 @@ const most_per_frame = 15_000_000
 // It keeps a little ahead of what's shown, since a curve is drawn from the bends on both sides.
 const lead = 20_000
 
-pub type World { pub readonly worm: Worm, pub readonly shown: Silk = 0 }
+pub type World { pub readonly worm: Worm, pub readonly body: Body, pub readonly shown: Silk = 0 }
 
 // It's none if the scene has no worm, or the worm can't begin where it was put.
 pub fn World.of(scene: Scene) -> World? {
   put = try scene.worm
   seed = (put.x * 1000 + put.y * 37).to_int_clamped()
-  World { worm: try Worm.settle(limbs_of(scene.supports), put, seed) }
+  worm = try Worm.settle(limbs_of(scene.supports), put, seed)
+  World { worm, body: Body.lying_at(Vec3.of(put, 0)) }
 }
 
-// Shows the thread as far as `spent`, or as near to that as it can for now.
-pub fn World.show(edit self, spent: Silk) {
+// Shows the thread as far as `spent`, or as near to that as it can for now. The worm's head goes
+// `ease` of the way to the tip, which smooths its swings into a blur when they're too quick to
+// follow.
+pub fn World.show(edit self, spent: Silk, ease: F32 = 1) {
   @worm.work_until(min(spent + lead, @worm.thread.end().spent + most_per_frame))
   @shown = min(spent, @worm.thread.end().spent)
+  @body.follow(@tip(), F32(@shown) / F32(supply), @worm.site, ease)
 }
 
 pub fn World.is_finished(self) -> Bool { @worm.is_done and @shown == @worm.thread.end().spent }

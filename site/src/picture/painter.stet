@@ -1,10 +1,14 @@
 // Puts a frame together, from the cloth upward.
 import browser
 import graphics { Frame, RenderPass, Sampler, Texture }
-import shading { Rgb, Rgba, Vec2, Vec3, black, direction, exp, tanh, transparent, vec2 }
+import math { tau }
+import shading {
+  Rgb, Rgba, Vec2, Vec3, black, direction, exp, rgb, smoothstep, tanh, transparent, vec2,
+}
 import ../lens { Lens }
 import ../support { Support }
 import ../world { World }
+import ./caterpillar { Caterpillar }
 import ./cloth { cloth_color }
 import ./light { Shot }
 import ./props { Props }
@@ -36,6 +40,17 @@ pub fn Painter.draw(edit self, canvas: HTMLCanvasElement, lens: Lens, world: Wor
     },
   )
 
+  caterpillar = world.map(shown => Caterpillar.of(shown.body))
+  worm = frame.render_to_texture(
+    frame.width,
+    frame.height,
+    transparent,
+    sampler: blurrable,
+    (edit pass) => {
+      if caterpillar is some(body) { body.draw(edit pass, shot) }
+    },
+  )
+
   // This small picture has the silk's glow in its colors, and the shadows in its alpha.
   ambience = frame.render_to_texture(320, 240, transparent, (edit pass) => {
     pass.camera = camera
@@ -44,6 +59,7 @@ pub fn Painter.draw(edit self, canvas: HTMLCanvasElement, lens: Lens, world: Wor
       pixel => glow(silk_around(sums, pixel.uv, shot), tint).with_alpha(0),
     )
     @props.draw_shadows(edit pass)
+    if caterpillar is some(body) { body.draw_shadow(edit pass) }
   })
 
   frame.render_to_screen(black, (edit pass) => {
@@ -56,7 +72,7 @@ pub fn Painter.draw(edit self, canvas: HTMLCanvasElement, lens: Lens, world: Wor
     )
     @props.draw(edit pass, shot)
     pass.fill_with_alpha(:premultiplied, pixel => {
-      cocoon_color(sums, pixel.uv, shot, tint)
+      cocoon_color(sums, worm, pixel.uv, shot, tint)
         + pixel.sample(ambience, pixel.uv).rgb().with_alpha(0)
     })
 
@@ -94,12 +110,31 @@ fn silk_around(sums: Texture, uv: Vec2, shot: Shot) -> F32 {
   total
 }
 
-fn cocoon_color(sums: Texture, uv: Vec2, shot: Shot, tint: Tint) -> Rgba {
+fn cocoon_color(sums: Texture, worm: Texture, uv: Vec2, shot: Shot, tint: Tint) -> Rgba {
   (here, nearby) = (sums.sample(uv), sums.sample(uv, shot.blur(0.9)))
   back = layer_color(here.r, here.b, nearby.r, tint)
   front = layer_color(here.g, here.a, nearby.g, tint)
-  silk = front + back * (1 - front.a)
+
+  // The thicker the wall, the more the worm is only a shadow on it.
+  body = smoothed(worm, uv, shot, nearby.g * 0.22)
+  inside = body + back * (1 - body.a)
+  shade = rgb(1, 1, 1).mix(tint.deep * 0.55, body.a * smoothstep(0.3, 2.5, nearby.g) * 0.75)
+  silk = (front + inside * (1 - front.a)) * shade.opaque()
   silk.rgb().map(soften).with_alpha(silk.a)
+}
+
+// A picture that's blurred by about this many millimeters, and by half a pixel at the least.
+fn smoothed(picture: Texture, uv: Vec2, shot: Shot, blur: F32) -> Rgba {
+  radius = max(blur, shot.pixel * 0.62)
+  var total = transparent
+  for k in 0..6 {
+    total += picture.sample(
+      uv + direction(F32(k) * tau / 6) * radius / shot.camera.size,
+      shot.blur(radius),
+    )
+  }
+
+  total / 6
 }
 
 // Lets bright colors fade gently toward white, instead of being cut off.

@@ -4,6 +4,7 @@ import graphics { Blend, RenderPass }
 import shading { Rgba, Vec3, random, saturate }
 import ../rules/thread { Thread }
 import ../worm/spinning { bends_per_eight }
+import ./curve { curve_through }
 import ./light { Shot }
 
 // The thread is sent up in reels of this many bends, so that only the last has to be sent again.
@@ -84,19 +85,11 @@ pub inline fn Strands.draw(
   }
 }
 
-// This is a Catmull-Rom curve, which passes through each bead.
 fn fiber_at(reel: gpu.Buffer<Bead>, along: F32, tip: F32) -> Fiber? {
   k = (along - 0.001).to_int_clamped(0, reel_size)
   beads = reel.items()
   (a, b, c, d) =
     (try beads.get(k), try beads.get(k + 1), try beads.get(k + 2), try beads.get(k + 3))
-  t = along - F32(k)
-  (leaving, arriving, span) = ((c.at - a.at) * 0.5, (d.at - b.at) * 0.5, c.at - b.at)
-  (square, cube) = (span * 3 - leaving * 2 - arriving, leaving + arriving - span * 2)
-  Fiber {
-    at: b.at + (leaving + (square + cube * t) * t) * t,
-    heading: (leaving + (square * 2 + cube * (3 * t)) * t).normalize_or_zero(),
-    gauge: c.gauge,
-    behind: tip - along,
-  }
+  (at, heading) = curve_through(a.at, b.at, c.at, d.at, along - F32(k))
+  Fiber { at, heading, gauge: c.gauge, behind: tip - along }
 }

@@ -34,6 +34,16 @@ pub fn Sheet.settle(self, place: Vec3) -> Vec3 {
   Vec3.of(@center + way, 0)
 }
 
+// Where a ball of this radius rests on top of the sheet, as near to a place as the fences allow.
+pub fn Sheet.lying_on(self, place: Vec3, radius: F32) -> Vec3 {
+  var at = place.xy()
+  for fence in @fences {
+    at -= fence.outward * max((at - @center).dot(fence.outward) + radius - fence.distance, 0)
+  }
+
+  Vec3.of(at, radius)
+}
+
 // Whether a place is inside all the fences, by at least `margin`.
 fn Sheet.is_open(self, place: Vec2, margin: F32) -> Bool {
   @fences.all(fence => (place - @center).dot(fence.outward) <= fence.distance - margin)

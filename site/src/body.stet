@@ -1,0 +1,106 @@
+// The worm's body: a chain of joints that follows its head, and curls up to fit its room.
+import math { pi }
+import shading { Vec3, direction, mix, sin, vec3 }
+import ./worm/sheet { Sheet }
+import ./worm/shell { Shell }
+import ./worm/survey { Site, body_radius }
+
+pub const joint_count = 14
+
+// The radius of the tightest circle that its middle can bend round, in millimeters.
+const tightest_curl: F32 = 4.2
+
+// The body's radius at each joint, as a share of its thickest. A silkworm has a small head, and a
+// hump just behind it.
+const profile: [F32; joint_count] = [
+  0.4, 0.74, 1.0, 0.93, 0.88, 0.92, 0.96, 0.98, 0.98, 0.96, 0.92, 0.86, 0.76, 0.55,
+]
+
+// `spent` is the share of its silk that it has used, which is what makes it shrink.
+pub type Body { pub readonly joints: List<Vec3>, pub readonly spent: F32 = 0 }
+
+// A worm that has just been put down lies in a gentle curve.
+pub fn Body.lying_at(middle: Vec3) -> Body {
+  Body {
+    joints: List.filled_by(joint_count, k => {
+      along = direction(F32(k) * 0.14 + 0.6)
+      middle + vec3(along.x * 17, 14 - along.y * 17, 0)
+    }),
+  }
+}
+
+pub fn Body.radius(self, joint: Int) -> F32 { profile[joint] * body_radius * mix(1, 0.9, @spent) }
+
+fn Body.link(self) -> F32 { mix(2.5, 1.75, @spent.sqrt()) }
+
+// Moves the body on by one frame, with its head going `ease` of the way to the tip of the thread.
+pub fn Body.follow(edit self, tip: Vec3, spent: F32, site: Site, ease: F32) {
+  @spent = spent
+
+  // The thread comes from under the head, so the head stays just on the worm's side of it.
+  target = @joints[0].mix(tip - site.normal(tip) * @radius(0), ease)
+
+  // A long move is taken in short steps, so that the body trails after the head.
+  steps = ((target - @joints[0]).length() / 0.3).to_int_clamped(6, 60)
+  start = @joints[0]
+  for step in 1..=steps {
+    @relax()
+    @unkink()
+    @trail(start.mix(target, F32(step) / F32(steps)))
+    match site {
+      :oval(shell) => @curl_up(shell)
+      :sheet(sheet) => @lie_on(sheet)
+    }
+  }
+}
+
+// It relaxes toward a smooth curve, and its hind end toward the level of the supports.
+fn Body.relax(edit self) {
+  for k in 1..joint_count - 1 {
+    bend = @joints[k - 1].mix(@joints[k + 1], 0.5) - @joints[k]
+    @joints[k - 1] -= bend * 0.15
+    @joints[k] += bend * 0.3
+    @joints[k + 1] -= bend * 0.15
+  }
+
+  for k, edit joint in @joints { joint.z *= 1 - F32(k) * 0.004 }
+}
+
+// No two joints come closer than they would on the tightest curl, so it can't fold or knot.
+fn Body.unkink(edit self) {
+  for links in 2..joint_count {
+    chord = 2 * tightest_curl * sin(min(F32(links) * @link() / (2 * tightest_curl), pi / 2))
+    for k in links..joint_count {
+      apart = @joints[k] - @joints[k - links]
+      push = apart.normalize_or_zero() * (max(chord - apart.length(), 0) * 0.2)
+      @joints[k] += push
+      @joints[k - links] -= push
+    }
+  }
+}
+
+// Each joint is one link from the next. Going from the tail first lets a tail that's against the
+// wall push back on the rest, and going from the head last keeps the head where it's wanted.
+fn Body.trail(edit self, head: Vec3) {
+  for k in reverse 1..joint_count { @joints[k - 1] = @one_link_from(@joints[k], @joints[k - 1]) }
+  @joints[0] = head
+  for k in 1..joint_count { @joints[k] = @one_link_from(@joints[k - 1], @joints[k]) }
+}
+
+fn Body.one_link_from(self, anchor: Vec3, place: Vec3) -> Vec3 {
+  anchor + ((place - anchor).normalize() else vec3(1, 0, 0)) * @link()
+}
+
+// It leans out of its chamber only as far as it has to, for its head to get where it is.
+fn Body.curl_up(edit self, shell: Shell) {
+  lean = (@joints[0] - shell.tucked_in(@joints[0], body_radius)).length()
+  for k in 1..joint_count {
+    inside = shell.tucked_in(@joints[k], @radius(k))
+    (out, allowed) = (@joints[k] - inside, max(lean - F32(k) * @link() * 0.95, 0))
+    @joints[k] = inside + out.normalize_or_zero() * min(out.length(), allowed)
+  }
+}
+
+fn Body.lie_on(edit self, sheet: Sheet) {
+  for k in 1..joint_count { @joints[k] = sheet.lying_on(@joints[k], @radius(k)) }
+}
