@@ -67,7 +67,7 @@ fn Shell.squeezed(self, place: Vec3) -> Vec3 {
 pub fn Shell.girth_through(self, place: Vec3) -> F32 { @squeezed(place).length() }
 
 // The girth of the outermost layer, in the direction of a place. Supports only press on its rim.
-pub fn Shell.outer_girth(self, place: Vec3) -> F32 {
+fn Shell.outer_girth(self, place: Vec3) -> F32 {
   offset = place - @center
   turn = offset.y.atan2(offset.x) / tau * F32(sectors)
   sector = turn.floor().to_int_clamped().floor_mod(sectors)
@@ -76,8 +76,13 @@ pub fn Shell.outer_girth(self, place: Vec3) -> F32 {
 }
 
 // Moves a place toward the center or away from it, until it has this girth.
-pub fn Shell.at_girth(self, place: Vec3, girth: F32) -> Vec3 {
+fn Shell.at_girth(self, place: Vec3, girth: F32) -> Vec3 {
   @center + (place - @center) * (girth / max(@girth_through(place), 0.001))
+}
+
+// Moves a place outward, if it has to, until its girth is `gap` more than the outermost layer's.
+pub fn Shell.kept_outside(self, place: Vec3, gap: F32) -> Vec3 {
+  @at_girth(place, max(@girth_through(place), @outer_girth(place) + gap))
 }
 
 // The place in the wall that's in line with another. `layer` runs from 0 outside to 1 inside.

@@ -59,12 +59,18 @@ pub fn Spinner.propose(edit self, thread: Thread, edit rng: Rng) -> Line {
 
   @row.eights_left -= 1
 
-  layer = F32(thread.end().spent) / F32(supply) * 0.8 + between(edit rng, 0, 0.2)
+  layer = layer_for(F32(thread.end().spent) / F32(supply), edit rng)
   wobble = vec3(between(edit rng, -1, 1), between(edit rng, -1, 1), between(edit rng, -1, 1))
   ahead = @row.goal - @middle
   from = @middle
   @middle = @site.settle(from + ahead * (stride / max(ahead.length(), 2)) + wobble * 0.3, layer)
   @eight(thread, from, @row.sway + wobble * 0.6, layer)
+}
+
+// The wall is built from the outside in. Its first loops are the loosest, and stand out as floss.
+fn layer_for(progress: F32, edit rng: Rng) -> F32 {
+  floss = between(edit rng, 0, 1).powi(2) * max(1 - progress * 9, 0) * 0.6
+  progress * 0.8 + between(edit rng, 0, 0.2) - floss
 }
 
 fn Spinner.feel(edit self, thread: Thread) {
