@@ -8,7 +8,7 @@ import ./worm/survey { Site, body_radius }
 pub const joint_count = 14
 
 // The radius of the tightest circle that its middle can bend round, in millimeters.
-const tightest_curl: F32 = 4.2
+const tightest_curl: F32 = 4.8
 
 // The body's radius at each joint, as a share of its thickest. A silkworm has a small head, and a
 // hump just behind it.
@@ -63,7 +63,7 @@ fn Body.relax(edit self) {
     @joints[k + 1] -= bend * 0.15
   }
 
-  for k, edit joint in @joints { joint.z *= 1 - F32(k) * 0.004 }
+  for k, edit joint in @joints { joint.z *= 1 - F32(k) * 0.008 }
 }
 
 // No two joints come closer than they would on the tightest curl, so it can't fold or knot.

@@ -7,7 +7,7 @@ const yarn_width: F32 = 0.62
 
 pub fn cloth_color(at: Vec2, shot: Shot) -> Rgb {
   dye = noise(at * vec2(0.03, 0.05)) * 0.6 + noise(at * vec2(0.02, 0.4)) * 0.4
-  indigo = rgb(0.007, 0.013, 0.044).mix(rgb(0.014, 0.028, 0.08), dye)
+  indigo = rgb(0.004, 0.009, 0.03).mix(rgb(0.009, 0.02, 0.056), dye)
 
   // Each yarn is thicker in some places than in others, and goes over and under its neighbors.
   yarn = at / yarn_width

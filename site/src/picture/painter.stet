@@ -1,25 +1,21 @@
 // Puts a frame together, from the cloth upward.
 import browser
 import graphics { Frame, RenderPass, Sampler, Texture }
-import math { tau }
-import shading {
-  Rgb, Rgba, Vec2, Vec3, black, direction, exp, rgb, smoothstep, tanh, transparent, vec2,
-}
+import shading { Rgb, Vec3, black, exp, random, transparent, vec2, white }
 import ../lens { Lens }
 import ../support { Support }
 import ../world { World }
 import ./caterpillar { Caterpillar }
 import ./cloth { cloth_color }
+import ./cocoon { Cocoon }
 import ./light { Shot }
 import ./props { Props }
-import ./silk { Tint, glow, golden, layer_color, sums_of, wet_shine }
+import ./silk { Tint, golden, sums_of, wet_shine }
 import ./strands { Strands }
 
 pub type Painter { props: Props, strands: Strands = Strands.new() }
 
 pub fn Painter.new(supports: [Support]) -> Painter { Painter { props: Props.new(supports) } }
-
-const blurrable = Sampler { repeats: false, srgb: false }
 
 pub fn Painter.draw(edit self, canvas: HTMLCanvasElement, lens: Lens, world: World?) {
   if world is some(shown) {
@@ -29,64 +25,33 @@ pub fn Painter.draw(edit self, canvas: HTMLCanvasElement, lens: Lens, world: Wor
   var frame = Frame.new(canvas)
   camera = lens.camera(vec2(F32(frame.width), F32(frame.height)))
   shot = Shot { camera, pixel: camera.size.y / F32(frame.height) }
-  tint = golden
-  sums = frame.render_to_texture(
-    frame.width,
-    frame.height,
-    transparent,
-    sampler: blurrable,
-    (edit pass) => {
-      if world is some(shown) { @add_up_silk(edit pass, shot, shown) }
-    },
-  )
-
   caterpillar = world.map(shown => Caterpillar.of(shown.body))
-  worm = frame.render_to_texture(
-    frame.width,
-    frame.height,
-    transparent,
-    sampler: blurrable,
-    (edit pass) => {
-      if caterpillar is some(body) { body.draw(edit pass, shot) }
-    },
-  )
-
-  // This small picture has the silk's glow in its colors, and the shadows in its alpha.
-  ambience = frame.render_to_texture(320, 240, transparent, (edit pass) => {
-    pass.camera = camera
-    pass.fill_with_alpha(
-      :replace,
-      pixel => glow(silk_around(sums, pixel.uv, shot), tint).with_alpha(0),
-    )
-    @props.draw_shadows(edit pass)
-    if caterpillar is some(body) { body.draw_shadow(edit pass) }
+  sums = blurrable_picture(edit frame, (edit pass) => {
+    if world is some(shown) { @add_up_silk(edit pass, shot, shown) }
   })
 
+  worm = blurrable_picture(edit frame, (edit pass) => {
+    if caterpillar is some(body) { body.draw(edit pass, shot) }
+  })
+
+  cocoon = Cocoon { sums, worm, shot, tint: golden }
+  ambience = @ambience(edit frame, cocoon, caterpillar)
+  table = @table(edit frame, shot, ambience)
   frame.render_to_screen(black, (edit pass) => {
     pass.camera = camera
-    pass.fill(pixel => cloth_color(pixel.position_2d(), shot))
-    @props.draw_floors(edit pass, shot)
-    pass.fill_with_alpha(
-      :alpha,
-      pixel => black.with_alpha(pixel.sample(ambience, pixel.uv).a * 0.75),
-    )
-    @props.draw(edit pass, shot)
-    pass.fill_with_alpha(:premultiplied, pixel => {
-      cocoon_color(sums, worm, pixel.uv, shot, tint)
-        + pixel.sample(ambience, pixel.uv).rgb().with_alpha(0)
+    pass.fill(pixel => {
+      (glow, silk) = (pixel.sample(ambience, pixel.uv).rgb(), cocoon.color(pixel.uv))
+      lit = lit_by(glow, pixel.sample(table, pixel.uv).rgb())
+      developed(silk.rgb() + lit * (1 - silk.a), pixel.column() *% 7919 +% pixel.row())
     })
 
-    if world is some(shown) {
-      to = shown.progress()
-      @strands.draw(
-        edit pass,
-        shot,
-        to.to_int_clamped() - 60,
-        to,
-        fiber => wet_shine(fiber, 60, tint),
-      )
-    }
+    if world is some(shown) { @draw_wet_silk(edit pass, shot, shown, cocoon.tint) }
   })
+}
+
+inline fn blurrable_picture(edit frame: Frame, draw: fn(edit RenderPass)) -> Texture {
+  sampler = Sampler { repeats: false, srgb: false }
+  frame.render_to_texture(frame.width, frame.height, transparent, draw, sampler: sampler)
 }
 
 fn Painter.add_up_silk(self, edit pass: RenderPass, shot: Shot, world: World) {
@@ -95,49 +60,42 @@ fn Painter.add_up_silk(self, edit pass: RenderPass, shot: Shot, world: World) {
   @strands.draw(edit pass, shot, 0, world.progress(), fiber => sums_of(fiber, center, curve))
 }
 
-// The amount of silk within a couple of centimeters, with what's nearer counting for more.
-fn silk_around(sums: Texture, uv: Vec2, shot: Shot) -> F32 {
-  var total: F32 = 0
-  for k in 0..32 {
-    radius = ((F32(k) + 0.5) / 32).pow(1.3) * 22
-    there = sums.sample(
-      uv + direction(F32(k) * 2.4) * radius / shot.camera.size,
-      shot.blur(1.5 + radius * 0.4),
-    )
-    total += tanh((there.r + there.g) / 14) * 14 / 32
-  }
-
-  total
+// A small picture, with the silk's glow in its colors and the shadows in its alpha.
+fn Painter.ambience(self, edit frame: Frame, cocoon: Cocoon, caterpillar: Caterpillar?) -> Texture {
+  frame.render_to_texture(320, 240, transparent, (edit pass) => {
+    pass.camera = cocoon.shot.camera
+    pass.fill_with_alpha(:replace, pixel => cocoon.glow(pixel.uv).with_alpha(0))
+    @props.draw_shadows(edit pass)
+    if caterpillar is some(body) { body.draw_shadow(edit pass) }
+  })
 }
 
-fn cocoon_color(sums: Texture, worm: Texture, uv: Vec2, shot: Shot, tint: Tint) -> Rgba {
-  (here, nearby) = (sums.sample(uv), sums.sample(uv, shot.blur(0.9)))
-  back = layer_color(here.r, here.b, nearby.r, tint)
-  front = layer_color(here.g, here.a, nearby.g, tint)
-
-  // The thicker the wall, the more the worm is only a shadow on it.
-  body = smoothed(worm, uv, shot, nearby.g * 0.22)
-  inside = body + back * (1 - body.a)
-  shade = rgb(1, 1, 1).mix(tint.deep * 0.55, body.a * smoothstep(0.3, 2.5, nearby.g) * 0.75)
-  silk = (front + inside * (1 - front.a)) * shade.opaque()
-  silk.rgb().map(soften).with_alpha(silk.a)
+// All that's under the silk.
+fn Painter.table(self, edit frame: Frame, shot: Shot, ambience: Texture) -> Texture {
+  frame.render_to_texture(frame.width, frame.height, transparent, (edit pass) => {
+    pass.camera = shot.camera
+    pass.fill(pixel => cloth_color(pixel.position_2d(), shot))
+    @props.draw_floors(edit pass, shot)
+    pass.fill_with_alpha(:alpha, pixel => black.with_alpha(ambience.sample(pixel.uv).a * 0.75))
+    @props.draw(edit pass, shot)
+  })
 }
 
-// A picture that's blurred by about this many millimeters, and by half a pixel at the least.
-fn smoothed(picture: Texture, uv: Vec2, shot: Shot, blur: F32) -> Rgba {
-  radius = max(blur, shot.pixel * 0.62)
-  var total = transparent
-  for k in 0..6 {
-    total += picture.sample(
-      uv + direction(F32(k) * tau / 6) * radius / shot.camera.size,
-      shot.blur(radius),
-    )
-  }
-
-  total / 6
+fn Painter.draw_wet_silk(self, edit pass: RenderPass, shot: Shot, world: World, tint: Tint) {
+  if world.is_finished() { return }
+  (trail, tip) = (60, world.progress())
+  from = tip.to_int_clamped() - trail
+  @strands.draw(edit pass, shot, from, tip, fiber => wet_shine(fiber, F32(trail), tint))
 }
 
-// Lets bright colors fade gently toward white, instead of being cut off.
-fn soften(amount: F32) -> F32 {
-  if amount < 0.6 { amount } else { 1 - 0.4 * exp((0.6 - amount) / 0.4) }
+// The glow takes the place of some of the lamp's light. If it were only added, amber on indigo
+// would come out mauve.
+fn lit_by(glow: Rgb, surface: Rgb) -> Rgb {
+  surface * (white * exp((glow.r + glow.g + glow.b) * -3) + glow * 7) + glow * 0.2
+}
+
+// Bright colors fade gently toward white, and a little grain keeps dark ones from forming bands.
+fn developed(color: Rgb, seed: Int) -> Rgb {
+  softened = color.map(c => if c < 0.6 { c } else { 1 - 0.4 * exp((0.6 - c) / 0.4) })
+  softened * (0.98 + random(seed) * 0.04)
 }

@@ -7,7 +7,7 @@ import ./strands { Fiber }
 // Silk is `pale` where it's thin, and `deep` where the light has come through many layers.
 pub data Tint { pale: Rgb, deep: Rgb }
 
-pub const golden = Tint { pale: rgb(1, 0.9, 0.66), deep: rgb(1, 0.52, 0.09) }
+pub const golden = Tint { pale: rgb(1, 0.9, 0.66), deep: rgb(1, 0.46, 0.05) }
 
 // What one fiber adds to the sums. `center` is that of an oval, and `curve` is 0 for a flat sheet.
 pub fn sums_of(fiber: Fiber, center: Vec3, curve: F32) -> Rgba {
@@ -16,7 +16,7 @@ pub fn sums_of(fiber: Fiber, center: Vec3, curve: F32) -> Rgba {
 
   // The far wall is seen from inside, so it faces the other way.
   facing = vec3(0, 0, 1).mix(outward * mix(-0.6, 1, smoothstep(-5, 0, fiber.at.z)), curve)
-  lit = 0.62 + 0.42 * facing.dot(toward_lamp)
+  lit = 0.56 + 0.48 * facing.dot(toward_lamp)
 
   // A fiber glints when it lies across the light, which is what gives silk its sheen.
   glint = (1 - fiber.heading.dot(vec3(-0.55, -0.75, 0.36)).powi(2)).powi(14)
@@ -28,14 +28,11 @@ pub fn sums_of(fiber: Fiber, center: Vec3, curve: F32) -> Rgba {
 // would hide its own fibers, so they're brought out by how much the amount differs from that.
 pub fn layer_color(amount: F32, light: F32, nearby: F32, tint: Tint) -> Rgba {
   cover = 1 - 1 / (1 + amount * 1.25)
-  relief = ((amount + 0.6) / (nearby + 0.6)).clamp(0.3, 2).pow(0.9)
-  brightness = light / max(amount, 0.001) * mix(1, relief, smoothstep(0.2, 1.5, nearby))
-  color = tint.pale.mix(tint.deep, (1 - exp(-nearby * 0.28)) * saturate(1.35 - brightness * 0.6))
-  (color * (brightness * cover * 1.25)).with_alpha(cover)
+  relief = ((amount + 0.4) / (nearby + 0.4)).clamp(0.3, 2.2).pow(1.1)
+  brightness = light / max(amount, 0.001) * mix(1, relief, smoothstep(0.1, 1, nearby))
+  depth = (1 - exp(-nearby * 0.7 - 0.3)) * saturate(1.55 - brightness * 0.66)
+  (tint.pale.mix(tint.deep, depth) * (brightness * cover * 1.42)).with_alpha(cover)
 }
-
-// The light that silk throws on what's around it.
-pub fn glow(amount: F32, tint: Tint) -> Rgb { tint.pale.mix(tint.deep, 0.8) * (amount * 0.014) }
 
 // Silk that has only just been laid is wet, and shines. That lasts for `trail` bends.
 pub fn wet_shine(fiber: Fiber, trail: F32, tint: Tint) -> Rgba {

@@ -36,10 +36,12 @@ pub fn Strands.wind(edit self, thread: Thread, first_eight: Int) {
   @wound = count
 }
 
-// The scaffold is coarse. In the wall, a loop here and there is stouter than the rest.
+// The thread grows finer as the worm empties, though a loop here and there is stouter than the
+// rest.
 fn gauge_at(bend: Int, first_eight: Int) -> F32 {
-  if bend <= first_eight { return 0.016 + random(bend / 24) * 0.014 }
-  0.007 + random((bend - first_eight) / bends_per_eight).powi(8) * 0.03
+  if bend <= first_eight { return 0.01 + random(bend / 24).powi(2) * 0.018 }
+  eight = (bend - first_eight) / bends_per_eight
+  (0.003 + 0.008 / (1 + F32(eight) / 500)) * (0.8 + random(eight).powi(16) * 7)
 }
 
 // A place on the thread. `behind` is how many bends it is from the tip.
