@@ -2,9 +2,11 @@
 import browser
 import gpu
 import graphics
+import widgets/tooltips
+import ./controls/transport { Figures, Transport }
 import ./lens { Lens }
 import ./picture/painter { Painter }
-import ./playhead { Playhead }
+import ./player
 import ./scene { Example }
 import ./world { World }
 
@@ -31,7 +33,7 @@ task play {
   run while @has_gpu == true and @screen is some(canvas)
 
   scene = Example.fork.scene()
-  var painter = Painter.new(scene.supports), world = World.of(scene), playhead = Playhead.at(0)
+  var painter = Painter.new(scene.supports), world = World.of(scene)
   var last_frame = await Window.next_frame()
   loop {
     now = await Window.next_frame()
@@ -39,19 +41,35 @@ task play {
     // A hidden tab gets no frames, so the gap is limited.
     seconds = min(now - last_frame, 250) / 1000
     last_frame = now
-    if edit world is some(working) {
-      playhead.advance(seconds, working.is_spinning(), true)
-      working.show(playhead.spent, ease: playhead.head_ease(seconds))
-    }
-
+    if edit world is some(working) { player.advance(edit working, seconds) }
     graphics.resize_to_display(canvas, most_pixels)
     painter.draw(canvas, Lens {}, world)
   }
 }
 
 view Page() {
-  <main>
-    <canvas role="img" aria-label="Twigs on an indigo cloth" on.mount={@screen = element}></canvas>
-    if @has_gpu == false { <p role="alert">"This page needs WebGPU."</p> }
+  <main class="dark">
+    <canvas
+      role="img"
+      aria-label="A silkworm spinning its cocoon"
+      on.mount={@screen = element}
+    ></canvas>
+    if @has_gpu == false {
+      <p class="no-gpu" role="alert">"This page needs WebGPU."</p>
+    } else {
+      <div class="overlay">
+        <header>
+          <div class="caption">
+            <h1>"Cocoon in Any Corner"</h1>
+            <p role="status">{player.report.stage.sentence}</p>
+            <Figures/>
+          </div>
+        </header>
+        <footer>
+          <div class="panel dock"><Transport/></div>
+        </footer>
+      </div>
+    }
+    <tooltips.Tooltips/>
   </main>
 }

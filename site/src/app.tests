@@ -45,6 +45,7 @@ fn colors_around(tab: BrowserTab, x: F64, y: F64) -> List<TestColor> {
 test "the first screen has a worm among twigs and leaves, on an indigo cloth" {
   set_time_limit(2m)
   tab = open_table()
+  wait(1s)
   draw(tab)
   expect is_cloth(color_at_mm(tab, 50, 30))
   expect is_brown(color_at_mm(tab, -45, 29.5))
@@ -52,14 +53,77 @@ test "the first screen has a worm among twigs and leaves, on an indigo cloth" {
   expect is_green(color_at_mm(tab, 40, -35.5))
 }
 
-test "silk builds up into a bright oval between the twigs" {
+fn figures(tab: BrowserTab) -> List<Text> { tab.texts(css(".figures dd")) }
+fn status(tab: BrowserTab) -> Text { tab.texts(css(".caption [role=status]")).join("") }
+
+// The worm may need as many as 40 frames to catch up.
+fn scrub(tab: BrowserTab, notch: Int) {
+  tab.type("Follow the thread", "{notch}")
+  wait(5s)
+}
+
+fn is_golden(color: TestColor) -> Bool {
+  color.r > 190 and color.g > 110 and color.r > color.b + 40
+}
+
+test "at the end of the thread there's a glowing oval, and scrubbing back unspins it" {
   set_time_limit(3m)
   tab = open_table()
-  tab.set_frame_rate(4)
-  wait(80s)
+  scrub(tab, 1000)
   draw(tab)
-  expect color_at_mm(tab, 3, 7).r > 190
-  expect is_cloth(color_at_mm(tab, 50, 30))
+  expect status(tab) == "The cocoon is finished, and it's all one thread."
+  [thread, eights, evenness] = figures(tab) else panic("there are three figures")
+  expect thread == "600.0 m" and eights.starts_with("29,")
+  expect 90 <= (evenness.replace("%", "").to_int() else 0) < 100
+  for (x, y) in [(3.0, 8.0), (-11.0, 13.0), (17.0, 2.0), (1.0, 0.0)] {
+    expect is_golden(color_at_mm(tab, x, y))
+  }
+
+  halo = color_at_mm(tab, -2, -7)
+  expect halo.r > halo.b and is_cloth(color_at_mm(tab, 50, 30))
+
+  scrub(tab, 0)
+  draw(tab)
+  expect status(tab) == "Tying a scaffold to what it can reach."
+  expect figures(tab) == ["0.00 m", "0", "0%"]
+  expect colors_around(tab, 3, 7).count(is_golden) == 0 and is_cloth(color_at_mm(tab, -2, -7))
+}
+
+test "it plays, pauses, holds where it's scrubbed to, and can keep to a real worm's pace" {
+  set_time_limit(2m)
+  tab = open_table()
+  expect status(tab) == "Swinging in figure eights, toward the thinnest part of the wall."
+  scrub(tab, 250)
+  expect figures(tab)[0] == "9.38 m"
+
+  tab.click("Slow")
+  tab.click("Play")
+  wait(10s)
+  tab.click("Pause")
+  expect figures(tab)[0] is "9.63 m" | "9.64 m"
+
+  tab.click("Slow")
+  tab.click("Play")
+  wait(10s)
+  tab.click("Pause")
+  expect figures(tab)[0] == "10.2 m"
+  wait(2s)
+  expect figures(tab)[0] == "10.2 m"
+
+  tab.click("From the beginning")
+  wait(1s)
+  expect figures(tab)[0] == "0.05 m"
+}
+
+test "when the GPU is lost and comes back, the work is where it was left" {
+  set_time_limit(2m)
+  tab = open_table()
+  scrub(tab, 400)
+  tab.lose_gpu()
+  wait(10s)
+  draw(tab)
+  expect figures(tab)[0] == "38.4 m"
+  expect colors_around(tab, 3, 7).count(is_cloth) < 4
 }
 
 test "a browser without a GPU is told what it needs" {

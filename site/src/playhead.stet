@@ -31,3 +31,15 @@ pub fn Playhead.advance(edit self, seconds: F64, is_spinning: Bool, may_hurry: B
   @was_spinning = is_spinning
   @spent = (F64(@spent) + @pace() * seconds).round().to_int_clamped(0, supply)
 }
+
+// The scrubber has this many notches. They're closest together at the start, where a few meters of
+// thread make the whole scaffold and the first layer.
+pub const notches = 1000
+
+pub fn silk_at_notch(notch: Int) -> Silk {
+  ((F64(notch) / F64(notches)).powi(3) * F64(supply)).round().to_int_clamped(0, supply)
+}
+
+pub fn notch_of(spent: Silk) -> Int {
+  ((F64(spent) / F64(supply)).cbrt() * F64(notches)).round().to_int_clamped(0, notches)
+}

@@ -17,3 +17,8 @@ test "when it's told not to hurry, it keeps to 26 mm a second" {
   play(edit playhead, 100, true, may_hurry: false)
   expect playhead.spent == 2_601_000
 }
+
+test "the scrubber runs from the thread's beginning to its end, and stays on the notch it's put at" {
+  expect [0, 500, notches].map(silk_at_notch) == [0, 75_000_000, supply]
+  for notch in 1..=notches { expect notch_of(silk_at_notch(notch)) == notch }
+}

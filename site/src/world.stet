@@ -6,6 +6,7 @@ import ./body { Body }
 import ./rules/thread { Silk, supply }
 import ./scene { Scene }
 import ./support { limbs_of }
+import ./worm/spinning { Turn }
 import ./worm/worm { Worm }
 
 // After a long jump ahead, the worm catches up by this much a frame, so that the page stays lively.
@@ -53,4 +54,10 @@ pub fn World.tip(self) -> Vec3 {
 // Whether the scaffold is finished, at the moment that's shown.
 pub fn World.is_spinning(self) -> Bool {
   @worm.spinner is some(spinner) and @shown >= @worm.thread.bends[spinner.first_bend].spent
+}
+
+// The worm's latest choice of a patch, at the moment that's shown.
+pub fn World.last_turn(self) -> read Turn? {
+  some(spinner) = @worm.spinner else return none
+  spinner.turns.get(spinner.turns.partition_point(turn => turn.spent <= @shown) - 1)
 }

@@ -1,0 +1,58 @@
+// The controls for playing and scrubbing, and the figures that go with them.
+import icons { Icon }
+import ../player
+import ../playhead { notch_of, notches, silk_at_notch }
+import ../report { meters }
+
+pub view Transport() {
+  live is_moving = player.is_playing and not player.is_finished
+  live label = if player.is_finished { "Play again" } else if @is_moving { "Pause" } else { "Play" }
+  live notch = notch_of(player.playhead.spent)
+
+  <div class="transport">
+    <button
+      class="icon primary"
+      aria-label={@label}
+      data-tip={@label}
+      on.click={player.play_or_pause()}
+    >
+      <Icon name={if @is_moving { icons.pause } else { icons.play }}/>
+    </button>
+    <button
+      class="icon ghost"
+      aria-label="From the beginning"
+      data-tip="From the beginning"
+      on.click={player.start_over()}
+    >
+      <Icon name={icons.skip_back}/>
+    </button>
+    <input
+      type="range"
+      aria-label="Follow the thread"
+      aria-valuetext={meters(player.playhead.spent)}
+      min="0"
+      max={notches}
+      style.--filled="{F64(@notch) * 100 / F64(notches)}%"
+      value={@notch}
+      on.input={player.scrub_to(silk_at_notch(value))}
+    />
+    <button
+      class="ghost"
+      aria-pressed={player.is_slow}
+      data-tip="Keep to a real worm's pace"
+      on.click={player.toggle_slow()}
+    >
+      <Icon name={icons.snail}/><span class="word">"Slow"</span>
+    </button>
+  </div>
+}
+
+pub view Figures() {
+  <dl class="figures">
+    <div><dt>"Thread"</dt><dd>{meters(player.report.spent)}</dd></div>
+    <div><dt>"Figure eights"</dt><dd>{player.report.eights.with_commas()}</dd></div>
+    <div data-tip="The thinnest patch of the wall, compared with the average">
+      <dt>"Evenness"</dt><dd>"{player.report.evenness}%"</dd>
+    </div>
+  </dl>
+}

@@ -1,0 +1,42 @@
+// The state of playing and scrubbing.
+import ./playhead { Playhead }
+import ./report { Report }
+import ./rules/thread { Silk }
+import ./world { World }
+
+// The page opens with the scaffold up and the first eights laid, so that there's something to see.
+pub var playhead = Playhead.at(15_000_000)
+pub var is_playing = true
+pub var is_slow = false
+pub var report = Report {}
+
+pub live is_finished = @report.stage is :finished_oval | :finished_sheet
+
+pub fn start_over() {
+  @playhead = Playhead.at(0)
+  @is_playing = true
+}
+
+pub fn play_or_pause() {
+  if @is_finished { return start_over() }
+  @playhead = Playhead.at(@playhead.spent)
+  @is_playing = not @is_playing
+}
+
+pub fn toggle_slow() { @is_slow = not @is_slow }
+
+// Scrubbing holds the thread where it's let go.
+pub fn scrub_to(spent: Silk) {
+  @playhead = Playhead.at(spent)
+  @is_playing = false
+}
+
+// Moves the world on by one frame.
+pub fn advance(edit world: World, seconds: F64) {
+  if @is_playing {
+    @playhead.advance(seconds, world.is_spinning(), not @is_slow)
+  }
+
+  world.show(@playhead.spent, ease: @playhead.head_ease(seconds))
+  @report = Report.of(world)
+}

@@ -1,0 +1,44 @@
+// What the page says about the moment that's shown.
+import ./rules/thread { Silk }
+import ./world { World }
+import ./worm/spinning { bends_per_eight }
+
+pub table Stage  | sentence: Str {
+  no_worm        | "There's no silkworm yet."
+  stranded       | "It has nothing within reach to tie to, or no room to work."
+  rigging        | "Tying a scaffold to what it can reach."
+  closing_oval   | "Swinging in figure eights, toward the thinnest part of the wall."
+  laying_sheet   | "These supports won't hold an oval, so it's laying a flat sheet."
+  finished_oval  | "The cocoon is finished, and it's all one thread."
+  finished_sheet | "The sheet is finished, and it's all one thread."
+}
+
+// `evenness` is the thinnest patch's thickness, as a percentage of the average.
+pub data Report { stage: Stage = :no_worm, spent: Silk = 0, eights: Int = 0, evenness: Int = 0 }
+
+pub fn Report.of(world: World) -> Report {
+  is_oval = world.worm.site is :oval(_)
+  some(spinner) = world.worm.spinner else return Report { stage: :rigging, spent: world.shown }
+  if not world.is_spinning() { return Report { stage: :rigging, spent: world.shown } }
+  stage: Stage = match (world.is_finished(), is_oval) {
+    (false, true) => :closing_oval
+    (false, false) => :laying_sheet
+    (true, true) => :finished_oval
+    (true, false) => :finished_sheet
+  }
+
+  Report {
+    stage,
+    spent: world.shown,
+    eights: (world.worm.thread.bend_at(world.shown) - spinner.first_bend) / bends_per_eight,
+    evenness: world.last_turn().map(turn => evenness(turn.thicknesses)) else 0,
+  }
+}
+
+fn evenness(thicknesses: [Int]) -> Int {
+  (thicknesses.min() else 0) * thicknesses.size * 100 / max(thicknesses.sum(), 1)
+}
+
+pub fn meters(silk: Silk) -> Text {
+  "{(F64(silk) / 1e6).to_fixed(if silk < 10_000_000 { 2 } else { 1 })} m"
+}
