@@ -29,6 +29,11 @@ canvas { position: fixed; inset: 0; width: 100%; height: 100%; touch-action: non
 .figures dt { font-size: 12px; color: #a3abc2; }
 .figures dd { margin: 0; font-size: 18px; font-variant-numeric: tabular-nums; color: #ffd98a; }
 
+canvas.tool-twig, canvas.tool-corner { cursor: crosshair; }
+.toolbar { display: flex; align-items: center; gap: 2px; }
+.panel hr { align-self: stretch; margin: 6px 4px; border: 0; border-left: 1px solid rgb(255 255 255 / 0.14); }
+.hint { margin: 0; color: #cfc6b4; text-align: center; text-shadow: 0 1px 6px #060a18, 0 0 3px #060a18; }
+
 .dock { width: min(100%, 980px); display: flex; align-items: center; gap: 4px; }
 .transport { flex: 1; display: flex; align-items: center; gap: 4px; }
 
@@ -48,6 +53,7 @@ canvas { position: fixed; inset: 0; width: 100%; height: 100%; touch-action: non
 
 @media (max-width: 760px) {
   .overlay { padding: 10px; }
+  .overlay > header { flex-direction: column; }
   .caption h1 { font-size: 20px; }
   .word { position: absolute; clip-path: inset(50%); white-space: nowrap; }
 }

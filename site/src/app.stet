@@ -3,17 +3,20 @@ import browser
 import gpu
 import graphics
 import widgets/tooltips
+import ./body { Body }
+import ./controls/table_top { TableTop }
+import ./controls/toolbar { Hint, Toolbar }
 import ./controls/transport { Figures, Transport }
 import ./lens { Lens }
-import ./picture/painter { Painter }
+import ./picture/painter { Painter, Sight }
 import ./player
-import ./scene { Example }
+import ./studio
 import ./world { World }
+import ./worm/survey { Prospect }
 
 // Every loop of silk is drawn afresh in each frame, so a very large screen gets fewer pixels.
 const most_pixels = 3_000_000
 
-var screen: HTMLCanvasElement? = none
 var has_gpu: Bool? = none
 
 // A browser may take its GPU away, as after a long sleep, and then have none for a while.
@@ -30,10 +33,10 @@ task find_gpu {
 }
 
 task play {
-  run while @has_gpu == true and @screen is some(canvas)
+  run while @has_gpu == true and table_top.canvas is some(canvas)
+  restart on studio.scene
 
-  scene = Example.fork.scene()
-  var painter = Painter.new(scene.supports), world = World.of(scene)
+  var painter = Painter.new(), world = World.of(studio.scene)
   var last_frame = await Window.next_frame()
   loop {
     now = await Window.next_frame()
@@ -41,19 +44,35 @@ task play {
     // A hidden tab gets no frames, so the gap is limited.
     seconds = min(now - last_frame, 250) / 1000
     last_frame = now
-    if edit world is some(working) { player.advance(edit working, seconds) }
+    if edit world is some(working) {
+      player.advance(edit working, seconds)
+    } else {
+      player.stand_by(studio.scene.worm is not none)
+    }
+
     graphics.resize_to_display(canvas, most_pixels)
-    painter.draw(canvas, Lens {}, world)
+    painter.draw(canvas, sight_of(world, F32(now / 1000)), world)
+  }
+}
+
+// A worm that can't begin casts about where it was put, inside a ring that shows its reach.
+fn sight_of(world: World?, time: F32) -> Sight {
+  stranded = if world is none { studio.scene.worm } else { none }
+  Sight {
+    lens: Lens {},
+    supports: studio.supports,
+    body: if stranded is some(put) { Body.lying_at(put, time: time) } else { world?.body },
+    prospect: if studio.prospect is none {
+      stranded.map(put => Prospect { put, site: none })
+    } else {
+      studio.prospect
+    },
   }
 }
 
 view Page() {
   <main class="dark">
-    <canvas
-      role="img"
-      aria-label="A silkworm spinning its cocoon"
-      on.mount={@screen = element}
-    ></canvas>
+    <TableTop/>
     if @has_gpu == false {
       <p class="no-gpu" role="alert">"This page needs WebGPU."</p>
     } else {
@@ -64,8 +83,10 @@ view Page() {
             <p role="status">{player.report.stage.sentence}</p>
             <Figures/>
           </div>
+          <Toolbar/>
         </header>
         <footer>
+          <Hint/>
           <div class="panel dock"><Transport/></div>
         </footer>
       </div>

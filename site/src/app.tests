@@ -33,6 +33,7 @@ fn color_at_mm(tab: BrowserTab, x: F64, y: F64) -> TestColor {
 
 fn is_cloth(color: TestColor) -> Bool { color.b > color.r + 10 and color.b < 90 }
 fn is_brown(color: TestColor) -> Bool { color.r > color.g > color.b and 50 < color.r < 200 }
+fn is_chalk(color: TestColor) -> Bool { color.b > 150 and color.b > color.r + 15 }
 fn is_green(color: TestColor) -> Bool { color.g > color.r and color.g > color.b + 10 }
 
 fn is_ivory(color: TestColor) -> Bool { color.r > 170 and color.g > 160 and color.b > 130 }
@@ -124,6 +125,86 @@ test "when the GPU is lost and comes back, the work is where it was left" {
   draw(tab)
   expect figures(tab)[0] == "38.4 m"
   expect colors_around(tab, 3, 7).count(is_cloth) < 4
+}
+
+fn point_at_mm(tab: BrowserTab, x: F64, y: F64) {
+  (across, down) = pixel_of(x, y)
+  tab.point_at(css("canvas"), across, down)
+}
+
+fn drag(tab: BrowserTab, places: [(F64, F64)]) {
+  for k, (x, y) in places {
+    point_at_mm(tab, x, y)
+    if k == 0 { tab.pointer_down() }
+  }
+
+  tab.pointer_up()
+  wait(300ms)
+}
+
+fn load(tab: BrowserTab, scene: Str) {
+  tab.click("Scenes")
+  tab.click(scene)
+  wait(300ms)
+}
+
+test "a worm that's put by one drawn twig lays a sheet along it, and lies on top" {
+  set_time_limit(3m)
+  tab = open_table()
+  load(tab, "Empty table")
+  expect status(tab) == "Set out a few twigs or the corner of a box, and put a silkworm there."
+  drag(tab, [(-45, 12), (-15, 12), (15, 12), (45, 12)])
+  draw(tab)
+  expect is_brown(color_at_mm(tab, -40, 12)) and is_cloth(color_at_mm(tab, 0, 18))
+
+  drag(tab, [(0, 8)])
+  expect status(tab) == "Tying a scaffold to what it can reach."
+  scrub(tab, 800)
+  draw(tab)
+  expect status(tab) == "These supports won't hold an oval, so it's laying a flat sheet."
+  expect colors_around(tab, 0, 11).count(is_golden) > 20
+  expect is_cloth(color_at_mm(tab, -45, -10))
+}
+
+test "the corner of a box can be drawn, and shows where an oval would go before the worm is put" {
+  set_time_limit(3m)
+  tab = open_table()
+  load(tab, "Empty table")
+  tab.click("Box")
+  drag(tab, [(-20, 25), (0, 10), (40, -20)])
+  tab.click("Silkworm")
+  point_at_mm(tab, -40, 10)
+  expect tab.is_visible("Here it could only spin a flat sheet.")
+  point_at_mm(tab, 0, 12)
+  expect tab.is_visible("Here it would spin an oval.")
+  draw(tab)
+  (wall, floor) = (color_at_mm(tab, 30, 23.7), color_at_mm(tab, 30, -5))
+  expect wall.r > 130 and wall.r > wall.b + 40 and 25 < floor.r < 90 and floor.r > floor.b
+  expect List
+    .filled_by(40, k => color_at_mm(tab, F64(k) / 4 - 5, 1.8 + F64(k % 8) / 6))
+    .any(is_chalk)
+
+  drag(tab, [(0, 12)])
+  scrub(tab, 300)
+  expect status(tab) == "Swinging in figure eights, toward the thinnest part of the wall."
+}
+
+test "a worm with nothing in reach waits, and Undo goes back to the work that was under way" {
+  set_time_limit(2m)
+  tab = open_table()
+  expect tab.is_disabled("Undo")
+  scrub(tab, 400)
+  load(tab, "Empty table")
+  drag(tab, [(10, 10)])
+  draw(tab)
+  expect status(tab) == "It has nothing within reach to tie to, or no room to work."
+  expect colors_around(tab, 10, 10).count(is_ivory) >= 5
+
+  tab.click("Undo")
+  tab.click("Undo")
+  tab.click("Pause")
+  wait(1s)
+  expect figures(tab)[0] == "38.4 m" and tab.is_disabled("Undo")
 }
 
 test "a browser without a GPU is told what it needs" {

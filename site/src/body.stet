@@ -1,11 +1,14 @@
 // The worm's body: a chain of joints that follows its head, and curls up to fit its room.
 import math { pi }
-import shading { Vec3, direction, mix, sin, vec3 }
+import shading { Vec2, Vec3, direction, mix, sin, vec2, vec3 }
 import ./worm/sheet { Sheet }
 import ./worm/shell { Shell }
 import ./worm/survey { Site, body_radius }
 
 pub const joint_count = 14
+
+const longest_link: F32 = 2.5
+const shortest_link: F32 = 1.75
 
 // The radius of the tightest circle that its middle can bend round, in millimeters.
 const tightest_curl: F32 = 4.8
@@ -19,19 +22,22 @@ const profile: [F32; joint_count] = [
 // `spent` is the share of its silk that it has used, which is what makes it shrink.
 pub type Body { pub readonly joints: List<Vec3>, pub readonly spent: F32 = 0 }
 
-// A worm that has just been put down lies in a gentle curve.
-pub fn Body.lying_at(middle: Vec3) -> Body {
-  Body {
-    joints: List.filled_by(joint_count, k => {
-      along = direction(F32(k) * 0.14 + 0.6)
-      middle + vec3(along.x * 17, 14 - along.y * 17, 0)
-    }),
+// A worm that has just been put down lies in a gentle curve. Until it finds something to tie to, it
+// casts about with its head as `time` goes by.
+pub fn Body.lying_at(middle: Vec2, time: F32 = 0) -> Body {
+  var joints = List<Vec3>(), at = middle + vec2(-15, 4), heading: F32 = -0.6
+  for k in 0..joint_count {
+    joints.push(Vec3.of(at, 0))
+    heading += 0.09 + sin(time * 1.9 - F32(k) * 0.3) * 0.3 * (F32(k) / joint_count).powi(3)
+    at += direction(heading) * longest_link
   }
+
+  Body { joints: joints.reversed() }
 }
 
 pub fn Body.radius(self, joint: Int) -> F32 { profile[joint] * body_radius * mix(1, 0.9, @spent) }
 
-fn Body.link(self) -> F32 { mix(2.5, 1.75, @spent.sqrt()) }
+fn Body.link(self) -> F32 { mix(longest_link, shortest_link, @spent.sqrt()) }
 
 // Moves the body on by one frame, with its head going `ease` of the way to the tip of the thread.
 pub fn Body.follow(edit self, tip: Vec3, spent: F32, site: Site, ease: F32) {

@@ -10,6 +10,15 @@ pub fn Lens.camera(self, window: Vec2) -> Camera2d {
   Camera2d { top_left: @center - size / 2, size }
 }
 
+// The place under a point of the window. A drag can go far outside that, so it's kept on the table.
+pub fn Lens.place_at(self, point: Vec2, window: Vec2) -> Vec2 {
+  place = @center + (point - window / 2) * (@span / max(min(window.x, window.y), 1))
+  place.map(coordinate => coordinate.clamp(-400, 400))
+}
+
+expect Lens { center: vec2(10, 0), span: 50 }.place_at(vec2(0, 100), vec2(200, 100))
+  == vec2(-40, 25)
+
 test "the span fits the window's shorter side" {
   lens = Lens { center: vec2(10, 0), span: 50 }
   expect lens.camera(vec2(200, 100)) == Camera2d { top_left: vec2(-40, -25), size: vec2(100, 50) }

@@ -12,10 +12,12 @@ pub var report = Report {}
 
 pub live is_finished = @report.stage is :finished_oval | :finished_sheet
 
-pub fn start_over() {
-  @playhead = Playhead.at(0)
+pub fn play_from(spent: Silk) {
+  @playhead = Playhead.at(spent)
   @is_playing = true
 }
+
+pub fn start_over() { play_from(0) }
 
 pub fn play_or_pause() {
   if @is_finished { return start_over() }
@@ -29,6 +31,11 @@ pub fn toggle_slow() { @is_slow = not @is_slow }
 pub fn scrub_to(spent: Silk) {
   @playhead = Playhead.at(spent)
   @is_playing = false
+}
+
+// There's nothing to play until a worm is put where it can begin.
+pub fn stand_by(has_worm: Bool) {
+  @report = Report { stage: if has_worm { :stranded } else { :no_worm } }
 }
 
 // Moves the world on by one frame.

@@ -4,7 +4,7 @@ import ./world { World }
 import ./worm/spinning { bends_per_eight }
 
 pub table Stage  | sentence: Str {
-  no_worm        | "There's no silkworm yet."
+  no_worm        | "Set out a few twigs or the corner of a box, and put a silkworm there."
   stranded       | "It has nothing within reach to tie to, or no room to work."
   rigging        | "Tying a scaffold to what it can reach."
   closing_oval   | "Swinging in figure eights, toward the thinnest part of the wall."

@@ -22,7 +22,7 @@ pub fn World.of(scene: Scene) -> World? {
   put = try scene.worm
   seed = (put.x * 1000 + put.y * 37).to_int_clamped()
   worm = try Worm.settle(limbs_of(scene.supports), put, seed)
-  World { worm, body: Body.lying_at(Vec3.of(put, 0)) }
+  World { worm, body: Body.lying_at(put) }
 }
 
 // Shows the thread as far as `spent`, or as near to that as it can for now. The worm's head goes

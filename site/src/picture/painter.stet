@@ -2,30 +2,38 @@
 import browser
 import graphics { Frame, RenderPass, Sampler, Texture }
 import shading { Rgb, Vec3, black, exp, random, transparent, vec2, white }
+import ../body { Body }
 import ../lens { Lens }
 import ../support { Support }
 import ../world { World }
+import ../worm/survey { Prospect }
 import ./caterpillar { Caterpillar }
 import ./cloth { cloth_color }
 import ./cocoon { Cocoon }
+import ./guides { draw_guides }
 import ./light { Shot }
 import ./props { Props }
 import ./silk { Tint, golden, sums_of, wet_shine }
 import ./strands { Strands }
 
-pub type Painter { props: Props, strands: Strands = Strands.new() }
+// All that's in a frame apart from the silk.
+pub data Sight { lens: Lens, supports: List<Support>, body: Body?, prospect: Prospect? }
 
-pub fn Painter.new(supports: [Support]) -> Painter { Painter { props: Props.new(supports) } }
+// A painter keeps one world's thread on the GPU, so a new world needs a new painter.
+pub type Painter { props: Props, strands: Strands }
 
-pub fn Painter.draw(edit self, canvas: HTMLCanvasElement, lens: Lens, world: World?) {
+pub fn Painter.new() -> Painter { Painter { props: Props.new([]), strands: Strands.new() } }
+
+pub fn Painter.draw(edit self, canvas: HTMLCanvasElement, sight: Sight, world: World?) {
+  if @props.supports != sight.supports { @props = Props.new(sight.supports) }
   if world is some(shown) {
     @strands.wind(shown.worm.thread, shown.worm.spinner?.first_bend else Int.max_value())
   }
 
   var frame = Frame.new(canvas)
-  camera = lens.camera(vec2(F32(frame.width), F32(frame.height)))
+  camera = sight.lens.camera(vec2(F32(frame.width), F32(frame.height)))
   shot = Shot { camera, pixel: camera.size.y / F32(frame.height) }
-  caterpillar = world.map(shown => Caterpillar.of(shown.body))
+  caterpillar = sight.body.map(Caterpillar.of)
   sums = blurrable_picture(edit frame, (edit pass) => {
     if world is some(shown) { @add_up_silk(edit pass, shot, shown) }
   })
@@ -46,6 +54,7 @@ pub fn Painter.draw(edit self, canvas: HTMLCanvasElement, lens: Lens, world: Wor
     })
 
     if world is some(shown) { @draw_wet_silk(edit pass, shot, shown, cocoon.tint) }
+    if sight.prospect is some(prospect) { draw_guides(edit pass, shot, prospect) }
   })
 }
 

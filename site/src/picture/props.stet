@@ -7,7 +7,12 @@ import ./bark { Leaf, bark_color, leaves_on }
 import ./cardboard { Floor, wall_color }
 import ./light { Shot, shadow_fall }
 
-pub type Props { limbs: gpu.Buffer<Limb>, leaves: gpu.Buffer<Leaf>, floors: gpu.Buffer<Floor> }
+pub type Props {
+  pub readonly supports: List<Support>,
+  limbs: gpu.Buffer<Limb>,
+  leaves: gpu.Buffer<Leaf>,
+  floors: gpu.Buffer<Floor>,
+}
 
 pub fn Props.new(supports: [Support]) -> Props {
   var limbs = List<Limb>(), leaves = List<Leaf>(), floors = List<Floor>()
@@ -21,6 +26,7 @@ pub fn Props.new(supports: [Support]) -> Props {
   }
 
   Props {
+    supports,
     limbs: gpu.Buffer.of(limbs),
     leaves: gpu.Buffer.of(leaves),
     floors: gpu.Buffer.of(floors),

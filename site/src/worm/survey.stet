@@ -88,6 +88,13 @@ fn can_lie(limbs: [Limb], spot: Vec2) -> Bool {
   )
 }
 
+// What a worm would make of being put down at a place.
+pub data Prospect { put: Vec2, site: Site? }
+
+pub fn Prospect.at(limbs: [Limb], put: Vec2) -> Prospect {
+  Prospect { put, site: survey(limbs, put) }
+}
+
 data Fit { chamber: Chamber, clearances: List<F32>, score: F32 }
 
 fn best_shell(limbs: [Limb], put: Vec2) -> Shell? {

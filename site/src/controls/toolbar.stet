@@ -1,0 +1,52 @@
+// The controls for setting out a scene.
+import icons { Icon }
+import widgets/menus
+import ../scene { Example }
+import ../studio { Tool }
+import ../worm/survey { Prospect }
+
+pub view Toolbar() {
+  <div class="panel toolbar" role="toolbar" aria-label="Scene">
+    for tool in Tool.all {
+      <button class="ghost" aria-pressed={studio.tool == tool} on.click={studio.choose(tool)}>
+        match tool {
+          :twig => <Icon name={icons.git_branch}/>
+          :corner => <Icon name={icons.package_open}/>
+          :worm => <Icon name={icons.worm}/>
+        }
+        <span class="word">{tool.label}</span>
+      </button>
+    }
+    <hr/>
+    <menus.Menu class="ghost">
+      view label() { "Scenes" }
+      for example in Example.all {
+        <menus.MenuItem on.click={studio.load(example)}>{example.title}</menus.MenuItem>
+      }
+      <menus.MenuItem on.click={studio.clear()}>"Empty table"</menus.MenuItem>
+    </menus.Menu>
+    <button
+      class="icon ghost"
+      aria-label="Undo"
+      data-tip="Undo"
+      disabled={not studio.can_undo}
+      on.click={studio.take_back()}
+    >
+      <Icon name={icons.undo_2}/>
+    </button>
+  </div>
+}
+
+pub view Hint() {
+  <p class="hint">
+    if studio.prospect is some(prospect) { {forecast(prospect)} } else { {studio.tool.hint} }
+  </p>
+}
+
+fn forecast(prospect: Prospect) -> Str {
+  match prospect.site {
+    some(:oval(_)) => "Here it would spin an oval."
+    some(:sheet(_)) => "Here it could only spin a flat sheet."
+    none => "Here it couldn't begin."
+  }
+}

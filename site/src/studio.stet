@@ -1,0 +1,91 @@
+// The state of setting out a scene. Any change to the scene has the worm begin again.
+import shading { Vec2 }
+import extra/undo
+import ./player
+import ./rules/thread { Silk }
+import ./scene { Example, Scene }
+import ./stroke { Stroke }
+import ./support { limbs_of }
+import ./worm/survey { Prospect }
+
+pub table Tool | label: Str | hint: Str {
+  twig         | "Twig"     | "Drag to draw a twig, and click to put the silkworm down."
+  corner       | "Box"      | "Drag outward from where the box's corner should be."
+  worm         | "Silkworm" | "Click to put the silkworm down."
+}
+
+// Undoing a change also goes back to how far the worm had got.
+data Version { scene: Scene, spent: Silk }
+
+pub var scene = Example.fork.scene()
+pub var tool = Tool.twig
+
+// What a worm would make of the place that the pointer is over.
+pub var prospect: Prospect? = none
+
+var stroke: Stroke? = none
+var history = undo.History<Version>.new(max_steps: 100)
+
+pub live can_undo = @history.can_undo()
+
+// The supports to draw, which include the one that's being dragged out.
+pub live supports = if @stroke?.support() is some(draft) {
+  @scene.supports + [draft]
+} else {
+  copy @scene.supports
+}
+
+pub fn choose(chosen: Tool) {
+  @tool = chosen
+  @prospect = none
+}
+
+fn change_to(take changed: Scene) {
+  @history.record(Version { scene: @scene, spent: player.report.spent })
+  @scene = changed
+  @prospect = none
+  player.start_over()
+}
+
+pub fn load(example: Example) { change_to(example.scene()) }
+
+pub fn clear() {
+  change_to(Scene {})
+  choose(:twig)
+}
+
+pub fn take_back() {
+  var version = Version { scene: @scene, spent: player.report.spent }
+  if not @history.undo(edit version) { return }
+  @scene = version.scene
+  @prospect = none
+  player.play_from(version.spent)
+}
+
+pub fn put_worm(at: Vec2) { change_to(Scene { ..@scene, worm: at }) }
+
+pub fn press(at: Vec2) {
+  if @tool is :twig | :corner { @stroke = Stroke.begin(at, @tool == :corner) }
+}
+
+pub fn drag(to: Vec2) {
+  if edit @stroke is some(current) { current.extend(to) }
+}
+
+pub fn hover(at: Vec2) {
+  if @tool == :worm { @prospect = Prospect.at(limbs_of(@scene.supports), at) }
+}
+
+// The worm can be carried to its place, as well as put there with a click.
+pub fn release(at: Vec2) {
+  if @stroke.take()?.support() is some(drawn) {
+    change_to(Scene { ..@scene, supports: @scene.supports + [drawn] })
+  } else if @tool == :worm {
+    put_worm(at)
+  }
+}
+
+pub fn cancel() {
+  @stroke = none
+  @prospect = none
+}
