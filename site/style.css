@@ -30,7 +30,8 @@ canvas { position: fixed; inset: 0; width: 100%; height: 100%; touch-action: non
 .figures dd { margin: 0; font-size: 18px; font-variant-numeric: tabular-nums; color: #ffd98a; }
 
 canvas.tool-twig, canvas.tool-corner { cursor: crosshair; }
-.toolbar { display: flex; align-items: center; gap: 2px; }
+canvas.tool-move { cursor: grab; }
+.toolbar, .views { display: flex; align-items: center; gap: 2px; }
 .panel hr { align-self: stretch; margin: 6px 4px; border: 0; border-left: 1px solid rgb(255 255 255 / 0.14); }
 .hint { margin: 0; color: #cfc6b4; text-align: center; text-shadow: 0 1px 6px #060a18, 0 0 3px #060a18; }
 

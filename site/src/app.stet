@@ -7,10 +7,11 @@ import ./body { Body }
 import ./controls/table_top { TableTop }
 import ./controls/toolbar { Hint, Toolbar }
 import ./controls/transport { Figures, Transport }
-import ./lens { Lens }
+import ./controls/views { Views }
 import ./picture/painter { Painter, Sight }
 import ./player
 import ./studio
+import ./viewer
 import ./world { World }
 import ./worm/survey { Prospect }
 
@@ -50,6 +51,7 @@ task play {
       player.stand_by(studio.scene.worm is not none)
     }
 
+    viewer.glide(world.map(shown => shown.body.joints[0].xy()), F32(seconds))
     graphics.resize_to_display(canvas, most_pixels)
     painter.draw(canvas, sight_of(world, F32(now / 1000)), world)
   }
@@ -59,7 +61,7 @@ task play {
 fn sight_of(world: World?, time: F32) -> Sight {
   stranded = if world is none { studio.scene.worm } else { none }
   Sight {
-    lens: Lens {},
+    lens: viewer.lens,
     supports: studio.supports,
     body: if stranded is some(put) { Body.lying_at(put, time: time) } else { world?.body },
     prospect: if studio.prospect is none {
@@ -87,7 +89,7 @@ view Page() {
         </header>
         <footer>
           <Hint/>
-          <div class="panel dock"><Transport/></div>
+          <div class="panel dock"><Transport/><hr/><Views/></div>
         </footer>
       </div>
     }

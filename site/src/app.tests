@@ -207,6 +207,42 @@ test "a worm with nothing in reach waits, and Undo goes back to the work that wa
   expect figures(tab)[0] == "38.4 m" and tab.is_disabled("Undo")
 }
 
+test "the table can be dragged and pinched without drawing on it, and then put back" {
+  set_time_limit(3m)
+  tab = open_table()
+  load(tab, "Lone twig")
+  scrub(tab, 0)
+  tab.click("Move")
+  drag(tab, [(0, -20), (0, -10), (0, 0)])
+  draw(tab)
+  expect is_brown(color_at_mm(tab, -44, 34)) and is_cloth(color_at_mm(tab, -44, 14))
+
+  tab.click("Whole scene")
+  tab.click("Twig")
+  wait(3s)
+  tab.finger_down(css("canvas"), 220, 240)
+  tab.finger_down(css("canvas"), 420, 240, finger: 2)
+  tab.finger_move(css("canvas"), 270, 240)
+  tab.finger_move(css("canvas"), 370, 240, finger: 2)
+  tab.finger_up()
+  tab.finger_up(finger: 2)
+  draw(tab)
+  expect is_brown(color_at_mm(tab, -22, 8.5)) and is_cloth(color_at_mm(tab, -44, 14))
+  expect figures(tab)[0] == "0.00 m"
+}
+
+test "a close-up keeps the worm's head in the middle" {
+  set_time_limit(2m)
+  tab = open_table()
+  scrub(tab, 100)
+  tab.click("Close up")
+  wait(8s)
+  draw(tab)
+  head = color_at_mm(tab, 0, 3)
+  expect not is_cloth(head) and head.r > head.b
+  expect colors_around(tab, 0, 3).count(is_ivory) >= 4
+}
+
 test "a browser without a GPU is told what it needs" {
   tab = open_tab("/")
   wait(100ms)

@@ -1,26 +1,37 @@
-// Which part of the table the window shows.
-import shading { Camera2d, Vec2, vec2 }
+// Which part of the table the window shows. A `window` is its size, and a `point` is a place in it,
+// both in pixels.
+import shading { Camera2d, Vec2, mix, vec2 }
+
+const closest: F32 = 12
+const widest: F32 = 180
+
+// How far from the middle of the table the window's center may go.
+const range: F32 = 120
 
 // `span` is how many millimeters fit across the window's shorter side.
 pub data Lens { center: Vec2 = vec2(0, 3), span: F32 = 80 }
 
-// `window` is the window's size, in any unit.
+fn Lens.mm_per_pixel(self, window: Vec2) -> F32 { @span / max(min(window.x, window.y), 1) }
+
 pub fn Lens.camera(self, window: Vec2) -> Camera2d {
-  size = window * (@span / max(min(window.x, window.y), 1))
+  size = window * @mm_per_pixel(window)
   Camera2d { top_left: @center - size / 2, size }
 }
 
-// The place under a point of the window. A drag can go far outside that, so it's kept on the table.
+// The place under a point. A drag can go far outside the window, so it's kept on the table.
 pub fn Lens.place_at(self, point: Vec2, window: Vec2) -> Vec2 {
-  place = @center + (point - window / 2) * (@span / max(min(window.x, window.y), 1))
-  place.map(coordinate => coordinate.clamp(-400, 400))
+  (@center + (point - window / 2) * @mm_per_pixel(window)).map(side => side.clamp(-400, 400))
 }
 
-expect Lens { center: vec2(10, 0), span: 50 }.place_at(vec2(0, 100), vec2(200, 100))
-  == vec2(-40, 25)
+// Magnifies the picture, and moves it so that what was under `from` comes to be under `to`.
+pub fn Lens.dragged(self, from: Vec2, to: Vec2, magnify: F32, window: Vec2) -> Lens {
+  zoomed = Lens { ..self, span: (@span / magnify).clamp(closest, widest) }
+  center = @place_at(from, window) - (to - window / 2) * zoomed.mm_per_pixel(window)
+  Lens { ..zoomed, center: center.map(side => side.clamp(-range, range)) }
+}
 
-test "the span fits the window's shorter side" {
-  lens = Lens { center: vec2(10, 0), span: 50 }
-  expect lens.camera(vec2(200, 100)) == Camera2d { top_left: vec2(-40, -25), size: vec2(100, 50) }
-  expect lens.camera(vec2(100, 200)) == Camera2d { top_left: vec2(-15, -50), size: vec2(50, 100) }
+// Goes a share of the way to another lens, and all the way once it's very near.
+pub fn Lens.toward(self, goal: Lens, share: F32) -> Lens {
+  if (@center - goal.center).length() + (@span - goal.span).abs() < 0.03 { return goal }
+  Lens { center: @center.mix(goal.center, share), span: mix(@span, goal.span, share) }
 }

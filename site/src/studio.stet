@@ -6,12 +6,14 @@ import ./rules/thread { Silk }
 import ./scene { Example, Scene }
 import ./stroke { Stroke }
 import ./support { limbs_of }
+import ./viewer
 import ./worm/survey { Prospect }
 
 pub table Tool | label: Str | hint: Str {
   twig         | "Twig"     | "Drag to draw a twig, and click to put the silkworm down."
   corner       | "Box"      | "Drag outward from where the box's corner should be."
   worm         | "Silkworm" | "Click to put the silkworm down."
+  move         | "Move"     | "Drag to look around, and scroll or pinch to zoom."
 }
 
 // Undoing a change also goes back to how far the worm had got.
@@ -47,11 +49,15 @@ fn change_to(take changed: Scene) {
   player.start_over()
 }
 
-pub fn load(example: Example) { change_to(example.scene()) }
+pub fn load(example: Example) {
+  change_to(example.scene())
+  viewer.go_home()
+}
 
 pub fn clear() {
   change_to(Scene {})
   choose(:twig)
+  viewer.go_home()
 }
 
 pub fn take_back() {

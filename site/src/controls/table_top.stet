@@ -2,30 +2,49 @@
 import browser
 import shading { Vec2, vec2 }
 import extra/gestures
-import ../lens { Lens }
 import ../studio
+import ../viewer
 
 pub var canvas: HTMLCanvasElement? = none
 var pointers = gestures.Pointers.new()
 
+// Whether a second finger has come down since the first, which makes it a pinch and not a stroke.
+var is_pinching = false
+
+fn window_of(event: PointerEvent) -> Vec2 { vec2(F32(event.width), F32(event.height)) }
+
 fn place_of(event: PointerEvent) -> Vec2 {
-  Lens {}.place_at(vec2(F32(event.x), F32(event.y)), vec2(F32(event.width), F32(event.height)))
+  viewer.lens.place_at(vec2(F32(event.x), F32(event.y)), window_of(event))
 }
+
+fn is_looking() -> Bool { @is_pinching or studio.tool == :move }
 
 fn press(event: PointerEvent) {
   if event.button != 0 { return }
   @pointers.press(event)
-  studio.press(place_of(event))
+  @is_pinching = @pointers.count() > 1
+  if @is_pinching { studio.cancel() } else { studio.press(place_of(event)) }
 }
 
 fn move(event: PointerEvent) {
-  if @pointers.move(event) is not none { studio.drag(place_of(event)) }
-  studio.hover(place_of(event))
+  if @pointers.move(event) is some(motion) {
+    if is_looking() { move_lens(motion, event) } else { studio.drag(place_of(event)) }
+  }
+
+  if not is_looking() { studio.hover(place_of(event)) }
+}
+
+fn move_lens(motion: gestures.Motion, event: PointerEvent) {
+  to = vec2(F32(motion.x), F32(motion.y))
+  viewer.drag(to - vec2(F32(motion.dx), F32(motion.dy)), to, F32(motion.scale), window_of(event))
 }
 
 fn lift(event: PointerEvent) {
   if @pointers.count() == 0 { return }
-  if @pointers.lift(event) {
+  (is_tap, was_looking) = (@pointers.lift(event), is_looking())
+  if @pointers.count() == 0 { @is_pinching = false }
+  if was_looking { return }
+  if is_tap {
     studio.cancel()
     studio.put_worm(place_of(event))
   } else {
@@ -46,6 +65,7 @@ pub view TableTop() {
       @pointers.cancel(event)
       studio.cancel()
     }
+    on.wheel.prevent={move_lens(gestures.wheel(event, always_zooms: true), event)}
     on.pointerleave={if @pointers.count() == 0 { studio.cancel() }}
   ></canvas>
 }

@@ -13,6 +13,7 @@ pub view Toolbar() {
           :twig => <Icon name={icons.git_branch}/>
           :corner => <Icon name={icons.package_open}/>
           :worm => <Icon name={icons.worm}/>
+          :move => <Icon name={icons.hand}/>
         }
         <span class="word">{tool.label}</span>
       </button>

@@ -1,0 +1,25 @@
+const wide = vec2(200, 100)
+const lens = Lens { center: vec2(10, 0), span: 50 }
+
+test "the span fits the window's shorter side" {
+  expect lens.camera(wide) == Camera2d { top_left: vec2(-40, -25), size: vec2(100, 50) }
+  expect lens.camera(vec2(100, 200)) == Camera2d { top_left: vec2(-15, -50), size: vec2(50, 100) }
+  expect lens.place_at(vec2(0, 100), wide) == vec2(-40, 25)
+}
+
+test "what's under the pointer stays under it through a drag and a zoom" {
+  (from, to) = (vec2(20, 30), vec2(60, 10))
+  moved = lens.dragged(from, to, 2, wide)
+  expect moved.span == 25 and moved.place_at(to, wide) == lens.place_at(from, wide)
+}
+
+test "the table can't be lost" {
+  expect lens.dragged(vec2(0, 0), vec2(9000, 0), 0.01, wide).center.x == -120
+  expect [0.001, 1000].map(by => lens.dragged(wide, wide, F32(by), wide).span) == [180, 12]
+}
+
+test "a glide arrives" {
+  var gliding = lens
+  for _ in 0..100 { gliding = gliding.toward(Lens {}, 0.1) }
+  expect gliding == Lens {}
+}

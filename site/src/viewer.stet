@@ -1,0 +1,38 @@
+// The state of looking: where the lens is, and what it's doing.
+import shading { Vec2 }
+import ./lens { Lens }
+
+// A lens stays where it was dragged to, glides back to the whole scene, or follows the worm's head.
+type Aim = held | home | head
+
+const close_up_span: F32 = 32
+
+pub var lens = Lens {}
+var aim = Aim.home
+
+pub live is_close_up = @aim == :head
+pub live is_home = @aim == :home
+
+pub fn toggle_close_up() {
+  @aim = if @aim == :head { :home } else { :head }
+}
+
+pub fn go_home() { @aim = :home }
+
+pub fn drag(from: Vec2, to: Vec2, magnify: F32, window: Vec2) {
+  @lens = @lens.dragged(from, to, magnify, window)
+  @aim = :held
+}
+
+// Moves the lens on by one frame. `head` is none if there's no worm to follow.
+pub fn glide(head: Vec2?, seconds: F32) {
+  goal = match @aim {
+    :held => return
+    :home => Lens {}
+    :head => head.map(center => Lens { center, span: close_up_span }) else Lens {}
+  }
+
+  // It lags well behind a head, so that the swings show as the head's and not the table's.
+  lag: F32 = if @aim == :head { 0.9 } else { 0.25 }
+  @lens = @lens.toward(goal, 1 - (-seconds / lag).exp())
+}
