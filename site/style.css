@@ -35,7 +35,7 @@ canvas.tool-move { cursor: grab; }
 .panel hr { align-self: stretch; margin: 6px 4px; border: 0; border-left: 1px solid rgb(255 255 255 / 0.14); }
 .hint { margin: 0; color: #cfc6b4; text-align: center; text-shadow: 0 1px 6px #060a18, 0 0 3px #060a18; }
 
-.dock { width: min(100%, 980px); display: flex; align-items: center; gap: 4px; }
+.dock { width: min(100%, 1120px); display: flex; align-items: center; gap: 4px; }
 .transport { flex: 1; display: flex; align-items: center; gap: 4px; }
 
 /* The slider is a thread, with a bead on it. */
@@ -54,6 +54,9 @@ canvas.tool-move { cursor: grab; }
 
 @media (max-width: 760px) {
   .overlay { padding: 10px; }
+  .dock { flex-wrap: wrap; justify-content: center; }
+  .dock > hr { display: none; }
+  .transport { flex-basis: 100%; }
   .overlay > header { flex-direction: column; }
   .caption h1 { font-size: 20px; }
   .word { position: absolute; clip-path: inset(50%); white-space: nowrap; }

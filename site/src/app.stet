@@ -52,6 +52,7 @@ task play {
     }
 
     viewer.glide(world.map(shown => shown.body.joints[0].xy()), F32(seconds))
+    viewer.fade(F32(seconds))
     graphics.resize_to_display(canvas, most_pixels)
     painter.draw(canvas, sight_of(world, F32(now / 1000)), world)
   }
@@ -62,6 +63,8 @@ fn sight_of(world: World?, time: F32) -> Sight {
   stranded = if world is none { studio.scene.worm } else { none }
   Sight {
     lens: viewer.lens,
+    opened: viewer.opened,
+    mapped: viewer.mapped,
     supports: studio.supports,
     body: if stranded is some(put) { Body.lying_at(put, time: time) } else { world?.body },
     prospect: if studio.prospect is none {

@@ -34,6 +34,7 @@ fn color_at_mm(tab: BrowserTab, x: F64, y: F64) -> TestColor {
 fn is_cloth(color: TestColor) -> Bool { color.b > color.r + 10 and color.b < 90 }
 fn is_brown(color: TestColor) -> Bool { color.r > color.g > color.b and 50 < color.r < 200 }
 fn is_chalk(color: TestColor) -> Bool { color.b > 150 and color.b > color.r + 15 }
+fn is_pale(color: TestColor) -> Bool { color.b > 150 and color.r < color.b + 45 }
 fn is_green(color: TestColor) -> Bool { color.g > color.r and color.g > color.b + 10 }
 
 fn is_ivory(color: TestColor) -> Bool { color.r > 170 and color.g > 160 and color.b > 130 }
@@ -241,6 +242,26 @@ test "a close-up keeps the worm's head in the middle" {
   head = color_at_mm(tab, 0, 3)
   expect not is_cloth(head) and head.r > head.b
   expect colors_around(tab, 0, 3).count(is_ivory) >= 4
+}
+
+test "the near wall can be looked through, and the wall's thickness can be mapped" {
+  set_time_limit(4m)
+  tab = open_table()
+  scrub(tab, 750)
+  draw(tab)
+  expect colors_around(tab, 3, 7).count(is_pale) == 0
+
+  tab.click("Inside")
+  wait(1s)
+  draw(tab)
+  expect colors_around(tab, 3, 7).count(is_pale) >= 3
+
+  tab.click("Wall")
+  wait(1s)
+  draw(tab)
+  dots = List.filled_by(150, k => color_at_mm(tab, F64(k % 15) * 1.9 - 10, F64(k / 15) * 1.5 + 1))
+  expect dots.any(dot => dot.b > dot.r + 40) and dots.any(dot => dot.r > dot.b + 40)
+  expect dots.count(dot => dot.b > dot.r) > 30
 }
 
 test "a browser without a GPU is told what it needs" {

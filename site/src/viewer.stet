@@ -1,14 +1,25 @@
-// The state of looking: where the lens is, and what it's doing.
+// The state of looking: where the lens is, and how the silk is shown.
 import shading { Vec2 }
 import ./lens { Lens }
 
 // A lens stays where it was dragged to, glides back to the whole scene, or follows the worm's head.
 type Aim = held | home | head
 
+pub table Showing | label: Str | tip: Str {
+  silk            | "Silk"     | "See the cocoon as it is"
+  inside          | "Inside"   | "Look through the near half of the wall"
+  wall            | "Wall"     | "See how thick the worm finds each patch"
+}
+
 const close_up_span: F32 = 32
 
 pub var lens = Lens {}
 var aim = Aim.home
+pub var showing = Showing.silk
+
+// How far the near wall has faded out, and the map of the wall has faded in, from 0 to 1.
+pub var opened: F32 = 0
+pub var mapped: F32 = 0
 
 pub live is_close_up = @aim == :head
 pub live is_home = @aim == :home
@@ -17,11 +28,17 @@ pub fn toggle_close_up() {
   @aim = if @aim == :head { :home } else { :head }
 }
 
+pub fn show(chosen: Showing) { @showing = chosen }
 pub fn go_home() { @aim = :home }
 
 pub fn drag(from: Vec2, to: Vec2, magnify: F32, window: Vec2) {
   @lens = @lens.dragged(from, to, magnify, window)
   @aim = :held
+}
+
+pub fn fade(seconds: F32) {
+  @opened = (@opened + seconds * (if @showing == :inside { 3 } else { -3 })).clamp(0, 1)
+  @mapped = (@mapped + seconds * (if @showing == :wall { 3 } else { -3 })).clamp(0, 1)
 }
 
 // Moves the lens on by one frame. `head` is none if there's no worm to follow.

@@ -3,6 +3,7 @@ import icons { Icon }
 import widgets/menus
 import ../scene { Example }
 import ../studio { Tool }
+import ../viewer
 import ../worm/survey { Prospect }
 
 pub view Toolbar() {
@@ -40,7 +41,13 @@ pub view Toolbar() {
 
 pub view Hint() {
   <p class="hint">
-    if studio.prospect is some(prospect) { {forecast(prospect)} } else { {studio.tool.hint} }
+    if studio.prospect is some(prospect) {
+      {forecast(prospect)}
+    } else if viewer.showing == :wall {
+      "Blue is thin and red is thick. The dots are within its reach, and the ring is the thinnest of those."
+    } else {
+      {studio.tool.hint}
+    }
   </p>
 }
 

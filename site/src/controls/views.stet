@@ -1,9 +1,20 @@
 // The controls for how the cocoon is looked at.
 import icons { Icon }
-import ../viewer
+import ../viewer { Showing }
 
 pub view Views() {
   <div class="views" role="toolbar" aria-label="View">
+    for showing in Showing.all {
+      <button
+        class="ghost"
+        aria-pressed={viewer.showing == showing}
+        data-tip={showing.tip}
+        on.click={viewer.show(showing)}
+      >
+        {showing.label}
+      </button>
+    }
+    <hr/>
     <button
       class="ghost"
       aria-pressed={viewer.is_close_up}

@@ -1,16 +1,17 @@
 // Lays the far wall, the worm and the near wall over each other.
 import graphics { Texture }
 import math { tau }
-import shading { Rgb, Rgba, Vec2, direction, smoothstep, tanh, transparent, white }
+import shading { Rgb, Rgba, Vec2, direction, rgba, smoothstep, tanh, transparent, white }
 import ./light { Shot }
 import ./silk { Tint, layer_color }
 
 // `sums` is the picture that silk.stet describes. Both pictures have mipmaps, for blurring.
-pub data Cocoon { sums: Texture, worm: Texture, shot: Shot, tint: Tint }
+pub data Cocoon { sums: Texture, worm: Texture, shot: Shot, tint: Tint, opened: F32 }
 
 // The color at a place in the window, premultiplied.
 pub fn Cocoon.color(self, uv: Vec2) -> Rgba {
-  (here, nearby) = (@sums.sample(uv), @sums.sample(uv, @shot.blur(0.9)))
+  kept = rgba(1, 1 - @opened, 1, 1 - @opened)
+  (here, nearby) = (@sums.sample(uv) * kept, @sums.sample(uv, @shot.blur(0.9)) * kept)
   back = layer_color(here.r, here.b, nearby.r, @tint)
   front = layer_color(here.g, here.a, nearby.g, @tint)
 

@@ -15,9 +15,18 @@ import ./light { Shot }
 import ./props { Props }
 import ./silk { Tint, golden, sums_of, wet_shine }
 import ./strands { Strands }
+import ./wall_map { WallMap, dyed }
 
-// All that's in a frame apart from the silk.
-pub data Sight { lens: Lens, supports: List<Support>, body: Body?, prospect: Prospect? }
+// All that's in a frame apart from the silk. `opened` fades the near wall out, and `mapped` fades
+// the map of the wall in.
+pub data Sight {
+  lens: Lens,
+  opened: F32,
+  mapped: F32,
+  supports: List<Support>,
+  body: Body?,
+  prospect: Prospect?,
+}
 
 // A painter keeps one world's thread on the GPU, so a new world needs a new painter.
 pub type Painter { props: Props, strands: Strands }
@@ -25,15 +34,17 @@ pub type Painter { props: Props, strands: Strands }
 pub fn Painter.new() -> Painter { Painter { props: Props.new([]), strands: Strands.new() } }
 
 pub fn Painter.draw(edit self, canvas: HTMLCanvasElement, sight: Sight, world: World?) {
-  if @props.supports != sight.supports { @props = Props.new(sight.supports) }
-  if world is some(shown) {
-    @strands.wind(shown.worm.thread, shown.worm.spinner?.first_bend else Int.max_value())
-  }
-
+  @prepare(sight, world)
   var frame = Frame.new(canvas)
   camera = sight.lens.camera(vec2(F32(frame.width), F32(frame.height)))
   shot = Shot { camera, pixel: camera.size.y / F32(frame.height) }
   caterpillar = sight.body.map(Caterpillar.of)
+  wall_map = if world is some(shown) and sight.mapped > 0 {
+    WallMap.of(shown, sight.mapped)
+  } else {
+    none
+  }
+
   sums = blurrable_picture(edit frame, (edit pass) => {
     if world is some(shown) { @add_up_silk(edit pass, shot, shown) }
   })
@@ -42,19 +53,40 @@ pub fn Painter.draw(edit self, canvas: HTMLCanvasElement, sight: Sight, world: W
     if caterpillar is some(body) { body.draw(edit pass, shot) }
   })
 
-  cocoon = Cocoon { sums, worm, shot, tint: golden }
+  dye = small_picture(edit frame, shot, (edit pass) => {
+    if wall_map is some(map) { map.draw_dye(edit pass) }
+  })
+
+  cocoon = Cocoon { sums, worm, shot, tint: golden, opened: sight.opened }
   ambience = @ambience(edit frame, cocoon, caterpillar)
   table = @table(edit frame, shot, ambience)
+  mapped = sight.mapped
   frame.render_to_screen(black, (edit pass) => {
     pass.camera = camera
     pass.fill(pixel => {
-      (glow, silk) = (pixel.sample(ambience, pixel.uv).rgb(), cocoon.color(pixel.uv))
-      lit = lit_by(glow, pixel.sample(table, pixel.uv).rgb())
-      developed(silk.rgb() + lit * (1 - silk.a), pixel.column() *% 7919 +% pixel.row())
+      (uv, silk) = (pixel.uv, cocoon.color(pixel.uv))
+      color = silk.rgb() + lit_by(ambience.sample(uv).rgb(), table.sample(uv).rgb()) * (1 - silk.a)
+      developed(dyed(color, dye.sample(uv), mapped), pixel.column() *% 7919 +% pixel.row())
     })
 
     if world is some(shown) { @draw_wet_silk(edit pass, shot, shown, cocoon.tint) }
+    if wall_map is some(map) { map.draw_markers(edit pass, shot) }
     if sight.prospect is some(prospect) { draw_guides(edit pass, shot, prospect) }
+  })
+}
+
+// Sends the GPU whatever has changed since the last frame.
+fn Painter.prepare(edit self, sight: Sight, world: World?) {
+  if @props.supports != sight.supports { @props = Props.new(sight.supports) }
+  if world is some(shown) {
+    @strands.wind(shown.worm.thread, shown.worm.spinner?.first_bend else Int.max_value())
+  }
+}
+
+inline fn small_picture(edit frame: Frame, shot: Shot, draw: fn(edit RenderPass)) -> Texture {
+  frame.render_to_texture(320, 240, transparent, (edit pass) => {
+    pass.camera = shot.camera
+    draw(edit pass)
   })
 }
 
@@ -69,10 +101,9 @@ fn Painter.add_up_silk(self, edit pass: RenderPass, shot: Shot, world: World) {
   @strands.draw(edit pass, shot, 0, world.progress(), fiber => sums_of(fiber, center, curve))
 }
 
-// A small picture, with the silk's glow in its colors and the shadows in its alpha.
+// This has the silk's glow in its colors, and the shadows in its alpha.
 fn Painter.ambience(self, edit frame: Frame, cocoon: Cocoon, caterpillar: Caterpillar?) -> Texture {
-  frame.render_to_texture(320, 240, transparent, (edit pass) => {
-    pass.camera = cocoon.shot.camera
+  small_picture(edit frame, cocoon.shot, (edit pass) => {
     pass.fill_with_alpha(:replace, pixel => cocoon.glow(pixel.uv).with_alpha(0))
     @props.draw_shadows(edit pass)
     if caterpillar is some(body) { body.draw_shadow(edit pass) }
