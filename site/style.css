@@ -19,7 +19,7 @@ canvas { position: fixed; inset: 0; width: 100%; height: 100%; touch-action: non
 }
 .panel [aria-pressed="true"] { color: #ffd98a; background: rgb(240 189 92 / 0.16); }
 
-.caption { text-shadow: 0 1px 8px #060a18, 0 0 3px #060a18; }
+.caption { background: rgb(8 13 30 / 0.5); box-shadow: 0 0 26px 26px rgb(8 13 30 / 0.5); }
 .caption h1 { margin: 0; font-size: 26px; font-weight: 400; color: #f8ecd2; }
 .caption p { margin: 2px 0 0; color: #cfc6b4; }
 
@@ -33,7 +33,7 @@ canvas.tool-twig, canvas.tool-corner { cursor: crosshair; }
 canvas.tool-move { cursor: grab; }
 .toolbar, .views { display: flex; align-items: center; gap: 2px; }
 .panel hr { align-self: stretch; margin: 6px 4px; border: 0; border-left: 1px solid rgb(255 255 255 / 0.14); }
-.hint { margin: 0; color: #cfc6b4; text-align: center; text-shadow: 0 1px 6px #060a18, 0 0 3px #060a18; }
+.hint { margin: 0; padding: 1px 12px; border-radius: 12px; background: rgb(8 13 30 / 0.6); color: #cfc6b4; text-align: center; }
 
 .dock { width: min(100%, 1120px); display: flex; align-items: center; gap: 4px; }
 .transport { flex: 1; display: flex; align-items: center; gap: 4px; }

@@ -65,6 +65,7 @@ fn sight_of(world: World?, time: F32) -> Sight {
     lens: viewer.lens,
     opened: viewer.opened,
     mapped: viewer.mapped,
+    trail: player.playhead.trail(),
     supports: studio.supports,
     body: if stranded is some(put) { Body.lying_at(put, time: time) } else { world?.body },
     prospect: if studio.prospect is none {

@@ -19,8 +19,10 @@ const profile: [F32; joint_count] = [
   0.4, 0.74, 1.0, 0.93, 0.88, 0.92, 0.96, 0.98, 0.98, 0.96, 0.92, 0.86, 0.76, 0.55,
 ]
 
-// `spent` is the share of its silk that it has used, which is what makes it shrink.
-pub type Body { pub readonly joints: List<Vec3>, pub readonly spent: F32 = 0 }
+// `spent` is the share of its silk that it has used, which is what makes it shrink. `unrest` is
+// how far its head has lately been moving in a frame. The body goes on settling until that dies
+// away.
+pub type Body { pub readonly joints: List<Vec3>, pub readonly spent: F32 = 0, unrest: F32 = 0 }
 
 // A worm that has just been put down lies in a gentle curve. Until it finds something to tie to, it
 // casts about with its head as `time` goes by.
@@ -47,7 +49,8 @@ pub fn Body.follow(edit self, tip: Vec3, spent: F32, site: Site, ease: F32) {
   target = @joints[0].mix(tip - site.normal(tip) * @radius(0), ease)
 
   // A long move is taken in short steps, so that the body trails after the head.
-  steps = ((target - @joints[0]).length() / 0.3).to_int_clamped(6, 60)
+  @unrest = max(@unrest * 0.9, (target - @joints[0]).length())
+  steps = (@unrest / 0.25 - 0.02).ceil().to_int_clamped(0, 60)
   start = @joints[0]
   for step in 1..=steps {
     @relax()
@@ -107,6 +110,8 @@ fn Body.curl_up(edit self, shell: Shell) {
   }
 }
 
+// Its tail keeps toward the middle of the sheet, where it has something to hold.
 fn Body.lie_on(edit self, sheet: Sheet) {
+  @joints[joint_count - 1] = @joints[joint_count - 1].mix(Vec3.of(sheet.center, 0), 0.012)
   for k in 1..joint_count { @joints[k] = sheet.lying_on(@joints[k], @radius(k)) }
 }

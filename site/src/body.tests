@@ -28,3 +28,11 @@ test "behind its neck, the body of a worm at work on its wall touches no silk" {
     }
   }
 }
+
+test "a worm lies still soon after its thread stops" {
+  var world = world_of(each(Example.fork, Example.lone_twig))
+  for _ in 0..120 { world.show(18_000_000, ease: 0.5) }
+  resting = copy world.body.joints
+  for _ in 0..30 { world.show(18_000_000, ease: 0.5) }
+  expect every k, joint in resting { (joint - world.body.joints[k]).length() < 0.3 }
+}

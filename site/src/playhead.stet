@@ -25,6 +25,9 @@ pub fn Playhead.head_ease(self, seconds: F64) -> F32 {
   F32(1 - (-seconds / lag).exp())
 }
 
+// How many bends behind the tip still shine. In a time-lapse, that's a whole row of eights.
+pub fn Playhead.trail(self) -> F32 { F32(min(60 + @pace() / 8000, 500)) }
+
 // It slows down again for the first figure eights.
 pub fn Playhead.advance(edit self, seconds: F64, is_spinning: Bool, may_hurry: Bool) {
   @warmed = if may_hurry and is_spinning == @was_spinning { min(@warmed + seconds, 60) } else { 0 }

@@ -32,6 +32,6 @@ pub fn Floor.color(self, at: Vec2, shot: Shot) -> Rgba {
   shade = (1 - exp(from_walls.x * -0.1) * 0.6) * (1 - exp(from_walls.y * -0.1) * 0.6)
   fibers = noise(at * vec2(0.9, 3)) * 0.14 + noise(at * 0.12) * 0.2 + sin(at.x * 1.15) * 0.035
   outside = noise(at * 0.22) * 1.6 + noise(at * 1.3) * 0.5 - min(from_edges.x, from_edges.y)
-  kraft = rgb(0.062, 0.034, 0.017) * (0.85 + fibers + smoothstep(-0.9, 0, outside) * 0.9)
+  kraft = rgb(0.036, 0.021, 0.013) * (0.6 + fibers * 2 + smoothstep(-0.9, 0, outside) * 0.9)
   (kraft * lamplight(at) * shade).with_alpha(shot.coverage(outside))
 }

@@ -1,8 +1,8 @@
 // Lays the far wall, the worm and the near wall over each other.
 import graphics { Texture }
 import math { tau }
-import shading { Rgb, Rgba, Vec2, direction, rgba, smoothstep, tanh, transparent, white }
-import ./light { Shot }
+import shading { Rgb, Rgba, Vec2, Vec3, direction, rgba, smoothstep, tanh, transparent }
+import ./light { Shot, shadow_fall }
 import ./silk { Tint, layer_color }
 
 // `sums` is the picture that silk.stet describes. Both pictures have mipmaps, for blurring.
@@ -17,9 +17,19 @@ pub fn Cocoon.color(self, uv: Vec2) -> Rgba {
 
   // The thicker the near wall, the more the worm is only a shadow on it.
   body = @blurred_worm(uv, nearby.g * 0.55)
-  inside = body + back * (1 - body.a)
-  shade = white.mix(@tint.deep * 0.4, body.a * smoothstep(0.15, 1.6, nearby.g) * 0.72)
-  (front + inside * (1 - front.a)) * shade.opaque()
+  shadow = @blurred_worm(uv - shadow_fall * 2 / @shot.camera.size, 1.1).a
+  inside = body + back * @shade(shadow * 0.8) * (1 - body.a)
+  (front + inside * (1 - front.a)) * @shade(body.a * smoothstep(0.15, 1.6, nearby.g) * 0.85)
+}
+
+// A shadow on silk deepens its color, as well as darkening it.
+fn Cocoon.shade(self, depth: F32) -> Rgba {
+  (@tint.deep * 0.42).map(share => (share + 0.02).pow(depth)).opaque()
+}
+
+// How much of the worm is in front of a place on the thread.
+pub fn Cocoon.hides(self, at: Vec3) -> F32 {
+  @worm.sample((at.xy() - @shot.camera.top_left) / @shot.camera.size).a * smoothstep(3, 0, at.z)
 }
 
 // It's always blurred by about a pixel, which smooths its outline.

@@ -13,16 +13,17 @@ import ./cocoon { Cocoon }
 import ./guides { draw_guides }
 import ./light { Shot }
 import ./props { Props }
-import ./silk { Tint, golden, sums_of, wet_shine }
+import ./silk { golden, sums_of, wet_shine }
 import ./strands { Strands }
 import ./wall_map { WallMap, dyed }
 
 // All that's in a frame apart from the silk. `opened` fades the near wall out, and `mapped` fades
-// the map of the wall in.
+// the map of the wall in. `trail` is how many bends of the thread are still wet.
 pub data Sight {
   lens: Lens,
   opened: F32,
   mapped: F32,
+  trail: F32,
   supports: List<Support>,
   body: Body?,
   prospect: Prospect?,
@@ -69,7 +70,7 @@ pub fn Painter.draw(edit self, canvas: HTMLCanvasElement, sight: Sight, world: W
       developed(dyed(color, dye.sample(uv), mapped), pixel.column() *% 7919 +% pixel.row())
     })
 
-    if world is some(shown) { @draw_wet_silk(edit pass, shot, shown, cocoon.tint) }
+    if world is some(shown) { @draw_wet_silk(edit pass, cocoon, shown, sight.trail) }
     if wall_map is some(map) { map.draw_markers(edit pass, shot) }
     if sight.prospect is some(prospect) { draw_guides(edit pass, shot, prospect) }
   })
@@ -121,11 +122,12 @@ fn Painter.table(self, edit frame: Frame, shot: Shot, ambience: Texture) -> Text
   })
 }
 
-fn Painter.draw_wet_silk(self, edit pass: RenderPass, shot: Shot, world: World, tint: Tint) {
+fn Painter.draw_wet_silk(self, edit pass: RenderPass, cocoon: Cocoon, world: World, trail: F32) {
   if world.is_finished() { return }
-  (trail, tip) = (60, world.progress())
-  from = tip.to_int_clamped() - trail
-  @strands.draw(edit pass, shot, from, tip, fiber => wet_shine(fiber, F32(trail), tint))
+  tip = world.progress()
+  @strands.draw(edit pass, cocoon.shot, (tip - trail).to_int_clamped(), tip, fiber => {
+    wet_shine(fiber, trail, cocoon.tint) * (1 - cocoon.hides(fiber.at))
+  })
 }
 
 // The glow takes the place of some of the lamp's light. If it were only added, amber on indigo

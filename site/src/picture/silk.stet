@@ -34,8 +34,9 @@ pub fn layer_color(amount: F32, light: F32, nearby: F32, tint: Tint) -> Rgba {
   (tint.pale.mix(tint.deep, depth) * (brightness * cover * 1.42)).with_alpha(cover)
 }
 
-// Silk that has only just been laid is wet, and shines. That lasts for `trail` bends.
+// Silk that has only just been laid is wet, and shines. That lasts for `trail` bends, and a longer
+// trail is fainter.
 pub fn wet_shine(fiber: Fiber, trail: F32, tint: Tint) -> Rgba {
   freshness = saturate(1 - fiber.behind / trail).powi(2)
-  (tint.pale * (freshness * 0.07 / fiber.gauge)).with_alpha(0)
+  (tint.pale * (freshness * 0.6 / trail.sqrt() / fiber.gauge)).with_alpha(0)
 }
