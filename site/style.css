@@ -37,18 +37,7 @@ canvas.tool-move { cursor: grab; }
 
 .dock { width: min(100%, 1120px); display: flex; align-items: center; gap: 4px; }
 .transport { flex: 1; display: flex; align-items: center; gap: 4px; }
-
-/* The slider is a thread, with a bead on it. */
-.transport input {
-  flex: 1; min-width: 0; height: 32px; margin: 0 8px; padding: 0; appearance: none; cursor: ew-resize;
-  background: linear-gradient(to right, #ffd98a var(--filled), rgb(255 255 255 / 0.2) 0) center / 100% 2px no-repeat;
-}
-.transport input::-webkit-slider-thumb {
-  appearance: none; width: 22px; height: 14px; border-radius: 50%; background: #ffe3a3; box-shadow: 0 0 10px #f0a83c;
-}
-.transport input::-moz-range-thumb {
-  width: 22px; height: 14px; border: 0; border-radius: 50%; background: #ffe3a3; box-shadow: 0 0 10px #f0a83c;
-}
+.transport input { flex: 1; min-width: 0; margin: 0 8px; cursor: ew-resize; }
 
 .no-gpu { position: fixed; inset: 0; display: grid; place-content: center; font-size: 18px; }
 

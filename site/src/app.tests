@@ -68,8 +68,8 @@ fn is_golden(color: TestColor) -> Bool {
   color.r > 190 and color.g > 110 and color.r > color.b + 40
 }
 
-test "at the end of the thread there's a glowing oval, and scrubbing back unspins it" {
-  set_time_limit(3m)
+test "at the end of the thread there's a pupa in a glowing oval, and scrubbing back unspins it" {
+  set_time_limit(6m)
   tab = open_table()
   scrub(tab, 1000)
   draw(tab)
@@ -83,6 +83,12 @@ test "at the end of the thread there's a glowing oval, and scrubbing back unspin
 
   halo = color_at_mm(tab, -2, -7)
   expect halo.r > halo.b and is_cloth(color_at_mm(tab, 50, 30))
+
+  tab.click("Inside")
+  wait(6s)
+  draw(tab)
+  pupa = color_at_mm(tab, 3, 7)
+  expect is_brown(pupa) and pupa.b < 70
 
   scrub(tab, 0)
   draw(tab)

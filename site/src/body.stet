@@ -19,10 +19,19 @@ const profile: [F32; joint_count] = [
   0.4, 0.74, 1.0, 0.93, 0.88, 0.92, 0.96, 0.98, 0.98, 0.96, 0.92, 0.86, 0.76, 0.55,
 ]
 
-// `spent` is the share of its silk that it has used, which is what makes it shrink. `unrest` is
-// how far its head has lately been moving in a frame. The body goes on settling until that dies
-// away.
-pub type Body { pub readonly joints: List<Vec3>, pub readonly spent: F32 = 0, unrest: F32 = 0 }
+const pupa_profile: [F32; joint_count] = [
+  0.75, 1.0, 1.2, 1.32, 1.4, 1.44, 1.44, 1.4, 1.3, 1.16, 1.0, 0.8, 0.58, 0.32,
+]
+
+// `spent` is the share of its silk that it has used, which is what makes it shrink, and `pupa` goes
+// from 0 to 1 once the work is over. `unrest` is how far its head has lately been moving in a
+// frame. The body goes on settling until that dies away.
+pub type Body {
+  pub readonly joints: List<Vec3>,
+  pub readonly spent: F32 = 0,
+  pub readonly pupa: F32 = 0,
+  unrest: F32 = 0,
+}
 
 // A worm that has just been put down lies in a gentle curve. Until it finds something to tie to, it
 // casts about with its head as `time` goes by.
@@ -37,13 +46,15 @@ pub fn Body.lying_at(middle: Vec2, time: F32 = 0) -> Body {
   Body { joints: joints.reversed() }
 }
 
-pub fn Body.radius(self, joint: Int) -> F32 { profile[joint] * body_radius * mix(1, 0.9, @spent) }
+pub fn Body.radius(self, joint: Int) -> F32 {
+  mix(profile[joint] * mix(1, 0.9, @spent), pupa_profile[joint], @pupa) * body_radius
+}
 
 fn Body.link(self) -> F32 { mix(longest_link, shortest_link, @spent.sqrt()) }
 
 // Moves the body on by one frame, with its head going `ease` of the way to the tip of the thread.
 pub fn Body.follow(edit self, tip: Vec3, spent: F32, site: Site, ease: F32) {
-  @spent = spent
+  (@spent, @pupa) = (spent, 0)
 
   // The thread comes from under the head, so the head stays just on the worm's side of it.
   target = @joints[0].mix(tip - site.normal(tip) * @radius(0), ease)
@@ -60,6 +71,22 @@ pub fn Body.follow(edit self, tip: Vec3, spent: F32, site: Site, ease: F32) {
       :oval(shell) => @curl_up(shell)
       :sheet(sheet) => @lie_on(sheet)
     }
+  }
+}
+
+// With its silk spent, it lies down straight in the middle of its work, and becomes a pupa.
+pub fn Body.pupate(edit self, site: Site, seconds: F32) {
+  lying = (@joints[0] - @joints[joint_count - 1]).xy()
+  axis = match site {
+    :oval(shell) => if shell.axis.dot(lying) < 0 { -shell.axis } else { shell.axis }
+    :sheet(_) => lying.normalize_or_zero()
+  }
+
+  (@spent, @pupa) = (1, min(@pupa + seconds / 6, 1))
+  for k, edit joint in @joints {
+    bed = Vec3.of(site.center() + axis * ((F32(joint_count - 1) / 2 - F32(k)) * 1.6), 0)
+    clear = if site is :sheet(sheet) { sheet.lying_on(bed, body_radius * 1.5) } else { bed }
+    joint = joint.mix(clear, min(seconds, 1))
   }
 }
 

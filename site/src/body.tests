@@ -36,3 +36,22 @@ test "a worm lies still soon after its thread stops" {
   for _ in 0..30 { world.show(18_000_000, ease: 0.5) }
   expect every k, joint in resting { (joint - world.body.joints[k]).length() < 0.3 }
 }
+
+test "a worm that has spent its silk becomes a pupa inside its chamber, and scrubbing back wakes it" {
+  set_time_limit(2m)
+  var world = world_of(:fork)
+  :oval(shell) = copy world.worm.site else panic("there's room for an oval")
+  for _ in 0..150 {
+    world.show(600_000_000)
+    world.rest(0.1)
+  }
+
+  expect world.is_finished() and world.body.pupa == 1
+  for k, joint in world.body.joints {
+    expect (shell.tucked_in(joint, world.body.radius(k)) - joint).length() < 0.01
+  }
+
+  world.show(300_000_000)
+  world.rest(0.1)
+  expect world.body.pupa == 0
+}

@@ -45,5 +45,6 @@ pub fn advance(edit world: World, seconds: F64) {
   }
 
   world.show(@playhead.spent, ease: @playhead.head_ease(seconds))
+  world.rest(F32(seconds))
   @report = Report.of(world)
 }

@@ -31,7 +31,14 @@ pub fn World.of(scene: Scene) -> World? {
 pub fn World.show(edit self, spent: Silk, ease: F32 = 1) {
   @worm.work_until(min(spent + lead, @worm.thread.end().spent + most_per_frame))
   @shown = min(spent, @worm.thread.end().spent)
-  @body.follow(@tip(), F32(@shown) / F32(supply), @worm.site, ease)
+  if not @is_finished() {
+    @body.follow(@tip(), F32(@shown) / F32(supply), @worm.site, ease)
+  }
+}
+
+// Time passes for a worm that has finished, though there's no more thread to show.
+pub fn World.rest(edit self, seconds: F32) {
+  if @is_finished() { @body.pupate(@worm.site, seconds) }
 }
 
 pub fn World.is_finished(self) -> Bool { @worm.is_done and @shown == @worm.thread.end().spent }

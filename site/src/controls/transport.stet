@@ -7,7 +7,6 @@ import ../report { meters }
 pub view Transport() {
   live is_moving = player.is_playing and not player.is_finished
   live label = if player.is_finished { "Play again" } else if @is_moving { "Pause" } else { "Play" }
-  live notch = notch_of(player.playhead.spent)
 
   <div class="transport">
     <button
@@ -32,8 +31,7 @@ pub view Transport() {
       aria-valuetext={meters(player.playhead.spent)}
       min="0"
       max={notches}
-      style.--filled="{F64(@notch) * 100 / F64(notches)}%"
-      value={@notch}
+      value={notch_of(player.playhead.spent)}
       on.input={player.scrub_to(silk_at_notch(value))}
     />
     <button

@@ -15,7 +15,7 @@ pub fn bark_color(limb: Limb, at: Vec2, shot: Shot) -> Rgba {
   // The shading ignores the limb's round ends, so that no joint shows between it and the next.
   grain =
     noise(vec2(along * 0.22, across * 4.5)) * 0.6 + noise(vec2(along * 1.1, across * 11)) * 0.4
-  pores = smoothstep(0.8, 0.9, noise(vec2(along * 1.9, across * 3.5 + 40)))
+  pores = smoothstep(0.82, 1, noise(vec2(along * 1.9, across * 5).rotate(direction(0.5))))
   lichen = smoothstep(0.62, 0.8, noise(at * 0.13) * 0.7 + noise(at * 1.3) * 0.3)
   wood = rgb(0.07, 0.032, 0.016)
     .mix(rgb(0.3, 0.17, 0.085), grain)

@@ -15,7 +15,7 @@ const beads_per_link = 10
 data Bead { at: Vec3, forward: Vec2, radius: F32, along: F32 }
 
 // `ripeness` runs from 0 to 1 as the worm spends its silk, and turns from ivory to amber.
-pub type Caterpillar { beads: gpu.Buffer<Bead>, ripeness: F32 }
+pub type Caterpillar { beads: gpu.Buffer<Bead>, ripeness: F32, pupa: F32 }
 
 pub fn Caterpillar.of(body: Body) -> Caterpillar {
   last = joint_count - 1
@@ -30,7 +30,7 @@ pub fn Caterpillar.of(body: Body) -> Caterpillar {
     Bead { at, forward: -heading.xy(), radius: girth * (0.93 + 0.07 * sin(t * pi)), along }
   })
 
-  Caterpillar { beads: gpu.Buffer.of(beads), ripeness: body.spent }
+  Caterpillar { beads: gpu.Buffer.of(beads), ripeness: body.spent, pupa: body.pupa }
 }
 
 // Each bead is a ball, and the depths decide which is seen where they overlap.
@@ -49,7 +49,8 @@ pub fn Caterpillar.draw(self, edit pass: RenderPass, shot: Shot) {
       if offset.length() > 1 { return none }
       normal = rounded(offset)
       depth = 0.5 - (bead.at.z + normal.z * bead.radius) / 100
-      graphics.Output { color: bead.color(normal, @ripeness).opaque(), depth }
+      color = bead.worm_color(normal, @ripeness).mix(bead.pupa_color(normal), @pupa)
+      graphics.Output { color: color.opaque(), depth }
     },
   )
 }
@@ -65,10 +66,24 @@ pub fn Caterpillar.draw_shadow(self, edit pass: RenderPass) {
   )
 }
 
-fn Bead.color(self, normal: Vec3, ripeness: F32) -> Rgb {
-  // The markings are laid out by how far a place is along the body, and how far out to the side.
+// The markings are laid out by how far a place is along the body, and how far out to the side.
+fn Bead.skin_place(self, normal: Vec3) -> (F32, F32) {
   along = @along - normal.xy().dot(@forward) * @radius / 2.2
-  side = @forward.normalize_or_zero().cross(normal.xy()).abs()
+  (along, @forward.normalize_or_zero().cross(normal.xy()).abs())
+}
+
+// A pupa is a glossy chestnut, with its wings folded over its front half and rings behind.
+fn Bead.pupa_color(self, normal: Vec3) -> Rgb {
+  (along, side) = @skin_place(normal)
+  wing = spot(along - 3.6, side - 0.75, 3.3, 0.62)
+  rings = smoothstep(0.3, 1, cos(along * 2 * pi / 1.3)) * smoothstep(3, 5, along) * (1 - wing)
+  skin = rgb(0.42, 0.13, 0.02).mix(rgb(0.25, 0.07, 0.012), wing)
+    * (1 - rings * 0.55 - wing * (1 - wing) * 2)
+  skin * (0.12 + matte(normal)) + rgb(0.4, 0.3, 0.2) * gloss(normal).powi(2)
+}
+
+fn Bead.worm_color(self, normal: Vec3, ripeness: F32) -> Rgb {
+  (along, side) = @skin_place(normal)
   ivory = rgb(0.86, 0.84, 0.72).mix(rgb(0.8, 0.5, 0.17), ripeness.powi(2))
   crease = smoothstep(0.75, 1, cos(along * 2 * pi)) * smoothstep(1.5, 2.5, along)
   vessel = smoothstep(0.14, 0, side) * smoothstep(3, 5, along)

@@ -16,8 +16,9 @@ pub fn Cocoon.color(self, uv: Vec2) -> Rgba {
   front = layer_color(here.g, here.a, nearby.g, @tint)
 
   // The thicker the near wall, the more the worm is only a shadow on it.
-  body = @blurred_worm(uv, nearby.g * 0.55)
-  shadow = @blurred_worm(uv - shadow_fall * 2 / @shot.camera.size, 1.1).a
+  clearness = 1 - smoothstep(0.45, 1.45, nearby.g) * 0.7
+  body = @blurred_worm(uv, nearby.g * 0.75) * clearness
+  shadow = @blurred_worm(uv - shadow_fall * 2 / @shot.camera.size, 1.1).a * clearness
   inside = body + back * @shade(shadow * 0.8) * (1 - body.a)
   (front + inside * (1 - front.a)) * @shade(body.a * smoothstep(0.15, 1.6, nearby.g) * 0.85)
 }
