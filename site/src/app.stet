@@ -4,6 +4,7 @@ import gpu
 import graphics
 import widgets/tooltips
 import ./body { Body }
+import ./breed { tint_of }
 import ./controls/table_top { TableTop }
 import ./controls/toolbar { Hint, Toolbar }
 import ./controls/transport { Figures, Transport }
@@ -63,6 +64,7 @@ fn sight_of(world: World?, time: F32) -> Sight {
   stranded = if world is none { studio.scene.worm } else { none }
   Sight {
     lens: viewer.lens,
+    tint: tint_of(viewer.breed),
     opened: viewer.opened,
     mapped: viewer.mapped,
     trail: player.playhead.trail(),

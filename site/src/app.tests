@@ -270,6 +270,16 @@ test "the near wall can be looked through, and the wall's thickness can be mappe
   expect dots.count(dot => dot.b > dot.r) > 30
 }
 
+test "the silk can be another color" {
+  set_time_limit(3m)
+  tab = open_table()
+  scrub(tab, 550)
+  tab.click("Color of the silk")
+  tab.click("Leaf green")
+  draw(tab)
+  expect is_green(color_at_mm(tab, -12, 14)) and is_green(color_at_mm(tab, 18, 1))
+}
+
 test "a browser without a GPU is told what it needs" {
   tab = open_tab("/")
   wait(100ms)

@@ -1,5 +1,6 @@
 // The state of looking: where the lens is, and how the silk is shown.
 import shading { Vec2 }
+import ./breed { Breed }
 import ./lens { Lens }
 
 // A lens stays where it was dragged to, glides back to the whole scene, or follows the worm's head.
@@ -16,6 +17,7 @@ const close_up_span: F32 = 32
 pub var lens = Lens {}
 var aim = Aim.home
 pub var showing = Showing.silk
+pub var breed = Breed.golden
 
 // How far the near wall has faded out, and the map of the wall has faded in, from 0 to 1.
 pub var opened: F32 = 0
@@ -29,6 +31,7 @@ pub fn toggle_close_up() {
 }
 
 pub fn show(chosen: Showing) { @showing = chosen }
+pub fn choose_breed(chosen: Breed) { @breed = chosen }
 pub fn go_home() { @aim = :home }
 
 pub fn drag(from: Vec2, to: Vec2, magnify: F32, window: Vec2) {

@@ -1,5 +1,7 @@
 // The controls for how the cocoon is looked at.
 import icons { Icon }
+import widgets/menus
+import ../breed { Breed }
 import ../viewer { Showing }
 
 pub view Views() {
@@ -14,6 +16,14 @@ pub view Views() {
         {showing.label}
       </button>
     }
+    <menus.Menu class="icon ghost" aria-label="Color of the silk" data-tip="Color of the silk">
+      view label() { <Icon name={icons.palette}/> }
+      for breed in Breed.all {
+        <menus.RadioItem checked={viewer.breed == breed} on.click={viewer.choose_breed(breed)}>
+          {breed.label}
+        </menus.RadioItem>
+      }
+    </menus.Menu>
     <hr/>
     <button
       class="ghost"

@@ -2,8 +2,9 @@
 import graphics { Texture }
 import math { tau }
 import shading { Rgb, Rgba, Vec2, Vec3, direction, rgba, smoothstep, tanh, transparent }
+import ../breed { Tint }
 import ./light { Shot, shadow_fall }
-import ./silk { Tint, layer_color }
+import ./silk { layer_color }
 
 // `sums` is the picture that silk.stet describes. Both pictures have mipmaps, for blurring.
 pub data Cocoon { sums: Texture, worm: Texture, shot: Shot, tint: Tint, opened: F32 }

@@ -3,6 +3,7 @@ import browser
 import graphics { Frame, RenderPass, Sampler, Texture }
 import shading { Rgb, Vec3, black, exp, random, transparent, vec2, white }
 import ../body { Body }
+import ../breed { Tint }
 import ../lens { Lens }
 import ../support { Support }
 import ../world { World }
@@ -13,7 +14,7 @@ import ./cocoon { Cocoon }
 import ./guides { draw_guides }
 import ./light { Shot }
 import ./props { Props }
-import ./silk { golden, sums_of, wet_shine }
+import ./silk { sums_of, wet_shine }
 import ./strands { Strands }
 import ./wall_map { WallMap, dyed }
 
@@ -21,6 +22,7 @@ import ./wall_map { WallMap, dyed }
 // the map of the wall in. `trail` is how many bends of the thread are still wet.
 pub data Sight {
   lens: Lens,
+  tint: Tint,
   opened: F32,
   mapped: F32,
   trail: F32,
@@ -58,7 +60,7 @@ pub fn Painter.draw(edit self, canvas: HTMLCanvasElement, sight: Sight, world: W
     if wall_map is some(map) { map.draw_dye(edit pass) }
   })
 
-  cocoon = Cocoon { sums, worm, shot, tint: golden, opened: sight.opened }
+  cocoon = Cocoon { sums, worm, shot, tint: sight.tint, opened: sight.opened }
   ambience = @ambience(edit frame, cocoon, caterpillar)
   table = @table(edit frame, shot, ambience)
   mapped = sight.mapped

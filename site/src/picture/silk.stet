@@ -1,13 +1,9 @@
 // How silk looks. Every loop is first added into one picture, which has the amount of silk behind
 // the worm and in front of it, and the light that each has caught. Color comes from those sums.
-import shading { Rgb, Rgba, Vec3, exp, mix, rgb, rgba, saturate, smoothstep, vec3 }
+import shading { Rgba, Vec3, exp, mix, rgba, saturate, smoothstep, vec3 }
+import ../breed { Tint }
 import ./light { toward_lamp }
 import ./strands { Fiber }
-
-// Silk is `pale` where it's thin, and `deep` where the light has come through many layers.
-pub data Tint { pale: Rgb, deep: Rgb }
-
-pub const golden = Tint { pale: rgb(1, 0.9, 0.66), deep: rgb(1, 0.46, 0.05) }
 
 // What one fiber adds to the sums. `center` is that of an oval, and `curve` is 0 for a flat sheet.
 pub fn sums_of(fiber: Fiber, center: Vec3, curve: F32) -> Rgba {
