@@ -39,6 +39,9 @@ canvas.tool-move { cursor: grab; }
 .transport { flex: 1; display: flex; align-items: center; gap: 4px; }
 .transport input { flex: 1; min-width: 0; margin: 0 8px; cursor: ew-resize; }
 
+.help { width: min(40rem, 100% - 2rem); max-width: none; background: #0d1428; }
+.help p { color: #e6dfcf; }
+
 .no-gpu { position: fixed; inset: 0; display: grid; place-content: center; font-size: 18px; }
 
 @media (max-width: 760px) {

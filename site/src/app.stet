@@ -5,6 +5,7 @@ import graphics
 import widgets/tooltips
 import ./body { Body }
 import ./breed { tint_of }
+import ./controls/keys { Help }
 import ./controls/table_top { TableTop }
 import ./controls/toolbar { Hint, Toolbar }
 import ./controls/transport { Figures, Transport }
@@ -79,7 +80,7 @@ fn sight_of(world: World?, time: F32) -> Sight {
 }
 
 view Page() {
-  <main class="dark">
+  <main class="dark" on.keydown={keys.press(event)}>
     <TableTop/>
     if @has_gpu == false {
       <p class="no-gpu" role="alert">"This page needs WebGPU."</p>
@@ -99,6 +100,7 @@ view Page() {
         </footer>
       </div>
     }
+    <Help/>
     <tooltips.Tooltips/>
   </main>
 }

@@ -280,6 +280,29 @@ test "the silk can be another color" {
   expect is_green(color_at_mm(tab, -12, 14)) and is_green(color_at_mm(tab, 18, 1))
 }
 
+test "the keys step along the thread, choose tools and open the help" {
+  set_time_limit(2m)
+  tab = open_table()
+  scrub(tab, 100)
+  for key in [".", ".", ".", ".", ".", ".", ","] { tab.press(key) }
+  wait(200ms)
+  expect figures(tab)[0] == "0.61 m"
+  tab.press("b")
+  expect tab.is_visible("Drag outward from where the box's corner should be.")
+  tab.press("?")
+  expect tab.is_visible("One thread, 600 meters long")
+}
+
+test "the controls fit on a phone" {
+  set_time_limit(2m)
+  tab = open_table()
+  tab.resize(360, 740)
+  wait(200ms)
+  for box in tab.bounding_boxes(css(".panel button, .panel input, .hint, .caption")) {
+    expect box.x >= 0 and box.x + box.width <= 360 and box.y + box.height <= 740
+  }
+}
+
 test "a browser without a GPU is told what it needs" {
   tab = open_tab("/")
   wait(100ms)

@@ -1,7 +1,7 @@
 // The state of playing and scrubbing.
 import ./playhead { Playhead }
 import ./report { Report }
-import ./rules/thread { Silk }
+import ./rules/thread { Silk, supply }
 import ./world { World }
 
 // The page opens with the scaffold up and the first eights laid, so that there's something to see.
@@ -32,6 +32,8 @@ pub fn scrub_to(spent: Silk) {
   @playhead = Playhead.at(spent)
   @is_playing = false
 }
+
+pub fn step_by(silk: Int) { scrub_to((@report.spent + silk).clamp(0, supply)) }
 
 // There's nothing to play until a worm is put where it can begin.
 pub fn stand_by(has_worm: Bool) {

@@ -5,6 +5,7 @@ import ../scene { Example }
 import ../studio { Tool }
 import ../viewer
 import ../worm/survey { Prospect }
+import ./keys { HelpButton }
 
 pub view Toolbar() {
   <div class="panel toolbar" role="toolbar" aria-label="Scene">
@@ -36,6 +37,7 @@ pub view Toolbar() {
     >
       <Icon name={icons.undo_2}/>
     </button>
+    <HelpButton/>
   </div>
 }
 
