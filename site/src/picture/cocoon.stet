@@ -36,6 +36,8 @@ pub fn Cocoon.hides(self, at: Vec3) -> F32 {
 
 // It's always blurred by about a pixel, which smooths its outline.
 fn Cocoon.blurred_worm(self, uv: Vec2, mm: F32) -> Rgba {
+  // Most of the window is nowhere near the worm, and one look is enough there.
+  if @worm.sample(uv, @shot.blur(6)).a == 0 { return transparent }
   radius = max(mm, @shot.pixel * 0.62)
   var total = transparent
   for k in 0..6 {

@@ -10,6 +10,9 @@ import ./light { Shot }
 // The thread is sent up in reels of this many bends, so that only the last has to be sent again.
 const reel_size = 4096
 
+// The ribbon never has more pieces than this, each of which is two triangles.
+const most_pieces = 900_000.0
+
 // `gauge` is the thread's width in millimeters.
 data Bead { at: Vec3, gauge: F32 }
 
@@ -60,8 +63,9 @@ pub inline fn Strands.draw(
   to: F64,
   color: pure fn(Fiber) -> Rgba,
 ) {
-  // Each stretch is cut into more pieces as the viewer comes closer.
-  pieces = (0.3 / shot.pixel).sqrt().round().to_int_clamped(1, 5)
+  // Each stretch is cut into more pieces as the viewer comes closer, as far as the budget allows.
+  affordable = F32(most_pieces / max(to - F64(from), 1)).floor()
+  pieces = min((0.3 / shot.pixel).sqrt().round(), affordable).to_int_clamped(1, 5)
   for index, reel in @reels {
     start = index * reel_size
     (first, tip) = (max(from - start, 0), F32(to - F64(start)))
