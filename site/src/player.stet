@@ -4,13 +4,13 @@ import ./report { Report }
 import ./rules/thread { Silk, supply }
 import ./world { World }
 
-// The page opens with the scaffold up and the first eights laid, so that there's something to see.
-pub var playhead = Playhead.at(15_000_000)
+// The page opens with the scaffold up and the worm at work on the near wall, in plain view.
+pub var playhead = Playhead.at(17_800_000)
 pub var is_playing = true
 pub var is_slow = false
 pub var report = Report {}
 
-pub live is_finished = @report.stage is :finished_oval | :finished_sheet
+pub live is_finished = @report.stage is :finished_oval | :finished_sheet | :stuck
 
 pub fn play_from(spent: Silk) {
   @playhead = Playhead.at(spent)

@@ -9,6 +9,7 @@ pub table Stage  | sentence: Str {
   rigging        | "Tying a scaffold to what it can reach."
   closing_oval   | "Swinging in figure eights, toward the thinnest part of the wall."
   laying_sheet   | "These supports won't hold an oval, so it's laying a flat sheet."
+  stuck          | "It can't get any farther here."
   finished_oval  | "The cocoon is finished, and it's all one thread."
   finished_sheet | "The sheet is finished, and it's all one thread."
 }
@@ -17,6 +18,10 @@ pub table Stage  | sentence: Str {
 pub data Report { stage: Stage = :no_worm, spent: Silk = 0, eights: Int = 0, evenness: Int = 0 }
 
 pub fn Report.of(world: World) -> Report {
+  if world.is_finished() and world.worm.has_given_up() {
+    return Report { stage: :stuck, spent: world.shown }
+  }
+
   is_oval = world.worm.site is :oval(_)
   some(spinner) = world.worm.spinner else return Report { stage: :rigging, spent: world.shown }
   if not world.is_spinning() { return Report { stage: :rigging, spent: world.shown } }

@@ -68,8 +68,10 @@ fn Worm.work(edit self) {
   had = @thread.left
   if proposal is some(line) and not @meets_card(line) { _ = @thread.lay(line.path, line.hold) }
   @setbacks = if had - @thread.left >= shortest_move { 0 } else { @setbacks + 1 }
-  @is_done = @setbacks > patience or @thread.left < shortest_eight
+  @is_done = @has_given_up() or @thread.left < shortest_eight
 }
+
+pub fn Worm.has_given_up(self) -> Bool { @setbacks > patience }
 
 // The wall is begun from a line of the scaffold that runs where the wall will be.
 fn Worm.is_ready_to_spin(self) -> Bool {
