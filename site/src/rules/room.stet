@@ -1,5 +1,5 @@
 // The room that the worm keeps free of silk for its own body.
-import ./point { Point, micrometers_per_mm }
+import ./point { Point, micrometers_per_mm, squared_distance }
 
 // A chamber is an oval of 28 by 16 mm, and is as deep as it's wide.
 pub const half_length_mm = 14
@@ -82,4 +82,19 @@ pub proof fn clear_all_along(room: Room, a: Point, b: Point, s: Size, t: Size) {
 proof fn mix_is_as_large(aa: Int, ab: Int, bb: Int, edge: Int, s: Size, t: Size) {
   require aa >= edge and ab >= edge and bb >= edge
   claim aa * s * s + 2 * ab * s * t + bb * t * t >= edge * (s + t) * (s + t)
+}
+
+// However a chamber is turned, it really has room: no silk that's called clear is within 8 mm of
+// its center.
+pub proof fn chamber_is_roomy(chamber: Chamber, a: Point, b: Point) {
+  require Room.chamber(chamber).is_clear_of(a, b)
+  claim squared_distance(b, chamber.center) >= 8000 * 8000
+
+  // The product is never more than it would be for a ball as wide as the chamber.
+  Chamber { center, run, fall } = chamber
+  along = (b.x - center.x) * run + (b.y - center.y) * fall
+  prove chamber.product(b, b)
+    == 196 * chamber.squared_step() * squared_distance(b, center) - 132 * along * along
+  prove chamber.squared_step() > 0 and along * along >= 0
+  prove chamber.squared_step() * (squared_distance(b, center) - 8000 * 8000) >= 0
 }

@@ -62,13 +62,13 @@ type Spot = Int where -45 <= it <= 45
 fn spot(place: (Spot, Spot)) -> Vec2 { vec2(F32(place.0), F32(place.1)) }
 
 // The rules would all be kept by a worm that did nothing, so this checks that it gets on.
-test "among any supports, a worm that can reach one gets well into its wall" (
+test "among any supports, a worm that can reach one gets well into its wall, through no box" (
   twigs: List<((Spot, Spot), (Spot, Spot))>,
   corners: List<((Spot, Spot), (Spot, Spot))>,
   put: (Spot, Spot),
   seed: u8,
 ) {
-  set_time_limit(60s)
+  set_time_limit(6m)
   limbs = limbs_of(
     twigs.map(((from, to)) => Support.twig([spot(from), spot(to)]))
       + corners.map(((apex, opposite)) => Support.corner(spot(apex), spot(opposite)))
@@ -78,4 +78,8 @@ test "among any supports, a worm that can reach one gets well into its wall" (
   var worm = Worm.settle(limbs, spot(put), seed) else panic("it has a site, but didn't start")
   worm.work_until(8_000_000)
   expect not worm.is_done and worm.spinner is not none
+
+  cards = limbs.filter(limb => limb.is_card)
+  places = worm.thread.bends.map(bend => bend.at.mm().xy())
+  for k in 1..places.size { expect not is_blocked(cards, places[k - 1], places[k]) }
 }
