@@ -97,6 +97,15 @@ test "at the end of the thread there's a pupa in a glowing oval, and scrubbing b
   expect colors_around(tab, 3, 7).count(is_golden) == 0 and is_cloth(color_at_mm(tab, -2, -7))
 }
 
+test "the scaffold is drawn as fine lines across the open space above the worm" {
+  set_time_limit(3m)
+  tab = open_table()
+  scrub(tab, 200)
+  draw(tab)
+  row = List.filled_by(90, k => color_at_mm(tab, F64(k) / 6 - 10, -10))
+  expect row.count(color => color.r > 60) >= 4 and row.count(is_cloth) >= 30
+}
+
 test "it plays, pauses, holds where it's scrubbed to, and can keep to a real worm's pace" {
   set_time_limit(2m)
   tab = open_table()
