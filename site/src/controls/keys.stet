@@ -69,8 +69,9 @@ pub view Help() {
     <dialog.Dialog aria-label="Help" class="help" on.close={@shows_help = false}>
       <h2>"One thread, 600 meters long"</h2>
       <p>
-        "A silkworm ties a loose scaffold to whatever is within 42 mm of it. Then it swings its head "
-        "in figure eights, and keeps turning toward the thinnest part of the wall that it can reach."
+        "A silkworm ties a loose scaffold to whatever is within 42 mm of it. "
+        "Then it swings its head in figure eights, and keeps turning toward the thinnest part of "
+        "the wall that it can reach."
       </p>
       <p>
         "It closes an oval if there are supports around it and about 2 cm of room between them. "

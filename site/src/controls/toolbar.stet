@@ -46,7 +46,8 @@ pub view Hint() {
     if studio.prospect is some(prospect) {
       {forecast(prospect)}
     } else if viewer.showing == :wall {
-      "Blue is thin and red is thick. The dots are within its reach, and the ring is the thinnest of those."
+      "Blue is thin and red is thick. "
+      "The dots are within its reach, and the ring is the thinnest of those."
     } else {
       {studio.tool.hint}
     }

@@ -90,9 +90,10 @@ pub proof fn chamber_is_roomy(chamber: Chamber, a: Point, b: Point) {
   require Room.chamber(chamber).is_clear_of(a, b)
   claim squared_distance(b, chamber.center) >= 8000 * 8000
 
-  // The product is never more than it would be for a ball as wide as the chamber.
   Chamber { center, run, fall } = chamber
   along = (b.x - center.x) * run + (b.y - center.y) * fall
+
+  // The product is never more than it would be for a ball as wide as the chamber.
   prove chamber.product(b, b)
     == 196 * chamber.squared_step() * squared_distance(b, center) - 132 * along * along
   prove chamber.squared_step() > 0 and along * along >= 0
