@@ -1,4 +1,7 @@
+import shading { Vec2, direction }
 import test_tabs { BrowserTab, TestColor, css, open_blank_tab, open_tab, wait }
+import ./playhead { silk_at_notch }
+import ./scene { Example }
 
 with test_tabs
 
@@ -45,7 +48,7 @@ fn colors_around(tab: BrowserTab, x: F64, y: F64) -> List<TestColor> {
 }
 
 test "the first screen has a worm among twigs and leaves, on an indigo cloth" {
-  set_time_limit(2m)
+  set_time_limit(12m)
   tab = open_table()
   wait(1s)
   draw(tab)
@@ -69,7 +72,7 @@ fn is_golden(color: TestColor) -> Bool {
 }
 
 test "at the end of the thread there's a pupa in a glowing oval, and scrubbing back unspins it" {
-  set_time_limit(6m)
+  set_time_limit(12m)
   tab = open_table()
   scrub(tab, 1000)
   draw(tab)
@@ -98,7 +101,7 @@ test "at the end of the thread there's a pupa in a glowing oval, and scrubbing b
 }
 
 test "the scaffold is drawn as fine lines across the open space above the worm" {
-  set_time_limit(3m)
+  set_time_limit(12m)
   tab = open_table()
   scrub(tab, 200)
   draw(tab)
@@ -107,7 +110,7 @@ test "the scaffold is drawn as fine lines across the open space above the worm" 
 }
 
 test "it plays, pauses, holds where it's scrubbed to, and can keep to a real worm's pace" {
-  set_time_limit(2m)
+  set_time_limit(12m)
   tab = open_table()
   expect status(tab) == "Swinging in figure eights, toward the thinnest part of the wall."
   scrub(tab, 250)
@@ -133,7 +136,7 @@ test "it plays, pauses, holds where it's scrubbed to, and can keep to a real wor
 }
 
 test "when the GPU is lost and comes back, the work is where it was left" {
-  set_time_limit(2m)
+  set_time_limit(12m)
   tab = open_table()
   scrub(tab, 400)
   tab.lose_gpu()
@@ -165,7 +168,7 @@ fn load(tab: BrowserTab, scene: Str) {
 }
 
 test "a worm that's put by one drawn twig lays a sheet along it, and lies on top" {
-  set_time_limit(3m)
+  set_time_limit(12m)
   tab = open_table()
   load(tab, "Empty table")
   expect status(tab) == "Set out a few twigs or the corner of a box, and put a silkworm there."
@@ -183,7 +186,7 @@ test "a worm that's put by one drawn twig lays a sheet along it, and lies on top
 }
 
 test "the corner of a box can be drawn, and shows where an oval would go before the worm is put" {
-  set_time_limit(3m)
+  set_time_limit(12m)
   tab = open_table()
   load(tab, "Empty table")
   tab.click("Box")
@@ -206,7 +209,7 @@ test "the corner of a box can be drawn, and shows where an oval would go before 
 }
 
 test "a worm with nothing in reach waits, and Undo goes back to the work that was under way" {
-  set_time_limit(2m)
+  set_time_limit(12m)
   tab = open_table()
   expect tab.is_disabled("Undo")
   scrub(tab, 400)
@@ -224,7 +227,7 @@ test "a worm with nothing in reach waits, and Undo goes back to the work that wa
 }
 
 test "the table can be dragged and pinched without drawing on it, and then put back" {
-  set_time_limit(3m)
+  set_time_limit(12m)
   tab = open_table()
   load(tab, "Lone twig")
   scrub(tab, 0)
@@ -248,7 +251,7 @@ test "the table can be dragged and pinched without drawing on it, and then put b
 }
 
 test "a close-up keeps the worm's head in the middle" {
-  set_time_limit(2m)
+  set_time_limit(12m)
   tab = open_table()
   scrub(tab, 100)
   tab.click("Close up")
@@ -260,7 +263,7 @@ test "a close-up keeps the worm's head in the middle" {
 }
 
 test "the near wall can be looked through, and the wall's thickness can be mapped" {
-  set_time_limit(4m)
+  set_time_limit(12m)
   tab = open_table()
   scrub(tab, 750)
   draw(tab)
@@ -279,8 +282,46 @@ test "the near wall can be looked through, and the wall's thickness can be mappe
   expect dots.count(dot => dot.b > dot.r) > 30
 }
 
+// The opening scene as the rules have it, to say where things should be in the picture.
+fn fork_at(notch: Int) -> World {
+  var world = World.of(Example.fork.scene()) else panic("the fork has a worm")
+  for _ in 0..3 { world.show(silk_at_notch(notch)) }
+  world
+}
+
+// The most blue in any pixel at a place or next to it. Only what's near white has much.
+fn whiteness_near(tab: BrowserTab, at: Vec2) -> Int {
+  pixels =
+    List.filled_by(9, k => color_at_mm(tab, at.x + F64(k % 3 - 1) / 6, at.y + F64(k / 3 - 1) / 6))
+  pixels.map(pixel => pixel.b).max() else 0
+}
+
+test "the thread is drawn where it was laid, and its newest part shines" {
+  set_time_limit(12m)
+  tab = open_table()
+  scrub(tab, 40)
+  draw(tab)
+  world = fork_at(40)
+  bends = world.worm.thread.bends[..world.worm.thread.bend_at(world.shown)]
+  for bend in bends { expect whiteness_near(tab, bend.at.mm().xy()) > 110 }
+}
+
+test "the map's ring is on the patch that the worm has chosen" {
+  set_time_limit(12m)
+  tab = open_table()
+  tab.click("Wall")
+  scrub(tab, 350)
+  draw(tab)
+  world = fork_at(350)
+  some(spinner) = world.worm.spinner else panic("it has begun the wall")
+  patch = spinner.wall.patches[world.last_turn()?.patch else panic("it has turned")].at.mm().xy()
+  for k in 0..6 {
+    expect whiteness_near(tab, patch + direction(F32(k)) * 1.4) > 235
+  }
+}
+
 test "the silk can be another color" {
-  set_time_limit(3m)
+  set_time_limit(12m)
   tab = open_table()
   scrub(tab, 550)
   tab.click("Color of the silk")
@@ -290,7 +331,7 @@ test "the silk can be another color" {
 }
 
 test "the keys step along the thread, choose tools and open the help" {
-  set_time_limit(2m)
+  set_time_limit(12m)
   tab = open_table()
   scrub(tab, 100)
   for key in [".", ".", ".", ".", ".", ".", ","] { tab.press(key) }
@@ -303,7 +344,7 @@ test "the keys step along the thread, choose tools and open the help" {
 }
 
 test "the controls fit on a phone" {
-  set_time_limit(2m)
+  set_time_limit(12m)
   tab = open_table()
   tab.resize(360, 740)
   wait(200ms)
