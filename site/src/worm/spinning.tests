@@ -1,16 +1,16 @@
 // These tests measure the thread itself, and don't take the worm's word for what it has built.
 import shading { direction }
 import ../rules/point { distance }
+import ../rules/room { Chamber }
+import ../rules/thread { Bend }
+import ../ruler { chamber_of, in_ball }
 import ../scene { Example }
-import ../support { limbs_of }
+import ../trials { Trial, first_trials }
+import ./shell { Shell }
 import ./worm { Worm }
 
 fn spun(example: Example, meters: Int) -> Worm {
-  scene = example.scene()
-  put = scene.worm else panic("each example has a worm")
-  var worm = Worm.settle(limbs_of(scene.supports), put, 7) else panic("a support is in reach")
-  worm.work_until(meters * 1_000_000)
-  worm
+  Trial.example(example).spun(meters) else panic("each example has a support in reach")
 }
 
 // The silk in the first `count` bends that's within some micrometers of a place.
@@ -27,33 +27,52 @@ fn silk_around(thread: Thread, place: Point, radius: Int, count: Int) -> Int {
   silk
 }
 
-test "an oval takes all the silk, in tens of thousands of eights, and is closed and even" {
-  set_time_limit(2m)
-  example = each(Example.fork, Example.cell)
-  worm = spun(example, 600)
-  :oval(shell) = worm.site else panic("there's room for an oval")
-  expect worm.is_done and worm.thread.left < 25_000
-  expect worm.thread.bends.count(bend => bend.hold is :silk(_)) > 25_000
-
+// The silk around each of 84 places in the wall.
+fn thicknesses_of(shell: Shell, thread: Thread) -> List<Int> {
   var thicknesses = List<Int>()
   for latitude in -3..=3 {
     for longitude in 0..12 {
       up = direction(F32(latitude) * 0.5)
       toward = Vec3.of(direction(F32(longitude) * tau / 12) * up.x, up.y)
       place = Point.from_mm(shell.settle(shell.center + toward, 0.5))
-      thicknesses.push(silk_around(worm.thread, place, 3000, worm.thread.bends.size))
+      thicknesses.push(silk_around(thread, place, 3000, thread.bends.size))
     }
   }
 
-  (thinnest, thickest) = (thicknesses.min() else 0, thicknesses.max() else 0)
-  expect thinnest > 5_000_000 and thickest * 100 < thinnest * 120
+  thicknesses
 }
 
-test "a sheet takes all the silk too, and is flat" {
-  set_time_limit(2m)
-  worm = spun(:lone_twig, 600)
-  expect worm.is_done and worm.thread.left < 25_000
-  expect worm.thread.bends.all(bend => bend.at.z == 0)
+// How many bends there are in each of 1,600 directions from a chamber's center. Each direction
+// takes in about a square millimeter of the wall.
+fn bends_by_direction(chamber: Chamber, bends: [Bend]) -> List<Int> {
+  var counts = List.filled(1600, 0)
+  for bend in bends {
+    toward = in_ball(chamber, bend.at.mm()).normalize_or_zero()
+    ring = ((toward.x + 1) * 20).to_int_clamped(0, 39)
+    counts[ring * 40 + ((toward.z.atan2(toward.y) + pi) / tau * 40).to_int_clamped(0, 39)] += 1
+  }
+
+  counts
+}
+
+test "a worm spends all its silk, on a flat sheet or on a closed and even oval around its chamber" {
+  set_time_limit(4m)
+  worm = first_trials(24)[each(0..30)].spun(600) else return
+  expect worm.is_done and not worm.has_given_up() and worm.thread.left < 25_000
+  expect worm.thread.bends.count(bend => bend.hold is :silk(_)) > 25_000
+  :oval(shell) = worm.site else {
+    expect worm.thread.bends.all(bend => bend.at.z == 0)
+    return
+  }
+
+  chamber = chamber_of(worm.thread) else panic("an oval has a chamber")
+  wall = worm.thread.bends[worm.spinner?.first_bend else panic("it has a wall")..]
+  expect wall.all(bend => 1 <= in_ball(chamber, bend.at.mm()).length() < 1.6)
+  expect bends_by_direction(chamber, wall).all(count => count > 80)
+
+  thicknesses = thicknesses_of(shell, worm.thread)
+  (thinnest, thickest) = (thicknesses.min() else 0, thicknesses.max() else 0)
+  expect thinnest > 5_000_000 and thickest * 100 < thinnest * 120
 }
 
 test "at each turn the worm picks the thinnest patch near its head, and then goes there" {

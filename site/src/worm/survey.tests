@@ -1,5 +1,7 @@
+import ../ruler { chamber_of, gap, in_ball, rim_of }
 import ../scene { Example }
 import ../support { Support, limbs_of }
+import ../trials { Trial }
 
 fn site_of(example: Example) -> Site? {
   scene = example.scene()
@@ -47,4 +49,31 @@ test "a worm doesn't go through a box's wall to find a better place" {
 test "a worm that's boxed in too tightly for its body has no site" {
   (a, b) = (vec2(-30, -3), vec2(30, 3))
   expect survey(limbs_of([:corner(a, b), :corner(b, a)]), vec2(0, 0)) is none
+}
+
+test "no twig or wall is in the chamber, or near enough to leave no room for silk" (trial: Trial) {
+  set_time_limit(6m)
+  worm = trial.spun(0) else return
+  chamber = chamber_of(worm.thread) else return
+  rim = rim_of(chamber)
+  for limb in limbs_of(trial.scene().supports) {
+    (from, to) = (Vec3.of(limb.from, 0), Vec3.of(limb.to, 0))
+    expect in_ball(chamber, from).length() > 1
+    expect rim.all(place => gap(place, from, to) > limb.radius + 0.5)
+  }
+}
+
+test "a worm shuffles no more than 15 mm to find room for an oval" (trial: Trial) {
+  set_time_limit(6m)
+  worm = trial.spun(0) else return
+  chamber = chamber_of(worm.thread) else return
+  expect (chamber.center.mm().xy() - trial.put()).length() < 15.002
+}
+
+// The gap between the twigs is just wide enough for an oval, which has to lie along its middle.
+test "it shuffles the whole 15 mm if it has to, and spins a sheet if that's not enough" {
+  limbs = limbs_of([-11.5, 11.5].map(x => Support.twig([vec2(F32(x), -90), vec2(F32(x), 90)])))
+  some(:oval(shell)) = survey(limbs, vec2(15, 0)) else panic("there's room 15 mm away")
+  expect shell.center.xy() == vec2(0, 0)
+  expect survey(limbs, vec2(17.5, 0)) is some(:sheet(_))
 }
