@@ -1,5 +1,5 @@
 // Measurements for tests. They use none of the worm's own geometry, so they don't share its slips.
-import math { tau }
+import math { pi, tau }
 import shading { Vec2, Vec3, direction, vec2, vec3 }
 import ./rules/room { Chamber }
 import ./rules/thread { Thread }
@@ -38,4 +38,46 @@ pub fn rim_of(chamber: Chamber) -> List<Vec3> {
 
 fn axis_of(chamber: Chamber) -> Vec2 {
   vec2(F32(chamber.run), F32(chamber.fall)).normalize_or_zero()
+}
+
+// Whether a loop is a figure eight, as seen from a direction. Going round one, the thread turns a
+// long way left and as far right, and crosses itself. The places go one bend past the loop's end.
+pub fn is_figure_eight(places: [Vec3], seen_from: Vec3) -> Bool {
+  facing = seen_from.normalize_or_zero()
+  var left: F32 = 0, right: F32 = 0
+  for k in 2..places.size {
+    (before, after) = (places[k - 1] - places[k - 2], places[k] - places[k - 1])
+    ahead = before.dot(after) - before.dot(facing) * after.dot(facing)
+    angle = before.cross(after).dot(facing).atan2(ahead)
+    if angle > 0 { right += angle } else { left -= angle }
+  }
+
+  left > pi and right > pi and crosses_itself(places[..places.size - 1], facing)
+}
+
+// Stretches that only lie along each other, as they do against a wall, don't count.
+fn crosses_itself(places: [Vec3], facing: Vec3) -> Bool {
+  for first in 1..places.size {
+    for second in first + 2..places.size {
+      (a, b, c, d) = (places[first - 1], places[first], places[second - 1], places[second])
+      if parts(a, b, c, d, facing) and parts(c, d, a, b, facing) { return true }
+    }
+  }
+
+  false
+}
+
+// Whether the line through `a` and `b` has `c` on one side and `d` on the other.
+fn parts(a: Vec3, b: Vec3, c: Vec3, d: Vec3, facing: Vec3) -> Bool {
+  side = (b - a).cross(facing)
+  (c - a).dot(side) * (d - a).dot(side) < -1e-6
+}
+
+test "an eight is told from a ring, a wave and an eight that's squashed flat" {
+  angles = List.filled_by(16, k => F32(k) / 14 * tau + 0.3)
+  above = vec3(0, 0, 1)
+  expect is_figure_eight(angles.map(t => vec3(t.sin() * 4, (2 * t).sin(), 0)), above)
+  expect not is_figure_eight(angles.map(t => vec3(t.sin() * 4, t.cos(), 0)), above)
+  expect not is_figure_eight(angles.map(t => vec3(t * 0.3, (2 * t).sin() * 4, 0)), above)
+  expect not is_figure_eight(angles.map(t => vec3(t.sin() * 4, 0, 0)), above)
 }

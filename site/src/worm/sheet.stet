@@ -8,6 +8,9 @@ pub const sheet_radius: F32 = 30
 
 const spacing: F32 = 2.6
 
+// A loop that's hard against a fence still has this share of its full size.
+const smallest_loop: F32 = 0.4
+
 // A straight line that the sheet stops at. It's `distance` from the center, in direction `outward`.
 data Fence { outward: Vec2, distance: F32 }
 
@@ -32,6 +35,19 @@ pub fn Sheet.settle(self, place: Vec3) -> Vec3 {
   }
 
   Vec3.of(@center + way, 0)
+}
+
+// How much of a loop's full size fits between its middle and the fences. `side` and `forward` lead
+// from its middle to its edges.
+pub fn Sheet.share_that_fits(self, middle: Vec2, side: Vec2, forward: Vec2) -> F32 {
+  var share: F32 = 1
+  for fence in @fences {
+    room = fence.distance - (middle - @center).dot(fence.outward)
+    needed = side.dot(fence.outward).abs() + forward.dot(fence.outward).abs()
+    if needed > room { share = min(share, room / max(needed, 0.001)) }
+  }
+
+  max(share, smallest_loop)
 }
 
 // Where a ball of this radius rests on top of the sheet, as near to a place as the fences allow.

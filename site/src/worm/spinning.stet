@@ -106,8 +106,14 @@ fn Spinner.row_toward(self, goal: Vec3, edit rng: Rng) -> Row {
 // which lies over the eights before it, so there's always silk close by to fasten it to.
 fn Spinner.eight(self, thread: Thread, from: Vec3, sway: Vec3, layer: F32) -> Line {
   normal = @site.normal(@middle)
-  side = sway - normal * sway.dot(normal)
-  forward = side.cross(normal) * 0.44
+  var side = sway - normal * sway.dot(normal), forward = side.cross(normal) * 0.44
+
+  // Next to the wall of a box it swings less widely, since a lobe would be squashed flat there.
+  if @site is :sheet(sheet) {
+    share = sheet.share_that_fits(@middle.xy(), side.xy(), forward.xy())
+    (side, forward) = (side * share, forward * share)
+  }
+
   ideal = List.filled_by(bends_per_eight + 1, k => {
     share = F32(k) / bends_per_eight
     angle = share * tau + pi * 0.75

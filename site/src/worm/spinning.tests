@@ -3,9 +3,9 @@ import shading { direction }
 import ../rules/point { distance }
 import ../rules/room { Chamber }
 import ../rules/thread { Bend }
-import ../ruler { chamber_of, in_ball }
+import ../ruler { chamber_of, in_ball, is_figure_eight }
 import ../scene { Example }
-import ../trials { Trial, first_trials }
+import ../trials { Trial, closed_box, first_trials }
 import ./shell { Shell }
 import ./worm { Worm }
 
@@ -98,23 +98,35 @@ test "at each turn the worm picks the thinnest patch near its head, and then goe
   }
 }
 
-// Going round a figure eight, one turns a long way left and then as far right.
-test "nearly every loop of the wall is a figure eight" {
-  worm = spun(:lone_twig, 20)
-  first = worm.spinner?.first_bend else panic("it has begun the wall")
-  var loops = 0, eights = 0
-  for start in first..worm.thread.bends.size - bends_per_eight - 2 by bends_per_eight {
-    places = worm.thread.bends[start..start + bends_per_eight + 2].map(bend => bend.at.mm().xy())
-    var left: F32 = 0, right: F32 = 0
-    for k in 2..places.size {
-      (before, after) = (places[k - 1] - places[k - 2], places[k] - places[k - 1])
-      angle = before.cross(after).atan2(before.dot(after))
-      if angle > 0 { right += angle } else { left -= angle }
-    }
-
+// The percentage of the wall's loops that are figure eights. A loop runs from one fastening to the
+// next, and an oval's are seen from the middle of its chamber.
+fn percent_eights(worm: Worm) -> Int {
+  bends = worm.thread.bends
+  var start = worm.spinner?.first_bend else panic("it has begun the wall"), loops = 0, eights = 0
+  for end in start + 1..bends.size - 1 {
+    if bends[end].hold == :loose { continue }
+    places = bends[start..end + 2].map(bend => bend.at.mm())
+    middle = places[0].mix(places[places.size / 2], 0.5)
+    seen_from = chamber_of(worm.thread).map(chamber => middle - chamber.center.mm())
     loops += 1
-    if left > pi and right > pi { eights += 1 }
+    if is_figure_eight(places, seen_from else vec3(0, 0, 1)) { eights += 1 }
+    start = end
   }
 
-  expect loops > 500 and eights * 100 > loops * 90
+  expect loops > 500
+  eights * 100 / loops
+}
+
+test "in any scene, over nine in ten of the wall's loops are figure eights" (
+  trial: Trial,
+  seed: u8,
+) {
+  set_time_limit(6m)
+  expect percent_eights(trial.spun(20, seed: seed) else return) > 90
+}
+
+test "the loops are still figure eights in a box that's barely wide enough for the worm" {
+  set_time_limit(2m)
+  box = closed_box(each(5, 8, 30), each(5, 6, 9))
+  expect percent_eights(box.spun(60) else panic("it has room to lie")) >= 95
 }
