@@ -314,7 +314,8 @@ test "the map's ring is on the patch that the worm has chosen" {
   draw(tab)
   world = fork_at(350)
   some(spinner) = world.worm.spinner else panic("it has begun the wall")
-  patch = spinner.wall.patches[world.last_turn()?.patch else panic("it has turned")].at.mm().xy()
+  patch =
+    spinner.course.wall.patches[world.last_turn()?.patch else panic("it has turned")].at.mm().xy()
   for k in 0..6 {
     expect whiteness_near(tab, patch + direction(F32(k)) * 1.4) > 235
   }

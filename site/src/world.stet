@@ -3,10 +3,10 @@
 // nothing.
 import shading { Vec3 }
 import ./body { Body }
+import ./rules/course { Turn }
 import ./rules/thread { Silk, supply }
 import ./scene { Scene }
 import ./support { limbs_of }
-import ./worm/spinning { Turn }
 import ./worm/worm { Worm }
 
 // After a long jump ahead, the worm catches up by this much a frame, so that the page stays lively.
@@ -66,5 +66,6 @@ pub fn World.is_spinning(self) -> Bool {
 // The worm's latest choice of a patch, at the moment that's shown.
 pub fn World.last_turn(self) -> read Turn? {
   some(spinner) = @worm.spinner else return none
-  spinner.turns.get(spinner.turns.partition_point(turn => turn.spent <= @shown) - 1)
+  turns = spinner.course.turns
+  turns.get(turns.partition_point(turn => turn.spent <= @shown) - 1)
 }

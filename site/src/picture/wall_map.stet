@@ -19,7 +19,7 @@ pub fn WallMap.of(world: World, strength: F32) -> WallMap? {
   some(spinner) = world.worm.spinner else return none
   turn = try world.last_turn()
   (least, most) = (try turn.thicknesses.min(), try turn.thicknesses.max())
-  patches = spinner.wall.patches
+  patches = spinner.course.wall.patches
   dots = List.filled_by(patches.size, k => Dot {
     at: patches[k].at.mm(),
     thickness: F32(turn.thicknesses[k] - least) / F32(max(most - least, 1)),

@@ -20,10 +20,14 @@ pub fn Wall.thicken(edit self, stretches: [Stretch]) {
   claim @patches.size == old @patches.size
   claim every k, patch in old @patches {
     @patches[k]
-      == Patch { at: patch.at, thickness: patch.thickness + silk_near(patch.at, stretches) }
+      == Patch { at: patch.at, thickness: patch.thickness + length_near(patch.at, stretches) }
   }
 
   for edit patch in @patches { patch.thickness += silk_near(patch.at, stretches) }
+}
+
+pub spec fn length_near(place: Point, stretches: [Stretch]) -> Int {
+  stretches.sum(stretch => if is_within(place, stretch.end, 2500) { stretch.length } else { 0 })
 }
 
 fn silk_near(place: Point, stretches: [Stretch]) -> Int {

@@ -3,9 +3,9 @@
 import math { pi, tau }
 import random { Rng }
 import shading { Vec3, sin, vec3 }
+import ../rules/course { Course }
 import ../rules/point { Point }
-import ../rules/thread { Silk, Thread, supply }
-import ../rules/wall { Stretch, Wall }
+import ../rules/thread { Thread, supply }
 import ./chance { between }
 import ./footholds { Footholds }
 import ./rigging { Line }
@@ -17,32 +17,29 @@ pub const bends_per_eight = 14
 const stride: F32 = 0.8
 const eights_on_arrival = 7
 
-// The moment when the worm chose a patch: where its head was, and the wall as it felt then.
-pub data Turn { spent: Silk, head: Point, patch: Size, thicknesses: List<Int> }
-
 // A row of eights. `sway` is the line that the head swings along, and its length is how far.
-data Row { goal: Vec3 = Vec3.zero(), sway: Vec3 = Vec3.zero(), eights_left: Int = 0 }
+data Row { sway: Vec3 = Vec3.zero(), eights_left: Int = 0 }
 
-// `middle` is where the last eight was centered. The first `felt` bends are counted in the wall.
+// `middle` is where the last eight was centered.
 pub type Spinner {
-  pub readonly wall: Wall,
-  pub readonly turns: List<Turn> = [],
+  pub readonly course: Course,
   pub readonly first_bend: Size,
   site: Site,
   footholds: Footholds = Footholds.new(),
-  felt: Size = 1,
   middle: Vec3,
   row: Row = Row {},
 }
 
 pub fn Spinner.new(take site: Site, scaffold: Thread) -> Spinner {
+  claim result.course.is_true_to(scaffold.bends)
+
   patches = match site {
     :oval(shell) => shell.patches()
     :sheet(sheet) => sheet.patches(scaffold)
   }
 
   Spinner {
-    wall: Wall.new(patches.map(Point.from_mm)),
+    course: Course.new(patches.map(Point.from_mm)),
     first_bend: scaffold.bends.size - 1,
     site,
     middle: scaffold.end().at.mm(),
@@ -51,17 +48,23 @@ pub fn Spinner.new(take site: Site, scaffold: Thread) -> Spinner {
 
 // The next eight to try.
 pub fn Spinner.propose(edit self, thread: Thread, edit rng: Rng) -> Line {
-  @feel(thread)
-  if @row.eights_left == 0 {
-    goal = @turn(thread)
-    @row = @row_toward(goal, edit rng)
+  proved require @course.is_true_to(thread.bends)
+  claim @course.is_true_to(thread.bends)
+
+  @course.feel(thread)
+  @footholds.catch_up(thread)
+
+  // A row that has fallen short of its patch goes on until it's there.
+  if @row.eights_left == 0 and @course.may_turn() {
+    @course.turn(thread)
+    @row = @row_toward(@goal(), edit rng)
   }
 
-  @row.eights_left -= 1
+  @row.eights_left = max(@row.eights_left - 1, 0)
 
   layer = layer_for(F32(thread.end().spent) / F32(supply), edit rng)
   wobble = vec3(between(edit rng, -1, 1), between(edit rng, -1, 1), between(edit rng, -1, 1))
-  ahead = @row.goal - @middle
+  ahead = @goal() - @middle
   from = @middle
   @middle = @site.settle(from + ahead * (stride / max(ahead.length(), 2)) + wobble * 0.3, layer)
   @eight(thread, from, @row.sway + wobble * 0.6, layer)
@@ -73,30 +76,12 @@ fn layer_for(progress: F32, edit rng: Rng) -> F32 {
   progress * 0.8 + between(edit rng, 0, 0.2) - floss
 }
 
-fn Spinner.feel(edit self, thread: Thread) {
-  var stretches = List<Stretch>()
-  for k in @felt..thread.bends.size {
-    bend = thread.bends[k]
-    stretches.push(Stretch { end: bend.at, length: bend.spent - thread.bends[k - 1].spent })
-  }
-
-  @wall.thicken(stretches)
-  @footholds.catch_up(thread)
-  @felt = thread.bends.size
-}
-
-// Chooses where to go next. A worm that has strayed out of reach of all its wall heads back.
-fn Spinner.turn(edit self, thread: Thread) -> Vec3 {
-  patch = @wall.thinnest_within_swing(thread.end().at) else return Vec3.of(@site.center(), 0)
-  thicknesses = @wall.patches.map(each => each.thickness)
-  @turns.push(Turn { spent: thread.end().spent, head: thread.end().at, patch, thicknesses })
-  @wall.patches[patch].at.mm()
-}
+// A worm that has strayed out of reach of all its wall heads back.
+fn Spinner.goal(self) -> Vec3 { @course.goal?.mm() else Vec3.of(@site.center(), 0) }
 
 fn Spinner.row_toward(self, goal: Vec3, edit rng: Rng) -> Row {
   across = @site.normal(@middle).cross(goal - @middle).normalize() else vec3(1, 0, 0)
   Row {
-    goal,
     sway: across * between(edit rng, 2.9, 4.4),
     eights_left: ((goal - @middle).length() / stride).to_int_clamped(0, 20) + eights_on_arrival,
   }

@@ -60,6 +60,7 @@ test "a worm spends all its silk, on a flat sheet or on a closed and even oval a
   worm = first_trials(24)[each(0..30)].spun(600) else return
   expect worm.is_done and not worm.has_given_up() and worm.thread.left < 25_000
   expect worm.thread.bends.count(bend => bend.hold is :silk(_)) > 25_000
+  expect_short_rows(worm)
   :oval(shell) = worm.site else {
     expect worm.thread.bends.all(bend => bend.at.z == 0)
     return
@@ -75,20 +76,41 @@ test "a worm spends all its silk, on a flat sheet or on a closed and even oval a
   expect thinnest > 5_000_000 and thickest * 100 < thinnest * 120
 }
 
+// The course's claims would hold of a worm that wandered about on its way to each patch, or that
+// never got there and so never turned again.
+fn expect_short_rows(worm: Worm) {
+  some(spinner) = worm.spinner else panic("it has begun the wall")
+  ends = [spinner.first_bend]
+    + spinner.course.turns.map(turn => turn.bend)
+    + [worm.thread.bends.size - 1]
+  for k in 1..ends.size { expect ends[k] - ends[k - 1] <= 40 * bends_per_eight }
+}
+
+test "in any scene, the worm gets to each patch in one short row" (trial: Trial, seed: u8) {
+  set_time_limit(6m)
+  expect_short_rows(trial.spun(20, seed: seed) else return)
+}
+
 test "at each turn the worm picks the thinnest patch near its head, and then goes there" {
   set_time_limit(2m)
-  example = each(Example.corner, Example.tight_gap)
-  worm = spun(example, 30)
-  spinner = worm.spinner else panic("it has begun the wall")
-  expect spinner.turns.size > 40
-  for k in 1..spinner.turns.size {
-    turn = spinner.turns[k - 1]
-    (now, later) = (worm.thread.bend_at(turn.spent), worm.thread.bend_at(spinner.turns[k].spent))
-    goal = spinner.wall.patches[turn.patch].at
+
+  // In this drawn scene, a row runs out of eights before it has got to its patch.
+  worm = each(
+    spun(:corner, 30),
+    spun(:tight_gap, 30),
+    Trial.drawn(10237).spun(30, seed: 10237) else panic("a support is in reach"),
+  )
+
+  course = worm.spinner?.course else panic("it has begun the wall")
+  expect course.turns.size > 40
+  for k in 1..course.turns.size {
+    turn = course.turns[k - 1]
+    (now, later) = (worm.thread.bend_at(turn.spent), worm.thread.bend_at(course.turns[k].spent))
+    goal = course.wall.patches[turn.patch].at
     thickness = silk_around(worm.thread, goal, 2500, now + 1)
     head = worm.thread.bends[now].at
     expect distance(head, goal) <= 12_000
-    for patch in spinner.wall.patches {
+    for patch in course.wall.patches {
       if distance(head, patch.at) < 12_000 {
         expect silk_around(worm.thread, patch.at, 2500, now + 1) >= thickness
       }
@@ -129,4 +151,26 @@ test "the loops are still figure eights in a box that's barely wide enough for t
   set_time_limit(2m)
   box = closed_box(each(5, 8, 30), each(5, 6, 9))
   expect percent_eights(box.spun(60) else panic("it has room to lie")) >= 95
+}
+
+test "a worm that's out of reach of all its patches heads back to the middle" {
+  worm = spun(:lone_twig, 5)
+  var thread = copy worm.thread, rng = random.new(1)
+  middle = Vec3.of(worm.site.center(), 0)
+  far = thread.bends.find_where(bend => (bend.at.mm() - middle).length() > 25)
+    else panic("it's wide")
+  expect thread.lay([thread.bends[far].at], :silk(far))
+
+  var spinner = Spinner {
+    ..Spinner.new(worm.site, thread),
+    course: Course.new([Point.from_mm(middle)]),
+  }
+
+  for _ in 0..60 {
+    eight = spinner.propose(thread, edit rng)
+    expect thread.lay(eight.path, eight.hold)
+  }
+
+  expect spinner.course.turns[0].bend > spinner.first_bend
+  expect (thread.end().at.mm() - middle).length() < 6
 }

@@ -2,6 +2,7 @@
 // any that would break a rule.
 import random { Rng }
 import shading { Vec2, Vec3 }
+import ../rules/course { stays_true }
 import ../rules/point { Point }
 import ../rules/room { Room }
 import ../rules/thread { Berth, Thread }
@@ -30,6 +31,8 @@ pub type Worm {
   setbacks: Int = 0,
   rng: Rng,
 }
+  // It steers by the thread that it has really laid, with none of it left out.
+  claim if @spinner is some(spinner) { spinner.course.is_true_to(@thread.bends) }
 
 // Puts a worm down, and has it make its first fastening. It's none if there's nothing to reach.
 pub fn Worm.settle(limbs: [Limb], put: Vec2, seed: Int) -> Worm? {
@@ -66,7 +69,12 @@ fn Worm.work(edit self) {
   }
 
   had = @thread.left
+  spec before = @thread.bends
   if proposal is some(line) and not @meets_card(line) { _ = @thread.lay(line.path, line.hold) }
+  prove if @spinner is some(spinner) { spinner.course.is_true_to(@thread.bends) } by {
+    if @spinner is some(spinner) { stays_true(spinner.course, before, @thread.bends) }
+  }
+
   @setbacks = if had - @thread.left >= shortest_move { 0 } else { @setbacks + 1 }
   @is_done = @has_given_up() or @thread.left < shortest_eight
 }
