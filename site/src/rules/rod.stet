@@ -1,34 +1,109 @@
 // Every support is made of straight rods with round ends. A twig is a chain of them, and the corner
 // of a box is two.
-import ./point { Point, is_within }
+import ./point { Point, is_within, squared_distance }
 
 pub type Radius = Int where 0 <= it <= 10_000
 pub data Rod { from: Point, to: Point, radius: Radius }
 
-// How far along a rod a place is, in thousandths.
-const whole = 1000
-type Share = Int where 0 <= it <= whole
-
 // Whether a place is on the rod or in it.
 pub fn Rod.touches(self, place: Point) -> Bool {
-  is_within(place, @axis_at(@share_nearest(place)), @radius)
+  along = dot(@from, place, @to)
+  squared_length = dot(@from, @to, @to)
+  if along <= 0 { return is_within(place, @from, @radius) }
+  if along >= squared_length { return is_within(place, @to, @radius) }
+  is_beside(dot(@from, place, place) - @radius * @radius, along, squared_length)
 }
 
-fn Rod.axis_at(self, share: Share) -> Point {
-  claim min(@from.x, @to.x) <= result.x <= max(@from.x, @to.x)
-  claim min(@from.y, @to.y) <= result.y <= max(@from.y, @to.y)
+// Between the rod's ends, Pythagoras gives the distance from its axis.
+fn is_beside(excess: Int, along: Int, squared_length: Int) -> Bool {
+  claim result == (excess * squared_length <= along * along)
 
-  Point {
-    x: @from.x + (@to.x - @from.x) * share / whole,
-    y: @from.y + (@to.y - @from.y) * share / whole,
-    z: @from.z,
+  i128(excess) * squared_length <= i128(along) * along
+}
+
+// The dot product of two places, as seen from a third.
+fn dot(origin: Point, a: Point, b: Point) -> Int {
+  (a.x - origin.x) * (b.x - origin.x)
+    + (a.y - origin.y) * (b.y - origin.y)
+    + (a.z - origin.z) * (b.z - origin.z)
+}
+
+// Whether a place is within the rod's radius of a place on its axis, which is the mix of `s` parts
+// of one end with `t` parts of the other.
+pub spec fn Rod.covers(self, place: Point, s: Int, t: Int) -> Bool {
+  x = place.x * (s + t) - (@from.x * s + @to.x * t)
+  y = place.y * (s + t) - (@from.y * s + @to.y * t)
+  z = place.z * (s + t) - (@from.z * s + @to.z * t)
+  s >= 0 and t >= 0 and s + t > 0 and x * x + y * y + z * z <= @radius * @radius * (s + t) * (s + t)
+}
+
+// A place that's said to touch a rod is within its radius of some place on its axis.
+pub proof fn touching_is_real(rod: Rod, place: Point) {
+  require rod.touches(place)
+  claim any s: Size {
+    any t: Size { rod.covers(place, s, t) }
+  }
+
+  along = dot(rod.from, place, rod.to)
+  squared_length = dot(rod.from, rod.to, rod.to)
+  if along <= 0 {
+    prove rod.covers(place, 1, 0)
+  } else if along >= squared_length {
+    prove rod.covers(place, 0, 1)
+  } else {
+    covers_by_dots(rod, place, squared_length - along, along)
+    dips_at_nearest(rod.excess(place), along, squared_length)
+    prove rod.covers(place, squared_length - along, along)
   }
 }
 
-fn Rod.share_nearest(self, place: Point) -> Share {
-  (x, y) = (@to.x - @from.x, @to.y - @from.y)
-  along = (place.x - @from.x) * x + (place.y - @from.y) * y
-  (along * whole / max(x * x + y * y, 1)).clamp(0, whole)
+// And every such place is said to touch it.
+pub proof fn touching_is_found(rod: Rod, place: Point, s: Size, t: Size) {
+  require rod.covers(place, s, t)
+  claim rod.touches(place)
+
+  along = dot(rod.from, place, rod.to)
+  squared_length = dot(rod.from, rod.to, rod.to)
+  covers_by_dots(rod, place, s, t)
+  prove squared_distance(place, rod.to) == dot(rod.from, place, place) - 2 * along + squared_length
+  lowest_at_nearest(rod.excess(place), along, squared_length, s, t)
+}
+
+// How much farther than its radius a place is from a rod's first end, in squares.
+spec fn Rod.excess(self, place: Point) -> Int { dot(@from, place, place) - @radius * @radius }
+
+// The excess at the mix of `s` parts with `t` along the axis is a parabola. This says whether it's
+// down to zero there.
+spec fn dips(excess: Int, along: Int, squared_length: Int, s: Int, t: Int) -> Bool {
+  excess * (s + t) * (s + t) - 2 * along * (s + t) * t + squared_length * t * t <= 0
+}
+
+proof fn covers_by_dots(rod: Rod, place: Point, s: Int, t: Int) {
+  require s >= 0 and t >= 0 and s + t > 0
+  claim rod.covers(place, s, t)
+    == dips(rod.excess(place), dot(rod.from, place, rod.to), dot(rod.from, rod.to, rod.to), s, t)
+}
+
+proof fn dips_at_nearest(excess: Int, along: Int, squared_length: Int) {
+  require 0 < along < squared_length and is_beside(excess, along, squared_length)
+  claim dips(excess, along, squared_length, squared_length - along, along)
+
+  prove squared_length * (along * along - excess * squared_length) >= 0
+}
+
+proof fn lowest_at_nearest(excess: Int, along: Int, squared_length: Int, s: Int, t: Int) {
+  require s >= 0 and t >= 0 and s + t > 0 and squared_length >= 0
+  require dips(excess, along, squared_length, s, t)
+  claim if along <= 0 { excess <= 0 }
+  claim if along >= squared_length { excess - 2 * along + squared_length <= 0 }
+  claim is_beside(excess, along, squared_length)
+
+  spec parts = s + t
+  spec height = excess * parts * parts - 2 * along * parts * t + squared_length * t * t
+  spec off_nearest = along * parts - squared_length * t
+  prove squared_length * height <= 0 and off_nearest * off_nearest >= 0
+  prove (excess * squared_length - along * along) * parts * parts
+    == squared_length * height - off_nearest * off_nearest
 }
 
 test "a rod is touched along its side and round its ends, and no farther out" {
@@ -43,4 +118,16 @@ test "a rod is touched along its side and round its ends, and no farther out" {
 test "a rod of no length is a peg" {
   peg = Rod { from: Point { x: 7, y: 7 }, to: Point { x: 7, y: 7 }, radius: 500 }
   expect peg.touches(Point { x: 7, y: 507 }) and not peg.touches(Point { x: 7, y: 508 })
+}
+
+test "a long, slanted rod is touched as exactly as a short one" {
+  rod = Rod {
+    from: Point { x: -300_000, y: -400_000 },
+    to: Point { x: 300_000, y: 400_000 },
+    radius: 500,
+  }
+
+  expect rod.touches(Point { x: 700, y: 100 }) and not rod.touches(Point { x: 701, y: 100 })
+  expect rod.touches(Point { x: 300_300, y: 400_400 })
+  expect not rod.touches(Point { x: 300_300, y: 400_401 })
 }
