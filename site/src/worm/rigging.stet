@@ -19,7 +19,7 @@ pub data Anchor { at: Point, hold: Hold }
 // A path for the thread, and what to fasten it to at the end.
 pub data Line { path: List<Point>, hold: Hold }
 
-pub type Rigger { site: Site, pub readonly anchors: List<Anchor> }
+pub type Rigger { pub readonly site: Site, pub readonly anchors: List<Anchor> }
 
 pub fn Rigger.new(take site: Site, limbs: [Limb]) -> Rigger {
   center = site.center()

@@ -1,5 +1,6 @@
 // The shape of a flat sheet, which is whatever its scaffold covers well enough.
 import shading { Vec2, Vec3, vec2 }
+import ../rules/point { Point }
 import ../rules/thread { Thread }
 import ../support { Limb }
 
@@ -16,15 +17,17 @@ data Fence { outward: Vec2, distance: F32 }
 
 // Each wall of a box fences off all that's beyond its nearest point. What's left is convex, so it
 // has no nook that the worm could get stuck in.
-pub type Sheet { pub readonly center: Vec2, fences: List<Fence> }
+pub type Sheet { pub readonly at: Point, pub readonly center: Vec2, fences: List<Fence> }
+  claim identical(@center, @at.mm().xy())
 
-pub fn Sheet.new(center: Vec2, limbs: [Limb]) -> Sheet {
+pub fn Sheet.new(at: Point, limbs: [Limb]) -> Sheet {
+  center = at.mm().xy()
   fences = limbs.filter(limb => limb.is_card).map(card => {
     way = card.nearest(center) - center
     Fence { outward: way.normalize_or_zero(), distance: way.length() - card.radius * 0.5 }
   })
 
-  Sheet { center, fences }
+  Sheet { at, center, fences }
 }
 
 // The place in the sheet that's in line with another. A loop is flattened where it meets a fence.

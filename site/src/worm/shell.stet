@@ -27,9 +27,14 @@ pub type Shell {
   pub readonly axis: Vec2,
   girths: List<F32>,
 }
+  // The wall is planned, and the body is curled up, around the very chamber that's kept clear.
+  claim identical(@center, @chamber.center.mm())
+  claim identical(@axis, vec2(F32(@chamber.run), F32(@chamber.fall)).normalize_or_zero())
 
 // The shell around a chamber, given how far it is to a support in each sector.
 pub fn Shell.new(chamber: Chamber, clearances: [F32]) -> Shell {
+  claim result.chamber == chamber
+
   axis = vec2(F32(chamber.run), F32(chamber.fall)).normalize_or_zero()
   limits = List.filled_by(
     sectors,

@@ -24,14 +24,14 @@ data Row { sway: Vec3 = Vec3.zero(), eights_left: Int = 0 }
 pub type Spinner {
   pub readonly course: Course,
   pub readonly first_bend: Size,
-  site: Site,
+  pub readonly site: Site,
   footholds: Footholds = Footholds.new(),
   middle: Vec3,
   row: Row = Row {},
 }
 
 pub fn Spinner.new(take site: Site, scaffold: Thread) -> Spinner {
-  claim result.course.is_true_to(scaffold.bends)
+  claim result.course.is_true_to(scaffold.bends) and identical(result.site, site)
 
   patches = match site {
     :oval(shell) => shell.patches()
@@ -49,7 +49,7 @@ pub fn Spinner.new(take site: Site, scaffold: Thread) -> Spinner {
 // The next eight to try.
 pub fn Spinner.propose(edit self, thread: Thread, edit rng: Rng) -> Line {
   proved require @course.is_true_to(thread.bends)
-  claim @course.is_true_to(thread.bends)
+  claim @course.is_true_to(thread.bends) and identical(@site, old @site)
 
   @course.feel(thread)
   @footholds.catch_up(thread)

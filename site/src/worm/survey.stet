@@ -2,7 +2,7 @@
 // fit with supports all around it. If there's none, it goes to the nearest support to spin a sheet.
 import math { pi }
 import shading { Vec2, Vec3, direction, vec2, vec3 }
-import ../rules/point { Point, micrometers_per_mm }
+import ../rules/point { Coordinate, Point, is_within, micrometers_per_mm }
 import ../rules/room { Chamber }
 import ../rules/thread { reach }
 import ../support { Limb, is_blocked }
@@ -19,13 +19,22 @@ pub const body_radius: F32 = 3
 pub const easy_reach: F32 = reach_mm - 2
 
 // It will shuffle up to 15 mm from where it's put, to find room for an oval.
-const shuffle_step: F32 = 2.5
+const shuffle_step = 2500
 const shuffle_steps = 6
+const shuffle_mm: F32 = F32(shuffle_step * shuffle_steps) / F32(micrometers_per_mm)
 
 // An oval can't be slung across an opening of more than 165 degrees.
 const widest_opening = 22
 
 pub type Site = oval(Shell) | sheet(Sheet)
+
+// Where the worm settles.
+pub fn Site.at(self) -> Point {
+  match self {
+    :oval(shell) => shell.chamber.center
+    :sheet(sheet) => sheet.at
+  }
+}
 
 pub fn Site.center(self) -> Vec2 {
   match self {
@@ -68,16 +77,29 @@ pub fn footings_near(limbs: [Limb], place: Vec2, distance: F32) -> List<Footing>
 
 // It's none if there's nothing within reach, or the worm is boxed in with no room for its body.
 pub fn survey(limbs: [Limb], put: Vec2) -> Site? {
+  claim if result is some(site) { is_near_enough(site, Point.from_mm(Vec3.of(put, 0))) }
+
+  origin = Point.from_mm(Vec3.of(put, 0))
   nearest = try footings_near(limbs, put, easy_reach).min_by(footing => (footing.at - put).length())
-  if best_shell(limbs, put) is some(shell) { return :oval(shell) }
+  if best_shell(limbs, origin) is some(shell) { return :oval(shell) }
 
   // It stops beside the support, on the side that it came from.
   beside =
     nearest.at + limbs[nearest.limb].side_facing(nearest.at, put) * (nearest.radius + body_radius)
-  spots =
-    spots_around(beside).filter(spot => not is_blocked(limbs, put, spot) and can_lie(limbs, spot))
-  center = try spots.min_by(spot => (spot - beside).length())
-  :sheet(Sheet.new(center, limbs))
+  spots = spots_around(Point.from_mm(Vec3.of(beside, 0))).filter(spot => {
+    at = spot.mm().xy()
+    is_within(origin, spot, reach) and not is_blocked(limbs, put, at) and can_lie(limbs, at)
+  })
+
+  :sheet(Sheet.new(try spots.min_by(spot => (spot.mm().xy() - beside).length()), limbs))
+}
+
+// It shuffles at most 15 mm for an oval, and crawls at most 42 mm to spin a sheet.
+pub spec fn is_near_enough(site: Site, put: Point) -> Bool {
+  match site {
+    :oval(shell) => is_within(put, shell.chamber.center, 15_000)
+    :sheet(sheet) => is_within(put, sheet.at, 42_000)
+  }
 }
 
 // It can lie across a twig, but not across the wall of a box.
@@ -97,10 +119,16 @@ pub fn Prospect.at(limbs: [Limb], put: Vec2) -> Prospect {
 
 data Fit { chamber: Chamber, clearances: List<F32>, score: F32 }
 
-fn best_shell(limbs: [Limb], put: Vec2) -> Shell? {
-  footings = footings_near(limbs, put, easy_reach + shuffle_step * shuffle_steps)
+fn best_shell(limbs: [Limb], origin: Point) -> Shell? {
+  claim if result is some(shell) { is_within(origin, shell.chamber.center, 15_000) }
+
+  put = origin.mm().xy()
+  footings = footings_near(limbs, put, easy_reach + shuffle_mm)
   var fits = List<Fit>()
-  for center in spots_around(put) {
+  for spot in spots_around(origin) {
+    invariant every fit in fits { is_within(origin, fit.chamber.center, 15_000) }
+
+    center = spot.mm().xy()
     if is_blocked(limbs, put, center) { continue }
     clearances = clearances_around(center, footings)
     opening = widest_gap(clearances)
@@ -109,7 +137,9 @@ fn best_shell(limbs: [Limb], put: Vec2) -> Shell? {
     // It would rather not go far, and likes to be well surrounded.
     effort = (center - put).length() * 0.012 + F32(opening) * 0.003
     for turn in 0..16 {
-      chamber = chamber_at(center, F32(turn) * pi / 16)
+      invariant every fit in fits { is_within(origin, fit.chamber.center, 15_000) }
+
+      chamber = chamber_at(spot, F32(turn) * pi / 16)
       comfort = comfort_of(chamber, clearances) else continue
       fits.push(Fit { chamber, clearances, score: comfort - effort })
     }
@@ -119,23 +149,26 @@ fn best_shell(limbs: [Limb], put: Vec2) -> Shell? {
   Shell.new(best.chamber, best.clearances)
 }
 
-fn spots_around(put: Vec2) -> List<Vec2> {
-  var spots = List<Vec2>()
+fn spots_around(middle: Point) -> List<Point> {
+  claim every spot in result { is_within(middle, spot, 15_000) }
+
+  var spots = List<Point>()
   for row in -shuffle_steps..=shuffle_steps {
     for column in -shuffle_steps..=shuffle_steps {
-      if row * row + column * column <= shuffle_steps * shuffle_steps {
-        spots.push(put + vec2(F32(column), F32(row)) * shuffle_step)
-      }
+      if row * row + column * column > shuffle_steps * shuffle_steps { continue }
+      x = Coordinate.of(middle.x + column * shuffle_step) else continue
+      y = Coordinate.of(middle.y + row * shuffle_step) else continue
+      spots.push(Point { ..middle, x, y })
     }
   }
 
   spots
 }
 
-fn chamber_at(center: Vec2, angle: F32) -> Chamber {
+fn chamber_at(center: Point, angle: F32) -> Chamber {
   axis = direction(angle) * 24
   Chamber {
-    center: Point.from_mm(Vec3.of(center, 0)),
+    center,
     run: axis.x.round().to_int_clamped(-24, 24),
     fall: axis.y.round().to_int_clamped(-24, 24),
   }

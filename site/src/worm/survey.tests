@@ -2,6 +2,7 @@ import ../ruler { chamber_of, gap, in_ball, rim_of }
 import ../scene { Example }
 import ../support { Support, limbs_of }
 import ../trials { Trial }
+import ./worm { Worm }
 
 fn site_of(example: Example) -> Site? {
   scene = example.scene()
@@ -76,4 +77,16 @@ test "it shuffles the whole 15 mm if it has to, and spins a sheet if that's not 
   some(:oval(shell)) = survey(limbs, vec2(15, 0)) else panic("there's room 15 mm away")
   expect shell.center.xy() == vec2(0, 0)
   expect survey(limbs, vec2(17.5, 0)) is some(:sheet(_))
+}
+
+// The claims about where a worm settles would hold of one that never did.
+test "among twigs, a worm settles if there's one within 39 mm, and not if there's none in 40" (
+  trial: Trial,
+) {
+  set_time_limit(6m)
+  twigs = limbs_of(trial.scene().supports.filter(support => support is :twig(_)))
+  put = Vec3.of(trial.put(), 0)
+  nearest = twigs.map(twig => gap(put, Vec3.of(twig.from, 0), Vec3.of(twig.to, 0))).min() else 99
+  if nearest < 39 { expect Worm.settle(twigs, trial.put(), 1) is not none }
+  if nearest > 40.01 { expect Worm.settle(twigs, trial.put(), 1) is none }
 }

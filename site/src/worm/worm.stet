@@ -9,7 +9,7 @@ import ../rules/thread { Berth, Thread }
 import ../support { Limb, is_blocked }
 import ./rigging { Line, Rigger }
 import ./spinning { Spinner }
-import ./survey { Site, survey }
+import ./survey { Site, is_near_enough, survey }
 
 // The scaffold takes the first 5 m of silk.
 pub const scaffold_silk = 5_000_000
@@ -31,14 +31,31 @@ pub type Worm {
   setbacks: Int = 0,
   rng: Rng,
 }
+  // The room that's kept clear is the one that it spins around, and its reach is from there.
+  claim match @site {
+    :oval(shell) =>
+      @thread.berth.room == :chamber(shell.chamber) and @thread.berth.at == shell.chamber.center
+    :sheet(sheet) => @thread.berth.room == :in_front and @thread.berth.at == sheet.at
+  }
+  claim identical(@rigger.site, @site)
+  claim if @spinner is some(spinner) { identical(spinner.site, @site) }
+  // It stays where it has settled, among the same supports.
+  claim every method {
+    identical(@site, old @site) and identical(@thread.berth, old @thread.berth)
+  }
   // It steers by the thread that it has really laid, with none of it left out.
   claim if @spinner is some(spinner) { spinner.course.is_true_to(@thread.bends) }
 
 // Puts a worm down, and has it make its first fastening. It's none if there's nothing to reach.
 pub fn Worm.settle(limbs: [Limb], put: Vec2, seed: Int) -> Worm? {
+  claim if result is some(worm) {
+    is_near_enough(worm.site, Point.from_mm(Vec3.of(put, 0)))
+      and worm.thread.berth.rods == limbs.map(Limb.rod)
+  }
+
   site = try survey(limbs, put)
   room: Room = if site is :oval(shell) { :chamber(shell.chamber) } else { :in_front }
-  berth = Berth { at: Point.from_mm(Vec3.of(site.center(), 0)), room, rods: limbs.map(Limb.rod) }
+  berth = Berth { at: site.at(), room, rods: limbs.map(Limb.rod) }
   rigger = Rigger.new(site, limbs)
   first = try rigger.anchors.min_by(anchor => (anchor.at.mm().xy() - put).length())
   :support(rod) = first.hold else return none
