@@ -1,6 +1,7 @@
 // What a person gives the worm to work with: twigs, and corners of boxes. Places are in
 // millimeters.
 import shading { Vec2, Vec3, mix, vec2 }
+import ./rules/card { Card }
 import ./rules/point { Point, micrometers_per_mm }
 import ./rules/rod { Rod }
 
@@ -69,6 +70,15 @@ pub fn Limb.rod(self) -> Rod {
   }
 }
 
+// It's none for a piece of twig.
+pub fn Limb.card(self) -> Card? {
+  claim (result is not none) == @is_card
+  claim if result is some(card) { card.from == @rod().from and card.to == @rod().to }
+
+  rod = @rod()
+  if @is_card { Card { from: rod.from, to: rod.to } } else { none }
+}
+
 pub fn Limb.length(self) -> F32 { (@to - @from).length() }
 
 // The place on its axis that's nearest to another.
@@ -92,7 +102,7 @@ pub fn Limb.side_facing(self, at: Vec2, viewer: Vec2) -> Vec2 {
   if side.dot(viewer - at) < 0 { -side } else { side }
 }
 
-// Silk can pass over a twig, but not through the wall of a box.
+// A worm can climb over a twig, but not over the wall of a box.
 pub fn is_blocked(limbs: [Limb], from: Vec2, to: Vec2) -> Bool {
   limbs.any(limb => limb.is_card and limb.crossing(from, to) is not none)
 }

@@ -1,5 +1,6 @@
 // The thread, and the rules that it keeps. The worm only proposes where to go next. No other module
 // can write a Thread's fields, so these rules hold whatever the worm does.
+import ./card { Card, missed_all_along }
 import ./point { Point, distance, is_within }
 import ./rod { Rod }
 import ./room { Room, clear_all_along }
@@ -18,7 +19,7 @@ pub type Hold = loose | support(rod: Size) | silk(bend: Size)
 pub data Bend { at: Point, spent: Silk, hold: Hold = :loose }
 
 // Where the worm has settled, and what it has to work with.
-pub data Berth { at: Point, room: Room, rods: List<Rod> }
+pub data Berth { at: Point, room: Room, rods: List<Rod>, cards: List<Card> = [] }
 
 pub type Thread {
   pub readonly berth: Berth,
@@ -44,6 +45,8 @@ pub type Thread {
   claim every bend in @bends { is_within(@berth.at, bend.at, reach) }
   // No stretch of it passes through the worm's room.
   claim every k in 1..@bends.size { @berth.room.is_clear_of(@bends[k - 1].at, @bends[k].at) }
+  // Or through the wall of a box.
+  claim every k in 1..@bends.size { @berth.misses_cards(@bends[k - 1].at, @bends[k].at) }
 
 // Starts a thread at a place on a rod. It's none if the worm couldn't fasten it there.
 pub fn Thread.start(take berth: Berth, rod: Size, at: Point) -> Thread? {
@@ -56,7 +59,11 @@ pub fn Thread.end(self) -> Bend { @bends[@bends.size - 1] }
 fn Berth.can_tie(self, rod: Size, at: Point) -> Bool { rod < @rods.size and @rods[rod].touches(at) }
 
 fn Berth.allows(self, from: Point, to: Point) -> Bool {
-  is_within(@at, to, reach) and @room.is_clear_of(from, to)
+  is_within(@at, to, reach) and @room.is_clear_of(from, to) and @misses_cards(from, to)
+}
+
+fn Berth.misses_cards(self, from: Point, to: Point) -> Bool {
+  @cards.all(card => card.is_missed_by(from, to))
 }
 
 fn Thread.can_fasten(self, at: Point, hold: Hold) -> Bool {
@@ -130,4 +137,22 @@ pub proof fn never_in_the_room(thread: Thread, k: Size, s: Size, t: Size) {
   claim not thread.berth.room.holds(a.x * s + b.x * t, a.y * s + b.y * t, a.z * s + b.z * t, s + t)
 
   clear_all_along(thread.berth.room, a, b, s, t)
+}
+
+// Nor is any place on any stretch in the middle line of a box's wall, or above or below it.
+pub proof fn never_through_a_box(
+  thread: Thread,
+  k: Size,
+  card: Card,
+  s: Size,
+  t: Size,
+  u: Size,
+  v: Size,
+) {
+  require k + 1 < thread.bends.size and thread.berth.cards.has(card)
+
+  spec (a, b) = (thread.bends[k].at, thread.bends[k + 1].at)
+  claim not card.meets(a, b, s, t, u, v)
+
+  missed_all_along(card, a, b, s, t, u, v)
 }

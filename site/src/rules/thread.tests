@@ -56,6 +56,13 @@ test "it can't cut through the worm's room" {
   expect thread.lay([mm(0, 8), mm(0, 20)], :silk(0))
 }
 
+test "it can't go through the wall of a box, but can go round it" {
+  berth = Berth { ..started().berth, cards: [Card { from: mm(5, 15), to: mm(5, 25) }] }
+  var thread = Thread.start(berth, 0, mm(0, 20)) else panic("the floor is within reach")
+  expect not thread.lay([mm(10, 20)], :support(0))
+  expect thread.lay([mm(5, 14), mm(10, 20)], :support(0))
+}
+
 test "the last of the silk can be spent, and no more" {
   var thread = started()
   for _ in 0..15_000 { expect thread.lay([mm(0, 40), mm(0, 20)], :silk(0)) }

@@ -6,7 +6,7 @@ import ../rules/course { stays_true }
 import ../rules/point { Point }
 import ../rules/room { Room }
 import ../rules/thread { Berth, Thread }
-import ../support { Limb, is_blocked }
+import ../support { Limb }
 import ./rigging { Line, Rigger }
 import ./spinning { Spinner }
 import ./survey { Site, is_near_enough, survey }
@@ -27,7 +27,6 @@ pub type Worm {
   pub readonly is_done: Bool = false,
   pub readonly spinner: Spinner? = none,
   rigger: Rigger,
-  cards: List<Limb>,
   setbacks: Int = 0,
   rng: Rng,
 }
@@ -51,22 +50,22 @@ pub fn Worm.settle(limbs: [Limb], put: Vec2, seed: Int) -> Worm? {
   claim if result is some(worm) {
     is_near_enough(worm.site, Point.from_mm(Vec3.of(put, 0)))
       and worm.thread.berth.rods == limbs.map(Limb.rod)
+      and worm.thread.berth.cards == limbs.filter_map(Limb.card)
   }
 
   site = try survey(limbs, put)
   room: Room = if site is :oval(shell) { :chamber(shell.chamber) } else { :in_front }
-  berth = Berth { at: site.at(), room, rods: limbs.map(Limb.rod) }
+  berth = Berth {
+    at: site.at(),
+    room,
+    rods: limbs.map(Limb.rod),
+    cards: limbs.filter_map(Limb.card),
+  }
+
   rigger = Rigger.new(site, limbs)
   first = try rigger.anchors.min_by(anchor => (anchor.at.mm().xy() - put).length())
   :support(rod) = first.hold else return none
-  cards = limbs.filter(limb => limb.is_card)
-  Worm {
-    site,
-    thread: try Thread.start(berth, rod, first.at),
-    rigger,
-    cards,
-    rng: random.new(seed),
-  }
+  Worm { site, thread: try Thread.start(berth, rod, first.at), rigger, rng: random.new(seed) }
 }
 
 // Works on until this much silk has been spent, or it's done.
@@ -87,7 +86,7 @@ fn Worm.work(edit self) {
 
   had = @thread.left
   spec before = @thread.bends
-  if proposal is some(line) and not @meets_card(line) { _ = @thread.lay(line.path, line.hold) }
+  if proposal is some(line) { _ = @thread.lay(line.path, line.hold) }
   prove if @spinner is some(spinner) { spinner.course.is_true_to(@thread.bends) } by {
     if @spinner is some(spinner) { stays_true(spinner.course, before, @thread.bends) }
   }
@@ -104,16 +103,4 @@ fn Worm.is_ready_to_spin(self) -> Bool {
   @thread.end().spent >= scaffold_silk
     and (@site.settle(head, 0) - head).length() < 1.5
     and (head.xy() - @site.center()).length() < 20
-}
-
-fn Worm.meets_card(self, line: Line) -> Bool {
-  if @cards.is_empty() { return false }
-  var from = @thread.end().at.mm().xy()
-  for place in line.path {
-    to = place.mm().xy()
-    if is_blocked(@cards, from, to) { return true }
-    from = to
-  }
-
-  false
 }

@@ -1,6 +1,7 @@
 import shading { vec2 }
 import ../scene { Example }
 import ../support { Support, limbs_of }
+import ../trials { Trial }
 
 fn settled(example: Example) -> Worm {
   scene = example.scene()
@@ -57,29 +58,35 @@ test "a worm doesn't get stuck on or behind the walls of boxes" {
   )
 }
 
-type Spot = Int where -45 <= it <= 45
+// Whether a stretch goes from one side of a level wall to the other, between the wall's ends.
+fn crosses_level(a: Vec2, b: Vec2, level: F32, from: F32, to: F32) -> Bool {
+  if not (min(a.y, b.y) + 0.0005 < level < max(a.y, b.y) - 0.0005) { return false }
+  min(from, to) + 0.002 < a.x + (b.x - a.x) * (level - a.y) / (b.y - a.y) < max(from, to) - 0.002
+}
 
-fn spot(place: (Spot, Spot)) -> Vec2 { vec2(F32(place.0), F32(place.1)) }
+fn crosses_corner(a: Vec2, b: Vec2, apex: Vec2, opposite: Vec2) -> Bool {
+  crosses_level(a, b, apex.y, apex.x, opposite.x)
+    or crosses_level(vec2(a.y, a.x), vec2(b.y, b.x), apex.x, apex.y, opposite.y)
+}
 
-// The rules would all be kept by a worm that did nothing, so this checks that it gets on.
+// The rules would all be kept by a worm that did nothing, so this checks that it gets on. It also
+// checks that the walls which the thread is proved to miss are the ones that were drawn.
 test "among any supports, a worm that can reach one gets well into its wall, through no box" (
-  twigs: List<((Spot, Spot), (Spot, Spot))>,
-  corners: List<((Spot, Spot), (Spot, Spot))>,
-  put: (Spot, Spot),
+  trial: Trial,
   seed: u8,
 ) {
   set_time_limit(6m)
-  limbs = limbs_of(
-    twigs.map(((from, to)) => Support.twig([spot(from), spot(to)]))
-      + corners.map(((apex, opposite)) => Support.corner(spot(apex), spot(opposite)))
-  )
-
-  if survey(limbs, spot(put)) is none { return }
-  var worm = Worm.settle(limbs, spot(put), seed) else panic("it has a site, but didn't start")
-  worm.work_until(8_000_000)
+  supports = trial.scene().supports
+  if survey(limbs_of(supports), trial.put()) is none { return }
+  worm = trial.spun(8, seed: seed) else panic("it has a site, but didn't start")
   expect not worm.is_done and worm.spinner is not none
 
-  cards = limbs.filter(limb => limb.is_card)
-  places = worm.thread.bends.map(bend => bend.at.mm().xy())
-  for k in 1..places.size { expect not is_blocked(cards, places[k - 1], places[k]) }
+  // The worm's own way counts too, from where it was put to its first fastening.
+  places = [trial.put(), worm.site.center()] + worm.thread.bends.map(bend => bend.at.mm().xy())
+  for support in supports {
+    :corner(apex, opposite) = support else continue
+    for k in 1..places.size {
+      expect not crosses_corner(places[k - 1], places[k], apex, opposite)
+    }
+  }
 }
