@@ -1,5 +1,7 @@
-import ./rules/point { Point, distance }
+import ./playhead { Playhead }
+import ./ruler { chamber_of, gap, in_ball }
 import ./scene { Example }
+import ./trials { Trial, first_trials }
 import ./world { World }
 
 fn world_of(example: Example) -> World { World.of(example.scene()) else panic("it has a worm") }
@@ -15,17 +17,78 @@ test "the worm's mouth keeps to the tip of the thread, and its body holds togeth
   }
 }
 
+// Balls that make up the body from a joint back to its tail: one on each joint, and one on each
+// link.
+fn balls_from(body: Body, first: Int) -> List<(Vec3, F32)> {
+  var balls = List<(Vec3, F32)>()
+  for k in first..joint_count {
+    balls.push((body.joints[k], body.radius(k)))
+    if k == first { continue }
+    balls.push(
+      (body.joints[k].mix(body.joints[k - 1], 0.5), (body.radius(k) + body.radius(k - 1)) / 2)
+    )
+  }
+
+  balls
+}
+
+fn touches_silk(world: World, balls: [(Vec3, F32)]) -> Bool {
+  bends = world.worm.thread.bends
+  for k in 1..=min(world.worm.thread.bend_at(world.shown) + 1, bends.size - 1) {
+    (from, to) = (bends[k - 1].at.mm(), bends[k].at.mm())
+    if balls.any(((at, radius)) => gap(at, from, to) < radius - 0.001) { return true }
+  }
+
+  false
+}
+
+// Whether a ball is in the room that the thread is proved to keep out of.
+fn is_in_room(world: World, at: Vec3, radius: F32) -> Bool {
+  chamber = chamber_of(world.worm.thread) else return at.z > radius - 0.001
+  for k in 0..27 {
+    toward = vec3(F32(k % 3 - 1), F32(k / 3 % 3 - 1), F32(k / 9 - 1)).normalize_or_zero()
+    if in_ball(chamber, at + toward * radius).length() > 1.001 { return false }
+  }
+
+  true
+}
+
 test "behind its neck, the body of a worm at work on its wall touches no silk" {
-  set_time_limit(2m)
-  var world = world_of(each(Example.fork, Example.cell, Example.tight_gap))
+  set_time_limit(4m)
+  var world = World.of(first_trials(10)[each(0..16)].scene()) else return
   for frame in 0..600 {
     world.show(6_000_000 + frame * 30_000, ease: 0.5)
-    if frame % 60 != 59 { continue }
-    for k in 4..joint_count {
-      joint = Point.from_mm(world.body.joints[k])
-      nearest = world.worm.thread.bends.map(bend => distance(bend.at, joint)).min() else 0
-      expect F32(nearest) / 1000 >= world.body.radius(k) - 0.001
+    if frame % 60 == 59 { expect not touches_silk(world, balls_from(world.body, 4)) }
+  }
+
+  // The last layers are the closest to it. Scrubbing back moves its head a long way in one frame.
+  for _ in 0..40 { world.show(599_000_000, ease: 0.5) }
+  for spent in [599_000_000, 8_000_000, 60_000_000] {
+    world.show(spent, ease: 0.4)
+    expect world.shown == spent and not touches_silk(world, balls_from(world.body, 4))
+  }
+}
+
+// To tie an oval's scaffold, it has to stretch out of its chamber and among its own lines.
+test "from the first frame, no more of the body leaves its room than it takes to reach the tip" (
+  trial: Trial,
+) {
+  set_time_limit(6m)
+  var world = World.of(trial.scene()) else return, playhead = Playhead.at(0)
+  while world.shown < 5_600_000 {
+    playhead.advance(0.1, world.is_spinning(), true)
+    world.show(playhead.spent, ease: playhead.head_ease(0.1))
+
+    // The head gets 5 mm from the middle of a chamber for nothing, and 2.2 mm farther for each
+    // link.
+    stretch = (world.body.joints[0] - world.worm.thread.berth.at.mm()).length() - 5
+    first = if chamber_of(world.worm.thread) is none {
+      1
+    } else {
+      (stretch / 2.2).ceil().to_int_clamped(1, 99)
     }
+
+    expect balls_from(world.body, first).all(((at, radius)) => is_in_room(world, at, radius))
   }
 }
 
@@ -37,18 +100,20 @@ test "a worm lies still soon after its thread stops" {
   expect every k, joint in resting { (joint - world.body.joints[k]).length() < 0.3 }
 }
 
-test "a worm that has spent its silk becomes a pupa inside its chamber, and scrubbing back wakes it" {
+test "a worm that has spent its silk becomes a pupa inside its room, and scrubbing back wakes it" {
   set_time_limit(2m)
-  var world = world_of(:fork)
-  :oval(shell) = copy world.worm.site else panic("there's room for an oval")
+  var world = world_of(each(Example.fork, Example.cell, Example.lone_twig))
   for _ in 0..150 {
     world.show(600_000_000)
     world.rest(0.1)
   }
 
   expect world.is_finished() and world.body.pupa == 1
-  for k, joint in world.body.joints {
-    expect (shell.tucked_in(joint, world.body.radius(k)) - joint).length() < 0.01
+  expect balls_from(world.body, 0).all(((at, radius)) => is_in_room(world, at, radius))
+  if world.worm.site is :oval(shell) {
+    for k, joint in world.body.joints {
+      expect (shell.tucked_in(joint, world.body.radius(k)) - joint).length() < 0.01
+    }
   }
 
   world.show(300_000_000)

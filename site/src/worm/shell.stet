@@ -99,7 +99,7 @@ pub fn Shell.settle(self, place: Vec3, layer: F32) -> Vec3 {
 // Moves a ball of this radius toward the center, if it has to, until it's inside the chamber.
 pub fn Shell.tucked_in(self, place: Vec3, radius: F32) -> Vec3 {
   // An oval curves most at its ends, so a ball has to stay a little farther from those.
-  roomy = vec3(half_length_mm - radius * 1.15, half_width_mm - radius, half_width_mm - radius)
+  roomy = vec3(half_length_mm - radius * 1.25, half_width_mm - radius, half_width_mm - radius)
   seen = @squeezed(place) * vec3(half_length_mm, half_width_mm, half_width_mm) / roomy
   @center + (place - @center) / max(seen.length(), 1)
 }
