@@ -18,6 +18,21 @@ pub table Stage  | sentence: Str {
 pub data Report { stage: Stage = :no_worm, spent: Silk = 0, eights: Int = 0, evenness: Int = 0 }
 
 pub fn Report.of(world: World) -> Report {
+  // The figure is the length of the thread that's shown.
+  claim world.mark().is_along(world.worm.thread.bends, result.spent)
+
+  // It's called finished only when all the silk is spent and shown, but for the last 25 mm.
+  claim if result.stage is :finished_oval | :finished_sheet { result.spent > 599_975_000 }
+  claim if result.stage is :closing_oval | :finished_oval {
+    world.worm.thread.berth.room is :chamber(_)
+  }
+
+  claim if result.stage is :laying_sheet | :finished_sheet {
+    world.worm.thread.berth.room == :in_front
+  }
+
+  claim (result.stage == :stuck) == (world.is_finished() and world.worm.has_given_up())
+
   if world.is_finished() and world.worm.has_given_up() {
     return Report { stage: :stuck, spent: world.shown }
   }

@@ -4,7 +4,7 @@
 import shading { Vec3 }
 import ./body { Body }
 import ./rules/course { Turn }
-import ./rules/thread { Silk, supply }
+import ./rules/thread { Mark, Silk, supply }
 import ./scene { Scene }
 import ./support { limbs_of }
 import ./worm/worm { Worm }
@@ -16,9 +16,15 @@ const most_per_frame = 15_000_000
 const lead = 20_000
 
 pub type World { pub readonly worm: Worm, pub readonly body: Body, pub readonly shown: Silk = 0 }
+  claim @shown <= @worm.thread.end().spent
+  claim every method { @worm.thread.continues(old @worm.thread) }
 
 // It's none if the scene has no worm, or the worm can't begin where it was put.
 pub fn World.of(scene: Scene) -> World? {
+  claim if result is some(world) {
+    scene.worm is some(put) and world.worm.is_put_among(limbs_of(scene.supports), put)
+  }
+
   put = try scene.worm
   seed = (put.x * 1000 + put.y * 37).to_int_clamped()
   worm = try Worm.settle(limbs_of(scene.supports), put, seed)
@@ -29,6 +35,9 @@ pub fn World.of(scene: Scene) -> World? {
 // `ease` of the way to the tip, which smooths its swings into a blur when they're too quick to
 // follow.
 pub fn World.show(edit self, spent: Silk, ease: F32 = 1) {
+  claim @shown == min(spent, @worm.thread.end().spent)
+  claim @shown == spent or @worm.is_done or @shown >= old @worm.thread.end().spent + 15_000_000
+
   @worm.work_until(min(spent + lead, @worm.thread.end().spent + most_per_frame))
   @shown = min(spent, @worm.thread.end().spent)
   if not @is_finished() {
@@ -43,18 +52,23 @@ pub fn World.rest(edit self, seconds: F32) {
 
 pub fn World.is_finished(self) -> Bool { @worm.is_done and @shown == @worm.thread.end().spent }
 
+// What's shown is the start of the thread, as far as this mark.
+pub fn World.mark(self) -> Mark {
+  claim result.is_along(@worm.thread.bends, @shown)
+
+  @worm.thread.mark_at(@shown)
+}
+
 // How many bends are shown. The fraction is how far the tip is toward the next.
 pub fn World.progress(self) -> F64 {
-  bends = @worm.thread.bends
-  k = @worm.thread.bend_at(@shown)
-  next = bends.get(k + 1) else return F64(k)
-  F64(k) + F64(@shown - bends[k].spent) / F64(next.spent - bends[k].spent)
+  (bends, mark) = (@worm.thread.bends, @mark())
+  next = bends.get(mark.bend + 1) else return F64(mark.bend)
+  F64(mark.bend) + F64(mark.past) / F64(next.spent - bends[mark.bend].spent)
 }
 
 // Where the thread that's shown comes to an end.
 pub fn World.tip(self) -> Vec3 {
-  bends = @worm.thread.bends
-  k = @worm.thread.bend_at(@shown)
+  (bends, k) = (@worm.thread.bends, @mark().bend)
   bends[k].at.mm().mix(bends[min(k + 1, bends.size - 1)].at.mm(), F32(@progress() - F64(k)))
 }
 

@@ -125,7 +125,54 @@ fn length_of(from: Point, path: [Point]) -> Int {
 
 // The last bend that the thread had reached when this much silk had been spent.
 pub fn Thread.bend_at(self, spent: Silk) -> Size {
+  claim result < @bends.size and @bends[result].spent <= spent
+  claim result + 1 == @bends.size or spent < @bends[result + 1].spent
+
   (@bends.partition_point(bend => bend.spent <= spent) - 1).to_size_clamped()
+}
+
+// A place on the thread, which is `past` micrometers beyond a bend.
+pub data Mark { bend: Size, past: Int }
+
+// The place that the thread had reached when this much silk had been spent.
+pub fn Thread.mark_at(self, spent: Silk) -> Mark {
+  proved require spent <= @end().spent
+  claim result.is_along(@bends, spent)
+
+  bend = @bend_at(spent)
+  proof spent_is_length(self, bend)
+  Mark { bend, past: spent - @bends[bend].spent }
+}
+
+// Whether it's on the path through these bends, and this far from the path's start.
+pub spec fn Mark.is_along(self, bends: [Bend], length: Int) -> Bool {
+  @bend < bends.size
+    and length_up_to(bends, @bend) + @past == length
+    and if @bend + 1 == bends.size {
+      @past == 0
+    } else {
+      0 <= @past < distance(bends[@bend].at, bends[@bend + 1].at)
+    }
+}
+
+// The length of the path from the first bend to bend number `last`.
+spec fn length_up_to(bends: [Bend], last: Int) -> Int {
+  if last <= 0 or last >= bends.size { return 0 }
+  length_up_to(bends, last - 1) + distance(bends[last - 1].at, bends[last].at)
+}
+
+proof fn spent_is_length(thread: Thread, last: Size) {
+  require last < thread.bends.size
+  claim thread.bends[last].spent == length_up_to(thread.bends, last)
+
+  if last > 0 { spent_is_length(thread, last - 1) }
+}
+
+// Whether it's an earlier thread, with nothing changed and perhaps more added.
+pub spec fn Thread.continues(self, earlier: Thread) -> Bool {
+  identical(@berth, earlier.berth)
+    and earlier.bends.size <= @bends.size
+    and every k, bend in earlier.bends { @bends[k] == bend }
 }
 
 // The worm is never wrapped in its own silk: no place on any stretch of the thread is in its room.

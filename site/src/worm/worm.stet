@@ -38,20 +38,18 @@ pub type Worm {
   }
   claim identical(@rigger.site, @site)
   claim if @spinner is some(spinner) { identical(spinner.site, @site) }
-  // It stays where it has settled, among the same supports.
+  // It stays where it has settled, among the same supports, and only ever adds to its thread.
   claim every method {
-    identical(@site, old @site) and identical(@thread.berth, old @thread.berth)
+    identical(@site, old @site) and @thread.continues(old @thread)
   }
+  // It stops just when it has given up, or has less than 25 mm of silk left.
+  claim @is_done == (@setbacks > patience or @thread.left < 25_000)
   // It steers by the thread that it has really laid, with none of it left out.
   claim if @spinner is some(spinner) { spinner.course.is_true_to(@thread.bends) }
 
 // Puts a worm down, and has it make its first fastening. It's none if there's nothing to reach.
 pub fn Worm.settle(limbs: [Limb], put: Vec2, seed: Int) -> Worm? {
-  claim if result is some(worm) {
-    is_near_enough(worm.site, Point.from_mm(Vec3.of(put, 0)))
-      and worm.thread.berth.rods == limbs.map(Limb.rod)
-      and worm.thread.berth.cards == limbs.filter_map(Limb.card)
-  }
+  claim if result is some(worm) { worm.is_put_among(limbs, put) }
 
   site = try survey(limbs, put)
   room: Room = if site is :oval(shell) { :chamber(shell.chamber) } else { :in_front }
@@ -68,13 +66,30 @@ pub fn Worm.settle(limbs: [Limb], put: Vec2, seed: Int) -> Worm? {
   Worm { site, thread: try Thread.start(berth, rod, first.at), rigger, rng: random.new(seed) }
 }
 
+// Whether it has settled near where it was put, and its thread's supports and walls are these.
+pub spec fn Worm.is_put_among(self, limbs: [Limb], put: Vec2) -> Bool {
+  is_near_enough(@site, Point.from_mm(Vec3.of(put, 0)))
+    and @thread.berth.rods == limbs.map(Limb.rod)
+    and @thread.berth.cards == limbs.filter_map(Limb.card)
+}
+
 // Works on until this much silk has been spent, or it's done.
 pub fn Worm.work_until(edit self, spent: Int) {
-  while not @is_done and @thread.end().spent < spent { @work() }
+  claim @is_done or @thread.end().spent >= spent
+  claim terminates
+
+  while not @is_done and @thread.end().spent < spent {
+    decreases (@thread.left, max(patience + 1 - @setbacks, 0))
+
+    @work()
+  }
 }
 
 // Makes one move, which is a line of the scaffold or a figure eight. It may come to nothing.
 fn Worm.work(edit self) {
+  claim @thread.left < old @thread.left
+    or @thread.left == old @thread.left and @setbacks > old @setbacks
+
   if @spinner is none and @is_ready_to_spin() { @spinner = Spinner.new(@site, @thread) }
 
   proposal: Line? = if edit @spinner is some(spinner) {
@@ -92,7 +107,7 @@ fn Worm.work(edit self) {
   }
 
   @setbacks = if had - @thread.left >= shortest_move { 0 } else { @setbacks + 1 }
-  @is_done = @has_given_up() or @thread.left < shortest_eight
+  @is_done = @setbacks > patience or @thread.left < shortest_eight
 }
 
 pub fn Worm.has_given_up(self) -> Bool { @setbacks > patience }
