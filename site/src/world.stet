@@ -7,7 +7,7 @@ import ./rules/course { Turn }
 import ./rules/thread { Mark, Silk, supply }
 import ./scene { Scene }
 import ./support { limbs_of }
-import ./worm/worm { Worm }
+import ./worm/worm { Worm, after, moves_add_up, only_grows }
 
 // After a long jump ahead, the worm catches up by this much a frame, so that the page stays lively.
 const most_per_frame = 15_000_000
@@ -15,7 +15,14 @@ const most_per_frame = 15_000_000
 // It keeps a little ahead of what's shown, since a curve is drawn from the bends on both sides.
 const lead = 20_000
 
-pub type World { pub readonly worm: Worm, pub readonly body: Body, pub readonly shown: Silk = 0 }
+pub type World {
+  pub readonly worm: Worm,
+  pub readonly body: Body,
+  pub readonly shown: Silk = 0,
+  first: ProofOnly<Worm>,
+}
+  claim identical(after(@first, @worm.moves), some(@worm))
+  claim every method { identical(@first, old @first) }
   claim @shown <= @worm.thread.end().spent
   claim every method { @worm.thread.continues(old @worm.thread) }
 
@@ -28,7 +35,7 @@ pub fn World.of(scene: Scene) -> World? {
   put = try scene.worm
   seed = (put.x * 1000 + put.y * 37).to_int_clamped()
   worm = try Worm.settle(limbs_of(scene.supports), put, seed)
-  World { worm, body: Body.lying_at(put) }
+  World { first: proof_only(worm), worm, body: Body.lying_at(put) }
 }
 
 // Shows the thread as far as `spent`, or as near to that as it can for now. The worm's head goes
@@ -38,7 +45,9 @@ pub fn World.show(edit self, spent: Silk, ease: F32 = 1) {
   claim @shown == min(spent, @worm.thread.end().spent)
   claim @shown == spent or @worm.is_done or @shown >= old @worm.thread.end().spent + 15_000_000
 
+  spec before = @worm.moves
   @worm.work_until(min(spent + lead, @worm.thread.end().spent + most_per_frame))
+  proof moves_add_up(@first, before, @worm.moves - before)
   @shown = min(spent, @worm.thread.end().spent)
   if not @is_finished() {
     @body.follow(@tip(), F32(@shown) / F32(supply), @worm.site, ease)
@@ -82,4 +91,13 @@ pub fn World.last_turn(self) -> read Turn? {
   some(spinner) = @worm.spinner else return none
   turns = spinner.course.turns
   turns.get(turns.partition_point(turn => turn.spent <= @shown) - 1)
+}
+
+// However two viewers of one scene have scrubbed, they're looking at the same thread. One may have
+// had more of it spun.
+pub proof fn one_thread_by_any_route(a: World, b: World) {
+  require identical(a.first, b.first)
+  claim a.worm.thread.continues(b.worm.thread) or b.worm.thread.continues(a.worm.thread)
+
+  only_grows(a.first, min(a.worm.moves, b.worm.moves), max(a.worm.moves, b.worm.moves))
 }

@@ -26,7 +26,7 @@ pub type Shell {
   pub readonly center: Vec3,
   pub readonly axis: Vec2,
   girths: List<F32>,
-}
+} where girths.size == sectors
   // The wall is planned, and the body is curled up, around the very chamber that's kept clear.
   claim identical(@center, @chamber.center.mm())
   claim identical(@axis, vec2(F32(@chamber.run), F32(@chamber.fall)).normalize_or_zero())

@@ -26,6 +26,7 @@ pub type Worm {
   pub readonly thread: Thread,
   pub readonly is_done: Bool = false,
   pub readonly spinner: Spinner? = none,
+  pub readonly moves: Size = 0,
   rigger: Rigger,
   setbacks: Int = 0,
   rng: Rng,
@@ -49,7 +50,7 @@ pub type Worm {
 
 // Puts a worm down, and has it make its first fastening. It's none if there's nothing to reach.
 pub fn Worm.settle(limbs: [Limb], put: Vec2, seed: Int) -> Worm? {
-  claim if result is some(worm) { worm.is_put_among(limbs, put) }
+  claim if result is some(worm) { worm.is_put_among(limbs, put) and worm.moves == 0 }
 
   site = try survey(limbs, put)
   room: Room = if site is :oval(shell) { :chamber(shell.chamber) } else { :in_front }
@@ -76,9 +77,11 @@ pub spec fn Worm.is_put_among(self, limbs: [Limb], put: Vec2) -> Bool {
 // Works on until this much silk has been spent, or it's done.
 pub fn Worm.work_until(edit self, spent: Int) {
   claim @is_done or @thread.end().spent >= spent
+  claim @moves >= old @moves and identical(after(old self, @moves - old @moves), some(self))
   claim terminates
 
   while not @is_done and @thread.end().spent < spent {
+    invariant @moves >= old @moves and identical(after(old self, @moves - old @moves), some(self))
     decreases (@thread.left, max(patience + 1 - @setbacks, 0))
 
     @work()
@@ -87,9 +90,11 @@ pub fn Worm.work_until(edit self, spent: Int) {
 
 // Makes one move, which is a line of the scaffold or a figure eight. It may come to nothing.
 fn Worm.work(edit self) {
+  claim @moves == old @moves + 1
   claim @thread.left < old @thread.left
     or @thread.left == old @thread.left and @setbacks > old @setbacks
 
+  @moves += 1
   if @spinner is none and @is_ready_to_spin() { @spinner = Spinner.new(@site, @thread) }
 
   proposal: Line? = if edit @spinner is some(spinner) {
@@ -118,4 +123,34 @@ fn Worm.is_ready_to_spin(self) -> Bool {
   @thread.end().spent >= scaffold_silk
     and (@site.settle(head, 0) - head).length() < 1.5
     and (head.xy() - @site.center()).length() < 20
+}
+
+// A worm's life has only one course: this is what it is after so many more moves.
+pub spec fn after(worm: Worm, moves: Int) -> Worm? {
+  if moves <= 0 { return worm }
+  (try after(worm, moves - 1)).moved()
+}
+
+fn Worm.moved(self) -> Worm? {
+  var next = copy self
+  next.work()
+  next
+}
+
+pub proof fn moves_add_up(worm: Worm, first: Size, then: Size) {
+  claim if after(worm, first) is some(midway) {
+    identical(after(worm, first + then), after(midway, then))
+  }
+
+  if then > 0 { moves_add_up(worm, first, then - 1) }
+}
+
+// Later in its life, its thread is the same one, only longer.
+pub proof fn only_grows(worm: Worm, fewer: Size, more: Size) {
+  require fewer <= more
+  claim if after(worm, fewer) is some(earlier) and after(worm, more) is some(later) {
+    later.thread.continues(earlier.thread)
+  }
+
+  if more > fewer { only_grows(worm, fewer, more - 1) }
 }
