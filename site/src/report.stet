@@ -33,25 +33,25 @@ pub fn Report.of(world: World) -> Report {
 
   claim (result.stage == :stuck) == (world.is_finished() and world.worm.has_given_up())
 
-  if world.is_finished() and world.worm.has_given_up() {
-    return Report { stage: :stuck, spent: world.shown }
-  }
-
-  is_oval = world.worm.site is :oval(_)
-  some(spinner) = world.worm.spinner else return Report { stage: :rigging, spent: world.shown }
-  if not world.is_spinning() { return Report { stage: :rigging, spent: world.shown } }
-  stage: Stage = match (world.is_finished(), is_oval) {
-    (false, true) => :closing_oval
-    (false, false) => :laying_sheet
-    (true, true) => :finished_oval
-    (true, false) => :finished_sheet
-  }
-
+  stage = stage_of(world)
+  some(spinner) = world.worm.spinner else return Report { stage, spent: world.shown }
+  if not world.is_spinning() { return Report { stage, spent: world.shown } }
   Report {
     stage,
     spent: world.shown,
     eights: (world.worm.thread.bend_at(world.shown) - spinner.first_bend) / bends_per_eight,
     evenness: world.last_turn().map(turn => evenness(turn.thicknesses)) else 0,
+  }
+}
+
+fn stage_of(world: World) -> Stage {
+  if world.is_finished() and world.worm.has_given_up() { return :stuck }
+  if not world.is_spinning() { return :rigging }
+  match (world.is_finished(), world.worm.site is :oval(_)) {
+    (false, true) => :closing_oval
+    (false, false) => :laying_sheet
+    (true, true) => :finished_oval
+    (true, false) => :finished_sheet
   }
 }
 

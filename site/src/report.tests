@@ -1,4 +1,6 @@
 import ./scene { Example }
+import ./world { world_with }
+import ./worm/worm { caged_worm, tired_worm }
 
 fn report_at(example: Example, spent: Silk) -> Report {
   var world = World.of(example.scene()) else panic("each example has a worm")
@@ -13,6 +15,33 @@ test "the report follows the work from the scaffold to the wall" {
   // An eight takes about 20 mm of silk, and about 9 m have gone into them.
   later = report_at(:fork, 14_000_000)
   expect later.stage == :closing_oval and 400 < later.eights < 480
+}
+
+test "a worm that can't begin its scaffold is said to be stuck, and not finished" {
+  var world = world_with(caged_worm())
+  world.show(1_000_000)
+  expect Report.of(world) == Report { stage: :stuck, spent: world.worm.thread.end().spent }
+  expect Report.of(world).stage.sentence == "It can't get any farther here."
+}
+
+test "a worm that gives up on its wall is stuck only at the end of its thread, and keeps its figures" {
+  var world = world_with(tired_worm(14_000_000))
+  world.show(13_000_000)
+  expect Report.of(world).stage == :closing_oval
+
+  world.show(20_000_000)
+  report = Report.of(world)
+  expect report.stage == :stuck and report.spent == world.worm.thread.end().spent
+  expect 400 < report.eights < 480
+}
+
+test "the eights are counted by their fastenings, and a sheet is finished when its silk is spent" {
+  var world = World.of(Example.tight_gap.scene()) else panic("it has a worm")
+  for _ in 0..40 { world.show(600_000_000) }
+  first = world.worm.spinner?.first_bend else panic("it has a wall")
+  report = Report.of(world)
+  expect report.stage == :finished_sheet
+  expect report.eights == world.worm.thread.bends[first + 1..].count(bend => bend.hold != :loose)
 }
 
 expect evenness([30, 60, 90]) == 50 and evenness([0, 0]) == 0 and evenness([]) == 0

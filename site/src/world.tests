@@ -6,6 +6,10 @@ fn fork() -> World {
   World.of(Example.fork.scene()) else panic("the fork has a worm")
 }
 
+pub fn world_with(worm: Worm) -> World {
+  World { worm, body: Body.lying_at(worm.site.center()), first: proof_only(worm) }
+}
+
 test "the thread is shown from its beginning, and its tip is between two bends" {
   var world = fork()
   world.show(0)

@@ -1,4 +1,5 @@
 import shading { vec2 }
+import ../rules/card { Card }
 import ../scene { Example }
 import ../support { Support, limbs_of }
 import ../trials { Trial }
@@ -89,4 +90,37 @@ test "among any supports, a worm that can reach one gets well into its wall, thr
       expect not crosses_corner(places[k - 1], places[k], apex, opposite)
     }
   }
+}
+
+// No scene is known to stop a worm, so this one's first fastening is shut in a box 0.2 mm across.
+pub fn caged_worm() -> Worm {
+  worm = settled(:fork)
+  first = worm.thread.bends[0]
+  :support(rod) = first.hold else panic("a thread starts on a support")
+  corners = [(-100, -100), (100, -100), (100, 100), (-100, 100)].map(((x, y)) => Point {
+    x: first.at.x + x,
+    y: first.at.y + y,
+  })
+
+  cards = List.filled_by(4, k => Card { from: corners[k], to: corners[(k + 1) % 4] })
+  thread = Thread.start(Berth { ..worm.thread.berth, cards }, rod, first.at)
+  Worm { ..worm, thread: thread else panic("it has started there before") }
+}
+
+// A worm that has given up this far into its wall.
+pub fn tired_worm(spent: Int) -> Worm {
+  var worm = settled(:fork)
+  worm.work_until(spent)
+  Worm { ..worm, setbacks: patience + 1, is_done: true }
+}
+
+test "a worm that can get nowhere gives up after 301 tries in a row, and then tries no more" {
+  var worm = caged_worm()
+  worm.work_until(scaffold_silk)
+
+  // The box is open at the top, so it can lay a line or two straight up and back.
+  expect worm.has_given_up() and worm.setbacks == 301 and worm.thread.end().spent < 10_000
+  moves = worm.moves
+  worm.work_until(scaffold_silk)
+  expect worm.is_done and worm.moves == moves
 }
