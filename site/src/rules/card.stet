@@ -41,6 +41,8 @@ pub proof fn missed_all_along(card: Card, a: Point, b: Point, s: Size, t: Size, 
     mixes_differ(a.x, b.x, card.from.x, card.to.x, s, t, u, v)
     mixes_differ(a.y, b.y, card.from.y, card.to.y, s, t, u, v)
     mixes_differ(0, 0, side_of(a, b, card.from), side_of(a, b, card.to), s, t, u, v)
+
+    // The place where they meet is on the stretch's own line, so it's on neither side of it.
     prove side_of(a, b, card.from) * u + side_of(a, b, card.to) * v == 0
   }
 }

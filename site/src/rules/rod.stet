@@ -53,6 +53,8 @@ pub proof fn touching_is_real(rod: Rod, place: Point) {
   } else {
     covers_by_dots(rod, place, squared_length - along, along)
     dips_at_nearest(rod.excess(place), along, squared_length)
+
+    // This mix is the place on the axis that's nearest.
     prove rod.covers(place, squared_length - along, along)
   }
 }
@@ -64,8 +66,6 @@ pub proof fn touching_is_found(rod: Rod, place: Point, s: Size, t: Size) {
 
   along = dot(rod.from, place, rod.to)
   squared_length = dot(rod.from, rod.to, rod.to)
-  covers_by_dots(rod, place, s, t)
-  prove squared_distance(place, rod.to) == dot(rod.from, place, place) - 2 * along + squared_length
   lowest_at_nearest(rod.excess(place), along, squared_length, s, t)
 }
 
@@ -87,8 +87,6 @@ proof fn covers_by_dots(rod: Rod, place: Point, s: Int, t: Int) {
 proof fn dips_at_nearest(excess: Int, along: Int, squared_length: Int) {
   require 0 < along < squared_length and is_beside(excess, along, squared_length)
   claim dips(excess, along, squared_length, squared_length - along, along)
-
-  prove squared_length * (along * along - excess * squared_length) >= 0
 }
 
 proof fn lowest_at_nearest(excess: Int, along: Int, squared_length: Int, s: Int, t: Int) {
@@ -102,6 +100,8 @@ proof fn lowest_at_nearest(excess: Int, along: Int, squared_length: Int, s: Int,
   spec height = excess * parts * parts - 2 * along * parts * t + squared_length * t * t
   spec off_nearest = along * parts - squared_length * t
   prove squared_length * height <= 0 and off_nearest * off_nearest >= 0
+
+  // This completes the square.
   prove (excess * squared_length - along * along) * parts * parts
     == squared_length * height - off_nearest * off_nearest
 }

@@ -33,7 +33,7 @@ pub type Thread {
   claim every k in 1..@bends.size {
     @bends[k].spent == @bends[k - 1].spent + distance(@bends[k - 1].at, @bends[k].at)
   }
-  claim @left + @bends[@bends.size - 1].spent == supply
+  claim @left + @bends[@bends.size - 1].spent == 600_000_000
   // Each fastening is on a support or on earlier silk, and nothing is beyond the worm's reach.
   claim every k, bend in @bends {
     match bend.hold {
@@ -42,7 +42,7 @@ pub type Thread {
       :silk(earlier) => earlier < k and @bends[earlier].at == bend.at
     }
   }
-  claim every bend in @bends { is_within(@berth.at, bend.at, reach) }
+  claim every bend in @bends { is_within(@berth.at, bend.at, 42_000) }
   // No stretch of it passes through the worm's room.
   claim every k in 1..@bends.size { @berth.room.is_clear_of(@bends[k - 1].at, @bends[k].at) }
   // Or through the wall of a box.

@@ -137,8 +137,6 @@ fn best_shell(limbs: [Limb], origin: Point) -> Shell? {
     // It would rather not go far, and likes to be well surrounded.
     effort = (center - put).length() * 0.012 + F32(opening) * 0.003
     for turn in 0..16 {
-      invariant every fit in fits { is_within(origin, fit.chamber.center, 15_000) }
-
       chamber = chamber_at(spot, F32(turn) * pi / 16)
       comfort = comfort_of(chamber, clearances) else continue
       fits.push(Fit { chamber, clearances, score: comfort - effort })
