@@ -16,25 +16,47 @@ It needs a browser that has WebGPU.
 
 The supports lie in a plane, and everything is drawn flat. Silk also has a lift out of that plane, which is how it passes in front of the worm and behind it. The thread is a chain of straight stretches between places in whole micrometers.
 
-These are **proved** of every thread, whatever the worm tries:
+### Proved
+
+The thread checks each move that the worm proposes, and lays just those that pass. So these hold whatever the worm tries:
 
 - It's one unbroken path. The silk spent is the sum of its stretches, each rounded down to a micrometer, and the silk spent and the silk left always make 600 m. What has been laid never changes.
-- It starts on a support, and its far end is always fastened. Each fastening touches a support, or is exactly on an earlier bend of the thread. The sums that say what touches a support are only tested.
+- It starts on a support, and its far end is always fastened. Each fastening is on or in a support, which means within its radius of its axis, or is exactly on an earlier bend of the thread.
 - No bend or fastening is more than 42 mm from where the worm settled.
 - No part of it is in the worm's room. For an oval, that's a chamber 28 mm long and 16 mm across. For a sheet, it's everything above the sheet.
+- No part of it crosses the middle line of a box's wall, at any height. It may sink into the card, as a fastening does.
 
-The thread keeps those by checking each move that the worm proposes, and it's proved to lay just the moves that pass. These are proved of the wall:
+Of where the worm settles:
 
-- A patch grows thicker by exactly the silk that it's told has been laid within 2.5 mm of it.
-- The patch that it picks for the worm is the thinnest within 12 mm of the head, which is how far a curled worm can swing. It picks none only if there's none that near.
+- For an oval, it settles within 15 mm of where it was put, and the chamber is centered there. For a sheet, it settles within 42 mm. It never moves on.
+- The chamber that's kept clear is the one that its scaffold, its wall and its body are planned around. That the plans put them in the right place is only tested.
+- The thread's supports and walls are the scene's. Cutting a drawn twig or corner into straight pieces is only tested.
 
-These are **only tested**:
+Of its turns:
 
-- The worm tells the wall of all its silk, and goes to the patch that's picked, in loops of which over nine in ten are figure eights. It turns once for each row of eights, and heads back to the middle if it has strayed out of reach of every patch.
-- It spends all its silk, and an oval ends up closed, with its thickest part under 20% thicker than its thinnest. That's tested on some of the built-in scenes. Generated scenes are only run for the first 8 m.
-- It chooses an oval where one fits, and a sheet elsewhere. It may first shuffle 15 mm to find room, or crawl over to a lone support. No silk goes through the wall of a box.
-- Behind its neck, the body that's drawn touches no silk while it works on the wall.
-- Scrubbing, the controls, the figures and the picture. Page tests run the shaders, and look for the cloth, twigs, leaves, boxes, scaffold, worm, oval, sheet, pupa and map. The picture rounds the thread into a curve through its bends, so it's a little longer than the figure says.
+- It feels its wall at a set of patches. A patch's thickness is the length of all the stretches of the real thread that end within 2.5 mm of it, with none left out.
+- Each turn is to the thinnest patch within 12 mm of the thread's end, which is how far a curled worm can swing. It picks none only if there's none that near.
+- It doesn't turn again until it has laid more than 15 mm of silk on that patch. That it gets there soon, and that the patches cover the wall, are only tested.
+
+Of scrubbing, and the end of the work:
+
+- What's shown is the start of the thread, up to a mark on it, and its length is the one that's reported. Turning that mark into a picture, and that length into text, is only tested.
+- A scene has the same thread however it's scrubbed. The mark is where it was asked to be, unless the thread ends sooner, or the worm is still catching up by at least 15 m a frame.
+- The worm never loops forever. It stops just when it has under 25 mm of silk left, or has given up after too many moves that got nowhere. The page says "finished" only in the first case, and says that it's stuck in the second. It never calls a sheet an oval, or an oval a sheet.
+
+The proofs are of calls that return, so they don't rule out a panic. The indexes and sums that the compiler can't prove safe are checked at run time.
+
+### Only tested
+
+"Generated scenes" are twigs, corners and closed boxes, both like those that a person draws and with odd cases such as walls of no length. `stet test --for 5m` tries new ones.
+
+- A worm that has room to begin gets on with its wall. In generated scenes, over the first 20 m, it gets to each patch within 40 eights, and over nine in ten of its loops are figure eights, which turn both ways and cross themselves. It swings less widely beside a box's wall, and heads back to the middle if it has strayed out of reach of every patch.
+- It spends all its silk. A sheet is flat, and an oval lies around its chamber with no hole, and with its thickest part under 20% thicker than its thinnest. That's run to the end on the six built-in scenes and 24 drawn from fixed seeds.
+- It chooses an oval where one fits, and a sheet elsewhere, which is tested on scenes made by hand. In generated scenes, no support is in the chamber or within half a millimeter of it, and the worm crawls through no wall.
+- Behind its neck, the body touches no stretch of silk while it works on the wall, which is sampled in 16 scenes. To tie an oval's scaffold it has to stretch out of its chamber, and that part of it may be drawn through a line. In generated scenes, the rest of it stays in its room from the first frame.
+- The tip, the figures and the chosen patch are the same however a moment was reached. The body's pose isn't, since it trails after the head.
+- No scene is known to make a worm give up. So "It can't get any farther here" is tested with a worm that the test shuts in, and not on the page.
+- The controls and the picture. Page tests run the shaders, and look for the cloth, twigs, leaves, boxes, scaffold, worm, oval, sheet, pupa and map. The picture rounds the thread and the body into curves, so the thread is a little longer than the figure says.
 
 Its frame rate hasn't been measured on a real GPU, and it has only been run in Chromium.
 
@@ -44,10 +66,11 @@ It's all in site/src.
 
 | | |
 |-|-|
-| rules/ | The thread, the worm's room and the wall, in whole numbers, with their claims |
+| rules/ | The thread, the supports, the worm's room, the wall and the worm's course, in whole numbers, with their claims |
 | worm/ | How the worm surveys, rigs and spins. It only proposes moves |
 | world, body, playhead, report | The moment that's shown, and the worm's body at that moment |
 | picture/ | The shaders. painter.stet puts a frame together |
 | studio, player, viewer, controls/ | The page's state and its controls |
+| trials.tests, ruler.tests | Scenes for the tests, and measurements that use none of the worm's geometry |
 
 The controls use Stet's look, icons, menus, tooltips, dialog, shortcuts, extra/gestures and extra/undo. They leave out extra/zoomable, which magnifies a finished picture and takes every drag for itself, where this page draws again at each scale and uses drags for twigs. They leave out toasts too, since the one line of status is always on show.

@@ -21,8 +21,10 @@ pub type World {
   pub readonly shown: Silk = 0,
   first: ProofOnly<Worm>,
 }
+  // The worm is the one that was first put down, some moves later. Scrubbing decides only how many.
   claim identical(after(@first, @worm.moves), some(@worm))
   claim every method { identical(@first, old @first) }
+  // Only silk that has been spun is shown, and showing it changes none.
   claim @shown <= @worm.thread.end().spent
   claim every method { @worm.thread.continues(old @worm.thread) }
 

@@ -91,6 +91,8 @@ pub fn Worm.work_until(edit self, spent: Int) {
 // Makes one move, which is a line of the scaffold or a figure eight. It may come to nothing.
 fn Worm.work(edit self) {
   claim @moves == old @moves + 1
+
+  // Each move uses up some silk or some patience, which is why the work comes to an end.
   claim @thread.left < old @thread.left
     or @thread.left == old @thread.left and @setbacks > old @setbacks
 
