@@ -120,3 +120,14 @@ test "a worm that has spent its silk becomes a pupa inside its room, and scrubbi
   world.rest(0.1)
   expect world.body.pupa == 0
 }
+
+test "a jump from the scaffold to the thread's end finds the worm inside its cocoon" {
+  set_time_limit(2m)
+  var world = world_of(:fork)
+  for _ in 0..40 { world.show(600_000_000) }
+  world.show(300_000)
+
+  world.show(600_000_000, ease: 0.6)
+  world.rest(0.016)
+  expect world.is_finished() and not touches_silk(world, balls_from(world.body, 4))
+}
