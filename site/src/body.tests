@@ -1,4 +1,4 @@
-import ./playhead { Playhead }
+import ./playhead { Playhead, silk_at_notch }
 import ./ruler { chamber_of, gap, in_ball }
 import ./scene { Example }
 import ./trials { Trial, first_trials }
@@ -130,4 +130,41 @@ test "a jump from the scaffold to the thread's end finds the worm inside its coc
   world.show(600_000_000, ease: 0.6)
   world.rest(0.016)
   expect world.is_finished() and not touches_silk(world, balls_from(world.body, 4))
+}
+
+// A notch of the scrubber, counted from either end, and how many tenths of its way the head goes.
+data Jump { notch: u8, is_from_end: Bool, tenths: Tenths }
+type Tenths = Int where 1 <= it <= 10
+type Jumps = List<Jump> where it.size <= 12
+
+test "however one scrubs to a moment when there's a wall, the body behind the neck is in its room" (
+  trial: Trial,
+  jumps: Jumps,
+) {
+  set_time_limit(6m)
+  var world = World.of(trial.scene()) else return
+  for jump in jumps {
+    // These notches cover the first 10 m, of which the scaffold is half.
+    notch = if jump.is_from_end { 255 - jump.notch } else { jump.notch }
+    world.show(silk_at_notch(notch), ease: F32(jump.tenths) / 10)
+    if world.is_spinning() { expect_in_room(world) }
+  }
+}
+
+test "from any moment, a jump to the end has the worm in its room all the while that it pupates" {
+  set_time_limit(4m)
+  var world = world_of(each(Example.fork, Example.corner, Example.lone_twig))
+  for _ in 0..40 { world.show(600_000_000) }
+  for notch in 0..1000 by 20 {
+    world.show(silk_at_notch(notch))
+    for _ in 0..130 {
+      world.show(600_000_000, ease: 0.6)
+      world.rest(0.05)
+      expect_in_room(world)
+    }
+  }
+}
+
+fn expect_in_room(world: World) {
+  expect balls_from(world.body, 4).all(((at, radius)) => is_in_room(world, at, radius))
 }
