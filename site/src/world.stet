@@ -47,12 +47,16 @@ pub fn World.show(edit self, spent: Silk, ease: F32 = 1) {
   claim @shown == min(spent, @worm.thread.end().spent)
   claim @shown == spent or @worm.is_done or @shown >= old @worm.thread.end().spent + 15_000_000
 
+  was_spinning = @is_spinning()
   spec before = @worm.moves
   @worm.work_until(min(spent + lead, @worm.thread.end().spent + most_per_frame))
   proof moves_add_up(@first, before, @worm.moves - before)
   @shown = min(spent, @worm.thread.end().spent)
-  if not @is_finished() {
-    @body.follow(@tip(), F32(@shown) / F32(supply), @worm.site, ease)
+
+  // A worm that was out on its scaffold has to be inside by the time that any wall is shown.
+  must_come_in = @is_spinning() and not was_spinning
+  if must_come_in or not @is_finished() {
+    @body.follow(@tip(), F32(@shown) / F32(supply), @worm.site, if must_come_in { 1 } else { ease })
   }
 }
 
