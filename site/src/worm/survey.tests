@@ -90,3 +90,8 @@ test "among twigs, a worm settles if there's one within 39 mm, and not if there'
   if nearest < 39 { expect Worm.settle(twigs, trial.put(), 1) is not none }
   if nearest > 40.01 { expect Worm.settle(twigs, trial.put(), 1) is none }
 }
+
+test "a worm crawls to a wall whose face is 39 mm away" {
+  wall = Support.corner(vec2(40.5, -10), vec2(40.5, 10))
+  expect survey(wall.limbs(), vec2(0, 0))?.center() == vec2(36, 0)
+}
