@@ -36,8 +36,10 @@ test "a gap has to be wider than the worm's chamber and a wall on each side" {
 
 test "a worm with nothing in reach has no site" {
   expect survey([], vec2(0, 0)) is none
-  expect between_twigs(82) is none
-  expect between_twigs(78) is not none
+
+  // Each twig is about 3.6 mm thick there.
+  expect between_twigs(89) is none
+  expect between_twigs(87) is not none
 }
 
 test "a worm doesn't go through a box's wall to find a better place" {
@@ -79,16 +81,34 @@ test "it shuffles the whole 15 mm if it has to, and spins a sheet if that's not 
   expect survey(limbs, vec2(17.5, 0)) is some(:sheet(_))
 }
 
-// The claims about where a worm settles would hold of one that never did.
-test "among twigs, a worm settles if there's one within 39 mm, and not if there's none in 40" (
+// The claims about where a worm settles would hold of one that never did. Several boxes may leave
+// it no room, so a corner is tried alone.
+test "a worm begins just when some part of a support is inside the ring that shows its reach" (
   trial: Trial,
+  heading: u8,
 ) {
   set_time_limit(6m)
-  twigs = limbs_of(trial.scene().supports.filter(support => support is :twig(_)))
-  put = Vec3.of(trial.put(), 0)
-  nearest = twigs.map(twig => gap(put, Vec3.of(twig.from, 0), Vec3.of(twig.to, 0))).min() else 99
-  if nearest < 39 { expect Worm.settle(twigs, trial.put(), 1) is not none }
-  if nearest > 40.01 { expect Worm.settle(twigs, trial.put(), 1) is none }
+  supports = trial.scene().supports
+  twigs = limbs_of(supports.filter(support => support is :twig(_)))
+  corner = supports.first_where(support => support is :corner(_, _))?.limbs() else []
+  for limbs in [twigs, corner] {
+    // It's carried away, in steps that shorten toward the edge of its reach, until it's beyond.
+    var put = trial.put()
+    while to_nearest_surface(limbs, put) < 42.01 {
+      spare = 42 - to_nearest_surface(limbs, put)
+      if spare > 0.01 { expect Worm.settle(limbs, put, 1) is not none }
+      put += direction(F32(heading)) * max(spare * 0.9, 0.2)
+    }
+
+    expect Worm.settle(limbs, put, 1) is none
+  }
+}
+
+fn to_nearest_surface(limbs: [Limb], place: Vec2) -> F32 {
+  limbs
+      .map(limb => gap(Vec3.of(place, 0), Vec3.of(limb.from, 0), Vec3.of(limb.to, 0)) - limb.radius)
+      .min()
+    else 99
 }
 
 test "a worm crawls to a wall whose face is 39 mm away" {
