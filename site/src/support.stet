@@ -87,6 +87,9 @@ pub fn Limb.nearest(self, place: Vec2) -> Vec2 {
   @from + span * ((place - @from).dot(span) / max(span.length_squared(), 1e-6)).clamp(0, 1)
 }
 
+// How far it is from its surface to a place.
+pub fn Limb.gap_to(self, place: Vec2) -> F32 { (@nearest(place) - place).length() - @radius }
+
 // If the way from `from` to `to` crosses its axis, this is how far along the way, from 0 to 1.
 pub fn Limb.crossing(self, from: Vec2, to: Vec2) -> F32? {
   (way, span) = (to - from, @to - @from)

@@ -15,7 +15,7 @@ pub const reach_mm: F32 = F32(reach) / F32(micrometers_per_mm)
 
 pub const body_radius: F32 = 3
 
-// It doesn't count on the very end of its reach.
+// Once it has settled, it doesn't count on the very end of its reach.
 pub const easy_reach: F32 = reach_mm - 2
 
 // It will shuffle up to 15 mm from where it's put, to find room for an oval.
@@ -80,12 +80,13 @@ pub fn survey(limbs: [Limb], put: Vec2) -> Site? {
   claim if result is some(site) { is_near_enough(site, Point.from_mm(Vec3.of(put, 0))) }
 
   origin = Point.from_mm(Vec3.of(put, 0))
-  nearest = try footings_near(limbs, put, easy_reach).min_by(footing => (footing.at - put).length())
+  closest = try limbs.min_by(limb => limb.gap_to(put))
+  if closest.gap_to(put) > reach_mm { return none }
   if best_shell(limbs, origin) is some(shell) { return :oval(shell) }
 
   // It stops beside the support, on the side that it came from.
-  beside =
-    nearest.at + limbs[nearest.limb].side_facing(nearest.at, put) * (nearest.radius + body_radius)
+  on_axis = closest.nearest(put)
+  beside = on_axis + closest.side_facing(on_axis, put) * (closest.radius + body_radius)
   spots = spots_around(Point.from_mm(Vec3.of(beside, 0))).filter(spot => {
     at = spot.mm().xy()
     is_within(origin, spot, reach) and not is_blocked(limbs, put, at) and can_lie(limbs, at)
@@ -104,10 +105,7 @@ pub spec fn is_near_enough(site: Site, put: Point) -> Bool {
 
 // It can lie across a twig, but not across the wall of a box.
 fn can_lie(limbs: [Limb], spot: Vec2) -> Bool {
-  limbs.all(
-    limb => not limb.is_card
-      or (limb.nearest(spot) - spot).length() > limb.radius + body_radius * 0.9
-  )
+  limbs.all(limb => not limb.is_card or limb.gap_to(spot) > body_radius * 0.9)
 }
 
 // What a worm would make of being put down at a place.
