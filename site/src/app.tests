@@ -359,3 +359,16 @@ test "a browser without a GPU is told what it needs" {
   wait(100ms)
   expect tab.is_visible("This page needs WebGPU.")
 }
+
+test "two stray clicks in quick succession can each be undone, with none of the work lost" {
+  set_time_limit(12m)
+  tab = open_table()
+  scrub(tab, 990)
+  for _ in 0..2 {
+    drag(tab, [(0, 8)])
+    tab.click("Undo")
+  }
+
+  wait(5s)
+  expect figures(tab)[0].starts_with("582.")
+}
