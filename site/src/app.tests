@@ -372,3 +372,33 @@ test "two stray clicks in quick succession can each be undone, with none of the 
   wait(5s)
   expect figures(tab)[0].starts_with("582.")
 }
+
+type Control = draw_twig | load_scene | step_on | step_back | play
+
+test "while the worm is catching up, each control goes by the moment that was asked for" {
+  set_time_limit(12m)
+  tab = open_table()
+  tab.type("Follow the thread", "900")
+  expect not figures(tab)[0].starts_with("437.")
+  control = Control.all[each(0..Control.all.size)]
+  match control {
+    :draw_twig => drag(tab, [(-45, 12), (45, 12)])
+    :load_scene => load(tab, "Lone twig")
+    :step_on => tab.press(".")
+    :step_back => tab.press(",")
+    :play => tab.press("k")
+  }
+
+  if control is :draw_twig | :load_scene { tab.click("Undo") }
+  wait(4s)
+  expect figures(tab)[0].starts_with("437.")
+}
+
+test "one step back from a finished cocoon is a step along its thread" {
+  set_time_limit(12m)
+  tab = open_table()
+  scrub(tab, 1000)
+  tab.press(",")
+  wait(200ms)
+  expect status(tab) == "Swinging in figure eights, toward the thinnest part of the wall."
+}
