@@ -8,6 +8,8 @@ import ./world { World }
 pub var playhead = Playhead.at(17_800_000)
 pub var is_playing = true
 pub var is_slow = false
+
+// This is what the last frame showed, which lags behind the playhead while the worm catches up.
 pub var report = Report {}
 
 pub live is_finished = @report.stage is :finished_oval | :finished_sheet | :stuck
@@ -33,7 +35,7 @@ pub fn scrub_to(spent: Silk) {
   @is_playing = false
 }
 
-pub fn step_by(silk: Int) { scrub_to((@report.spent + silk).clamp(0, supply)) }
+pub fn step_by(silk: Int) { scrub_to((@playhead.spent + silk).clamp(0, supply)) }
 
 // There's nothing to play until a worm is put where it can begin.
 pub fn stand_by(has_worm: Bool) {
@@ -49,4 +51,7 @@ pub fn advance(edit world: World, seconds: F64) {
   world.show(@playhead.spent, ease: @playhead.head_ease(seconds))
   world.rest(F32(seconds))
   @report = Report.of(world)
+
+  // A thread ends a little short of the whole supply, and a step back has to start from its end.
+  if world.is_finished() { @playhead = Playhead.at(world.shown) }
 }

@@ -43,7 +43,7 @@ pub fn choose(chosen: Tool) {
 }
 
 fn change_to(take changed: Scene) {
-  @history.record(Version { scene: @scene, spent: player.report.spent })
+  @history.record(Version { scene: @scene, spent: player.playhead.spent })
   @scene = changed
   @prospect = none
   player.start_over()
@@ -61,7 +61,7 @@ pub fn clear() {
 }
 
 pub fn take_back() {
-  var version = Version { scene: @scene, spent: player.report.spent }
+  var version = Version { scene: @scene, spent: player.playhead.spent }
   if not @history.undo(edit version) { return }
   @scene = version.scene
   @prospect = none
