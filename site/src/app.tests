@@ -402,3 +402,28 @@ test "one step back from a finished cocoon is a step along its thread" {
   wait(200ms)
   expect status(tab) == "Swinging in figure eights, toward the thinnest part of the wall."
 }
+
+test "a twig is kept if the Move tool is chosen just before it's let go" {
+  set_time_limit(12m)
+  tab = open_table()
+  load(tab, "Empty table")
+  drag(tab, [(0, 0)])
+  point_at_mm(tab, -30, 12)
+  tab.pointer_down()
+  point_at_mm(tab, 30, 12)
+  tab.press("m")
+  tab.pointer_up()
+  wait(300ms)
+  expect status(tab) == "Tying a scaffold to what it can reach."
+}
+
+test "the Silkworm tool still says what it would spin after a pinch is interrupted" {
+  set_time_limit(12m)
+  tab = open_table()
+  tab.click("Silkworm")
+  tab.finger_down(css("canvas"), 220, 240)
+  tab.finger_down(css("canvas"), 420, 240, finger: 2)
+  tab.cancel_touch()
+  point_at_mm(tab, 0, 0)
+  expect tab.is_visible("Here it would spin an oval.")
+}
