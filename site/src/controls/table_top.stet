@@ -11,6 +11,11 @@ var pointers = gestures.Pointers.new()
 // Whether a second finger has come down since the first, which makes it a pinch and not a stroke.
 var is_pinching = false
 
+// However a gesture ends, nothing is left of it, and the supports on show are the worm's.
+tested claim if @pointers.count() == 0 {
+  not @is_pinching and studio.supports == studio.scene.supports
+}
+
 fn window_of(event: PointerEvent) -> Vec2 { vec2(F32(event.width), F32(event.height)) }
 
 fn place_of(event: PointerEvent) -> Vec2 {
