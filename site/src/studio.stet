@@ -29,6 +29,7 @@ var stroke: Stroke? = none
 var history = undo.History<Version>.new(max_steps: 100)
 
 pub live can_undo = @history.can_undo()
+pub live is_drawing = @stroke is not none
 
 // The supports to draw, which include the one that's being dragged out.
 pub live supports = if @stroke?.support() is some(draft) {

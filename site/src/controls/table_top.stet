@@ -22,7 +22,8 @@ fn place_of(event: PointerEvent) -> Vec2 {
   viewer.lens.place_at(vec2(F32(event.x), F32(event.y)), window_of(event))
 }
 
-fn is_looking() -> Bool { @is_pinching or studio.tool == :move }
+// A stroke that's under way stays a stroke, whichever tool is chosen meanwhile.
+fn is_looking() -> Bool { @is_pinching or studio.tool == :move and not studio.is_drawing }
 
 fn press(event: PointerEvent) {
   if event.button != 0 { return }
@@ -57,6 +58,12 @@ fn lift(event: PointerEvent) {
   }
 }
 
+fn interrupt(event: PointerEvent) {
+  @pointers.cancel(event)
+  if @pointers.count() == 0 { @is_pinching = false }
+  studio.cancel()
+}
+
 pub view TableTop() {
   <canvas
     role="img"
@@ -66,10 +73,7 @@ pub view TableTop() {
     on.pointerdown={press(event)}
     on.pointermove={move(event)}
     on.pointerup={lift(event)}
-    on.pointercancel={
-      @pointers.cancel(event)
-      studio.cancel()
-    }
+    on.pointercancel={interrupt(event)}
     on.wheel.prevent={move_lens(gestures.wheel(event, always_zooms: true), event)}
     on.pointerleave={if @pointers.count() == 0 { studio.cancel() }}
   ></canvas>
