@@ -427,3 +427,21 @@ test "the Silkworm tool still says what it would spin after a pinch is interrupt
   point_at_mm(tab, 0, 0)
   expect tab.is_visible("Here it would spin an oval.")
 }
+
+test "a worm that's far from the middle of the table can be found again, and looked at closely" {
+  set_time_limit(12m)
+  tab = open_table()
+  load(tab, "Empty table")
+  tab.click("Move")
+  drag(tab, [(50, 10), (0, 10), (-50, 10)])
+  tab.click("Silkworm")
+  drag(tab, [(50, 10)])
+  tab.click("Whole scene")
+  wait(3s)
+  draw(tab)
+  expect colors_around(tab, 0, 3).count(is_ivory) >= 5
+
+  tab.scroll_by(css("canvas"), 0, -20)
+  draw(tab)
+  expect colors_around(tab, 0, 3).count(is_ivory) >= 5
+}
