@@ -11,6 +11,9 @@ const range: F32 = 120
 // `span` is how many millimeters fit across the window's shorter side.
 pub data Lens { center: Vec2 = vec2(0, 3), span: F32 = 80 }
 
+// The view to come back to, for a scene whose subject is at this place.
+pub fn Lens.on(subject: Vec2) -> Lens { Lens {} }
+
 fn Lens.mm_per_pixel(self, window: Vec2) -> F32 { @span / max(min(window.x, window.y), 1) }
 
 pub fn Lens.camera(self, window: Vec2) -> Camera2d {
@@ -24,7 +27,7 @@ pub fn Lens.place_at(self, point: Vec2, window: Vec2) -> Vec2 {
 }
 
 // Magnifies the picture, and moves it so that what was under `from` comes to be under `to`.
-pub fn Lens.dragged(self, from: Vec2, to: Vec2, magnify: F32, window: Vec2) -> Lens {
+pub fn Lens.dragged(self, from: Vec2, to: Vec2, magnify: F32, window: Vec2, subject: Vec2) -> Lens {
   zoomed = Lens { ..self, span: (@span / magnify).clamp(closest, widest) }
   center = @place_at(from, window) - (to - window / 2) * zoomed.mm_per_pixel(window)
   Lens { ..zoomed, center: center.map(side => side.clamp(-range, range)) }

@@ -1,4 +1,5 @@
 const wide = vec2(200, 100)
+const middle = vec2(0, 0)
 const lens = Lens { center: vec2(10, 0), span: 50 }
 
 test "the span fits the window's shorter side" {
@@ -9,17 +10,34 @@ test "the span fits the window's shorter side" {
 
 test "what's under the pointer stays under it through a drag and a zoom" {
   (from, to) = (vec2(20, 30), vec2(60, 10))
-  moved = lens.dragged(from, to, 2, wide)
+  moved = lens.dragged(from, to, 2, wide, middle)
   expect moved.span == 25 and moved.place_at(to, wide) == lens.place_at(from, wide)
 }
 
 test "the table can't be lost" {
-  expect lens.dragged(vec2(0, 0), vec2(9000, 0), 0.01, wide).center.x == -120
-  expect [0.001, 1000].map(by => lens.dragged(wide, wide, F32(by), wide).span) == [180, 12]
+  expect lens.dragged(vec2(0, 0), vec2(9000, 0), 0.01, wide, middle).center.x == -120
+  expect [0.001, 1000].map(by => lens.dragged(wide, wide, F32(by), wide, middle).span) == [180, 12]
 }
 
 test "a glide arrives" {
   var gliding = lens
   for _ in 0..100 { gliding = gliding.toward(Lens {}, 0.1) }
   expect gliding == Lens {}
+}
+
+type OnTable = Int where -400 <= it <= 400
+
+test "wherever a scene is, its cocoon can be seen whole, and any part of it can be zoomed in on" (
+  x: OnTable,
+  y: OnTable,
+) {
+  (subject, window) = (vec2(F32(x), F32(y)), vec2(500, 500))
+  home = Lens.on(subject)
+  camera = home.camera(window)
+  for offset in [vec2(-25, -25), vec2(25, -25), vec2(-25, 25), vec2(25, 25)] {
+    point = (subject + offset - camera.top_left) / camera.size * window
+    expect 0 <= point.x <= 500 and 0 <= point.y <= 500
+    close = home.dragged(point, window / 2, 5, window, subject)
+    expect (close.center - (subject + offset)).length() < 0.01
+  }
 }

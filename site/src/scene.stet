@@ -4,6 +4,11 @@ import ./support { Support }
 
 pub data Scene { supports: List<Support> = [], worm: Vec2? = none }
 
+// The place to look at, which is where the worm was put, or else where the newest support begins.
+pub fn Scene.subject(self) -> Vec2 {
+  @worm else @supports.last()?.limbs().first()?.from else vec2(0, 0)
+}
+
 // Some scenes to begin from.
 pub table Example | title: Str {
   fork            | "Mulberry fork"

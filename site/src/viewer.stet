@@ -2,6 +2,7 @@
 import shading { Vec2 }
 import ./breed { Breed }
 import ./lens { Lens }
+import ./studio
 
 // A lens stays where it was dragged to, glides back to the whole scene, or follows the worm's head.
 type Aim = held | home | head
@@ -35,7 +36,7 @@ pub fn choose_breed(chosen: Breed) { @breed = chosen }
 pub fn go_home() { @aim = :home }
 
 pub fn drag(from: Vec2, to: Vec2, magnify: F32, window: Vec2) {
-  @lens = @lens.dragged(from, to, magnify, window)
+  @lens = @lens.dragged(from, to, magnify, window, studio.scene.subject())
   @aim = :held
 }
 
