@@ -5,14 +5,18 @@ import shading { Camera2d, Vec2, mix, vec2 }
 const closest: F32 = 12
 const widest: F32 = 180
 
-// How far from the middle of the table the window's center may go.
+// How far the window's center may stray beyond the middle of the table, or the scene's subject.
 const range: F32 = 120
 
 // `span` is how many millimeters fit across the window's shorter side.
 pub data Lens { center: Vec2 = vec2(0, 3), span: F32 = 80 }
 
-// The view to come back to, for a scene whose subject is at this place.
-pub fn Lens.on(subject: Vec2) -> Lens { Lens {} }
+// The view to come back to, for a scene whose subject is at this place. It's the middle of the
+// table, under the lamp, if that's near enough.
+pub fn Lens.on(subject: Vec2) -> Lens {
+  usual = Lens {}
+  if (subject - usual.center).length() < 10 { usual } else { Lens { center: subject } }
+}
 
 fn Lens.mm_per_pixel(self, window: Vec2) -> F32 { @span / max(min(window.x, window.y), 1) }
 
@@ -29,8 +33,15 @@ pub fn Lens.place_at(self, point: Vec2, window: Vec2) -> Vec2 {
 // Magnifies the picture, and moves it so that what was under `from` comes to be under `to`.
 pub fn Lens.dragged(self, from: Vec2, to: Vec2, magnify: F32, window: Vec2, subject: Vec2) -> Lens {
   zoomed = Lens { ..self, span: (@span / magnify).clamp(closest, widest) }
-  center = @place_at(from, window) - (to - window / 2) * zoomed.mm_per_pixel(window)
-  Lens { ..zoomed, center: center.map(side => side.clamp(-range, range)) }
+  shift =
+    (from - window / 2) * @mm_per_pixel(window) - (to - window / 2) * zoomed.mm_per_pixel(window)
+  center = vec2(shifted(@center.x, shift.x, subject.x), shifted(@center.y, shift.y, subject.y))
+  Lens { ..zoomed, center }
+}
+
+// A lens that's already out of range, because the subject has moved, isn't snatched back.
+fn shifted(from: F32, shift: F32, subject: F32) -> F32 {
+  (from + shift).clamp(min(min(subject, 0) - range, from), max(max(subject, 0) + range, from))
 }
 
 // Goes a share of the way to another lens, and all the way once it's very near.

@@ -5,7 +5,8 @@ import ./lens { Lens }
 import ./studio
 
 // A lens stays where it was dragged to, glides back to the whole scene, or follows the worm's head.
-type Aim = held | home | head
+// Home is where the scene was when it was asked for, so a click doesn't move the table.
+type Aim = held | home(Lens) | head
 
 pub table Showing | label: Str | tip: Str {
   silk            | "Silk"     | "See the cocoon as it is"
@@ -16,7 +17,7 @@ pub table Showing | label: Str | tip: Str {
 const close_up_span: F32 = 32
 
 pub var lens = Lens {}
-var aim = Aim.home
+var aim = Aim.home(Lens {})
 pub var showing = Showing.silk
 pub var breed = Breed.golden
 
@@ -24,16 +25,17 @@ pub var breed = Breed.golden
 pub var opened: F32 = 0
 pub var mapped: F32 = 0
 
+live home = Aim.home(Lens.on(studio.scene.subject()))
 pub live is_close_up = @aim == :head
-pub live is_home = @aim == :home
+pub live is_home = @aim == @home
 
 pub fn toggle_close_up() {
-  @aim = if @aim == :head { :home } else { :head }
+  @aim = if @aim == :head { @home } else { :head }
 }
 
 pub fn show(chosen: Showing) { @showing = chosen }
 pub fn choose_breed(chosen: Breed) { @breed = chosen }
-pub fn go_home() { @aim = :home }
+pub fn go_home() { @aim = @home }
 
 pub fn drag(from: Vec2, to: Vec2, magnify: F32, window: Vec2) {
   @lens = @lens.dragged(from, to, magnify, window, studio.scene.subject())
@@ -49,8 +51,8 @@ pub fn fade(seconds: F32) {
 pub fn glide(head: Vec2?, seconds: F32) {
   goal = match @aim {
     :held => return
-    :home => Lens {}
-    :head => head.map(center => Lens { center, span: close_up_span }) else Lens {}
+    :home(whole) => whole
+    :head => head.map(center => Lens { center, span: close_up_span }) else Lens.on(studio.scene.subject())
   }
 
   // It lags well behind a head, so that the swings show as the head's and not the table's.
