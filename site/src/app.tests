@@ -445,3 +445,15 @@ test "a worm that's far from the middle of the table can be found again, and loo
   draw(tab)
   expect colors_around(tab, 0, 3).count(is_ivory) >= 5
 }
+
+test "a flat wall has the same cut edge at both of its ends" {
+  set_time_limit(12m)
+  tab = open_table()
+  load(tab, "Empty table")
+  tab.click("Box")
+  drag(tab, [(-20, 12), (0, 12), (20, 12)])
+  draw(tab)
+  for x in [-21.0, 21.0] {
+    expect is_cloth(color_at_mm(tab, x, 10.2)) and not is_cloth(color_at_mm(tab, x, 10.7))
+  }
+}
