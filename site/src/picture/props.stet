@@ -17,7 +17,8 @@ pub type Props {
 pub fn Props.new(supports: [Support]) -> Props {
   var limbs = List<Limb>(), leaves = List<Leaf>(), floors = List<Floor>()
   for support in supports {
-    parts = support.limbs()
+    // A flat wall's other side has no length, and so no direction to be drawn along.
+    parts = support.limbs().filter(limb => limb.length() > 0)
     limbs.extend(parts)
     match support {
       :twig(_) => leaves.extend(leaves_on(parts))
