@@ -3,7 +3,7 @@
 A silkworm lays one thread, 600 m long, in whatever space you give it. It ties a loose scaffold to what it can reach, and then swings its head in figure eights, always working toward the thinnest part of the wall. About 29,000 eights build up into a glowing oval, or a flat sheet if the supports won't allow one. It starts at about a real worm's pace, speeds up, and is done in under three minutes.
 
 - **Set the scene.** Drag to draw twigs or the corner of a box, and click to put the worm down. The Silkworm tool shows its reach, and the oval that it would spin, before you click. There are six scenes to start from. Any change has the worm begin again, and Undo brings the old work back.
-- **Follow the thread.** The slider scrubs from its first fastening to its end. Close up stays with the worm's head, and Slow keeps it to a pace that you can follow. Scroll or pinch to zoom.
+- **Follow the thread.** The slider scrubs from its first fastening to its end. Close up stays with the worm's head, and Slow keeps it to a pace that you can follow. Scroll or pinch to zoom, and Whole scene brings the worm's work back into view.
 - **Look in.** Inside leaves out the near wall, and Wall shows the thickness that the worm feels and the patch that it has chosen. The silk comes in four colors, and `?` lists the keys.
 
 It needs a browser that has WebGPU.
@@ -11,6 +11,13 @@ It needs a browser that has WebGPU.
     stet run      # serves it at http://127.0.0.1:8080
     stet test     # the page's tests need Chromium, and take a few minutes
     stet prove
+
+## Questions for the owner
+
+- **Should the body keep clear of the scaffold too?** The spec says that the worm always leaves room for its body, and what's kept clear is its chamber. While it ties an oval's scaffold, the part that stretches out is drawn through a line in about one frame in twelve, and up to one in three in some scenes. The alternative is a body that collides with silk, and a scaffold that's planned to leave it a way out.
+- **Is "the thinnest wall it can reach" the 12 mm of its swing?** It fastens as far as 42 mm away. With that reach it would always cross the cocoon to the thinnest patch of all.
+- **How small a box should it refuse?** It takes any that's as wide as its body, so in one that's 7 mm square inside, it's drawn as a crushed lump. The alternative is to ask for room to curl up, about 16 mm.
+- **Should silk go round twigs?** Only boxes stop it. A line or a sheet may pass through a twig, and is drawn on top of it.
 
 ## The rules
 
@@ -52,8 +59,9 @@ The proofs are of calls that return, so they don't rule out a panic. The indexes
 
 - A worm that has room to begin gets on with its wall. In generated scenes, over the first 20 m, it gets to each patch within 40 eights, and over nine in ten of its loops are figure eights, which turn both ways and cross themselves. It swings less widely beside a box's wall, and heads back to the middle if it has strayed out of reach of every patch.
 - It spends all its silk. A sheet is flat, and an oval lies around its chamber with no hole, and with its thickest part under 20% thicker than its thinnest. That's run to the end on the six built-in scenes and 24 drawn from fixed seeds.
+- Among generated twigs, or by one corner, it begins just when some part of a support is within 42 mm of where it's put.
 - It chooses an oval where one fits, and a sheet elsewhere, which is tested on scenes made by hand. In generated scenes, no support is in the chamber or within half a millimeter of it, and the worm crawls through no wall.
-- Behind its neck, the body touches no stretch of silk while it works on the wall, which is sampled in 16 scenes. To tie an oval's scaffold it has to stretch out of its chamber, and that part of it may be drawn through a line. In generated scenes, the rest of it stays in its room all through the scaffold.
+- Behind its neck, the body touches no stretch of silk while it works on the wall, which is sampled in 16 scenes. To tie an oval's scaffold it has to stretch out of its chamber, and that part of it may be drawn through a line. In generated scenes, the rest of it stays in its room all through the scaffold, and it's back inside as soon as any wall is shown, however one scrubs there. A worm that has just been put down, or can't begin, may be drawn lying across a box's wall.
 - The tip, the figures and the chosen patch are the same however a moment was reached. The body's pose isn't, since it trails after the head.
 - No scene is known to make a worm give up. So "It can't get any farther here" is tested with a worm that the test shuts in, and not on the page.
 - The controls and the picture. Page tests run the shaders, and look for the cloth, twigs, leaves, boxes, scaffold, worm, oval, sheet, pupa and map. The picture rounds the thread and the body into curves, so the thread is a little longer than the figure says.
