@@ -19,6 +19,11 @@ It needs a browser that has WebGPU.
 - **How small a box should it refuse?** It takes any that's as wide as its body, so in one that's 7 mm square inside, it's drawn as a crushed lump. The alternative is to ask for room to curl up, about 16 mm.
 - **Should silk go round twigs?** Only boxes stop it. A line or a sheet may pass through a twig, and is drawn on top of it.
 
+## Known faults
+
+- Drawing, putting the worm down, moving the table, zooming and the tip on Evenness all need a pointer.
+- A scene is lost on a reload, and there's no Redo, so one Undo too many loses a twig for good.
+
 ## The rules
 
 The supports lie in a plane, and everything is drawn flat. Silk also has a lift out of that plane, which is how it passes in front of the worm and behind it. The thread is a chain of straight stretches between places in whole micrometers.
