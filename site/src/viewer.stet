@@ -52,7 +52,8 @@ pub fn glide(head: Vec2?, seconds: F32) {
   goal = match @aim {
     :held => return
     :home(whole) => whole
-    :head => head.map(center => Lens { center, span: close_up_span }) else Lens.on(studio.scene.subject())
+    :head =>
+      head.map(center => Lens { center, span: close_up_span }) else Lens.on(studio.scene.subject())
   }
 
   // It lags well behind a head, so that the swings show as the head's and not the table's.

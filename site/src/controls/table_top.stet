@@ -23,7 +23,9 @@ fn place_of(event: PointerEvent) -> Vec2 {
 }
 
 // A stroke that's under way stays a stroke, whichever tool is chosen meanwhile.
-fn is_looking() -> Bool { @is_pinching or studio.tool == :move and not studio.is_drawing }
+fn is_looking() -> Bool {
+  @is_pinching or studio.tool == :move and not studio.is_drawing
+}
 
 fn press(event: PointerEvent) {
   if event.button != 0 { return }
