@@ -12,13 +12,6 @@ It needs a browser that has WebGPU.
     stet test     # the page's tests need Chromium, and take a few minutes
     stet prove
 
-## Questions for the owner
-
-- **Should the body keep clear of the scaffold too?** The spec says that the worm always leaves room for its body, and what's kept clear is its chamber. While it ties an oval's scaffold, the part that stretches out is drawn through a line in about one frame in twelve, and up to one in three in some scenes. The alternative is a body that collides with silk, and a scaffold that's planned to leave it a way out.
-- **Is "the thinnest wall it can reach" the 12 mm of its swing?** It fastens as far as 42 mm away. With that reach it would always cross the cocoon to the thinnest patch of all.
-- **How small a box should it refuse?** It takes any that's as wide as its body, so in one that's 7 mm square inside, it's drawn as a crushed lump. The alternative is to ask for room to curl up, about 16 mm.
-- **Should silk go round twigs?** Only boxes stop it. A line or a sheet may pass through a twig, and is drawn on top of it.
-
 ## Known faults
 
 - Drawing, putting the worm down, moving the table, zooming and the tip on Evenness all need a pointer.
@@ -27,6 +20,10 @@ It needs a browser that has WebGPU.
 ## The rules
 
 The supports lie in a plane, and everything is drawn flat. Silk also has a lift out of that plane, which is how it passes in front of the worm and behind it. The thread is a chain of straight stretches between places in whole micrometers.
+
+- The worm's room is its chamber, or all that's above its sheet. The part that stretches out to tie a scaffold may brush through loose lines. A worm that has just been put down, or can't begin, may lie across a box's wall.
+- "The thinnest wall it can reach" means the 12 mm of its swing. The 42 mm is for fastening and crawling.
+- Silk may pass through a twig. Only boxes stop it.
 
 ### Proved
 
