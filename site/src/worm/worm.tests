@@ -1,8 +1,9 @@
 import shading { vec2 }
 import ../rules/card { Card }
-import ../scene { Example }
+import ../scene { Example, Scene }
 import ../support { Support, limbs_of }
-import ../trials { Trial }
+import ../trials { Trial, first_trials }
+import ../world { World }
 
 fn settled(example: Example) -> Worm {
   scene = example.scene()
@@ -123,4 +124,32 @@ test "a worm that can get nowhere gives up after 301 tries in a row, and then tr
   moves = worm.moves
   worm.work_until(scaffold_silk)
   expect worm.is_done and worm.moves == moves
+}
+
+// A number that changes if any bend of the first 12 m does. It's 0 if the worm can't begin.
+fn fingerprint(scene: Scene) -> Int {
+  var world = World.of(scene) else return 0, print = 0
+  world.show(12_000_000)
+  for bend in world.worm.thread.bends {
+    print = (print * 31 + bend.at.x + bend.at.y * 3 + bend.at.z * 7).floor_mod(1_000_003)
+  }
+
+  print
+}
+
+fn without_boxes(scene: Scene) -> Scene {
+  Scene { ..scene, supports: scene.supports.filter(support => support is :twig(_)) }
+}
+
+// A scene is kept without its thread, so a change to how the worm spins changes people's work.
+test "ovals, and sheets with no box, have the threads that they've always had" {
+  set_time_limit(4m)
+  scenes = first_trials(24).map(trial => trial.scene())
+  ovals = scenes.filter(scene => World.of(scene)?.worm.site is some(:oval(_)))
+  expect ovals.map(fingerprint)
+    == [583664, 938530, 889382, 877038, 69849, 605547, 842, 448074, 422508, 44433]
+
+  sheets = scenes.map(without_boxes).filter(scene => World.of(scene)?.worm.site is some(:sheet(_)))
+  expect sheets.map(fingerprint)
+    == [639684, 275937, 427118, 65239, 865300, 388926, 46301, 680397, 879251, 547744, 95768]
 }
