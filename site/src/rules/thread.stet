@@ -42,6 +42,12 @@ pub type Thread {
       :silk(earlier) => earlier < k and @bends[earlier].at == bend.at
     }
   }
+  // That silk was there before the move began: the move that laid it had ended, in a fastening.
+  claim every k, bend in @bends {
+    if bend.hold is :silk(earlier) {
+      any ended in earlier..k { @bends[ended].hold != :loose }
+    }
+  }
   claim every bend in @bends { is_within(@berth.at, bend.at, 42_000) }
   // No stretch of it passes through the worm's room.
   claim every k in 1..@bends.size { @berth.room.is_clear_of(@bends[k - 1].at, @bends[k].at) }
@@ -89,8 +95,16 @@ pub fn Thread.lay(edit self, path: [Point], hold: Hold) -> Bool {
     every k, at in path { @bends[old @bends.size + k].at == at }
   }
 
+  // A move is fastened just once, and never to itself.
+  claim every k in old @bends.size..@bends.size - 1 { @bends[k].hold == :loose }
+  claim if result and hold is :silk(earlier) { earlier < old @bends.size }
+
   if not @can_lay(path, hold) { return false }
   for k, at in path {
+    invariant every laid in old @bends.size..@bends.size {
+      laid == old @bends.size + path.size - 1 or @bends[laid].hold == :loose
+    }
+
     last = @bends[@bends.size - 1]
     length = distance(last.at, at)
     @left -= length

@@ -42,6 +42,12 @@ test "it can't be left loose, or fastened to what isn't there" {
   expect thread.bends.size == 1 and thread.left == supply
 }
 
+test "it can't be fastened in mid-air, to a place that the same move has passed through" {
+  var thread = started()
+  expect not thread.lay([mm(3, 16), mm(6, 16), mm(3, 16)], :silk(1))
+  expect thread.bends.size == 1 and thread.left == supply
+}
+
 test "it can't go beyond the worm's reach, even on the way" {
   var thread = started()
   expect not thread.lay([mm(37, 20)], :support(0))
