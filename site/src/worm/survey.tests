@@ -1,7 +1,7 @@
 import ../ruler { chamber_of, gap, in_ball, rim_of }
 import ../scene { Example }
 import ../support { Support, limbs_of }
-import ../trials { Trial }
+import ../trials { Trial, closed_box }
 import ./worm { Worm }
 
 fn site_of(example: Example) -> Site? {
@@ -114,4 +114,16 @@ fn to_nearest_surface(limbs: [Limb], place: Vec2) -> F32 {
 test "a worm crawls to a wall whose face is 39 mm away" {
   wall = Support.corner(vec2(40.5, -10), vec2(40.5, 10))
   expect survey(wall.limbs(), vec2(0, 0))?.center() == vec2(36, 0)
+}
+
+test "a worm doesn't begin in a closed box that's 7, 15 or 9 mm across inside" {
+  box = each(closed_box(5, 5), closed_box(9, 9), closed_box(30, 6))
+  expect Prospect.at(limbs_of(box.scene().supports), box.put()).site is none
+  expect box.spun(0) is none
+}
+
+test "a worm finishes a sheet in a closed box that's 17 mm across inside" {
+  set_time_limit(4m)
+  worm = closed_box(10, 10).spun(600) else panic("it has room to curl up")
+  expect worm.site is :sheet(_) and worm.is_done and not worm.has_given_up()
 }
