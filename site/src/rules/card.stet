@@ -1,6 +1,6 @@
 // The wall of a box. Silk can pass over a twig, but a wall stands as high as any silk goes, so only
 // the view from above matters here.
-import ./point { Point }
+import ./point { Coordinate, Point }
 
 // The middle line of a wall.
 pub data Card { from: Point, to: Point }
@@ -11,6 +11,40 @@ pub fn Card.is_missed_by(self, a: Point, b: Point) -> Bool {
   are_apart(a.x, b.x, @from.x, @to.x)
     or are_apart(a.y, b.y, @from.y, @to.y)
     or are_apart(0, 0, side_of(a, b, @from), side_of(a, b, @to))
+}
+
+// A wall is 3 mm thick, and its ends are square.
+pub const half_thickness = 1500
+
+// A worm needs a circle 16 mm across to curl up in.
+pub const curl_radius = 8000
+
+// Whether the wall stays out of the circle that a worm would curl up in at this place. That too is
+// exact for a wall that's level or upright.
+pub fn Card.leaves_room_at(self, center: Point) -> Bool {
+  (x, y) = (beyond_faces(center.x, @from.x, @to.x), beyond_faces(center.y, @from.y, @to.y))
+  x * x + y * y >= curl_radius * curl_radius
+}
+
+// How far a coordinate is outside a wall whose middle line runs from `a` to `b`.
+fn beyond_faces(at: Coordinate, a: Coordinate, b: Coordinate) -> Int {
+  max(max(min(a, b) - at, at - max(a, b)) - half_thickness, 0)
+}
+
+// No place in a wall that's said to leave room is within 8 mm of the worm.
+pub proof fn room_is_real(card: Card, center: Point, x: Int, y: Int) {
+  require card.leaves_room_at(center)
+  require min(card.from.x, card.to.x) - 1500 <= x <= max(card.from.x, card.to.x) + 1500
+  require min(card.from.y, card.to.y) - 1500 <= y <= max(card.from.y, card.to.y) + 1500
+  claim (x - center.x) * (x - center.x) + (y - center.y) * (y - center.y) >= 8000 * 8000
+
+  square_is_as_large(x - center.x, beyond_faces(center.x, card.from.x, card.to.x))
+  square_is_as_large(y - center.y, beyond_faces(center.y, card.from.y, card.to.y))
+}
+
+proof fn square_is_as_large(offset: Int, least: Int) {
+  require 0 <= least <= max(offset, -offset)
+  claim offset * offset >= least * least
 }
 
 // Whether the range from `a` to `b` has nothing in common with the one from `c` to `d`.
@@ -60,4 +94,12 @@ test "silk may go round the end of a wall, but not through it, over it or along 
   expect not card.is_missed_by(Point { x: 8, y: -2 }, Point { x: 12, y: 2 })
   expect not card.is_missed_by(Point { x: 5, y: -1, z: 9000 }, Point { x: 5, y: 1, z: 9000 })
   expect not card.is_missed_by(Point { x: 9, y: 0 }, Point { x: 20, y: 0 })
+}
+
+test "a wall leaves room 8 mm from its face, its end or its corner, and no nearer" {
+  card = Card { from: Point { x: 10_000, y: 0 }, to: Point { x: 0, y: 0 } }
+  for (x, y) in [(5000, 9500), (-9500, 0), (16_300, -7900)] {
+    expect card.leaves_room_at(Point { x, y })
+    expect not card.leaves_room_at(Point { x: x - x.sign(), y: y - y.sign() })
+  }
 }

@@ -78,6 +78,9 @@ pub fn footings_near(limbs: [Limb], place: Vec2, distance: F32) -> List<Footing>
 // It's none if there's nothing within reach, or the worm is boxed in with no room for its body.
 pub fn survey(limbs: [Limb], put: Vec2) -> Site? {
   claim if result is some(site) { is_near_enough(site, Point.from_mm(Vec3.of(put, 0))) }
+  claim if result is some(site) {
+    every card in limbs.filter_map(Limb.card) { card.leaves_room_at(site.at()) }
+  }
 
   origin = Point.from_mm(Vec3.of(put, 0))
   closest = try limbs.min_by(limb => limb.gap_to(put))

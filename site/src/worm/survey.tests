@@ -127,3 +127,27 @@ test "a worm finishes a sheet in a closed box that's 17 mm across inside" {
   worm = closed_box(10, 10).spun(600) else panic("it has room to curl up")
   expect worm.site is :sheet(_) and worm.is_done and not worm.has_given_up()
 }
+
+type Inside = Int where 0 <= it <= 100
+
+// The box is off the whole millimeters, as one that's drawn by hand is.
+test "wherever it's put in a closed box, a worm begins just when that's 16 mm across inside" (
+  x: Inside,
+  y: Inside,
+) {
+  set_time_limit(6m)
+  for (length, width) in [(16.01, 16.01), (15.99, 40.0), (40.0, 15.99), (16.5, 70.0), (7.0, 7.0)] {
+    (a, inside) = (vec2(-3.37, 8.81), vec2(F32(length), F32(width)))
+    b = a + inside + vec2(3, 3)
+    put = a + vec2(1.5, 1.5) + inside * vec2(F32(x), F32(y)) / 100
+    worm = Worm.settle(limbs_of([:corner(a, b), :corner(b, a)]), put, 1)
+    expect (worm is not none) == (min(length, width) >= 16)
+  }
+}
+
+test "a worm in a narrow slot crawls out to find room, if that's within 42 mm" {
+  slot = limbs_of([:corner(vec2(0, -6), vec2(-90, 6)), :corner(vec2(0, 6), vec2(-90, 6))])
+  worm = Worm.settle(slot, vec2(-58, 0), 1) else panic("there's room 40.2 mm away")
+  expect worm.site.center().x < -98
+  expect Worm.settle(slot, vec2(-56, 0), 1) is none
+}

@@ -37,6 +37,8 @@ pub type Worm {
       @thread.berth.room == :chamber(shell.chamber) and @thread.berth.at == shell.chamber.center
     :sheet(sheet) => @thread.berth.room == :in_front and @thread.berth.at == sheet.at
   }
+  // It has room to curl up there.
+  claim every card in @thread.berth.cards { card.leaves_room_at(@thread.berth.at) }
   claim identical(@rigger.site, @site)
   claim if @spinner is some(spinner) { identical(spinner.site, @site) }
   // It stays where it has settled, among the same supports, and only ever adds to its thread.
