@@ -1,11 +1,11 @@
 // What a person gives the worm to work with: twigs, and corners of boxes. Places are in
 // millimeters.
 import shading { Vec2, Vec3, mix, vec2 }
-import ./rules/card { Card }
+import ./rules/card { Card, half_thickness }
 import ./rules/point { Point, micrometers_per_mm }
 import ./rules/rod { Rod }
 
-pub const card_radius: F32 = 1.5
+pub const card_radius: F32 = F32(half_thickness) / F32(micrometers_per_mm)
 const longest_limb: F32 = 4
 
 // A twig follows a path from its thick end. A box's two walls meet at `apex`, and are two sides of

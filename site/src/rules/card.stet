@@ -47,6 +47,25 @@ proof fn square_is_as_large(offset: Int, least: Int) {
   claim offset * offset >= least * least
 }
 
+// Whether a worm can crawl straight from `a` to `b`. It can't slip through a joint where two walls
+// overlap. If it was put on top of this wall it climbs down on the nearer side, or on either side
+// from the very middle.
+pub fn Card.lets_by(self, a: Point, b: Point) -> Bool {
+  claim if result { @is_missed_by(a, b) or not @is_missed_by(a, a) }
+
+  if not @is_missed_by(a, a) { return true }
+  is_on_top = beyond_faces(a.x, @from.x, @to.x) == 0 and beyond_faces(a.y, @from.y, @to.y) == 0
+  @is_missed_by(a, b) and (is_on_top or @faces().all(face => face.is_missed_by(a, b)))
+}
+
+fn Card.faces(self) -> List<Card> {
+  (left, right) = (min(@from.x, @to.x) - half_thickness, max(@from.x, @to.x) + half_thickness)
+  (top, bottom) = (min(@from.y, @to.y) - half_thickness, max(@from.y, @to.y) + half_thickness)
+  corners =
+    [(left, top), (right, top), (right, bottom), (left, bottom)].map(((x, y)) => Point { x, y })
+  List.filled_by(4, k => Card { from: corners[k], to: corners[(k + 1) % 4] })
+}
+
 // Whether the range from `a` to `b` has nothing in common with the one from `c` to `d`.
 fn are_apart(a: Int, b: Int, c: Int, d: Int) -> Bool {
   max(a, b) < min(c, d) or max(c, d) < min(a, b)

@@ -149,8 +149,8 @@ test "in any scene, over nine in ten of the wall's loops are figure eights" (
 
 test "the loops are still figure eights in a box that's barely wide enough for the worm" {
   set_time_limit(2m)
-  box = closed_box(each(5, 8, 30), each(5, 6, 9))
-  expect percent_eights(box.spun(60) else panic("it has room to lie")) >= 95
+  box = closed_box(each(10, 12, 30), each(10, 11, 12))
+  expect percent_eights(box.spun(60) else panic("it has room to curl up")) >= 95
 }
 
 test "a worm that's out of reach of all its patches heads back to the middle" {

@@ -1,12 +1,14 @@
 // How a worm sizes up the place where it's put. It looks for a spot close by where an oval would
 // fit with supports all around it. If there's none, it goes to the nearest support to spin a sheet.
+// Either way, it needs room to curl up.
 import math { pi }
 import shading { Vec2, Vec3, direction, vec2, vec3 }
+import ../rules/card { Card, curl_radius, half_thickness }
 import ../rules/point { Coordinate, Point, is_within, micrometers_per_mm }
 import ../rules/room { Chamber }
 import ../rules/thread { reach }
 import ../support { Limb, is_blocked }
-import ./sheet { Sheet }
+import ./sheet { Sheet, sheet_radius }
 import ./shell {
   Shell, chamber_radius, full_girth, least_girth, sector_direction, sector_of, sectors,
 }
@@ -22,6 +24,9 @@ pub const easy_reach: F32 = reach_mm - 2
 const shuffle_step = 2500
 const shuffle_steps = 6
 const shuffle_mm: F32 = F32(shuffle_step * shuffle_steps) / F32(micrometers_per_mm)
+
+// A sheet needs something to tie to, well inside its edge.
+const farthest_hold: F32 = sheet_radius - 5
 
 // An oval can't be slung across an opening of more than 165 degrees.
 const widest_opening = 22
@@ -75,7 +80,8 @@ pub fn footings_near(limbs: [Limb], place: Vec2, distance: F32) -> List<Footing>
   footings
 }
 
-// It's none if there's nothing within reach, or the worm is boxed in with no room for its body.
+// It's none if there's nothing within reach, or the worm can't get to anywhere with room to curl
+// up.
 pub fn survey(limbs: [Limb], put: Vec2) -> Site? {
   claim if result is some(site) { is_near_enough(site, Point.from_mm(Vec3.of(put, 0))) }
   claim if result is some(site) {
@@ -85,17 +91,24 @@ pub fn survey(limbs: [Limb], put: Vec2) -> Site? {
   origin = Point.from_mm(Vec3.of(put, 0))
   closest = try limbs.min_by(limb => limb.gap_to(put))
   if closest.gap_to(put) > reach_mm { return none }
-  if best_shell(limbs, origin) is some(shell) { return :oval(shell) }
+  cards = limbs.filter_map(Limb.card)
+  if best_shell(limbs, origin) is some(shell) and has_room(cards, shell.chamber.center) {
+    return :oval(shell)
+  }
 
-  // It stops beside the support, on the side that it came from.
+  // It stops beside the support, on the side that it came from, or as near to that as there's room.
   on_axis = closest.nearest(put)
   beside = on_axis + closest.side_facing(on_axis, put) * (closest.radius + body_radius)
-  spots = spots_around(Point.from_mm(Vec3.of(beside, 0))).filter(spot => {
-    at = spot.mm().xy()
-    is_within(origin, spot, reach) and not is_blocked(limbs, put, at) and can_lie(limbs, at)
-  })
+  spots = spots_to_crawl_to(origin, Point.from_mm(Vec3.of(beside, 0)), cards)
+    .sorted_by(spot => (spot.mm().xy() - beside).length())
+  found = try spots.first_where(
+    spot => is_within(origin, spot, reach)
+      and has_room(cards, spot)
+      and cards.all(card => card.lets_by(origin, spot))
+      and limbs.any(limb => limb.gap_to(spot.mm().xy()) < farthest_hold)
+  )
 
-  :sheet(Sheet.new(try spots.min_by(spot => (spot.mm().xy() - beside).length()), limbs))
+  :sheet(Sheet.new(found, limbs))
 }
 
 // It shuffles at most 15 mm for an oval, and crawls at most 42 mm to spin a sheet.
@@ -106,9 +119,30 @@ pub spec fn is_near_enough(site: Site, put: Point) -> Bool {
   }
 }
 
-// It can lie across a twig, but not across the wall of a box.
-fn can_lie(limbs: [Limb], spot: Vec2) -> Bool {
-  limbs.all(limb => not limb.is_card or limb.gap_to(spot) > body_radius * 0.9)
+// It can lie across a twig, so only boxes count.
+fn has_room(cards: [Card], spot: Point) -> Bool { cards.all(card => card.leaves_room_at(spot)) }
+
+// A grid through `goal`, over all that's in reach of `origin`. It also has the lines where each
+// wall leaves just enough room, since a box may have none to spare.
+fn spots_to_crawl_to(origin: Point, goal: Point, cards: [Card]) -> List<Point> {
+  columns =
+    grid_lines(origin.x, goal.x, cards.map(card => card.from.x) + cards.map(card => card.to.x))
+  rows = grid_lines(origin.y, goal.y, cards.map(card => card.from.y) + cards.map(card => card.to.y))
+  rows.flat_map(y => columns.map(x => Point { x, y }))
+}
+
+fn grid_lines(origin: Coordinate, goal: Coordinate, walls: [Coordinate]) -> List<Coordinate> {
+  var lines = Set<Int>()
+  for step in (origin - reach - goal) / shuffle_step..=(origin + reach - goal) / shuffle_step {
+    lines.add(goal + step * shuffle_step)
+  }
+
+  for wall in walls {
+    lines.add(wall - half_thickness - curl_radius)
+    lines.add(wall + half_thickness + curl_radius)
+  }
+
+  lines.keys().filter(line => (line - origin).abs() <= reach).filter_map(Coordinate.of)
 }
 
 // What a worm would make of being put down at a place.

@@ -25,7 +25,7 @@ test "a lone twig, a flat wall or a tight gap allows only a sheet" {
   expect site_of(:lone_twig) is some(:sheet(_))
   expect site_of(:tight_gap) is some(:sheet(_))
   wall = Support.corner(vec2(-90, 12), vec2(90, 12))
-  expect survey(wall.limbs(), vec2(0, 0))?.center() == vec2(0, 7.5)
+  expect survey(wall.limbs(), vec2(0, 0))?.center() == vec2(0, 2.5)
 }
 
 test "a gap has to be wider than the worm's chamber and a wall on each side" {
@@ -113,7 +113,7 @@ fn to_nearest_surface(limbs: [Limb], place: Vec2) -> F32 {
 
 test "a worm crawls to a wall whose face is 39 mm away" {
   wall = Support.corner(vec2(40.5, -10), vec2(40.5, 10))
-  expect survey(wall.limbs(), vec2(0, 0))?.center() == vec2(36, 0)
+  expect survey(wall.limbs(), vec2(0, 0))?.center() == vec2(31, 0)
 }
 
 test "a worm doesn't begin in a closed box that's 7, 15 or 9 mm across inside" {
@@ -150,4 +150,15 @@ test "a worm in a narrow slot crawls out to find room, if that's within 42 mm" {
   worm = Worm.settle(slot, vec2(-58, 0), 1) else panic("there's room 40.2 mm away")
   expect worm.site.center().x < -98
   expect Worm.settle(slot, vec2(-56, 0), 1) is none
+}
+
+test "a worm doesn't get out of a tight box where its corners don't quite meet" {
+  (a, b, slip) = (vec2(-5, -5), vec2(5, 5), vec2(0.5, 0.5))
+  expect survey(limbs_of([:corner(a, b - slip), :corner(b, a + slip)]), vec2(0, 0)) is none
+}
+
+test "a worm that's put on the wall of a tight box climbs down outside, unless it's more in than out" {
+  limbs = limbs_of(closed_box(5, 5).scene().supports)
+  expect [5.1, 5.0].all(x => survey(limbs, vec2(F32(x), 0))?.center() == vec2(14.5, 0))
+  expect survey(limbs, vec2(4.9, 0)) is none
 }
