@@ -1,6 +1,7 @@
 // Measurements for tests. They use none of the worm's own geometry, so they don't share its slips.
 import math { pi, tau }
 import shading { Vec2, Vec3, direction, vec2, vec3 }
+import ./rules/card { Card }
 import ./rules/room { Chamber }
 import ./rules/thread { Thread }
 
@@ -80,4 +81,44 @@ test "an eight is told from a ring, a wave and an eight that's squashed flat" {
   expect not is_figure_eight(angles.map(t => vec3(t.sin() * 4, t.cos(), 0)), above)
   expect not is_figure_eight(angles.map(t => vec3(t * 0.3, (2 * t).sin() * 4, 0)), above)
   expect not is_figure_eight(angles.map(t => vec3(t.sin() * 4, 0, 0)), above)
+}
+
+// The most silk, in millimeters, that's pressed up against any one straight edge of a sheet, away
+// from the walls of boxes. A loose edge has only the tips of a loop or two.
+pub fn silk_on_cut_edge(thread: Thread) -> F32 {
+  places = thread.bends.map(bend => bend.at.mm().xy())
+  outline = lower_outline(places) + lower_outline(places.map(place => -place)).map(place => -place)
+  var most: F32 = 0
+  for k in 1..outline.size {
+    along = (outline[k] - outline[k - 1]).normalize() else continue
+    var silk: F32 = 0
+    for bend in 1..places.size {
+      if along.cross(places[bend] - outline[k]).abs() > 0.1 { continue }
+      if thread.berth.cards.any(card => is_at_wall(card, places[bend])) { continue }
+      silk += (places[bend] - places[bend - 1]).length()
+    }
+
+    most = max(most, silk)
+  }
+
+  most
+}
+
+// Half of the outline that a band would make if it were stretched round these places.
+fn lower_outline(places: [Vec2]) -> List<Vec2> {
+  var outline = List<Vec2>()
+  for place in places.sorted_by(each => (each.x, each.y)) {
+    while outline is [.., before, last] and (last - before).cross(place - last) <= 0 {
+      _ = outline.pop()
+    }
+
+    outline.push(place)
+  }
+
+  outline
+}
+
+// A wall's corners are a little over 2 mm from the ends of its middle line.
+fn is_at_wall(card: Card, place: Vec2) -> Bool {
+  gap(Vec3.of(place, 0), card.from.mm(), card.to.mm()) < 2.2
 }

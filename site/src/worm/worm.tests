@@ -71,6 +71,17 @@ fn crosses_corner(a: Vec2, b: Vec2, apex: Vec2, opposite: Vec2) -> Bool {
     or crosses_level(vec2(a.y, a.x), vec2(b.y, b.x), apex.x, apex.y, opposite.y)
 }
 
+pub fn crosses_a_box(places: [Vec2], supports: [Support]) -> Bool {
+  for support in supports {
+    :corner(apex, opposite) = support else continue
+    for k in 1..places.size {
+      if crosses_corner(places[k - 1], places[k], apex, opposite) { return true }
+    }
+  }
+
+  false
+}
+
 // The rules would all be kept by a worm that did nothing, so this checks that it gets on. It also
 // checks that the walls which the thread is proved to miss are the ones that were drawn.
 test "among any supports, a worm that can reach one gets well into its wall, through no box" (
@@ -85,12 +96,7 @@ test "among any supports, a worm that can reach one gets well into its wall, thr
 
   // The worm's own way counts too, from where it was put to its first fastening.
   places = [trial.put(), worm.site.center()] + worm.thread.bends.map(bend => bend.at.mm().xy())
-  for support in supports {
-    :corner(apex, opposite) = support else continue
-    for k in 1..places.size {
-      expect not crosses_corner(places[k - 1], places[k], apex, opposite)
-    }
-  }
+  expect not crosses_a_box(places, supports)
 }
 
 // No scene is known to stop a worm, so this one's first fastening is shut in a box 0.2 mm across.

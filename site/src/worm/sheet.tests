@@ -1,0 +1,23 @@
+import ../ruler { silk_on_cut_edge }
+import ../scene { Scene }
+import ../support { Support }
+import ../world { World }
+import ./worm { crosses_a_box }
+
+// On twigs, where nothing can cut a sheet's edge, it's up to about 20 mm.
+const most_on_a_loose_edge: F32 = 60
+
+test "a sheet by a short wall, or outside a corner, has no cut edge past the wall's ends" {
+  set_time_limit(6m)
+  (corner, put) = each(
+    (Support.corner(vec2(-6, 10), vec2(6, 10)), vec2(0, 0)),
+    (Support.corner(vec2(0, 10), vec2(50, -25)), vec2(-6, 16)),
+  )
+
+  var worm =
+    World.of(Scene { supports: [corner], worm: put })?.worm else panic("a wall is in reach")
+  worm.work_until(600_000_000)
+  expect worm.site is :sheet(_) and worm.is_done and not worm.has_given_up()
+  expect not crosses_a_box(worm.thread.bends.map(bend => bend.at.mm().xy()), [corner])
+  expect silk_on_cut_edge(worm.thread) < most_on_a_loose_edge
+}
