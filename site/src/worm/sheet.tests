@@ -1,6 +1,7 @@
 import ../ruler { silk_on_cut_edge }
 import ../scene { Scene }
 import ../support { Support }
+import ../trials { Trial }
 import ../world { World }
 import ./worm { crosses_a_box }
 
@@ -19,5 +20,12 @@ test "a sheet by a short wall, or outside a corner, has no cut edge past the wal
   worm.work_until(600_000_000)
   expect worm.site is :sheet(_) and worm.is_done and not worm.has_given_up()
   expect not crosses_a_box(worm.thread.bends.map(bend => bend.at.mm().xy()), [corner])
+  expect silk_on_cut_edge(worm.thread) < most_on_a_loose_edge
+}
+
+test "among any boxes, a sheet's edge is loose wherever no wall stops it" (trial: Trial, seed: u8) {
+  set_time_limit(6m)
+  if trial.spun(0)?.site is not some(:sheet(_)) { return }
+  worm = trial.spun(20, seed: seed) else panic("it has begun before")
   expect silk_on_cut_edge(worm.thread) < most_on_a_loose_edge
 }
