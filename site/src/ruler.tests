@@ -93,6 +93,8 @@ pub fn silk_on_cut_edge(thread: Thread) -> F32 {
     along = (outline[k] - outline[k - 1]).normalize() else continue
     var silk: F32 = 0
     for bend in 1..places.size {
+      // Any number of lines may be tied to one place on a loose edge.
+      if thread.bends[bend].hold != :loose { continue }
       if along.cross(places[bend] - outline[k]).abs() > 0.1 { continue }
       if thread.berth.cards.any(card => is_at_wall(card, places[bend])) { continue }
       silk += (places[bend] - places[bend - 1]).length()

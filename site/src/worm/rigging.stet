@@ -29,6 +29,7 @@ pub fn Rigger.new(take site: Site, limbs: [Limb]) -> Rigger {
     side = Vec3.of(footing.at + limb.side_facing(footing.at, center) * (limb.radius * 0.55), 0)
     at = Point.from_mm(if site is :sheet(sheet) { sheet.settle(side) } else { side })
     if is_blocked(limbs, center, at.mm().xy()) or not limb.rod().touches(at) { return none }
+    if site is :sheet(sheet) and not sheet.has_slack_at(at.mm().xy()) { return none }
     Anchor { at, hold: :support(footing.limb) }
   })
 
@@ -50,7 +51,11 @@ pub fn Rigger.propose(self, thread: Thread, progress: F32, setbacks: Int, edit r
   (from, to) = (thread.end().at.mm(), anchor.at.mm())
   path = match @site {
     :oval(shell) => line_around(shell, from, to, progress, edit rng)
-    :sheet(sheet) => flat_loop(from, to, edit rng).map(place => sheet.settle(place))
+    :sheet(sheet) => {
+      places = flat_loop(from, to, edit rng).map(place => sheet.settle(place))
+      if not places.all(place => sheet.has_slack_at(place.xy())) { return none }
+      places
+    }
   }
 
   Line { path: path[1..path.size - 1].map(Point.from_mm) + [anchor.at], hold: anchor.hold }

@@ -1,6 +1,7 @@
 // The shape of a flat sheet, which is whatever its scaffold covers well enough.
 import shading { Vec2, Vec3, vec2 }
-import ../rules/point { Point }
+import ../rules/card { curl_radius }
+import ../rules/point { Point, micrometers_per_mm }
 import ../rules/thread { Thread }
 import ../support { Limb }
 
@@ -8,26 +9,45 @@ import ../support { Limb }
 pub const sheet_radius: F32 = 30
 
 const spacing: F32 = 2.6
+const curl_mm: F32 = F32(curl_radius) / F32(micrometers_per_mm)
 
 // A loop that's hard against a fence still has this share of its full size.
 const smallest_loop: F32 = 0.4
+
+// A patch may be this near to a wall. In open air it stays a whole loop's swing farther off.
+const wall_margin: F32 = 2
+const loop_swing: F32 = 4
 
 // A straight line that the sheet stops at. It's `distance` from the center, in direction `outward`.
 data Fence { outward: Vec2, distance: F32 }
 
 // Each wall of a box fences off all that's beyond its nearest point. What's left is convex, so it
-// has no nook that the worm could get stuck in.
-pub type Sheet { pub readonly at: Point, pub readonly center: Vec2, fences: List<Fence> }
+// has no nook that the worm could get stuck in. Where a fence runs on through open air, the sheet
+// curves away before it gets there.
+pub type Sheet {
+  pub readonly at: Point,
+  pub readonly center: Vec2,
+  walls: List<Limb>,
+  fences: List<Fence>,
+}
   claim identical(@center, @at.mm().xy())
 
 pub fn Sheet.new(at: Point, limbs: [Limb]) -> Sheet {
   center = at.mm().xy()
-  fences = limbs.filter(limb => limb.is_card).map(card => {
-    way = card.nearest(center) - center
-    Fence { outward: way.normalize_or_zero(), distance: way.length() - card.radius * 0.5 }
-  })
+  walls = limbs.filter(limb => limb.is_card).sorted_by(wall => wall.gap_to(center))
+  var fences = List<Fence>()
+  for wall in walls {
+    // A wall that's all behind a nearer one's fence needs none of its own.
+    ends = [wall.from - center, wall.to - center]
+    if fences.any(fence => ends.all(end => end.dot(fence.outward) > fence.distance)) { continue }
+    way = wall.nearest(center) - center
+    fences.push(Fence {
+      outward: way.normalize_or_zero(),
+      distance: way.length() - wall.radius * 0.5,
+    })
+  }
 
-  Sheet { at, center, fences }
+  Sheet { at, center, walls, fences }
 }
 
 // The place in the sheet that's in line with another. A loop is flattened where it meets a fence.
@@ -63,24 +83,59 @@ pub fn Sheet.lying_on(self, place: Vec3, radius: F32) -> Vec3 {
   Vec3.of(at, radius)
 }
 
-// Whether a place is inside all the fences, by at least `margin`.
-fn Sheet.is_open(self, place: Vec2, margin: F32) -> Bool {
-  @fences.all(fence => (place - @center).dot(fence.outward) <= fence.distance - margin)
+// Whether a line of the scaffold may pass through a place. Only a wall may flatten it.
+pub fn Sheet.has_slack_at(self, place: Vec2) -> Bool {
+  @fences.all(fence => {
+    air = @open_air(fence, place)
+    air == 0 or @room_before(fence, place) >= fence.falls_back_by(air)
+  })
+}
+
+// Whether the loops around a place would meet no fence, except where that runs along a wall.
+fn Sheet.is_open(self, place: Vec2) -> Bool {
+  @fences.all(fence => {
+    step = fence.outward.perpendicular() * (loop_swing / 4)
+    var air: F32 = 0
+    for k in -4..=4 { air = max(air, @open_air(fence, place + step * F32(k))) }
+    margin = wall_margin + min(air * 2, loop_swing) + fence.falls_back_by(@open_air(fence, place))
+    @room_before(fence, place) >= margin
+  })
+}
+
+fn Sheet.room_before(self, fence: Fence, place: Vec2) -> F32 {
+  fence.distance - (place - @center).dot(fence.outward)
+}
+
+// How far it is to a wall, from the part of a fence that's nearest to a place.
+fn Sheet.open_air(self, fence: Fence, place: Vec2) -> F32 {
+  on_fence = place + fence.outward * @room_before(fence, place)
+  max(@walls.map(wall => wall.gap_to(on_fence)).min() else 0, 0)
+}
+
+// Past the end of a wall, the sheet's edge leaves the fence at an angle, and then curves away. It
+// curves more gently the farther it is from the worm.
+fn Fence.falls_back_by(self, open_air: F32) -> F32 {
+  min(open_air / 2, 1) + open_air * open_air / (4 * @distance)
 }
 
 // Places all over the sheet, in staggered rows.
 pub fn Sheet.patches(self, scaffold: Thread) -> List<Vec3> {
   silk = scaffold.bends.map(bend => bend.at.mm().xy())
+
+  // A worm that has had to lie back from a wall may be past its scaffold's edge. It spins under
+  // itself all the same.
+  is_held_back = @fences.any(fence => fence.distance < curl_mm + 2)
   var patches = List<Vec3>()
   for row in -14..=14 {
     for column in -12..=12 {
       offset = vec2(F32(column) + F32(row.floor_mod(2)) / 2, F32(row) * 0.866) * spacing
       place = @center + offset
-      if offset.length() > sheet_radius or not @is_open(place, 2) { continue }
+      if offset.length() > sheet_radius or not @is_open(place) { continue }
 
       // It takes more silk to draw the worm far out, which rounds off the sheet's ends.
       needed = 60 * (offset.length() / sheet_radius).powi(2)
-      if F32(silk.count(at => (at - place).length() < 4.5)) >= needed {
+      is_under_it = is_held_back and offset.length() < curl_mm - 1
+      if is_under_it or F32(silk.count(at => (at - place).length() < 4.5)) >= needed {
         patches.push(Vec3.of(place, 0))
       }
     }

@@ -29,3 +29,10 @@ test "among any boxes, a sheet's edge is loose wherever no wall stops it" (trial
   worm = trial.spun(20, seed: seed) else panic("it has begun before")
   expect silk_on_cut_edge(worm.thread) < most_on_a_loose_edge
 }
+
+test "a sheet has no cut edge across a short gap between two walls" {
+  set_time_limit(6m)
+  trial = Trial.plotted([], [((-6, 17), (26, 17)), ((44, 17), (35, 17))], (13, 5))
+  worm = trial.spun(600) else panic("a wall is in reach")
+  expect worm.site is :sheet(_) and silk_on_cut_edge(worm.thread) < most_on_a_loose_edge
+}
