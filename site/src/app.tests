@@ -457,3 +457,48 @@ test "a flat wall has the same cut edge at both of its ends" {
     expect is_cloth(color_at_mm(tab, x, 10.2)) and not is_cloth(color_at_mm(tab, x, 10.7))
   }
 }
+
+test "Redo brings back an undone twig, with the worm where it was left, until there's a new change" {
+  set_time_limit(12m)
+  tab = open_table()
+  expect tab.is_disabled("Redo")
+  drag(tab, [(-40, 30), (0, 30), (40, 30)])
+  scrub(tab, 500)
+  left = figures(tab)
+  expect left[0] == "75.0 m"
+
+  tab.click("Undo")
+  draw(tab)
+  expect is_cloth(color_at_mm(tab, 30, 30))
+  tab.click("Redo")
+  wait(5s)
+  draw(tab)
+  expect is_brown(color_at_mm(tab, 30, 30))
+  expect figures(tab) == left and tab.is_disabled("Redo")
+
+  for keys in ["ctrl+shift+z", "meta+shift+z"] {
+    tab.click("Undo")
+    wait(300ms)
+    tab.press(keys)
+    wait(5s)
+    expect figures(tab) == left and tab.is_disabled("Redo")
+  }
+
+  tab.click("Undo")
+  expect tab.is_enabled("Redo")
+  drag(tab, [(-40, 32), (0, 32), (40, 32)])
+  expect tab.is_disabled("Redo")
+}
+
+test "a worm that was at work when its scene was undone goes on after Redo" {
+  set_time_limit(12m)
+  tab = open_table()
+  load(tab, "Lone twig")
+  scrub(tab, 250)
+  tab.click("Play")
+  tab.click("Undo")
+  scrub(tab, 100)
+  tab.click("Redo")
+  wait(2s)
+  expect figures(tab)[0].starts_with("9.4") and tab.is_visible("Pause")
+}
