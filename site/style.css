@@ -50,6 +50,7 @@ canvas.tool-move { cursor: grab; }
   .dock > hr { display: none; }
   .transport { flex-basis: 100%; }
   .overlay > header { flex-direction: column; }
+  .toolbar { flex-wrap: wrap; gap: 0; }
   .caption h1 { font-size: 20px; }
   .word { position: absolute; clip-path: inset(50%); white-space: nowrap; }
 }

@@ -462,18 +462,18 @@ test "Redo brings back an undone twig, with the worm where it was left, until th
   set_time_limit(12m)
   tab = open_table()
   expect tab.is_disabled("Redo")
-  drag(tab, [(-40, 30), (0, 30), (40, 30)])
+  drag(tab, [(50, 18), (30, 18), (10, 18)])
   scrub(tab, 500)
   left = figures(tab)
   expect left[0] == "75.0 m"
 
   tab.click("Undo")
   draw(tab)
-  expect is_cloth(color_at_mm(tab, 30, 30))
+  expect is_cloth(color_at_mm(tab, 46, 18))
   tab.click("Redo")
   wait(5s)
   draw(tab)
-  expect is_brown(color_at_mm(tab, 30, 30))
+  expect is_brown(color_at_mm(tab, 46, 18))
   expect figures(tab) == left and tab.is_disabled("Redo")
 
   for keys in ["ctrl+shift+z", "meta+shift+z"] {
@@ -486,7 +486,7 @@ test "Redo brings back an undone twig, with the worm where it was left, until th
 
   tab.click("Undo")
   expect tab.is_enabled("Redo")
-  drag(tab, [(-40, 32), (0, 32), (40, 32)])
+  drag(tab, [(50, 14), (30, 14), (10, 14)])
   expect tab.is_disabled("Redo")
 }
 

@@ -16,8 +16,8 @@ pub table Tool | label: Str | hint: Str {
   move         | "Move"     | "Drag to look around, and scroll or pinch to zoom."
 }
 
-// Undoing a change also goes back to how far the worm had got.
-data Version { scene: Scene, spent: Silk }
+// Undoing or redoing a change also goes back to how far the worm had got.
+data Version { scene: Scene, spent: Silk, was_playing: Bool }
 
 pub var scene = Example.fork.scene()
 pub var tool = Tool.twig
@@ -29,6 +29,7 @@ var stroke: Stroke? = none
 var history = undo.History<Version>.new(max_steps: 100)
 
 pub live can_undo = @history.can_undo()
+pub live can_redo = @history.can_redo()
 pub live is_drawing = @stroke is not none
 
 // The supports to draw, which include the one that's being dragged out.
@@ -43,10 +44,18 @@ pub fn choose(chosen: Tool) {
   @prospect = none
 }
 
-fn change_to(take changed: Scene) {
-  @history.record(Version { scene: @scene, spent: player.playhead.spent })
-  @scene = changed
+fn current_version() -> Version {
+  Version { scene: @scene, spent: player.playhead.spent, was_playing: player.is_playing }
+}
+
+fn set_out(take next: Scene) {
+  @scene = next
   @prospect = none
+}
+
+fn change_to(take changed: Scene) {
+  @history.record(current_version())
+  set_out(changed)
   player.start_over()
 }
 
@@ -62,11 +71,18 @@ pub fn clear() {
 }
 
 pub fn take_back() {
-  var version = Version { scene: @scene, spent: player.playhead.spent }
+  var version = current_version()
   if not @history.undo(edit version) { return }
-  @scene = version.scene
-  @prospect = none
+  set_out(version.scene)
   player.play_from(version.spent)
+}
+
+// A worm that was left paused is still paused.
+pub fn bring_back() {
+  var version = current_version()
+  if not @history.redo(edit version) { return }
+  set_out(version.scene)
+  if version.was_playing { player.play_from(version.spent) } else { player.scrub_to(version.spent) }
 }
 
 pub fn put_worm(at: Vec2) { change_to(Scene { ..@scene, worm: at }) }

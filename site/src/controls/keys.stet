@@ -19,6 +19,7 @@ type Action =
   | show(Showing)
   | close_up
   | undo
+  | redo
   | help
 
 const commands: List<Command<Action>> = [
@@ -36,6 +37,7 @@ const commands: List<Command<Action>> = [
   Command { id: :show(:wall), label: "See the wall's thickness", keys: "3" },
   Command { id: :close_up, label: "Close up", keys: "c" },
   Command { id: :undo, label: "Undo", keys: "mod+z" },
+  Command { id: :redo, label: "Redo", keys: "mod+shift+z" },
   Command { id: :help, label: "Help", keys: "?" },
 ]
 
@@ -54,6 +56,7 @@ pub fn press(event: KeyEvent) {
     :show(showing) => viewer.show(showing)
     :close_up => viewer.toggle_close_up()
     :undo => studio.take_back()
+    :redo => studio.bring_back()
     :help => @shows_help = true
   }
 }

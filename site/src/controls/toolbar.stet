@@ -37,6 +37,15 @@ pub view Toolbar() {
     >
       <Icon name={icons.undo_2}/>
     </button>
+    <button
+      class="icon ghost"
+      aria-label="Redo"
+      data-tip="Redo"
+      disabled={not studio.can_redo}
+      on.click={studio.bring_back()}
+    >
+      <Icon name={icons.redo_2}/>
+    </button>
     <HelpButton/>
   </div>
 }
