@@ -9,8 +9,9 @@ const width = 640
 const height = 480
 
 // The software GPU is slow, so it only draws when a test is about to look.
-fn open_table() -> BrowserTab {
-  tab = open_blank_tab()
+fn open_table() -> BrowserTab { show_table(open_blank_tab()) }
+
+fn show_table(tab: BrowserTab) -> BrowserTab {
   tab.add_gpu()
   tab.resize(width, height)
   tab.set_frame_rate(10)
@@ -501,4 +502,35 @@ test "a worm that was at work when its scene was undone goes on after Redo" {
   tab.click("Redo")
   wait(2s)
   expect figures(tab)[0].starts_with("9.4") and tab.is_visible("Pause")
+}
+
+fn reload(tab: BrowserTab) {
+  tab.reload()
+  tab.set_gpu_drawing(false)
+  wait(200ms)
+}
+
+test "a reload brings back the supports and the worm, and they make the same cocoon" {
+  set_time_limit(12m)
+  tab = open_table()
+  load(tab, "Empty table")
+  tab.click("Box")
+  drag(tab, [(0, 20), (25, 0), (50, -25)])
+  tab.click("Twig")
+  drag(tab, [(-45, 12), (-30, 14), (-15, 12)])
+  drag(tab, [(6, 0)])
+  scrub(tab, 1000)
+  (finished, before) = (status(tab), figures(tab))
+  expect before[0] == "600.0 m"
+
+  reload(tab)
+  scrub(tab, 1000)
+  expect status(tab) == finished and figures(tab) == before
+  scrub(tab, 0)
+  draw(tab)
+  expect is_brown(color_at_mm(tab, -42, 12.4)) and not is_cloth(color_at_mm(tab, 45, 18.7))
+
+  load(tab, "Empty table")
+  reload(tab)
+  expect status(tab) == "Set out a few twigs or the corner of a box, and put a silkworm there."
 }
