@@ -534,3 +534,46 @@ test "a reload brings back the supports and the worm, and they make the same coc
   reload(tab)
   expect status(tab) == "Set out a few twigs or the corner of a box, and put a silkworm there."
 }
+
+// Figures that differ from one thread to another.
+fn figures_at_30_m(tab: BrowserTab) -> List<Text> {
+  tab.type("Follow the thread", "370")
+  wait(600ms)
+  [status(tab)] + figures(tab)
+}
+
+type Change = twig | box | worm | example | empty | undo | redo
+
+test "whatever the last change was, a reload has the same thread, and so do Undo and Redo" {
+  set_time_limit(12m)
+  tab = open_table()
+  load(tab, "Corner of a box")
+  change = Change.all[each(0..Change.all.size)]
+  drag(tab, [(30.3, -7.7), (31, 5), (27.1, 14.9)])
+  before = figures_at_30_m(tab)
+  match change {
+    :twig => drag(tab, [(-15.2, 0.1), (-3, -4.4), (20.7, -9)])
+    :box => {
+      tab.click("Box")
+      drag(tab, [(10.4, -9.3), (0, 0), (-20.1, 12.6)])
+    }
+    :worm | :undo | :redo => drag(tab, [(-30.7, 4.3)])
+    :example => load(tab, "Crossed twigs")
+    :empty => load(tab, "Empty table")
+  }
+
+  after = figures_at_30_m(tab)
+  expect after != before
+  if change is :undo | :redo {
+    tab.click("Undo")
+    expect figures_at_30_m(tab) == before
+  }
+
+  if change == :redo {
+    tab.click("Redo")
+    expect figures_at_30_m(tab) == after
+  }
+
+  reload(tab)
+  expect figures_at_30_m(tab) == if change == :undo { before } else { after }
+}
