@@ -1,6 +1,7 @@
 import shading { Vec2, direction }
 import test_tabs { BrowserTab, TestColor, css, open_blank_tab, open_tab, wait }
 import ./playhead { silk_at_notch }
+import ./report { Report }
 import ./scene { Example }
 
 with test_tabs
@@ -535,8 +536,9 @@ test "a reload brings back the supports and the worm, and they make the same coc
   expect status(tab) == "Set out a few twigs or the corner of a box, and put a silkworm there."
 }
 
-// Figures that differ from one thread to another.
+// Figures that differ from one thread to another. The slider has to move, or the worm plays on.
 fn figures_at_30_m(tab: BrowserTab) -> List<Text> {
+  tab.type("Follow the thread", "0")
   tab.type("Follow the thread", "370")
   wait(600ms)
   [status(tab)] + figures(tab)
@@ -576,4 +578,42 @@ test "whatever the last change was, a reload has the same thread, and so do Undo
 
   reload(tab)
   expect figures_at_30_m(tab) == if change == :undo { before } else { after }
+}
+
+test "with nonsense for a kept scene, or no storage, the page opens on the fork and works" {
+  set_time_limit(12m)
+  tab = open_blank_tab()
+  if each(true, false) {
+    tab.store(:local, "scene", "nonsense")
+  } else {
+    tab.set_storage_full(true)
+  }
+
+  _ = show_table(tab)
+  fork = figures_at_30_m(tab)
+  expect fork[2] == Report.of(fork_at(370)).eights.with_commas()
+  load(tab, "Lone twig")
+  expect figures_at_30_m(tab)[0]
+    == "These supports won't hold an oval, so it's laying a flat sheet."
+  tab.click("Undo")
+  expect figures_at_30_m(tab) == fork
+}
+
+test "a scene that was kept far from the middle of the table is in view when the page opens" {
+  set_time_limit(12m)
+  tab = open_blank_tab()
+  tab.store(:local, "scene", `{"supports":[],"worm":{"x":150,"y":-90}}`)
+  draw(show_table(tab))
+  expect colors_around(tab, 0, 3).count(is_ivory) >= 5
+}
+
+test "two tabs each keep their own table, and the one that changed last is what's kept" {
+  set_time_limit(12m)
+  (first, second) = (open_table(), open_table())
+  load(first, "Lone twig")
+  sheet = figures_at_30_m(first)
+  load(second, "Empty table")
+  expect figures_at_30_m(first) == sheet
+  reload(first)
+  expect status(first) == "Set out a few twigs or the corner of a box, and put a silkworm there."
 }

@@ -1,6 +1,8 @@
 // The state of setting out a scene. Any change to the scene has the worm begin again.
 import shading { Vec2 }
+import storage
 import extra/undo
+import ./kept { Kept }
 import ./player
 import ./rules/thread { Silk }
 import ./scene { Example, Scene }
@@ -19,7 +21,10 @@ pub table Tool | label: Str | hint: Str {
 // Undoing or redoing a change also goes back to how far the worm had got.
 data Version { scene: Scene, spent: Silk, was_playing: Bool }
 
-pub var scene = Example.fork.scene()
+// It's read only as the page opens, so another tab's work doesn't replace what's on this table.
+live kept = storage.slot("scene", Kept.of(Example.fork.scene()))
+
+pub var scene = @kept.value.scene()
 pub var tool = Tool.twig
 
 // What a worm would make of the place that the pointer is over.
@@ -49,6 +54,7 @@ fn current_version() -> Version {
 }
 
 fn set_out(take next: Scene) {
+  @kept.set(Kept.of(next))
   @scene = next
   @prospect = none
 }

@@ -29,6 +29,12 @@ live home = Aim.home(Lens.on(studio.scene.subject()))
 pub live is_close_up = @aim == :head
 pub live is_home = @aim == @home
 
+// A scene that was kept from an earlier visit may be anywhere on the table.
+task open_on_the_scene {
+  @lens = Lens.on(studio.scene.subject())
+  go_home()
+}
+
 pub fn toggle_close_up() {
   @aim = if @aim == :head { @home } else { :head }
 }
