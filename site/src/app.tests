@@ -617,3 +617,75 @@ test "two tabs each keep their own table, and the one that changed last is what'
   reload(first)
   expect status(first) == "Set out a few twigs or the corner of a box, and put a silkworm there."
 }
+
+fn press_keys(tab: BrowserTab, keys: Str) {
+  for key in keys.split(' ') { tab.press(key) }
+  wait(200ms)
+}
+
+fn tab_to(tab: BrowserTab, target: Str) {
+  for _ in 0..30 {
+    if tab.is_focused(target) { return }
+    tab.press("tab")
+  }
+
+  panic("Tab never gets to {target}")
+}
+
+fn is_mark_at(tab: BrowserTab, x: F64, y: F64) -> Bool {
+  (box, (across, down)) = (tab.bounding_box(css(".mark")), pixel_of(x, y))
+  (box.x + box.width / 2).is_near(across, 1) and (box.y + box.height / 2).is_near(down, 1)
+}
+
+test "by keys alone, a corner is drawn, a worm is put in it, and a twig is begun and dropped" {
+  set_time_limit(12m)
+  tab = open_table()
+  tab_to(tab, "Scenes")
+  press_keys(tab, "enter end enter")
+  expect status(tab) == "Set out a few twigs or the corner of a box, and put a silkworm there."
+
+  press_keys(tab, "b shift+left shift+left shift+down shift+down enter")
+  expect is_mark_at(tab, -20, 23)
+  press_keys(tab, "{"shift+right shift+up ".repeat(5)}enter")
+  press_keys(tab, "{"shift+left shift+down ".repeat(3)}{"left down ".repeat(5)}w")
+  expect is_mark_at(tab, -5, 8) and tab.is_visible("Here it would spin an oval.")
+  press_keys(tab, "enter")
+  expect status(tab) == "Tying a scaffold to what it can reach."
+
+  press_keys(tab, "k")
+  (scene, progress) = (tab.stored(:local, "scene"), figures(tab))
+  expect scene
+    == `{"supports":[{"corner":[{"x":-20,"y":23},{"x":30,"y":-27}]}],"worm":{"x":-5,"y":8}}`
+  expect progress[0] != "0.00 m"
+  press_keys(tab, "t shift+left shift+left shift+left enter shift+left")
+  draw(tab)
+  expect is_brown(color_at_mm(tab, -39, 8))
+  press_keys(tab, "escape")
+  draw(tab)
+  expect is_cloth(color_at_mm(tab, -39, 8))
+  expect tab.stored(:local, "scene") == scene and figures(tab) == progress
+}
+
+test "the keys zoom and move the table, and bring up the tip on Evenness" {
+  set_time_limit(12m)
+  tab = open_table()
+  load(tab, "Lone twig")
+  scrub(tab, 0)
+  press_keys(tab, "m shift+up")
+  draw(tab)
+  expect is_brown(color_at_mm(tab, -44, 24)) and is_cloth(color_at_mm(tab, -44, 14))
+
+  // This magnifies it 1.95 times, around the mark at (0, -7).
+  press_keys(tab, "plus plus plus")
+  draw(tab)
+  expect is_brown(color_at_mm(tab, -39, 29.5)) and is_cloth(color_at_mm(tab, -44, 24))
+  press_keys(tab, "- - -")
+  draw(tab)
+  expect is_brown(color_at_mm(tab, -44, 24))
+
+  tip = "The thinnest patch of the wall, compared with the average"
+  expect not tab.is_visible(tip)
+  tab_to(tab, css(".figures [data-tip]"))
+  wait(1s)
+  expect tab.is_visible(tip)
+}
