@@ -29,6 +29,15 @@ canvas { position: fixed; inset: 0; width: 100%; height: 100%; touch-action: non
 .figures dt { font-size: 12px; color: #a3abc2; }
 .figures dd { margin: 0; font-size: 18px; font-variant-numeric: tabular-nums; color: #ffd98a; }
 
+/* The mark shows that the table has the focus. It's light inside dark, to be seen on anything. */
+canvas:focus-visible { outline: none; }
+.mark {
+  position: fixed; left: 50%; top: 50%; width: 22px; height: 22px; margin: -11px;
+  box-sizing: border-box; border: 2px solid #fff; border-radius: 50%; pointer-events: none;
+  background: radial-gradient(#fff 1.5px, #080d1e 2px 3px, transparent 3.5px);
+  box-shadow: 0 0 0 2px #080d1e, inset 0 0 0 1px #080d1e;
+}
+
 canvas.tool-twig, canvas.tool-corner { cursor: crosshair; }
 canvas.tool-move { cursor: grab; }
 .toolbar, .views { display: flex; align-items: center; gap: 2px; }
@@ -40,6 +49,7 @@ canvas.tool-move { cursor: grab; }
 .transport input { flex: 1; min-width: 0; margin: 0 8px; cursor: ew-resize; }
 
 .help { width: min(40rem, 100% - 2rem); max-width: none; background: #0d1428; }
+.help h2 { outline: none; }
 .help p { color: #e6dfcf; }
 
 .no-gpu { position: fixed; inset: 0; display: grid; place-content: center; font-size: 18px; }
@@ -51,6 +61,7 @@ canvas.tool-move { cursor: grab; }
   .transport { flex-basis: 100%; }
   .overlay > header { flex-direction: column; }
   .toolbar { flex-wrap: wrap; gap: 0; }
+  .toolbar > button { padding-inline: 8px; }
   .caption h1 { font-size: 20px; }
   .word { position: absolute; clip-path: inset(50%); white-space: nowrap; }
 }

@@ -6,6 +6,7 @@ import widgets/tooltips
 import ./body { Body }
 import ./breed { tint_of }
 import ./controls/keys { Help }
+import ./controls/mark { Mark }
 import ./controls/table_top { TableTop }
 import ./controls/toolbar { Hint, Toolbar }
 import ./controls/transport { Figures, Transport }
@@ -99,6 +100,7 @@ view Page() {
           <div class="panel dock"><Transport/><hr/><Views/></div>
         </footer>
       </div>
+      <Mark/>
     }
     <Help/>
     <tooltips.Tooltips/>

@@ -344,6 +344,7 @@ test "the keys step along the thread, choose tools and open the help" {
   expect tab.is_visible("Drag outward from where the box's corner should be.")
   tab.press("?")
   expect tab.is_visible("One thread, 600 meters long")
+  expect ["Redo", "Mark 1 mm left", "Zoom in"].all(label => tab.is_visible(label))
 }
 
 test "the controls fit on a phone" {
@@ -657,12 +658,12 @@ test "by keys alone, a corner is drawn, a worm is put in it, and a twig is begun
   expect scene
     == `{"supports":[{"corner":[{"x":-20,"y":23},{"x":30,"y":-27}]}],"worm":{"x":-5,"y":8}}`
   expect progress[0] != "0.00 m"
-  press_keys(tab, "t shift+left shift+left shift+left enter shift+left")
+  press_keys(tab, "t shift+left shift+left left left left left left enter shift+up")
   draw(tab)
-  expect is_brown(color_at_mm(tab, -39, 8))
+  expect is_brown(color_at_mm(tab, -30, 5))
   press_keys(tab, "escape")
   draw(tab)
-  expect is_cloth(color_at_mm(tab, -39, 8))
+  expect is_cloth(color_at_mm(tab, -30, 5))
   expect tab.stored(:local, "scene") == scene and figures(tab) == progress
 }
 
@@ -676,7 +677,7 @@ test "the keys zoom and move the table, and bring up the tip on Evenness" {
   expect is_brown(color_at_mm(tab, -44, 24)) and is_cloth(color_at_mm(tab, -44, 14))
 
   // This magnifies it 1.95 times, around the mark at (0, -7).
-  press_keys(tab, "plus plus plus")
+  press_keys(tab, "+ + =")
   draw(tab)
   expect is_brown(color_at_mm(tab, -39, 29.5)) and is_cloth(color_at_mm(tab, -44, 24))
   press_keys(tab, "- - -")
@@ -688,4 +689,58 @@ test "the keys zoom and move the table, and bring up the tip on Evenness" {
   tab_to(tab, css(".figures [data-tip]"))
   wait(1s)
   expect tab.is_visible(tip)
+}
+
+test "the slider, the menus and the buttons keep their own keys" {
+  set_time_limit(12m)
+  tab = open_table()
+  scrub(tab, 100)
+  tab.press_in("Follow the thread", "right")
+  expect tab.value("Follow the thread") == "101"
+  tab.focus("Scenes")
+  press_keys(tab, "down down left right enter")
+  expect tab.is_enabled("Undo") and not tab.is_visible(css(".mark"))
+  tab.press_in("Undo", "enter")
+  expect tab.is_disabled("Undo")
+  tab_to(tab, css("canvas"))
+  expect is_mark_at(tab, 0, 3)
+}
+
+test "a twig that's drawn by keys bends at each Space, and only a press or leaving the table loses it" {
+  set_time_limit(12m)
+  tab = open_table()
+  load(tab, "Empty table")
+  point_at_mm(tab, 30, 0)
+  press_keys(tab, "t enter enter shift+right shift+down space shift+right")
+  point_at_mm(tab, 35, 0)
+  tab.hover("Help")
+  press_keys(tab, "enter")
+  drawn = `{"supports":[{"twig":[{"x":0,"y":3},{"x":10,"y":13},{"x":20,"y":13}]}]}`
+  expect tab.stored(:local, "scene") == drawn
+
+  press_keys(tab, "enter shift+up tab shift+tab enter escape")
+  expect tab.stored(:local, "scene") == drawn
+
+  press_keys(tab, "enter shift+up")
+  drag(tab, [(-30, 10)])
+  expect not tab.is_visible(css(".mark"))
+  expect tab.stored(:local, "scene") == drawn.replace("]}]}", `]}],"worm":{"x":-30,"y":10}}`)
+}
+
+test "the view follows the mark, and the forecast there is the one that a pointer gets" {
+  set_time_limit(12m)
+  tab = open_table()
+  load(tab, "Empty table")
+  press_keys(tab, "b {"shift+right ".repeat(9)}enter shift+right shift+down enter")
+  press_keys(tab, "enter shift+left shift+up enter w {"right down ".repeat(4)}right down")
+  expect tab.is_visible("The mark is at 95, 8 mm.") and tab.is_visible("Here it couldn't begin.")
+  box = tab.bounding_box(css(".mark"))
+  expect 0 < box.x < 600 and 0 < box.y < 440
+
+  tab.point_at(css("canvas"), box.x + 11, box.y + 11)
+  expect not tab.is_visible(css(".mark")) and tab.is_visible("Here it couldn't begin.")
+  tab.pointer_down()
+  tab.pointer_up()
+  wait(300ms)
+  expect status(tab) == "It has nothing within reach to tie to, or no room to work."
 }

@@ -27,7 +27,20 @@ pub fn Lens.camera(self, window: Vec2) -> Camera2d {
 
 // The place under a point. A drag can go far outside the window, so it's kept on the table.
 pub fn Lens.place_at(self, point: Vec2, window: Vec2) -> Vec2 {
-  (@center + (point - window / 2) * @mm_per_pixel(window)).map(side => side.clamp(-400, 400))
+  on_table(@center + (point - window / 2) * @mm_per_pixel(window))
+}
+
+fn on_table(place: Vec2) -> Vec2 { place.map(side => side.clamp(-400, 400)) }
+
+// Whether a place is in the window, whatever shape that has.
+pub fn Lens.shows(self, place: Vec2) -> Bool {
+  max((place.x - @center.x).abs(), (place.y - @center.y).abs()) < @span / 2
+}
+
+// The nearest place in whole millimeters that's well inside the window.
+pub fn Lens.brought_in(self, place: Vec2) -> Vec2 {
+  offset = (place - @center).map(side => side.clamp(@span * -0.42, @span * 0.42))
+  on_table((@center + offset).map(side => side.round()))
 }
 
 // Magnifies the picture, and moves it so that what was under `from` comes to be under `to`.

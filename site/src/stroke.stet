@@ -19,6 +19,9 @@ pub fn Stroke.extend(edit self, to: Vec2) {
   if (to - @last()).length() >= twig_step { @path.push(to) }
 }
 
+// Moves its end, and leaves no bend on the way.
+pub fn Stroke.aim(edit self, at: Vec2) { @end = at }
+
 fn Stroke.last(self) -> Vec2 { @path[@path.size - 1] }
 
 // What it would make if it were let go now.

@@ -101,6 +101,10 @@ pub fn drag(to: Vec2) {
   if edit @stroke is some(current) { current.extend(to) }
 }
 
+pub fn aim(at: Vec2) {
+  if edit @stroke is some(current) { current.aim(at) }
+}
+
 pub fn hover(at: Vec2) {
   if @tool == :worm { @prospect = Prospect.at(limbs_of(@scene.supports), at) }
 }

@@ -1,5 +1,5 @@
 // The state of looking: where the lens is, and how the silk is shown.
-import shading { Vec2 }
+import shading { Vec2, vec2 }
 import ./breed { Breed }
 import ./lens { Lens }
 import ./studio
@@ -46,6 +46,15 @@ pub fn go_home() { @aim = @home }
 pub fn drag(from: Vec2, to: Vec2, magnify: F32, window: Vec2) {
   @lens = @lens.dragged(from, to, magnify, window, studio.scene.subject())
   @aim = :held
+}
+
+// These two go by millimeters, as a drag would in a window with one pixel to each.
+pub fn shift(by: Vec2) { drag(by, vec2(0, 0), 1, vec2(@lens.span, @lens.span)) }
+
+pub fn zoom(magnify: F32, around: Vec2) {
+  window = vec2(@lens.span, @lens.span)
+  point = around - @lens.center + window / 2
+  drag(point, point, magnify, window)
 }
 
 pub fn fade(seconds: F32) {

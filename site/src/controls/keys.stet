@@ -1,13 +1,18 @@
 // Keyboard shortcuts, and the dialog that explains the page and lists them.
+import browser
 import icons { Icon }
 import widgets/dialog
 import widgets/shortcuts { Command }
 import ../player
 import ../studio { Tool }
 import ../viewer { Showing }
+import ./mark
+import ./table_top
 
 // The comma and period keys step this many micrometers along the thread.
 const step = 2000
+
+const zoom_step: F32 = 1.25
 
 type Action =
   | play
@@ -21,6 +26,11 @@ type Action =
   | undo
   | redo
   | help
+  | move_mark(across: F32, down: F32)
+  | press_mark
+  | bend
+  | drop
+  | zoom(F32)
 
 const commands: List<Command<Action>> = [
   Command { id: :play, label: "Play or pause", keys: "k" },
@@ -41,23 +51,73 @@ const commands: List<Command<Action>> = [
   Command { id: :help, label: "Help", keys: "?" },
 ]
 
+const table_commands: List<Command<Action>> = [
+  Command { id: :move_mark(-1, 0), label: "Mark 1 mm left", keys: "left" },
+  Command { id: :move_mark(1, 0), label: "Mark 1 mm right", keys: "right" },
+  Command { id: :move_mark(0, -1), label: "Mark 1 mm up", keys: "up" },
+  Command { id: :move_mark(0, 1), label: "Mark 1 mm down", keys: "down" },
+  Command { id: :move_mark(-10, 0), label: "Mark 10 mm left", keys: "shift+left" },
+  Command { id: :move_mark(10, 0), label: "Mark 10 mm right", keys: "shift+right" },
+  Command { id: :move_mark(0, -10), label: "Mark 10 mm up", keys: "shift+up" },
+  Command { id: :move_mark(0, 10), label: "Mark 10 mm down", keys: "shift+down" },
+  Command {
+    id: :press_mark,
+    label: "Begin or finish a support, or put the worm down",
+    keys: "enter",
+  },
+  Command { id: :bend, label: "Bend the twig at the mark", keys: "space" },
+  Command { id: :drop, label: "Drop an unfinished support", keys: "escape" },
+  Command { id: :zoom(zoom_step), label: "Zoom in", keys: "plus" },
+  Command { id: :zoom(1 / zoom_step), label: "Zoom out", keys: "-" },
+]
+
+// On most keyboards, + and = are one key, with Shift and without.
+const other_plus_keys: List<Command<Action>> = [
+  Command { id: :zoom(zoom_step), label: "Zoom in", keys: "shift+plus" },
+  Command { id: :zoom(zoom_step), label: "Zoom in", keys: "=" },
+]
+
 var listener = shortcuts.Listener()
 var shows_help = false
 
+// A button keeps its Enter and Space, and a pointer that's down has the table to itself.
+fn applies(chosen: Action) -> Bool {
+  match chosen {
+    :move_mark(_, _) => not table_top.is_held
+    :press_mark => table_top.has_focus and not table_top.is_held
+    :bend => mark.is_shown
+    :drop => studio.is_drawing
+    else => true
+  }
+}
+
 pub fn press(event: KeyEvent) {
-  chosen = @listener.press(event, commands) else return
+  offered = (commands + table_commands + other_plus_keys).filter(command => applies(command.id))
+  chosen = @listener.press(event, offered) else return
   match chosen {
     :play => player.play_or_pause()
     :start_over => player.start_over()
     :back => player.step_by(-step)
     :forward => player.step_by(step)
     :slow => player.toggle_slow()
-    :tool(tool) => studio.choose(tool)
+    :tool(tool) => {
+      studio.choose(tool)
+      Window.focus(mark.table_id)
+      mark.point()
+    }
     :show(showing) => viewer.show(showing)
     :close_up => viewer.toggle_close_up()
     :undo => studio.take_back()
     :redo => studio.bring_back()
     :help => @shows_help = true
+    :move_mark(across, down) => mark.step(across, down)
+    :press_mark => if not event.repeat { mark.press() }
+    :bend => mark.bend()
+    :drop => {
+      studio.cancel()
+      mark.point()
+    }
+    :zoom(magnify) => mark.zoom(magnify)
   }
 }
 
@@ -70,7 +130,8 @@ pub view HelpButton() {
 pub view Help() {
   if @shows_help {
     <dialog.Dialog aria-label="Help" class="help" on.close={@shows_help = false}>
-      <h2>"One thread, 600 meters long"</h2>
+      // The focus starts here, or a long dialog would open at its end.
+      <h2 tabindex="-1" autofocus>"One thread, 600 meters long"</h2>
       <p>
         "A silkworm ties a loose scaffold to whatever is within 42 mm of it. "
         "Then it swings its head in figure eights, and keeps turning toward the thinnest part of "
@@ -81,6 +142,13 @@ pub view Help() {
         "Otherwise it lays a flat sheet. It begins again whenever you change the scene."
       </p>
       <shortcuts.Sheet commands={commands}/>
+      <h3>"Without a pointer"</h3>
+      <p>
+        "The arrows move a mark on the table, and Enter uses the chosen tool there. "
+        "With the Move tool, they move the table. "
+        "Tab goes to the tip on Evenness, and to the buttons."
+      </p>
+      <shortcuts.Sheet commands={table_commands}/>
       <footer><button on.click={@shows_help = false}>"Close"</button></footer>
     </dialog.Dialog>
   }

@@ -4,6 +4,7 @@ import shading { Vec2, vec2 }
 import extra/gestures
 import ../studio
 import ../viewer
+import ./mark
 
 pub var canvas: HTMLCanvasElement? = none
 var pointers = gestures.Pointers.new()
@@ -11,10 +12,16 @@ var pointers = gestures.Pointers.new()
 // Whether a second finger has come down since the first, which makes it a pinch and not a stroke.
 var is_pinching = false
 
-// However a gesture ends, nothing is left of it, and the supports on show are the worm's.
+pub var has_focus = false
+pub live is_held = @pointers.count() > 0
+
+// However a gesture ends, nothing is left of it, and the supports on show are the worm's, unless
+// one is being drawn at the mark. The mark and a pointer are never at work together.
 tested claim if @pointers.count() == 0 {
-  not @is_pinching and studio.supports == studio.scene.supports
+  not @is_pinching and (mark.is_shown or studio.supports == studio.scene.supports)
 }
+
+tested claim if mark.is_shown { @pointers.count() == 0 }
 
 fn window_of(event: PointerEvent) -> Vec2 { vec2(F32(event.width), F32(event.height)) }
 
@@ -29,12 +36,16 @@ fn is_looking() -> Bool {
 
 fn press(event: PointerEvent) {
   if event.button != 0 { return }
+  mark.hide()
   @pointers.press(event)
   @is_pinching = @pointers.count() > 1
   if @is_pinching { studio.cancel() } else { studio.press(place_of(event)) }
 }
 
 fn move(event: PointerEvent) {
+  // A nudge of the mouse doesn't lose what the keys are drawing.
+  if mark.is_shown and studio.is_drawing { return }
+  mark.hide()
   if @pointers.move(event) is some(motion) {
     if is_looking() { move_lens(motion, event) } else { studio.drag(place_of(event)) }
   }
@@ -68,7 +79,9 @@ fn interrupt(event: PointerEvent) {
 
 pub view TableTop() {
   <canvas
-    role="img"
+    id={mark.table_id}
+    tabindex="0"
+    role="application"
     aria-label="A silkworm spinning among the twigs and boxes on a table"
     class="tool-{studio.tool.name}"
     on.mount={@canvas = element}
@@ -77,6 +90,12 @@ pub view TableTop() {
     on.pointerup={lift(event)}
     on.pointercancel={interrupt(event)}
     on.wheel.prevent={move_lens(gestures.wheel(event, always_zooms: true), event)}
-    on.pointerleave={if @pointers.count() == 0 { studio.cancel() }}
+    on.pointerleave={if not @is_held and not mark.is_shown { studio.cancel() }}
+    on.focus={@has_focus = true}
+    on.blur={
+      @has_focus = false
+      mark.hide()
+    }
+    on.keyup={if event.key == "Tab" and not @is_held { mark.show() }}
   ></canvas>
 }

@@ -6,6 +6,7 @@ import ../studio { Tool }
 import ../viewer
 import ../worm/survey { Prospect }
 import ./keys { HelpButton }
+import ./mark
 
 pub view Toolbar() {
   <div class="panel toolbar" role="toolbar" aria-label="Scene">
@@ -51,16 +52,32 @@ pub view Toolbar() {
 }
 
 pub view Hint() {
-  <p class="hint">
+  <p class="hint" aria-live="polite">
     if studio.prospect is some(prospect) {
       {forecast(prospect)}
     } else if viewer.showing == :wall {
       "Blue is thin and red is thick. "
       "The dots are within its reach, and the ring is the thinnest of those."
+    } else if mark.is_shown {
+      {hint_for_keys(studio.tool, studio.is_drawing)}
     } else {
       {studio.tool.hint}
     }
   </p>
+  if mark.is_shown {
+    <p class="hint" aria-live="polite">
+      "The mark is at {mark.place.x.to_int_clamped()}, {mark.place.y.to_int_clamped()} mm."
+    </p>
+  }
+}
+
+table hint_for_keys(tool: Tool, is_drawing: Bool) -> Str {
+  :twig   | true  => "Enter finishes it, Space bends it, and Escape drops it."
+  _       | true  => "Enter finishes it, and Escape drops it."
+  :twig   | false => "The arrows move the mark, and Enter begins a twig there."
+  :corner | false => "The arrows move the mark, and Enter begins a box's corner there."
+  :worm   | false => "The arrows move the mark, and Enter puts the silkworm there."
+  :move   | false => "The arrows move the table, and + and - zoom."
 }
 
 fn forecast(prospect: Prospect) -> Str {

@@ -33,6 +33,7 @@ pub view Transport() {
       max={notches}
       value={notch_of(player.playhead.spent)}
       on.input={player.scrub_to(silk_at_notch(value))}
+      on.keydown={if event.key.starts_with("Arrow") { event.stop_propagation() }}
     />
     <button
       class="ghost"
@@ -49,7 +50,7 @@ pub view Figures() {
   <dl class="figures">
     <div><dt>"Thread"</dt><dd>{meters(player.report.spent)}</dd></div>
     <div><dt>"Figure eights"</dt><dd>{player.report.eights.with_commas()}</dd></div>
-    <div data-tip="The thinnest patch of the wall, compared with the average">
+    <div tabindex="0" data-tip="The thinnest patch of the wall, compared with the average">
       <dt>"Evenness"</dt><dd>"{player.report.evenness}%"</dd>
     </div>
   </dl>
