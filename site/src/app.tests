@@ -3,6 +3,7 @@ import test_tabs { BrowserTab, TestColor, css, open_blank_tab, open_tab, wait }
 import ./playhead { silk_at_notch }
 import ./report { Report }
 import ./scene { Example }
+import ./style { contrast }
 
 with test_tabs
 
@@ -743,4 +744,29 @@ test "the view follows the mark, and the forecast there is the one that a pointe
   tab.pointer_up()
   wait(300ms)
   expect status(tab) == "It has nothing within reach to tie to, or no room to work."
+}
+
+test "in a close-up of pale silk, the status line, the figures and their labels can be read" {
+  set_time_limit(12m)
+  tab = open_table()
+  load(tab, "Empty table")
+  drag(tab, [(-50, 20), (0, 20), (50, 20)])
+  drag(tab, [(0, 10)])
+  scrub(tab, 600)
+  tab.click("Close up")
+  wait(8s)
+  draw(tab)
+  expect figures(tab)[0] == "129.6 m"
+  plate = tab.bounding_box(css(".caption"))
+  for words in [".caption p", ".figures dt", ".figures dd"] {
+    for box in tab.bounding_boxes(css(words)) {
+      expect plate.x <= box.x and box.x + box.width <= plate.x + plate.width
+      expect plate.y <= box.y and box.y + box.height <= plate.y + plate.height
+      for k in 0..12 {
+        behind =
+          tab.color_at(css("canvas"), box.x + box.width * F64(k) / 12, box.y + box.height / 2)
+        expect contrast(words, ".caption", [F64(behind.r), F64(behind.g), F64(behind.b)]) >= 4.5
+      }
+    }
+  }
 }
