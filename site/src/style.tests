@@ -15,7 +15,8 @@ fn declared(selector: Str, property: Str) -> Text {
 
 // A color is its red, green and blue, from 0 to 255.
 fn luminance(color: [F64]) -> F64 {
-  light = color.map(part => if part <= 10 { part / 3294.6 } else { ((part + 14.025) / 269.025).pow(2.4) })
+  light =
+    color.map(part => if part <= 10 { part / 3294.6 } else { ((part + 14.025) / 269.025).pow(2.4) })
   0.2126 * light[0] + 0.7152 * light[1] + 0.0722 * light[2]
 }
 
@@ -36,6 +37,21 @@ fn seen_through(plate: Str, behind: [F64]) -> List<F64> {
 // The contrast of some words with the plate that they're on, over a color of the picture.
 pub fn contrast(words: Str, plate: Str, behind: [F64]) -> F64 {
   hex = declared(words, "color")
-  color = [1, 3, 5].map(at => F64(hex[at..at + 2].parse_digits(16) else panic("not a color: {hex}")))
+  color =
+    [1, 3, 5].map(at => F64(hex[at..at + 2].parse_digits(16) else panic("not a color: {hex}")))
   ratio(color, seen_through(plate, behind))
+}
+
+test "all the words that float over the picture can be read over any color" (behind: [u8; 3]) {
+  for (words, plate) in [
+    (".caption h1", ".caption"),
+    (".caption p", ".caption"),
+    (".figures dt", ".caption"),
+    (".figures dd", ".caption"),
+    (".hint", ".hint"),
+    (`.panel [aria-pressed="true"]`, ".panel"),
+  ] {
+    expect contrast(words, plate, [255, 255, 255]) >= 4.5
+    expect contrast(words, plate, behind.map(part => F64(part))) >= 4.5
+  }
 }
