@@ -15,11 +15,15 @@ canvas { position: fixed; inset: 0; width: 100%; height: 100%; touch-action: non
 .overlay > footer { display: grid; justify-items: center; gap: 8px; }
 .panel {
   pointer-events: auto; padding: 6px; border-radius: 16px;
-  background: rgb(8 13 30 / 0.78); box-shadow: 0 0 0 1px rgb(255 240 210 / 0.1);
+  background: rgb(8 13 30 / 0.88); box-shadow: 0 0 0 1px rgb(255 240 210 / 0.1);
 }
 .panel [aria-pressed="true"] { color: #ffd98a; background: rgb(240 189 92 / 0.16); }
 
-.caption { background: rgb(8 13 30 / 0.5); box-shadow: 0 0 26px 26px rgb(8 13 30 / 0.5); }
+/* What's behind words is dark enough for them to be read over white silk. */
+.caption {
+  padding: 8px 14px; border-radius: 16px;
+  background: rgb(8 13 30 / 0.88); box-shadow: 0 0 0 1px rgb(255 240 210 / 0.1);
+}
 .caption h1 { margin: 0; font-size: 26px; font-weight: 400; color: #f8ecd2; }
 .caption p { margin: 2px 0 0; color: #cfc6b4; }
 
@@ -42,7 +46,7 @@ canvas.tool-twig, canvas.tool-corner { cursor: crosshair; }
 canvas.tool-move { cursor: grab; }
 .toolbar, .views { display: flex; align-items: center; gap: 2px; }
 .panel hr { align-self: stretch; margin: 6px 4px; border: 0; border-left: 1px solid rgb(255 255 255 / 0.14); }
-.hint { margin: 0; padding: 1px 12px; border-radius: 12px; background: rgb(8 13 30 / 0.6); color: #cfc6b4; text-align: center; }
+.hint { margin: 0; padding: 1px 12px; border-radius: 12px; background: rgb(8 13 30 / 0.88); color: #cfc6b4; text-align: center; }
 
 .dock { width: min(100%, 1120px); display: flex; align-items: center; gap: 4px; }
 .transport { flex: 1; display: flex; align-items: center; gap: 4px; }
