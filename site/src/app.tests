@@ -585,11 +585,8 @@ test "whatever the last change was, a reload has the same thread, and so do Undo
 test "with nonsense for a kept scene, or no storage, the page opens on the fork and works" {
   set_time_limit(12m)
   tab = open_blank_tab()
-  if each(true, false) {
-    tab.store(:local, "scene", "nonsense")
-  } else {
-    tab.set_storage_full(true)
-  }
+  has_storage = each(true, false)
+  if has_storage { tab.store(:local, "scene", "nonsense") } else { tab.set_storage_full(true) }
 
   _ = show_table(tab)
   fork = figures_at_30_m(tab)
@@ -597,6 +594,8 @@ test "with nonsense for a kept scene, or no storage, the page opens on the fork 
   load(tab, "Lone twig")
   expect figures_at_30_m(tab)[0]
     == "These supports won't hold an oval, so it's laying a flat sheet."
+  expect tab.is_visible("This browser won't keep the scene, so a reload would lose it.")
+    != has_storage
   tab.click("Undo")
   expect figures_at_30_m(tab) == fork
 }

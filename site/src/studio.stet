@@ -22,7 +22,8 @@ pub table Tool | label: Str | hint: Str {
 data Version { scene: Scene, spent: Silk, was_playing: Bool }
 
 // It's read only as the page opens, so another tab's work doesn't replace what's on this table.
-live kept = storage.slot("scene", Kept.of(Example.fork.scene()))
+live kept = storage.slot("scene", Kept.of(Example.fork.scene()), shows_notice: false)
+pub live is_unkept = @kept.has_failed
 
 pub var scene = @kept.value.scene()
 pub var tool = Tool.twig

@@ -52,6 +52,9 @@ pub view Toolbar() {
 }
 
 pub view Hint() {
+  if studio.is_unkept {
+    <p class="hint" role="alert">"This browser won't keep the scene, so a reload would lose it."</p>
+  }
   <p class="hint" aria-live="polite">
     if studio.prospect is some(prospect) {
       {forecast(prospect)}
