@@ -2,20 +2,16 @@
 
 A silkworm lays one thread, 600 m long, in whatever space you give it. It ties a loose scaffold to what it can reach, and then swings its head in figure eights, always working toward the thinnest part of the wall. About 29,000 eights build up into a glowing oval, or a flat sheet if the supports won't allow one. It starts at about a real worm's pace, speeds up, and is done in under three minutes.
 
-- **Set the scene.** Drag to draw twigs or the corner of a box, and click to put the worm down. The Silkworm tool shows its reach, and the oval that it would spin, before you click. There are six scenes to start from. Any change has the worm begin again, and Undo brings the old work back.
+- **Set the scene.** Drag to draw twigs or the corner of a box, and click to put the worm down. The Silkworm tool shows its reach, and the oval that it would spin, before you click. There are six scenes to start from. Any change has the worm begin again, and Undo and Redo bring the old work back. The scene is kept in this browser, so it's still there after a reload.
 - **Follow the thread.** The slider scrubs from its first fastening to its end. Close up stays with the worm's head, and Slow keeps it to a pace that you can follow. Scroll or pinch to zoom, and Whole scene brings the worm's work back into view.
-- **Look in.** Inside leaves out the near wall, and Wall shows the thickness that the worm feels and the patch that it has chosen. The silk comes in four colors, and `?` lists the keys.
+- **Look in.** Inside leaves out the near wall, and Wall shows the thickness that the worm feels and the patch that it has chosen. The silk comes in four colors.
+- **Use the keys.** The arrows move a mark on the table by 1 mm, or 10 mm with Shift, and Enter uses the chosen tool there. A twig runs straight to the mark, Space bends it, and Escape drops an unfinished support. With the Move tool the arrows move the table, `+` and `-` zoom, and Tab reaches the tip on Evenness. `?` lists all the keys.
 
 It needs a browser that has WebGPU.
 
     stet run      # serves it at http://127.0.0.1:8080
     stet test     # the page's tests need Chromium, and take a few minutes
     stet prove
-
-## Known faults
-
-- Drawing, putting the worm down, moving the table, zooming and the tip on Evenness all need a pointer.
-- A scene is lost on a reload, and there's no Redo, so one Undo too many loses a twig for good.
 
 ## The rules
 
@@ -24,13 +20,18 @@ The supports lie in a plane, and everything is drawn flat. Silk also has a lift 
 - The worm's room is its chamber, or all that's above its sheet. The part that stretches out to tie a scaffold may brush through loose lines. A worm that has just been put down, or can't begin, may lie across a box's wall.
 - "The thinnest wall it can reach" means the 12 mm of its swing. The 42 mm is for fastening and crawling.
 - Silk may pass through a twig. Only boxes stop it.
+- A worm settles only where it has room to curl up: a circle 16 mm across that no box's wall enters. A wall is 3 mm thick with square ends, and twigs don't count. It may crawl to such room in a straight line, at most 42 mm and through no wall. If it finds none, it doesn't begin, and the status line and the forecast say so.
+- Where no wall stops a sheet, its edge is loose and rounded. It doesn't wrap round a wall.
+- A scene that comes back, by a reload, Undo or Redo, has the same thread as before. Undo plays on from where the worm was. Redo does too, but stays paused if it was left paused. A new change leaves nothing to redo.
+- Only the supports and the worm's place are kept. The page opens 17.8 m along the thread, with nothing to undo, and on the Mulberry fork if no scene is kept or it can't be read. Each tab has its own table, and the one that changed last is kept. A hint says so if the browser won't keep it.
+- The mark shows while the keys are being used on the table, and the view follows it. Leaving the table, or pressing on it with a pointer, drops a support that was begun at the mark.
 
 ### Proved
 
 The thread checks each move that the worm proposes, and lays just those that pass. So these hold whatever the worm tries:
 
 - It's one unbroken path. The silk spent is the sum of its stretches, each rounded down to a micrometer, and the silk spent and the silk left always make 600 m. What has been laid never changes.
-- It starts on a support, and its far end is always fastened. Each fastening is on or in a support, which means within its radius of its axis, or is exactly on an earlier bend of the thread.
+- It starts on a support, and its far end is always fastened. Each fastening is on or in a support, which means within its radius of its axis, or is exactly on a bend that was laid before that move began.
 - No bend or fastening is more than 42 mm from where the worm settled.
 - No part of it is in the worm's room. For an oval, that's a chamber 28 mm long and 16 mm across. For a sheet, it's everything above the sheet.
 - No part of it crosses the middle line of a box's wall, at any height. It may sink into the card, as a fastening does.
@@ -38,6 +39,7 @@ The thread checks each move that the worm proposes, and lays just those that pas
 Of where the worm settles:
 
 - For an oval, it settles within 15 mm of where it was put, and the chamber is centered there. For a sheet, it settles within 42 mm. It never moves on.
+- No box's wall comes within 8 mm of that place, and the same goes for the forecast. That it finds room where there is some, and crawls there through no wall, is only tested.
 - The chamber that's kept clear is the one that its scaffold, its wall and its body are planned around. That the plans put them in the right place is only tested.
 - The thread's supports and walls are the scene's. Cutting a drawn twig or corner into straight pieces is only tested.
 
@@ -62,11 +64,16 @@ The proofs are of calls that return, so they don't rule out a panic. The indexes
 - A worm that has room to begin gets on with its wall. In generated scenes, over the first 20 m, it gets to each patch within 40 eights, and over nine in ten of its loops are figure eights, which turn both ways and cross themselves. It swings less widely beside a box's wall, and heads back to the middle if it has strayed out of reach of every patch.
 - It spends all its silk. A sheet is flat, and an oval lies around its chamber with no hole, and with its thickest part under 20% thicker than its thinnest. That's run to the end on the six built-in scenes and 24 drawn from fixed seeds.
 - Among generated twigs, or by one corner, it begins just when some part of a support is within 42 mm of where it's put.
+- Wherever it's put in a closed box, it begins just when that's at least 16 mm across inside, which is tried on five sizes. It crawls out of a slot to find room, and not through the joint of a box. It looks on a grid of 2.5 mm and along each wall, so it could miss a smaller pocket of room among the ends of several walls.
+- Away from the walls, no straight edge of a sheet has 60 mm of silk pressed against it. That's over the first 20 m in generated scenes, and to the end in three. Among crowded boxes, a few loops may still be flattened for a millimeter or two beside a wall's end.
+- Ten ovals, and eleven sheets with no box, have their first 12 m pinned, since a kept scene would come back with a different thread if the worm's ways changed.
 - It chooses an oval where one fits, and a sheet elsewhere, which is tested on scenes made by hand. In generated scenes, no support is in the chamber or within half a millimeter of it, and the worm crawls through no wall.
 - Behind its neck, the body touches no stretch of silk while it works on the wall, which is sampled in 16 scenes. To tie an oval's scaffold it has to stretch out of its chamber, and that part of it may be drawn through a line. In generated scenes, the rest of it stays in its room all through the scaffold, and it's back inside as soon as any wall is shown, however one scrubs there. A worm that has just been put down, or can't begin, may be drawn lying across a box's wall.
 - The tip, the figures and the chosen patch are the same however a moment was reached. The body's pose isn't, since it trails after the head.
 - No scene is known to make a worm give up. So "It can't get any farther here" is tested with a worm that the test shuts in, and not on the page.
-- The controls and the picture. Page tests run the shaders, and look for the cloth, twigs, leaves, boxes, scaffold, worm, oval, sheet, pupa and map. The picture rounds the thread and the body into curves, so the thread is a little longer than the figure says.
+- A generated scene reads back exactly from the text that's kept. On the page, the figures are the same after a reload that follows each kind of change, and after Undo and Redo.
+- The status line, the figures, their labels and the hints have a contrast of at least 4.5 to 1 over any color. That's worked out from the style sheet.
+- The controls, the keys and the picture. Page tests run the shaders, and look for the cloth, twigs, leaves, boxes, scaffold, worm, oval, sheet, pupa and map. The picture rounds the thread and the body into curves, so the thread is a little longer than the figure says.
 
 Its frame rate hasn't been measured on a real GPU, and it has only been run in Chromium.
 
@@ -81,6 +88,7 @@ It's all in site/src.
 | world, body, playhead, report | The moment that's shown, and the worm's body at that moment |
 | picture/ | The shaders. painter.stet puts a frame together |
 | studio, player, viewer, controls/ | The page's state and its controls |
+| kept | A scene as the browser keeps it. Its layout is recorded in saved/, at the project's top |
 | trials.tests, ruler.tests | Scenes for the tests, and measurements that use none of the worm's geometry |
 
-The controls use Stet's look, icons, menus, tooltips, dialog, shortcuts, extra/gestures and extra/undo. They leave out extra/zoomable, which magnifies a finished picture and takes every drag for itself, where this page draws again at each scale and uses drags for twigs. They leave out toasts too, since the one line of status is always on show.
+The controls use Stet's look, icons, menus, tooltips, dialog, shortcuts, storage, extra/gestures and extra/undo. They leave out extra/zoomable, which magnifies a finished picture and takes every drag for itself, where this page draws again at each scale and uses drags for twigs. They leave out toasts too, since the one line of status is always on show.
