@@ -39,7 +39,7 @@ The thread checks each move that the worm proposes, and lays just those that pas
 Of where the worm settles:
 
 - For an oval, it settles within 15 mm of where it was put, and the chamber is centered there. For a sheet, it settles within 42 mm. It never moves on.
-- No box's wall comes within 8 mm of that place, and the same goes for the forecast. That it finds room where there is some, and crawls there through no wall, is only tested.
+- No box's wall comes within 8 mm of that place. That it finds room where there is some, that it crawls there through no wall, and what the forecast says, are only tested.
 - The chamber that's kept clear is the one that its scaffold, its wall and its body are planned around. That the plans put them in the right place is only tested.
 - The thread's supports and walls are the scene's. Cutting a drawn twig or corner into straight pieces is only tested.
 
