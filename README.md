@@ -5,6 +5,7 @@ A silkworm lays one thread, 600 m long, in whatever space you give it. It ties a
 - **Set the scene.** Drag to draw twigs or the corner of a box, and click to put the worm down. The Silkworm tool shows its reach, and the oval that it would spin, before you click. There are six scenes to start from. Any change has the worm begin again, and Undo and Redo bring the old work back. The scene is kept in this browser, so it's still there after a reload.
 - **Follow the thread.** The slider scrubs from its first fastening to its end. Close up stays with the worm's head, and Slow keeps it to a pace that you can follow. Scroll or pinch to zoom, and Whole scene brings the worm's work back into view.
 - **Look in.** Inside leaves out the near wall, and Wall shows the thickness that the worm feels and the patch that it has chosen. The silk comes in four colors.
+- **Reel it.** Reel, or `R`, finishes an oval and takes its thread off again, onto a reel or a heap of waste. A cocoon that was pressed against its supports reels badly, and Wall marks where. The result is compared with the last cocoon's. Reel again puts the cocoon back.
 - **Use the keys.** The arrows move a mark on the table by 1 mm, or 10 mm with Shift, and Enter uses the chosen tool there. A twig runs straight to the mark, Space bends it, and Escape drops an unfinished support. With the Move tool the arrows move the table, `+` and `-` zoom, and Tab reaches the tip on Evenness. `?` lists all the keys.
 
 It needs a browser that has WebGPU.
@@ -25,6 +26,18 @@ The supports lie in a plane, and everything is drawn flat. Silk also has a lift 
 - A scene that comes back, by a reload, Undo or Redo, has the same thread as before. Undo plays on from where the worm was. Redo does too, but stays paused if it was left paused. A new change leaves nothing to redo.
 - Only the supports and the worm's place are kept. The page opens 17.8 m along the thread, with nothing to undo, and on the Mulberry fork if no scene is kept or it can't be read. Each tab has its own table, and the one that changed last is kept. A hint says so if the browser won't keep it.
 - The mark shows while the keys are being used on the table, and the view follows it. Leaving the table, or pressing on it with a pointer, drops a support that was begun at the mark.
+
+Of reeling:
+
+- Only an oval can be reeled. Otherwise Reel is disabled, and a hint says why.
+- The thread comes off in the order that it was laid. The scaffold, which is all before the first figure eight, is waste. After that the thread breaks at each pressed bend, which is one within 0.25 mm of a support, or in it. That's measured to a twig's surface, counting the silk's lift, and to a box's wall, with its square ends, at any lift.
+- Reeling ends 570 m along the thread, and the rest stays around the pupa. The scaffold's end, the breaks and that mark divide the thread into lengths. One of at least 10 m is reeled, and a shorter one is waste, each from its first millimeter.
+- Reeled, Waste and Left always add up to the silk that the worm spent. Longest is the longest unbroken length on the reel so far. Reeling never changes the thread, and its figures are the same however a moment was reached.
+- It plays in under a minute, from a worm's pace, which is also what Slow keeps to. The slider keeps its scale, and stops at 570 m.
+- The result is compared with that of the latest different scene whose reeling has got to its end since the page opened, by playing, scrubbing, Undo or Redo. Scenes are the same if their supports and the worm's place are. The difference is taken before rounding.
+- Any change to the scene ends the reeling. Undo and Redo bring it back at the same place, and both leave it paused if it was paused. A reload opens on spinning.
+- Starting to reel brings the cocoon, the reel and the heap into view, clear of the controls, unless Close up is on. The strand runs to the heap while silk is going to waste.
+- Wall's colors then go by the thickest patch of the whole cocoon, so it turns from red to blue as it thins. Its marks stay after the pressed silk has come off.
 
 ### Proved
 
