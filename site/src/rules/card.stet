@@ -22,8 +22,13 @@ pub const curl_radius = 8000
 // Whether the wall stays out of the circle that a worm would curl up in at this place. That too is
 // exact for a wall that's level or upright.
 pub fn Card.leaves_room_at(self, center: Point) -> Bool {
-  (x, y) = (beyond_faces(center.x, @from.x, @to.x), beyond_faces(center.y, @from.y, @to.y))
-  x * x + y * y >= curl_radius * curl_radius
+  @squared_gap_to(center) >= curl_radius * curl_radius
+}
+
+// The square of how far a place is from the wall, at any lift. It's 0 in the wall.
+pub fn Card.squared_gap_to(self, place: Point) -> Int {
+  (x, y) = (beyond_faces(place.x, @from.x, @to.x), beyond_faces(place.y, @from.y, @to.y))
+  x * x + y * y
 }
 
 // How far a coordinate is outside a wall whose middle line runs from `a` to `b`.
