@@ -1,7 +1,7 @@
 // Where a cocoon was pressed against its supports.
 import ./card { Card, half_thickness }
 import ./point { Point }
-import ./rod { Rod, touching_is_real }
+import ./rod { Radius, Rod, touching_is_real }
 import ./thread { Bend, Berth }
 
 // A bend is pressed if it's within 0.25 mm of a support, or in it.
@@ -13,21 +13,20 @@ const batch_size = 256
 // A twig is round, so silk that's lifted clears it, but a box's wall is as high as any silk. A
 // wall's rod is inside the wall, and so adds nothing.
 pub spec fn is_pressed(place: Point, berth: Berth) -> Bool {
-  berth.rods.any(rod => swollen(rod).touches(place))
-    or berth.cards.any(card => card.squared_gap_to(place) <= 250 * 250)
-}
-
-fn swollen(rod: Rod) -> Rod {
-  claim result.from == rod.from and result.to == rod.to and result.radius == rod.radius + 250
-
-  Rod { ..rod, radius: rod.radius + gap }
+  berth.rods.any(
+    rod => Radius.of(rod.radius + 250) is some(radius) and Rod { ..rod, radius }.touches(place)
+  ) or berth.cards.any(card => card.squared_gap_to(place) <= 250 * 250)
 }
 
 // Those of these bends that are pressed, in their order.
 pub fn pressed_among(bends: [Bend], berth: Berth) -> List<Bend> {
   claim result == bends.filter(bend => is_pressed(bend.at, berth))
 
-  supports = Supports { rods: berth.rods.map(swollen), cards: berth.cards }
+  supports = Supports {
+    rods: berth.rods.map(rod => Rod { ..rod, radius: rod.radius + gap }),
+    cards: berth.cards,
+  }
+
   prove every bend in bends { supports.press(bend.at) == is_pressed(bend.at, berth) }
   var pressed = List<Bend>()
   for start in 0..bends.size by batch_size {

@@ -182,6 +182,13 @@ proof fn spent_is_length(thread: Thread, last: Size) {
   if last > 0 { spent_is_length(thread, last - 1) }
 }
 
+pub proof fn spent_in_order(thread: Thread, earlier: Size, later: Size) {
+  require earlier <= later < thread.bends.size
+  claim thread.bends[earlier].spent <= thread.bends[later].spent
+
+  if later > earlier { spent_in_order(thread, earlier, later - 1) }
+}
+
 // Whether it's an earlier thread, with nothing changed and perhaps more added.
 pub spec fn Thread.continues(self, earlier: Thread) -> Bool {
   identical(@berth, earlier.berth)
