@@ -7,6 +7,8 @@ import ./worm/survey { Site, body_radius }
 
 pub const joint_count = 14
 
+pub const pupating_seconds: F32 = 6
+
 const longest_link: F32 = 2.5
 const shortest_link: F32 = 1.75
 
@@ -82,7 +84,7 @@ pub fn Body.pupate(edit self, site: Site, seconds: F32) {
     :sheet(_) => lying.normalize_or_zero()
   }
 
-  (@spent, @pupa) = (1, min(@pupa + seconds / 6, 1))
+  (@spent, @pupa) = (1, min(@pupa + seconds / pupating_seconds, 1))
   for k, edit joint in @joints {
     bed = Vec3.of(site.center() + axis * ((F32(joint_count - 1) / 2 - F32(k)) * 1.6), 0)
     clear = if site is :sheet(sheet) { sheet.lying_on(bed, body_radius * 1.5) } else { bed }

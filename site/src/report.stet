@@ -1,4 +1,5 @@
 // What the page says about the moment that's shown.
+import ./rules/reeling { Tally }
 import ./rules/thread { Silk }
 import ./world { World }
 import ./worm/spinning { bends_per_eight }
@@ -57,6 +58,17 @@ fn stage_of(world: World) -> Stage {
 
 fn evenness(thicknesses: [Int]) -> Int {
   (thicknesses.min() else 0) * thicknesses.size * 100 / max(thicknesses.sum(), 1)
+}
+
+// The status line while reeling. There's no tally until the cocoon is finished.
+pub fn reeling_sentence(tally: Tally?) -> Text {
+  some(now) = tally else return "Finishing the cocoon first."
+  match now.flow {
+    :scaffold => "The scaffold is going to waste."
+    :to_waste => "A short length is going to waste."
+    :to_reel => "Silk is going to the reel."
+    :ended => "Reeled {meters(now.reeled)} in {now.lengths.with_noun("length", "lengths")}."
+  }
 }
 
 pub fn meters(silk: Silk) -> Text {

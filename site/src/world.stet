@@ -2,8 +2,9 @@
 // spin as far as anyone has looked, and what it has spun never changes, so going back costs
 // nothing.
 import shading { Vec3 }
-import ./body { Body }
+import ./body { Body, pupating_seconds }
 import ./rules/course { Turn }
+import ./rules/reeling { Reeling, Tally }
 import ./rules/thread { Mark, Silk, supply }
 import ./scene { Scene }
 import ./support { limbs_of }
@@ -15,10 +16,13 @@ const most_per_frame = 15_000_000
 // It keeps a little ahead of what's shown, since a curve is drawn from the bends on both sides.
 const lead = 20_000
 
+// While the finished cocoon is being reeled, `off` is how much of its thread has come off.
 pub type World {
   pub readonly worm: Worm,
   pub readonly body: Body,
   pub readonly shown: Silk = 0,
+  pub readonly reeling: Reeling? = none,
+  pub readonly off: Silk = 0,
   first: ProofOnly<Worm>,
 }
   // The worm is the one that was first put down, some moves later. Scrubbing decides only how many.
@@ -27,6 +31,12 @@ pub type World {
   // Only silk that has been spun is shown, and showing it changes none.
   claim @shown <= @worm.thread.end().spent
   claim every method { @worm.thread.continues(old @worm.thread) }
+  // What's reeled is the worm's own thread, once that's finished.
+  claim if @reeling is some(reeling) {
+    @is_finished() and reeling.is_of(@worm.thread, first_eight(@worm)) and @off <= reeling.end
+  } else {
+    @off == 0
+  }
 
 // It's none if the scene has no worm, or the worm can't begin where it was put.
 pub fn World.of(scene: Scene) -> World? {
@@ -46,7 +56,9 @@ pub fn World.of(scene: Scene) -> World? {
 pub fn World.show(edit self, spent: Silk, ease: F32 = 1) {
   claim @shown == min(spent, @worm.thread.end().spent)
   claim @shown == spent or @worm.is_done or @shown >= old @worm.thread.end().spent + 15_000_000
+  claim @reeling is none
 
+  (@reeling, @off) = (none, 0)
   was_spinning = @is_spinning()
   spec before = @worm.moves
   @worm.work_until(min(spent + lead, @worm.thread.end().spent + most_per_frame))
@@ -58,6 +70,36 @@ pub fn World.show(edit self, spent: Silk, ease: F32 = 1) {
   if must_come_in or not @is_finished() {
     @body.follow(@tip(), F32(@shown) / F32(supply), @worm.site, if must_come_in { 1 } else { ease })
   }
+}
+
+// Takes the thread off as far as `off`, or to the end of the reeling. A cocoon that isn't finished
+// is spun on instead, which may take a few calls.
+pub fn World.reel(edit self, off: Silk) {
+  claim if @reeling is some(reeling) { @off == min(off, reeling.end) }
+  claim if old @is_finished() { @reeling is not none and identical(@worm, old @worm) }
+
+  if not @is_finished() { @show(supply) }
+  if not @is_finished() { return }
+  if @reeling is none {
+    // A cocoon isn't reeled until its worm is a pupa.
+    @rest(pupating_seconds)
+    @reeling = Reeling.of(@worm.thread, first_eight(@worm))
+  }
+
+  if @reeling is some(reeling) { @off = min(off, reeling.end) }
+}
+
+// The thread of a worm that gave up before its wall is all scaffold.
+fn first_eight(worm: Worm) -> Size { worm.spinner?.first_bend else worm.thread.bends.size - 1 }
+
+// It's none unless the cocoon is being reeled.
+pub fn World.tally(self) -> Tally? {
+  claim (result is none) == (@reeling is none)
+  claim if result is some(tally) {
+    tally.reeled + tally.waste == @off and @off + tally.left == @worm.thread.end().spent
+  }
+
+  if @reeling is some(reeling) { reeling.tally(@off) } else { none }
 }
 
 // Time passes for a worm that has finished, though there's no more thread to show.

@@ -1,6 +1,8 @@
-import ./report { Report }
+import ./playhead { silk_at_notch }
+import ./report { Report, meters, reeling_sentence }
 import ./scene { Example }
 import ./trials { Trial }
+import ./worm/worm { caged_worm, tired_worm }
 
 fn fork() -> World {
   World.of(Example.fork.scene()) else panic("the fork has a worm")
@@ -70,4 +72,70 @@ test "a moment looks the same however one scrubs to it, and its thread is as lon
     // Each stretch is rounded down to a micrometer.
     expect -0.01 < millimeters_drawn(direct) - F64(spent) / 1000 < 0.01 + direct.progress() / 1000
   }
+}
+
+pub fn reeled(example: Example) -> World {
+  var world = World.of(example.scene()) else panic("each example has a worm")
+  for _ in 0..40 { world.reel(0) }
+  world
+}
+
+// Reeled, Waste, Left and Longest, and then the status, at a notch of the slider.
+fn reeled_to(edit world: World, notch: Int) -> Text {
+  world.reel(silk_at_notch(notch))
+  tally = world.tally() else panic("the cocoon is finished")
+  figures = [tally.reeled, tally.waste, tally.left, tally.longest].map(meters)
+  "{figures.join(", ")}. {reeling_sentence(tally)}"
+}
+
+test "the fork is finished first and then reeled, and is whole again afterward" {
+  set_time_limit(5m)
+  var world = fork()
+  world.reel(75_000_000)
+  expect world.tally() is none and world.off == 0
+
+  world = reeled(:fork)
+  (bends, report) = (copy world.worm.thread.bends, Report.of(world))
+  expect report.stage == :finished_oval and world.body.pupa == 1
+  midway = "46.2 m, 28.8 m, 525.0 m, 20.7 m. Silk is going to the reel."
+  expect reeled_to(edit world, 500) == midway
+  expect reeled_to(edit world, 1000)
+    == "541.2 m, 28.8 m, 30.0 m, 515.7 m. Reeled 541.2 m in 3 lengths."
+  expect reeled_to(edit world, 500) == midway
+
+  world.show(supply)
+  expect world.tally() is none and world.off == 0
+  expect world.worm.thread.bends == bends and Report.of(world) == report
+}
+
+test "the narrow cell wastes its outer layers" {
+  set_time_limit(5m)
+  var world = reeled(:cell)
+  expect reeled_to(edit world, 500)
+    == "0.00 m, 75.0 m, 525.0 m, 0.00 m. A short length is going to waste."
+  expect reeled_to(edit world, 800)
+    == "166.3 m, 140.9 m, 292.8 m, 166.3 m. Silk is going to the reel."
+  expect reeled_to(edit world, 1000)
+    == "429.1 m, 140.9 m, 30.0 m, 429.1 m. Reeled 429.1 m in 1 length."
+}
+
+test "the crossed twigs reel in two lengths, and at every notch the figures add up to the silk spent" {
+  set_time_limit(5m)
+  var world = reeled(:brush)
+  expect reeled_to(edit world, 1000)
+    == "554.3 m, 15.7 m, 30.0 m, 543.6 m. Reeled 554.3 m in 2 lengths."
+  expect reeled_to(edit world, 200)
+    == "0.00 m, 4.80 m, 595.2 m, 0.00 m. The scaffold is going to waste."
+  for notch in 0..=1000 {
+    world.reel(silk_at_notch(notch))
+    tally = world.tally() else panic("the cocoon is finished")
+    expect tally.reeled + tally.waste + tally.left == world.worm.thread.end().spent
+  }
+}
+
+test "the thread of a worm that gave up is reeled to its end" {
+  var world = world_with(if each(true, false) { caged_worm() } else { tired_worm(14_000_000) })
+  world.reel(supply)
+  tally = world.tally() else panic("the worm has stopped")
+  expect tally.flow == :ended and tally.left == 0 and tally.waste == world.worm.thread.end().spent
 }
