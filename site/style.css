@@ -67,5 +67,6 @@ canvas.tool-move { cursor: grab; }
   .toolbar { flex-wrap: wrap; gap: 0; }
   .toolbar > button { padding-inline: 8px; }
   .caption h1 { font-size: 20px; }
+  .reel svg { display: none; }
   .word { position: absolute; clip-path: inset(50%); white-space: nowrap; }
 }

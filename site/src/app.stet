@@ -41,6 +41,7 @@ task play {
   restart on studio.scene
 
   var painter = Painter.new(), world = World.of(studio.scene)
+  player.take_up(world)
   var last_frame = await Window.next_frame()
   loop {
     now = await Window.next_frame()
@@ -90,7 +91,7 @@ view Page() {
         <header>
           <div class="caption">
             <h1>"Cocoon in Any Corner"</h1>
-            <p role="status">{player.report.stage.sentence}</p>
+            <p role="status">{player.status}</p>
             <Figures/>
           </div>
           <Toolbar/>

@@ -1,5 +1,5 @@
 import shading { Vec2, direction }
-import test_tabs { BrowserTab, TestColor, css, open_blank_tab, open_tab, wait }
+import test_tabs { BrowserTab, TestColor, becomes_true, css, open_blank_tab, open_tab, wait }
 import ./playhead { silk_at_notch }
 import ./report { Report }
 import ./scene { Example }
@@ -768,4 +768,119 @@ test "in a close-up of pale silk, the status line, the figures and their labels 
       }
     }
   }
+}
+
+// The worm may need as many as 40 frames to finish.
+fn reel(tab: BrowserTab) {
+  tab.click("Reel")
+  expect becomes_true(5s, () => tab.is_visible("Reeled"))
+}
+
+fn reel_to(tab: BrowserTab, notch: Int) {
+  tab.type("Follow the thread", "{notch}")
+  wait(200ms)
+}
+
+const fork_at_75_m: List<Text> = ["46.2 m", "28.8 m", "525.0 m", "20.7 m"]
+
+test "the fork is finished and reeled, and the slider and the keys act on the reeling" {
+  set_time_limit(12m)
+  tab = open_table()
+  tab.press("r")
+  wait(200ms)
+  expect status(tab) == "Finishing the cocoon first."
+  expect becomes_true(5s, () => status(tab) == "The scaffold is going to waste.")
+  expect tab.texts(css(".figures dt")) == ["Reeled", "Waste", "Left", "Longest"]
+  expect figures(tab) == ["0.00 m", "0.00 m", "600.0 m", "0.00 m"]
+  reel_to(tab, 500)
+  expect figures(tab) == fork_at_75_m and status(tab) == "Silk is going to the reel."
+
+  for notch in [1000, 995] {
+    reel_to(tab, notch)
+    expect figures(tab) == ["541.2 m", "28.8 m", "30.0 m", "515.7 m"]
+    expect status(tab) == "Reeled 541.2 m in 3 lengths."
+    expect tab.value("Follow the thread") == "984"
+    expect tab.attribute("Follow the thread", "aria-valuetext") == "570.0 m"
+  }
+
+  press_keys(tab, ". . ,")
+  expect status(tab) == "Silk is going to the reel."
+  press_keys(tab, "k")
+  expect status(tab) == "Reeled 541.2 m in 3 lengths."
+
+  tab.click("Slow")
+  tab.click("Play again")
+  wait(10s)
+  tab.click("Pause")
+  wait(1s)
+  expect figures(tab) == ["0.00 m", "0.26 m", "599.7 m", "0.00 m"]
+  tab.click("From the beginning")
+  wait(1s)
+  expect figures(tab) == ["0.00 m", "0.03 m", "600.0 m", "0.00 m"]
+
+  tab.press("?")
+  expect tab.is_visible("Reeling") and tab.is_visible("Reel the cocoon, or put it back")
+}
+
+test "with a sheet or no cocoon, Reel is disabled and says why, and R does nothing" {
+  set_time_limit(12m)
+  tab = open_table()
+  (sheet, nothing) = ("A sheet can't be reeled.", "There's no cocoon to reel.")
+  expect tab.is_enabled("Reel") and not tab.is_visible(nothing)
+  for (scene, why) in [("Lone twig", sheet), ("Too tight a gap", sheet), ("Empty table", nothing)] {
+    load(tab, scene)
+    before = figures_at_30_m(tab)
+    press_keys(tab, "r")
+    expect tab.is_disabled("Reel") and tab.is_visible(why)
+    expect [status(tab)] + figures(tab) == before
+  }
+
+  tab.click("Box")
+  drag(tab, [(-6, -6), (0, 0), (6, 6)])
+  drag(tab, [(6, 6), (0, 0), (-6, -6)])
+  drag(tab, [(0, 0)])
+  press_keys(tab, "r")
+  expect tab.is_disabled("Reel") and tab.is_visible(nothing)
+  expect status(tab) == "It has nothing within reach to tie to, or no room to work."
+}
+
+test "a change ends the reeling, Undo and Redo bring back what was going on, and a reload spins" {
+  set_time_limit(12m)
+  tab = open_table()
+  reel(tab)
+  reel_to(tab, 500)
+  drag(tab, [(50, 18), (30, 18), (10, 18)])
+  expect status(tab) == "Tying a scaffold to what it can reach."
+  expect tab.texts(css(".figures dt")) == ["Thread", "Figure eights", "Evenness"]
+  with_twig = figures_at_30_m(tab)
+
+  tab.click("Undo")
+  wait(8s)
+  expect figures(tab) == fork_at_75_m
+  tab.click("Redo")
+  wait(1s)
+  expect [status(tab)] + figures(tab) == with_twig
+
+  tab.click("Undo")
+  reload(tab)
+  expect figures(tab)[0] == "17.8 m" and figures(tab).size == 3
+}
+
+test "a reeling that was playing goes on after Undo, whatever scene came between" {
+  set_time_limit(12m)
+  tab = open_table()
+  reel(tab)
+  reel_to(tab, 500)
+  tab.click("Slow")
+  tab.click("Play")
+  for scene in ["Mulberry fork", "Lone twig"] {
+    load(tab, scene)
+    expect status(tab) == "Tying a scaffold to what it can reach."
+    tab.click("Undo")
+    expect becomes_true(5s, () => tab.is_visible("Reeled"))
+    expect figures(tab) == fork_at_75_m and tab.is_visible("Pause")
+  }
+
+  wait(4s)
+  expect figures(tab)[0] == "46.3 m"
 }

@@ -1,8 +1,11 @@
 // The state of playing and scrubbing.
 import ./playhead { Playhead }
-import ./report { Report }
+import ./report { Report, reeling_sentence }
+import ./rules/reeling { Tally, reelable }
 import ./rules/thread { Silk, supply }
 import ./world { World }
+
+const no_cocoon = "There's no cocoon to reel."
 
 // The page opens with the scaffold up and the worm at work on the near wall, in plain view.
 pub var playhead = Playhead.at(17_800_000)
@@ -12,7 +15,31 @@ pub var is_slow = false
 // This is what the last frame showed, which lags behind the playhead while the worm catches up.
 pub var report = Report {}
 
-pub live is_finished = @report.stage is :finished_oval | :finished_sheet | :stuck
+// While reeling, the playhead is how much has come off. There's no tally until the cocoon is
+// finished.
+pub var is_reeling = false
+pub var tally: Tally? = none
+pub var why_not_reel: Text? = no_cocoon
+
+pub live end = if @is_reeling { reelable } else { supply }
+pub live status = if @is_reeling { reeling_sentence(@tally) } else { Text(@report.stage.sentence) }
+
+pub live is_finished = if @is_reeling {
+  @tally?.flow == :ended
+} else {
+  @report.stage is :finished_oval | :finished_sheet | :stuck
+}
+
+pub fn set_reeling(reels: Bool) {
+  @is_reeling = reels
+  @tally = none
+}
+
+pub fn toggle_reeling() {
+  if @why_not_reel is not none { return }
+  set_reeling(not @is_reeling)
+  if @is_reeling { start_over() } else { scrub_to(supply) }
+}
 
 pub fn play_from(spent: Silk) {
   @playhead = Playhead.at(spent)
@@ -31,11 +58,22 @@ pub fn toggle_slow() { @is_slow = not @is_slow }
 
 // Scrubbing holds the thread where it's let go.
 pub fn scrub_to(spent: Silk) {
-  @playhead = Playhead.at(spent)
+  @playhead = Playhead.at(min(spent, @end))
   @is_playing = false
 }
 
 pub fn step_by(silk: Int) { scrub_to((@playhead.spent + silk).clamp(0, supply)) }
+
+// Takes note of a new scene's world. Reel may have been pressed for it while the GPU was away.
+pub fn take_up(world: World?) {
+  @why_not_reel = match world?.worm.site {
+    some(:oval(_)) => none
+    some(:sheet(_)) => "A sheet can't be reeled."
+    none => no_cocoon
+  }
+
+  if @why_not_reel is not none { set_reeling(false) }
+}
 
 // There's nothing to play until a worm is put where it can begin.
 pub fn stand_by(has_worm: Bool) {
@@ -44,14 +82,29 @@ pub fn stand_by(has_worm: Bool) {
 
 // Moves the world on by one frame.
 pub fn advance(edit world: World, seconds: F64) {
+  if @is_reeling { reel_on(edit world, seconds) } else { spin_on(edit world, seconds) }
+  @report = Report.of(world)
+}
+
+fn spin_on(edit world: World, seconds: F64) {
   if @is_playing {
-    @playhead.advance(seconds, world.is_spinning(), not @is_slow)
+    @playhead.advance(seconds, if world.is_spinning() { :spinning } else { :rigging }, not @is_slow)
   }
 
   world.show(@playhead.spent, ease: @playhead.head_ease(seconds))
   world.rest(F32(seconds))
-  @report = Report.of(world)
 
   // A thread ends a little short of the whole supply, and a step back has to start from its end.
   if world.is_finished() { @playhead = Playhead.at(world.shown) }
+}
+
+// The playhead waits while the cocoon is being finished.
+fn reel_on(edit world: World, seconds: F64) {
+  if @is_playing and world.reeling is not none {
+    @playhead.advance(seconds, :reeling, not @is_slow)
+  }
+
+  world.reel(@playhead.spent)
+  @tally = world.tally()
+  if @is_finished { @playhead = Playhead.at(world.off) }
 }

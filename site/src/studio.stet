@@ -18,8 +18,8 @@ pub table Tool | label: Str | hint: Str {
   move         | "Move"     | "Drag to look around, and scroll or pinch to zoom."
 }
 
-// Undoing or redoing a change also goes back to how far the worm had got.
-data Version { scene: Scene, spent: Silk, was_playing: Bool }
+// Undoing or redoing a change also goes back to how far the worm, or the reeling, had got.
+data Version { scene: Scene, spent: Silk, was_playing: Bool, was_reeling: Bool }
 
 // It's read only as the page opens, so another tab's work doesn't replace what's on this table.
 live kept = storage.slot("scene", Kept.of(Example.fork.scene()), shows_notice: false)
@@ -51,7 +51,12 @@ pub fn choose(chosen: Tool) {
 }
 
 fn current_version() -> Version {
-  Version { scene: @scene, spent: player.playhead.spent, was_playing: player.is_playing }
+  Version {
+    scene: @scene,
+    spent: player.playhead.spent,
+    was_playing: player.is_playing,
+    was_reeling: player.is_reeling,
+  }
 }
 
 fn set_out(take next: Scene) {
@@ -63,6 +68,7 @@ fn set_out(take next: Scene) {
 fn change_to(take changed: Scene) {
   @history.record(current_version())
   set_out(changed)
+  player.set_reeling(false)
   player.start_over()
 }
 
@@ -77,19 +83,24 @@ pub fn clear() {
   viewer.go_home()
 }
 
+// A worm goes back to work, but a reeling that was left paused is still paused.
 pub fn take_back() {
   var version = current_version()
   if not @history.undo(edit version) { return }
-  set_out(version.scene)
-  player.play_from(version.spent)
+  return_to(version, plays: version.was_playing or not version.was_reeling)
 }
 
 // A worm that was left paused is still paused.
 pub fn bring_back() {
   var version = current_version()
   if not @history.redo(edit version) { return }
+  return_to(version, plays: version.was_playing)
+}
+
+fn return_to(version: Version, plays: Bool) {
   set_out(version.scene)
-  if version.was_playing { player.play_from(version.spent) } else { player.scrub_to(version.spent) }
+  player.set_reeling(version.was_reeling)
+  if plays { player.play_from(version.spent) } else { player.scrub_to(version.spent) }
 }
 
 pub fn put_worm(at: Vec2) { change_to(Scene { ..@scene, worm: at }) }

@@ -20,6 +20,7 @@ type Action =
   | back
   | forward
   | slow
+  | reel
   | tool(Tool)
   | show(Showing)
   | close_up
@@ -38,6 +39,7 @@ const commands: List<Command<Action>> = [
   Command { id: :back, label: "Step back along the thread", keys: "," },
   Command { id: :forward, label: "Step on along the thread", keys: "." },
   Command { id: :slow, label: "Keep to a real worm's pace", keys: "s" },
+  Command { id: :reel, label: "Reel the cocoon, or put it back", keys: "r" },
   Command { id: :tool(:twig), label: "Draw twigs", keys: "t" },
   Command { id: :tool(:corner), label: "Draw boxes", keys: "b" },
   Command { id: :tool(:worm), label: "Put the silkworm down", keys: "w" },
@@ -100,6 +102,7 @@ pub fn press(event: KeyEvent) {
     :back => player.step_by(-step)
     :forward => player.step_by(step)
     :slow => player.toggle_slow()
+    :reel => if not event.repeat { player.toggle_reeling() }
     :tool(tool) => {
       studio.choose(tool)
       Window.focus(mark.table_id)
@@ -140,6 +143,14 @@ pub view Help() {
       <p>
         "It closes an oval if there are supports around it and about 2 cm of room between them. "
         "Otherwise it lays a flat sheet. It begins again whenever you change the scene."
+      </p>
+      <h3>"Reeling"</h3>
+      <p>
+        "Reel finishes an oval, and takes its thread off in the order that it was laid. "
+        "The scaffold is waste. After that, the thread breaks wherever it was pressed to within "
+        "0.25 mm of a support, and Wall marks those places. "
+        "A length of at least 10 m goes to the reel, and a shorter one to waste. "
+        "Reeling ends at 570 m, since the rest is too thin. Reel again puts the cocoon back."
       </p>
       <shortcuts.Sheet commands={commands}/>
       <h3>"Without a pointer"</h3>

@@ -1,6 +1,7 @@
 // The controls for setting out a scene.
 import icons { Icon }
 import widgets/menus
+import ../player
 import ../scene { Example }
 import ../studio { Tool }
 import ../viewer
@@ -55,6 +56,7 @@ pub view Hint() {
   if studio.is_unkept {
     <p class="hint" role="alert">"This browser won't keep the scene, so a reload would lose it."</p>
   }
+  if player.why_not_reel is some(reason) { <p class="hint" id="why-not-reel">{reason}</p> }
   <p class="hint" aria-live="polite">
     if studio.prospect is some(prospect) {
       {forecast(prospect)}

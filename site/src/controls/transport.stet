@@ -31,7 +31,7 @@ pub view Transport() {
       aria-valuetext={meters(player.playhead.spent)}
       min="0"
       max={notches}
-      value={notch_of(player.playhead.spent)}
+      value={notch_of(player.playhead.spent, end: player.end)}
       on.input={player.scrub_to(silk_at_notch(value))}
       on.keydown={if event.key.starts_with("Arrow") { event.stop_propagation() }}
     />
@@ -43,15 +43,41 @@ pub view Transport() {
     >
       <Icon name={icons.snail}/><span class="word">"Slow"</span>
     </button>
+    <button
+      class="ghost reel"
+      aria-pressed={player.is_reeling}
+      aria-describedby="why-not-reel"
+      data-tip={
+        player.why_not_reel
+          else if player.is_reeling {
+            "Put the cocoon back"
+          } else {
+            "Reel the silk off the cocoon"
+          }
+      }
+      disabled={player.why_not_reel is not none}
+      on.click={player.toggle_reeling()}
+    >
+      <Icon name={icons.spool}/>"Reel"
+    </button>
   </div>
 }
 
 pub view Figures() {
   <dl class="figures">
-    <div><dt>"Thread"</dt><dd>{meters(player.report.spent)}</dd></div>
-    <div><dt>"Figure eights"</dt><dd>{player.report.eights.with_commas()}</dd></div>
-    <div tabindex="0" data-tip="The thinnest patch of the wall, compared with the average">
-      <dt>"Evenness"</dt><dd>"{player.report.evenness}%"</dd>
-    </div>
+    if player.tally is some(tally) {
+      <div><dt>"Reeled"</dt><dd>{meters(tally.reeled)}</dd></div>
+      <div><dt>"Waste"</dt><dd>{meters(tally.waste)}</dd></div>
+      <div><dt>"Left"</dt><dd>{meters(tally.left)}</dd></div>
+      <div tabindex="0" data-tip="The longest unbroken length on the reel">
+        <dt>"Longest"</dt><dd>{meters(tally.longest)}</dd>
+      </div>
+    } else {
+      <div><dt>"Thread"</dt><dd>{meters(player.report.spent)}</dd></div>
+      <div><dt>"Figure eights"</dt><dd>{player.report.eights.with_commas()}</dd></div>
+      <div tabindex="0" data-tip="The thinnest patch of the wall, compared with the average">
+        <dt>"Evenness"</dt><dd>"{player.report.evenness}%"</dd>
+      </div>
+    }
   </dl>
 }
