@@ -50,7 +50,7 @@ task play {
     seconds = min(now - last_frame, 250) / 1000
     last_frame = now
     if edit world is some(working) {
-      player.advance(edit working, seconds)
+      player.advance(edit working, studio.scene, seconds)
     } else {
       player.stand_by(studio.scene.worm is not none)
     }

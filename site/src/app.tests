@@ -884,3 +884,42 @@ test "a reeling that was playing goes on after Undo, whatever scene came between
   wait(4s)
   expect figures(tab)[0] == "46.3 m"
 }
+
+test "each cocoon is compared with the last that was reeled to its end, by scrubbing or playing" {
+  set_time_limit(12m)
+  tab = open_table()
+  reel(tab)
+  reel_to(tab, 1000)
+  load(tab, "Corner of a box")
+  reel(tab)
+  reel_to(tab, 983)
+
+  load(tab, "Narrow cell")
+  reel(tab)
+  for _ in 0..2 {
+    reel_to(tab, 500)
+    expect figures(tab) == ["0.00 m", "75.0 m", "525.0 m", "0.00 m"]
+    expect status(tab) == "A short length is going to waste."
+    reel_to(tab, 800)
+    expect figures(tab) == ["166.3 m", "140.9 m", "292.8 m", "166.3 m"]
+    expect status(tab) == "Silk is going to the reel."
+    reel_to(tab, 1000)
+    expect status(tab) == "Reeled 429.1 m in 1 length. That's 112.1 m less than the last cocoon."
+  }
+
+  load(tab, "Crossed twigs")
+  scrub(tab, 1000)
+  spun = [status(tab)] + figures(tab)
+  load(tab, "Empty table")
+  load(tab, "Crossed twigs")
+  tab.click("Reel")
+  wait(55s)
+  expect figures(tab) == ["554.3 m", "15.7 m", "30.0 m", "543.6 m"]
+  expect status(tab) == "Reeled 554.3 m in 2 lengths. That's 125.1 m more than the last cocoon."
+  reel_to(tab, 200)
+  expect figures(tab) == ["0.00 m", "4.80 m", "595.2 m", "0.00 m"]
+
+  tab.click("Reel")
+  wait(200ms)
+  expect [status(tab)] + figures(tab) == spun and tab.is_visible("Play again")
+}

@@ -1,8 +1,10 @@
 // The state of playing and scrubbing.
 import ./playhead { Playhead }
 import ./report { Report, reeling_sentence }
+import ./results { Results }
 import ./rules/reeling { Tally, reelable }
 import ./rules/thread { Silk, supply }
+import ./scene { Scene }
 import ./world { World }
 
 const no_cocoon = "There's no cocoon to reel."
@@ -21,8 +23,16 @@ pub var is_reeling = false
 pub var tally: Tally? = none
 pub var why_not_reel: Text? = no_cocoon
 
+var results = Results.new()
+var last_result: Silk? = none
+
 pub live end = if @is_reeling { reelable } else { supply }
-pub live status = if @is_reeling { reeling_sentence(@tally) } else { Text(@report.stage.sentence) }
+
+pub live status = if @is_reeling {
+  reeling_sentence(@tally, last: @last_result)
+} else {
+  Text(@report.stage.sentence)
+}
 
 pub live is_finished = if @is_reeling {
   @tally?.flow == :ended
@@ -80,9 +90,9 @@ pub fn stand_by(has_worm: Bool) {
   @report = Report { stage: if has_worm { :stranded } else { :no_worm } }
 }
 
-// Moves the world on by one frame.
-pub fn advance(edit world: World, seconds: F64) {
-  if @is_reeling { reel_on(edit world, seconds) } else { spin_on(edit world, seconds) }
+// Moves a scene's world on by one frame.
+pub fn advance(edit world: World, scene: Scene, seconds: F64) {
+  if @is_reeling { reel_on(edit world, scene, seconds) } else { spin_on(edit world, seconds) }
   @report = Report.of(world)
 }
 
@@ -99,12 +109,15 @@ fn spin_on(edit world: World, seconds: F64) {
 }
 
 // The playhead waits while the cocoon is being finished.
-fn reel_on(edit world: World, seconds: F64) {
+fn reel_on(edit world: World, scene: Scene, seconds: F64) {
   if @is_playing and world.reeling is not none {
     @playhead.advance(seconds, :reeling, not @is_slow)
   }
 
   world.reel(@playhead.spent)
   @tally = world.tally()
-  if @is_finished { @playhead = Playhead.at(world.off) }
+  if @tally is some(now) and now.flow == :ended {
+    @playhead = Playhead.at(world.off)
+    @last_result = @results.note(scene, now.reeled)
+  }
 }

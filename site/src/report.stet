@@ -60,15 +60,25 @@ fn evenness(thicknesses: [Int]) -> Int {
   (thicknesses.min() else 0) * thicknesses.size * 100 / max(thicknesses.sum(), 1)
 }
 
-// The status line while reeling. There's no tally until the cocoon is finished.
-pub fn reeling_sentence(tally: Tally?) -> Text {
+// The status line while reeling. There's no tally until the cocoon is finished. `last` is what
+// the last cocoon gave.
+pub fn reeling_sentence(tally: Tally?, last: Silk? = none) -> Text {
   some(now) = tally else return "Finishing the cocoon first."
   match now.flow {
     :scaffold => "The scaffold is going to waste."
     :to_waste => "A short length is going to waste."
     :to_reel => "Silk is going to the reel."
-    :ended => "Reeled {meters(now.reeled)} in {now.lengths.with_noun("length", "lengths")}."
+    :ended => {
+      outcome = "Reeled {meters(now.reeled)} in {now.lengths.with_noun("length", "lengths")}."
+      if last is some(other) { "{outcome} {comparison(now.reeled, other)}" } else { outcome }
+    }
   }
+}
+
+fn comparison(reeled: Silk, last: Silk) -> Text {
+  difference = meters((reeled - last).abs())
+  if difference == meters(0) { return "That's the same as the last cocoon." }
+  "That's {difference} {if reeled > last { "more" } else { "less" }} than the last cocoon."
 }
 
 pub fn meters(silk: Silk) -> Text {

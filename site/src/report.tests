@@ -46,3 +46,11 @@ test "the eights are counted by their fastenings, and a sheet is finished when i
 
 expect evenness([30, 60, 90]) == 50 and evenness([0, 0]) == 0 and evenness([]) == 0
 expect meters(1_234_000) == "1.23 m" and meters(599_990_000) == "600.0 m"
+
+test comparison {
+  429_135_270, 541_190_998 => "That's 112.1 m less than the last cocoon."
+  500_005_001, 500_000_000 => "That's 0.01 m more than the last cocoon."
+  500_004_999, 500_000_000 => "That's the same as the last cocoon."
+  500_000_000, 500_004_999 => "That's the same as the last cocoon."
+  0, 0                     => "That's the same as the last cocoon."
+}
