@@ -32,6 +32,8 @@ canvas { position: fixed; inset: 0; width: 100%; height: 100%; touch-action: non
 .figures [data-tip] { pointer-events: auto; }
 .figures dt { font-size: 12px; color: #a3abc2; }
 .figures dd { margin: 0; font-size: 18px; font-variant-numeric: tabular-nums; color: #ffd98a; }
+.figures.tally { flex-wrap: wrap; gap: 4px 12px; }
+.figures.tally div { min-width: 4.8em; }
 
 /* The mark shows that the table has the focus. It's light inside dark, to be seen on anything. */
 canvas:focus-visible { outline: none; }
@@ -58,6 +60,10 @@ canvas.tool-move { cursor: grab; }
 
 .no-gpu { position: fixed; inset: 0; display: grid; place-content: center; font-size: 18px; }
 
+@media (max-width: 920px) {
+  .word { position: absolute; clip-path: inset(50%); white-space: nowrap; }
+}
+
 @media (max-width: 760px) {
   .overlay { padding: 10px; }
   .dock { flex-wrap: wrap; justify-content: center; }
@@ -68,5 +74,4 @@ canvas.tool-move { cursor: grab; }
   .toolbar > button { padding-inline: 8px; }
   .caption h1 { font-size: 20px; }
   .reel svg { display: none; }
-  .word { position: absolute; clip-path: inset(50%); white-space: nowrap; }
 }

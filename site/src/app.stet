@@ -55,7 +55,7 @@ task play {
       player.stand_by(studio.scene.worm is not none)
     }
 
-    viewer.glide(world.map(shown => shown.body.joints[0].xy()), F32(seconds))
+    viewer.glide(world.map(shown => shown.focus().xy()), F32(seconds))
     viewer.fade(F32(seconds))
     graphics.resize_to_display(canvas, most_pixels)
     painter.draw(canvas, sight_of(world, F32(now / 1000)), world)
@@ -70,6 +70,7 @@ fn sight_of(world: World?, time: F32) -> Sight {
     tint: tint_of(viewer.breed),
     opened: viewer.opened,
     mapped: viewer.mapped,
+    faded: viewer.faded,
     trail: player.playhead.trail(),
     supports: studio.supports,
     body: if stranded is some(put) { Body.lying_at(put, time: time) } else { world?.body },

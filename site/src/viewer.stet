@@ -2,6 +2,7 @@
 import shading { Vec2, vec2 }
 import ./breed { Breed }
 import ./lens { Lens }
+import ./player
 import ./studio
 
 // A lens stays where it was dragged to, glides back to the whole scene, or follows the worm's head.
@@ -24,6 +25,9 @@ pub var breed = Breed.golden
 // How far the near wall has faded out, and the map of the wall has faded in, from 0 to 1.
 pub var opened: F32 = 0
 pub var mapped: F32 = 0
+
+// How far the supports have faded back for reeling.
+pub var faded: F32 = 0
 
 live home = Aim.home(Lens.on(studio.scene.subject()))
 pub live is_close_up = @aim == :head
@@ -60,6 +64,7 @@ pub fn zoom(magnify: F32, around: Vec2) {
 pub fn fade(seconds: F32) {
   @opened = (@opened + seconds * (if @showing == :inside { 3 } else { -3 })).clamp(0, 1)
   @mapped = (@mapped + seconds * (if @showing == :wall { 3 } else { -3 })).clamp(0, 1)
+  @faded = (@faded + seconds * (if player.tally is none { -3 } else { 3 })).clamp(0, 1)
 }
 
 // Moves the lens on by one frame. `head` is none if there's no worm to follow.

@@ -117,16 +117,28 @@ pub fn World.mark(self) -> Mark {
 }
 
 // How many bends are shown. The fraction is how far the tip is toward the next.
-pub fn World.progress(self) -> F64 {
-  (bends, mark) = (@worm.thread.bends, @mark())
+pub fn World.progress(self) -> F64 { @progress_at(@mark()) }
+
+// How many have been reeled off, and so are left out.
+pub fn World.bends_off(self) -> F64 { @progress_at(@worm.thread.mark_at(@off)) }
+
+fn World.progress_at(self, mark: Mark) -> F64 {
+  bends = @worm.thread.bends
   next = bends.get(mark.bend + 1) else return F64(mark.bend)
   F64(mark.bend) + F64(mark.past) / F64(next.spent - bends[mark.bend].spent)
 }
 
 // Where the thread that's shown comes to an end.
-pub fn World.tip(self) -> Vec3 {
-  (bends, k) = (@worm.thread.bends, @mark().bend)
-  bends[k].at.mm().mix(bends[min(k + 1, bends.size - 1)].at.mm(), F32(@progress() - F64(k)))
+pub fn World.tip(self) -> Vec3 { @place_at(@mark()) }
+
+// What a close-up follows: the worm's head, or the place where the thread leaves the cocoon.
+pub fn World.focus(self) -> Vec3 {
+  if @reeling is none { @body.joints[0] } else { @place_at(@worm.thread.mark_at(@off)) }
+}
+
+fn World.place_at(self, mark: Mark) -> Vec3 {
+  (bends, k) = (@worm.thread.bends, mark.bend)
+  bends[k].at.mm().mix(bends[min(k + 1, bends.size - 1)].at.mm(), F32(@progress_at(mark) - F64(k)))
 }
 
 // Whether the scaffold is finished, at the moment that's shown.
@@ -135,10 +147,23 @@ pub fn World.is_spinning(self) -> Bool {
 }
 
 // The worm's latest choice of a patch, at the moment that's shown.
-pub fn World.last_turn(self) -> read Turn? {
+pub fn World.last_turn(self) -> read Turn? { @turn_at(@shown) }
+
+// Each patch's thickness, less what has been reeled off it. Like the map of a wall that's being
+// spun, it changes at each place where the worm turned.
+pub fn World.thicknesses_left(self) -> List<Int> {
+  some(spinner) = @worm.spinner else return []
+  (patches, turn) = (spinner.course.wall.patches, @turn_at(@off))
+  List.filled_by(
+    patches.size,
+    k => patches[k].thickness - (turn.map(then => then.thicknesses[k]) else 0),
+  )
+}
+
+fn World.turn_at(self, spent: Silk) -> read Turn? {
   some(spinner) = @worm.spinner else return none
   turns = spinner.course.turns
-  turns.get(turns.partition_point(turn => turn.spent <= @shown) - 1)
+  turns.get(turns.partition_point(turn => turn.spent <= spent) - 1)
 }
 
 // However two viewers of one scene have scrubbed, they're looking at the same thread. One may have

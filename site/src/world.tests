@@ -139,3 +139,19 @@ test "the thread of a worm that gave up is reeled to its end" {
   tally = world.tally() else panic("the worm has stopped")
   expect tally.flow == :ended and tally.left == 0 and tally.waste == world.worm.thread.end().spent
 }
+
+test "as the cocoon is reeled its wall thins, and the thread leaves it where it was laid" {
+  set_time_limit(5m)
+  var world = reeled(:fork)
+  whole = world.thicknesses_left().sum()
+  bends = copy world.worm.thread.bends
+  expect world.bends_off() == 0 and world.focus() == bends[0].at.mm()
+
+  world.reel((bends[200_000].spent + bends[200_001].spent) / 2)
+  expect world.bends_off().is_near(200_000.5, 0.01) and world.progress() == F64(bends.size - 1)
+  expect (world.focus() - bends[200_000].at.mm().mix(bends[200_001].at.mm(), 0.5)).length() < 0.01
+  expect 45 < world.thicknesses_left().sum() * 100 / whole < 57
+
+  world.reel(supply)
+  expect world.thicknesses_left().all(left => 0 < left < whole / 240 / 10)
+}

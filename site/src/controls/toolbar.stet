@@ -62,7 +62,11 @@ pub view Hint() {
       {forecast(prospect)}
     } else if viewer.showing == :wall {
       "Blue is thin and red is thick. "
-      "The dots are within its reach, and the ring is the thinnest of those."
+      if player.tally is none {
+        "The dots are within its reach, and the ring is the thinnest of those."
+      } else {
+        "White marks where the shell was pressed."
+      }
     } else if mark.is_shown {
       {hint_for_keys(studio.tool, studio.is_drawing)}
     } else {

@@ -64,7 +64,7 @@ pub view Transport() {
 }
 
 pub view Figures() {
-  <dl class="figures">
+  <dl class="figures" class.tally={player.tally is not none}>
     if player.tally is some(tally) {
       <div><dt>"Reeled"</dt><dd>{meters(tally.reeled)}</dd></div>
       <div><dt>"Waste"</dt><dd>{meters(tally.waste)}</dd></div>

@@ -19,12 +19,14 @@ import ./strands { Strands }
 import ./wall_map { WallMap, dyed }
 
 // All that's in a frame apart from the silk. `opened` fades the near wall out, and `mapped` fades
-// the map of the wall in. `trail` is how many bends of the thread are still wet.
+// the map of the wall in. `faded` fades the supports back. `trail` is how many bends of the thread
+// are still wet.
 pub data Sight {
   lens: Lens,
   tint: Tint,
   opened: F32,
   mapped: F32,
+  faded: F32,
   trail: F32,
   supports: List<Support>,
   body: Body?,
@@ -62,7 +64,7 @@ pub fn Painter.draw(edit self, canvas: HTMLCanvasElement, sight: Sight, world: W
 
   cocoon = Cocoon { sums, worm, shot, tint: sight.tint, opened: sight.opened }
   ambience = @ambience(edit frame, cocoon, caterpillar)
-  table = @table(edit frame, shot, ambience)
+  table = @table(edit frame, shot, ambience, sight.faded)
   mapped = sight.mapped
   frame.render_to_screen(black, (edit pass) => {
     pass.camera = camera
@@ -73,7 +75,11 @@ pub fn Painter.draw(edit self, canvas: HTMLCanvasElement, sight: Sight, world: W
     })
 
     if world is some(shown) { @draw_wet_silk(edit pass, cocoon, shown, sight.trail) }
-    if wall_map is some(map) { map.draw_markers(edit pass, shot) }
+    if wall_map is some(map) {
+      map.draw_markers(edit pass, shot)
+      map.draw_pressed(edit pass, shot)
+    }
+
     if sight.prospect is some(prospect) { draw_guides(edit pass, shot, prospect) }
   })
 }
@@ -101,7 +107,13 @@ inline fn blurrable_picture(edit frame: Frame, draw: fn(edit RenderPass)) -> Tex
 fn Painter.add_up_silk(self, edit pass: RenderPass, shot: Shot, world: World) {
   center = Vec3.of(world.worm.site.center(), 0)
   curve: F32 = if world.worm.site is :oval(_) { 1 } else { 0 }
-  @strands.draw(edit pass, shot, 0, world.progress(), fiber => sums_of(fiber, center, curve))
+  @strands.draw(
+    edit pass,
+    shot,
+    world.bends_off(),
+    world.progress(),
+    fiber => sums_of(fiber, center, curve),
+  )
 }
 
 // This has the silk's glow in its colors, and the shadows in its alpha.
@@ -114,20 +126,26 @@ fn Painter.ambience(self, edit frame: Frame, cocoon: Cocoon, caterpillar: Caterp
 }
 
 // All that's under the silk.
-fn Painter.table(self, edit frame: Frame, shot: Shot, ambience: Texture) -> Texture {
+fn Painter.table(self, edit frame: Frame, shot: Shot, ambience: Texture, faded: F32) -> Texture {
   frame.render_to_texture(frame.width, frame.height, transparent, (edit pass) => {
     pass.camera = shot.camera
     pass.fill(pixel => cloth_color(pixel.position_2d(), shot))
     @props.draw_floors(edit pass, shot)
     pass.fill_with_alpha(:alpha, pixel => black.with_alpha(ambience.sample(pixel.uv).a * 0.75))
     @props.draw(edit pass, shot)
+    if faded > 0 {
+      pass.fill_with_alpha(
+        :alpha,
+        pixel => cloth_color(pixel.position_2d(), shot).with_alpha(faded * 0.8),
+      )
+    }
   })
 }
 
 fn Painter.draw_wet_silk(self, edit pass: RenderPass, cocoon: Cocoon, world: World, trail: F32) {
   if world.is_finished() { return }
   tip = world.progress()
-  @strands.draw(edit pass, cocoon.shot, (tip - trail).to_int_clamped(), tip, fiber => {
+  @strands.draw(edit pass, cocoon.shot, (tip - trail).floor(), tip, fiber => {
     wet_shine(fiber, trail, cocoon.tint) * (1 - cocoon.hides(fiber.at))
   })
 }

@@ -59,26 +59,26 @@ pub inline fn Strands.draw(
   self,
   edit pass: RenderPass,
   shot: Shot,
-  from: Int,
+  from: F64,
   to: F64,
   color: pure fn(Fiber) -> Rgba,
 ) {
   // Each stretch is cut into more pieces as the viewer comes closer, as far as the budget allows.
-  affordable = F32(most_pieces / max(to - F64(from), 1)).floor()
+  affordable = F32(most_pieces / max(to - from, 1)).floor()
   pieces = min((0.3 / shot.pixel).sqrt().round(), affordable).to_int_clamped(1, 5)
   for index, reel in @reels {
     start = index * reel_size
-    (first, tip) = (max(from - start, 0), F32(to - F64(start)))
+    (first, tip) = (F32(max(from - F64(start), 0)), F32(to - F64(start)))
     last = min(tip, F32(reel_size))
-    if last <= F32(first) { continue }
-    steps = ((last - F32(first)) * F32(pieces)).ceil().to_int_clamped(1, 5 * reel_size)
+    if last <= first { continue }
+    steps = ((last - first) * F32(pieces)).ceil().to_int_clamped(1, 5 * reel_size)
     pass.draw(
       :triangle_strip,
       2 * steps + 2,
       1,
       :sum,
       (corner, _) => {
-        along = min(F32(first) + F32(corner / 2) / F32(pieces), last)
+        along = min(first + F32(corner / 2) / F32(pieces), last)
         fiber = try fiber_at(reel, along, tip)
         side: F32 = if corner % 2 == 0 { -1 } else { 1 }
         half_width = max(shot.pixel * 0.9, fiber.gauge)
