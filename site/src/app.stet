@@ -57,6 +57,7 @@ task play {
 
     viewer.glide(world.map(shown => shown.focus().xy()), F32(seconds))
     viewer.fade(F32(seconds))
+    viewer.turn_reel(F32(seconds))
     graphics.resize_to_display(canvas, most_pixels)
     painter.draw(canvas, sight_of(world, F32(now / 1000)), world)
   }
@@ -72,6 +73,8 @@ fn sight_of(world: World?, time: F32) -> Sight {
     mapped: viewer.mapped,
     faded: viewer.faded,
     trail: player.playhead.trail(),
+    turned: viewer.turned,
+    lingering: player.playhead.lingering(),
     supports: studio.supports,
     body: if stranded is some(put) { Body.lying_at(put, time: time) } else { world?.body },
     prospect: if studio.prospect is none {

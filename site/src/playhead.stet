@@ -28,6 +28,9 @@ pub fn Playhead.head_ease(self, seconds: F64) -> F32 {
 // How many bends behind the tip still shine. In a time-lapse, that's a whole row of eights.
 pub fn Playhead.trail(self) -> F32 { F32(min(60 + @pace() / 8000, 500)) }
 
+// How much more thread comes off while a break is on show, which is for about half a second.
+pub fn Playhead.lingering(self) -> F32 { F32(max(@pace() * 0.5, 400_000)) }
+
 // It slows down again for the first figure eights.
 pub fn Playhead.advance(edit self, seconds: F64, phase: Phase, may_hurry: Bool) {
   @warmed = if may_hurry and phase == @phase { min(@warmed + seconds, 60) } else { 0 }

@@ -1,5 +1,7 @@
 // The state of looking: where the lens is, and how the silk is shown.
+import math { tau }
 import shading { Vec2, vec2 }
+import ./bench { peg_radius }
 import ./breed { Breed }
 import ./lens { Lens }
 import ./player
@@ -28,6 +30,10 @@ pub var mapped: F32 = 0
 
 // How far the supports have faded back for reeling.
 pub var faded: F32 = 0
+
+// How far the reel has turned, in radians, and how much silk it had at the last frame.
+pub var turned: F32 = 0
+var wound = 0
 
 live home = Aim.home(Lens.on(studio.scene.subject()))
 pub live is_close_up = @aim == :head
@@ -65,6 +71,13 @@ pub fn fade(seconds: F32) {
   @opened = (@opened + seconds * (if @showing == :inside { 3 } else { -3 })).clamp(0, 1)
   @mapped = (@mapped + seconds * (if @showing == :wall { 3 } else { -3 })).clamp(0, 1)
   @faded = (@faded + seconds * (if player.tally is none { -3 } else { 3 })).clamp(0, 1)
+}
+
+// The reel turns as it takes up silk, but never so fast that its arms would seem to go backward.
+pub fn turn_reel(seconds: F32) {
+  (reeled, most) = (player.tally?.reeled else 0, min(seconds * 9, 0.4))
+  @turned = (@turned + (F32(reeled - @wound) / 1000 / peg_radius).clamp(-most, most)).floor_mod(tau)
+  @wound = reeled
 }
 
 // Moves the lens on by one frame. `head` is none if there's no worm to follow.

@@ -17,10 +17,11 @@ import ./props { Props }
 import ./silk { sums_of, wet_shine }
 import ./strands { Strands }
 import ./wall_map { WallMap, dyed }
+import ./winding { Winding }
 
 // All that's in a frame apart from the silk. `opened` fades the near wall out, and `mapped` fades
 // the map of the wall in. `faded` fades the supports back. `trail` is how many bends of the thread
-// are still wet.
+// are still wet. `turned` and `lingering` are for the Winding.
 pub data Sight {
   lens: Lens,
   tint: Tint,
@@ -28,6 +29,8 @@ pub data Sight {
   mapped: F32,
   faded: F32,
   trail: F32,
+  turned: F32,
+  lingering: F32,
   supports: List<Support>,
   body: Body?,
   prospect: Prospect?,
@@ -50,6 +53,12 @@ pub fn Painter.draw(edit self, canvas: HTMLCanvasElement, sight: Sight, world: W
     none
   }
 
+  winding = if world is some(shown) {
+    Winding.of(shown, sight.turned, sight.lingering)
+  } else {
+    none
+  }
+
   sums = blurrable_picture(edit frame, (edit pass) => {
     if world is some(shown) { @add_up_silk(edit pass, shot, shown) }
   })
@@ -64,7 +73,7 @@ pub fn Painter.draw(edit self, canvas: HTMLCanvasElement, sight: Sight, world: W
 
   cocoon = Cocoon { sums, worm, shot, tint: sight.tint, opened: sight.opened }
   ambience = @ambience(edit frame, cocoon, caterpillar)
-  table = @table(edit frame, shot, ambience, sight.faded)
+  table = @table(edit frame, shot, ambience, sight, winding)
   mapped = sight.mapped
   frame.render_to_screen(black, (edit pass) => {
     pass.camera = camera
@@ -80,6 +89,7 @@ pub fn Painter.draw(edit self, canvas: HTMLCanvasElement, sight: Sight, world: W
       map.draw_pressed(edit pass, shot)
     }
 
+    if winding is some(parts) { parts.draw_strands(edit pass, shot, sight.tint) }
     if sight.prospect is some(prospect) { draw_guides(edit pass, shot, prospect) }
   })
 }
@@ -126,19 +136,29 @@ fn Painter.ambience(self, edit frame: Frame, cocoon: Cocoon, caterpillar: Caterp
 }
 
 // All that's under the silk.
-fn Painter.table(self, edit frame: Frame, shot: Shot, ambience: Texture, faded: F32) -> Texture {
+fn Painter.table(
+  self,
+  edit frame: Frame,
+  shot: Shot,
+  ambience: Texture,
+  sight: Sight,
+  winding: Winding?,
+) -> Texture {
   frame.render_to_texture(frame.width, frame.height, transparent, (edit pass) => {
     pass.camera = shot.camera
     pass.fill(pixel => cloth_color(pixel.position_2d(), shot))
     @props.draw_floors(edit pass, shot)
     pass.fill_with_alpha(:alpha, pixel => black.with_alpha(ambience.sample(pixel.uv).a * 0.75))
     @props.draw(edit pass, shot)
+    faded = sight.faded
     if faded > 0 {
       pass.fill_with_alpha(
         :alpha,
         pixel => cloth_color(pixel.position_2d(), shot).with_alpha(faded * 0.8),
       )
     }
+
+    if winding is some(parts) { parts.draw_reel_and_heap(edit pass, shot, sight.tint) }
   })
 }
 

@@ -6,6 +6,7 @@ import ../rules/thread { Thread }
 import ../worm/spinning { bends_per_eight }
 import ./curve { curve_through }
 import ./light { Shot }
+import ./line { Edge }
 
 // The thread is sent up in reels of this many bends, so that only the last has to be sent again.
 const reel_size = 4096
@@ -49,9 +50,6 @@ fn gauge_at(bend: Int, first_eight: Int) -> F32 {
 
 // A place on the thread. `behind` is how many bends it is from the tip.
 pub data Fiber { at: Vec3, heading: Vec3, gauge: F32, behind: F32 }
-
-// What's blended across the ribbon. `side` runs from -1 at one edge to 1 at the other.
-data Edge { color: Rgba, side: F32 }
 
 // Draws the thread from bend `from` to bend `to`, which needn't be whole. A pixel gets the fiber's
 // color, scaled by how much of the pixel the thread covers.

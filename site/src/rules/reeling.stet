@@ -140,7 +140,12 @@ spec fn on_reel(length: Length, off: Silk) -> Int {
 fn Reeling.flow_at(self, off: Silk) -> Flow {
   if off == @end { return :ended }
   if off < @scaffold { return :scaffold }
-  if @lengths.any(length => length.from <= off < length.to) { :to_reel } else { :to_waste }
+  if @is_reeled_at(off) { :to_reel } else { :to_waste }
+}
+
+// Whether the silk that's just after this place goes to the reel.
+pub fn Reeling.is_reeled_at(self, place: Int) -> Bool {
+  @lengths.any(length => length.from <= place < length.to)
 }
 
 // No reeled length has any of the scaffold in it, or a pressed bend of the thread between its ends.
