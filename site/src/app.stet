@@ -2,7 +2,10 @@
 import browser
 import gpu
 import graphics
+import page
+import shading { vec2 }
 import widgets/tooltips
+import ./bench { Controls }
 import ./body { Body }
 import ./breed { tint_of }
 import ./controls/keys { Help }
@@ -55,11 +58,26 @@ task play {
       player.stand_by(studio.scene.worm is not none)
     }
 
+    if player.is_reeling and world is some(shown) and measure_controls() is some(controls) {
+      viewer.frame_reeling(shown.worm.site.center(), controls)
+    }
+
     viewer.glide(world.map(shown => shown.focus().xy()), F32(seconds))
     viewer.fade(F32(seconds))
     viewer.turn_reel(F32(seconds))
     graphics.resize_to_display(canvas, most_pixels)
     painter.draw(canvas, sight_of(world, F32(now / 1000)), world)
+  }
+}
+
+fn measure_controls() -> Controls? {
+  (window, footer) = (try page.rect("canvas"), try page.rect(".overlay > footer"))
+  (caption, toolbar) = (try page.rect(".caption"), try page.rect(".toolbar"))
+  Controls {
+    window: vec2(F32(window.width), F32(window.height)),
+    caption: vec2(F32(caption.x + caption.width), F32(caption.y + caption.height)),
+    toolbar: vec2(F32(toolbar.x + toolbar.width), F32(toolbar.y + toolbar.height)),
+    footer: F32(footer.y),
   }
 }
 

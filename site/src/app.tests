@@ -1,9 +1,13 @@
-import shading { Vec2, direction }
-import test_tabs { BrowserTab, TestColor, becomes_true, css, open_blank_tab, open_tab, wait }
+import shading { Camera2d, Vec2, direction, vec2 }
+import test_tabs {
+  BoundingBox, BrowserTab, TestColor, becomes_true, css, open_blank_tab, open_tab, wait,
+}
+import ./bench { Controls, heap_place, reel_place }
 import ./playhead { silk_at_notch }
 import ./report { Report }
 import ./scene { Example }
 import ./style { contrast }
+import ./world { reeled }
 
 with test_tabs
 
@@ -23,9 +27,9 @@ fn show_table(tab: BrowserTab) -> BrowserTab {
   tab
 }
 
-fn draw(tab: BrowserTab) {
+fn draw(tab: BrowserTab, time: Duration = 300ms) {
   tab.set_gpu_drawing(true)
-  wait(300ms)
+  wait(time)
   tab.set_gpu_drawing(false)
 }
 
@@ -922,4 +926,164 @@ test "each cocoon is compared with the last that was reeled to its end, by scrub
   tab.click("Reel")
   wait(200ms)
   expect [status(tab)] + figures(tab) == spun and tab.is_visible("Play again")
+}
+
+// A reeling on the page. Its places are in millimeters from the cocoon's center.
+data Bench { tab: BrowserTab, window: Vec2, camera: Camera2d }
+
+// Lets the view settle, and draws one frame.
+fn look_at_bench(tab: BrowserTab) -> Bench {
+  wait(3s)
+  draw(tab, time: 100ms)
+  corners = ["canvas", ".caption", ".toolbar"]
+    .map(selector => tab.bounding_box(css(selector)))
+    .map(box => vec2(F32(box.x + box.width), F32(box.y + box.height)))
+  footer = F32(tab.bounding_box(css(".overlay > footer")).y)
+  controls = Controls { window: corners[0], caption: corners[1], toolbar: corners[2], footer }
+  Bench { tab, window: corners[0], camera: controls.lens_on(vec2(0, 0)).camera(corners[0]) }
+}
+
+// The color at a place, which has to be in the window and under none of the controls.
+fn Bench.color(self, place: Vec2) -> TestColor {
+  pixel = (place - @camera.top_left) / @camera.size * @window
+  expect 0 < pixel.x < @window.x and 0 < pixel.y < @window.y
+  @tab.color_at(css("canvas"), F64(pixel.x), F64(pixel.y))
+}
+
+fn Bench.ring(self, center: Vec2, radius: F32) -> List<TestColor> {
+  List.filled_by(24, k => @color(center + direction(F32(k) * 0.2618) * radius))
+}
+
+fn Bench.line(self, from: Vec2, to: Vec2, count: Size) -> List<TestColor> {
+  List.filled_by(count, k => @color(from.mix(to, F32(k) / F32(count))))
+}
+
+fn Bench.is_clear_of_controls(self) -> Bool {
+  (first, last) = (
+    (vec2(-21, -27) - @camera.top_left) / @camera.size * @window,
+    (vec2(55, 32) - @camera.top_left) / @camera.size * @window,
+  )
+  box = BoundingBox {
+    x: F64(first.x),
+    y: F64(first.y),
+    width: F64(last.x - first.x),
+    height: F64(last.y - first.y),
+  }
+
+  @tab.bounding_boxes(css(".panel, .hint, .caption"))
+    .all(control => not control.overlaps(box) and control.x + control.width <= @window.x)
+}
+
+fn is_silk(color: TestColor) -> Bool { color.r > 130 and color.g > 110 and color.r > color.b }
+
+fn brightness(colors: [TestColor]) -> Int { colors.sum(color => color.g) / colors.size }
+
+test "on a desk or a phone, the cocoon thins to its pupa while the reel fills and the heap grows" {
+  set_time_limit(12m)
+  tab = open_table()
+  (across, down) = each((1100, 720), (390, 700))
+  tab.resize(across, down)
+  reel(tab)
+  reel_to(tab, 10)
+  reel_to(tab, 0)
+  var bench = look_at_bench(tab)
+  whole = brightness(bench.ring(vec2(0, 0), 7))
+  expect bench.line(vec2(-15, -17), vec2(5, -17), 90).count(color => color.r > 75) >= 4
+  expect bench.ring(reel_place, 7).count(is_golden) == 0
+    and bench.ring(heap_place, 2).count(is_silk) <= 1  // That's the strand.
+
+  reel_to(tab, 800)
+  bench = look_at_bench(tab)
+  expect bench.is_clear_of_controls()
+  expect bench.line(vec2(-15, -17), vec2(5, -17), 90).count(color => color.r > 75) == 0
+  expect brightness(bench.ring(vec2(0, 0), 7)) < whole
+  expect bench.line(vec2(22, -20), vec2(22, -8), 100).any(is_silk)
+  expect bench.ring(reel_place, 8.5).count(is_golden) >= 12
+  expect bench.ring(reel_place, 11.2).count(is_golden) <= 1  // That's the strand.
+
+  reel_to(tab, 1000)
+  bench = look_at_bench(tab)
+  expect brightness(bench.ring(vec2(0, 0), 7)) < whole * 2 / 3
+  expect bench.ring(vec2(0, 0), 2).count(color => color.r > color.b + 50 and color.g < 160) >= 16
+  expect bench.ring(reel_place, 11.2).count(is_golden) >= 12
+  expect bench.ring(heap_place, 1.5).count(is_silk) >= 12
+    and bench.ring(heap_place, 5).count(is_silk) == 0
+
+  load(tab, "Narrow cell")
+  reel(tab)
+  reel_to(tab, 1000)
+  bench = look_at_bench(tab)
+  expect bench.is_clear_of_controls() and bench.ring(heap_place, 5).count(is_silk) >= 6
+}
+
+fn is_white(color: TestColor) -> Bool { min(min(color.r, color.g), color.b) > 240 }
+
+test "Wall marks where the narrow cell pressed its cocoon, and shows the thickness that's left" {
+  set_time_limit(12m)
+  tab = open_table()
+  load(tab, "Narrow cell")
+  tab.click("Wall")
+  reel(tab)
+  tab.click("Pause")
+  var bench = look_at_bench(tab)
+  expect tab.is_visible("Blue is thin and red is thick. White marks where the shell was pressed.")
+  expect bench.ring(vec2(0, 0), 5).all(color => color.r > color.b + 60)
+  for side in [F32(-1), 1] {
+    expect bench.line(vec2(-6, 9.5 * side), vec2(6, 9.5 * side), 12).all(is_white)
+    expect not bench.line(vec2(14 * side, 0), vec2(22 * side, 0), 16).any(is_white)
+    expect not bench.line(vec2(24.5 * side, -9), vec2(24.5 * side, 9), 18).any(is_white)
+  }
+
+  reel_to(tab, 1000)
+  bench = look_at_bench(tab)
+
+  // The strand may cross this ring twice.
+  expect bench.ring(vec2(0, 0), 5).count(color => color.b > color.r + 30) >= 22
+  expect is_white(bench.color(vec2(0, 9.5)))
+}
+
+test "the reel turns and has silk of the chosen color, the supports fade, and Inside still works" {
+  set_time_limit(12m)
+  tab = open_table()
+  tab.click("Color of the silk")
+  tab.click("Leaf green")
+  reel(tab)
+  reel_to(tab, 600)
+  var bench = look_at_bench(tab)
+  (arms, shell) = (bench.ring(reel_place, 12), bench.ring(vec2(0, 0), 2))
+  expect bench.ring(reel_place, 7.6).count(is_green) >= 8
+
+  // This is the middle of the thickest twig.
+  expect 30 < bench.color(vec2(-18, 16)).r < 85
+
+  tab.click("Inside")
+  tab.click("Play")
+  wait(100ms)
+  tab.click("Pause")
+  bench = look_at_bench(tab)
+  expect bench.ring(reel_place, 12).map(is_brown) != arms.map(is_brown)
+  expect brightness(bench.ring(vec2(0, 0), 2)) < brightness(shell) - 20
+}
+
+test "a close-up follows the place where the thread leaves, and a break is seen there" {
+  set_time_limit(12m)
+  tab = open_table()
+  tab.click("Close up")
+  reel(tab)
+
+  // The fork's first length has just broken, at the twig that the cocoon lies on.
+  reel_to(tab, 342)
+  wait(8s)
+  draw(tab, time: 100ms)
+  world = reeled_fork_at(342)
+  broken =
+    world.reeling?.pressed.last_where(bend => bend.spent <= world.off) else panic("it has broken")
+  spark = (broken.at.mm() - world.focus()).xy() * 15
+  expect is_white(tab.color_at(css("canvas"), 320 + F64(spark.x), 240 + F64(spark.y)))
+}
+
+fn reeled_fork_at(notch: Int) -> World {
+  var world = reeled(:fork)
+  world.reel(silk_at_notch(notch))
+  world
 }

@@ -1,7 +1,7 @@
 // The state of looking: where the lens is, and how the silk is shown.
 import math { tau }
 import shading { Vec2, vec2 }
-import ./bench { peg_radius }
+import ./bench { Controls, peg_radius }
 import ./breed { Breed }
 import ./lens { Lens }
 import ./player
@@ -35,9 +35,12 @@ pub var faded: F32 = 0
 pub var turned: F32 = 0
 var wound = 0
 
+// The room that the controls have taken during this reeling.
+var controls: Controls? = none
+
 live home = Aim.home(Lens.on(studio.scene.subject()))
 pub live is_close_up = @aim == :head
-pub live is_home = @aim == @home
+pub live is_home = @aim == @home or player.is_reeling and @aim is :home(_)
 
 // A scene that was kept from an earlier visit may be anywhere on the table.
 task open_on_the_scene {
@@ -52,6 +55,21 @@ pub fn toggle_close_up() {
 pub fn show(chosen: Showing) { @showing = chosen }
 pub fn choose_breed(chosen: Breed) { @breed = chosen }
 pub fn go_home() { @aim = @home }
+
+// Starting to reel, or putting the cocoon back, brings it into view.
+pub fn toggle_reeling() {
+  if player.why_not_reel is not none { return }
+  player.toggle_reeling()
+  @controls = none
+  if not @is_close_up { go_home() }
+}
+
+// While a cocoon is reeled, home has the reel and the heap in it too.
+pub fn frame_reeling(cocoon: Vec2, measured: Controls) {
+  taken = measured.joined(@controls else measured)
+  @controls = taken
+  if @aim is :home(_) { @aim = :home(taken.lens_on(cocoon)) }
+}
 
 pub fn drag(from: Vec2, to: Vec2, magnify: F32, window: Vec2) {
   @lens = @lens.dragged(from, to, magnify, window, studio.scene.subject())

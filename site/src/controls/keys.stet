@@ -102,7 +102,7 @@ pub fn press(event: KeyEvent) {
     :back => player.step_by(-step)
     :forward => player.step_by(step)
     :slow => player.toggle_slow()
-    :reel => if not event.repeat { player.toggle_reeling() }
+    :reel => if not event.repeat { viewer.toggle_reeling() }
     :tool(tool) => {
       studio.choose(tool)
       Window.focus(mark.table_id)

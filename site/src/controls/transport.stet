@@ -3,6 +3,7 @@ import icons { Icon }
 import ../player
 import ../playhead { notch_of, notches, silk_at_notch }
 import ../report { meters }
+import ../viewer
 
 pub view Transport() {
   live is_moving = player.is_playing and not player.is_finished
@@ -56,7 +57,7 @@ pub view Transport() {
           }
       }
       disabled={player.why_not_reel is not none}
-      on.click={player.toggle_reeling()}
+      on.click={viewer.toggle_reeling()}
     >
       <Icon name={icons.spool}/>"Reel"
     </button>
