@@ -113,15 +113,25 @@ pub fn Reeling.tally(self, off: Silk) -> Tally {
   claim result.lengths == @lengths.count(length => on_reel(length, off) > 0)
   claim (result.flow == :to_reel) == @lengths.any(length => length.from <= off < length.to)
   claim (result.flow == :ended) == (off == @end)
+  claim never panics
 
-  wound = @lengths.map(length => max(min(off, length.to) - length.from, 0))
-  reeled = wound.sum()
+  var reeled = 0, longest = 0, begun = 0
+  for k, length in @lengths {
+    // No silk is counted twice, so the waste is never negative.
+    invariant 0 <= reeled <= if k == 0 { 0 } else { min(off, @lengths[k - 1].to) }
+
+    wound = max(min(off, length.to) - length.from, 0)
+    reeled += wound
+    longest = max(longest, wound)
+    if wound > 0 { begun += 1 }
+  }
+
   Tally {
     reeled,
     waste: off - reeled,
     left: @spent - off,
-    longest: wound.max() else 0,
-    lengths: wound.count(part => part > 0),
+    longest,
+    lengths: begun,
     flow: @flow_at(off),
   }
 }
