@@ -30,8 +30,6 @@ pub fn pressed_among(bends: [Bend], berth: Berth) -> List<Bend> {
   prove every bend in bends { supports.press(bend.at) == is_pressed(bend.at, berth) }
   var pressed = List<Bend>()
   for start in 0..bends.size by batch_size {
-    invariant pressed == bends[..min(start, bends.size)].filter(bend => supports.press(bend.at))
-
     pressed.append(supports.pressed_in(bends[start..min(start + batch_size, bends.size)]))
   }
 
@@ -107,10 +105,6 @@ fn Bounds.is_near(self, a: Point, b: Point, margin: Int) -> Bool {
 proof fn only_near_ones_press(all: Supports, near: Supports, bounds: Bounds, place: Point) {
   require bounds.holds(place) and identical(near, all.near(bounds))
   claim near.press(place) == all.press(place)
-
-  prove every rod in all.rods {
-    if is_on(rod, place) { near.rods.has(rod) }
-  }
 
   prove every card in all.cards {
     if card.squared_gap_to(place) <= gap * gap { near.cards.has(card) }

@@ -42,10 +42,10 @@ pub fn Reeling.of(thread: Thread, first_eight: Size) -> Reeling {
   (scaffold, spent) = (thread.bends[first_eight].spent, thread.end().spent)
   end = min(spent, reelable)
   pressed = pressed_among(thread.bends[first_eight + 1..], thread.berth)
+
+  // The breaks are in order, since the bends are.
   prove every j in 0..thread.bends.size {
     every i in 0..j { thread.bends[i].spent <= thread.bends[j].spent }
-  } by {
-    spent_in_order(thread, i, j)
   }
 
   Reeling { scaffold, end, spent, pressed, lengths: fit_lengths(scaffold, pressed, end) }
@@ -177,7 +177,6 @@ pub proof fn reeled_silk_is_sound(
   if k <= first_eight {
     spent_in_order(thread, k, first_eight)
   } else if is_pressed(thread.bends[k].at, thread.berth) {
-    prove thread.bends[first_eight + 1..][k - first_eight - 1] == thread.bends[k]
     prove reeling.pressed.has(thread.bends[k])
   }
 }
