@@ -23,7 +23,7 @@ The supports lie in a plane, and everything is drawn flat. Silk also has a lift 
 - Silk may pass through a twig. Only boxes stop it.
 - A worm settles only where it has room to curl up: a circle 16 mm across that no box's wall enters. A wall is 3 mm thick with square ends, and twigs don't count. It may crawl to such room in a straight line, at most 42 mm and through no wall. If it finds none, it doesn't begin, and the status line and the forecast say so.
 - Where no wall stops a sheet, its edge is loose and rounded. It doesn't wrap round a wall.
-- A scene that comes back, by a reload, Undo or Redo, has the same thread as before. Undo plays on from where the worm was. Redo does too, but stays paused if it was left paused. A new change leaves nothing to redo.
+- A scene that comes back, by a reload, Undo or Redo, has the same thread as before. While spinning, Undo plays on from where the worm was. Redo does too, but stays paused if it was left paused. A new change leaves nothing to redo.
 - Only the supports and the worm's place are kept. The page opens 17.8 m along the thread, with nothing to undo, and on the Mulberry fork if no scene is kept or it can't be read. Each tab has its own table, and the one that changed last is kept. A hint says so if the browser won't keep it.
 - The mark shows while the keys are being used on the table, and the view follows it. Leaving the table, or pressing on it with a pointer, drops a support that was begun at the mark.
 
@@ -36,7 +36,7 @@ Of reeling:
 - It plays in under a minute, from a worm's pace, which is also what Slow keeps to. The slider keeps its scale, and stops at 570 m.
 - The result is compared with that of the latest different scene whose reeling has got to its end since the page opened, by playing, scrubbing, Undo or Redo. Scenes are the same if their supports and the worm's place are. The difference is taken before rounding.
 - Any change to the scene ends the reeling. Undo and Redo bring it back at the same place, and both leave it paused if it was paused. A reload opens on spinning.
-- Starting to reel brings the cocoon, the reel and the heap into view, clear of the controls, unless Close up is on. The strand runs to the heap while silk is going to waste.
+- Starting to reel brings the cocoon, the reel and the heap into view, clear of the controls, unless Close up is on. Putting the cocoon back returns to the whole scene, but a change to the scene leaves the view where it is. The strand runs to the heap while silk is going to waste.
 - Wall's colors then go by the thickest patch of the whole cocoon, so it turns from red to blue as it thins. Its marks stay after the pressed silk has come off.
 
 ### Proved
@@ -68,6 +68,13 @@ Of scrubbing, and the end of the work:
 - A scene has the same thread however it's scrubbed. The mark is where it was asked to be, unless the thread ends sooner, or the worm is still catching up by at least 15 m a frame.
 - The worm never loops forever. It stops just when it has under 25 mm of silk left, or has given up after too many moves that got nowhere. The page says "finished" only in the first case, and says that it's stuck in the second. It never calls a sheet an oval, or an oval a sheet.
 
+Of reeling:
+
+- What's reeled is the worm's own finished thread, and reeling doesn't change it.
+- The breaks are just the pressed bends after the scaffold, with none missed. For a twig, that's 0.25 mm beyond its radius from its axis. The distance to a box's wall, and that the scaffold ends at the first figure eight, are only tested.
+- A length goes to the reel just when it's at least 10 m long, and runs from the scaffold's end or a break to the next break or the end of the reeling. So it has no scaffold in it, and no pressed bend between its ends. No two overlap.
+- At every moment, Reeled, Waste and Left add up to exactly the silk that the worm spent, and none is negative. Reeled is as much of those lengths as has come off, and Longest is the most of any one. They depend only on the thread and on how much has come off. Turning them into text and a picture is only tested.
+
 The proofs are of calls that return, so they don't rule out a panic. The indexes and sums that the compiler can't prove safe are checked at run time.
 
 ### Only tested
@@ -85,8 +92,10 @@ The proofs are of calls that return, so they don't rule out a panic. The indexes
 - The tip, the figures and the chosen patch are the same however a moment was reached. The body's pose isn't, since it trails after the head.
 - No scene is known to make a worm give up. So "It can't get any farther here" is tested with a worm that the test shuts in, and not on the page.
 - A generated scene reads back exactly from the text that's kept. On the page, the figures are the same after a reload that follows each kind of change, and after Undo and Redo.
+- The reeling's figures and status are read off the page for the fork, the narrow cell and the crossed twigs, and so are the comparison, Undo, Redo and a reload. Over the first 7 m of generated scenes, the pressed bends are those that a separate measurement finds.
+- The cocoon, the reel and the heap are clear of the controls on the page at 1100 by 720 and 390 by 700 pixels. Other windows are tested with controls of a typical size.
 - The status line, the figures, their labels and the hints have a contrast of at least 4.5 to 1 over any color. That's worked out from the style sheet.
-- The controls, the keys and the picture. Page tests run the shaders, and look for the cloth, twigs, leaves, boxes, scaffold, worm, oval, sheet, pupa and map. The picture rounds the thread and the body into curves, so the thread is a little longer than the figure says.
+- The controls, the keys and the picture. Page tests run the shaders, and look for the cloth, twigs, leaves, boxes, scaffold, worm, oval, sheet, pupa, map, reel, heap, strand, a break and the pressed places. The picture rounds the thread and the body into curves, so the thread is a little longer than the figure says.
 
 Its frame rate hasn't been measured on a real GPU, and it has only been run in Chromium.
 
@@ -96,9 +105,10 @@ It's all in site/src.
 
 | | |
 |-|-|
-| rules/ | The thread, the supports, the worm's room, the wall and the worm's course, in whole numbers, with their claims |
+| rules/ | The thread, the supports, the worm's room, the wall, the worm's course and the reeling, in whole numbers, with their claims |
 | worm/ | How the worm surveys, rigs and spins. It only proposes moves |
 | world, body, playhead, report | The moment that's shown, and the worm's body at that moment |
+| bench, results | Where the reel and the heap stand, and what earlier cocoons gave |
 | picture/ | The shaders. painter.stet puts a frame together |
 | studio, player, viewer, controls/ | The page's state and its controls |
 | kept | A scene as the browser keeps it. Its layout is recorded in saved/, at the project's top |

@@ -45,10 +45,12 @@ pub fn set_reeling(reels: Bool) {
   @tally = none
 }
 
-pub fn toggle_reeling() {
-  if @why_not_reel is not none { return }
+// Returns false if there's no cocoon that can be reeled.
+pub fn toggle_reeling() -> Bool {
+  if @why_not_reel is not none { return false }
   set_reeling(not @is_reeling)
   if @is_reeling { start_over() } else { scrub_to(supply) }
+  true
 }
 
 pub fn play_from(spent: Silk) {

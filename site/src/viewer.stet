@@ -58,8 +58,7 @@ pub fn go_home() { @aim = @home }
 
 // Starting to reel, or putting the cocoon back, brings it into view.
 pub fn toggle_reeling() {
-  if player.why_not_reel is not none { return }
-  player.toggle_reeling()
+  if not player.toggle_reeling() { return }
   @controls = none
   if not @is_close_up { go_home() }
 }

@@ -94,7 +94,7 @@ fn first_eight(worm: Worm) -> Size { worm.spinner?.first_bend else worm.thread.b
 
 // It's none unless the cocoon is being reeled.
 pub fn World.tally(self) -> Tally? {
-  claim (result is none) == (@reeling is none)
+  claim if @reeling is some(reeling) { result == reeling.tally(@off) } else { result is none }
   claim if result is some(tally) {
     tally.reeled + tally.waste == @off and @off + tally.left == @worm.thread.end().spent
   }

@@ -43,8 +43,8 @@ pub fn Winding.of(world: World, turned: F32, lingering: F32) -> Winding? {
   ]
 
   // The broken end of a length springs back to the reel, and hangs there until the next is begun.
-  if reeling.lengths.last_where(length => length.to <= off and length.to < reeling.end)
-        is some(length)
+  last_length = reeling.lengths.last_where(length => length.to <= min(off, reeling.end - 1))
+  if last_length is some(length)
       and last_break(reeling, length.to, off, lingering) is some(broken)
       and (broken.age < 1 or not is_to_reel) {
     strands.push(broken.loose_end(reel.meeting(center), 10))
