@@ -150,11 +150,13 @@ fn Painter.table(
     @props.draw_floors(edit pass, shot)
     pass.fill_with_alpha(:alpha, pixel => black.with_alpha(ambience.sample(pixel.uv).a * 0.75))
     @props.draw(edit pass, shot)
-    faded = sight.faded
+
+    // The map dims everything, and the supports have to show beside its marks.
+    faded = sight.faded * (0.8 - sight.mapped * 0.35)
     if faded > 0 {
       pass.fill_with_alpha(
         :alpha,
-        pixel => cloth_color(pixel.position_2d(), shot).with_alpha(faded * 0.8),
+        pixel => cloth_color(pixel.position_2d(), shot).with_alpha(faded),
       )
     }
 

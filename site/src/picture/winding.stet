@@ -3,7 +3,7 @@
 import gpu
 import graphics { RenderPass }
 import math { pi }
-import shading { Quad, Vec2, exp, sin, smoothstep, vec2, white }
+import shading { Quad, Vec2, black, exp, sin, smoothstep, vec2, white }
 import ../bench { heap_place, reel_place, skein_thickness }
 import ../breed { Tint }
 import ../rules/reeling { Reeling }
@@ -89,15 +89,12 @@ pub fn Winding.draw_reel_and_heap(self, edit pass: RenderPass, shot: Shot, tint:
 }
 
 pub fn Winding.draw_strands(self, edit pass: RenderPass, shot: Shot, tint: Tint) {
-  for strand in @strands {
-    draw_line(
-      edit pass,
-      shot,
-      48,
-      max(shot.pixel * 1.2, 0.08),
-      along => strand.place(along / 48),
-      _ => tint.pale.opaque(),
-    )
+  // A strand has dark edges, or it would be lost against the cocoon.
+  gauge = max(shot.pixel * 1.2, 0.08)
+  for (width, color) in [(gauge * 2.4, black.with_alpha(0.75)), (gauge, tint.pale.opaque())] {
+    for strand in @strands {
+      draw_line(edit pass, shot, 48, width, along => strand.place(along / 48), _ => color)
+    }
   }
 
   pass.draw_quads(
