@@ -2,7 +2,8 @@
 
 A silkworm lays one thread, 600 m long, in whatever space you give it. It ties a loose scaffold to what it can reach, and then swings its head in figure eights, always working toward the thinnest part of the wall. About 29,000 eights build up into a glowing oval, or a flat sheet if the supports won't allow one. It starts at about a real worm's pace, speeds up, and is done in under three minutes.
 
-- **Set the scene.** Drag to draw twigs or the corner of a box, and click to put the worm down. The Silkworm tool shows its reach, and the oval that it would spin, before you click. There are six scenes to start from. Any change has the worm begin again, and Undo and Redo bring the old work back. The scene is kept in this browser, so it's still there after a reload.
+- **Set the scene.** Drag to draw twigs or the corner of a box, and click to put the worm down. The Silkworm tool shows its reach, and the oval that it would spin, before you click. There are six scenes to start from. Any of that has the worm begin again, and Undo and Redo bring the old work back. The scene is kept in this browser, so it's still there after a reload.
+- **Take a support away.** Erase, or `E`, highlights the support that a click would take. If no silk is fastened to it yet, you keep your place.
 - **Follow the thread.** The slider scrubs from its first fastening to its end. Close up stays with the worm's head, and Slow keeps it to a pace that you can follow. Scroll or pinch to zoom, and Whole scene brings the worm's work back into view.
 - **Look in.** Inside leaves out the near wall, and Wall shows the thickness that the worm feels and the patch that it has chosen. The silk comes in four colors.
 - **Reel it.** Reel, or `R`, finishes an oval and takes its thread off again, onto a reel or a heap of waste. A cocoon that was pressed against its supports reels badly, and Wall marks where. The result is compared with the last cocoon's. Reel again puts the cocoon back.
@@ -35,9 +36,19 @@ Of reeling:
 - Reeled, Waste and Left always add up to the silk that the worm spent. Longest is the longest unbroken length on the reel so far. Reeling never changes the thread, and its figures are the same however a moment was reached.
 - It plays in under a minute, from a worm's pace, which is also what Slow keeps to. The slider keeps its scale, and stops at 570 m.
 - The result is compared with that of the latest different scene whose reeling has got to its end since the page opened, by playing, scrubbing, Undo or Redo. Scenes are the same if their supports and the worm's place are. The difference is taken before rounding.
-- Any change to the scene ends the reeling. Undo and Redo bring it back at the same place, and both leave it paused if it was paused. A reload opens on spinning.
+- Any change to the scene ends the reeling, except erasing a support that no silk is fastened to. Undo and Redo bring it back at the same place, and both leave it paused if it was paused. A reload opens on spinning.
 - Starting to reel brings the cocoon, the reel and the heap into view, clear of the controls, unless Close up is on. Putting the cocoon back returns to the whole scene, but a change to the scene leaves the view where it is. The strand runs to the heap while silk is going to waste.
 - Wall's colors then go by the thickest patch of the whole cocoon, so it turns from red to blue as it thins. Its marks stay after the pressed silk has come off.
+
+Of erasing:
+
+- It takes the support whose surface is nearest, within 3 mm. A wall's ends are square, and leaves and floors don't count. Of several that are equally near, or that the place is on or in, it takes the one drawn last.
+- It takes just the support that's highlighted, whole. The others, and the place where the worm was put, stay as they were. The highlight is of what's under the pointer now, even if the view or the scene has changed under it.
+- A click that erases nothing changes nothing. A drag or a pinch highlights nothing, and erases nothing.
+- The worm begins again if silk that's laid so far is fastened to that support. That goes by where the slider is, and the first fastening counts even at 0 m. While reeling, it goes by the whole cocoon. Silk that only presses on a support isn't fastened to it.
+- Otherwise the worm, or the reeling, carries on from the same length of thread, playing or paused as it was. Finished work is still finished, and a worm that couldn't begin has laid nothing, so it starts from 0 m.
+- A scene has only one thread, so the worm carries on along the new scene's. That's spun out of sight, while the old work stays on show, and takes its place within about 40 frames. It can differ if the worm had reckoned on that support. If it's then a sheet, a reeling ends, and the finished sheet is shown.
+- Each erasing is one step for Undo and Redo, and the view stays where it is. It makes a different scene, so a reeling that had got to its end is then compared with the one from before the erasing.
 
 ### Proved
 
