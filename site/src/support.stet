@@ -29,6 +29,18 @@ pub fn Support.limbs(self) -> List<Limb> {
 
 pub fn limbs_of(supports: [Support]) -> List<Limb> { supports.flat_map(support => support.limbs()) }
 
+// How far it is from its surface to a place, in micrometers. That's 0 on it or in it, and none for a
+// twig that goes nowhere.
+pub fn Support.gap_to(self, place: Vec2) -> Int? {
+  gaps = @limbs().map(limb => if limb.card() is some(wall) {
+    wall.squared_gap_to(Point.from_mm(Vec3.of(place, 0))).isqrt()
+  } else {
+    (max(limb.gap_to(place), 0) * F32(micrometers_per_mm)).round().to_int_clamped()
+  })
+
+  gaps.min()
+}
+
 // Cuts off each corner of a path, and keeps its ends.
 fn rounded(path: [Vec2]) -> List<Vec2> {
   var result = List<Vec2>()

@@ -1,0 +1,69 @@
+import shading { Vec3, vec2 }
+import ./ruler { gap }
+import ./scene { Example }
+import ./trials { Spot, Trial }
+
+fn target_in(example: Example, x: F32, y: F32) -> Size? {
+  target_at(example.scene().supports, vec2(x, y))
+}
+
+test "the eraser reaches 3 mm from a wall's face, its square end or its corner, and no farther" {
+  wall = [Support.corner(vec2(0, 0), vec2(20, 0))]
+  for place in [vec2(10, 4.5), vec2(-4.5, 0), vec2(23.3, -3.9)] {
+    expect target_at(wall, place) == 0 and target_at(wall, place * 1.002) is none
+  }
+}
+
+test "a twig is erased by its wood, and a box by its walls, and not by a leaf or the floor" {
+  expect target_in(:fork, -45, 30) == 3 and target_in(:fork, 40, -35.5) is none
+  expect target_in(:cell, 0, 15) == 0
+  expect target_in(:cell, 0, 16) is none and target_in(:cell, 0, 0) is none
+  expect target_at([:twig([vec2(1, 1)])], vec2(1, 1)) is none
+}
+
+test "the nearest surface wins over the nearest axis, and over a support that was drawn later" {
+  (wall, twig) = (Support.corner(vec2(-9, 0), vec2(9, 0)), Support.twig([vec2(-9, 6), vec2(0, 6)]))
+  expect target_at([wall, twig], vec2(0, 3.2)) == 0 and target_at([wall, twig], vec2(0, 3.5)) == 1
+  expect target_at([twig, wall], vec2(0, 3.2)) == 1 and target_at([twig, wall], vec2(0, 3.5)) == 0
+}
+
+test "in several supports, the last is taken, however deep the place is in another" {
+  expect target_in(:cell, 26, 11) == 1
+  thick = Support.twig([vec2(-10, 0), vec2(150, 0)])
+  thin = Support.twig([vec2(0.7, -9), vec2(0.7, 2)])
+  expect target_at([thick, thin], vec2(0, 0)) == 1 and target_at([thin, thick], vec2(0, 0)) == 1
+}
+
+// In millimeters. A wall is measured to the nearest place in its rectangle.
+fn measured_gap(support: Support, place: Vec2) -> F32 {
+  gaps = support.limbs().map(limb => if limb.is_card {
+    (place.max(limb.from.min(limb.to) - 1.5).min(limb.from.max(limb.to) + 1.5) - place).length()
+  } else {
+    max(gap(Vec3.of(place, 0), Vec3.of(limb.from, 0), Vec3.of(limb.to, 0)) - limb.radius, 0)
+  })
+
+  gaps.min() else F32.infinity()
+}
+
+test "in generated scenes, the target is the one that a separate measurement finds" (
+  trial: Trial,
+  row: Spot,
+) {
+  supports = trial.scene().supports
+  for column in -45..=45 {
+    place = trial.put() + vec2(F32(column), F32(row))
+    gaps = supports.map(support => measured_gap(support, place))
+    if target_at(supports, place) is some(chosen) {
+      expect gaps[chosen] < 3.002 and gaps.all(other => other > gaps[chosen] - 0.002)
+      expect gaps[chosen + 1..].all(later => later > 0)
+    } else {
+      expect gaps.all(other => other > 2.998)
+    }
+  }
+}
+
+test "erasing a support leaves the others in their order, and the worm where it was put" {
+  fork = Example.fork.scene()
+  expect without(fork, 1)
+    == Scene { supports: [0, 2, 3].map(k => fork.supports[k]), worm: vec2(1, -1) }
+}
