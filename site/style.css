@@ -44,7 +44,7 @@ canvas:focus-visible { outline: none; }
   box-shadow: 0 0 0 2px #080d1e, inset 0 0 0 1px #080d1e;
 }
 
-canvas.tool-twig, canvas.tool-corner { cursor: crosshair; }
+canvas.tool-twig, canvas.tool-corner, canvas.tool-erase { cursor: crosshair; }
 canvas.tool-move { cursor: grab; }
 .toolbar, .views { display: flex; align-items: center; gap: 2px; }
 .panel hr { align-self: stretch; margin: 6px 4px; border: 0; border-left: 1px solid rgb(255 255 255 / 0.14); }

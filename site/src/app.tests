@@ -1,11 +1,13 @@
+import json
 import shading { Camera2d, Vec2, direction, vec2 }
 import test_tabs {
   BoundingBox, BrowserTab, TestColor, becomes_true, css, open_blank_tab, open_tab, wait,
 }
 import ./bench { Controls, heap_place, reel_place }
+import ./kept { Kept }
 import ./playhead { silk_at_notch }
 import ./report { Report }
-import ./scene { Example }
+import ./scene { Example, Scene }
 import ./style { contrast }
 import ./world { reeled }
 
@@ -1086,4 +1088,121 @@ fn reeled_fork_at(notch: Int) -> World {
   var world = reeled(:fork)
   world.reel(silk_at_notch(notch))
   world
+}
+
+fn kept_scene(tab: BrowserTab) -> Scene {
+  json.decode<Kept>(tab.stored(:local, "scene") else panic("a scene is kept")).scene()
+}
+
+// An example with just these of its supports.
+fn part_of(example: Example, supports: [Int]) -> Scene {
+  whole = example.scene()
+  Scene { ..whole, supports: supports.map(k => whole.supports[k]) }
+}
+
+fn open_at_75_m(scene: Str) -> BrowserTab {
+  tab = open_table()
+  load(tab, scene)
+  scrub(tab, 500)
+  expect figures(tab)[0] == "75.0 m"
+  tab
+}
+
+fn reeled_to_the_end(tab: BrowserTab) -> Text {
+  reel(tab)
+  reel_to(tab, 1000)
+  status(tab)
+}
+
+test "with Erase, a click that's near no support, a drag and a pinch all change nothing" {
+  set_time_limit(12m)
+  tab = open_at_75_m("Narrow cell")
+  before = figures(tab)
+  tab.click("Erase")
+  drag(tab, [(0, 16)])
+  drag(tab, [(0, 0)])
+  drag(tab, [(-10, 11), (10, 11)])
+  drag(tab, [(-10, 11), (10, 11), (-10, 11)])
+  press_keys(tab, "e up enter")
+  (across, down) = pixel_of(0, 11)
+  tab.finger_down(css("canvas"), across, down)
+  tab.finger_down(css("canvas"), across + 60, down, finger: 2)
+  tab.finger_up()
+  tab.finger_up(finger: 2)
+  wait(300ms)
+  expect kept_scene(tab) == Example.cell.scene()
+  expect figures(tab) == before and tab.is_visible("Play")
+
+  tab.click("Undo")
+  expect kept_scene(tab) == Example.fork.scene() and tab.is_disabled("Undo")
+}
+
+test "a click near a wall erases its whole corner, which is one step and stays gone after a reload" {
+  set_time_limit(12m)
+  tab = open_at_75_m("Narrow cell")
+  tab.click("Erase")
+  drag(tab, [(0, 15)])
+  expect kept_scene(tab) == part_of(:cell, [1])
+  expect status(tab) == "Tying a scaffold to what it can reach." and tab.is_visible("Pause")
+  expect reeled_to_the_end(tab) == "Reeled 471.4 m in 5 lengths."
+
+  tab.click("Undo")
+  expect kept_scene(tab) == Example.cell.scene()
+  tab.click("Redo")
+  reload(tab)
+  expect reeled_to_the_end(tab) == "Reeled 471.4 m in 5 lengths."
+}
+
+test "by keys alone, the corner that was drawn last is erased where two overlap" {
+  set_time_limit(12m)
+  tab = open_at_75_m("Narrow cell")
+  press_keys(tab, "e {"shift+right ".repeat(3)}left left left left shift+down up up")
+  expect tab.is_visible("The mark is at 26, 11 mm.")
+  expect tab.is_visible("The arrows move the mark, and Enter erases the highlighted support.")
+  press_keys(tab, "enter")
+  expect kept_scene(tab) == part_of(:cell, [0])
+  expect reeled_to_the_end(tab) == "Reeled 468.9 m in 4 lengths."
+}
+
+test "a twig that's under way when Erase is chosen is still drawn, and erases nothing" {
+  set_time_limit(12m)
+  tab = open_table()
+  load(tab, "Lone twig")
+  point_at_mm(tab, 0, 1)
+  tab.pointer_down()
+  tab.press("e")
+  tab.pointer_up()
+  expect kept_scene(tab) == Example.lone_twig.scene()
+
+  press_keys(tab, "t shift+down enter shift+up e enter")
+  expect kept_scene(tab).supports
+    == Example.lone_twig.scene().supports + [:twig([vec2(0, 13), vec2(0, 3)])]
+}
+
+test "the hint explains Erase, beside Wall's legend too, and so does Help" {
+  set_time_limit(12m)
+  tab = open_table()
+  expect tab.texts(css(".toolbar .word")) == ["Twig", "Box", "Erase", "Silkworm", "Move"]
+  tab.press("e")
+  hint = "Click a twig or a box's wall to erase it."
+  expect tab.is_visible(hint)
+  tab.click("Wall")
+  expect tab.has_text(css(".hint"), "the thinnest of those. {hint}")
+  tab.press("?")
+  expect tab.is_visible("Erasing") and tab.is_visible("Erase a support")
+}
+
+test "all of the toolbar is in view at any width, beside the longest status and four figures" {
+  set_time_limit(12m)
+  tab = open_table()
+  _ = reeled_to_the_end(tab)
+  load(tab, "Narrow cell")
+  _ = reeled_to_the_end(tab)
+  for across in [360, 390, 761, 921, 1001, 1100] {
+    tab.resize(across, 700)
+    wait(200ms)
+    buttons = tab.bounding_boxes(css(".toolbar button"))
+    expect buttons.size == 9
+    expect buttons.all(box => box.x >= 0 and box.x + box.width <= F64(across) and box.width >= 24)
+  }
 }

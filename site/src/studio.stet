@@ -2,6 +2,7 @@
 import shading { Vec2 }
 import storage
 import extra/undo
+import ./erasing { without }
 import ./kept { Kept }
 import ./player
 import ./rules/thread { Silk }
@@ -14,6 +15,7 @@ import ./worm/survey { Prospect }
 pub table Tool | label: Str | hint: Str {
   twig         | "Twig"     | "Drag to draw a twig, and click to put the silkworm down."
   corner       | "Box"      | "Drag outward from where the box's corner should be."
+  erase        | "Erase"    | "Click a twig or a box's wall to erase it."
   worm         | "Silkworm" | "Click to put the silkworm down."
   move         | "Move"     | "Drag to look around, and scroll or pinch to zoom."
 }
@@ -104,6 +106,8 @@ fn return_to(version: Version, plays: Bool) {
 }
 
 pub fn put_worm(at: Vec2) { change_to(Scene { ..@scene, worm: at }) }
+
+pub fn erase(support: Size) { change_to(without(@scene, support)) }
 
 pub fn press(at: Vec2) {
   if @tool is :twig | :corner { @stroke = Stroke.begin(at, @tool == :corner) }

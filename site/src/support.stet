@@ -29,8 +29,8 @@ pub fn Support.limbs(self) -> List<Limb> {
 
 pub fn limbs_of(supports: [Support]) -> List<Limb> { supports.flat_map(support => support.limbs()) }
 
-// How far it is from its surface to a place, in micrometers. That's 0 on it or in it, and none for a
-// twig that goes nowhere.
+// How far it is from its surface to a place, in micrometers. That's 0 on it or in it, and none for
+// a twig that goes nowhere.
 pub fn Support.gap_to(self, place: Vec2) -> Int? {
   gaps = @limbs().map(limb => if limb.card() is some(wall) {
     wall.squared_gap_to(Point.from_mm(Vec3.of(place, 0))).isqrt()

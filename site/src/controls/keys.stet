@@ -42,6 +42,7 @@ const commands: List<Command<Action>> = [
   Command { id: :reel, label: "Reel the cocoon, or put it back", keys: "r" },
   Command { id: :tool(:twig), label: "Draw twigs", keys: "t" },
   Command { id: :tool(:corner), label: "Draw boxes", keys: "b" },
+  Command { id: :tool(:erase), label: "Erase a support", keys: "e" },
   Command { id: :tool(:worm), label: "Put the silkworm down", keys: "w" },
   Command { id: :tool(:move), label: "Move the table", keys: "m" },
   Command { id: :show(:silk), label: "See the silk", keys: "1" },
@@ -64,7 +65,7 @@ const table_commands: List<Command<Action>> = [
   Command { id: :move_mark(0, 10), label: "Mark 10 mm down", keys: "shift+down" },
   Command {
     id: :press_mark,
-    label: "Begin or finish a support, or put the worm down",
+    label: "Begin, finish or erase a support, or put the worm down",
     keys: "enter",
   },
   Command { id: :bend, label: "Bend the twig at the mark", keys: "space" },
@@ -143,6 +144,11 @@ pub view Help() {
       <p>
         "It closes an oval if there are supports around it and about 2 cm of room between them. "
         "Otherwise it lays a flat sheet. It begins again whenever you change the scene."
+      </p>
+      <h3>"Erasing"</h3>
+      <p>
+        "Erase highlights the nearest twig or box's corner within 3 mm, and a click takes all of it "
+        "away."
       </p>
       <h3>"Reeling"</h3>
       <p>

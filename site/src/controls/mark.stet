@@ -4,6 +4,7 @@ import shading { Vec2, vec2 }
 import ../lens { Lens }
 import ../studio
 import ../viewer
+import ./eraser
 
 pub const table_id = "table"
 
@@ -52,6 +53,8 @@ pub fn press() {
   if not is_in_sight() { return show() }
   if studio.is_drawing or studio.tool == :worm {
     studio.release(@place)
+  } else if studio.tool == :erase {
+    eraser.erase()
   } else {
     studio.press(@place)
   }
@@ -59,7 +62,7 @@ pub fn press() {
 
 pub fn bend() { studio.drag(@place) }
 
-fn is_in_sight() -> Bool { @is_shown and viewer.lens.shows(@place) }
+pub fn is_in_sight() -> Bool { @is_shown and viewer.lens.shows(@place) }
 
 // It's over the controls, so that they never hide it. The lens's span is the window's shorter side.
 pub view Mark() {

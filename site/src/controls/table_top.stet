@@ -4,6 +4,7 @@ import shading { Vec2, vec2 }
 import extra/gestures
 import ../studio
 import ../viewer
+import ./eraser
 import ./mark
 
 pub var canvas: HTMLCanvasElement? = none
@@ -25,9 +26,9 @@ tested claim if mark.is_shown { @pointers.count() == 0 }
 
 fn window_of(event: PointerEvent) -> Vec2 { vec2(F32(event.width), F32(event.height)) }
 
-fn place_of(event: PointerEvent) -> Vec2 {
-  viewer.lens.place_at(vec2(F32(event.x), F32(event.y)), window_of(event))
-}
+fn point_of(event: PointerEvent) -> Vec2 { vec2(F32(event.x), F32(event.y)) }
+
+fn place_of(event: PointerEvent) -> Vec2 { viewer.lens.place_at(point_of(event), window_of(event)) }
 
 // A stroke that's under way stays a stroke, whichever tool is chosen meanwhile.
 fn is_looking() -> Bool {
@@ -39,7 +40,13 @@ fn press(event: PointerEvent) {
   mark.hide()
   @pointers.press(event)
   @is_pinching = @pointers.count() > 1
-  if @is_pinching { studio.cancel() } else { studio.press(place_of(event)) }
+  if @is_pinching {
+    studio.cancel()
+    eraser.lift()
+  } else {
+    studio.press(place_of(event))
+    eraser.point_at(point_of(event), window_of(event))
+  }
 }
 
 fn move(event: PointerEvent) {
@@ -48,6 +55,9 @@ fn move(event: PointerEvent) {
   mark.hide()
   if @pointers.move(event) is some(motion) {
     if is_looking() { move_lens(motion, event) } else { studio.drag(place_of(event)) }
+    eraser.lift()
+  } else if not @is_pinching {
+    eraser.point_at(point_of(event), window_of(event))
   }
 
   if not is_looking() { studio.hover(place_of(event)) }
@@ -63,7 +73,10 @@ fn lift(event: PointerEvent) {
   (is_tap, was_looking) = (@pointers.lift(event), is_looking())
   if @pointers.count() == 0 { @is_pinching = false }
   if was_looking { return }
-  if is_tap {
+  if is_tap and studio.tool == :erase {
+    eraser.erase()
+    studio.cancel()
+  } else if is_tap {
     studio.cancel()
     studio.put_worm(place_of(event))
   } else {
@@ -75,6 +88,7 @@ fn interrupt(event: PointerEvent) {
   @pointers.cancel(event)
   if @pointers.count() == 0 { @is_pinching = false }
   studio.cancel()
+  eraser.lift()
 }
 
 pub view TableTop() {
@@ -90,7 +104,10 @@ pub view TableTop() {
     on.pointerup={lift(event)}
     on.pointercancel={interrupt(event)}
     on.wheel.prevent={move_lens(gestures.wheel(event, always_zooms: true), event)}
-    on.pointerleave={if not @is_held and not mark.is_shown { studio.cancel() }}
+    on.pointerleave={
+      eraser.lift()
+      if not @is_held and not mark.is_shown { studio.cancel() }
+    }
     on.focus={@has_focus = true}
     on.blur={
       @has_focus = false

@@ -16,6 +16,7 @@ pub view Toolbar() {
         match tool {
           :twig => <Icon name={icons.git_branch}/>
           :corner => <Icon name={icons.package_open}/>
+          :erase => <Icon name={icons.eraser}/>
           :worm => <Icon name={icons.worm}/>
           :move => <Icon name={icons.hand}/>
         }
@@ -53,6 +54,10 @@ pub view Toolbar() {
 }
 
 pub view Hint() {
+  live tool_hint = Text(
+    if mark.is_shown { hint_for_keys(studio.tool, studio.is_drawing) } else { studio.tool.hint }
+  )
+
   if studio.is_unkept {
     <p class="hint" role="alert">"This browser won't keep the scene, so a reload would lose it."</p>
   }
@@ -67,10 +72,11 @@ pub view Hint() {
       } else {
         "White marks where the shell was pressed."
       }
-    } else if mark.is_shown {
-      {hint_for_keys(studio.tool, studio.is_drawing)}
+
+      // Wall is where one finds the support to erase.
+      if studio.tool == :erase { " {@tool_hint}" }
     } else {
-      {studio.tool.hint}
+      {@tool_hint}
     }
   </p>
   if mark.is_shown {
@@ -85,6 +91,7 @@ table hint_for_keys(tool: Tool, is_drawing: Bool) -> Str {
   _       | true  => "Enter finishes it, and Escape drops it."
   :twig   | false => "The arrows move the mark, and Enter begins a twig there."
   :corner | false => "The arrows move the mark, and Enter begins a box's corner there."
+  :erase  | false => "The arrows move the mark, and Enter erases the highlighted support."
   :worm   | false => "The arrows move the mark, and Enter puts the silkworm there."
   :move   | false => "The arrows move the table, and + and - zoom."
 }
