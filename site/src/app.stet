@@ -8,6 +8,7 @@ import widgets/tooltips
 import ./bench { Controls }
 import ./body { Body }
 import ./breed { tint_of }
+import ./controls/eraser
 import ./controls/keys { Help }
 import ./controls/mark { Mark }
 import ./controls/table_top { TableTop }
@@ -94,6 +95,7 @@ fn sight_of(world: World?, time: F32) -> Sight {
     turned: viewer.turned,
     lingering: player.playhead.lingering(),
     supports: studio.supports,
+    highlighted: eraser.target.map(support => studio.scene.supports[support]),
     body: if stranded is some(put) { Body.lying_at(put, time: time) } else { world?.body },
     prospect: if studio.prospect is none {
       stranded.map(put => Prospect { put, site: none })

@@ -1206,3 +1206,113 @@ test "all of the toolbar is in view at any width, beside the longest status and 
     expect buttons.all(box => box.x >= 0 and box.x + box.width <= F64(across) and box.width >= 24)
   }
 }
+
+fn is_pink(color: TestColor) -> Bool { color.r > color.g + 30 and color.b > color.g + 10 }
+
+// Which of the fork's twigs are highlighted. These places are on their axes.
+fn highlighted_twigs(tab: BrowserTab, raised: F64 = 0) -> List<Int> {
+  draw(tab, time: 100ms)
+  places = [(-40.0, -8.5), (-14.5, -22.5), (29.0, -12.5), (-44.0, 29.5)]
+  [0, 1, 2, 3].filter(k => is_pink(color_at_mm(tab, places[k].0, places[k].1 - raised)))
+}
+
+test "the support that would go is highlighted, under the pointer or the mark, and not in a drag" {
+  set_time_limit(12m)
+  tab = open_table()
+  scrub(tab, 0)
+  point_at_mm(tab, 29, -12)
+  expect highlighted_twigs(tab) == []
+  tab.press("e")
+  expect highlighted_twigs(tab) == [2] and is_pink(color_at_mm(tab, 40, -35.5))
+  tab.pointer_down()
+  point_at_mm(tab, -27, 4)
+  expect highlighted_twigs(tab) == []
+  tab.pointer_up()
+  expect highlighted_twigs(tab) == [1]
+  tab.hover("Help")
+  expect highlighted_twigs(tab) == []
+
+  press_keys(tab, "shift+left shift+left shift+up shift+up")
+  expect highlighted_twigs(tab) == [1]
+  press_keys(tab, "shift+right")
+  expect highlighted_twigs(tab) == []
+}
+
+test "the highlight keeps up with a scene or a view that changes under a pointer that's still" {
+  set_time_limit(12m)
+  tab = open_table()
+  scrub(tab, 0)
+  tab.click("Erase")
+
+  // The second twig grows out of the bough here.
+  drag(tab, [(-24, 22.5)])
+  expect kept_scene(tab) == part_of(:fork, [0, 1, 2]) and highlighted_twigs(tab) == [1]
+  tab.press("ctrl+z")
+  expect highlighted_twigs(tab) == [3]
+
+  tab.click("Move")
+  drag(tab, [(0, 0), (20, 0)])
+  tab.click("Erase")
+  tab.click("Whole scene")
+  point_at_mm(tab, 29, -12)
+  wait(3s)
+  expect highlighted_twigs(tab) == [2]
+  tab.pointer_down()
+  tab.pointer_up()
+  expect kept_scene(tab) == part_of(:fork, [0, 1, 3])
+}
+
+test "erasing the bough that pressed the fork's cocoon gives a better one, and Undo brings it back" {
+  set_time_limit(12m)
+  tab = open_table()
+
+  // This holds the view before it can glide off to the reel, with the table raised by 10 mm.
+  tab.click("Move")
+  tab.click("Reel")
+  drag(tab, [(0, 10), (0, 0)])
+  scrub(tab, 1000)
+  expect status(tab) == "Reeled 541.2 m in 3 lengths."
+  tab.click("Erase")
+  point_at_mm(tab, -45, 20)
+  expect highlighted_twigs(tab, raised: 10) == [3]
+
+  drag(tab, [(-45, 20)])
+  expect kept_scene(tab) == part_of(:fork, [0, 1, 2])
+  expect status(tab) == "Tying a scaffold to what it can reach." and tab.is_visible("Pause")
+  draw(tab)
+  expect is_cloth(color_at_mm(tab, -44, 19.5)) and is_brown(color_at_mm(tab, 29, -22.5))
+  expect reeled_to_the_end(tab)
+    == "Reeled 564.9 m in 1 length. That's 23.7 m more than the last cocoon."
+
+  tab.click("Undo")
+  wait(5s)
+  expect kept_scene(tab) == Example.fork.scene()
+  expect status(tab) == "Reeled 541.2 m in 3 lengths. That's 23.7 m less than the last cocoon."
+}
+
+test "on a phone, a tap erases the lone twig and all the silk, and the worm stays" {
+  set_time_limit(12m)
+  tab = open_blank_tab()
+  tab.add_touch_screen()
+  load(show_table(tab), "Lone twig")
+  tab.resize(390, 700)
+  scrub(tab, 500)
+  for box in tab.bounding_boxes(css(".toolbar button")) {
+    expect box.x >= 0 and box.x + box.width <= 390 and box.y >= 0 and box.y + box.height <= 700
+  }
+
+  // There are 4.875 pixels to the millimeter, so this is (0, 1).
+  tab.tap("Erase")
+  tab.finger_down(css("canvas"), 195, 340.25)
+  tab.finger_up()
+  draw(tab)
+  expect kept_scene(tab) == part_of(:lone_twig, [])
+  expect status(tab) == "It has nothing within reach to tie to, or no room to work."
+  across = List.filled_by(40, k => tab.color_at(css("canvas"), 195, 260 + F64(k) * 4))
+  expect across.any(is_ivory) and across.count(is_cloth) >= 28
+
+  // A finger that has been lifted highlights nothing.
+  tab.tap("Undo")
+  draw(tab)
+  expect is_brown(tab.color_at(css("canvas"), 10, 394))
+}

@@ -81,6 +81,7 @@ fn lift(event: PointerEvent) {
     studio.put_worm(place_of(event))
   } else {
     studio.release(place_of(event))
+    eraser.point_at(point_of(event), window_of(event))
   }
 }
 

@@ -32,14 +32,17 @@ pub data Sight {
   turned: F32,
   lingering: F32,
   supports: List<Support>,
+  highlighted: Support?,
   body: Body?,
   prospect: Prospect?,
 }
 
 // A painter keeps one world's thread on the GPU, so a new world needs a new painter.
-pub type Painter { props: Props, strands: Strands }
+pub type Painter { props: Props, highlighted: Props, strands: Strands }
 
-pub fn Painter.new() -> Painter { Painter { props: Props.new([]), strands: Strands.new() } }
+pub fn Painter.new() -> Painter {
+  Painter { props: Props.new([]), highlighted: Props.new([]), strands: Strands.new() }
+}
 
 pub fn Painter.draw(edit self, canvas: HTMLCanvasElement, sight: Sight, world: World?) {
   @prepare(sight, world)
@@ -84,6 +87,9 @@ pub fn Painter.draw(edit self, canvas: HTMLCanvasElement, sight: Sight, world: W
     })
 
     if world is some(shown) { @draw_wet_silk(edit pass, cocoon, shown, sight.trail) }
+
+    // It's over the silk, which could hide it, and under Wall's marks, which say if it's to blame.
+    @highlighted.draw_highlighted(edit pass, shot)
     if wall_map is some(map) {
       map.draw_markers(edit pass, shot)
       map.draw_pressed(edit pass, shot)
@@ -97,6 +103,8 @@ pub fn Painter.draw(edit self, canvas: HTMLCanvasElement, sight: Sight, world: W
 // Sends the GPU whatever has changed since the last frame.
 fn Painter.prepare(edit self, sight: Sight, world: World?) {
   if @props.supports != sight.supports { @props = Props.new(sight.supports) }
+  highlighted: List<Support> = if sight.highlighted is some(support) { [support] } else { [] }
+  if @highlighted.supports != highlighted { @highlighted = Props.new(highlighted) }
   if world is some(shown) {
     @strands.wind(shown.worm.thread, shown.worm.spinner?.first_bend else Int.max_value())
   }

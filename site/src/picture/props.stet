@@ -1,11 +1,14 @@
 // Draws the supports, and their shadows.
 import gpu
 import graphics { RenderPass }
-import shading { Quad, black, smoothstep }
+import shading { Quad, Rgb, Rgba, black, rgb, smoothstep }
 import ../support { Limb, Support }
 import ./bark { Leaf, bark_color, leaves_on }
 import ./cardboard { Floor, wall_color }
 import ./light { Shot, shadow_fall }
+
+// No wood, card or silk is as strong a pink.
+const highlight: Rgb = rgb(1, 0.12, 0.5)
 
 pub type Props {
   pub readonly supports: List<Support>,
@@ -57,12 +60,32 @@ pub fn Props.draw_floors(self, edit pass: RenderPass, shot: Shot) {
   )
 }
 
-pub fn Props.draw(self, edit pass: RenderPass, shot: Shot) {
+pub fn Props.draw(self, edit pass: RenderPass, shot: Shot) { @draw_tinted(edit pass, shot, 0) }
+
+// They're tinted, and have a bright outline.
+pub fn Props.draw_highlighted(self, edit pass: RenderPass, shot: Shot) {
+  if @supports.is_empty() { return }
+  outline = shot.pixel * 3
+  pass.draw_quads(
+    @limbs,
+    :alpha,
+    limb => Quad.stroke(limb.from, limb.to, limb.radius + outline + shot.pixel),
+    (pixel, limb) => {
+      at = pixel.position_2d()
+      way = at - limb.nearest(at)
+      distance = if limb.is_card { max(way.x.abs(), way.y.abs()) } else { way.length() }
+      highlight.with_alpha(shot.coverage(distance - limb.radius - outline))
+    },
+  )
+  @draw_tinted(edit pass, shot, 0.3)
+}
+
+fn Props.draw_tinted(self, edit pass: RenderPass, shot: Shot, tint: F32) {
   pass.draw_quads(
     @leaves,
     :alpha,
     leaf => leaf.quad(),
-    (pixel, leaf) => leaf.color(pixel.uv, pixel.position_2d(), shot),
+    (pixel, leaf) => tinted(leaf.color(pixel.uv, pixel.position_2d(), shot), tint),
   )
   pass.draw_quads(
     @limbs,
@@ -70,7 +93,10 @@ pub fn Props.draw(self, edit pass: RenderPass, shot: Shot) {
     limb => Quad.stroke(limb.from, limb.to, limb.radius * 1.2 + shot.pixel),
     (pixel, limb) => {
       at = pixel.position_2d()
-      if limb.is_card { wall_color(limb, at, shot) } else { bark_color(limb, at, shot) }
+      color = if limb.is_card { wall_color(limb, at, shot) } else { bark_color(limb, at, shot) }
+      tinted(color, tint)
     },
   )
 }
+
+fn tinted(color: Rgba, tint: F32) -> Rgba { color.rgb().mix(highlight, tint).with_alpha(color.a) }
