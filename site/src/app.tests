@@ -9,6 +9,7 @@ import ./playhead { silk_at_notch }
 import ./report { Report }
 import ./scene { Example, Scene }
 import ./style { contrast }
+import ./trials { closed_box }
 import ./world { reeled }
 
 with test_tabs
@@ -1315,4 +1316,47 @@ test "on a phone, a tap erases the lone twig and all the silk, and the worm stay
   tab.tap("Undo")
   draw(tab)
   expect is_brown(tab.color_at(css("canvas"), 10, 394))
+}
+
+test "the worm begins again just if silk laid so far is tied to the support, or any when reeling" {
+  set_time_limit(12m)
+  tab = open_table()
+  tab.click("Erase")
+
+  // The thread is first tied to this twig 518 mm along, and the page opened far beyond that.
+  for (notch, thread) in [(95, "0.51 m"), (96, "0.01 m")] {
+    reel_to(tab, notch)
+    drag(tab, [(29, -12)])
+    expect kept_scene(tab) == part_of(:fork, [0, 1, 3])
+    expect figures(tab)[0] == thread and tab.is_visible(if notch == 95 { "Play" } else { "Pause" })
+    tab.click("Undo")
+  }
+
+  tab.click("Move")
+  tab.click("Reel")
+  drag(tab, [(0, 10), (0, 0)])
+  scrub(tab, 95)
+  tab.click("Erase")
+  drag(tab, [(29, -22)])
+  expect kept_scene(tab) == part_of(:fork, [0, 1, 3])
+  expect status(tab) == "Tying a scaffold to what it can reach." and figures(tab)[0] == "0.01 m"
+}
+
+fn open_on(scene: Scene) -> BrowserTab {
+  tab = open_blank_tab()
+  tab.store(:local, "scene", json.encode(Kept.of(scene)))
+  show_table(tab)
+}
+
+test "a worm that's let out of too small a box starts from its beginning, playing or paused" {
+  set_time_limit(12m)
+  tab = open_on(closed_box(6, 6).scene())
+  expect status(tab) == "It has nothing within reach to tie to, or no room to work."
+  is_paused = each(true, false)
+  if is_paused { reel_to(tab, 500) }
+  tab.click("Erase")
+  drag(tab, [(0, 6)])
+  expect status(tab) == "Tying a scaffold to what it can reach."
+  expect figures(tab)[0] == (if is_paused { "0.00 m" } else { "0.01 m" })
+  expect tab.is_visible("Play") == is_paused
 }

@@ -1,7 +1,9 @@
-// Which support the eraser takes, and what that leaves.
+// Which support the eraser takes, what that leaves, and whether any silk hangs on it.
 import shading { Vec2 }
+import ./rules/thread { Silk }
 import ./scene { Scene }
-import ./support { Support }
+import ./support { Support, limbs_of }
+import ./worm/worm { Worm }
 
 // The eraser reaches 3 mm.
 const reach = 3000
@@ -41,4 +43,17 @@ pub fn without(scene: Scene, erased: Size) -> Scene {
   var rest = copy scene
   _ = rest.supports.remove(erased)
   rest
+}
+
+// Whether any of the first `laid` of a worm's thread is fastened to one of the supports that it was
+// put among. Only the scaffold is tied to supports, so no more than that has to be spun.
+pub fn is_fastened(take worm: Worm, supports: [Support], support: Size, laid: Silk) -> Bool {
+  while worm.spinner is none and not worm.is_done and worm.thread.end().spent <= laid {
+    worm.work_until(worm.thread.end().spent + 1)
+  }
+
+  (first, end) = (limbs_of(supports[..support]).size, limbs_of(supports[..support + 1]).size)
+  worm.thread.bends.any(
+    bend => bend.spent <= laid and bend.hold is :support(rod) and first <= rod < end
+  )
 }

@@ -67,3 +67,20 @@ test "erasing a support leaves the others in their order, and the worm where it 
   expect without(fork, 1)
     == Scene { supports: [0, 2, 3].map(k => fork.supports[k]), worm: vec2(1, -1) }
 }
+
+test "a support has silk on it from the very place where the thread is first tied to it" (
+  trial: Trial,
+) {
+  set_time_limit(6m)
+  (settled, spun) = (trial.spun(0) else return, trial.spun(9) else return)
+  supports = trial.scene().supports
+  var owners = List<Int>()
+  for k, support in supports { owners.grow_by(support.limbs().size, k) }
+  for k in 0..min(supports.size, 4) {
+    tie = spun.thread.bends.first_where(bend => bend.hold is :support(rod) and owners[rod] == k)
+    expect is_fastened(settled, supports, k, 600_000_000) == (tie is not none)
+    first = tie?.spent else continue
+    expect is_fastened(settled, supports, k, first)
+    expect first == 0 or not is_fastened(spun, supports, k, first - 1)
+  }
+}

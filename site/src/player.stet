@@ -28,6 +28,9 @@ var last_result: Silk? = none
 
 pub live end = if @is_reeling { reelable } else { supply }
 
+// How much of the thread the worm has laid, at the moment that was asked for.
+pub live laid = if @is_reeling { supply } else { @playhead.spent }
+
 pub live status = if @is_reeling {
   reeling_sentence(@tally, last: @last_result)
 } else {
@@ -59,6 +62,8 @@ pub fn play_from(spent: Silk) {
 }
 
 pub fn start_over() { play_from(0) }
+
+pub fn rewind() { @playhead = Playhead.at(0) }
 
 pub fn play_or_pause() {
   if @is_finished { return start_over() }

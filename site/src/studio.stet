@@ -1,8 +1,9 @@
-// The state of setting out a scene. Any change to the scene has the worm begin again.
+// The state of setting out a scene. Any change to the scene has the worm begin again, except erasing
+// a support that no silk is fastened to.
 import shading { Vec2 }
 import storage
 import extra/undo
-import ./erasing { without }
+import ./erasing { is_fastened, without }
 import ./kept { Kept }
 import ./player
 import ./rules/thread { Silk }
@@ -10,6 +11,7 @@ import ./scene { Example, Scene }
 import ./stroke { Stroke }
 import ./support { limbs_of }
 import ./viewer
+import ./world { World }
 import ./worm/survey { Prospect }
 
 pub table Tool | label: Str | hint: Str {
@@ -107,7 +109,18 @@ fn return_to(version: Version, plays: Bool) {
 
 pub fn put_worm(at: Vec2) { change_to(Scene { ..@scene, worm: at }) }
 
-pub fn erase(support: Size) { change_to(without(@scene, support)) }
+pub fn erase(support: Size) {
+  (rest, worm) = (without(@scene, support), World.of(@scene)?.worm)
+  if worm is some(settled) and is_fastened(settled, @scene.supports, support, player.laid) {
+    return change_to(rest)
+  }
+
+  @history.record(current_version())
+  set_out(rest)
+
+  // A worm that couldn't begin has laid nothing, wherever the slider is.
+  if worm is none { player.rewind() }
+}
 
 pub fn press(at: Vec2) {
   if @tool is :twig | :corner { @stroke = Stroke.begin(at, @tool == :corner) }

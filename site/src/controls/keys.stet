@@ -143,12 +143,14 @@ pub view Help() {
       </p>
       <p>
         "It closes an oval if there are supports around it and about 2 cm of room between them. "
-        "Otherwise it lays a flat sheet. It begins again whenever you change the scene."
+        "Otherwise it lays a flat sheet. "
+        "The work begins again whenever you draw a support or put the worm down."
       </p>
       <h3>"Erasing"</h3>
       <p>
         "Erase highlights the nearest twig or box's corner within 3 mm, and a click takes all of it "
-        "away."
+        "away. If any silk laid so far is fastened to it, the worm begins again. "
+        "Otherwise the worm, or the reeling, carries on from the same length of thread."
       </p>
       <h3>"Reeling"</h3>
       <p>
