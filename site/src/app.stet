@@ -15,6 +15,7 @@ import ./controls/table_top { TableTop }
 import ./controls/toolbar { Hint, Toolbar }
 import ./controls/transport { Figures, Transport }
 import ./controls/views { Views }
+import ./handover { Handover, Work }
 import ./picture/painter { Painter, Sight }
 import ./player
 import ./studio
@@ -42,10 +43,10 @@ task find_gpu {
 
 task play {
   run while @has_gpu == true and table_top.canvas is some(canvas)
-  restart on studio.scene
+  restart on studio.fresh_starts
 
-  var painter = Painter.new(), world = World.of(studio.scene)
-  player.take_up(world)
+  var painter = Painter.new(), work = Work.of(studio.scene), handover = Handover.new()
+  player.take_up(work.world)
   var last_frame = await Window.next_frame()
   loop {
     now = await Window.next_frame()
@@ -53,12 +54,21 @@ task play {
     // A hidden tab gets no frames, so the gap is limited.
     seconds = min(now - last_frame, 250) / 1000
     last_frame = now
-    if edit world is some(working) {
-      player.advance(edit working, studio.scene, seconds)
+    scene = if work.scene == studio.scene { studio.scene } else { none }
+    if edit work.world is some(working) {
+      player.advance(edit working, scene, seconds)
     } else {
       player.stand_by(studio.scene.worm is not none)
     }
 
+    center = work.world?.worm.site.center()
+    if handover.step(edit work, studio.scene) {
+      painter = Painter.new()
+      player.carry_on(work.world)
+      if player.is_reeling and work.world?.worm.site.center() != center { viewer.stay() }
+    }
+
+    world = work.world
     if player.is_reeling and world is some(shown) and measure_controls() is some(controls) {
       viewer.frame_reeling(shown.worm.site.center(), controls)
     }

@@ -92,13 +92,26 @@ pub fn take_up(world: World?) {
   if @why_not_reel is not none { set_reeling(false) }
 }
 
+// Takes note of a world that has just taken the place of the one on show.
+pub fn carry_on(world: World?) {
+  was_reeling = @is_reeling
+  take_up(world)
+
+  // If it's now a sheet, that's put back as a cocoon would be.
+  if was_reeling and not @is_reeling { scrub_to(supply) }
+  if not @is_reeling and world is some(shown) and shown.is_finished() {
+    @playhead = Playhead.at(shown.shown)
+  }
+}
+
 // There's nothing to play until a worm is put where it can begin.
 pub fn stand_by(has_worm: Bool) {
   @report = Report { stage: if has_worm { :stranded } else { :no_worm } }
 }
 
-// Moves a scene's world on by one frame.
-pub fn advance(edit world: World, scene: Scene, seconds: F64) {
+// Moves a scene's world on by one frame. There's no scene if it's only on show until another's has
+// caught up, and then it has no result of its own.
+pub fn advance(edit world: World, scene: Scene?, seconds: F64) {
   if @is_reeling { reel_on(edit world, scene, seconds) } else { spin_on(edit world, seconds) }
   @report = Report.of(world)
 }
@@ -116,7 +129,7 @@ fn spin_on(edit world: World, seconds: F64) {
 }
 
 // The playhead waits while the cocoon is being finished.
-fn reel_on(edit world: World, scene: Scene, seconds: F64) {
+fn reel_on(edit world: World, scene: Scene?, seconds: F64) {
   if @is_playing and world.reeling is not none {
     @playhead.advance(seconds, :reeling, not @is_slow)
   }
@@ -125,6 +138,8 @@ fn reel_on(edit world: World, scene: Scene, seconds: F64) {
   @tally = world.tally()
   if @tally is some(now) and now.flow == :ended {
     @playhead = Playhead.at(world.off)
-    @last_result = @results.note(scene, now.reeled)
+    if scene is some(reeled) { @last_result = @results.note(reeled, now.reeled) }
+  } else {
+    @last_result = none
   }
 }

@@ -1,5 +1,5 @@
-// The state of setting out a scene. Any change to the scene has the worm begin again, except erasing
-// a support that no silk is fastened to.
+// The state of setting out a scene. Any change to the scene has the worm begin again, except
+// erasing a support that no silk is fastened to.
 import shading { Vec2 }
 import storage
 import extra/undo
@@ -31,6 +31,9 @@ pub live is_unkept = @kept.has_failed
 
 pub var scene = @kept.value.scene()
 pub var tool = Tool.twig
+
+// This counts the changes of scene that take the old work off the table at once.
+pub var fresh_starts = 0
 
 // What a worm would make of the place that the pointer is over.
 pub var prospect: Prospect? = none
@@ -69,9 +72,14 @@ fn set_out(take next: Scene) {
   @prospect = none
 }
 
+fn set_out_afresh(take next: Scene) {
+  if next != @scene { @fresh_starts += 1 }
+  set_out(next)
+}
+
 fn change_to(take changed: Scene) {
   @history.record(current_version())
-  set_out(changed)
+  set_out_afresh(changed)
   player.set_reeling(false)
   player.start_over()
 }
@@ -102,7 +110,7 @@ pub fn bring_back() {
 }
 
 fn return_to(version: Version, plays: Bool) {
-  set_out(version.scene)
+  set_out_afresh(version.scene)
   player.set_reeling(version.was_reeling)
   if plays { player.play_from(version.spent) } else { player.scrub_to(version.spent) }
 }

@@ -70,6 +70,11 @@ pub fn frame_reeling(cocoon: Vec2, measured: Controls) {
   if @aim is :home(_) { @aim = :home(taken.lens_on(cocoon)) }
 }
 
+// The view doesn't go after a cocoon that an erasing has moved.
+pub fn stay() {
+  if @aim is :home(_) { @aim = :held }
+}
+
 pub fn drag(from: Vec2, to: Vec2, magnify: F32, window: Vec2) {
   @lens = @lens.dragged(from, to, magnify, window, studio.scene.subject())
   @aim = :held

@@ -89,6 +89,42 @@ pub fn World.reel(edit self, off: Silk) {
   if @reeling is some(reeling) { @off = min(off, reeling.end) }
 }
 
+// Spins one frame's worth toward the moment that another world shows. Returns true once it's there.
+pub fn World.catch_up(edit self, other: World) -> Bool {
+  claim if result { @is_level_with(other) }
+
+  if other.reeling is not none {
+    @reel(other.off)
+    if @reeling is none { return false }
+  } else {
+    // Two finished threads differ by a few millimeters.
+    goal = if other.has_spent_all() { supply } else { other.shown }
+    @show(goal)
+    if @shown < goal and not @is_finished() { return false }
+    @rest(other.body.pupa * pupating_seconds)
+  }
+
+  // Usually it's the same thread, and the worm shouldn't be seen to jump.
+  if @worm.thread.berth.room == other.worm.thread.berth.room and @tip() == other.tip() {
+    @body = other.body
+  }
+
+  true
+}
+
+// Whether it has as much reeled off as another, or else shows as much thread, if it has that much.
+pub spec fn World.is_level_with(self, other: World) -> Bool {
+  if other.reeling is not none {
+    @reeling is some(reeling) and @off == min(other.off, reeling.end)
+  } else if other.has_spent_all() {
+    @reeling is none and @is_finished()
+  } else {
+    @reeling is none and (@shown == other.shown or @is_finished() and @shown < other.shown)
+  }
+}
+
+fn World.has_spent_all(self) -> Bool { @is_finished() and not @worm.has_given_up() }
+
 // The thread of a worm that gave up before its wall is all scaffold.
 fn first_eight(worm: Worm) -> Size { worm.spinner?.first_bend else worm.thread.bends.size - 1 }
 
