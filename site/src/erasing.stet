@@ -22,6 +22,16 @@ pub fn target_at(supports: [Support], place: Vec2) -> Size? {
 
   var chosen: Size? = none, least = reach
   for k, support in supports {
+    invariant if chosen is some(best) {
+      best < k and supports[best].gap_to(place) == least and least <= 3000
+    } else {
+      least == 3000
+    }
+
+    invariant every j in 0..k {
+      not is_within(supports[j], place, if j > (chosen else -1) { least } else { least - 1 })
+    }
+
     if support.gap_to(place) is some(gap) and gap <= least { (chosen, least) = (k, gap) }
   }
 

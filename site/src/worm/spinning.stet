@@ -32,6 +32,7 @@ pub type Spinner {
 
 pub fn Spinner.new(take site: Site, scaffold: Thread) -> Spinner {
   claim result.course.is_true_to(scaffold.bends) and identical(result.site, site)
+  claim result.first_bend == scaffold.bends.size - 1
 
   patches = match site {
     :oval(shell) => shell.patches()
@@ -50,6 +51,7 @@ pub fn Spinner.new(take site: Site, scaffold: Thread) -> Spinner {
 pub fn Spinner.propose(edit self, thread: Thread, edit rng: Rng) -> Line {
   proved require @course.is_true_to(thread.bends)
   claim @course.is_true_to(thread.bends) and identical(@site, old @site)
+  claim @first_bend == old @first_bend and result.hold is :silk(_)
 
   @course.feel(thread)
   @footholds.catch_up(thread)

@@ -49,6 +49,17 @@ pub type Worm {
   claim @is_done == (@setbacks > patience or @thread.left < 25_000)
   // It steers by the thread that it has really laid, with none of it left out.
   claim if @spinner is some(spinner) { spinner.course.is_true_to(@thread.bends) }
+  // Only its scaffold is tied to supports.
+  claim if @spinner is some(spinner) {
+    spinner.first_bend < @thread.bends.size
+      and every k in spinner.first_bend + 1..@thread.bends.size {
+        @thread.bends[k].hold is not :support(_)
+      }
+  }
+  // Once it has begun its wall, it never goes back to the scaffold.
+  claim every method {
+    if old @spinner is some(earlier) { @spinner?.first_bend == earlier.first_bend }
+  }
 
 // Puts a worm down, and has it make its first fastening. It's none if there's nothing to reach.
 pub fn Worm.settle(limbs: [Limb], put: Vec2, seed: Int) -> Worm? {
