@@ -47,7 +47,7 @@ Of erasing:
 - A click that erases nothing changes nothing. A drag or a pinch highlights nothing, and erases nothing.
 - The worm begins again if silk that's laid so far is fastened to that support. That goes by where the slider is, and the first fastening counts even at 0 m. While reeling, it goes by the whole cocoon. Silk that only presses on a support isn't fastened to it.
 - Otherwise the worm, or the reeling, carries on from the same length of thread, playing or paused as it was. Finished work is still finished, and a worm that couldn't begin has laid nothing, so it starts from 0 m.
-- A scene has only one thread, so the worm carries on along the new scene's. That's spun out of sight, while the old work stays on show, and takes its place within about 40 frames. It can differ if the worm had reckoned on that support. If it's then a sheet, a reeling ends, and the finished sheet is shown.
+- A scene has only one thread, so the worm carries on along the new scene's. That's spun out of sight, while the old work stays on show, and takes its place within about 40 frames. It can differ if the worm had reckoned on that support, and then the picture and the other figures change at that moment. If it's then a sheet, a reeling ends, and the finished sheet is shown.
 - Each erasing is one step for Undo and Redo, and the view stays where it is. It makes a different scene, so a reeling that had got to its end is then compared with the one from before the erasing.
 
 ### Proved
@@ -86,6 +86,13 @@ Of reeling:
 - A length goes to the reel just when it's at least 10 m long, and runs from the scaffold's end or a break to the next break or the end of the reeling. So it has no scaffold in it, and no pressed bend between its ends. No two overlap.
 - At every moment, Reeled, Waste and Left add up to exactly the silk that the worm spent, and none is negative. Reeled is as much of those lengths as has come off, and Longest is the most of any one. They depend only on the thread and on how much has come off. Turning them into text and a picture is only tested.
 
+Of erasing:
+
+- The support that's picked is within 3 mm, none is nearer, and none that was drawn later is as near. None is picked only if none is within 3 mm. Measuring the distance, and that the one picked is the one highlighted and erased, are only tested.
+- Taking a support out of a scene leaves the others, their order and the worm's place as they were.
+- Only the scaffold is tied to supports. Finding whether it's tied to the erased one is only tested.
+- The work on show is replaced only by work that shows as much thread, or has as much reeled off, unless the new thread ends sooner. If the old worm had spent all its silk, the new one has finished too. That the new work does take over, and that it's the new scene's, are only tested.
+
 The proofs are of calls that return, so they don't rule out a panic. The indexes and sums that the compiler can't prove safe are checked at run time.
 
 ### Only tested
@@ -104,9 +111,10 @@ The proofs are of calls that return, so they don't rule out a panic. The indexes
 - No scene is known to make a worm give up. So "It can't get any farther here" is tested with a worm that the test shuts in, and not on the page.
 - A generated scene reads back exactly from the text that's kept. On the page, the figures are the same after a reload that follows each kind of change, and after Undo and Redo.
 - The reeling's figures and status are read off the page for the fork, the narrow cell and the crossed twigs, and so are the comparison, Undo, Redo and a reload. Over the first 7 m of generated scenes, the pressed bends are those that a separate measurement finds.
+- On the page, a click that erases nothing, a drag and a pinch change nothing, and the figures are read in each frame after an erasing that keeps the worm's place. Four scenes try a support with no silk on it: one that the worm ignores, one that changes its thread, one that moves its oval, and one without which it spins a sheet.
 - The cocoon, the reel and the heap are clear of the controls on the page at 1100 by 720 and 390 by 700 pixels. Other windows are tested with controls of a typical size.
 - The status line, the figures, their labels and the hints have a contrast of at least 4.5 to 1 over any color. That's worked out from the style sheet.
-- The controls, the keys and the picture. Page tests run the shaders, and look for the cloth, twigs, leaves, boxes, scaffold, worm, oval, sheet, pupa, map, reel, heap, strand, a break and the pressed places. The picture rounds the thread and the body into curves, so the thread is a little longer than the figure says.
+- The controls, the keys and the picture. Page tests run the shaders, and look for the cloth, twigs, leaves, boxes, scaffold, worm, oval, sheet, pupa, map, reel, heap, strand, a break, the pressed places and the highlight. The picture rounds the thread and the body into curves, so the thread is a little longer than the figure says.
 
 Its frame rate hasn't been measured on a real GPU, and it has only been run in Chromium.
 
@@ -119,6 +127,7 @@ It's all in site/src.
 | rules/ | The thread, the supports, the worm's room, the wall, the worm's course and the reeling, in whole numbers, with their claims |
 | worm/ | How the worm surveys, rigs and spins. It only proposes moves |
 | world, body, playhead, report | The moment that's shown, and the worm's body at that moment |
+| erasing, handover | Which support is erased, and how the new scene's work takes the place of the old |
 | bench, results | Where the reel and the heap stand, and what earlier cocoons gave |
 | picture/ | The shaders. painter.stet puts a frame together |
 | studio, player, viewer, controls/ | The page's state and its controls |
