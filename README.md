@@ -47,7 +47,7 @@ Of erasing:
 - A click that erases nothing changes nothing. A drag or a pinch highlights nothing, and erases nothing.
 - The worm begins again if silk that's laid so far is fastened to that support. That goes by where the slider is, and the first fastening counts even at 0 m. While reeling, it goes by the whole cocoon. Silk that only presses on a support isn't fastened to it.
 - Otherwise the worm, or the reeling, carries on from the same length of thread, playing or paused as it was. Finished work is still finished, and a worm that couldn't begin has laid nothing, so it starts from 0 m.
-- A scene has only one thread, so the worm carries on along the new scene's. That's spun out of sight, while the old work stays on show, and takes its place within about 40 frames. It can differ if the worm had reckoned on that support, and then the picture and the other figures change at that moment. If it's then a sheet, a reeling ends, and the finished sheet is shown.
+- A scene has only one thread, so the worm carries on along the new scene's. That's spun out of sight, while the old work stays on show, and takes its place within about 40 frames. It can differ if the worm had reckoned on that support, and then the picture and the other figures change at that moment. If it's then a sheet, a reeling ends, and the finished sheet is shown. If the worm can't begin there at all, the silk goes and the status line says so.
 - Each erasing is one step for Undo and Redo, and the view stays where it is. It makes a different scene, so a reeling that had got to its end is then compared with the one from before the erasing.
 
 ### Proved
@@ -91,7 +91,7 @@ Of erasing:
 - The support that's picked is within 3 mm, none is nearer, and none that was drawn later is as near. None is picked only if none is within 3 mm. Measuring the distance, and that the one picked is the one highlighted and erased, are only tested.
 - Taking a support out of a scene leaves the others, their order and the worm's place as they were.
 - Only the scaffold is tied to supports. Finding whether it's tied to the erased one is only tested.
-- The work on show is replaced only by work that shows as much thread, or has as much reeled off, unless the new thread ends sooner. If the old worm had spent all its silk, the new one has finished too. That the new work does take over, and that it's the new scene's, are only tested.
+- When the worm carries on, and can begin in both scenes, the work on show is replaced only by work that shows as much thread, or has as much reeled off, unless the new thread ends sooner. If the old worm had spent all its silk, the new one has finished too. That the new work does take over, and that it's the new scene's, are only tested.
 
 The proofs are of calls that return, so they don't rule out a panic. The indexes and sums that the compiler can't prove safe are checked at run time.
 
