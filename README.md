@@ -52,18 +52,21 @@ Of erasing:
 
 ### Proved
 
-The thread checks each move that the worm proposes, and lays just those that pass. So these hold whatever the worm tries:
+The proofs are about the worm, its thread and the numbers that are worked out from them. The controls, the picture and the words on the page are only tested. The proofs don't rule out a panic, since any index or sum that can't be proved safe is checked as the page runs.
+
+Of the thread, whatever moves the worm tries:
 
 - It's one unbroken path. The silk spent is the sum of its stretches, each rounded down to a micrometer, and the silk spent and the silk left always make 600 m. What has been laid never changes.
-- It starts on a support, and its far end is always fastened. Each fastening is on or in a support, which means within its radius of its axis, or is exactly on a bend that was laid before that move began.
+- It starts on a support, and its far end is always fastened. Each fastening is on or in a support, or exactly on a bend of earlier silk. A line or a figure eight is never fastened to itself.
 - No bend or fastening is more than 42 mm from where the worm settled.
 - No part of it is in the worm's room. For an oval, that's a chamber 28 mm long and 16 mm across. For a sheet, it's everything above the sheet.
-- No part of it crosses the middle line of a box's wall, at any height. It may sink into the card, as a fastening does.
+- No part of it crosses the middle line of a box's wall, at any height. The rest of the wall's 3 mm isn't covered, so this doesn't prove that a closed box keeps silk in. Where two walls overlap but their middle lines don't meet, silk does get through (see REVIEWS.md).
 
 Of where the worm settles:
 
 - For an oval, it settles within 15 mm of where it was put, and the chamber is centered there. For a sheet, it settles within 42 mm. It never moves on.
-- No box's wall comes within 8 mm of that place. That it finds room where there is some, that it crawls there through no wall, and what the forecast says, are only tested.
+- No box's wall comes within 8 mm of that place. That it finds room where there is some, and what the forecast says, are only tested.
+- That it crawls there through no wall isn't proved. On its way to an oval, it can get through a joint where two walls overlap (see REVIEWS.md).
 - The chamber that's kept clear is the one that its scaffold, its wall and its body are planned around. That the plans put them in the right place is only tested.
 - The thread's supports and walls are the scene's. Cutting a drawn twig or corner into straight pieces is only tested.
 
@@ -75,25 +78,24 @@ Of its turns:
 
 Of scrubbing, and the end of the work:
 
-- What's shown is the start of the thread, up to a mark on it, and its length is the one that's reported. Turning that mark into a picture, and that length into text, is only tested.
-- A scene has the same thread however it's scrubbed. The mark is where it was asked to be, unless the thread ends sooner, or the worm is still catching up by at least 15 m a frame.
-- The worm never loops forever. It stops just when it has under 25 mm of silk left, or has given up after too many moves that got nowhere. The page says "finished" only in the first case, and says that it's stuck in the second. It never calls a sheet an oval, or an oval a sheet.
+- What's shown is the first part of the thread, and the Thread figure is that part's length.
+- A scene has the same thread however it's scrubbed. You get as much of it as you asked for, unless it ends sooner, or the worm is still catching up by at least 15 m a frame.
+- The worm never loops forever. It stops just when it has under 25 mm of silk left, or has given up after too many moves that got nowhere. Its work is reported as finished only in the first case, and as stuck in the second. A sheet is never reported as an oval, or an oval as a sheet.
 
 Of reeling:
 
 - What's reeled is the worm's own finished thread, and reeling doesn't change it.
-- The breaks are just the pressed bends after the scaffold, with none missed. For a twig, that's 0.25 mm beyond its radius from its axis. The distance to a box's wall, and that the scaffold ends at the first figure eight, are only tested.
+- The breaks are just the pressed bends after the scaffold, with none missed. A bend is pressed by a twig just when it's in it, or within 0.25 mm of its surface. The distance to a box's wall, and that the scaffold ends at the first figure eight, are only tested.
 - A length goes to the reel just when it's at least 10 m long, and runs from the scaffold's end or a break to the next break or the end of the reeling. So it has no scaffold in it, and no pressed bend between its ends. No two overlap.
-- At every moment, Reeled, Waste and Left add up to exactly the silk that the worm spent, and none is negative. Reeled is as much of those lengths as has come off, and Longest is the most of any one. They depend only on the thread and on how much has come off. Turning them into text and a picture is only tested.
+- At every moment, Reeled, Waste and Left add up to exactly the silk that the worm spent, before they're rounded for the page, and none is negative. Reeled is as much of those lengths as has come off, and Longest is the most of any one. They depend only on the thread and on how much has come off.
 
 Of erasing:
 
 - The support that's picked is within 3 mm, none is nearer, and none that was drawn later is as near. None is picked only if none is within 3 mm. Measuring the distance, and that the one picked is the one highlighted and erased, are only tested.
 - Taking a support out of a scene leaves the others, their order and the worm's place as they were.
-- Only the scaffold is tied to supports. Finding whether it's tied to the erased one is only tested.
-- When the worm carries on, and can begin in both scenes, the work on show is replaced only by work that shows as much thread, or has as much reeled off, unless the new thread ends sooner. If the old worm had spent all its silk, the new one has finished too. That the new work does take over, and that it's the new scene's, are only tested.
-
-The proofs are of calls that return, so they don't rule out a panic. The indexes and sums that the compiler can't prove safe are checked at run time.
+- Only the scaffold is tied to supports. Finding whether it's tied to the erased one, and so whether the worm begins again, is only tested.
+- When the worm carries on, the new scene's work takes over at the same length of thread, or with as much reeled off, unless its thread ends sooner. If the old worm had spent all its silk, the new one has finished too. That it does take over, and that it's the new scene's work, are only tested.
+- That keeps your place, but not your cocoon. The new thread can differ, and can reel differently. If it's a sheet, the reeling ends, and if the worm can't begin there, the silk goes.
 
 ### Only tested
 
@@ -102,10 +104,10 @@ The proofs are of calls that return, so they don't rule out a panic. The indexes
 - A worm that has room to begin gets on with its wall. In generated scenes, over the first 20 m, it gets to each patch within 40 eights, and over nine in ten of its loops are figure eights, which turn both ways and cross themselves. It swings less widely beside a box's wall, and heads back to the middle if it has strayed out of reach of every patch.
 - It spends all its silk. A sheet is flat, and an oval lies around its chamber with no hole, and with its thickest part under 20% thicker than its thinnest. That's run to the end on the six built-in scenes and 24 drawn from fixed seeds.
 - Among generated twigs, or by one corner, it begins just when some part of a support is within 42 mm of where it's put.
-- Wherever it's put in a closed box, it begins just when that's at least 16 mm across inside, which is tried on five sizes. It crawls out of a slot to find room, and not through the joint of a box. It looks on a grid of 2.5 mm and along each wall, so it could miss a smaller pocket of room among the ends of several walls.
+- Wherever it's put in a closed box, it begins just when that's at least 16 mm across inside, which is tried on five sizes. To find room for a sheet, it crawls out of a slot, and not through the joint of a box. It looks on a grid of 2.5 mm and along each wall, so it could miss a smaller pocket of room among the ends of several walls.
 - Away from the walls, no straight edge of a sheet has 60 mm of silk pressed against it. That's over the first 20 m in generated scenes, and to the end in three. Among crowded boxes, a few loops may still be flattened for a millimeter or two beside a wall's end.
 - Ten ovals, and eleven sheets with no box, have their first 12 m pinned, since a kept scene would come back with a different thread if the worm's ways changed.
-- It chooses an oval where one fits, and a sheet elsewhere, which is tested on scenes made by hand. In generated scenes, no support is in the chamber or within half a millimeter of it, and the worm crawls through no wall.
+- It chooses an oval where one fits, and a sheet elsewhere, which is tested on scenes made by hand. In generated scenes, no support is in the chamber or within half a millimeter of it, and the worm crawls across no wall's middle line.
 - Behind its neck, the body touches no stretch of silk while it works on the wall, which is sampled in 16 scenes. To tie an oval's scaffold it has to stretch out of its chamber, and that part of it may be drawn through a line. In generated scenes, the rest of it stays in its room all through the scaffold, and it's back inside as soon as any wall is shown, however one scrubs there. A worm that has just been put down, or can't begin, may be drawn lying across a box's wall.
 - The tip, the figures and the chosen patch are the same however a moment was reached. The body's pose isn't, since it trails after the head.
 - No scene is known to make a worm give up. So "It can't get any farther here" is tested with a worm that the test shuts in, and not on the page.
