@@ -13,6 +13,7 @@ import ./scene { Example, Scene }
 import ./style { contrast }
 import ./trials { closed_box }
 import ./world { reeled }
+import ./worm/worm { Slipped }
 
 with test_tabs
 
@@ -1502,4 +1503,22 @@ test "the view stays where it is, even if an erasing moves the cocoon that's bei
   wait(8s)
   expect kept_scene(tab) == Bystander.moves_oval.tidied() and figures(tab)[2] == "292.8 m"
   expect tab.bounding_box(css(".mark")) == mark
+}
+
+test "a twig outside a box that's closed by hand has no silk on it, so erasing it keeps my place" {
+  set_time_limit(12m)
+  tab = open_on(Slipped.at_both_joints.scene())
+  scrub(tab, 500)
+  expect tab.is_enabled("Reel")
+  press_keys(tab, "e {"shift+left left ".repeat(3)}shift+up up up up up up")
+  expect tab.is_visible("The mark is at -33, -12 mm.")
+  tab.press("enter")
+  always(() => figures(tab)[0] == "75.0 m", () => wait(2s))
+  expect kept_scene(tab).supports == Slipped.at_both_joints.scene().supports[1..]
+}
+
+test "a worm in a small box that's closed by hand says that it has no room" {
+  set_time_limit(12m)
+  tab = open_on(Slipped.small.scene())
+  expect status(tab) == "It has nothing within reach to tie to, or no room to work."
 }

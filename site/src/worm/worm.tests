@@ -1,4 +1,5 @@
 import shading { vec2 }
+import ../report { reeling_sentence }
 import ../rules/card { Card }
 import ../scene { Example, Scene }
 import ../support { Support, limbs_of }
@@ -97,6 +98,66 @@ test "among any supports, a worm that can reach one gets well into its wall, thr
   // The worm's own way counts too, from where it was put to its first fastening.
   places = [trial.put(), worm.site.center()] + worm.thread.bends.map(bend => bend.at.mm().xy())
   expect not crosses_a_box(places, supports)
+}
+
+fn twig(from: (F32, F32), to: (F32, F32)) -> Support {
+  :twig([vec2(from.0, from.1), vec2(to.0, to.1)])
+}
+
+fn corner(apex: (F32, F32), opposite: (F32, F32)) -> Support {
+  :corner(vec2(apex.0, apex.1), vec2(opposite.0, opposite.1))
+}
+
+// Each of these boxes is closed, since its walls overlap, though their middle lines don't meet.
+pub type Slipped = at_both_joints | at_one_joint | small
+
+pub fn Slipped.scene(self) -> Scene {
+  match self {
+    :at_both_joints => Scene {
+      supports: [
+        twig((-35, -10), (-10, -32)), corner((-20, 14), (20, -13)), corner((20, -14), (-19, 14)),
+      ],
+      worm: vec2(0, 0),
+    }
+    :at_one_joint => Scene {
+      supports: [
+        twig((-30, 10), (-30, -30)), corner((-20, 14), (20, -11.5)), corner((20, -14), (-20, 14)),
+      ],
+      worm: vec2(-4, 0),
+    }
+    :small => Scene {
+      supports: [
+        twig((-35, 20), (-25, -20)), twig((-30, -20), (10, -18)), corner((-5, 15), (5, 6)),
+        corner((5, 5), (-4, 15)),
+      ],
+      worm: vec2(-3, 7),
+    }
+  }
+}
+
+test "no silk gets out of a box whose corners miss each other, if its walls overlap" {
+  set_time_limit(2m)
+  scene = each(Slipped.at_both_joints, Slipped.at_one_joint).scene()
+  var worm = World.of(scene)?.worm else panic("it has room")
+  worm.work_until(75_000_000)
+  expect worm.site is :oval(_) and not worm.is_done
+  expect worm.thread.bends.all(bend => bend.at.x.abs() < 20_000 and bend.at.y.abs() < 14_000)
+}
+
+test "a worm doesn't get out of such a box to spin an oval" {
+  expect World.of(Slipped.small.scene())?.worm.site.center() is none
+}
+
+test "silk still goes through a real gap between two corners, and reels as it always has" {
+  set_time_limit(4m)
+  supports = [
+    twig((-35, -10), (-10, -32)), corner((-20, 14), (14, -8)), corner((20, -14), (-14, 8)),
+  ]
+  var world = World.of(Scene { supports, worm: vec2(0, 0) }) else panic("it has room")
+  while world.reeling is none { world.reel(570_000_000) }
+  on_twig = supports[0].limbs().size
+  expect world.worm.thread.bends.any(bend => bend.hold is :support(rod) and rod < on_twig)
+  expect reeling_sentence(world.tally()) == "Reeled 537.3 m in 2 lengths."
 }
 
 // No scene is known to stop a worm, so this one's first fastening is shut in a box 0.2 mm across.
