@@ -12,15 +12,18 @@ pub type Span = ((Spot, Spot), (Spot, Spot))
 
 // A scene that's drawn from a seed is like one that a person would make. One that's plotted in
 // whole millimeters has the odd cases, such as walls of no length or a worm right on top of one.
+// One that's boxed has the worm in a HandBox.
 pub type Trial =
   | example(Example)
   | drawn(seed: u16)
+  | boxed(seed: u16)
   | plotted(twigs: List<Span>, corners: List<Span>, put: (Spot, Spot))
 
 pub fn Trial.scene(self) -> Scene {
   match self {
     :example(example) => example.scene()
     :drawn(seed) => drawn_scene(seed)
+    :boxed(seed) => HandBox.drawn(seed).scene
     :plotted(twigs, corners, put) => Scene {
       supports: twigs.map(((from, to)) => Support.twig([spot(from), spot(to)]))
         + corners.map(((apex, opposite)) => Support.corner(spot(apex), spot(opposite))),
@@ -80,6 +83,57 @@ fn offset(edit rng: Rng, most: F32) -> Vec2 {
 }
 
 fn half_a_box(edit rng: Rng) -> Vec2 { vec2(between(edit rng, 4, 35), between(edit rng, 4, 16)) }
+
+// A closed box as a hand would draw it, with the worm inside and twigs all round the outside. The
+// outer faces of its walls are `half_size` from its middle.
+pub data HandBox { scene: Scene, middle: Vec2, half_size: Vec2 }
+
+// It's two corners, or five flat walls with two of them end to end.
+pub fn HandBox.drawn(seed: Int) -> HandBox {
+  var rng = random.new(seed)
+  middle = offset(edit rng, 250).map(side => (side * 8).round() / 8)
+  half = (half_a_box(edit rng) + 3).map(side => side.round())
+  (a, b) = (middle - half, middle + half)
+  (near, far) = (a + slips(edit rng), b - slips(edit rng))
+  var supports: List<Support> = [:corner(a, far), :corner(b, near)], least = copy a
+  if rng.chance(0.5) {
+    (start, end, step) = (a + slips(edit rng), b - slips(edit rng), slips(edit rng))
+    least.y += step.y.abs()
+    supports = [
+      :corner(vec2(start.x, a.y), vec2(middle.x, a.y)),
+      :corner(vec2(middle.x + step.x, least.y), vec2(far.x, least.y)),
+      :corner(vec2(b.x, near.y), vec2(b.x, end.y)),
+      :corner(vec2(end.x, b.y), vec2(near.x, b.y)),
+      :corner(vec2(a.x, far.y), vec2(a.x, start.y)),
+    ]
+  }
+
+  ring = [vec2(-1, -1), vec2(1, -1), vec2(1, 1), vec2(-1, 1)].map(
+    way => middle + way * (half + between(edit rng, 6, 28))
+  )
+  for k in 0..4 { supports.push(:twig([ring[k], ring[(k + 1) % 4]])) }
+
+  // It's often put right beside a joint.
+  share = (offset(edit rng, 0.9) + 0.5).map(side => side.clamp(0, 1))
+  worm = least + 1.6 + (b - least - 3.2) * share
+  HandBox { scene: Scene { supports, worm }, middle, half_size: half + 1.5 }
+}
+
+// How far two walls stop short of where they should. At 3 mm they only just touch their neighbors,
+// and below 0 they run on past them.
+fn slips(edit rng: Rng) -> Vec2 { (offset(edit rng, 3) + 1).map(side => min(side, 3)) }
+
+pub fn HandBox.holds(self, place: Vec2) -> Bool {
+  (place.x - @middle.x).abs() < @half_size.x and (place.y - @middle.y).abs() < @half_size.y
+}
+
+test "the boxed scenes lead to plenty of ovals, of sheets, and of worms with no room" {
+  set_time_limit(2m)
+  sites = List.filled_by(80, seed => Trial.boxed(u16(seed)).spun(0)?.site)
+  expect sites.count(site => site is some(:oval(_))) >= 10
+  expect sites.count(site => site is some(:sheet(_))) >= 10
+  expect sites.count(site => site is none) >= 10
+}
 
 test "the drawn scenes lead to plenty of ovals, and plenty of sheets" {
   worms = first_trials(40).filter_map(trial => trial.spun(0))

@@ -3,7 +3,7 @@ import ../report { reeling_sentence }
 import ../rules/card { Card }
 import ../scene { Example, Scene }
 import ../support { Support, limbs_of }
-import ../trials { Trial, first_trials }
+import ../trials { HandBox, Trial, first_trials }
 import ../world { World }
 
 fn settled(example: Example) -> Worm {
@@ -146,6 +146,16 @@ test "no silk gets out of a box whose corners miss each other, if its walls over
 
 test "a worm doesn't get out of such a box to spin an oval" {
   expect World.of(Slipped.small.scene())?.worm.site.center() is none
+}
+
+test "a worm that's put in any closed box stays in it, and so does all of its silk" (seed: u16) {
+  set_time_limit(6m)
+  box = HandBox.drawn(seed)
+  site = survey(limbs_of(box.scene.supports), Trial.boxed(seed).put()) else return
+  expect box.holds(site.center())
+  worm = Trial.boxed(seed).spun(8, seed: seed) else panic("it has a site, but didn't start")
+  expect not worm.is_done and worm.spinner is not none
+  expect worm.thread.bends.all(bend => box.holds(bend.at.mm().xy()))
 }
 
 test "silk still goes through a real gap between two corners, and reels as it always has" {
