@@ -21,7 +21,8 @@ The supports lie in a plane, and everything is drawn flat. Silk also has a lift 
 
 - The worm's room is its chamber, or all that's above its sheet. The part that stretches out to tie a scaffold may brush through loose lines. A worm that has just been put down, or can't begin, may lie across a box's wall.
 - "The thinnest wall it can reach" means the 12 mm of its swing. The 42 mm is for fastening and crawling.
-- Silk may pass through a twig. Only boxes stop it.
+- Silk may pass through a twig. Only boxes stop it. It may sink into the card, as it does at a wall's end, but no farther than the wall's middle line.
+- Wherever two walls touch or overlap, end to end or end to side, neither the worm nor its silk passes through the joint, at any height. So a worm that's put in a closed box stays in it, with all its silk. A real gap between their faces stays open, however narrow.
 - A worm settles only where it has room to curl up: a circle 16 mm across that no box's wall enters. A wall is 3 mm thick with square ends, and twigs don't count. It may crawl to such room in a straight line, at most 42 mm and through no wall. If it finds none, it doesn't begin, and the status line and the forecast say so.
 - Where no wall stops a sheet, its edge is loose and rounded. It doesn't wrap round a wall.
 - A scene that comes back, by a reload, Undo or Redo, has the same thread as before. While spinning, Undo plays on from where the worm was. Redo does too, but stays paused if it was left paused. A new change leaves nothing to redo.
@@ -60,13 +61,13 @@ Of the thread, whatever moves the worm tries:
 - It starts on a support, and its far end is always fastened. Each fastening is on or in a support, or exactly on a bend of earlier silk. A line or a figure eight is never fastened to itself.
 - No bend or fastening is more than 42 mm from where the worm settled.
 - No part of it is in the worm's room. For an oval, that's a chamber 28 mm long and 16 mm across. For a sheet, it's everything above the sheet.
-- No part of it crosses the middle line of a box's wall, at any height. The rest of the wall's 3 mm isn't covered, so this doesn't prove that a closed box keeps silk in. Where two walls overlap but their middle lines don't meet, silk does get through (see REVIEWS.md).
+- No part of it crosses the middle line of a box's wall, at any height. Wherever two walls touch or overlap, their middle lines meet or are joined by a seam, and no part of it crosses that either. A seam is all inside the card, so it shuts no real gap. That these lines add up to a closed box is only tested.
 
 Of where the worm settles:
 
 - For an oval, it settles within 15 mm of where it was put, and the chamber is centered there. For a sheet, it settles within 42 mm. It never moves on.
 - No box's wall comes within 8 mm of that place. That it finds room where there is some, and what the forecast says, are only tested.
-- That it crawls there through no wall isn't proved. On its way to an oval, it can get through a joint where two walls overlap (see REVIEWS.md).
+- On its way there, and from there to its first fastening, it crosses no seam, and no middle line of a wall that has one, unless it was put right on that line. That it crosses no other wall is only tested.
 - The chamber that's kept clear is the one that its scaffold, its wall and its body are planned around. That the plans put them in the right place is only tested.
 - The thread's supports and walls are the scene's. Cutting a drawn twig or corner into straight pieces is only tested.
 
@@ -99,11 +100,12 @@ Of erasing:
 
 ### Only tested
 
-"Generated scenes" are twigs, corners and closed boxes, both like those that a person draws and with odd cases such as walls of no length. `stet test --for 5m` tries new ones.
+"Generated scenes" are twigs, corners and closed boxes, both like those that a person draws and with odd cases such as walls of no length. Some are boxes whose walls miss each other by up to 3 mm, with twigs all round them. `stet test --for 5m` tries new ones.
 
 - A worm that has room to begin gets on with its wall. In generated scenes, over the first 20 m, it gets to each patch within 40 eights, and over nine in ten of its loops are figure eights, which turn both ways and cross themselves. It swings less widely beside a box's wall, and heads back to the middle if it has strayed out of reach of every patch.
 - It spends all its silk. A sheet is flat, and an oval lies around its chamber with no hole, and with its thickest part under 20% thicker than its thinnest. That's run to the end on the six built-in scenes and 24 drawn from fixed seeds.
 - Among generated twigs, or by one corner, it begins just when some part of a support is within 42 mm of where it's put.
+- In those boxes, the worm and its first 8 m of silk stay inside.
 - Wherever it's put in a closed box, it begins just when that's at least 16 mm across inside, which is tried on five sizes. To find room for a sheet, it crawls out of a slot, and not through the joint of a box. It looks on a grid of 2.5 mm and along each wall, so it could miss a smaller pocket of room among the ends of several walls.
 - Away from the walls, no straight edge of a sheet has 60 mm of silk pressed against it. That's over the first 20 m in generated scenes, and to the end in three. Among crowded boxes, a few loops may still be flattened for a millimeter or two beside a wall's end.
 - Ten ovals, and eleven sheets with no box, have their first 12 m pinned, since a kept scene would come back with a different thread if the worm's ways changed.
@@ -126,7 +128,7 @@ It's all in site/src.
 
 | | |
 |-|-|
-| rules/ | The thread, the supports, the worm's room, the wall, the worm's course and the reeling, in whole numbers, with their claims |
+| rules/ | The thread, the supports and their joints, the worm's room, the wall, the worm's course and the reeling, in whole numbers, with their claims |
 | worm/ | How the worm surveys, rigs and spins. It only proposes moves |
 | world, body, playhead, report | The moment that's shown, and the worm's body at that moment |
 | erasing, handover | Which support is erased, and how the new scene's work takes the place of the old |

@@ -2,15 +2,15 @@
 // the view from above matters here.
 import ./point { Coordinate, Point }
 
-// The middle line of a wall.
+// The middle line of a wall, or a seam that joins two of them.
 pub data Card { from: Point, to: Point }
 
-// Whether a straight stretch of silk from `a` to `b` is sure to miss it. That's exact for a wall
-// that's level or upright, as a box's are.
+// Whether a straight stretch of silk from `a` to `b` misses it.
 pub fn Card.is_missed_by(self, a: Point, b: Point) -> Bool {
   are_apart(a.x, b.x, @from.x, @to.x)
     or are_apart(a.y, b.y, @from.y, @to.y)
     or are_apart(0, 0, side_of(a, b, @from), side_of(a, b, @to))
+    or are_apart(side_of(@from, @to, a), side_of(@from, @to, b), 0, 0)
 }
 
 // A wall is 3 mm thick, and its ends are square.
@@ -19,8 +19,8 @@ pub const half_thickness = 1500
 // A worm needs a circle 16 mm across to curl up in.
 pub const curl_radius = 8000
 
-// Whether the wall stays out of the circle that a worm would curl up in at this place. That too is
-// exact for a wall that's level or upright.
+// Whether the wall stays out of the circle that a worm would curl up in at this place. That's exact
+// for a wall that's level or upright, as a box's are.
 pub fn Card.leaves_room_at(self, center: Point) -> Bool {
   @squared_gap_to(center) >= curl_radius * curl_radius
 }
@@ -52,9 +52,8 @@ proof fn square_is_as_large(offset: Int, least: Int) {
   claim offset * offset >= least * least
 }
 
-// Whether a worm can crawl straight from `a` to `b`. It can't slip through a joint where two walls
-// overlap. If it was put on top of this wall it climbs down on the nearer side, or on either side
-// from the very middle.
+// Whether a worm can crawl straight from `a` to `b`. If it was put on top of this wall it climbs
+// down on the nearer side, or on either side from the very middle.
 pub fn Card.lets_by(self, a: Point, b: Point) -> Bool {
   claim if result { @is_missed_by(a, b) or not @is_missed_by(a, a) }
 
@@ -99,9 +98,11 @@ pub proof fn missed_all_along(card: Card, a: Point, b: Point, s: Size, t: Size, 
     mixes_differ(a.x, b.x, card.from.x, card.to.x, s, t, u, v)
     mixes_differ(a.y, b.y, card.from.y, card.to.y, s, t, u, v)
     mixes_differ(0, 0, side_of(a, b, card.from), side_of(a, b, card.to), s, t, u, v)
+    mixes_differ(side_of(card.from, card.to, a), side_of(card.from, card.to, b), 0, 0, s, t, u, v)
 
-    // The place where they meet is on the stretch's own line, so it's on neither side of it.
+    // The place where they meet is on both of their lines, so it's on neither side of either.
     prove side_of(a, b, card.from) * u + side_of(a, b, card.to) * v == 0
+    prove side_of(card.from, card.to, a) * s + side_of(card.from, card.to, b) * t == 0
   }
 }
 

@@ -1,6 +1,7 @@
 // The thread, and the rules that it keeps. The worm only proposes where to go next. No other module
 // can write a Thread's fields, so these rules hold whatever the worm does.
 import ./card { Card, missed_all_along }
+import ./joint { misses_seams, seam_between }
 import ./point { Point, distance, is_within }
 import ./rod { Rod }
 import ./room { Room, clear_all_along }
@@ -51,7 +52,7 @@ pub type Thread {
   claim every bend in @bends { is_within(@berth.at, bend.at, 42_000) }
   // No stretch of it passes through the worm's room.
   claim every k in 1..@bends.size { @berth.room.is_clear_of(@bends[k - 1].at, @bends[k].at) }
-  // Or through the wall of a box.
+  // Or through the wall of a box, or a joint between two walls.
   claim every k in 1..@bends.size { @berth.misses_cards(@bends[k - 1].at, @bends[k].at) }
 
 // Starts a thread at a place on a rod. It's none if the worm couldn't fasten it there.
@@ -69,7 +70,7 @@ fn Berth.allows(self, from: Point, to: Point) -> Bool {
 }
 
 fn Berth.misses_cards(self, from: Point, to: Point) -> Bool {
-  @cards.all(card => card.is_missed_by(from, to))
+  @cards.all(card => card.is_missed_by(from, to)) and misses_seams(@cards, from, to)
 }
 
 fn Thread.can_fasten(self, at: Point, hold: Hold) -> Bool {
@@ -223,4 +224,24 @@ pub proof fn never_through_a_box(
   claim not card.meets(a, b, s, t, u, v)
 
   missed_all_along(card, a, b, s, t, u, v)
+}
+
+// Or in the seam that joins the middle lines of two walls that touch, or above or below that.
+pub proof fn never_through_a_joint(
+  thread: Thread,
+  k: Size,
+  card: Card,
+  other: Card,
+  s: Size,
+  t: Size,
+  u: Size,
+  v: Size,
+) {
+  require k + 1 < thread.bends.size
+  require thread.berth.cards.has(card) and thread.berth.cards.has(other)
+
+  spec (a, b) = (thread.bends[k].at, thread.bends[k + 1].at)
+  claim if seam_between(card, other) is some(seam) { not seam.meets(a, b, s, t, u, v) }
+
+  if seam_between(card, other) is some(seam) { missed_all_along(seam, a, b, s, t, u, v) }
 }

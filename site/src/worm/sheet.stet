@@ -1,9 +1,10 @@
 // The shape of a flat sheet, which is whatever its scaffold covers well enough.
 import shading { Vec2, Vec3, vec2 }
 import ../rules/card { curl_radius }
+import ../rules/joint { seam_between }
 import ../rules/point { Point, micrometers_per_mm }
 import ../rules/thread { Thread }
-import ../support { Limb }
+import ../support { Limb, card_radius }
 
 // A sheet and its scaffold stay this close to the worm.
 pub const sheet_radius: F32 = 30
@@ -21,9 +22,9 @@ const loop_swing: F32 = 4
 // A straight line that the sheet stops at. It's `distance` from the center, in direction `outward`.
 data Fence { outward: Vec2, distance: F32 }
 
-// Each wall of a box fences off all that's beyond its nearest point. What's left is convex, so it
-// has no nook that the worm could get stuck in. Where a fence runs on through open air, the sheet
-// curves away before it gets there.
+// Each wall of a box, and each seam between two, fences off all that's beyond its nearest point.
+// What's left is convex, so it has no nook that the worm could get stuck in. Where a fence runs on
+// through open air, the sheet curves away before it gets there.
 pub type Sheet {
   pub readonly at: Point,
   pub readonly center: Vec2,
@@ -36,7 +37,7 @@ pub fn Sheet.new(at: Point, limbs: [Limb]) -> Sheet {
   center = at.mm().xy()
   walls = limbs.filter(limb => limb.is_card).sorted_by(wall => wall.gap_to(center))
   var fences = List<Fence>()
-  for wall in walls {
+  for wall in walls + seams_of(walls).sorted_by(seam => seam.gap_to(center)) {
     // A wall that's all behind a nearer one's fence needs none of its own.
     ends = [wall.from - center, wall.to - center]
     if fences.any(fence => ends.all(end => end.dot(fence.outward) > fence.distance)) { continue }
@@ -48,6 +49,13 @@ pub fn Sheet.new(at: Point, limbs: [Limb]) -> Sheet {
   }
 
   Sheet { at, center, walls, fences }
+}
+
+fn seams_of(walls: [Limb]) -> List<Limb> {
+  cards = walls.filter_map(Limb.card)
+  cards
+    .flat_map(card => cards.filter_map(other => seam_between(card, other)))
+    .map(seam => Limb { from: seam.from.mm().xy(), to: seam.to.mm().xy(), radius: card_radius })
 }
 
 // The place in the sheet that's in line with another. A loop is flattened where it meets a fence.

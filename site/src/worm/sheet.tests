@@ -36,3 +36,9 @@ test "a sheet has no cut edge across a short gap between two walls" {
   worm = trial.spun(600) else panic("a wall is in reach")
   expect worm.site is :sheet(_) and silk_on_cut_edge(worm.thread) < most_on_a_loose_edge
 }
+
+test "a sheet is finished in the angle of two walls that touch only at their corners" {
+  set_time_limit(6m)
+  worm = Trial.boxed(202).spun(600, seed: 202) else panic("it has room")
+  expect worm.site is :sheet(_) and worm.is_done and not worm.has_given_up()
+}

@@ -4,6 +4,7 @@
 import math { pi }
 import shading { Vec2, Vec3, direction, vec2, vec3 }
 import ../rules/card { Card, curl_radius, half_thickness }
+import ../rules/joint { joints_let_by }
 import ../rules/point { Coordinate, Point, is_within, micrometers_per_mm }
 import ../rules/room { Chamber }
 import ../rules/thread { reach }
@@ -88,11 +89,15 @@ pub fn survey(limbs: [Limb], put: Vec2) -> Site? {
     every card in limbs.filter_map(Limb.card) { card.leaves_room_at(site.at()) }
   }
 
+  claim if result is some(site) {
+    joints_let_by(limbs.filter_map(Limb.card), Point.from_mm(Vec3.of(put, 0)), site.at())
+  }
+
   origin = Point.from_mm(Vec3.of(put, 0))
   closest = try limbs.min_by(limb => limb.gap_to(put))
   if closest.gap_to(put) > reach_mm { return none }
   cards = limbs.filter_map(Limb.card)
-  if best_shell(limbs, origin) is some(shell) and has_room(cards, shell.chamber.center) {
+  if best_shell(limbs, cards, origin) is some(shell) and has_room(cards, shell.chamber.center) {
     return :oval(shell)
   }
 
@@ -105,6 +110,7 @@ pub fn survey(limbs: [Limb], put: Vec2) -> Site? {
     spot => is_within(origin, spot, reach)
       and has_room(cards, spot)
       and cards.all(card => card.lets_by(origin, spot))
+      and joints_let_by(cards, origin, spot)
       and limbs.any(limb => limb.gap_to(spot.mm().xy()) < farthest_hold)
   )
 
@@ -154,17 +160,19 @@ pub fn Prospect.at(limbs: [Limb], put: Vec2) -> Prospect {
 
 data Fit { chamber: Chamber, clearances: List<F32>, score: F32 }
 
-fn best_shell(limbs: [Limb], origin: Point) -> Shell? {
+fn best_shell(limbs: [Limb], cards: [Card], origin: Point) -> Shell? {
   claim if result is some(shell) { is_within(origin, shell.chamber.center, 15_000) }
+  claim if result is some(shell) { joints_let_by(cards, origin, shell.chamber.center) }
 
   put = origin.mm().xy()
   footings = footings_near(limbs, put, easy_reach + shuffle_mm)
   var fits = List<Fit>()
   for spot in spots_around(origin) {
     invariant every fit in fits { is_within(origin, fit.chamber.center, 15_000) }
+    invariant every fit in fits { joints_let_by(cards, origin, fit.chamber.center) }
 
     center = spot.mm().xy()
-    if is_blocked(limbs, put, center) { continue }
+    if is_blocked(limbs, put, center) or not joints_let_by(cards, origin, spot) { continue }
     clearances = clearances_around(center, footings)
     opening = widest_gap(clearances)
     if opening > widest_opening { continue }

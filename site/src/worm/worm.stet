@@ -3,6 +3,7 @@
 import random { Rng }
 import shading { Vec2, Vec3 }
 import ../rules/course { stays_true }
+import ../rules/joint { joints_let_by }
 import ../rules/point { Point }
 import ../rules/room { Room }
 import ../rules/thread { Berth, Thread }
@@ -75,16 +76,21 @@ pub fn Worm.settle(limbs: [Limb], put: Vec2, seed: Int) -> Worm? {
   }
 
   rigger = Rigger.new(site, limbs)
-  first = try rigger.anchors.min_by(anchor => (anchor.at.mm().xy() - put).length())
+  first = try rigger.anchors
+    .filter(anchor => joints_let_by(berth.cards, berth.at, anchor.at))
+    .min_by(anchor => (anchor.at.mm().xy() - put).length())
   :support(rod) = first.hold else return none
   Worm { site, thread: try Thread.start(berth, rod, first.at), rigger, rng: random.new(seed) }
 }
 
-// Whether it has settled near where it was put, and its thread's supports and walls are these.
+// Whether it has settled near where it was put, and its thread's supports and walls are these. It
+// went through none of their joints to get there, or from there to its first fastening.
 pub spec fn Worm.is_put_among(self, limbs: [Limb], put: Vec2) -> Bool {
   is_near_enough(@site, Point.from_mm(Vec3.of(put, 0)))
     and @thread.berth.rods == limbs.map(Limb.rod)
     and @thread.berth.cards == limbs.filter_map(Limb.card)
+    and joints_let_by(@thread.berth.cards, Point.from_mm(Vec3.of(put, 0)), @site.at())
+    and joints_let_by(@thread.berth.cards, @site.at(), @thread.bends[0].at)
 }
 
 // Works on until this much silk has been spent, or it's done.
