@@ -23,9 +23,9 @@ const height = 480
 // The software GPU is slow, so it only draws when a test is about to look.
 fn open_table() -> BrowserTab { show_table(open_blank_tab()) }
 
-fn show_table(tab: BrowserTab) -> BrowserTab {
+fn show_table(tab: BrowserTab, across: Int = width, down: Int = height) -> BrowserTab {
   tab.add_gpu()
-  tab.resize(width, height)
+  tab.resize(across, down)
   tab.set_frame_rate(10)
   tab.visit("/")
   tab.set_gpu_drawing(false)
@@ -1521,4 +1521,66 @@ test "a worm in a small box that's closed by hand says that it has no room" {
   set_time_limit(12m)
   tab = open_on(Slipped.small.scene())
   expect status(tab) == "It has nothing within reach to tie to, or no room to work."
+}
+
+fn open_in(across: Int, down: Int, has_touch: Bool, scene: Scene? = none) -> BrowserTab {
+  tab = open_blank_tab()
+  if has_touch { tab.add_touch_screen() }
+  if scene is some(kept) { tab.store(:local, "scene", json.encode(Kept.of(kept))) }
+  show_table(tab, across: across, down: down)
+}
+
+const plates = ".caption, .panel, .hint"
+
+fn is_inside(inner: BoundingBox, outer: BoundingBox) -> Bool {
+  outer.x <= inner.x + 0.1
+    and inner.x + inner.width <= outer.x + outer.width + 0.1
+    and outer.y <= inner.y + 0.1
+    and inner.y + inner.height <= outer.y + outer.height + 0.1
+}
+
+// Whether each of these is wholly on one of the others, and none of them covers another.
+fn are_laid_out(boxes: [BoundingBox], on: [BoundingBox]) -> Bool {
+  boxes.all(
+    box => on.any(outer => is_inside(box, outer)) and boxes.count(other => other.overlaps(box)) == 1
+  )
+}
+
+// What's wrong with the layout, if anything.
+fn layout_fault(tab: BrowserTab) -> Text? {
+  boxes = tab.bounding_boxes(css(plates))
+  if not are_laid_out(boxes, [tab.bounding_box(css("canvas"))]) {
+    return "a panel or a hint is cut off or covered"
+  }
+
+  controls = tab.bounding_boxes(css(".panel button, .panel input"))
+  if controls.size != 20 or not are_laid_out(controls, tab.bounding_boxes(css(".panel"))) {
+    return "a control is cut off or covered"
+  }
+
+  words = tab.bounding_boxes(css(".caption p, .figures dt, .figures dd"))
+  if words.size < 7 or not are_laid_out(words, [tab.bounding_box(css(".caption"))]) {
+    return "the status or a figure is cut off or covered"
+  }
+
+  none
+}
+
+test "on a phone that's held sideways, a sheet's extra hint pushes no control off the screen" {
+  set_time_limit(12m)
+  tab = open_in(740, 304, true)
+  load(tab, "Lone twig")
+  expect tab.is_visible("A sheet can't be reeled.") and layout_fault(tab) == none
+}
+
+test "on a phone, every control is in view as the page opens, and beside a reeling's comparison" {
+  set_time_limit(12m)
+  (across, down) = each((932, 430), (360, 640), (320, 568), (640, 300))
+  tab = open_in(across, down, true)
+  expect layout_fault(tab) == none
+  _ = reeled_to_the_end(tab)
+  load(tab, "Narrow cell")
+  expect reeled_to_the_end(tab)
+    == "Reeled 429.1 m in 1 length. That's 112.1 m less than the last cocoon."
+  expect layout_fault(tab) == none
 }
