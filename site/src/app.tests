@@ -10,7 +10,7 @@ import ./kept { Kept }
 import ./playhead { silk_at_notch }
 import ./report { Report }
 import ./scene { Example, Scene }
-import ./style { contrast }
+import ./style { breakpoints, contrast }
 import ./trials { closed_box }
 import ./world { reeled }
 import ./worm/worm { Slipped }
@@ -1583,4 +1583,56 @@ test "on a phone, every control is in view as the page opens, and beside a reeli
   expect reeled_to_the_end(tab)
     == "Reeled 429.1 m in 1 length. That's 112.1 m less than the last cocoon."
   expect layout_fault(tab) == none
+}
+
+// The least size, a very large one, and those on both sides of each change of layout.
+fn sizes_to_try(side: Str, least: [Int]) -> List<Int> {
+  sizes = least + breakpoints(side).flat_map(size => [size - 1, size, size + 1]) + [1400]
+  Set.of(sizes).keys().sorted()
+}
+
+fn windows_to_try() -> List<(Int, Int)> {
+  sizes_to_try("width", [320, 640])
+    .flat_map(across => sizes_to_try("height", [300, 568]).map(down => (across, down)))
+    .filter(((across, down)) => across >= 320 and down >= 568 or across >= 640 and down >= 300)
+}
+
+// Whether 200 by 100 pixels of the table can be seen in one piece.
+fn leaves_room(tab: BrowserTab) -> Bool {
+  (window, boxes) = (tab.bounding_box(css("canvas")), tab.bounding_boxes(css(plates)))
+  ([0.0] + boxes.map(box => box.x + box.width)).any(x => boxes.any(above => {
+    room = BoundingBox { x, y: above.y + above.height, width: 200, height: 100 }
+    is_inside(room, window) and not boxes.any(box => box.overlaps(room))
+  }))
+}
+
+type Words = opening | comparison | no_worm
+
+test "in any window, whatever the page says, each control is in view and the cocoon has room" {
+  set_time_limit(12m)
+  (has_touch, words) = (each(true, false), Words.all[each(0..Words.all.size)])
+  tab = open_in(1100, 720, has_touch)
+
+  // The last two have the longest status lines, and all of the longest hints at once.
+  if words != :opening {
+    tab.set_storage_full(true)
+    if words == :comparison { _ = reeled_to_the_end(tab) }
+    load(tab, if words == :comparison { "Narrow cell" } else { "Empty table" })
+    if words == :comparison { expect reeled_to_the_end(tab).ends_with("the last cocoon.") }
+    press_keys(tab, "3 e left")
+    expect tab.count(css(".hint")) == if words == :comparison { 3 } else { 4 }
+  }
+
+  var faults = List<Text>()
+  for (across, down) in windows_to_try() {
+    tab.resize(across, down)
+    if layout_fault(tab) is some(fault) { faults.push("{across} by {down}: {fault}") }
+    if not leaves_room(tab) { faults.push("{across} by {down}: there's no room") }
+    least: F64 = if has_touch { 44 } else { 24 }
+    if tab.bounding_boxes(css(".panel button")).any(box => min(box.width, box.height) < least) {
+      faults.push("{across} by {down}: a button is too small")
+    }
+  }
+
+  expect faults == []
 }
