@@ -9,7 +9,7 @@ A silkworm lays one thread, 600 m long, in whatever space you give it. It ties a
 - **Reel it.** Reel, or `R`, finishes an oval and takes its thread off again, onto a reel or a heap of waste. A cocoon that was pressed against its supports reels badly, and Wall marks where. The result is compared with the last cocoon's. Reel again puts the cocoon back.
 - **Use the keys.** The arrows move a mark on the table by 1 mm, or 10 mm with Shift, and Enter uses the chosen tool there. A twig runs straight to the mark, Space bends it, and Escape drops an unfinished support. With the Move tool the arrows move the table, `+` and `-` zoom, and Tab reaches the tip on Evenness. `?` lists all the keys.
 
-It needs a browser that has WebGPU.
+It needs a browser that has WebGPU, and a window of at least 320 by 568 pixels, or at least 640 by 300.
 
     stet run      # serves it at http://127.0.0.1:8080
     stet test     # the page's tests need Chromium, and take a few minutes
@@ -28,6 +28,11 @@ The supports lie in a plane, and everything is drawn flat. Silk also has a lift 
 - A scene that comes back, by a reload, Undo or Redo, has the same thread as before. While spinning, Undo plays on from where the worm was. Redo does too, but stays paused if it was left paused. A new change leaves nothing to redo.
 - Only the supports and the worm's place are kept. The page opens 17.8 m along the thread, with nothing to undo, and on the Mulberry fork if no scene is kept or it can't be read. Each tab has its own table, and the one that changed last is kept. A hint says so if the browser won't keep it.
 - The mark shows while the keys are being used on the table, and the view follows it. Leaving the table, or pressing on it with a pointer, drops a support that was begun at the mark.
+
+Of the window:
+
+- In any window of those sizes, with touch or a mouse, every control is wholly in view and uncovered, whatever the status and the hints say, and there's room left to see the cocoon. With touch, each button is at least 44 pixels each way.
+- In a small window the title gives way. In a low one the words go in a column on the left, and in the lowest, the Erase tool's hint gives way to Wall's legend.
 
 Of reeling:
 
@@ -117,6 +122,7 @@ Of erasing:
 - The reeling's figures and status are read off the page for the fork, the narrow cell and the crossed twigs, and so are the comparison, Undo, Redo and a reload. Over the first 7 m of generated scenes, the pressed bends are those that a separate measurement finds.
 - On the page, a click that erases nothing, a drag and a pinch change nothing, and the figures are read in each frame after an erasing that keeps the worm's place. Four scenes try a support with no silk on it: one that the worm ignores, one that changes its thread, one that moves its oval, and one without which it spins a sheet.
 - The cocoon, the reel and the heap are clear of the controls on the page at 1100 by 720 and 390 by 700 pixels. Other windows are tested with controls of a typical size.
+- Each layout is measured on the page, in the smallest window that has it, with touch and a mouse, and with the longest status lines and hints. At least 200 by 100 pixels of the table are left. That's with Chromium's fonts on Linux, and others may take more room.
 - The status line, the figures, their labels and the hints have a contrast of at least 4.5 to 1 over any color. That's worked out from the style sheet.
 - The controls, the keys and the picture. Page tests run the shaders, and look for the cloth, twigs, leaves, boxes, scaffold, worm, oval, sheet, pupa, map, reel, heap, strand, a break, the pressed places and the highlight. The picture rounds the thread and the body into curves, so the thread is a little longer than the figure says.
 
@@ -132,6 +138,7 @@ It's all in site/src.
 | worm/ | How the worm surveys, rigs and spins. It only proposes moves |
 | world, body, playhead, report | The moment that's shown, and the worm's body at that moment |
 | erasing, handover | Which support is erased, and how the new scene's work takes the place of the old |
+| lens, framing | Which part of the table is shown, and the room that the controls leave for it |
 | bench, results | Where the reel and the heap stand, and what earlier cocoons gave |
 | picture/ | The shaders. painter.stet puts a frame together |
 | studio, player, viewer, controls/ | The page's state and its controls |

@@ -5,7 +5,6 @@ import graphics
 import page
 import shading { vec2 }
 import widgets/tooltips
-import ./bench { Controls }
 import ./body { Body }
 import ./breed { tint_of }
 import ./controls/eraser
@@ -15,6 +14,7 @@ import ./controls/table_top { TableTop }
 import ./controls/toolbar { Hint, Toolbar }
 import ./controls/transport { Figures, Transport }
 import ./controls/views { Views }
+import ./framing { Controls, Frame }
 import ./handover { Handover, Work }
 import ./picture/painter { Painter, Sight }
 import ./player
@@ -82,14 +82,19 @@ task play {
 }
 
 fn measure_controls() -> Controls? {
-  (window, footer) = (try page.rect("canvas"), try page.rect(".overlay > footer"))
-  (caption, toolbar) = (try page.rect(".caption"), try page.rect(".toolbar"))
   Controls {
-    window: vec2(F32(window.width), F32(window.height)),
-    caption: vec2(F32(caption.x + caption.width), F32(caption.y + caption.height)),
-    toolbar: vec2(F32(toolbar.x + toolbar.width), F32(toolbar.y + toolbar.height)),
-    footer: F32(footer.y),
+    window: (try measure("canvas")).last,
+    caption: try measure(".caption"),
+    toolbar: try measure(".toolbar"),
+    hints: try measure(".hints"),
+    dock: try measure(".dock"),
   }
+}
+
+fn measure(selector: Str) -> Frame? {
+  rect = try page.rect(selector)
+  first = vec2(F32(rect.x), F32(rect.y))
+  Frame { first, last: first + vec2(F32(rect.width), F32(rect.height)) }
 }
 
 // A worm that can't begin casts about where it was put, inside a ring that shows its reach.
@@ -131,7 +136,7 @@ view Page() {
           <Toolbar/>
         </header>
         <footer>
-          <Hint/>
+          <div class="hints"><Hint/></div>
           <div class="panel dock"><Transport/><hr/><Views/></div>
         </footer>
       </div>

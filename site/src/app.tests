@@ -4,7 +4,8 @@ import sim { always }
 import test_tabs {
   BoundingBox, BrowserTab, TestColor, becomes_true, css, open_blank_tab, open_tab, wait,
 }
-import ./bench { Controls, heap_place, reel_place }
+import ./bench { bench_at, heap_place, reel_place }
+import ./framing { Controls, Frame }
 import ./handover { Bystander }
 import ./kept { Kept }
 import ./playhead { silk_at_notch }
@@ -941,12 +942,21 @@ data Bench { tab: BrowserTab, window: Vec2, camera: Camera2d }
 fn look_at_bench(tab: BrowserTab) -> Bench {
   wait(3s)
   draw(tab, time: 100ms)
-  corners = ["canvas", ".caption", ".toolbar"]
-    .map(selector => tab.bounding_box(css(selector)))
-    .map(box => vec2(F32(box.x + box.width), F32(box.y + box.height)))
-  footer = F32(tab.bounding_box(css(".overlay > footer")).y)
-  controls = Controls { window: corners[0], caption: corners[1], toolbar: corners[2], footer }
-  Bench { tab, window: corners[0], camera: controls.lens_on(vec2(0, 0)).camera(corners[0]) }
+  controls = controls_of(tab)
+  camera = controls.lens_on(bench_at(vec2(0, 0))).camera(controls.window)
+  Bench { tab, window: controls.window, camera }
+}
+
+fn controls_of(tab: BrowserTab) -> Controls {
+  [window, caption, toolbar, hints, dock] = [
+    "canvas", ".caption", ".toolbar", ".hints", ".dock",
+  ].map(selector => {
+    box = tab.bounding_box(css(selector))
+    first = vec2(F32(box.x), F32(box.y))
+    Frame { first, last: first + vec2(F32(box.width), F32(box.height)) }
+  }) else panic("there are five")
+
+  Controls { window: window.last, caption, toolbar, hints, dock }
 }
 
 // The color at a place, which has to be in the window and under none of the controls.
@@ -1585,10 +1595,9 @@ test "on a phone, every control is in view as the page opens, and beside a reeli
   expect layout_fault(tab) == none
 }
 
-// The least size, a very large one, and those on both sides of each change of layout.
+// Each layout is tried at the least size that has it, which is where it's tightest.
 fn sizes_to_try(side: Str, least: [Int]) -> List<Int> {
-  sizes = least + breakpoints(side).flat_map(size => [size - 1, size, size + 1]) + [1400]
-  Set.of(sizes).keys().sorted()
+  Set.of(least + breakpoints("min-{side}") + breakpoints("max-{side}").map(size => size + 1)).keys()
 }
 
 fn windows_to_try() -> List<(Int, Int)> {
@@ -1635,4 +1644,18 @@ test "in any window, whatever the page says, each control is in view and the coc
   }
 
   expect faults == []
+}
+
+test "in the lowest and the narrowest window, all of each menu is in view" {
+  set_time_limit(12m)
+  (across, down) = each((640, 300), (640, 381), (320, 568))
+  tab = open_in(across, down, true)
+  for (menu, count) in [("Scenes", 7), ("Color of the silk", 4)] {
+    tab.click(menu)
+    wait(300ms)
+    items = tab.bounding_boxes(css("[role=menu] button"))
+    expect items.size == count and are_laid_out(items, [tab.bounding_box(css("canvas"))])
+    expect are_laid_out(items, [tab.bounding_box(css(".floating-panel:has([role=menu])"))])
+    tab.press("escape")
+  }
 }

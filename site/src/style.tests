@@ -14,12 +14,12 @@ fn declared(selector: Str, property: Str) -> Text {
 }
 
 // Each width or height at which the layout changes.
-pub fn breakpoints(side: Str) -> List<Int> {
+pub fn breakpoints(feature: Str) -> List<Int> {
   queries = style.utf8_lossy().lines().filter(line => line.starts_with("@media")).join(" ")
-  queries.split_text("-{side}: ").list().filter_map(rest => rest.cut_text("px").0.to_int())
+  queries.split_text("{feature}: ").list().filter_map(rest => rest.cut_text("px").0.to_int())
 }
 
-expect breakpoints("width").has(760)
+expect breakpoints("max-width").has(760)
 
 // A color is its red, green and blue, from 0 to 255.
 fn luminance(color: [F64]) -> F64 {

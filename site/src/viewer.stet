@@ -1,8 +1,9 @@
 // The state of looking: where the lens is, and how the silk is shown.
 import math { tau }
 import shading { Vec2, vec2 }
-import ./bench { Controls, peg_radius }
+import ./bench { bench_at, peg_radius }
 import ./breed { Breed }
+import ./framing { Controls }
 import ./lens { Lens }
 import ./player
 import ./studio
@@ -67,7 +68,7 @@ pub fn toggle_reeling() {
 pub fn frame_reeling(cocoon: Vec2, measured: Controls) {
   taken = measured.joined(@controls else measured)
   @controls = taken
-  if @aim is :home(_) { @aim = :home(taken.lens_on(cocoon)) }
+  if @aim is :home(_) { @aim = :home(taken.lens_on(bench_at(cocoon))) }
 }
 
 // The view doesn't go after a cocoon that an erasing has moved.

@@ -24,7 +24,7 @@ pub view Toolbar() {
       </button>
     }
     <hr/>
-    <menus.Menu class="ghost">
+    <menus.Menu class="ghost scenes" popup_class="scene-list">
       view label() { "Scenes" }
       for example in Example.all {
         <menus.MenuItem on.click={studio.load(example)}>{example.title}</menus.MenuItem>
@@ -74,7 +74,7 @@ pub view Hint() {
       }
 
       // Wall is where one finds the support to erase.
-      if studio.tool == :erase { " {@tool_hint}" }
+      if studio.tool == :erase { <span class="aside">" {@tool_hint}"</span> }
     } else {
       {@tool_hint}
     }
