@@ -1659,3 +1659,111 @@ test "in the lowest and the narrowest window, all of each menu is in view" {
     tab.press("escape")
   }
 }
+
+// Places on the table, by their pixels. It's measured by putting the worm down twice and undoing
+// that, which leaves the view where it is.
+data Sighting { window: BoundingBox, plates: List<BoundingBox>, origin: Vec2, scale: F32 }
+
+fn sighting(tab: BrowserTab) -> Sighting {
+  wait(3s)
+  (window, boxes) = (tab.bounding_box(css("canvas")), tab.bounding_boxes(css(plates)))
+  pixels = [0.6, 0.95].map(
+    share => vec2(F32(window.width * share), F32(window.height * 0.55)).map(side => side.round())
+  )
+  places = pixels.map(pixel => {
+    tab.point_at(css("canvas"), F64(pixel.x), F64(pixel.y))
+    tab.pointer_down()
+    tab.pointer_up()
+    kept_scene(tab).worm else panic("it has been put down")
+  })
+
+  press_keys(tab, "ctrl+z ctrl+z")
+  scale = (pixels[1].x - pixels[0].x) / (places[1].x - places[0].x)
+  Sighting { window, plates: boxes, origin: pixels[0] - places[0] * scale, scale }
+}
+
+fn Sighting.shows(self, place: Vec2, radius: F32 = 0) -> Bool {
+  (corner, size) = (@origin + (place - radius) * @scale, F64(radius * 2 * @scale) + 0.01)
+  box = BoundingBox { x: F64(corner.x), y: F64(corner.y), width: size, height: size }
+  is_inside(box, @window) and not @plates.any(plate => plate.overlaps(box))
+}
+
+// Whether it shows the pupa, and all the silk after the scaffold.
+fn Sighting.shows_work_of(self, scene: Scene) -> Bool {
+  var world = World.of(scene) else panic("the worm can begin")
+  while not world.is_finished() { world.show(600_000_000) }
+  world.rest(6)
+  first = world.worm.spinner?.first_bend else panic("it has a wall")
+  world.worm.thread.bends[first + 1..].all(bend => @shows(bend.at.mm().xy()))
+    and world.body.joints.size.all_below(
+      k => @shows(world.body.joints[k].xy(), radius: world.body.radius(k))
+    )
+}
+
+// The middle of the table is in the middle of the window, with 80 mm across its shorter side.
+fn Sighting.is_usual(self) -> Bool {
+  size = vec2(F32(@window.width), F32(@window.height))
+  (@scale * 80 - min(size.x, size.y)).abs() < 0.1
+    and (@origin + vec2(0, 3) * @scale - size / 2).length() < 0.1
+}
+
+test "Whole scene and a reload show a sheet that the worm crawled far to spin" {
+  set_time_limit(12m)
+  (across, down, from, to, put) = each(
+    (1040, 780, vec2(-30, -15), vec2(30, -15), vec2(0, 28)),
+    (390, 700, vec2(-15, -30), vec2(-15, 30), vec2(28, 0)),
+  )
+
+  // This leaves the twig on the table, in the view that Empty table has.
+  tab = open_in(across, down, across == 390, scene: Scene { supports: [:twig([from, to])] })
+  load(tab, "Empty table")
+  tab.click("Undo")
+  scale = F64(min(across, down)) / 80
+  wait(3s)
+  tab.point_at(
+    css("canvas"),
+    F64(across) / 2 + F64(put.x) * scale,
+    F64(down) / 2 + F64(put.y - 3) * scale,
+  )
+  tab.pointer_down()
+  tab.pointer_up()
+  scene = kept_scene(tab)
+  expect (scene.subject() - put).length() < 0.2 and sighting(tab).is_usual()
+
+  scrub(tab, 1000)
+  tab.click("Whole scene")
+  expect tab.is_disabled("Whole scene") and sighting(tab).shows_work_of(scene)
+  reload(tab)
+  scrub(tab, 1000)
+  expect tab.is_disabled("Whole scene") and sighting(tab).shows_work_of(scene)
+}
+
+test "on a phone that's held sideways, the page opens with the whole oval clear of the controls" {
+  set_time_limit(12m)
+  expect sighting(open_in(750, 342, true)).shows_work_of(Example.fork.scene())
+}
+
+test "a view that already shows the worm's work is left as it is" {
+  set_time_limit(12m)
+  tab = open_in(1100, 720, false)
+  for example in Example.all {
+    load(tab, example.title)
+    scrub(tab, 400)
+    expect sighting(tab).is_usual()
+  }
+}
+
+test "in a small window, the view stays where it is as an erasing adds to a reeling's status" {
+  set_time_limit(12m)
+  cell = Example.cell.scene()
+  outside = Scene { ..cell, supports: cell.supports + [:twig([vec2(-5, -17), vec2(25, -17)])] }
+  tab = open_in(390, 700, false, scene: outside)
+  expect reeled_to_the_end(tab) == "Reeled 429.1 m in 1 length."
+  press_keys(tab, "e shift+up shift+up right")
+  wait(3s)
+  mark = tab.bounding_box(css(".mark"))
+  tab.press("enter")
+  wait(8s)
+  expect status(tab).ends_with("That's the same as the last cocoon.") and kept_scene(tab) == cell
+  expect tab.bounding_box(css(".mark")) == mark
+}
