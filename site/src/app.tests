@@ -12,6 +12,7 @@ import ./playhead { silk_at_notch }
 import ./report { Report }
 import ./scene { Example, Scene }
 import ./style { breakpoints, contrast }
+import ./support { Support }
 import ./trials { closed_box }
 import ./world { reeled }
 import ./worm/worm { Slipped }
@@ -1766,4 +1767,25 @@ test "in a small window, the view stays where it is as an erasing adds to a reel
   wait(8s)
   expect status(tab).ends_with("That's the same as the last cocoon.") and kept_scene(tab) == cell
   expect tab.bounding_box(css(".mark")) == mark
+}
+
+// A worm that crawls 40 mm to a twig, in this direction, somewhere off the middle of the table.
+fn far_crawl(heading: F32) -> Scene {
+  (put, way) = (direction(heading * 3) * 70, direction(heading))
+  twig = Support.twig([-35, 35].map(along => put + way * 42 + way.perpendicular() * F32(along)))
+  Scene { supports: [twig], worm: put }
+}
+
+test "in any window, the page opens on all of the worm's work, and so does each of the Scenes" {
+  set_time_limit(12m)
+  windows = [(320, 568), (640, 300), (390, 700), (932, 430), (761, 661), (1100, 720)]
+  k = each(0..6)
+  scene = far_crawl(F32(k) * 1.1)
+  tab = open_in(windows[k].0, windows[k].1, k < 5, scene: scene)
+  expect sighting(tab).shows_work_of(scene)
+  for example in [Example.all[k % 4], Example.all[4 + k % 2]] {
+    load(tab, example.title)
+    scrub(tab, 1000)
+    expect sighting(tab).shows_work_of(example.scene())
+  }
 }
