@@ -26,12 +26,15 @@ The supports lie in a plane, and everything is drawn flat. Silk also has a lift 
 - A worm settles only where it has room to curl up: a circle 16 mm across that no box's wall enters. A wall is 3 mm thick with square ends, and twigs don't count. It may crawl to such room in a straight line, at most 42 mm and through no wall. If it finds none, it doesn't begin, and the status line and the forecast say so.
 - Where no wall stops a sheet, its edge is loose and rounded. It doesn't wrap round a wall.
 - A scene that comes back, by a reload, Undo or Redo, has the same thread as before. While spinning, Undo plays on from where the worm was. Redo does too, but stays paused if it was left paused. A new change leaves nothing to redo.
+- Undo goes back 100 steps, and not past a reload. It doesn't bring the view back, so press Whole scene for that. Only a reeling that comes back is brought into view, if you haven't moved the view yourself.
 - Only the supports and the worm's place are kept. The page opens 17.8 m along the thread, with nothing to undo, and on the Mulberry fork if no scene is kept or it can't be read. Each tab has its own table, and the one that changed last is kept. A hint says so if the browser won't keep it.
 - The mark shows while the keys are being used on the table, and the view follows it. Leaving the table, or pressing on it with a pointer, drops a support that was begun at the mark.
 
 Of the window:
 
 - In any window of those sizes, with touch or a mouse, every control is wholly in view and uncovered, whatever the status and the hints say, and there's room left to see the cocoon. With touch, each button is at least 44 pixels each way.
+- Whole scene shows the worm and all the space that its finished oval or sheet takes, clear of the controls. So do a reload, and choosing one of the Scenes. The scaffold may run out of view, and so may the worm while it ties that. If the usual view, with 80 mm across the window's shorter side, shows all that, it's left as it is. Where that's too close to call, the work is spun out of sight, and the view moves within about 40 frames if it has to.
+- That view follows the window's size, and makes way if the words grow over the work. Once you draw, erase or put the worm down, it stays where it is, and Whole scene is enabled if it's needed.
 - In a small window the title gives way. In a low one the words go in a column on the left, and in the lowest, the Erase tool's hint gives way to Wall's legend.
 
 Of reeling:
@@ -122,6 +125,7 @@ Of erasing:
 - The reeling's figures and status are read off the page for the fork, the narrow cell and the crossed twigs, and so are the comparison, Undo, Redo and a reload. Over the first 7 m of generated scenes, the pressed bends are those that a separate measurement finds.
 - On the page, a click that erases nothing, a drag and a pinch change nothing, and the figures are read in each frame after an erasing that keeps the worm's place. Four scenes try a support with no silk on it: one that the worm ignores, one that changes its thread, one that moves its oval, and one without which it spins a sheet.
 - The cocoon, the reel and the heap are clear of the controls on the page at 1100 by 720 and 390 by 700 pixels. Other windows are tested with controls of a typical size.
+- On the page, in seven windows, Whole scene or a reload has every bend after the scaffold, and the pupa, clear of the controls. Generated scenes and windows are tried over the first 10 m, with controls of a typical size. A worm that's at work on a sheet may swing its tail a few millimeters outside the space that's allowed for it.
 - Each layout is measured on the page, in the smallest window that has it, with touch and a mouse, and with the longest status lines and hints. At least 200 by 100 pixels of the table are left. That's with Chromium's fonts on Linux, and others may take more room.
 - The status line, the figures, their labels and the hints have a contrast of at least 4.5 to 1 over any color. That's worked out from the style sheet.
 - The controls, the keys and the picture. Page tests run the shaders, and look for the cloth, twigs, leaves, boxes, scaffold, worm, oval, sheet, pupa, map, reel, heap, strand, a break, the pressed places and the highlight. The picture rounds the thread and the body into curves, so the thread is a little longer than the figure says.
@@ -138,7 +142,7 @@ It's all in site/src.
 | worm/ | How the worm surveys, rigs and spins. It only proposes moves |
 | world, body, playhead, report | The moment that's shown, and the worm's body at that moment |
 | erasing, handover | Which support is erased, and how the new scene's work takes the place of the old |
-| lens, framing | Which part of the table is shown, and the room that the controls leave for it |
+| lens, framing, outline | Which part of the table is shown, the room that the controls leave, and the space that the worm's work takes |
 | bench, results | Where the reel and the heap stand, and what earlier cocoons gave |
 | picture/ | The shaders. painter.stet puts a frame together |
 | studio, player, viewer, controls/ | The page's state and its controls |

@@ -47,13 +47,18 @@ task play {
 
   var painter = Painter.new(), work = Work.of(studio.scene), handover = Handover.new()
   player.take_up(work.world)
-  var last_frame = await Window.next_frame()
+  var last_frame = await Window.next_frame(), has_drawn = false
   loop {
     now = await Window.next_frame()
 
     // A hidden tab gets no frames, so the gap is limited.
     seconds = min(now - last_frame, 250) / 1000
     last_frame = now
+
+    // Until a frame has been drawn, the page's words are still about the last scene.
+    if has_drawn and measure_controls() is some(controls) { viewer.fit(controls) }
+    has_drawn = true
+
     scene = if work.scene == studio.scene { studio.scene } else { none }
     if edit work.world is some(working) {
       player.advance(edit working, scene, seconds)
@@ -61,18 +66,12 @@ task play {
       player.stand_by(studio.scene.worm is not none)
     }
 
-    center = work.world?.worm.site.center()
     if handover.step(edit work, studio.scene) {
       painter = Painter.new()
       player.carry_on(work.world)
-      if player.is_reeling and work.world?.worm.site.center() != center { viewer.stay() }
     }
 
     world = work.world
-    if player.is_reeling and world is some(shown) and measure_controls() is some(controls) {
-      viewer.frame_reeling(shown.worm.site.center(), controls)
-    }
-
     viewer.glide(world.map(shown => shown.focus().xy()), F32(seconds))
     viewer.fade(F32(seconds))
     viewer.turn_reel(F32(seconds))

@@ -1789,3 +1789,25 @@ test "in any window, the page opens on all of the worm's work, and so does each 
     expect sighting(tab).shows_work_of(example.scene())
   }
 }
+
+// At 1100 by 720, this sheet clears the caption by a millimeter.
+test "the view does move for a sheet whose last few loops would be under the caption" {
+  set_time_limit(12m)
+  scene = Example.tight_gap.scene()
+  tab = open_in(1066, 665, false, scene: scene)
+  wait(3s)
+  seen = sighting(tab)
+  expect seen.shows_work_of(scene) and not seen.is_usual()
+}
+
+test "a phone that's turned still shows the worm's work, unless the view has been moved" {
+  set_time_limit(12m)
+  scene = far_crawl(0)
+  tab = open_in(320, 568, true, scene: scene)
+  tab.resize(640, 300)
+  expect sighting(tab).shows_work_of(scene)
+  tab.scroll_by(css("canvas"), 0, -200)
+  tab.resize(320, 568)
+  wait(300ms)
+  expect tab.is_enabled("Whole scene")
+}

@@ -9,10 +9,14 @@ fn Frame.joined(self, other: Frame) -> Frame {
   Frame { first: @first.min(other.first), last: @last.max(other.last) }
 }
 
+pub fn Frame.holds(self, other: Frame) -> Bool { @joined(other) == self }
+
 fn Frame.middle(self) -> Vec2 { @first.mix(@last, 0.5) }
 
 // Where the controls are, in pixels.
 pub data Controls { window: Vec2, caption: Frame, toolbar: Frame, hints: Frame, dock: Frame }
+
+pub fn Controls.frames(self) -> List<Frame> { [@caption, @toolbar, @hints, @dock] }
 
 // All the room that they've taken in this window, so the view doesn't sway as their words change.
 pub fn Controls.joined(self, earlier: Controls) -> Controls {

@@ -4,11 +4,11 @@ fn frame(left: F32, top: F32, right: F32, bottom: F32) -> Frame {
   Frame { first: vec2(left, top), last: vec2(right, bottom) }
 }
 
-type Side = Int where 300 <= it <= 3000
+pub type Side = Int where 300 <= it <= 3000
 type OnTable = Int where -400 <= it <= 400
 
 // Controls of a typical size, in a window that's low, narrow or neither.
-fn controls_in(width: Side, height: Side) -> Controls {
+pub fn controls_in(width: Side, height: Side) -> Controls {
   (x, y) = (F32(max(width, if height < 568 { 640 } else { 320 })), F32(height))
   (caption, toolbar, hints, dock) = if height < 568 {
     (frame(6, 6, 205, 100), frame(x - 430, 6, x - 6, 56), frame(6, y - 130, 205, y - 60), y - 56)
@@ -27,7 +27,7 @@ fn controls_in(width: Side, height: Side) -> Controls {
 }
 
 // Whether all of a part of the table is in the window, and under none of the controls.
-fn is_in_view(part: Frame, lens: Lens, controls: Controls) -> Bool {
+pub fn is_in_view(part: Frame, lens: Lens, controls: Controls) -> Bool {
   camera = lens.camera(controls.window)
   (first, last) = (
     (part.first - camera.top_left) / camera.size * controls.window,

@@ -67,6 +67,7 @@ fn current_version() -> Version {
 }
 
 fn set_out(take next: Scene) {
+  viewer.park()
   @kept.set(Kept.of(next))
   @scene = next
   @prospect = none
@@ -112,6 +113,7 @@ pub fn bring_back() {
 fn return_to(version: Version, plays: Bool) {
   set_out_afresh(version.scene)
   player.set_reeling(version.was_reeling)
+  if version.was_reeling { viewer.unpark() }
   if plays { player.play_from(version.spent) } else { player.scrub_to(version.spent) }
 }
 
@@ -131,7 +133,9 @@ pub fn erase(support: Size) {
 }
 
 pub fn press(at: Vec2) {
-  if @tool is :twig | :corner { @stroke = Stroke.begin(at, @tool == :corner) }
+  if @tool is not :twig | :corner { return }
+  @stroke = Stroke.begin(at, @tool == :corner)
+  viewer.park()
 }
 
 pub fn drag(to: Vec2) {

@@ -5,12 +5,16 @@ import ./bench { bench_at, peg_radius }
 import ./breed { Breed }
 import ./framing { Controls }
 import ./lens { Lens }
+import ./outline { Outline }
 import ./player
+import ./rules/thread { supply }
+import ./scene { Scene }
 import ./studio
+import ./world { World }
 
 // A lens stays where it was dragged to, glides back to the whole scene, or follows the worm's head.
-// Home is where the scene was when it was asked for, so a click doesn't move the table.
-type Aim = held | home(Lens) | head
+// It's parked where home was once work on the scene begins, so a click doesn't move the table.
+type Aim = held | home | parked(Lens) | head
 
 pub table Showing | label: Str | tip: Str {
   silk            | "Silk"     | "See the cocoon as it is"
@@ -21,7 +25,7 @@ pub table Showing | label: Str | tip: Str {
 const close_up_span: F32 = 32
 
 pub var lens = Lens {}
-var aim = Aim.home(Lens {})
+var aim = Aim.home
 pub var showing = Showing.silk
 pub var breed = Breed.golden
 
@@ -36,44 +40,90 @@ pub var faded: F32 = 0
 pub var turned: F32 = 0
 var wound = 0
 
-// The room that the controls have taken during this reeling.
+// Where the controls were at the last frame, and all the room that they've taken since home was
+// last asked for.
 var controls: Controls? = none
+var taken: Controls? = none
 
-live home = Aim.home(Lens.on(studio.scene.subject()))
-pub live is_close_up = @aim == :head
-pub live is_home = @aim == @home or player.is_reeling and @aim is :home(_)
+// A scene whose work has been spun out of sight, and the outline that it came out with.
+var tried: (Scene, Outline)? = none
 
-// A scene that was kept from an earlier visit may be anywhere on the table.
-task open_on_the_scene {
-  @lens = Lens.on(studio.scene.subject())
-  go_home()
+live outline = Outline.foreseen(studio.scene)
+live usual = Lens.on(studio.scene.subject())
+live around = @taken else @controls
+
+// Whether the usual view shows all of the worm's work. It's none while that's too close to call.
+live is_usual_enough = if @around is some(around) and @outline is some(foreseen) {
+  work = if @tried is some((scene, spun)) and scene == studio.scene { spun } else { foreseen }
+  if player.is_reeling { false } else { work.is_shown_by(@usual, around) }
+} else {
+  true
 }
 
+// Home has the worm's work in view. While a cocoon is reeled, it has the reel and the heap too.
+live home = if @is_usual_enough == false and @around is some(around) and @outline is some(work) {
+  around.lens_on(if player.is_reeling { bench_at(work.center) } else { work.bounds() })
+} else {
+  @usual
+}
+
+pub live is_close_up = @aim == :head
+
+pub live is_home =
+  @aim == :home or @aim is :parked(view) and view == @home and @is_usual_enough is not none
+
+task settle_close_call {
+  run while @aim == :home and @is_usual_enough is none
+  restart on studio.scene
+
+  var world = World.of(studio.scene) else return
+  while not world.is_finished() {
+    _ = await Window.next_frame()
+    world.show(supply)
+  }
+
+  @tried = (studio.scene, Outline.of(world.worm))
+}
+
+// A scene that was kept from an earlier visit may be anywhere on the table.
+task open_on_the_scene { @lens = @usual }
+
 pub fn toggle_close_up() {
-  @aim = if @aim == :head { @home } else { :head }
+  if @aim == :head { go_home() } else { @aim = :head }
 }
 
 pub fn show(chosen: Showing) { @showing = chosen }
 pub fn choose_breed(chosen: Breed) { @breed = chosen }
-pub fn go_home() { @aim = @home }
+
+pub fn go_home() {
+  @aim = :home
+  @taken = none
+}
 
 // Starting to reel, or putting the cocoon back, brings it into view.
 pub fn toggle_reeling() {
-  if not player.toggle_reeling() { return }
-  @controls = none
-  if not @is_close_up { go_home() }
+  if player.toggle_reeling() and not @is_close_up { go_home() }
 }
 
-// While a cocoon is reeled, home has the reel and the heap in it too.
-pub fn frame_reeling(cocoon: Vec2, measured: Controls) {
-  taken = measured.joined(@controls else measured)
-  @controls = taken
-  if @aim is :home(_) { @aim = :home(taken.lens_on(bench_at(cocoon))) }
+// Takes note of where the controls are. A view that's at home fits a new window at once.
+pub fn fit(take measured: Controls) {
+  is_refitted = @is_home and @controls?.window != measured.window
+  @taken = measured.joined(@taken else measured)
+  @controls = measured
+  if is_refitted {
+    @aim = :home
+    @lens = @home
+  }
 }
 
-// The view doesn't go after a cocoon that an erasing has moved.
-pub fn stay() {
-  if @aim is :home(_) { @aim = :held }
+// Call this before the scene is changed, so that the view doesn't go after it.
+pub fn park() {
+  if @aim == :home { @aim = :parked(@home) }
+}
+
+// A reeling that Undo or Redo brings back is brought into view, unless the view has been moved.
+pub fn unpark() {
+  if @aim is :parked(_) { go_home() }
 }
 
 pub fn drag(from: Vec2, to: Vec2, magnify: F32, window: Vec2) {
@@ -107,9 +157,10 @@ pub fn turn_reel(seconds: F32) {
 pub fn glide(head: Vec2?, seconds: F32) {
   goal = match @aim {
     :held => return
-    :home(whole) => whole
-    :head =>
-      head.map(center => Lens { center, span: close_up_span }) else Lens.on(studio.scene.subject())
+    :home if @taken is none => return
+    :home => @home
+    :parked(whole) => whole
+    :head => head.map(center => Lens { center, span: close_up_span }) else @usual
   }
 
   // It lags well behind a head, so that the swings show as the head's and not the table's.

@@ -1,0 +1,62 @@
+import ./framing { Side, controls_in, is_in_view }
+import ./trials { Trial, first_trials }
+
+// The silk after the scaffold and the pupa, or else the worm that can't begin.
+fn parts_of(scene: Scene, meters: Int) -> List<Frame> {
+  var world = World.of(scene) else return parts_of_body(
+    Body.lying_at(scene.worm else panic("it has a worm"), time: F32(meters))
+  )
+
+  while world.shown < meters * 1_000_000 and not world.is_finished() {
+    world.show(meters * 1_000_000)
+  }
+
+  first = world.worm.spinner?.first_bend else panic("it has a wall")
+  var pupa = copy world.body
+  pupa.pupate(world.worm.site, 6)
+  world.worm.thread.bends[first + 1..].map(bend => square(bend.at.mm(), 0)) + parts_of_body(pupa)
+}
+
+fn parts_of_body(body: Body) -> List<Frame> {
+  List.filled_by(body.joints.size, k => square(body.joints[k], body.radius(k)))
+}
+
+fn square(middle: Vec3, radius: F32) -> Frame {
+  Frame { first: middle.xy() - radius, last: middle.xy() + radius }
+}
+
+fn outline_of(scene: Scene) -> Outline { Outline.foreseen(scene) else panic("it has a worm") }
+
+test "in any scene and any window, the whole scene has the worm's work clear of the controls" (
+  trial: Trial,
+  width: Side,
+  height: Side,
+) {
+  set_time_limit(6m)
+  (scene, controls) = (trial.scene(), controls_in(width, height))
+  (outline, usual, parts) = (outline_of(scene), Lens.on(scene.subject()), parts_of(scene, 10))
+  fitted = controls.lens_on(outline.bounds())
+  expect parts.all(part => is_in_view(part, fitted, controls))
+  if outline.is_shown_by(usual, controls) == true {
+    expect parts.all(part => is_in_view(part, usual, controls))
+  }
+}
+
+test "a foreseen outline has all of the finished work in it, with no more than its slack to spare" {
+  set_time_limit(6m)
+  scene = first_trials(24)[each(0..30)].scene()
+  var worm = World.of(scene)?.worm else return
+  worm.work_until(600_000_000)
+  (foreseen, spun) = (outline_of(scene), Outline.of(worm))
+  for side in 0..sides {
+    expect 0 < foreseen.reaches[side] - spun.reaches[side] < foreseen.slack
+  }
+
+  wall = worm.thread.bends[(worm.spinner?.first_bend else panic("it has a wall")) + 1..]
+  Frame { first, last } = spun.bounds()
+  expect wall
+    .map(bend => bend.at.mm())
+    .all(at => first.x < at.x < last.x and first.y < at.y < last.y)
+}
+
+expect Outline.foreseen(Scene {}) is none
