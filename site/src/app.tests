@@ -1811,3 +1811,52 @@ test "a phone that's turned still shows the worm's work, unless the view has bee
   wait(300ms)
   expect tab.is_enabled("Whole scene")
 }
+
+// A tap or a click on whatever is at a pixel of the window.
+fn tap_at(tab: BrowserTab, x: F64, y: F64, has_touch: Bool) {
+  if has_touch {
+    tab.finger_down(css("body"), x, y)
+    tab.finger_up()
+  } else {
+    tab.point_at(css("body"), x, y)
+    tab.pointer_down()
+    tab.pointer_up()
+  }
+
+  wait(200ms)
+}
+
+test "a tap on the caption doesn't put the worm down behind it, or erase a twig that it hides" {
+  set_time_limit(12m)
+  (across, down, x, y) = each((390, 700, 175.0, 92.0), (1100, 720, 410.0, 100.0))
+  has_touch = across == 390
+  tab = open_in(across, down, has_touch)
+  scrub(tab, 500)
+  thread = tab.bounding_boxes(css(".figures dd"))[0]
+  tap_at(tab, thread.x + 20, thread.y + 10, has_touch)
+  expect figures(tab)[0] == "75.0 m"
+  tab.click("Erase")
+  tap_at(tab, x, y, has_touch)
+  expect figures(tab)[0] == "75.0 m" and tab.is_disabled("Undo")
+  expect tab.stored(:local, "scene") is none
+
+  // The keys are still heard.
+  tab.press("k")
+  expect tab.is_visible("Pause")
+}
+
+test "a twig that's begun on the table carries on across the caption, whose tip still works" {
+  set_time_limit(12m)
+  tab = open_in(1100, 720, false)
+  load(tab, "Empty table")
+  tab.point_at(css("canvas"), 550, 90)
+  tab.pointer_down()
+  for x in [325.0, 100.0] { tab.point_at(css("canvas"), x, 90) }
+  tab.pointer_up()
+  [:twig(path)] = kept_scene(tab).supports else panic("there's one twig")
+  expect path.map(place => place.map(side => side.round())) == [0, -25, -50].map(x => vec2(F32(x), -27))
+
+  tab.hover(css(".figures [data-tip]"))
+  wait(1s)
+  expect tab.is_visible("The thinnest patch of the wall, compared with the average")
+}
