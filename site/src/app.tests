@@ -1860,3 +1860,46 @@ test "a twig that's begun on the table carries on across the caption, whose tip 
   wait(1s)
   expect tab.is_visible("The thinnest patch of the wall, compared with the average")
 }
+
+fn forecast_on(tab: BrowserTab) -> Text? {
+  tab.texts(css(".hint")).first_where(hint => hint.starts_with("Here it"))
+}
+
+test "nothing that's drawn over the table lets a press through, or has a forecast under it" {
+  set_time_limit(12m)
+  (across, down) = each((1100, 720), (640, 300))
+  tab = open_in(across, down, false, scene: Example.lone_twig.scene())
+  (open_x, open_y) = (F64(across) * 0.6, F64(down) * 0.5)
+  expect tab.count(css(plates)) == 5
+  for tool in ["Twig", "Silkworm"] {
+    tab.click(tool)
+    for box in tab.bounding_boxes(css(plates)) {
+      (x, y) = (box.x + box.width / 2, box.y + 1)
+      tap_at(tab, x, y, false)
+      expect forecast_on(tab) is none
+      tab.pointer_down()
+      tab.point_at(css("canvas"), open_x, open_y)
+      tab.pointer_up()
+      expect tab.is_disabled("Undo")
+    }
+  }
+
+  // The worm is carried across the caption, and then a click slips onto it from just outside.
+  caption = tab.bounding_box(css(".caption"))
+  (x, edge) = (caption.x + caption.width / 2, caption.y + caption.height)
+  tab.point_at(css("canvas"), open_x, open_y)
+  tab.pointer_down()
+  for (y, is_seen) in [(edge + 5, true), (edge - 5, false), (edge + 2, true)] {
+    tab.point_at(css("canvas"), x, y)
+    expect (forecast_on(tab) is not none) == is_seen
+  }
+
+  tab.pointer_up()
+  tab.click("Undo")
+  wait(300ms)
+  tab.point_at(css("canvas"), x, edge + 1)
+  tab.pointer_down()
+  tab.point_at(css("canvas"), x, edge - 1)
+  tab.pointer_up()
+  expect tab.is_disabled("Undo")
+}
