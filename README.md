@@ -33,6 +33,7 @@ The supports lie in a plane, and everything is drawn flat. Silk also has a lift 
 Of the window:
 
 - In any window of those sizes, with touch or a mouse, every control is wholly in view and uncovered, whatever the status and the hints say, and there's room left to see the cocoon. With touch, each button is at least 44 pixels each way.
+- The caption and the hints stop a click, a tap or the start of a drag, as the panels do, and a pointer highlights and forecasts nothing under them. A drag that began on the table carries on across them, and may end there. The mark is drawn over them all, so the keys still work there.
 - Whole scene shows the worm and all the space that its finished oval or sheet takes, clear of the controls. So do a reload, and choosing one of the Scenes. The scaffold may run out of view, and so may the worm while it ties that. If the usual view, with 80 mm across the window's shorter side, shows all that, it's left as it is. Where that's too close to call, the work is spun out of sight, and the view moves within about 40 frames if it has to.
 - That view follows the window's size, and makes way if the words grow over the work. Once you draw, erase or put the worm down, it stays where it is, and Whole scene is enabled if it's needed.
 - In a small window the title gives way. In a low one the words go in a column on the left, and in the lowest, the Erase tool's hint gives way to Wall's legend.

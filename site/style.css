@@ -13,8 +13,9 @@ canvas { position: fixed; inset: 0; width: 100%; height: 100%; touch-action: non
 }
 .overlay > header { display: flex; justify-content: space-between; align-items: start; gap: 12px; }
 .overlay > footer, .hints { display: grid; justify-items: center; gap: 8px; }
+.caption, .panel, .hint { pointer-events: auto; }
 .panel {
-  pointer-events: auto; padding: 6px; border-radius: 16px;
+  padding: 6px; border-radius: 16px;
   background: rgb(8 13 30 / 0.88); box-shadow: 0 0 0 1px rgb(255 240 210 / 0.1);
 }
 .panel [aria-pressed="true"] { color: #ffd98a; background: rgb(240 189 92 / 0.16); }
@@ -29,7 +30,6 @@ canvas { position: fixed; inset: 0; width: 100%; height: 100%; touch-action: non
 
 .figures { display: flex; flex-wrap: wrap; gap: 4px 20px; margin: 10px 0 0; }
 .figures div { display: block; min-width: 4.4em; }
-.figures [data-tip] { pointer-events: auto; }
 .figures dt { font-size: 12px; color: #a3abc2; }
 .figures dd { margin: 0; font-size: 18px; font-variant-numeric: tabular-nums; color: #ffd98a; }
 .figures.tally { column-gap: 12px; }

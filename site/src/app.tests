@@ -1854,7 +1854,8 @@ test "a twig that's begun on the table carries on across the caption, whose tip 
   for x in [325.0, 100.0] { tab.point_at(css("canvas"), x, 90) }
   tab.pointer_up()
   [:twig(path)] = kept_scene(tab).supports else panic("there's one twig")
-  expect path.map(place => place.map(side => side.round())) == [0, -25, -50].map(x => vec2(F32(x), -27))
+  expect path.map(place => place.map(side => side.round()))
+    == [0, -25, -50].map(x => vec2(F32(x), -27))
 
   tab.hover(css(".figures [data-tip]"))
   wait(1s)

@@ -146,8 +146,10 @@ pub fn aim(at: Vec2) {
   if edit @stroke is some(current) { current.aim(at) }
 }
 
-pub fn hover(at: Vec2) {
-  if @tool == :worm { @prospect = Prospect.at(limbs_of(@scene.supports), at) }
+pub fn hover(place: Vec2?) {
+  if @tool == :worm {
+    @prospect = place.map(at => Prospect.at(limbs_of(@scene.supports), at))
+  }
 }
 
 // The worm can be carried to its place, as well as put there with a click.

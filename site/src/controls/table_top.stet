@@ -30,6 +30,11 @@ fn point_of(event: PointerEvent) -> Vec2 { vec2(F32(event.x), F32(event.y)) }
 
 fn place_of(event: PointerEvent) -> Vec2 { viewer.lens.place_at(point_of(event), window_of(event)) }
 
+// A pointer that's down is still heard when it's over the controls, or outside the window.
+fn is_in_the_open(event: PointerEvent) -> Bool {
+  browser.document.element_from_point(event.client_x, event.client_y)?.matches("canvas") else false
+}
+
 // A stroke that's under way stays a stroke, whichever tool is chosen meanwhile.
 fn is_looking() -> Bool {
   @is_pinching or studio.tool == :move and not studio.is_drawing
@@ -60,7 +65,9 @@ fn move(event: PointerEvent) {
     eraser.point_at(point_of(event), window_of(event))
   }
 
-  if not is_looking() { studio.hover(place_of(event)) }
+  if not is_looking() {
+    studio.hover(if is_in_the_open(event) { place_of(event) } else { none })
+  }
 }
 
 fn move_lens(motion: gestures.Motion, event: PointerEvent) {
@@ -73,7 +80,9 @@ fn lift(event: PointerEvent) {
   (is_tap, was_looking) = (@pointers.lift(event), is_looking())
   if @pointers.count() == 0 { @is_pinching = false }
   if was_looking { return }
-  if is_tap and studio.tool == :erase {
+  if is_tap and not is_in_the_open(event) {
+    studio.cancel()
+  } else if is_tap and studio.tool == :erase {
     eraser.erase()
     studio.cancel()
   } else if is_tap {
