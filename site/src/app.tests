@@ -1904,3 +1904,50 @@ test "nothing that's drawn over the table lets a press through, or has a forecas
   tab.pointer_up()
   expect tab.is_disabled("Undo")
 }
+
+const oval_forecast = "Here it would spin an oval."
+
+test "the forecast follows a close-up that moves under a still pointer, and a click does that" {
+  set_time_limit(12m)
+  tab = open_in(1100, 720, false)
+  scrub(tab, 500)
+  tab.click("Silkworm")
+  tab.point_at(css("canvas"), 775, 531)
+  expect forecast_on(tab) == "Here it could only spin a flat sheet."
+  tab.press("c")
+  wait(8s)
+  expect forecast_on(tab) == oval_forecast
+
+  tab.pointer_down()
+  tab.pointer_up()
+  expect (kept_scene(tab).subject() - vec2(2, 17)).length() < 1
+  expect figures_at_30_m(tab)[0]
+    == "Swinging in figure eights, toward the thinnest part of the wall."
+}
+
+test "the ring stays around a still pointer while the table glides under it" {
+  set_time_limit(12m)
+  tab = open_table()
+  load(tab, "Empty table")
+  tab.click("Move")
+  drag(tab, [(0, 0), (20, 0)])
+  tab.click("Silkworm")
+  tab.click("Whole scene")
+  point_at_mm(tab, 0, 3)
+  wait(3s)
+  draw(tab)
+  for x in [-42.0, 42.0] {
+    across = List.filled_by(45, k => color_at_mm(tab, x + F64(k % 3 - 1) / 6, 3 + F64(k / 3) / 6))
+    expect across.any(color => color.b > 110)
+  }
+}
+
+test "a mark that's in plain sight still erases after Reel has moved the view" {
+  set_time_limit(12m)
+  tab = open_in(1100, 720, false)
+  press_keys(tab, "e {"shift+left left ".repeat(3)}shift+up r")
+  wait(6s)
+  expect tab.is_visible("The mark is at -33, -7 mm.") and tab.is_visible("Reeled")
+  tab.press("enter")
+  expect tab.is_enabled("Undo") and kept_scene(tab) == part_of(:fork, [1, 2, 3])
+}
