@@ -1951,3 +1951,41 @@ test "a mark that's in plain sight still erases after Reel has moved the view" {
   tab.press("enter")
   expect tab.is_enabled("Undo") and kept_scene(tab) == part_of(:fork, [1, 2, 3])
 }
+
+type Upset = close_up | reel | zoom | resize | undo | redo | tool | click
+
+test "whatever changes under a still pointer, a click does what the hint then forecasts" {
+  set_time_limit(12m)
+  tab = open_in(1100, 720, false)
+  upset = Upset.all[each(0..Upset.all.size)]
+  if upset is :undo | :redo { load(tab, "Empty table") }
+  if upset == :redo { tab.click("Undo") }
+  if upset != :tool { tab.click("Silkworm") }
+
+  // The pointer rests where each change makes a difference.
+  (x, y) = if upset == :reel { (780.0, 330.0) } else { (775.0, 531.0) }
+  tab.point_at(css("canvas"), x, y)
+  before = forecast_on(tab)
+  match upset {
+    :close_up => press_keys(tab, "k c")
+    :reel => press_keys(tab, "r")
+    :zoom => press_keys(tab, "+ + + + + +")
+    :resize => tab.resize(1500, 900)
+    :undo => press_keys(tab, "ctrl+z")
+    :redo => press_keys(tab, "ctrl+shift+z")
+    :tool => press_keys(tab, "w")
+    :click => tap_at(tab, x, y, false)
+  }
+
+  wait(4s)
+  said = forecast_on(tab)
+  tab.pointer_down()
+  tab.pointer_up()
+  expect said == match World.of(kept_scene(tab))?.worm.site {
+    some(:oval(_)) => oval_forecast
+    some(:sheet(_)) => "Here it could only spin a flat sheet."
+    none => "Here it couldn't begin."
+  }
+
+  expect said != before or upset == :click
+}
