@@ -28,6 +28,7 @@ The supports lie in a plane, and everything is drawn flat. Silk also has a lift 
 - A scene that comes back, by a reload, Undo or Redo, has the same thread as before. While spinning, Undo plays on from where the worm was. Redo does too, but stays paused if it was left paused. A new change leaves nothing to redo.
 - Undo goes back 100 steps, and not past a reload. It doesn't bring the view back, so press Whole scene for that. Only a reeling that comes back is brought into view, if you haven't moved the view yourself.
 - Only the supports and the worm's place are kept. The page opens 17.8 m along the thread, with nothing to undo, and on the Mulberry fork if no scene is kept or it can't be read. Each tab has its own table, and the one that changed last is kept. A hint says so if the browser won't keep it.
+- The Silkworm tool's hint, ring and oval are for the place that's under the pointer or the mark now, even if the view or the scene has changed under it. A click or Enter there does what they forecast.
 - The mark shows while the keys are being used on the table, and the view follows it. Leaving the table, or pressing on it with a pointer, drops a support that was begun at the mark.
 
 Of the window:

@@ -7,9 +7,9 @@ import shading { vec2 }
 import widgets/tooltips
 import ./body { Body }
 import ./breed { tint_of }
-import ./controls/eraser
 import ./controls/keys { Help }
 import ./controls/mark { Mark }
+import ./controls/pointing
 import ./controls/table_top { TableTop }
 import ./controls/toolbar { Hint, Toolbar }
 import ./controls/transport { Figures, Transport }
@@ -56,7 +56,11 @@ task play {
     last_frame = now
 
     // Until a frame has been drawn, the page's words are still about the last scene.
-    if has_drawn and measure_controls() is some(controls) { viewer.fit(controls) }
+    if has_drawn and measure_controls() is some(controls) {
+      viewer.fit(controls)
+      pointing.fit(controls.window)
+    }
+
     has_drawn = true
 
     scene = if work.scene == studio.scene { studio.scene } else { none }
@@ -109,12 +113,12 @@ fn sight_of(world: World?, time: F32) -> Sight {
     turned: viewer.turned,
     lingering: player.playhead.lingering(),
     supports: studio.supports,
-    highlighted: eraser.target.map(support => studio.scene.supports[support]),
+    highlighted: pointing.target.map(support => studio.scene.supports[support]),
     body: if stranded is some(put) { Body.lying_at(put, time: time) } else { world?.body },
-    prospect: if studio.prospect is none {
+    prospect: if pointing.prospect is none {
       stranded.map(put => Prospect { put, site: none })
     } else {
-      studio.prospect
+      pointing.prospect
     },
   }
 }

@@ -1963,7 +1963,7 @@ test "whatever changes under a still pointer, a click does what the hint then fo
   if upset != :tool { tab.click("Silkworm") }
 
   // The pointer rests where each change makes a difference.
-  (x, y) = if upset == :reel { (780.0, 330.0) } else { (775.0, 531.0) }
+  (x, y) = if upset == :reel { (660.0, 450.0) } else { (775.0, 531.0) }
   tab.point_at(css("canvas"), x, y)
   before = forecast_on(tab)
   match upset {

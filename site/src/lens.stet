@@ -32,9 +32,9 @@ pub fn Lens.place_at(self, point: Vec2, window: Vec2) -> Vec2 {
 
 fn on_table(place: Vec2) -> Vec2 { place.map(side => side.clamp(-400, 400)) }
 
-// Whether a place is in the window, whatever shape that has.
-pub fn Lens.shows(self, place: Vec2) -> Bool {
-  max((place.x - @center.x).abs(), (place.y - @center.y).abs()) < @span / 2
+pub fn Lens.shows(self, place: Vec2, window: Vec2) -> Bool {
+  (offset, half) = ((place - @center).abs(), window * @mm_per_pixel(window) / 2)
+  offset.x < half.x and offset.y < half.y
 }
 
 // The nearest place in whole millimeters that's well inside the window.

@@ -9,10 +9,8 @@ import ./player
 import ./rules/thread { Silk }
 import ./scene { Example, Scene }
 import ./stroke { Stroke }
-import ./support { limbs_of }
 import ./viewer
 import ./world { World }
-import ./worm/survey { Prospect }
 
 pub table Tool | label: Str | hint: Str {
   twig         | "Twig"     | "Drag to draw a twig, and click to put the silkworm down."
@@ -35,9 +33,6 @@ pub var tool = Tool.twig
 // This counts the changes of scene that take the old work off the table at once.
 pub var fresh_starts = 0
 
-// What a worm would make of the place that the pointer is over.
-pub var prospect: Prospect? = none
-
 var stroke: Stroke? = none
 var history = undo.History<Version>.new(max_steps: 100)
 
@@ -52,10 +47,7 @@ pub live supports = if @stroke?.support() is some(draft) {
   copy @scene.supports
 }
 
-pub fn choose(chosen: Tool) {
-  @tool = chosen
-  @prospect = none
-}
+pub fn choose(chosen: Tool) { @tool = chosen }
 
 fn current_version() -> Version {
   Version {
@@ -70,7 +62,6 @@ fn set_out(take next: Scene) {
   viewer.park()
   @kept.set(Kept.of(next))
   @scene = next
-  @prospect = none
 }
 
 fn set_out_afresh(take next: Scene) {
@@ -146,12 +137,6 @@ pub fn aim(at: Vec2) {
   if edit @stroke is some(current) { current.aim(at) }
 }
 
-pub fn hover(place: Vec2?) {
-  if @tool == :worm {
-    @prospect = place.map(at => Prospect.at(limbs_of(@scene.supports), at))
-  }
-}
-
 // The worm can be carried to its place, as well as put there with a click.
 pub fn release(at: Vec2) {
   if @stroke.take()?.support() is some(drawn) {
@@ -161,7 +146,4 @@ pub fn release(at: Vec2) {
   }
 }
 
-pub fn cancel() {
-  @stroke = none
-  @prospect = none
-}
+pub fn cancel() { @stroke = none }

@@ -116,6 +116,9 @@ pub fn fit(take measured: Controls) {
   }
 }
 
+// Whether a place is in the window, which is taken to be square until it has been measured.
+pub fn shows(place: Vec2) -> Bool { @lens.shows(place, @controls?.window else vec2(1, 1)) }
+
 // Call this before the scene is changed, so that the view doesn't go after it.
 pub fn park() {
   if @aim == :home { @aim = :parked(@home) }

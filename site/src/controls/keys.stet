@@ -107,7 +107,6 @@ pub fn press(event: KeyEvent) {
     :tool(tool) => {
       studio.choose(tool)
       Window.focus(mark.table_id)
-      mark.point()
     }
     :show(showing) => viewer.show(showing)
     :close_up => viewer.toggle_close_up()
@@ -117,10 +116,7 @@ pub fn press(event: KeyEvent) {
     :move_mark(across, down) => mark.step(across, down)
     :press_mark => if not event.repeat { mark.press() }
     :bend => mark.bend()
-    :drop => {
-      studio.cancel()
-      mark.point()
-    }
+    :drop => studio.cancel()
     :zoom(magnify) => mark.zoom(magnify)
   }
 }

@@ -4,7 +4,7 @@ import shading { Vec2, vec2 }
 import ../lens { Lens }
 import ../studio
 import ../viewer
-import ./eraser
+import ./pointing
 
 pub const table_id = "table"
 
@@ -14,23 +14,15 @@ pub var is_shown = false
 
 // The view may have moved on since the mark was last used.
 pub fn show() {
-  if not viewer.lens.shows(@place) { @place = viewer.lens.brought_in(viewer.lens.center) }
+  if not viewer.shows(@place) { @place = viewer.lens.brought_in(viewer.lens.center) }
   @is_shown = true
   Window.focus(table_id)
-  point()
 }
 
 // A support that was begun at the mark goes with it.
 pub fn hide() {
   if @is_shown { studio.cancel() }
   @is_shown = false
-}
-
-// Brings the unfinished support, or the forecast, to where the mark is.
-pub fn point() {
-  if not @is_shown { return }
-  studio.aim(@place)
-  studio.hover(@place)
 }
 
 // The view goes along if the Move tool is chosen, or the mark is near the window's edge.
@@ -41,7 +33,7 @@ pub fn step(across: F32, down: F32) {
   shift = goal - if is_carrying { @place } else { viewer.lens.brought_in(goal) }
   if shift != vec2(0, 0) { viewer.shift(shift) }
   @place = viewer.lens.brought_in(goal)
-  point()
+  studio.aim(@place)
 }
 
 pub fn zoom(magnify: F32) {
@@ -54,7 +46,7 @@ pub fn press() {
   if studio.is_drawing or studio.tool == :worm {
     studio.release(@place)
   } else if studio.tool == :erase {
-    eraser.erase()
+    pointing.erase()
   } else {
     studio.press(@place)
   }
@@ -62,7 +54,7 @@ pub fn press() {
 
 pub fn bend() { studio.drag(@place) }
 
-pub fn is_in_sight() -> Bool { @is_shown and viewer.lens.shows(@place) }
+pub fn is_in_sight() -> Bool { @is_shown and viewer.shows(@place) }
 
 // It's over the controls, so that they never hide it. The lens's span is the window's shorter side.
 pub view Mark() {

@@ -4,8 +4,8 @@ import shading { Vec2, vec2 }
 import extra/gestures
 import ../studio
 import ../viewer
-import ./eraser
 import ./mark
+import ./pointing { Pointer }
 
 pub var canvas: HTMLCanvasElement? = none
 var pointers = gestures.Pointers.new()
@@ -40,34 +40,30 @@ fn is_looking() -> Bool {
   @is_pinching or studio.tool == :move and not studio.is_drawing
 }
 
+fn follow(event: PointerEvent, is_dragging: Bool = false) {
+  if @is_pinching or not is_in_the_open(event) { return pointing.lift() }
+  pointing.follow(Pointer { point: point_of(event), window: window_of(event), is_dragging })
+}
+
 fn press(event: PointerEvent) {
   if event.button != 0 { return }
   mark.hide()
   @pointers.press(event)
   @is_pinching = @pointers.count() > 1
-  if @is_pinching {
-    studio.cancel()
-    eraser.lift()
-  } else {
-    studio.press(place_of(event))
-    eraser.point_at(point_of(event), window_of(event))
-  }
+  if @is_pinching { studio.cancel() } else { studio.press(place_of(event)) }
+  follow(event)
 }
 
 fn move(event: PointerEvent) {
   // A nudge of the mouse doesn't lose what the keys are drawing.
-  if mark.is_shown and studio.is_drawing { return }
+  if mark.is_shown and studio.is_drawing { return follow(event) }
   mark.hide()
-  if @pointers.move(event) is some(motion) {
+  moved = @pointers.move(event)
+  if moved is some(motion) {
     if is_looking() { move_lens(motion, event) } else { studio.drag(place_of(event)) }
-    eraser.lift()
-  } else if not @is_pinching {
-    eraser.point_at(point_of(event), window_of(event))
   }
 
-  if not is_looking() {
-    studio.hover(if is_in_the_open(event) { place_of(event) } else { none })
-  }
+  follow(event, is_dragging: moved is not none)
 }
 
 fn move_lens(motion: gestures.Motion, event: PointerEvent) {
@@ -79,18 +75,21 @@ fn lift(event: PointerEvent) {
   if @pointers.count() == 0 { return }
   (is_tap, was_looking) = (@pointers.lift(event), is_looking())
   if @pointers.count() == 0 { @is_pinching = false }
-  if was_looking { return }
+  if not was_looking { finish(event, is_tap) }
+  follow(event)
+}
+
+fn finish(event: PointerEvent, is_tap: Bool) {
   if is_tap and not is_in_the_open(event) {
     studio.cancel()
   } else if is_tap and studio.tool == :erase {
-    eraser.erase()
+    pointing.erase()
     studio.cancel()
   } else if is_tap {
     studio.cancel()
     studio.put_worm(place_of(event))
   } else {
     studio.release(place_of(event))
-    eraser.point_at(point_of(event), window_of(event))
   }
 }
 
@@ -98,7 +97,7 @@ fn interrupt(event: PointerEvent) {
   @pointers.cancel(event)
   if @pointers.count() == 0 { @is_pinching = false }
   studio.cancel()
-  eraser.lift()
+  pointing.lift()
 }
 
 pub view TableTop() {
@@ -114,10 +113,7 @@ pub view TableTop() {
     on.pointerup={lift(event)}
     on.pointercancel={interrupt(event)}
     on.wheel.prevent={move_lens(gestures.wheel(event, always_zooms: true), event)}
-    on.pointerleave={
-      eraser.lift()
-      if not @is_held and not mark.is_shown { studio.cancel() }
-    }
+    on.pointerleave={pointing.lift()}
     on.focus={@has_focus = true}
     on.blur={
       @has_focus = false

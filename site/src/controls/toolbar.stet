@@ -8,6 +8,7 @@ import ../viewer
 import ../worm/survey { Prospect }
 import ./keys { HelpButton }
 import ./mark
+import ./pointing
 
 pub view Toolbar() {
   <div class="panel toolbar" role="toolbar" aria-label="Scene">
@@ -63,7 +64,7 @@ pub view Hint() {
   }
   if player.why_not_reel is some(reason) { <p class="hint" id="why-not-reel">{reason}</p> }
   <p class="hint" aria-live="polite">
-    if studio.prospect is some(prospect) {
+    if pointing.prospect is some(prospect) {
       {forecast(prospect)}
     } else if viewer.showing == :wall {
       "Blue is thin and red is thick. "
