@@ -42,10 +42,8 @@ pub fn misses_seams(cards: [Card], a: Point, b: Point) -> Bool {
     }
   }
 
-  cards.all(
-    card => is_out_of_touch(card, a, b)
-      or cards.all(other => seam_between(card, other)?.is_missed_by(a, b) else true)
-  )
+  near = cards.filter(card => not is_out_of_touch(card, a, b))
+  near.all(card => near.all(other => seam_between(card, other)?.is_missed_by(a, b) else true))
 }
 
 // Whether a worm can go straight from `a` to `b` across no seam, and no wall that has one. If it
