@@ -113,6 +113,7 @@ canvas.tool-move { cursor: grab; }
   }
   .overlay > header, .overlay > footer { display: contents; }
   .caption { grid-area: caption; }
+  .figures { column-gap: min(1.2vw, 12px); }
   .toolbar { grid-area: toolbar; place-self: start end; }
   .hints { grid-area: hints; align-self: end; justify-items: start; }
   .hint { text-align: start; }

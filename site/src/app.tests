@@ -1616,19 +1616,29 @@ fn leaves_room(tab: BrowserTab) -> Bool {
   }))
 }
 
-type Words = opening | comparison | no_worm
+type Words = opening | comparison | sheet | no_worm
 
 test "in any window, whatever the page says, each control is in view and the cocoon has room" {
   set_time_limit(12m)
   (has_touch, words) = (each(true, false), Words.all[each(0..Words.all.size)])
   tab = open_in(1100, 720, has_touch)
+  tab.set_storage_full(true)
+  match words {
+    :opening => {}
+    :comparison => {
+      _ = reeled_to_the_end(tab)
+      load(tab, "Narrow cell")
+      expect reeled_to_the_end(tab).ends_with("the last cocoon.")
+    }
+    :sheet => {
+      load(tab, "Lone twig")
+      scrub(tab, 900)
+    }
+    :no_worm => load(tab, "Empty table")
+  }
 
-  // The last two have the longest status lines, and all of the longest hints at once.
+  // Those are the longest status lines and figures, and these are the longest hints, all at once.
   if words != :opening {
-    tab.set_storage_full(true)
-    if words == :comparison { _ = reeled_to_the_end(tab) }
-    load(tab, if words == :comparison { "Narrow cell" } else { "Empty table" })
-    if words == :comparison { expect reeled_to_the_end(tab).ends_with("the last cocoon.") }
     press_keys(tab, "3 e left")
     expect tab.count(css(".hint")) == if words == :comparison { 3 } else { 4 }
   }
