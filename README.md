@@ -58,7 +58,7 @@ Of erasing:
 - A click that erases nothing changes nothing. A drag or a pinch highlights nothing, and erases nothing.
 - The worm begins again if silk that's laid so far is fastened to that support. That goes by where the slider is, and the first fastening counts even at 0 m. While reeling, it goes by the whole cocoon. Silk that only presses on a support isn't fastened to it.
 - Otherwise the worm, or the reeling, carries on from the same length of thread, playing or paused as it was. Finished work is still finished, and a worm that couldn't begin has laid nothing, so it starts from 0 m.
-- A scene has only one thread, so the worm carries on along the new scene's. That's spun out of sight, while the old work stays on show, and takes its place within about 40 frames. It can differ if the worm had reckoned on that support, and then the picture and the other figures change at that moment. If it's then a sheet, a reeling ends, and the finished sheet is shown. If the worm can't begin there at all, the silk goes and the status line says so.
+- Erasing a support with no silk on it may change the cocoon. A scene has only one thread, so the worm carries on along the new scene's. That's spun out of sight, while the old work stays on show, and takes its place within about 40 frames. It can differ if the worm had reckoned on that support, and then the picture and the other figures change at that moment. If it's then a sheet, a reeling ends, and the finished sheet is shown. If the worm can't begin there at all, the silk goes and the status line says so.
 - Each erasing is one step for Undo and Redo, and the view stays where it is. It makes a different scene, so a reeling that had got to its end is then compared with the one from before the erasing.
 
 ### Proved
@@ -127,7 +127,8 @@ Of erasing:
 - The reeling's figures and status are read off the page for the fork, the narrow cell and the crossed twigs, and so are the comparison, Undo, Redo and a reload. Over the first 7 m of generated scenes, the pressed bends are those that a separate measurement finds.
 - On the page, a click that erases nothing, a drag and a pinch change nothing, and the figures are read in each frame after an erasing that keeps the worm's place. Four scenes try a support with no silk on it: one that the worm ignores, one that changes its thread, one that moves its oval, and one without which it spins a sheet.
 - The cocoon, the reel and the heap are clear of the controls on the page at 1100 by 720 and 390 by 700 pixels. Other windows are tested with controls of a typical size.
-- On the page, in seven windows, Whole scene or a reload has every bend after the scaffold, and the pupa, clear of the controls. Generated scenes and windows are tried over the first 10 m, with controls of a typical size. A worm that's at work on a sheet may swing its tail a few millimeters outside the space that's allowed for it.
+- On the page, the forecast is compared with the click after Close up, Reel, a zoom, a new window, Undo and Redo, and nothing gets through the caption, a panel or a hint.
+- On the page, in windows from the smallest up, Whole scene, a reload or one of the Scenes has every bend after the scaffold, and the pupa, clear of the controls. Generated scenes and windows are tried over the first 10 m, with controls of a typical size. A worm that's at work on a sheet may swing its tail a few millimeters outside the space that's allowed for it.
 - Each layout is measured on the page, in the smallest window that has it, with touch and a mouse, and with the longest status lines and hints. At least 200 by 100 pixels of the table are left. That's with Chromium's fonts on Linux, and others may take more room.
 - The status line, the figures, their labels and the hints have a contrast of at least 4.5 to 1 over any color. That's worked out from the style sheet.
 - The controls, the keys and the picture. Page tests run the shaders, and look for the cloth, twigs, leaves, boxes, scaffold, worm, oval, sheet, pupa, map, reel, heap, strand, a break, the pressed places and the highlight. The picture rounds the thread and the body into curves, so the thread is a little longer than the figure says.

@@ -1,5 +1,7 @@
 # Reviews
 
+Bugs 1 to 8 have been fixed, and each has a test. The caption now stops a tap. On the other questions, the owner has left things as they were, and README.md says how that is.
+
 ## 2027-01-09, at 28e2479
 
 Places are in millimeters. A corner is dragged with Box from the first place to the second. Each bug was seen on the page, in Chromium.
