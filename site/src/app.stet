@@ -14,7 +14,7 @@ import ./controls/table_top { TableTop }
 import ./controls/toolbar { Hint, Toolbar }
 import ./controls/transport { Figures, Transport }
 import ./controls/views { Views }
-import ./framing { Controls, Frame }
+import ./framing { Area, Controls }
 import ./handover { Handover, Work }
 import ./picture/painter { Painter, Sight }
 import ./player
@@ -94,10 +94,10 @@ fn measure_controls() -> Controls? {
   }
 }
 
-fn measure(selector: Str) -> Frame? {
+fn measure(selector: Str) -> Area? {
   rect = try page.rect(selector)
   first = vec2(F32(rect.x), F32(rect.y))
-  Frame { first, last: first + vec2(F32(rect.width), F32(rect.height)) }
+  Area { first, last: first + vec2(F32(rect.width), F32(rect.height)) }
 }
 
 // A worm that can't begin casts about where it was put, inside a ring that shows its reach.

@@ -5,7 +5,7 @@ import test_tabs {
   BoundingBox, BrowserTab, TestColor, becomes_true, css, open_blank_tab, open_tab, wait,
 }
 import ./bench { bench_at, heap_place, reel_place }
-import ./framing { Controls, Frame }
+import ./framing { Area, Controls }
 import ./handover { Bystander }
 import ./kept { Kept }
 import ./playhead { silk_at_notch }
@@ -954,7 +954,7 @@ fn controls_of(tab: BrowserTab) -> Controls {
   ].map(selector => {
     box = tab.bounding_box(css(selector))
     first = vec2(F32(box.x), F32(box.y))
-    Frame { first, last: first + vec2(F32(box.width), F32(box.height)) }
+    Area { first, last: first + vec2(F32(box.width), F32(box.height)) }
   }) else panic("there are five")
 
   Controls { window: window.last, caption, toolbar, hints, dock }

@@ -1,7 +1,7 @@
 import ./trials { Trial }
 
 pub fn is_on_bench(place: Vec2) -> Bool {
-  Frame { first, last } = bench_at(vec2(0, 0))
+  Area { first, last } = bench_at(vec2(0, 0))
   first.x <= place.x <= last.x and first.y <= place.y <= last.y
 }
 

@@ -1,7 +1,7 @@
 import ./bench { bench_at }
 
-fn frame(left: F32, top: F32, right: F32, bottom: F32) -> Frame {
-  Frame { first: vec2(left, top), last: vec2(right, bottom) }
+fn area(left: F32, top: F32, right: F32, bottom: F32) -> Area {
+  Area { first: vec2(left, top), last: vec2(right, bottom) }
 }
 
 pub type Side = Int where 300 <= it <= 3000
@@ -11,23 +11,23 @@ type OnTable = Int where -400 <= it <= 400
 pub fn controls_in(width: Side, height: Side) -> Controls {
   (x, y) = (F32(max(width, if height < 568 { 640 } else { 320 })), F32(height))
   (caption, toolbar, hints, dock) = if height < 568 {
-    (frame(6, 6, 205, 100), frame(x - 430, 6, x - 6, 56), frame(6, y - 130, 205, y - 60), y - 56)
+    (area(6, 6, 205, 100), area(x - 430, 6, x - 6, 56), area(6, y - 130, 205, y - 60), y - 56)
   } else if x <= 760 {
-    (frame(6, 6, x - 6, 85), frame(6, 90, 235, 185), frame(6, y - 150, x - 6, y - 110), y - 105)
+    (area(6, 6, x - 6, 85), area(6, 90, 235, 185), area(6, y - 150, x - 6, y - 110), y - 105)
   } else {
     (
-      frame(22, 18, 310, 125),
-      frame(x - 430, 18, x - 22, 63),
-      frame(x / 2 - 185, y - 95, x / 2 + 185, y - 70),
+      area(22, 18, 310, 125),
+      area(x - 430, 18, x - 22, 63),
+      area(x / 2 - 185, y - 95, x / 2 + 185, y - 70),
       y - 62,
     )
   }
 
-  Controls { window: vec2(x, y), caption, toolbar, hints, dock: frame(6, dock, x - 6, y - 6) }
+  Controls { window: vec2(x, y), caption, toolbar, hints, dock: area(6, dock, x - 6, y - 6) }
 }
 
 // Whether all of a part of the table is in the window, and under none of the controls.
-pub fn is_in_view(part: Frame, lens: Lens, controls: Controls) -> Bool {
+pub fn is_in_view(part: Area, lens: Lens, controls: Controls) -> Bool {
   camera = lens.camera(controls.window)
   (first, last) = (
     (part.first - camera.top_left) / camera.size * controls.window,
@@ -60,9 +60,9 @@ test "the controls keep the room that they've had, until the window changes" {
   tall = controls_in(390, 700)
   short = Controls {
     ..tall,
-    caption: frame(6, 6, 340, 65),
-    toolbar: frame(6, 90, 235, 140),
-    hints: frame(40, 570, 350, 590),
+    caption: area(6, 6, 340, 65),
+    toolbar: area(6, 90, 235, 140),
+    hints: area(40, 570, 350, 590),
   }
 
   turned = Controls { ..short, window: vec2(700, 390) }

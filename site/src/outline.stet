@@ -3,7 +3,7 @@
 import math { tau }
 import shading { Vec2, Vec3, direction, vec2 }
 import ./body { Body }
-import ./framing { Controls, Frame }
+import ./framing { Area, Controls }
 import ./lens { Lens }
 import ./scene { Scene }
 import ./world { World }
@@ -81,8 +81,8 @@ fn around(center: Vec2, places: [Vec3], margin: F32 = 0.2, slack: F32 = 0) -> Ou
 }
 
 // The smallest rectangle that holds it.
-pub fn Outline.bounds(self) -> Frame {
-  Frame {
+pub fn Outline.bounds(self) -> Area {
+  Area {
     first: -vec2(@reaches[sides / 2], @reaches[sides * 3 / 4]),
     last: vec2(@reaches[0], @reaches[sides / 4]),
   }
@@ -99,8 +99,8 @@ pub fn Outline.is_shown_by(self, lens: Lens, controls: Controls) -> Bool? {
 fn Outline.fits(self, lens: Lens, controls: Controls) -> Bool {
   camera = lens.camera(controls.window)
   mm_per_pixel = camera.size / controls.window
-  Frame { first: camera.top_left, last: camera.top_left + camera.size }.holds(@bounds())
-    and controls.frames().all(
+  Area { first: camera.top_left, last: camera.top_left + camera.size }.holds(@bounds())
+    and controls.areas().all(
       control => @misses(
         camera.top_left + control.first * mm_per_pixel,
         camera.top_left + control.last * mm_per_pixel,

@@ -2,7 +2,7 @@ import ./framing { Side, controls_in, is_in_view }
 import ./trials { Trial, first_trials }
 
 // The silk after the scaffold and the pupa, or else the worm that can't begin.
-fn parts_of(scene: Scene, meters: Int) -> List<Frame> {
+fn parts_of(scene: Scene, meters: Int) -> List<Area> {
   var world = World.of(scene) else return parts_of_body(
     Body.lying_at(scene.worm else panic("it has a worm"), time: F32(meters))
   )
@@ -17,12 +17,12 @@ fn parts_of(scene: Scene, meters: Int) -> List<Frame> {
   world.worm.thread.bends[first + 1..].map(bend => square(bend.at.mm(), 0)) + parts_of_body(pupa)
 }
 
-fn parts_of_body(body: Body) -> List<Frame> {
+fn parts_of_body(body: Body) -> List<Area> {
   List.filled_by(body.joints.size, k => square(body.joints[k], body.radius(k)))
 }
 
-fn square(middle: Vec3, radius: F32) -> Frame {
-  Frame { first: middle.xy() - radius, last: middle.xy() + radius }
+fn square(middle: Vec3, radius: F32) -> Area {
+  Area { first: middle.xy() - radius, last: middle.xy() + radius }
 }
 
 fn outline_of(scene: Scene) -> Outline { Outline.foreseen(scene) else panic("it has a worm") }
@@ -53,7 +53,7 @@ test "a foreseen outline has all of the finished work in it, with no more than i
   }
 
   wall = worm.thread.bends[(worm.spinner?.first_bend else panic("it has a wall")) + 1..]
-  Frame { first, last } = spun.bounds()
+  Area { first, last } = spun.bounds()
   expect wall
     .map(bend => bend.at.mm())
     .all(at => first.x < at.x < last.x and first.y < at.y < last.y)
