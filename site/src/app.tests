@@ -1310,6 +1310,10 @@ test "on a phone, a tap erases the lone twig and all the silk, and the worm stay
   tab = open_blank_tab()
   tab.add_touch_screen()
   load(show_table(tab), "Lone twig")
+
+  // This holds the usual view, which would otherwise move to have the sheet clear of the toolbar.
+  tab.click("Move")
+  drag(tab, [(0, 10), (10, 10), (0, 10)])
   tab.resize(390, 700)
   scrub(tab, 500)
   for box in tab.bounding_boxes(css(".toolbar button")) {
