@@ -1,13 +1,14 @@
-import json
 import shading { Camera2d, Vec2, direction, vec2 }
 import sim { always }
-import test_tabs {
-  BoundingBox, BrowserTab, TestColor, becomes_true, css, open_blank_tab, open_tab, wait,
-}
+import test_tabs { BoundingBox, BrowserTab, TestColor, becomes_true, css, open_tab, wait }
 import ./bench { bench_at, heap_place, reel_place }
 import ./framing { Area, Controls }
 import ./handover { Bystander }
-import ./kept { Kept }
+import ./page_tests/says
+import ./page_tests/tab {
+  draw, figures, figures_at_30_m, kept_scene, load, open_page, press_keys, reel, reeled_to_the_end,
+  reload, scrub, status, two_frames,
+}
 import ./playhead { silk_at_notch }
 import ./report { Report }
 import ./scene { Example, Scene }
@@ -18,28 +19,6 @@ import ./world { reeled }
 import ./worm/worm { Slipped }
 
 with test_tabs
-
-const width = 640
-const height = 480
-
-// The software GPU is slow, so it only draws when a test is about to look.
-fn open_table() -> BrowserTab { show_table(open_blank_tab()) }
-
-fn show_table(tab: BrowserTab, across: Int = width, down: Int = height) -> BrowserTab {
-  tab.add_gpu()
-  tab.resize(across, down)
-  tab.set_frame_rate(10)
-  tab.visit("/")
-  tab.set_gpu_drawing(false)
-  wait(200ms)
-  tab
-}
-
-fn draw(tab: BrowserTab, time: Duration = 300ms) {
-  tab.set_gpu_drawing(true)
-  wait(time)
-  tab.set_gpu_drawing(false)
-}
 
 // At first the window shows 6 pixels to the millimeter, and (0, 3) mm is in its middle.
 fn pixel_of(x: F64, y: F64) -> (F64, F64) { (320 + x * 6, 240 + (y - 3) * 6) }
@@ -64,7 +43,7 @@ fn colors_around(tab: BrowserTab, x: F64, y: F64) -> List<TestColor> {
 
 test "the first screen has a worm among twigs and leaves, on an indigo cloth" {
   set_time_limit(12m)
-  tab = open_table()
+  tab = open_page()
   wait(1s)
   draw(tab)
   expect is_cloth(color_at_mm(tab, 50, 30))
@@ -73,25 +52,16 @@ test "the first screen has a worm among twigs and leaves, on an indigo cloth" {
   expect is_green(color_at_mm(tab, 40, -35.5))
 }
 
-fn figures(tab: BrowserTab) -> List<Text> { tab.texts(css(".figures dd")) }
-fn status(tab: BrowserTab) -> Text { tab.texts(css(".caption [role=status]")).join("") }
-
-// The worm may need as many as 40 frames to catch up.
-fn scrub(tab: BrowserTab, notch: Int) {
-  tab.type("Follow the thread", "{notch}")
-  wait(5s)
-}
-
 fn is_golden(color: TestColor) -> Bool {
   color.r > 190 and color.g > 110 and color.r > color.b + 40
 }
 
 test "at the end of the thread there's a pupa in a glowing oval, and scrubbing back unspins it" {
   set_time_limit(12m)
-  tab = open_table()
+  tab = open_page()
   scrub(tab, 1000)
   draw(tab)
-  expect status(tab) == "The cocoon is finished, and it's all one thread."
+  expect status(tab) == says.finished_oval
   [thread, eights, evenness] = figures(tab) else panic("there are three figures")
   expect thread == "600.0 m" and eights.starts_with("29,")
   expect 90 <= (evenness.replace("%", "").to_int() else 0) < 100
@@ -110,14 +80,14 @@ test "at the end of the thread there's a pupa in a glowing oval, and scrubbing b
 
   scrub(tab, 0)
   draw(tab)
-  expect status(tab) == "Tying a scaffold to what it can reach."
+  expect status(tab) == says.rigging
   expect figures(tab) == ["0.00 m", "0", "0%"]
   expect colors_around(tab, 3, 7).count(is_golden) == 0 and is_cloth(color_at_mm(tab, -2, -7))
 }
 
 test "the scaffold is drawn as fine lines across the open space above the worm" {
   set_time_limit(12m)
-  tab = open_table()
+  tab = open_page()
   scrub(tab, 200)
   draw(tab)
   row = List.filled_by(90, k => color_at_mm(tab, F64(k) / 6 - 10, -10))
@@ -126,8 +96,8 @@ test "the scaffold is drawn as fine lines across the open space above the worm" 
 
 test "it plays, pauses, holds where it's scrubbed to, and can keep to a real worm's pace" {
   set_time_limit(12m)
-  tab = open_table()
-  expect status(tab) == "Swinging in figure eights, toward the thinnest part of the wall."
+  tab = open_page()
+  expect status(tab) == says.closing_oval
   scrub(tab, 250)
   expect figures(tab)[0] == "9.38 m"
 
@@ -152,7 +122,7 @@ test "it plays, pauses, holds where it's scrubbed to, and can keep to a real wor
 
 test "when the GPU is lost and comes back, the work is where it was left" {
   set_time_limit(12m)
-  tab = open_table()
+  tab = open_page()
   scrub(tab, 400)
   tab.lose_gpu()
   wait(10s)
@@ -176,41 +146,35 @@ fn drag(tab: BrowserTab, places: [(F64, F64)]) {
   wait(300ms)
 }
 
-fn load(tab: BrowserTab, scene: Str) {
-  tab.click("Scenes")
-  tab.click(scene)
-  wait(300ms)
-}
-
 test "a worm that's put by one drawn twig lays a sheet along it, and lies on top" {
   set_time_limit(12m)
-  tab = open_table()
+  tab = open_page()
   load(tab, "Empty table")
-  expect status(tab) == "Set out a few twigs or the corner of a box, and put a silkworm there."
+  expect status(tab) == says.no_worm
   drag(tab, [(-45, 12), (-15, 12), (15, 12), (45, 12)])
   draw(tab)
   expect is_brown(color_at_mm(tab, -40, 12)) and is_cloth(color_at_mm(tab, 0, 18))
 
   drag(tab, [(0, 8)])
-  expect status(tab) == "Tying a scaffold to what it can reach."
+  expect status(tab) == says.rigging
   scrub(tab, 800)
   draw(tab)
-  expect status(tab) == "These supports won't hold an oval, so it's laying a flat sheet."
+  expect status(tab) == says.laying_sheet
   expect colors_around(tab, 0, 11).count(is_golden) > 20
   expect is_cloth(color_at_mm(tab, -45, -10))
 }
 
 test "the corner of a box can be drawn, and shows where an oval would go before the worm is put" {
   set_time_limit(12m)
-  tab = open_table()
+  tab = open_page()
   load(tab, "Empty table")
   tab.click("Box")
   drag(tab, [(-20, 25), (0, 10), (40, -20)])
   tab.click("Silkworm")
   point_at_mm(tab, -40, 10)
-  expect tab.is_visible("Here it could only spin a flat sheet.")
+  expect tab.is_visible(says.sheet_here)
   point_at_mm(tab, 0, 12)
-  expect tab.is_visible("Here it would spin an oval.")
+  expect tab.is_visible(says.oval_here)
   draw(tab)
   (wall, floor) = (color_at_mm(tab, 30, 23.7), color_at_mm(tab, 30, -5))
   expect wall.r > 130 and wall.r > wall.b + 40 and 25 < floor.r < 90 and floor.r > floor.b
@@ -220,18 +184,18 @@ test "the corner of a box can be drawn, and shows where an oval would go before 
 
   drag(tab, [(0, 12)])
   scrub(tab, 300)
-  expect status(tab) == "Swinging in figure eights, toward the thinnest part of the wall."
+  expect status(tab) == says.closing_oval
 }
 
 test "a worm with nothing in reach waits, and Undo goes back to the work that was under way" {
   set_time_limit(12m)
-  tab = open_table()
+  tab = open_page()
   expect tab.is_disabled("Undo")
   scrub(tab, 400)
   load(tab, "Empty table")
   drag(tab, [(10, 10)])
   draw(tab)
-  expect status(tab) == "It has nothing within reach to tie to, or no room to work."
+  expect status(tab) == says.stranded
   expect colors_around(tab, 10, 10).count(is_ivory) >= 5
 
   tab.click("Undo")
@@ -243,7 +207,7 @@ test "a worm with nothing in reach waits, and Undo goes back to the work that wa
 
 test "the table can be dragged and pinched without drawing on it, and then put back" {
   set_time_limit(12m)
-  tab = open_table()
+  tab = open_page()
   load(tab, "Lone twig")
   scrub(tab, 0)
   tab.click("Move")
@@ -267,7 +231,7 @@ test "the table can be dragged and pinched without drawing on it, and then put b
 
 test "a close-up keeps the worm's head in the middle" {
   set_time_limit(12m)
-  tab = open_table()
+  tab = open_page()
   scrub(tab, 100)
   tab.click("Close up")
   wait(8s)
@@ -279,7 +243,7 @@ test "a close-up keeps the worm's head in the middle" {
 
 test "the near wall can be looked through, and the wall's thickness can be mapped" {
   set_time_limit(12m)
-  tab = open_table()
+  tab = open_page()
   scrub(tab, 750)
   draw(tab)
   expect colors_around(tab, 3, 7).count(is_pale) == 0
@@ -313,7 +277,7 @@ fn whiteness_near(tab: BrowserTab, at: Vec2) -> Int {
 
 test "the thread is drawn where it was laid, and its newest part shines" {
   set_time_limit(12m)
-  tab = open_table()
+  tab = open_page()
   scrub(tab, 40)
   draw(tab)
   world = fork_at(40)
@@ -323,7 +287,7 @@ test "the thread is drawn where it was laid, and its newest part shines" {
 
 test "the map's ring is on the patch that the worm has chosen" {
   set_time_limit(12m)
-  tab = open_table()
+  tab = open_page()
   tab.click("Wall")
   scrub(tab, 350)
   draw(tab)
@@ -338,7 +302,7 @@ test "the map's ring is on the patch that the worm has chosen" {
 
 test "the silk can be another color" {
   set_time_limit(12m)
-  tab = open_table()
+  tab = open_page()
   scrub(tab, 550)
   tab.click("Color of the silk")
   tab.click("Leaf green")
@@ -348,7 +312,7 @@ test "the silk can be another color" {
 
 test "the keys step along the thread, choose tools and open the help" {
   set_time_limit(12m)
-  tab = open_table()
+  tab = open_page()
   scrub(tab, 100)
   for key in [".", ".", ".", ".", ".", ".", ","] { tab.press(key) }
   wait(200ms)
@@ -362,7 +326,7 @@ test "the keys step along the thread, choose tools and open the help" {
 
 test "the controls fit on a phone" {
   set_time_limit(12m)
-  tab = open_table()
+  tab = open_page()
   tab.resize(360, 740)
   wait(200ms)
   for box in tab.bounding_boxes(css(".panel button, .panel input, .hint, .caption")) {
@@ -378,7 +342,7 @@ test "a browser without a GPU is told what it needs" {
 
 test "two stray clicks in quick succession can each be undone, with none of the work lost" {
   set_time_limit(12m)
-  tab = open_table()
+  tab = open_page()
   scrub(tab, 990)
   for _ in 0..2 {
     drag(tab, [(0, 8)])
@@ -393,7 +357,7 @@ type Control = draw_twig | load_scene | step_on | step_back | play
 
 test "while the worm is catching up, each control goes by the moment that was asked for" {
   set_time_limit(12m)
-  tab = open_table()
+  tab = open_page()
   tab.type("Follow the thread", "900")
   expect not figures(tab)[0].starts_with("437.")
   control = Control.all[each(0..Control.all.size)]
@@ -412,16 +376,16 @@ test "while the worm is catching up, each control goes by the moment that was as
 
 test "one step back from a finished cocoon is a step along its thread" {
   set_time_limit(12m)
-  tab = open_table()
+  tab = open_page()
   scrub(tab, 1000)
   tab.press(",")
   wait(200ms)
-  expect status(tab) == "Swinging in figure eights, toward the thinnest part of the wall."
+  expect status(tab) == says.closing_oval
 }
 
 test "a twig is kept if the Move tool is chosen just before it's let go" {
   set_time_limit(12m)
-  tab = open_table()
+  tab = open_page()
   load(tab, "Empty table")
   drag(tab, [(0, 0)])
   point_at_mm(tab, -30, 12)
@@ -430,23 +394,23 @@ test "a twig is kept if the Move tool is chosen just before it's let go" {
   tab.press("m")
   tab.pointer_up()
   wait(300ms)
-  expect status(tab) == "Tying a scaffold to what it can reach."
+  expect status(tab) == says.rigging
 }
 
 test "the Silkworm tool still says what it would spin after a pinch is interrupted" {
   set_time_limit(12m)
-  tab = open_table()
+  tab = open_page()
   tab.click("Silkworm")
   tab.finger_down(css("canvas"), 220, 240)
   tab.finger_down(css("canvas"), 420, 240, finger: 2)
   tab.cancel_touch()
   point_at_mm(tab, 0, 0)
-  expect tab.is_visible("Here it would spin an oval.")
+  expect tab.is_visible(says.oval_here)
 }
 
 test "a worm that's far from the middle of the table can be found again, and looked at closely" {
   set_time_limit(12m)
-  tab = open_table()
+  tab = open_page()
   load(tab, "Empty table")
   tab.click("Move")
   drag(tab, [(50, 10), (0, 10), (-50, 10)])
@@ -464,7 +428,7 @@ test "a worm that's far from the middle of the table can be found again, and loo
 
 test "a flat wall has the same cut edge at both of its ends" {
   set_time_limit(12m)
-  tab = open_table()
+  tab = open_page()
   load(tab, "Empty table")
   tab.click("Box")
   drag(tab, [(-20, 12), (0, 12), (20, 12)])
@@ -476,7 +440,7 @@ test "a flat wall has the same cut edge at both of its ends" {
 
 test "Redo brings back an undone twig, with the worm where it was left, until there's a new change" {
   set_time_limit(12m)
-  tab = open_table()
+  tab = open_page()
   expect tab.is_disabled("Redo")
   drag(tab, [(50, 18), (30, 18), (10, 18)])
   scrub(tab, 500)
@@ -508,7 +472,7 @@ test "Redo brings back an undone twig, with the worm where it was left, until th
 
 test "a worm that was at work when its scene was undone goes on after Redo" {
   set_time_limit(12m)
-  tab = open_table()
+  tab = open_page()
   load(tab, "Lone twig")
   scrub(tab, 250)
   tab.click("Play")
@@ -519,15 +483,9 @@ test "a worm that was at work when its scene was undone goes on after Redo" {
   expect figures(tab)[0].starts_with("9.4") and tab.is_visible("Pause")
 }
 
-fn reload(tab: BrowserTab) {
-  tab.reload()
-  tab.set_gpu_drawing(false)
-  wait(200ms)
-}
-
 test "a reload brings back the supports and the worm, and they make the same cocoon" {
   set_time_limit(12m)
-  tab = open_table()
+  tab = open_page()
   load(tab, "Empty table")
   tab.click("Box")
   drag(tab, [(0, 20), (25, 0), (50, -25)])
@@ -547,22 +505,14 @@ test "a reload brings back the supports and the worm, and they make the same coc
 
   load(tab, "Empty table")
   reload(tab)
-  expect status(tab) == "Set out a few twigs or the corner of a box, and put a silkworm there."
-}
-
-// Figures that differ from one thread to another. The slider has to move, or the worm plays on.
-fn figures_at_30_m(tab: BrowserTab) -> List<Text> {
-  tab.type("Follow the thread", "0")
-  tab.type("Follow the thread", "370")
-  wait(600ms)
-  [status(tab)] + figures(tab)
+  expect status(tab) == says.no_worm
 }
 
 type Change = twig | box | worm | example | empty | undo | redo
 
 test "whatever the last change was, a reload has the same thread, and so do Undo and Redo" {
   set_time_limit(12m)
-  tab = open_table()
+  tab = open_page()
   load(tab, "Corner of a box")
   change = Change.all[each(0..Change.all.size)]
   drag(tab, [(30.3, -7.7), (31, 5), (27.1, 14.9)])
@@ -596,16 +546,12 @@ test "whatever the last change was, a reload has the same thread, and so do Undo
 
 test "with nonsense for a kept scene, or no storage, the page opens on the fork and works" {
   set_time_limit(12m)
-  tab = open_blank_tab()
   has_storage = each(true, false)
-  if has_storage { tab.store(:local, "scene", "nonsense") } else { tab.set_storage_full(true) }
-
-  _ = show_table(tab)
+  tab = open_page(storage: if has_storage { :holding("nonsense") } else { :full })
   fork = figures_at_30_m(tab)
   expect fork[2] == Report.of(fork_at(370)).eights.with_commas()
   load(tab, "Lone twig")
-  expect figures_at_30_m(tab)[0]
-    == "These supports won't hold an oval, so it's laying a flat sheet."
+  expect figures_at_30_m(tab)[0] == says.laying_sheet
   expect tab.is_visible("This browser won't keep the scene, so a reload would lose it.")
     != has_storage
   tab.click("Undo")
@@ -614,26 +560,20 @@ test "with nonsense for a kept scene, or no storage, the page opens on the fork 
 
 test "a scene that was kept far from the middle of the table is in view when the page opens" {
   set_time_limit(12m)
-  tab = open_blank_tab()
-  tab.store(:local, "scene", `{"supports":[],"worm":{"x":150,"y":-90}}`)
-  draw(show_table(tab))
+  tab = open_page(storage: :holding(`{"supports":[],"worm":{"x":150,"y":-90}}`))
+  draw(tab)
   expect colors_around(tab, 0, 3).count(is_ivory) >= 5
 }
 
 test "two tabs each keep their own table, and the one that changed last is what's kept" {
   set_time_limit(12m)
-  (first, second) = (open_table(), open_table())
+  (first, second) = (open_page(), open_page())
   load(first, "Lone twig")
   sheet = figures_at_30_m(first)
   load(second, "Empty table")
   expect figures_at_30_m(first) == sheet
   reload(first)
-  expect status(first) == "Set out a few twigs or the corner of a box, and put a silkworm there."
-}
-
-fn press_keys(tab: BrowserTab, keys: Str) {
-  for key in keys.split(' ') { tab.press(key) }
-  wait(200ms)
+  expect status(first) == says.no_worm
 }
 
 fn tab_to(tab: BrowserTab, target: Str) {
@@ -652,18 +592,18 @@ fn is_mark_at(tab: BrowserTab, x: F64, y: F64) -> Bool {
 
 test "by keys alone, a corner is drawn, a worm is put in it, and a twig is begun and dropped" {
   set_time_limit(12m)
-  tab = open_table()
+  tab = open_page()
   tab_to(tab, "Scenes")
   press_keys(tab, "enter end enter")
-  expect status(tab) == "Set out a few twigs or the corner of a box, and put a silkworm there."
+  expect status(tab) == says.no_worm
 
   press_keys(tab, "b shift+left shift+left shift+down shift+down enter")
   expect is_mark_at(tab, -20, 23)
   press_keys(tab, "{"shift+right shift+up ".repeat(5)}enter")
   press_keys(tab, "{"shift+left shift+down ".repeat(3)}{"left down ".repeat(5)}w")
-  expect is_mark_at(tab, -5, 8) and tab.is_visible("Here it would spin an oval.")
+  expect is_mark_at(tab, -5, 8) and tab.is_visible(says.oval_here)
   press_keys(tab, "enter")
-  expect status(tab) == "Tying a scaffold to what it can reach."
+  expect status(tab) == says.rigging
 
   press_keys(tab, "k")
   (scene, progress) = (tab.stored(:local, "scene"), figures(tab))
@@ -681,7 +621,7 @@ test "by keys alone, a corner is drawn, a worm is put in it, and a twig is begun
 
 test "the keys zoom and move the table, and bring up the tip on Evenness" {
   set_time_limit(12m)
-  tab = open_table()
+  tab = open_page()
   load(tab, "Lone twig")
   scrub(tab, 0)
   press_keys(tab, "m shift+up")
@@ -696,16 +636,15 @@ test "the keys zoom and move the table, and bring up the tip on Evenness" {
   draw(tab)
   expect is_brown(color_at_mm(tab, -44, 24))
 
-  tip = "The thinnest patch of the wall, compared with the average"
-  expect not tab.is_visible(tip)
+  expect not tab.is_visible(says.evenness_tip)
   tab_to(tab, css(".figures [data-tip]"))
   wait(1s)
-  expect tab.is_visible(tip)
+  expect tab.is_visible(says.evenness_tip)
 }
 
 test "the slider, the menus and the buttons keep their own keys" {
   set_time_limit(12m)
-  tab = open_table()
+  tab = open_page()
   scrub(tab, 100)
   tab.press_in("Follow the thread", "right")
   expect tab.value("Follow the thread") == "101"
@@ -720,7 +659,7 @@ test "the slider, the menus and the buttons keep their own keys" {
 
 test "a twig that's drawn by keys bends at each Space, and only a press or leaving the table loses it" {
   set_time_limit(12m)
-  tab = open_table()
+  tab = open_page()
   load(tab, "Empty table")
   point_at_mm(tab, 30, 0)
   press_keys(tab, "t enter enter shift+right shift+down space shift+right")
@@ -741,25 +680,25 @@ test "a twig that's drawn by keys bends at each Space, and only a press or leavi
 
 test "the view follows the mark, and the forecast there is the one that a pointer gets" {
   set_time_limit(12m)
-  tab = open_table()
+  tab = open_page()
   load(tab, "Empty table")
   press_keys(tab, "b {"shift+right ".repeat(9)}enter shift+right shift+down enter")
   press_keys(tab, "enter shift+left shift+up enter w {"right down ".repeat(4)}right down")
-  expect tab.is_visible("The mark is at 95, 8 mm.") and tab.is_visible("Here it couldn't begin.")
+  expect tab.is_visible("The mark is at 95, 8 mm.") and tab.is_visible(says.nothing_here)
   box = tab.bounding_box(css(".mark"))
   expect 0 < box.x < 600 and 0 < box.y < 440
 
   tab.point_at(css("canvas"), box.x + 11, box.y + 11)
-  expect not tab.is_visible(css(".mark")) and tab.is_visible("Here it couldn't begin.")
+  expect not tab.is_visible(css(".mark")) and tab.is_visible(says.nothing_here)
   tab.pointer_down()
   tab.pointer_up()
   wait(300ms)
-  expect status(tab) == "It has nothing within reach to tie to, or no room to work."
+  expect status(tab) == says.stranded
 }
 
 test "in a close-up of pale silk, the status line, the figures and their labels can be read" {
   set_time_limit(12m)
-  tab = open_table()
+  tab = open_page()
   load(tab, "Empty table")
   drag(tab, [(-50, 20), (0, 20), (50, 20)])
   drag(tab, [(0, 10)])
@@ -782,43 +721,32 @@ test "in a close-up of pale silk, the status line, the figures and their labels 
   }
 }
 
-// The worm may need as many as 40 frames to finish.
-fn reel(tab: BrowserTab) {
-  tab.click("Reel")
-  expect becomes_true(5s, () => tab.is_visible("Reeled"))
-}
-
-fn reel_to(tab: BrowserTab, notch: Int) {
-  tab.type("Follow the thread", "{notch}")
-  wait(200ms)
-}
-
 const fork_at_75_m: List<Text> = ["46.2 m", "28.8 m", "525.0 m", "20.7 m"]
 
 test "the fork is finished and reeled, and the slider and the keys act on the reeling" {
   set_time_limit(12m)
-  tab = open_table()
+  tab = open_page()
   tab.press("r")
   wait(200ms)
   expect status(tab) == "Finishing the cocoon first."
-  expect becomes_true(5s, () => status(tab) == "The scaffold is going to waste.")
+  expect becomes_true(5s, () => status(tab) == says.scaffold_to_waste)
   expect tab.texts(css(".figures dt")) == ["Reeled", "Waste", "Left", "Longest"]
   expect figures(tab) == ["0.00 m", "0.00 m", "600.0 m", "0.00 m"]
-  reel_to(tab, 500)
-  expect figures(tab) == fork_at_75_m and status(tab) == "Silk is going to the reel."
+  scrub(tab, 500, waits: two_frames)
+  expect figures(tab) == fork_at_75_m and status(tab) == says.silk_to_reel
 
   for notch in [1000, 995] {
-    reel_to(tab, notch)
+    scrub(tab, notch, waits: two_frames)
     expect figures(tab) == ["541.2 m", "28.8 m", "30.0 m", "515.7 m"]
-    expect status(tab) == "Reeled 541.2 m in 3 lengths."
+    expect status(tab) == says.fork_reeled
     expect tab.value("Follow the thread") == "984"
     expect tab.attribute("Follow the thread", "aria-valuetext") == "570.0 m"
   }
 
   press_keys(tab, ". . ,")
-  expect status(tab) == "Silk is going to the reel."
+  expect status(tab) == says.silk_to_reel
   press_keys(tab, "k")
-  expect status(tab) == "Reeled 541.2 m in 3 lengths."
+  expect status(tab) == says.fork_reeled
 
   tab.click("Slow")
   tab.click("Play again")
@@ -836,8 +764,8 @@ test "the fork is finished and reeled, and the slider and the keys act on the re
 
 test "with a sheet or no cocoon, Reel is disabled and says why, and R does nothing" {
   set_time_limit(12m)
-  tab = open_table()
-  (sheet, nothing) = ("A sheet can't be reeled.", "There's no cocoon to reel.")
+  tab = open_page()
+  (sheet, nothing) = (says.no_reeling_a_sheet, "There's no cocoon to reel.")
   expect tab.is_enabled("Reel") and not tab.is_visible(nothing)
   for (scene, why) in [("Lone twig", sheet), ("Too tight a gap", sheet), ("Empty table", nothing)] {
     load(tab, scene)
@@ -853,16 +781,16 @@ test "with a sheet or no cocoon, Reel is disabled and says why, and R does nothi
   drag(tab, [(0, 0)])
   press_keys(tab, "r")
   expect tab.is_disabled("Reel") and tab.is_visible(nothing)
-  expect status(tab) == "It has nothing within reach to tie to, or no room to work."
+  expect status(tab) == says.stranded
 }
 
 test "a change ends the reeling, Undo and Redo bring back what was going on, and a reload spins" {
   set_time_limit(12m)
-  tab = open_table()
+  tab = open_page()
   reel(tab)
-  reel_to(tab, 500)
+  scrub(tab, 500, waits: two_frames)
   drag(tab, [(50, 18), (30, 18), (10, 18)])
-  expect status(tab) == "Tying a scaffold to what it can reach."
+  expect status(tab) == says.rigging
   expect tab.texts(css(".figures dt")) == ["Thread", "Figure eights", "Evenness"]
   with_twig = figures_at_30_m(tab)
 
@@ -880,14 +808,14 @@ test "a change ends the reeling, Undo and Redo bring back what was going on, and
 
 test "a reeling that was playing goes on after Undo, whatever scene came between" {
   set_time_limit(12m)
-  tab = open_table()
+  tab = open_page()
   reel(tab)
-  reel_to(tab, 500)
+  scrub(tab, 500, waits: two_frames)
   tab.click("Slow")
   tab.click("Play")
   for scene in ["Mulberry fork", "Lone twig"] {
     load(tab, scene)
-    expect status(tab) == "Tying a scaffold to what it can reach."
+    expect status(tab) == says.rigging
     tab.click("Undo")
     expect becomes_true(5s, () => tab.is_visible("Reeled"))
     expect figures(tab) == fork_at_75_m and tab.is_visible("Pause")
@@ -899,24 +827,24 @@ test "a reeling that was playing goes on after Undo, whatever scene came between
 
 test "each cocoon is compared with the last that was reeled to its end, by scrubbing or playing" {
   set_time_limit(12m)
-  tab = open_table()
+  tab = open_page()
   reel(tab)
-  reel_to(tab, 1000)
+  scrub(tab, 1000, waits: two_frames)
   load(tab, "Corner of a box")
   reel(tab)
-  reel_to(tab, 983)
+  scrub(tab, 983, waits: two_frames)
 
   load(tab, "Narrow cell")
   reel(tab)
   for _ in 0..2 {
-    reel_to(tab, 500)
+    scrub(tab, 500, waits: two_frames)
     expect figures(tab) == ["0.00 m", "75.0 m", "525.0 m", "0.00 m"]
     expect status(tab) == "A short length is going to waste."
-    reel_to(tab, 800)
+    scrub(tab, 800, waits: two_frames)
     expect figures(tab) == ["166.3 m", "140.9 m", "292.8 m", "166.3 m"]
-    expect status(tab) == "Silk is going to the reel."
-    reel_to(tab, 1000)
-    expect status(tab) == "Reeled 429.1 m in 1 length. That's 112.1 m less than the last cocoon."
+    expect status(tab) == says.silk_to_reel
+    scrub(tab, 1000, waits: two_frames)
+    expect status(tab) == says.cell_reeled_after_fork
   }
 
   load(tab, "Crossed twigs")
@@ -928,7 +856,7 @@ test "each cocoon is compared with the last that was reeled to its end, by scrub
   wait(55s)
   expect figures(tab) == ["554.3 m", "15.7 m", "30.0 m", "543.6 m"]
   expect status(tab) == "Reeled 554.3 m in 2 lengths. That's 125.1 m more than the last cocoon."
-  reel_to(tab, 200)
+  scrub(tab, 200, waits: two_frames)
   expect figures(tab) == ["0.00 m", "4.80 m", "595.2 m", "0.00 m"]
 
   tab.click("Reel")
@@ -997,19 +925,19 @@ fn brightness(colors: [TestColor]) -> Int { colors.sum(color => color.g) / color
 
 test "on a desk or a phone, the cocoon thins to its pupa while the reel fills and the heap grows" {
   set_time_limit(12m)
-  tab = open_table()
+  tab = open_page()
   (across, down) = each((1100, 720), (390, 700))
   tab.resize(across, down)
   reel(tab)
-  reel_to(tab, 10)
-  reel_to(tab, 0)
+  scrub(tab, 10, waits: two_frames)
+  scrub(tab, 0, waits: two_frames)
   var bench = look_at_bench(tab)
   whole = brightness(bench.ring(vec2(0, 0), 7))
   expect bench.line(vec2(-15, -17), vec2(5, -17), 90).count(color => color.r > 75) >= 4
   expect bench.ring(reel_place, 7).count(is_golden) == 0
     and bench.ring(heap_place, 2).count(is_silk) <= 1  // That's the strand.
 
-  reel_to(tab, 800)
+  scrub(tab, 800, waits: two_frames)
   bench = look_at_bench(tab)
   expect bench.is_clear_of_controls()
   expect bench.line(vec2(-15, -17), vec2(5, -17), 90).count(color => color.r > 75) == 0
@@ -1018,7 +946,7 @@ test "on a desk or a phone, the cocoon thins to its pupa while the reel fills an
   expect bench.ring(reel_place, 8.5).count(is_golden) >= 12
   expect bench.ring(reel_place, 11.2).count(is_golden) <= 1  // That's the strand.
 
-  reel_to(tab, 1000)
+  scrub(tab, 1000, waits: two_frames)
   bench = look_at_bench(tab)
   expect brightness(bench.ring(vec2(0, 0), 7)) < whole * 2 / 3
   expect bench.ring(vec2(0, 0), 2).count(color => color.r > color.b + 50 and color.g < 160) >= 16
@@ -1028,7 +956,7 @@ test "on a desk or a phone, the cocoon thins to its pupa while the reel fills an
 
   load(tab, "Narrow cell")
   reel(tab)
-  reel_to(tab, 1000)
+  scrub(tab, 1000, waits: two_frames)
   bench = look_at_bench(tab)
   expect bench.is_clear_of_controls() and bench.ring(heap_place, 5).count(is_silk) >= 6
 }
@@ -1037,7 +965,7 @@ fn is_white(color: TestColor) -> Bool { min(min(color.r, color.g), color.b) > 24
 
 test "Wall marks where the narrow cell pressed its cocoon, and shows the thickness that's left" {
   set_time_limit(12m)
-  tab = open_table()
+  tab = open_page()
   load(tab, "Narrow cell")
   tab.click("Wall")
   reel(tab)
@@ -1051,7 +979,7 @@ test "Wall marks where the narrow cell pressed its cocoon, and shows the thickne
     expect not bench.line(vec2(24.5 * side, -9), vec2(24.5 * side, 9), 18).any(is_white)
   }
 
-  reel_to(tab, 1000)
+  scrub(tab, 1000, waits: two_frames)
   bench = look_at_bench(tab)
 
   // The strand may cross this ring twice.
@@ -1061,11 +989,11 @@ test "Wall marks where the narrow cell pressed its cocoon, and shows the thickne
 
 test "the reel turns and has silk of the chosen color, the supports fade, and Inside still works" {
   set_time_limit(12m)
-  tab = open_table()
+  tab = open_page()
   tab.click("Color of the silk")
   tab.click("Leaf green")
   reel(tab)
-  reel_to(tab, 600)
+  scrub(tab, 600, waits: two_frames)
   var bench = look_at_bench(tab)
   (arms, shell) = (bench.ring(reel_place, 12), bench.ring(vec2(0, 0), 2))
   expect bench.ring(reel_place, 7.6).count(is_green) >= 8
@@ -1084,12 +1012,12 @@ test "the reel turns and has silk of the chosen color, the supports fade, and In
 
 test "a close-up follows the place where the thread leaves, and a break is seen there" {
   set_time_limit(12m)
-  tab = open_table()
+  tab = open_page()
   tab.click("Close up")
   reel(tab)
 
   // The fork's first length has just broken, at the twig that the cocoon lies on.
-  reel_to(tab, 342)
+  scrub(tab, 342, waits: two_frames)
   wait(8s)
   draw(tab, time: 100ms)
   world = reeled_fork_at(342)
@@ -1105,10 +1033,6 @@ fn reeled_fork_at(notch: Int) -> World {
   world
 }
 
-fn kept_scene(tab: BrowserTab) -> Scene {
-  json.decode<Kept>(tab.stored(:local, "scene") else panic("a scene is kept")).scene()
-}
-
 // An example with just these of its supports.
 fn part_of(example: Example, supports: [Int]) -> Scene {
   whole = example.scene()
@@ -1116,17 +1040,11 @@ fn part_of(example: Example, supports: [Int]) -> Scene {
 }
 
 fn open_at_75_m(scene: Str) -> BrowserTab {
-  tab = open_table()
+  tab = open_page()
   load(tab, scene)
   scrub(tab, 500)
   expect figures(tab)[0] == "75.0 m"
   tab
-}
-
-fn reeled_to_the_end(tab: BrowserTab) -> Text {
-  reel(tab)
-  reel_to(tab, 1000)
-  status(tab)
 }
 
 test "with Erase, a click that's near no support, a drag and a pinch all change nothing" {
@@ -1158,7 +1076,7 @@ test "a click near a wall erases its whole corner, which is one step and stays g
   tab.click("Erase")
   drag(tab, [(0, 15)])
   expect kept_scene(tab) == part_of(:cell, [1])
-  expect status(tab) == "Tying a scaffold to what it can reach." and tab.is_visible("Pause")
+  expect status(tab) == says.rigging and tab.is_visible("Pause")
   expect reeled_to_the_end(tab) == "Reeled 471.4 m in 5 lengths."
 
   tab.click("Undo")
@@ -1181,7 +1099,7 @@ test "by keys alone, the corner that was drawn last is erased where two overlap"
 
 test "a twig that's under way when Erase is chosen is still drawn, and erases nothing" {
   set_time_limit(12m)
-  tab = open_table()
+  tab = open_page()
   load(tab, "Lone twig")
   point_at_mm(tab, 0, 1)
   tab.pointer_down()
@@ -1196,7 +1114,7 @@ test "a twig that's under way when Erase is chosen is still drawn, and erases no
 
 test "the hint explains Erase, beside Wall's legend too, and so does Help" {
   set_time_limit(12m)
-  tab = open_table()
+  tab = open_page()
   expect tab.texts(css(".toolbar .word")) == ["Twig", "Box", "Erase", "Silkworm", "Move"]
   tab.press("e")
   hint = "Click a twig or a box's wall to erase it."
@@ -1209,7 +1127,7 @@ test "the hint explains Erase, beside Wall's legend too, and so does Help" {
 
 test "all of the toolbar is in view at any width, beside the longest status and four figures" {
   set_time_limit(12m)
-  tab = open_table()
+  tab = open_page()
   _ = reeled_to_the_end(tab)
   load(tab, "Narrow cell")
   _ = reeled_to_the_end(tab)
@@ -1233,7 +1151,7 @@ fn highlighted_twigs(tab: BrowserTab, raised: F64 = 0) -> List<Int> {
 
 test "the support that would go is highlighted, under the pointer or the mark, and not in a drag" {
   set_time_limit(12m)
-  tab = open_table()
+  tab = open_page()
   scrub(tab, 0)
   point_at_mm(tab, 29, -12)
   expect highlighted_twigs(tab) == []
@@ -1255,7 +1173,7 @@ test "the support that would go is highlighted, under the pointer or the mark, a
 
 test "the highlight keeps up with a scene or a view that changes under a pointer that's still" {
   set_time_limit(12m)
-  tab = open_table()
+  tab = open_page()
   scrub(tab, 0)
   tab.click("Erase")
 
@@ -1279,21 +1197,21 @@ test "the highlight keeps up with a scene or a view that changes under a pointer
 
 test "erasing the bough that pressed the fork's cocoon gives a better one, and Undo brings it back" {
   set_time_limit(12m)
-  tab = open_table()
+  tab = open_page()
 
   // This holds the view before it can glide off to the reel, with the table raised by 10 mm.
   tab.click("Move")
   tab.click("Reel")
   drag(tab, [(0, 10), (0, 0)])
   scrub(tab, 1000)
-  expect status(tab) == "Reeled 541.2 m in 3 lengths."
+  expect status(tab) == says.fork_reeled
   tab.click("Erase")
   point_at_mm(tab, -45, 20)
   expect highlighted_twigs(tab, raised: 10) == [3]
 
   drag(tab, [(-45, 20)])
   expect kept_scene(tab) == part_of(:fork, [0, 1, 2])
-  expect status(tab) == "Tying a scaffold to what it can reach." and tab.is_visible("Pause")
+  expect status(tab) == says.rigging and tab.is_visible("Pause")
   draw(tab)
   expect is_cloth(color_at_mm(tab, -44, 19.5)) and is_brown(color_at_mm(tab, 29, -22.5))
   expect reeled_to_the_end(tab)
@@ -1307,9 +1225,8 @@ test "erasing the bough that pressed the fork's cocoon gives a better one, and U
 
 test "on a phone, a tap erases the lone twig and all the silk, and the worm stays" {
   set_time_limit(12m)
-  tab = open_blank_tab()
-  tab.add_touch_screen()
-  load(show_table(tab), "Lone twig")
+  tab = open_page(has_touch: true)
+  load(tab, "Lone twig")
 
   // This holds the usual view, which would otherwise move to have the sheet clear of the toolbar.
   tab.click("Move")
@@ -1326,7 +1243,7 @@ test "on a phone, a tap erases the lone twig and all the silk, and the worm stay
   tab.finger_up()
   draw(tab)
   expect kept_scene(tab) == part_of(:lone_twig, [])
-  expect status(tab) == "It has nothing within reach to tie to, or no room to work."
+  expect status(tab) == says.stranded
   across = List.filled_by(40, k => tab.color_at(css("canvas"), 195, 260 + F64(k) * 4))
   expect across.any(is_ivory) and across.count(is_cloth) >= 28
 
@@ -1338,12 +1255,12 @@ test "on a phone, a tap erases the lone twig and all the silk, and the worm stay
 
 test "the worm begins again just if silk laid so far is tied to the support, or any when reeling" {
   set_time_limit(12m)
-  tab = open_table()
+  tab = open_page()
   tab.click("Erase")
 
   // The thread is first tied to this twig 518 mm along, and the page opened far beyond that.
   for (notch, thread) in [(95, "0.51 m"), (96, "0.01 m")] {
-    reel_to(tab, notch)
+    scrub(tab, notch, waits: two_frames)
     drag(tab, [(29, -12)])
     expect kept_scene(tab) == part_of(:fork, [0, 1, 3])
     expect figures(tab)[0] == thread and tab.is_visible(if notch == 95 { "Play" } else { "Pause" })
@@ -1354,24 +1271,18 @@ test "the worm begins again just if silk laid so far is tied to the support, or 
   tab.click("Erase")
   drag(tab, [(29, -12)])
   expect kept_scene(tab) == part_of(:fork, [0, 1, 3])
-  expect status(tab) == "Tying a scaffold to what it can reach." and figures(tab)[0] == "0.01 m"
-}
-
-fn open_on(scene: Scene) -> BrowserTab {
-  tab = open_blank_tab()
-  tab.store(:local, "scene", json.encode(Kept.of(scene)))
-  show_table(tab)
+  expect status(tab) == says.rigging and figures(tab)[0] == "0.01 m"
 }
 
 test "a worm that's let out of too small a box starts from its beginning, playing or paused" {
   set_time_limit(12m)
-  tab = open_on(closed_box(6, 6).scene())
-  expect status(tab) == "It has nothing within reach to tie to, or no room to work."
+  tab = open_page(storage: :keeping(closed_box(6, 6).scene()))
+  expect status(tab) == says.stranded
   is_paused = each(true, false)
-  if is_paused { reel_to(tab, 500) }
+  if is_paused { scrub(tab, 500, waits: two_frames) }
   tab.click("Erase")
   drag(tab, [(0, 6)])
-  expect status(tab) == "Tying a scaffold to what it can reach."
+  expect status(tab) == says.rigging
   expect figures(tab)[0] == (if is_paused { "0.00 m" } else { "0.01 m" })
   expect tab.is_visible("Play") == is_paused
 }
@@ -1410,7 +1321,7 @@ fn reel_in_place(tab: BrowserTab, notch: Int) {
 
 test "erasing a twig with no silk on it leaves a paused worm and its work just as they were" {
   set_time_limit(12m)
-  tab = open_table()
+  tab = open_page()
   draw_far_twig(tab)
   scrub(tab, 500)
   before = figures(tab)
@@ -1439,7 +1350,7 @@ test "erasing a twig with no silk on it leaves a paused worm and its work just a
 
 test "a worm that's playing plays on through an erasing, and Thread never falls" {
   set_time_limit(12m)
-  tab = open_table()
+  tab = open_page()
   draw_far_twig(tab)
   scrub(tab, 500)
   tab.click("Play")
@@ -1457,7 +1368,7 @@ test "a worm that's playing plays on through an erasing, and Thread never falls"
 
 test "a reeling carries on through an erasing, and is compared with no cocoon that wasn't finished" {
   set_time_limit(12m)
-  tab = open_table()
+  tab = open_page()
   draw_far_twig(tab)
   reel_in_place(tab, 800)
   midway: List<Text> = ["278.4 m", "28.8 m", "292.8 m", "252.9 m"]
@@ -1470,14 +1381,13 @@ test "a reeling carries on through an erasing, and is compared with no cocoon th
   }
 
   expect kept_scene(tab) == Example.fork.scene() and tab.is_visible("Play")
-  reel_to(tab, 1000)
-  ended = "Reeled 541.2 m in 3 lengths."
-  always(() => status(tab) == ended, () => wait(5s))
+  scrub(tab, 1000, waits: two_frames)
+  always(() => status(tab) == says.fork_reeled, () => wait(5s))
 }
 
 test "if an erasing changes the thread, what's shown soon is what a reload would show" {
   set_time_limit(12m)
-  tab = open_on(Bystander.changes_thread.scene())
+  tab = open_page(storage: :keeping(Bystander.changes_thread.scene()))
   notch = each(500, 1000)
   scrub(tab, notch)
   (before, said) = (figures(tab), status(tab))
@@ -1492,13 +1402,12 @@ test "if an erasing changes the thread, what's shown soon is what a reload would
 
 test "if an erasing leaves only a sheet, the reeling ends and the sheet is finished" {
   set_time_limit(12m)
-  tab = open_on(Bystander.makes_oval.scene())
+  tab = open_page(storage: :keeping(Bystander.makes_oval.scene()))
   reel_in_place(tab, 800)
   before = figures(tab)
   frames = frames_after_erasing(tab, -37, -3)
   expect frames.all(frame => frame == before or frame[0] == "600.0 m")
-  expect status(tab) == "The sheet is finished, and it's all one thread."
-    and tab.is_disabled("Reel")
+  expect status(tab) == says.finished_sheet and tab.is_disabled("Reel")
   tab.click("Undo")
   wait(5s)
   expect figures(tab) == before
@@ -1506,10 +1415,10 @@ test "if an erasing leaves only a sheet, the reeling ends and the sheet is finis
 
 test "the view stays where it is, even if an erasing moves the cocoon that's being reeled" {
   set_time_limit(12m)
-  tab = open_on(Bystander.moves_oval.scene())
+  tab = open_page(storage: :keeping(Bystander.moves_oval.scene()))
   tab.resize(1100, 720)
   reel(tab)
-  reel_to(tab, 800)
+  scrub(tab, 800, waits: two_frames)
   press_keys(tab, "e {"right ".repeat(5)}down down down down")
   wait(3s)
   expect tab.is_visible("The mark is at 5, 7 mm.")
@@ -1522,7 +1431,7 @@ test "the view stays where it is, even if an erasing moves the cocoon that's bei
 
 test "a twig outside a box that's closed by hand has no silk on it, so erasing it keeps my place" {
   set_time_limit(12m)
-  tab = open_on(Slipped.at_both_joints.scene())
+  tab = open_page(storage: :keeping(Slipped.at_both_joints.scene()))
   scrub(tab, 500)
   expect tab.is_enabled("Reel")
   press_keys(tab, "e {"shift+left left ".repeat(3)}shift+up up up up up up")
@@ -1534,15 +1443,8 @@ test "a twig outside a box that's closed by hand has no silk on it, so erasing i
 
 test "a worm in a small box that's closed by hand says that it has no room" {
   set_time_limit(12m)
-  tab = open_on(Slipped.small.scene())
-  expect status(tab) == "It has nothing within reach to tie to, or no room to work."
-}
-
-fn open_in(across: Int, down: Int, has_touch: Bool, scene: Scene? = none) -> BrowserTab {
-  tab = open_blank_tab()
-  if has_touch { tab.add_touch_screen() }
-  if scene is some(kept) { tab.store(:local, "scene", json.encode(Kept.of(kept))) }
-  show_table(tab, across: across, down: down)
+  tab = open_page(storage: :keeping(Slipped.small.scene()))
+  expect status(tab) == says.stranded
 }
 
 const plates = ".caption, .panel, .hint"
@@ -1583,20 +1485,19 @@ fn layout_fault(tab: BrowserTab) -> Text? {
 
 test "on a phone that's held sideways, a sheet's extra hint pushes no control off the screen" {
   set_time_limit(12m)
-  tab = open_in(740, 304, true)
+  tab = open_page(across: 740, down: 304, has_touch: true)
   load(tab, "Lone twig")
-  expect tab.is_visible("A sheet can't be reeled.") and layout_fault(tab) == none
+  expect tab.is_visible(says.no_reeling_a_sheet) and layout_fault(tab) == none
 }
 
 test "on a phone, every control is in view as the page opens, and beside a reeling's comparison" {
   set_time_limit(12m)
   (across, down) = each((932, 430), (360, 640), (320, 568), (640, 300))
-  tab = open_in(across, down, true)
+  tab = open_page(across: across, down: down, has_touch: true)
   expect layout_fault(tab) == none
   _ = reeled_to_the_end(tab)
   load(tab, "Narrow cell")
-  expect reeled_to_the_end(tab)
-    == "Reeled 429.1 m in 1 length. That's 112.1 m less than the last cocoon."
+  expect reeled_to_the_end(tab) == says.cell_reeled_after_fork
   expect layout_fault(tab) == none
 }
 
@@ -1625,7 +1526,7 @@ type Words = opening | comparison | sheet | no_worm
 test "in any window, whatever the page says, each control is in view and the cocoon has room" {
   set_time_limit(12m)
   (has_touch, words) = (each(true, false), Words.all[each(0..Words.all.size)])
-  tab = open_in(1100, 720, has_touch)
+  tab = open_page(across: 1100, down: 720, has_touch: has_touch)
   tab.set_storage_full(true)
   match words {
     :opening => {}
@@ -1664,7 +1565,7 @@ test "in any window, whatever the page says, each control is in view and the coc
 test "in the lowest and the narrowest window, all of each menu is in view" {
   set_time_limit(12m)
   (across, down) = each((640, 300), (640, 381), (320, 568))
-  tab = open_in(across, down, true)
+  tab = open_page(across: across, down: down, has_touch: true)
   for (menu, count) in [("Scenes", 7), ("Color of the silk", 4)] {
     tab.click(menu)
     wait(300ms)
@@ -1730,7 +1631,10 @@ test "Whole scene and a reload show a sheet that the worm crawled far to spin" {
   )
 
   // This leaves the twig on the table, in the view that Empty table has.
-  tab = open_in(across, down, across == 390, scene: Scene { supports: [:twig([from, to])] })
+  tab = open_page(across: across, down: down, has_touch: across == 390, storage: :keeping(Scene {
+    supports: [:twig([from, to])],
+  }))
+
   load(tab, "Empty table")
   tab.click("Undo")
   scale = F64(min(across, down)) / 80
@@ -1755,12 +1659,13 @@ test "Whole scene and a reload show a sheet that the worm crawled far to spin" {
 
 test "on a phone that's held sideways, the page opens with the whole oval clear of the controls" {
   set_time_limit(12m)
-  expect sighting(open_in(750, 342, true)).shows_work_of(Example.fork.scene())
+  expect sighting(open_page(across: 750, down: 342, has_touch: true))
+    .shows_work_of(Example.fork.scene())
 }
 
 test "a view that already shows the worm's work is left as it is" {
   set_time_limit(12m)
-  tab = open_in(1100, 720, false)
+  tab = open_page(across: 1100, down: 720)
   for example in Example.all {
     load(tab, example.title)
     scrub(tab, 400)
@@ -1772,8 +1677,8 @@ test "in a small window, the view stays where it is as an erasing adds to a reel
   set_time_limit(12m)
   cell = Example.cell.scene()
   outside = Scene { ..cell, supports: cell.supports + [:twig([vec2(-5, -17), vec2(25, -17)])] }
-  tab = open_in(390, 700, false, scene: outside)
-  expect reeled_to_the_end(tab) == "Reeled 429.1 m in 1 length."
+  tab = open_page(across: 390, down: 700, storage: :keeping(outside))
+  expect reeled_to_the_end(tab) == says.cell_reeled
   press_keys(tab, "e shift+up shift+up right")
   wait(3s)
   mark = tab.bounding_box(css(".mark"))
@@ -1795,7 +1700,12 @@ test "in any window, the page opens on all of the worm's work, and so does each 
   windows = [(320, 568), (640, 300), (390, 700), (932, 430), (761, 661), (1100, 720)]
   k = each(0..6)
   scene = far_crawl(F32(k) * 1.1)
-  tab = open_in(windows[k].0, windows[k].1, k < 5, scene: scene)
+  tab = open_page(
+    across: windows[k].0,
+    down: windows[k].1,
+    has_touch: k < 5,
+    storage: :keeping(scene),
+  )
   expect sighting(tab).shows_work_of(scene)
   for example in [Example.all[k % 4], Example.all[4 + k % 2]] {
     load(tab, example.title)
@@ -1808,7 +1718,7 @@ test "in any window, the page opens on all of the worm's work, and so does each 
 test "the view does move for a sheet whose last few loops would be under the caption" {
   set_time_limit(12m)
   scene = Example.tight_gap.scene()
-  tab = open_in(1066, 665, false, scene: scene)
+  tab = open_page(across: 1066, down: 665, storage: :keeping(scene))
   wait(3s)
   seen = sighting(tab)
   expect seen.shows_work_of(scene) and not seen.is_usual()
@@ -1817,7 +1727,7 @@ test "the view does move for a sheet whose last few loops would be under the cap
 test "a phone that's turned still shows the worm's work, unless the view has been moved" {
   set_time_limit(12m)
   scene = far_crawl(0)
-  tab = open_in(320, 568, true, scene: scene)
+  tab = open_page(across: 320, down: 568, has_touch: true, storage: :keeping(scene))
   tab.resize(640, 300)
   expect sighting(tab).shows_work_of(scene)
   tab.scroll_by(css("canvas"), 0, -200)
@@ -1844,7 +1754,7 @@ test "a tap on the caption doesn't put the worm down behind it, or erase a twig 
   set_time_limit(12m)
   (across, down, x, y) = each((390, 700, 175.0, 92.0), (1100, 720, 410.0, 100.0))
   has_touch = across == 390
-  tab = open_in(across, down, has_touch)
+  tab = open_page(across: across, down: down, has_touch: has_touch)
   scrub(tab, 500)
   thread = tab.bounding_boxes(css(".figures dd"))[0]
   tap_at(tab, thread.x + 20, thread.y + 10, has_touch)
@@ -1861,7 +1771,7 @@ test "a tap on the caption doesn't put the worm down behind it, or erase a twig 
 
 test "a twig that's begun on the table carries on across the caption, whose tip still works" {
   set_time_limit(12m)
-  tab = open_in(1100, 720, false)
+  tab = open_page(across: 1100, down: 720)
   load(tab, "Empty table")
   tab.point_at(css("canvas"), 550, 90)
   tab.pointer_down()
@@ -1873,7 +1783,7 @@ test "a twig that's begun on the table carries on across the caption, whose tip 
 
   tab.hover(css(".figures [data-tip]"))
   wait(1s)
-  expect tab.is_visible("The thinnest patch of the wall, compared with the average")
+  expect tab.is_visible(says.evenness_tip)
 }
 
 fn forecast_on(tab: BrowserTab) -> Text? {
@@ -1883,7 +1793,7 @@ fn forecast_on(tab: BrowserTab) -> Text? {
 test "nothing that's drawn over the table lets a press through, or has a forecast under it" {
   set_time_limit(12m)
   (across, down) = each((1100, 720), (640, 300))
-  tab = open_in(across, down, false, scene: Example.lone_twig.scene())
+  tab = open_page(across: across, down: down, storage: :keeping(Example.lone_twig.scene()))
   (open_x, open_y) = (F64(across) * 0.6, F64(down) * 0.5)
   expect tab.count(css(plates)) == 5
   for tool in ["Twig", "Silkworm"] {
@@ -1919,29 +1829,26 @@ test "nothing that's drawn over the table lets a press through, or has a forecas
   expect tab.is_disabled("Undo")
 }
 
-const oval_forecast = "Here it would spin an oval."
-
 test "the forecast follows a close-up that moves under a still pointer, and a click does that" {
   set_time_limit(12m)
-  tab = open_in(1100, 720, false)
+  tab = open_page(across: 1100, down: 720)
   scrub(tab, 500)
   tab.click("Silkworm")
   tab.point_at(css("canvas"), 775, 531)
-  expect forecast_on(tab) == "Here it could only spin a flat sheet."
+  expect forecast_on(tab) == says.sheet_here
   tab.press("c")
   wait(8s)
-  expect forecast_on(tab) == oval_forecast
+  expect forecast_on(tab) == says.oval_here
 
   tab.pointer_down()
   tab.pointer_up()
   expect (kept_scene(tab).subject() - vec2(2, 17)).length() < 1
-  expect figures_at_30_m(tab)[0]
-    == "Swinging in figure eights, toward the thinnest part of the wall."
+  expect figures_at_30_m(tab)[0] == says.closing_oval
 }
 
 test "the ring stays around a still pointer while the table glides under it" {
   set_time_limit(12m)
-  tab = open_table()
+  tab = open_page()
   load(tab, "Empty table")
   tab.click("Move")
   drag(tab, [(0, 0), (20, 0)])
@@ -1958,7 +1865,7 @@ test "the ring stays around a still pointer while the table glides under it" {
 
 test "a mark that's in plain sight still erases after Reel has moved the view" {
   set_time_limit(12m)
-  tab = open_in(1100, 720, false)
+  tab = open_page(across: 1100, down: 720)
   press_keys(tab, "e {"shift+left left ".repeat(3)}shift+up r")
   wait(6s)
   expect tab.is_visible("The mark is at -33, -7 mm.") and tab.is_visible("Reeled")
@@ -1970,7 +1877,7 @@ type Upset = close_up | reel | zoom | resize | undo | redo | tool | click
 
 test "whatever changes under a still pointer, a click does what the hint then forecasts" {
   set_time_limit(12m)
-  tab = open_in(1100, 720, false)
+  tab = open_page(across: 1100, down: 720)
   upset = Upset.all[each(0..Upset.all.size)]
   if upset is :undo | :redo { load(tab, "Empty table") }
   if upset == :redo { tab.click("Undo") }
@@ -1996,9 +1903,9 @@ test "whatever changes under a still pointer, a click does what the hint then fo
   tab.pointer_down()
   tab.pointer_up()
   expect said == match World.of(kept_scene(tab))?.worm.site {
-    some(:oval(_)) => oval_forecast
-    some(:sheet(_)) => "Here it could only spin a flat sheet."
-    none => "Here it couldn't begin."
+    some(:oval(_)) => says.oval_here
+    some(:sheet(_)) => says.sheet_here
+    none => says.nothing_here
   }
 
   expect said != before or upset == :click
