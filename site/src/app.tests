@@ -1,10 +1,17 @@
-import shading { Camera2d, Vec2, direction, vec2 }
+import shading { Vec2, direction, vec2 }
 import sim { always }
-import test_tabs { BoundingBox, BrowserTab, TestColor, becomes_true, css, open_tab, wait }
+import test_tabs { BoundingBox, BrowserTab, becomes_true, css, open_tab, wait }
 import ./bench { bench_at, heap_place, reel_place }
 import ./framing { Area, Controls }
 import ./handover { Bystander }
+import ./page_tests/colors {
+  brightness, is_brown, is_chalk, is_cloth, is_golden, is_green, is_ivory, is_pale, is_pink,
+  is_silk, is_white,
+}
 import ./page_tests/says
+import ./page_tests/sighting {
+  Sighting, click, color_at_mm, colors_around, drag, is_inside, plates, point_at_mm,
+}
 import ./page_tests/tab {
   draw, figures, figures_at_30_m, kept_scene, load, open_page, press_keys, reel, reeled_to_the_end,
   reload, scrub, status, two_frames,
@@ -20,27 +27,6 @@ import ./worm/worm { Slipped }
 
 with test_tabs
 
-// At first the window shows 6 pixels to the millimeter, and (0, 3) mm is in its middle.
-fn pixel_of(x: F64, y: F64) -> (F64, F64) { (320 + x * 6, 240 + (y - 3) * 6) }
-
-fn color_at_mm(tab: BrowserTab, x: F64, y: F64) -> TestColor {
-  (across, down) = pixel_of(x, y)
-  tab.color_at(css("canvas"), across, down)
-}
-
-fn is_cloth(color: TestColor) -> Bool { color.b > color.r + 10 and color.b < 90 }
-fn is_brown(color: TestColor) -> Bool { color.r > color.g > color.b and 50 < color.r < 200 }
-fn is_chalk(color: TestColor) -> Bool { color.b > 150 and color.b > color.r + 15 }
-fn is_pale(color: TestColor) -> Bool { color.b > 150 and color.r < color.b + 45 }
-fn is_green(color: TestColor) -> Bool { color.g > color.r and color.g > color.b + 10 }
-
-fn is_ivory(color: TestColor) -> Bool { color.r > 170 and color.g > 160 and color.b > 130 }
-
-// Colors at 35 places, which cover a rectangle of 24 by 16 mm.
-fn colors_around(tab: BrowserTab, x: F64, y: F64) -> List<TestColor> {
-  List.filled_by(35, k => color_at_mm(tab, x + F64(k % 7 - 3) * 4, y + F64(k / 7 - 2) * 4))
-}
-
 test "the first screen has a worm among twigs and leaves, on an indigo cloth" {
   set_time_limit(12m)
   tab = open_page()
@@ -50,10 +36,6 @@ test "the first screen has a worm among twigs and leaves, on an indigo cloth" {
   expect is_brown(color_at_mm(tab, -45, 29.5))
   expect 4 <= colors_around(tab, 0, 7).count(is_ivory) <= 16
   expect is_green(color_at_mm(tab, 40, -35.5))
-}
-
-fn is_golden(color: TestColor) -> Bool {
-  color.r > 190 and color.g > 110 and color.r > color.b + 40
 }
 
 test "at the end of the thread there's a pupa in a glowing oval, and scrubbing back unspins it" {
@@ -129,21 +111,6 @@ test "when the GPU is lost and comes back, the work is where it was left" {
   draw(tab)
   expect figures(tab)[0] == "38.4 m"
   expect colors_around(tab, 3, 7).count(is_cloth) < 4
-}
-
-fn point_at_mm(tab: BrowserTab, x: F64, y: F64) {
-  (across, down) = pixel_of(x, y)
-  tab.point_at(css("canvas"), across, down)
-}
-
-fn drag(tab: BrowserTab, places: [(F64, F64)]) {
-  for k, (x, y) in places {
-    point_at_mm(tab, x, y)
-    if k == 0 { tab.pointer_down() }
-  }
-
-  tab.pointer_up()
-  wait(300ms)
 }
 
 test "a worm that's put by one drawn twig lays a sheet along it, and lies on top" {
@@ -586,7 +553,7 @@ fn tab_to(tab: BrowserTab, target: Str) {
 }
 
 fn is_mark_at(tab: BrowserTab, x: F64, y: F64) -> Bool {
-  (box, (across, down)) = (tab.bounding_box(css(".mark")), pixel_of(x, y))
+  (box, (across, down)) = (tab.bounding_box(css(".mark")), Sighting.usual(tab).pixel_of(x, y))
   (box.x + box.width / 2).is_near(across, 1) and (box.y + box.height / 2).is_near(down, 1)
 }
 
@@ -690,8 +657,7 @@ test "the view follows the mark, and the forecast there is the one that a pointe
 
   tab.point_at(css("canvas"), box.x + 11, box.y + 11)
   expect not tab.is_visible(css(".mark")) and tab.is_visible(says.nothing_here)
-  tab.pointer_down()
-  tab.pointer_up()
+  click(tab)
   wait(300ms)
   expect status(tab) == says.stranded
 }
@@ -864,16 +830,12 @@ test "each cocoon is compared with the last that was reeled to its end, by scrub
   expect [status(tab)] + figures(tab) == spun and tab.is_visible("Play again")
 }
 
-// A reeling on the page. Its places are in millimeters from the cocoon's center.
-data Bench { tab: BrowserTab, window: Vec2, camera: Camera2d }
-
-// Lets the view settle, and draws one frame.
-fn look_at_bench(tab: BrowserTab) -> Bench {
+// Lets the view of a reeling settle, and draws one frame. Places are from the cocoon's center.
+fn look_at_bench(tab: BrowserTab) -> Sighting {
   wait(3s)
   draw(tab, time: 100ms)
-  controls = controls_of(tab)
-  camera = controls.lens_on(bench_at(vec2(0, 0))).camera(controls.window)
-  Bench { tab, window: controls.window, camera }
+  lens = controls_of(tab).lens_on(bench_at(vec2(0, 0)))
+  Sighting.new(tab, lens.center, lens.span)
 }
 
 fn controls_of(tab: BrowserTab) -> Controls {
@@ -888,40 +850,11 @@ fn controls_of(tab: BrowserTab) -> Controls {
   Controls { window: window.last, caption, toolbar, hints, dock }
 }
 
-// The color at a place, which has to be in the window and under none of the controls.
-fn Bench.color(self, place: Vec2) -> TestColor {
-  pixel = (place - @camera.top_left) / @camera.size * @window
-  expect 0 < pixel.x < @window.x and 0 < pixel.y < @window.y
-  @tab.color_at(css("canvas"), F64(pixel.x), F64(pixel.y))
+// Whether the cocoon, the reel and the heap are clear of the controls, and those aren't cut off.
+fn shows_whole_bench(bench: Sighting) -> Bool {
+  bench.shows(vec2(-21, -27), vec2(55, 32))
+    and bench.plates.all(plate => plate.x + plate.width <= bench.window.width)
 }
-
-fn Bench.ring(self, center: Vec2, radius: F32) -> List<TestColor> {
-  List.filled_by(24, k => @color(center + direction(F32(k) * 0.2618) * radius))
-}
-
-fn Bench.line(self, from: Vec2, to: Vec2, count: Size) -> List<TestColor> {
-  List.filled_by(count, k => @color(from.mix(to, F32(k) / F32(count))))
-}
-
-fn Bench.is_clear_of_controls(self) -> Bool {
-  (first, last) = (
-    (vec2(-21, -27) - @camera.top_left) / @camera.size * @window,
-    (vec2(55, 32) - @camera.top_left) / @camera.size * @window,
-  )
-  box = BoundingBox {
-    x: F64(first.x),
-    y: F64(first.y),
-    width: F64(last.x - first.x),
-    height: F64(last.y - first.y),
-  }
-
-  @tab.bounding_boxes(css(".panel, .hint, .caption"))
-    .all(control => not control.overlaps(box) and control.x + control.width <= @window.x)
-}
-
-fn is_silk(color: TestColor) -> Bool { color.r > 130 and color.g > 110 and color.r > color.b }
-
-fn brightness(colors: [TestColor]) -> Int { colors.sum(color => color.g) / colors.size }
 
 test "on a desk or a phone, the cocoon thins to its pupa while the reel fills and the heap grows" {
   set_time_limit(12m)
@@ -939,7 +872,7 @@ test "on a desk or a phone, the cocoon thins to its pupa while the reel fills an
 
   scrub(tab, 800, waits: two_frames)
   bench = look_at_bench(tab)
-  expect bench.is_clear_of_controls()
+  expect shows_whole_bench(bench)
   expect bench.line(vec2(-15, -17), vec2(5, -17), 90).count(color => color.r > 75) == 0
   expect brightness(bench.ring(vec2(0, 0), 7)) < whole
   expect bench.line(vec2(22, -20), vec2(22, -8), 100).any(is_silk)
@@ -958,10 +891,8 @@ test "on a desk or a phone, the cocoon thins to its pupa while the reel fills an
   reel(tab)
   scrub(tab, 1000, waits: two_frames)
   bench = look_at_bench(tab)
-  expect bench.is_clear_of_controls() and bench.ring(heap_place, 5).count(is_silk) >= 6
+  expect shows_whole_bench(bench) and bench.ring(heap_place, 5).count(is_silk) >= 6
 }
-
-fn is_white(color: TestColor) -> Bool { min(min(color.r, color.g), color.b) > 240 }
 
 test "Wall marks where the narrow cell pressed its cocoon, and shows the thickness that's left" {
   set_time_limit(12m)
@@ -984,7 +915,7 @@ test "Wall marks where the narrow cell pressed its cocoon, and shows the thickne
 
   // The strand may cross this ring twice.
   expect bench.ring(vec2(0, 0), 5).count(color => color.b > color.r + 30) >= 22
-  expect is_white(bench.color(vec2(0, 9.5)))
+  expect is_white(bench.color(0, 9.5))
 }
 
 test "the reel turns and has silk of the chosen color, the supports fade, and Inside still works" {
@@ -999,7 +930,7 @@ test "the reel turns and has silk of the chosen color, the supports fade, and In
   expect bench.ring(reel_place, 7.6).count(is_green) >= 8
 
   // This is the middle of the thickest twig.
-  expect 30 < bench.color(vec2(-18, 16)).r < 85
+  expect 30 < bench.color(-18, 16).r < 85
 
   tab.click("Inside")
   tab.click("Play")
@@ -1023,8 +954,8 @@ test "a close-up follows the place where the thread leaves, and a break is seen 
   world = reeled_fork_at(342)
   broken =
     world.reeling?.pressed.last_where(bend => bend.spent <= world.off) else panic("it has broken")
-  spark = (broken.at.mm() - world.focus()).xy() * 15
-  expect is_white(tab.color_at(css("canvas"), 320 + F64(spark.x), 240 + F64(spark.y)))
+  close_up = Sighting.new(tab, world.focus().xy(), 32)
+  expect is_white(close_up.color(broken.at.mm().x, broken.at.mm().y))
 }
 
 fn reeled_fork_at(notch: Int) -> World {
@@ -1057,7 +988,7 @@ test "with Erase, a click that's near no support, a drag and a pinch all change 
   drag(tab, [(-10, 11), (10, 11)])
   drag(tab, [(-10, 11), (10, 11), (-10, 11)])
   press_keys(tab, "e up enter")
-  (across, down) = pixel_of(0, 11)
+  (across, down) = Sighting.usual(tab).pixel_of(0, 11)
   tab.finger_down(css("canvas"), across, down)
   tab.finger_down(css("canvas"), across + 60, down, finger: 2)
   tab.finger_up()
@@ -1140,8 +1071,6 @@ test "all of the toolbar is in view at any width, beside the longest status and 
   }
 }
 
-fn is_pink(color: TestColor) -> Bool { color.r > color.g + 30 and color.b > color.g + 10 }
-
 // Which of the fork's twigs are highlighted. These places are on their axes.
 fn highlighted_twigs(tab: BrowserTab, raised: F64 = 0) -> List<Int> {
   draw(tab, time: 100ms)
@@ -1190,8 +1119,7 @@ test "the highlight keeps up with a scene or a view that changes under a pointer
   point_at_mm(tab, 29, -12)
   wait(3s)
   expect highlighted_twigs(tab) == [2]
-  tab.pointer_down()
-  tab.pointer_up()
+  click(tab)
   expect kept_scene(tab) == part_of(:fork, [0, 1, 3])
 }
 
@@ -1237,9 +1165,9 @@ test "on a phone, a tap erases the lone twig and all the silk, and the worm stay
     expect box.x >= 0 and box.x + box.width <= 390 and box.y >= 0 and box.y + box.height <= 700
   }
 
-  // There are 4.875 pixels to the millimeter, so this is (0, 1).
   tab.tap("Erase")
-  tab.finger_down(css("canvas"), 195, 340.25)
+  (x, y) = Sighting.usual(tab).pixel_of(0, 1)
+  tab.finger_down(css("canvas"), x, y)
   tab.finger_up()
   draw(tab)
   expect kept_scene(tab) == part_of(:lone_twig, [])
@@ -1300,8 +1228,7 @@ fn draw_far_twig(tab: BrowserTab) {
 fn frames_after_erasing(tab: BrowserTab, x: F64, y: F64) -> List<List<Text>> {
   tab.click("Erase")
   point_at_mm(tab, x, y)
-  tab.pointer_down()
-  tab.pointer_up()
+  click(tab)
   var frames: List<List<Text>> = [figures(tab)]
   for _ in 0..50 {
     wait(100ms)
@@ -1447,15 +1374,6 @@ test "a worm in a small box that's closed by hand says that it has no room" {
   expect status(tab) == says.stranded
 }
 
-const plates = ".caption, .panel, .hint"
-
-fn is_inside(inner: BoundingBox, outer: BoundingBox) -> Bool {
-  outer.x <= inner.x + 0.1
-    and inner.x + inner.width <= outer.x + outer.width + 0.1
-    and outer.y <= inner.y + 0.1
-    and inner.y + inner.height <= outer.y + outer.height + 0.1
-}
-
 // Whether each of these is wholly on one of the others, and none of them covers another.
 fn are_laid_out(boxes: [BoundingBox], on: [BoundingBox]) -> Bool {
   boxes.all(
@@ -1576,51 +1494,17 @@ test "in the lowest and the narrowest window, all of each menu is in view" {
   }
 }
 
-// Places on the table, by their pixels. It's measured by putting the worm down twice and undoing
-// that, which leaves the view where it is.
-data Sighting { window: BoundingBox, plates: List<BoundingBox>, origin: Vec2, scale: F32 }
-
-fn sighting(tab: BrowserTab) -> Sighting {
-  wait(3s)
-  (window, boxes) = (tab.bounding_box(css("canvas")), tab.bounding_boxes(css(plates)))
-  pixels = [0.6, 0.95].map(
-    share => vec2(F32(window.width * share), F32(window.height * 0.55)).map(side => side.round())
-  )
-  places = pixels.map(pixel => {
-    tab.point_at(css("canvas"), F64(pixel.x), F64(pixel.y))
-    tab.pointer_down()
-    tab.pointer_up()
-    kept_scene(tab).worm else panic("it has been put down")
-  })
-
-  press_keys(tab, "ctrl+z ctrl+z")
-  scale = (pixels[1].x - pixels[0].x) / (places[1].x - places[0].x)
-  Sighting { window, plates: boxes, origin: pixels[0] - places[0] * scale, scale }
-}
-
-fn Sighting.shows(self, place: Vec2, radius: F32 = 0) -> Bool {
-  (corner, size) = (@origin + (place - radius) * @scale, F64(radius * 2 * @scale) + 0.01)
-  box = BoundingBox { x: F64(corner.x), y: F64(corner.y), width: size, height: size }
-  is_inside(box, @window) and not @plates.any(plate => plate.overlaps(box))
-}
-
 // Whether it shows the pupa, and all the silk after the scaffold.
-fn Sighting.shows_work_of(self, scene: Scene) -> Bool {
+fn shows_work_of(seen: Sighting, scene: Scene) -> Bool {
   var world = World.of(scene) else panic("the worm can begin")
   while not world.is_finished() { world.show(600_000_000) }
   world.rest(6)
   first = world.worm.spinner?.first_bend else panic("it has a wall")
-  world.worm.thread.bends[first + 1..].all(bend => @shows(bend.at.mm().xy()))
-    and world.body.joints.size.all_below(
-      k => @shows(world.body.joints[k].xy(), radius: world.body.radius(k))
-    )
-}
-
-// The middle of the table is in the middle of the window, with 80 mm across its shorter side.
-fn Sighting.is_usual(self) -> Bool {
-  size = vec2(F32(@window.width), F32(@window.height))
-  (@scale * 80 - min(size.x, size.y)).abs() < 0.1
-    and (@origin + vec2(0, 3) * @scale - size / 2).length() < 0.1
+  silk = world.worm.thread.bends[first + 1..].map(bend => bend.at.mm().xy())
+  silk.all(place => seen.shows(place, place)) and world.body.joints.size.all_below(k => {
+    (joint, radius) = (world.body.joints[k].xy(), world.body.radius(k))
+    seen.shows(joint - radius, joint + radius)
+  })
 }
 
 test "Whole scene and a reload show a sheet that the worm crawled far to spin" {
@@ -1637,30 +1521,24 @@ test "Whole scene and a reload show a sheet that the worm crawled far to spin" {
 
   load(tab, "Empty table")
   tab.click("Undo")
-  scale = F64(min(across, down)) / 80
   wait(3s)
-  tab.point_at(
-    css("canvas"),
-    F64(across) / 2 + F64(put.x) * scale,
-    F64(down) / 2 + F64(put.y - 3) * scale,
-  )
-  tab.pointer_down()
-  tab.pointer_up()
+  point_at_mm(tab, put.x, put.y)
+  click(tab)
   scene = kept_scene(tab)
-  expect (scene.subject() - put).length() < 0.2 and sighting(tab).is_usual()
+  expect (scene.subject() - put).length() < 0.2 and Sighting.measured(tab).is_usual()
 
   scrub(tab, 1000)
   tab.click("Whole scene")
-  expect tab.is_disabled("Whole scene") and sighting(tab).shows_work_of(scene)
+  expect tab.is_disabled("Whole scene") and shows_work_of(Sighting.measured(tab), scene)
   reload(tab)
   scrub(tab, 1000)
-  expect tab.is_disabled("Whole scene") and sighting(tab).shows_work_of(scene)
+  expect tab.is_disabled("Whole scene") and shows_work_of(Sighting.measured(tab), scene)
 }
 
 test "on a phone that's held sideways, the page opens with the whole oval clear of the controls" {
   set_time_limit(12m)
-  expect sighting(open_page(across: 750, down: 342, has_touch: true))
-    .shows_work_of(Example.fork.scene())
+  tab = open_page(across: 750, down: 342, has_touch: true)
+  expect shows_work_of(Sighting.measured(tab), Example.fork.scene())
 }
 
 test "a view that already shows the worm's work is left as it is" {
@@ -1669,7 +1547,7 @@ test "a view that already shows the worm's work is left as it is" {
   for example in Example.all {
     load(tab, example.title)
     scrub(tab, 400)
-    expect sighting(tab).is_usual()
+    expect Sighting.measured(tab).is_usual()
   }
 }
 
@@ -1706,11 +1584,11 @@ test "in any window, the page opens on all of the worm's work, and so does each 
     has_touch: k < 5,
     storage: :keeping(scene),
   )
-  expect sighting(tab).shows_work_of(scene)
+  expect shows_work_of(Sighting.measured(tab), scene)
   for example in [Example.all[k % 4], Example.all[4 + k % 2]] {
     load(tab, example.title)
     scrub(tab, 1000)
-    expect sighting(tab).shows_work_of(example.scene())
+    expect shows_work_of(Sighting.measured(tab), example.scene())
   }
 }
 
@@ -1720,8 +1598,8 @@ test "the view does move for a sheet whose last few loops would be under the cap
   scene = Example.tight_gap.scene()
   tab = open_page(across: 1066, down: 665, storage: :keeping(scene))
   wait(3s)
-  seen = sighting(tab)
-  expect seen.shows_work_of(scene) and not seen.is_usual()
+  seen = Sighting.measured(tab)
+  expect shows_work_of(seen, scene) and not seen.is_usual()
 }
 
 test "a phone that's turned still shows the worm's work, unless the view has been moved" {
@@ -1729,7 +1607,7 @@ test "a phone that's turned still shows the worm's work, unless the view has bee
   scene = far_crawl(0)
   tab = open_page(across: 320, down: 568, has_touch: true, storage: :keeping(scene))
   tab.resize(640, 300)
-  expect sighting(tab).shows_work_of(scene)
+  expect shows_work_of(Sighting.measured(tab), scene)
   tab.scroll_by(css("canvas"), 0, -200)
   tab.resize(320, 568)
   wait(300ms)
@@ -1743,8 +1621,7 @@ fn tap_at(tab: BrowserTab, x: F64, y: F64, has_touch: Bool) {
     tab.finger_up()
   } else {
     tab.point_at(css("body"), x, y)
-    tab.pointer_down()
-    tab.pointer_up()
+    click(tab)
   }
 
   wait(200ms)
@@ -1834,14 +1711,13 @@ test "the forecast follows a close-up that moves under a still pointer, and a cl
   tab = open_page(across: 1100, down: 720)
   scrub(tab, 500)
   tab.click("Silkworm")
-  tab.point_at(css("canvas"), 775, 531)
+  point_at_mm(tab, 25, 22)
   expect forecast_on(tab) == says.sheet_here
   tab.press("c")
   wait(8s)
   expect forecast_on(tab) == says.oval_here
 
-  tab.pointer_down()
-  tab.pointer_up()
+  click(tab)
   expect (kept_scene(tab).subject() - vec2(2, 17)).length() < 1
   expect figures_at_30_m(tab)[0] == says.closing_oval
 }
@@ -1900,8 +1776,7 @@ test "whatever changes under a still pointer, a click does what the hint then fo
 
   wait(4s)
   said = forecast_on(tab)
-  tab.pointer_down()
-  tab.pointer_up()
+  click(tab)
   expect said == match World.of(kept_scene(tab))?.worm.site {
     some(:oval(_)) => says.oval_here
     some(:sheet(_)) => says.sheet_here
