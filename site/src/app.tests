@@ -3,7 +3,6 @@ import sim { always }
 import test_tabs { BoundingBox, BrowserTab, becomes_true, css, open_tab, wait }
 import ./bench { bench_at, heap_place, reel_place }
 import ./framing { Area, Controls }
-import ./handover { Bystander }
 import ./page_tests/colors {
   brightness, is_brown, is_chalk, is_cloth, is_golden, is_green, is_ivory, is_pale, is_pink,
   is_silk, is_white,
@@ -21,9 +20,8 @@ import ./report { Report }
 import ./scene { Example, Scene }
 import ./style { breakpoints, contrast }
 import ./support { Support }
-import ./trials { closed_box }
+import ./trials { Bystander, Slipped, closed_box, part_of }
 import ./world { reeled }
-import ./worm/worm { Slipped }
 
 with test_tabs
 
@@ -962,12 +960,6 @@ fn reeled_fork_at(notch: Int) -> World {
   var world = reeled(:fork)
   world.reel(silk_at_notch(notch))
   world
-}
-
-// An example with just these of its supports.
-fn part_of(example: Example, supports: [Int]) -> Scene {
-  whole = example.scene()
-  Scene { ..whole, supports: supports.map(k => whole.supports[k]) }
 }
 
 fn open_at_75_m(scene: Str) -> BrowserTab {

@@ -1,9 +1,5 @@
+import ./ruler { is_on_bench }
 import ./trials { Trial }
-
-pub fn is_on_bench(place: Vec2) -> Bool {
-  Area { first, last } = bench_at(vec2(0, 0))
-  first.x <= place.x <= last.x and first.y <= place.y <= last.y
-}
 
 expect is_on_bench(reel_place + arm_length) and is_on_bench(reel_place - arm_length)
 expect peg_radius + skein_thickness(reelable) < arm_length

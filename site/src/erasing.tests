@@ -1,5 +1,5 @@
 import shading { Vec3, vec2 }
-import ./ruler { gap }
+import ./ruler { clearance }
 import ./scene { Example }
 import ./trials { Spot, Trial }
 
@@ -34,15 +34,9 @@ test "in several supports, the last is taken, however deep the place is in anoth
   expect target_at([thick, thin], vec2(0, 0)) == 1 and target_at([thin, thick], vec2(0, 0)) == 1
 }
 
-// In millimeters. A wall is measured to the nearest place in its rectangle.
+// In millimeters. It's 0 in the support.
 fn measured_gap(support: Support, place: Vec2) -> F32 {
-  gaps = support.limbs().map(limb => if limb.is_card {
-    (place.max(limb.from.min(limb.to) - 1.5).min(limb.from.max(limb.to) + 1.5) - place).length()
-  } else {
-    max(gap(Vec3.of(place, 0), Vec3.of(limb.from, 0), Vec3.of(limb.to, 0)) - limb.radius, 0)
-  })
-
-  gaps.min() else F32.infinity()
+  support.limbs().map(limb => max(clearance(limb, Vec3.of(place, 0)), 0)).min() else F32.infinity()
 }
 
 test "in generated scenes, the target is the one that a separate measurement finds" (

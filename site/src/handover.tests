@@ -1,34 +1,8 @@
-import shading { vec2 }
-import ./erasing { is_fastened, without }
+import ./erasing { is_fastened }
 import ./report { Report }
 import ./rules/thread { Silk, supply }
 import ./scene { Example }
-import ./support { Support }
-
-// In these scenes, no silk is ever fastened to the last support. The worm doesn't notice it, or
-// picks other lines for it, or settles elsewhere for it, or spins an oval only because of it.
-pub type Bystander = unnoticed | changes_thread | moves_oval | makes_oval
-
-pub fn Bystander.scene(self) -> Scene {
-  match self {
-    :unnoticed => with_twig(Example.fork.scene(), (60, -40), (80, -40))
-    :changes_thread =>
-      with_twig(Scene { ..Example.brush.scene(), worm: vec2(0, 0) }, (0, -32), (0, -33))
-    :moves_oval => with_twig(in_corner(-9, 14, -24), (5, 7), (5, 6))
-    :makes_oval => with_twig(in_corner(-28, 15, -3.5), (-37, -6), (-37, -7))
-  }
-}
-
-pub fn Bystander.tidied(self) -> Scene { without(@scene(), @scene().supports.size - 1) }
-
-fn in_corner(left: F32, bottom: F32, top: F32) -> Scene {
-  Scene { supports: [:corner(vec2(left, bottom), vec2(40, top))], worm: vec2(0, 0) }
-}
-
-fn with_twig(scene: Scene, from: (F32, F32), to: (F32, F32)) -> Scene {
-  twig = Support.twig([vec2(from.0, from.1), vec2(to.0, to.1)])
-  Scene { ..scene, supports: scene.supports + [twig] }
-}
+import ./trials { Bystander, with_twig }
 
 fn spun_to(scene: Scene, spent: Silk) -> World {
   var world = World.of(scene) else panic("the worm can begin")

@@ -1,5 +1,5 @@
-import ./framing { Side, controls_in, is_in_view }
-import ./trials { Trial, first_trials }
+import ./ruler { is_in_view }
+import ./trials { Side, Trial, controls_in, first_trials }
 
 // The silk after the scaffold and the pupa, or else the worm that can't begin.
 fn parts_of(scene: Scene, meters: Int) -> List<Area> {

@@ -1,9 +1,13 @@
 // Measurements for tests. They use none of the worm's own geometry, so they don't share its slips.
 import math { pi, tau }
 import shading { Vec2, Vec3, direction, vec2, vec3 }
+import ./bench { bench_at }
+import ./framing { Area, Controls }
+import ./lens { Lens }
 import ./rules/card { Card }
 import ./rules/room { Chamber }
 import ./rules/thread { Thread }
+import ./support { Limb, Support }
 
 // How far a place is from the nearest part of a straight stretch.
 pub fn gap(place: Vec3, from: Vec3, to: Vec3) -> F32 {
@@ -16,6 +20,16 @@ pub fn gap(place: Vec3, from: Vec3, to: Vec3) -> F32 {
 expect [vec3(-3, 4, 0), vec3(5, 0, 2), vec3(10, -1, 0)].map(
   place => gap(place, vec3(0, 0, 0), vec3(10, 0, 0))
 ) == [5, 2, 1]
+
+// How far a place is from the surface of a support, in millimeters. A wall's ends are square.
+pub fn clearance(limb: Limb, place: Vec3) -> F32 {
+  if not limb.is_card {
+    return gap(place, Vec3.of(limb.from, 0), Vec3.of(limb.to, 0)) - limb.radius
+  }
+
+  outside = (place.xy() - limb.from.mix(limb.to, 0.5)).abs() - (limb.to - limb.from).abs() / 2
+  outside.map(side => max(side - 1.5, 0)).length()
+}
 
 // The chamber that a thread is proved to keep out of. It's none for a sheet.
 pub fn chamber_of(thread: Thread) -> Chamber? {
@@ -123,4 +137,53 @@ fn lower_outline(places: [Vec2]) -> List<Vec2> {
 // A wall's corners are a little over 2 mm from the ends of its middle line.
 fn is_at_wall(card: Card, place: Vec2) -> Bool {
   gap(Vec3.of(place, 0), card.from.mm(), card.to.mm()) < 2.2
+}
+
+// Whether the path through these places crosses the middle line of a box's wall.
+pub fn crosses_a_box(places: [Vec2], supports: [Support]) -> Bool {
+  for support in supports {
+    :corner(apex, opposite) = support else continue
+    for k in 1..places.size {
+      if crosses_corner(places[k - 1], places[k], apex, opposite) { return true }
+    }
+  }
+
+  false
+}
+
+fn crosses_corner(a: Vec2, b: Vec2, apex: Vec2, opposite: Vec2) -> Bool {
+  crosses_level(a, b, apex.y, apex.x, opposite.x)
+    or crosses_level(vec2(a.y, a.x), vec2(b.y, b.x), apex.x, apex.y, opposite.y)
+}
+
+// Whether a stretch goes from one side of a level wall to the other, between the wall's ends.
+fn crosses_level(a: Vec2, b: Vec2, level: F32, from: F32, to: F32) -> Bool {
+  if not (min(a.y, b.y) + 0.0005 < level < max(a.y, b.y) - 0.0005) { return false }
+  min(from, to) + 0.002 < a.x + (b.x - a.x) * (level - a.y) / (b.y - a.y) < max(from, to) - 0.002
+}
+
+// Whether all of a part of the table is in the window, and under none of the controls.
+pub fn is_in_view(part: Area, lens: Lens, controls: Controls) -> Bool {
+  camera = lens.camera(controls.window)
+  (first, last) = (
+    (part.first - camera.top_left) / camera.size * controls.window,
+    (part.last - camera.top_left) / camera.size * controls.window,
+  )
+
+  first.x >= 0
+    and first.y >= 0
+    and last.x <= controls.window.x
+    and last.y <= controls.window.y
+    and [controls.caption, controls.toolbar, controls.hints, controls.dock].all(
+      box => first.x >= box.last.x
+        or first.y >= box.last.y
+        or last.x <= box.first.x
+        or last.y <= box.first.y
+    )
+}
+
+// Whether a place, from the cocoon's center, is in the rectangle that reeling brings into view.
+pub fn is_on_bench(place: Vec2) -> Bool {
+  Area { first, last } = bench_at(vec2(0, 0))
+  first.x <= place.x <= last.x and first.y <= place.y <= last.y
 }

@@ -1,7 +1,8 @@
-// Scenes for tests to try the worm in.
+// Scenes and windows for tests to try the worm in.
 import math { tau }
 import random { Rng }
 import shading { Vec2, direction, vec2 }
+import ./framing { Area, Controls }
 import ./scene { Example, Scene }
 import ./support { Support, limbs_of }
 import ./worm/chance { between }
@@ -125,6 +126,100 @@ fn slips(edit rng: Rng) -> Vec2 { (offset(edit rng, 3) + 1).map(side => min(side
 
 pub fn HandBox.holds(self, place: Vec2) -> Bool {
   (place.x - @middle.x).abs() < @half_size.x and (place.y - @middle.y).abs() < @half_size.y
+}
+
+pub fn twig(from: (F32, F32), to: (F32, F32)) -> Support {
+  :twig([vec2(from.0, from.1), vec2(to.0, to.1)])
+}
+
+pub fn corner(apex: (F32, F32), opposite: (F32, F32)) -> Support {
+  :corner(vec2(apex.0, apex.1), vec2(opposite.0, opposite.1))
+}
+
+// Each of these boxes is closed, since its walls overlap, though their middle lines don't meet.
+pub type Slipped = at_both_joints | at_one_joint | small
+
+pub fn Slipped.scene(self) -> Scene {
+  match self {
+    :at_both_joints => Scene {
+      supports: [
+        twig((-35, -10), (-10, -32)), corner((-20, 14), (20, -13)), corner((20, -14), (-19, 14)),
+      ],
+      worm: vec2(0, 0),
+    }
+    :at_one_joint => Scene {
+      supports: [
+        twig((-30, 10), (-30, -30)), corner((-20, 14), (20, -11.5)), corner((20, -14), (-20, 14)),
+      ],
+      worm: vec2(-4, 0),
+    }
+    :small => Scene {
+      supports: [
+        twig((-35, 20), (-25, -20)), twig((-30, -20), (10, -18)), corner((-5, 15), (5, 6)),
+        corner((5, 5), (-4, 15)),
+      ],
+      worm: vec2(-3, 7),
+    }
+  }
+}
+
+// In these scenes, no silk is ever fastened to the last support. The worm doesn't notice it, or
+// picks other lines for it, or settles elsewhere for it, or spins an oval only because of it.
+pub type Bystander = unnoticed | changes_thread | moves_oval | makes_oval
+
+pub fn Bystander.scene(self) -> Scene {
+  match self {
+    :unnoticed => with_twig(Example.fork.scene(), (60, -40), (80, -40))
+    :changes_thread =>
+      with_twig(Scene { ..Example.brush.scene(), worm: vec2(0, 0) }, (0, -32), (0, -33))
+    :moves_oval => with_twig(in_corner(-9, 14, -24), (5, 7), (5, 6))
+    :makes_oval => with_twig(in_corner(-28, 15, -3.5), (-37, -6), (-37, -7))
+  }
+}
+
+// The scene without that support.
+pub fn Bystander.tidied(self) -> Scene {
+  whole = @scene()
+  Scene { ..whole, supports: whole.supports[..whole.supports.size - 1] }
+}
+
+fn in_corner(left: F32, bottom: F32, top: F32) -> Scene {
+  Scene { supports: [:corner(vec2(left, bottom), vec2(40, top))], worm: vec2(0, 0) }
+}
+
+pub fn with_twig(scene: Scene, from: (F32, F32), to: (F32, F32)) -> Scene {
+  Scene { ..scene, supports: scene.supports + [twig(from, to)] }
+}
+
+// An example with just these of its supports.
+pub fn part_of(example: Example, supports: [Int]) -> Scene {
+  whole = example.scene()
+  Scene { ..whole, supports: supports.map(k => whole.supports[k]) }
+}
+
+pub type Side = Int where 300 <= it <= 3000
+
+// Controls of a typical size, in a window that's low, narrow or neither.
+pub fn controls_in(width: Side, height: Side) -> Controls {
+  (x, y) = (F32(max(width, if height < 568 { 640 } else { 320 })), F32(height))
+  (caption, toolbar, hints, dock) = if height < 568 {
+    (area(6, 6, 205, 100), area(x - 430, 6, x - 6, 56), area(6, y - 130, 205, y - 60), y - 56)
+  } else if x <= 760 {
+    (area(6, 6, x - 6, 85), area(6, 90, 235, 185), area(6, y - 150, x - 6, y - 110), y - 105)
+  } else {
+    (
+      area(22, 18, 310, 125),
+      area(x - 430, 18, x - 22, 63),
+      area(x / 2 - 185, y - 95, x / 2 + 185, y - 70),
+      y - 62,
+    )
+  }
+
+  Controls { window: vec2(x, y), caption, toolbar, hints, dock: area(6, dock, x - 6, y - 6) }
+}
+
+pub fn area(left: F32, top: F32, right: F32, bottom: F32) -> Area {
+  Area { first: vec2(left, top), last: vec2(right, bottom) }
 }
 
 test "the boxed scenes lead to plenty of ovals, of sheets, and of worms with no room" {

@@ -1,4 +1,5 @@
-import ../bench { heap_place, is_on_bench }
+import ../bench { heap_place }
+import ../ruler { is_on_bench }
 
 test "a heap of all the silk stays in the rectangle that's brought into view" {
   for step in 0..=57_000 {

@@ -1,6 +1,5 @@
-import shading { Vec3 }
-import ../ruler { gap }
-import ../support { Limb, limbs_of }
+import ../ruler { clearance }
+import ../support { limbs_of }
 import ../trials { Trial }
 import ../world { World }
 import ../worm/worm { Worm }
@@ -102,16 +101,6 @@ test "the narrow cell presses along both of its long walls, and nowhere else" {
   places = finished(:example(:cell)).pressed.map(bend => bend.at)
   expect places.any(at => at.y > 0) and places.any(at => at.y < 0)
   expect places.all(at => at.y.abs() >= 9250 and at.x.abs() < 15_000)
-}
-
-// How far a place is from the surface of a support, in millimeters.
-fn clearance(limb: Limb, place: Vec3) -> F32 {
-  if not limb.is_card {
-    return gap(place, Vec3.of(limb.from, 0), Vec3.of(limb.to, 0)) - limb.radius
-  }
-
-  outside = (place.xy() - limb.from.mix(limb.to, 0.5)).abs() - (limb.to - limb.from).abs() / 2
-  outside.map(side => max(side - 1.5, 0)).length()
 }
 
 test "in any scene, the bends that are pressed are those that a ruler finds" (trial: Trial) {

@@ -1,9 +1,8 @@
-import ../ruler { silk_on_cut_edge }
+import ../ruler { crosses_a_box, silk_on_cut_edge }
 import ../scene { Scene }
 import ../support { Support }
 import ../trials { Trial }
 import ../world { World }
-import ./worm { crosses_a_box }
 
 // On twigs, where nothing can cut a sheet's edge, it's up to about 20 mm.
 const most_on_a_loose_edge: F32 = 60

@@ -1,9 +1,10 @@
 import shading { vec2 }
 import ../report { reeling_sentence }
 import ../rules/card { Card }
+import ../ruler { crosses_a_box }
 import ../scene { Example, Scene }
 import ../support { Support, limbs_of }
-import ../trials { HandBox, Trial, first_trials }
+import ../trials { HandBox, Slipped, Trial, corner, first_trials, twig }
 import ../world { World }
 
 fn settled(example: Example) -> Worm {
@@ -61,28 +62,6 @@ test "a worm doesn't get stuck on or behind the walls of boxes" {
   )
 }
 
-// Whether a stretch goes from one side of a level wall to the other, between the wall's ends.
-fn crosses_level(a: Vec2, b: Vec2, level: F32, from: F32, to: F32) -> Bool {
-  if not (min(a.y, b.y) + 0.0005 < level < max(a.y, b.y) - 0.0005) { return false }
-  min(from, to) + 0.002 < a.x + (b.x - a.x) * (level - a.y) / (b.y - a.y) < max(from, to) - 0.002
-}
-
-fn crosses_corner(a: Vec2, b: Vec2, apex: Vec2, opposite: Vec2) -> Bool {
-  crosses_level(a, b, apex.y, apex.x, opposite.x)
-    or crosses_level(vec2(a.y, a.x), vec2(b.y, b.x), apex.x, apex.y, opposite.y)
-}
-
-pub fn crosses_a_box(places: [Vec2], supports: [Support]) -> Bool {
-  for support in supports {
-    :corner(apex, opposite) = support else continue
-    for k in 1..places.size {
-      if crosses_corner(places[k - 1], places[k], apex, opposite) { return true }
-    }
-  }
-
-  false
-}
-
 // The rules would all be kept by a worm that did nothing, so this checks that it gets on. It also
 // checks that the walls which the thread is proved to miss are the ones that were drawn.
 test "among any supports, a worm that can reach one gets well into its wall, through no box" (
@@ -98,41 +77,6 @@ test "among any supports, a worm that can reach one gets well into its wall, thr
   // The worm's own way counts too, from where it was put to its first fastening.
   places = [trial.put(), worm.site.center()] + worm.thread.bends.map(bend => bend.at.mm().xy())
   expect not crosses_a_box(places, supports)
-}
-
-fn twig(from: (F32, F32), to: (F32, F32)) -> Support {
-  :twig([vec2(from.0, from.1), vec2(to.0, to.1)])
-}
-
-fn corner(apex: (F32, F32), opposite: (F32, F32)) -> Support {
-  :corner(vec2(apex.0, apex.1), vec2(opposite.0, opposite.1))
-}
-
-// Each of these boxes is closed, since its walls overlap, though their middle lines don't meet.
-pub type Slipped = at_both_joints | at_one_joint | small
-
-pub fn Slipped.scene(self) -> Scene {
-  match self {
-    :at_both_joints => Scene {
-      supports: [
-        twig((-35, -10), (-10, -32)), corner((-20, 14), (20, -13)), corner((20, -14), (-19, 14)),
-      ],
-      worm: vec2(0, 0),
-    }
-    :at_one_joint => Scene {
-      supports: [
-        twig((-30, 10), (-30, -30)), corner((-20, 14), (20, -11.5)), corner((20, -14), (-20, 14)),
-      ],
-      worm: vec2(-4, 0),
-    }
-    :small => Scene {
-      supports: [
-        twig((-35, 20), (-25, -20)), twig((-30, -20), (10, -18)), corner((-5, 15), (5, 6)),
-        corner((5, 5), (-4, 15)),
-      ],
-      worm: vec2(-3, 7),
-    }
-  }
 }
 
 test "no silk gets out of a box whose corners miss each other, if its walls overlap" {
