@@ -20,8 +20,7 @@ import ./report { Report }
 import ./scene { Example, Scene }
 import ./style { breakpoints, contrast }
 import ./support { Support }
-import ./trials { Bystander, Slipped, closed_box, part_of }
-import ./world { reeled }
+import ./trials { Bystander, Slipped, closed_box, part_of, reeled_to, spun_to }
 
 with test_tabs
 
@@ -226,13 +225,6 @@ test "the near wall can be looked through, and the wall's thickness can be mappe
   expect dots.count(dot => dot.b > dot.r) > 30
 }
 
-// The opening scene as the rules have it, to say where things should be in the picture.
-fn fork_at(notch: Int) -> World {
-  var world = World.of(Example.fork.scene()) else panic("the fork has a worm")
-  for _ in 0..3 { world.show(silk_at_notch(notch)) }
-  world
-}
-
 // The most blue in any pixel at a place or next to it. Only what's near white has much.
 fn whiteness_near(tab: BrowserTab, at: Vec2) -> Int {
   pixels =
@@ -245,7 +237,7 @@ test "the thread is drawn where it was laid, and its newest part shines" {
   tab = open_page()
   scrub(tab, 40)
   draw(tab)
-  world = fork_at(40)
+  world = spun_to(Example.fork.scene(), silk_at_notch(40))
   bends = world.worm.thread.bends[..world.worm.thread.bend_at(world.shown)]
   for bend in bends { expect whiteness_near(tab, bend.at.mm().xy()) > 110 }
 }
@@ -256,7 +248,7 @@ test "the map's ring is on the patch that the worm has chosen" {
   tab.click("Wall")
   scrub(tab, 350)
   draw(tab)
-  world = fork_at(350)
+  world = spun_to(Example.fork.scene(), silk_at_notch(350))
   some(spinner) = world.worm.spinner else panic("it has begun the wall")
   patch =
     spinner.course.wall.patches[world.last_turn()?.patch else panic("it has turned")].at.mm().xy()
@@ -514,7 +506,8 @@ test "with nonsense for a kept scene, or no storage, the page opens on the fork 
   has_storage = each(true, false)
   tab = open_page(storage: if has_storage { :holding("nonsense") } else { :full })
   fork = figures_at_30_m(tab)
-  expect fork[2] == Report.of(fork_at(370)).eights.with_commas()
+  expect fork[2]
+    == Report.of(spun_to(Example.fork.scene(), silk_at_notch(370))).eights.with_commas()
   load(tab, "Lone twig")
   expect figures_at_30_m(tab)[0] == says.laying_sheet
   expect tab.is_visible("This browser won't keep the scene, so a reload would lose it.")
@@ -949,17 +942,11 @@ test "a close-up follows the place where the thread leaves, and a break is seen 
   scrub(tab, 342, waits: two_frames)
   wait(8s)
   draw(tab, time: 100ms)
-  world = reeled_fork_at(342)
+  world = reeled_to(Example.fork.scene(), silk_at_notch(342))
   broken =
     world.reeling?.pressed.last_where(bend => bend.spent <= world.off) else panic("it has broken")
   close_up = Sighting.new(tab, world.focus().xy(), 32)
   expect is_white(close_up.color(broken.at.mm().x, broken.at.mm().y))
-}
-
-fn reeled_fork_at(notch: Int) -> World {
-  var world = reeled(:fork)
-  world.reel(silk_at_notch(notch))
-  world
 }
 
 fn open_at_75_m(scene: Str) -> BrowserTab {
@@ -1488,8 +1475,7 @@ test "in the lowest and the narrowest window, all of each menu is in view" {
 
 // Whether it shows the pupa, and all the silk after the scaffold.
 fn shows_work_of(seen: Sighting, scene: Scene) -> Bool {
-  var world = World.of(scene) else panic("the worm can begin")
-  while not world.is_finished() { world.show(600_000_000) }
+  var world = spun_to(scene, 600_000_000)
   world.rest(6)
   first = world.worm.spinner?.first_bend else panic("it has a wall")
   silk = world.worm.thread.bends[first + 1..].map(bend => bend.at.mm().xy())

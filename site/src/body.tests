@@ -1,14 +1,15 @@
 import ./playhead { Playhead, silk_at_notch }
+import ./rules/thread { supply }
 import ./ruler { chamber_of, gap, in_ball }
 import ./scene { Example }
-import ./trials { Trial, first_trials }
+import ./trials { Trial, first_trials, scrub_to, spun_to, world_of }
 import ./world { World }
-
-fn world_of(example: Example) -> World { World.of(example.scene()) else panic("it has a worm") }
 
 test "the worm's mouth keeps to the tip of the thread, and its body holds together" {
   set_time_limit(2m)
-  var world = world_of(each(Example.fork, Example.cell, Example.lone_twig))
+  var world = world_of(each(Example.fork, Example.cell, Example.lone_twig).scene())
+
+  // These frames cover the scaffold and the first 3 m of the wall.
   for frame in 0..2000 {
     world.show(frame * 4000)
     joints = world.body.joints
@@ -62,7 +63,7 @@ test "behind its neck, the body of a worm at work on its wall touches no silk" {
   }
 
   // The last layers are the closest to it. Scrubbing back moves its head a long way in one frame.
-  for _ in 0..40 { world.show(599_000_000, ease: 0.5) }
+  scrub_to(edit world, 599_000_000, ease: 0.5)
   for spent in [599_000_000, 8_000_000, 60_000_000] {
     world.show(spent, ease: 0.4)
     expect world.shown == spent and not touches_silk(world, balls_from(world.body, 4))
@@ -93,7 +94,9 @@ test "from the first frame, no more of the body leaves its room than it takes to
 }
 
 test "a worm lies still soon after its thread stops" {
-  var world = world_of(each(Example.fork, Example.lone_twig))
+  var world = world_of(each(Example.fork, Example.lone_twig).scene())
+
+  // At 60 frames a second, it has two seconds to settle, and is then watched for half of one.
   for _ in 0..120 { world.show(18_000_000, ease: 0.5) }
   resting = copy world.body.joints
   for _ in 0..30 { world.show(18_000_000, ease: 0.5) }
@@ -102,9 +105,11 @@ test "a worm lies still soon after its thread stops" {
 
 test "a worm that has spent its silk becomes a pupa inside its room, and scrubbing back wakes it" {
   set_time_limit(2m)
-  var world = world_of(each(Example.fork, Example.cell, Example.lone_twig))
-  for _ in 0..150 {
-    world.show(600_000_000)
+  var world = spun_to(each(Example.fork, Example.cell, Example.lone_twig).scene(), supply)
+
+  // It pupates in 6 seconds, and this goes on for 11.
+  for _ in 0..110 {
+    world.show(supply)
     world.rest(0.1)
   }
 
@@ -123,11 +128,10 @@ test "a worm that has spent its silk becomes a pupa inside its room, and scrubbi
 
 test "a jump from the scaffold to the thread's end finds the worm inside its cocoon" {
   set_time_limit(2m)
-  var world = world_of(:fork)
-  for _ in 0..40 { world.show(600_000_000) }
+  var world = spun_to(Example.fork.scene(), supply)
   world.show(300_000)
 
-  world.show(600_000_000, ease: 0.6)
+  world.show(supply, ease: 0.6)
   world.rest(0.016)
   expect world.is_finished() and not touches_silk(world, balls_from(world.body, 4))
 }
@@ -153,12 +157,13 @@ test "however one scrubs to a moment when there's a wall, the body behind the ne
 
 test "from any moment, a jump to the end has the worm in its room all the while that it pupates" {
   set_time_limit(4m)
-  var world = world_of(each(Example.fork, Example.corner, Example.lone_twig))
-  for _ in 0..40 { world.show(600_000_000) }
+  var world = spun_to(each(Example.fork, Example.corner, Example.lone_twig).scene(), supply)
   for notch in 0..1000 by 20 {
     world.show(silk_at_notch(notch))
+
+    // These frames cover the 6 seconds that it takes to pupate.
     for _ in 0..130 {
-      world.show(600_000_000, ease: 0.6)
+      world.show(supply, ease: 0.6)
       world.rest(0.05)
       expect_in_room(world)
     }

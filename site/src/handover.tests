@@ -1,14 +1,8 @@
 import ./erasing { is_fastened }
 import ./report { Report }
-import ./rules/thread { Silk, supply }
+import ./rules/thread { supply }
 import ./scene { Example }
-import ./trials { Bystander, with_twig }
-
-fn spun_to(scene: Scene, spent: Silk) -> World {
-  var world = World.of(scene) else panic("the worm can begin")
-  for _ in 0..=spent / 15_000_000 { world.show(spent) }
-  world
-}
+import ./trials { Bystander, spun_to, with_twig }
 
 // The world that takes over, which has to happen within this many frames.
 fn handed_over(bystander: Bystander, take world: World, frames: Int) -> World {
@@ -34,6 +28,8 @@ test "the work that takes over is the new scene's own, at the same length of thr
 
 test "on the same thread, the worm keeps its pose" {
   var before = spun_to(Bystander.unnoticed.scene(), 20_000_000)
+
+  // Its head lags, so that its pose isn't one that a jump to this moment would give.
   for k in 0..30 { before.show(20_000_000 + k * 5000, ease: 0.3) }
   expect handed_over(:unnoticed, before, 2).body == before.body
 }

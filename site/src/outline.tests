@@ -1,5 +1,5 @@
 import ./ruler { is_in_view }
-import ./trials { Side, Trial, controls_in, first_trials }
+import ./trials { Side, Trial, controls_in, first_trials, scrub_to }
 
 // The silk after the scaffold and the pupa, or else the worm that can't begin.
 fn parts_of(scene: Scene, meters: Int) -> List<Area> {
@@ -7,10 +7,7 @@ fn parts_of(scene: Scene, meters: Int) -> List<Area> {
     Body.lying_at(scene.worm else panic("it has a worm"), time: F32(meters))
   )
 
-  while world.shown < meters * 1_000_000 and not world.is_finished() {
-    world.show(meters * 1_000_000)
-  }
-
+  scrub_to(edit world, meters * 1_000_000)
   first = world.worm.spinner?.first_bend else panic("it has a wall")
   var pupa = copy world.body
   pupa.pupate(world.worm.site, 6)
@@ -44,10 +41,9 @@ test "in any scene and any window, the whole scene has the worm's work clear of 
 
 test "a foreseen outline has all of the finished work in it, with no more than its slack to spare" {
   set_time_limit(6m)
-  scene = first_trials(24)[each(0..30)].scene()
-  var worm = World.of(scene)?.worm else return
-  worm.work_until(600_000_000)
-  (foreseen, spun) = (outline_of(scene), Outline.of(worm))
+  trial = first_trials(24)[each(0..30)]
+  worm = trial.spun(600) else return
+  (foreseen, spun) = (outline_of(trial.scene()), Outline.of(worm))
   for side in 0..sides {
     expect 0 < foreseen.reaches[side] - spun.reaches[side] < foreseen.slack
   }

@@ -1,19 +1,16 @@
+import ./rules/thread { supply }
 import ./scene { Example }
+import ./trials { spun_to }
 import ./world { world_with }
 import ./worm/worm { caged_worm, tired_worm }
 
-fn report_at(example: Example, spent: Silk) -> Report {
-  var world = World.of(example.scene()) else panic("each example has a worm")
-  world.show(spent)
-  Report.of(world)
-}
-
 test "the report follows the work from the scaffold to the wall" {
-  expect report_at(:fork, 3_000_000) == Report { stage: :rigging, spent: 3_000_000 }
-  expect report_at(:lone_twig, 9_000_000).stage == :laying_sheet
+  expect Report.of(spun_to(Example.fork.scene(), 3_000_000))
+    == Report { stage: :rigging, spent: 3_000_000 }
+  expect Report.of(spun_to(Example.lone_twig.scene(), 9_000_000)).stage == :laying_sheet
 
   // An eight takes about 20 mm of silk, and about 9 m have gone into them.
-  later = report_at(:fork, 14_000_000)
+  later = Report.of(spun_to(Example.fork.scene(), 14_000_000))
   expect later.stage == :closing_oval and 400 < later.eights < 480
 }
 
@@ -36,8 +33,7 @@ test "a worm that gives up on its wall is stuck only at the end of its thread, a
 }
 
 test "the eights are counted by their fastenings, and a sheet is finished when its silk is spent" {
-  var world = World.of(Example.tight_gap.scene()) else panic("it has a worm")
-  for _ in 0..40 { world.show(600_000_000) }
+  world = spun_to(Example.tight_gap.scene(), supply)
   first = world.worm.spinner?.first_bend else panic("it has a wall")
   report = Report.of(world)
   expect report.stage == :finished_sheet

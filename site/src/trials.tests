@@ -1,12 +1,45 @@
-// Scenes and windows for tests to try the worm in.
+// Scenes and windows for tests to try the worm in, and the worlds that the page makes of scenes.
 import math { tau }
 import random { Rng }
 import shading { Vec2, direction, vec2 }
 import ./framing { Area, Controls }
+import ./rules/thread { Silk }
 import ./scene { Example, Scene }
 import ./support { Support, limbs_of }
+import ./world { World }
 import ./worm/chance { between }
 import ./worm/worm { Worm }
+
+// The world that the page starts with, for a scene in which the worm can begin.
+pub fn world_of(scene: Scene) -> World { World.of(scene) else panic("the worm can begin") }
+
+// A worm catches up by 15 m a frame, so it can spin all 600 m in this many.
+const most_frames = 40
+
+// Asks for a moment in frame after frame, as the page does, until that's shown or the work ends.
+pub fn scrub_to(edit world: World, spent: Silk, ease: F32 = 1) {
+  expect most_frames.any_below(_ => {
+    world.show(spent, ease: ease)
+    world.shown == spent or world.is_finished()
+  })
+}
+
+pub fn spun_to(scene: Scene, spent: Silk) -> World {
+  var world = world_of(scene)
+  scrub_to(edit world, spent)
+  world
+}
+
+// A cocoon that has been finished, and then had this much taken off.
+pub fn reeled_to(scene: Scene, off: Silk) -> World {
+  var world = world_of(scene)
+  expect most_frames.any_below(_ => {
+    world.reel(off)
+    world.reeling is not none
+  })
+
+  world
+}
 
 pub type Spot = Int where -45 <= it <= 45
 pub type Span = ((Spot, Spot), (Spot, Spot))
@@ -35,9 +68,15 @@ pub fn Trial.scene(self) -> Scene {
 
 pub fn Trial.put(self) -> Vec2 { @scene().worm else panic("each trial has a worm") }
 
-// The worm once it has spent this many meters. It's none if it couldn't begin.
-pub fn Trial.spun(self, meters: Int, seed: Int = 7) -> Worm? {
-  var worm = try Worm.settle(limbs_of(@scene().supports), @put(), seed)
+// The worm once it has spent this many meters. It's none if it couldn't begin. Its thread is the
+// page's, unless a test gives it another seed to try more threads than there are scenes.
+pub fn Trial.spun(self, meters: Int, seed: Int? = none) -> Worm? {
+  var worm = try if seed is some(other) {
+    Worm.settle(limbs_of(@scene().supports), @put(), other)
+  } else {
+    World.of(@scene())?.worm
+  }
+
   worm.work_until(meters * 1_000_000)
   worm
 }
@@ -54,6 +93,9 @@ pub fn closed_box(half_length: Spot, half_width: Spot) -> Trial {
   b = (half_length, half_width)
   :plotted([], [(a, b), (b, a)], (0, 0))
 }
+
+// A closed box that presses nothing.
+pub const roomy_box = Trial.plotted([], [((-30, 30), (30, -30)), ((30, -30), (-30, 30))], (0, 0))
 
 fn spot(place: (Spot, Spot)) -> Vec2 { vec2(F32(place.0), F32(place.1)) }
 

@@ -1,19 +1,16 @@
 import ./playhead { silk_at_notch }
 import ./report { Report, meters, reeling_sentence }
 import ./scene { Example }
-import ./trials { Trial }
+import ./trials { Trial, reeled_to, world_of }
 import ./worm/worm { caged_worm, tired_worm }
 
-fn fork() -> World {
-  World.of(Example.fork.scene()) else panic("the fork has a worm")
-}
-
+// A world around a worm that no scene gives.
 pub fn world_with(worm: Worm) -> World {
   World { worm, body: Body.lying_at(worm.site.center()), first: proof_only(worm) }
 }
 
 test "the thread is shown from its beginning, and its tip is between two bends" {
-  var world = fork()
+  var world = world_of(Example.fork.scene())
   world.show(0)
   bends = copy world.worm.thread.bends
   expect world.progress() == 0 and world.tip() == bends[0].at.mm()
@@ -23,7 +20,7 @@ test "the thread is shown from its beginning, and its tip is between two bends" 
 }
 
 test "a jump ahead takes a few frames, and going back shows just what was there before" {
-  var world = fork()
+  var world = world_of(Example.fork.scene())
   world.show(2_000_000)
   (tip, progress) = (world.tip(), world.progress())
   expect not world.is_spinning()
@@ -74,14 +71,8 @@ test "a moment looks the same however one scrubs to it, and its thread is as lon
   }
 }
 
-pub fn reeled(example: Example) -> World {
-  var world = World.of(example.scene()) else panic("each example has a worm")
-  for _ in 0..40 { world.reel(0) }
-  world
-}
-
 // Reeled, Waste, Left and Longest, and then the status, at a notch of the slider.
-fn reeled_to(edit world: World, notch: Int) -> Text {
+fn figures_at(edit world: World, notch: Int) -> Text {
   world.reel(silk_at_notch(notch))
   tally = world.tally() else panic("the cocoon is finished")
   figures = [tally.reeled, tally.waste, tally.left, tally.longest].map(meters)
@@ -90,18 +81,18 @@ fn reeled_to(edit world: World, notch: Int) -> Text {
 
 test "the fork is finished first and then reeled, and is whole again afterward" {
   set_time_limit(5m)
-  var world = fork()
+  var world = world_of(Example.fork.scene())
   world.reel(75_000_000)
   expect world.tally() is none and world.off == 0
 
-  world = reeled(:fork)
+  world = reeled_to(Example.fork.scene(), 0)
   (bends, report) = (copy world.worm.thread.bends, Report.of(world))
   expect report.stage == :finished_oval and world.body.pupa == 1
   midway = "46.2 m, 28.8 m, 525.0 m, 20.7 m. Silk is going to the reel."
-  expect reeled_to(edit world, 500) == midway
-  expect reeled_to(edit world, 1000)
+  expect figures_at(edit world, 500) == midway
+  expect figures_at(edit world, 1000)
     == "541.2 m, 28.8 m, 30.0 m, 515.7 m. Reeled 541.2 m in 3 lengths."
-  expect reeled_to(edit world, 500) == midway
+  expect figures_at(edit world, 500) == midway
 
   world.show(supply)
   expect world.tally() is none and world.off == 0
@@ -110,21 +101,21 @@ test "the fork is finished first and then reeled, and is whole again afterward" 
 
 test "the narrow cell wastes its outer layers" {
   set_time_limit(5m)
-  var world = reeled(:cell)
-  expect reeled_to(edit world, 500)
+  var world = reeled_to(Example.cell.scene(), 0)
+  expect figures_at(edit world, 500)
     == "0.00 m, 75.0 m, 525.0 m, 0.00 m. A short length is going to waste."
-  expect reeled_to(edit world, 800)
+  expect figures_at(edit world, 800)
     == "166.3 m, 140.9 m, 292.8 m, 166.3 m. Silk is going to the reel."
-  expect reeled_to(edit world, 1000)
+  expect figures_at(edit world, 1000)
     == "429.1 m, 140.9 m, 30.0 m, 429.1 m. Reeled 429.1 m in 1 length."
 }
 
 test "the crossed twigs reel in two lengths, and at every notch the figures add up to the silk spent" {
   set_time_limit(5m)
-  var world = reeled(:brush)
-  expect reeled_to(edit world, 1000)
+  var world = reeled_to(Example.brush.scene(), 0)
+  expect figures_at(edit world, 1000)
     == "554.3 m, 15.7 m, 30.0 m, 543.6 m. Reeled 554.3 m in 2 lengths."
-  expect reeled_to(edit world, 200)
+  expect figures_at(edit world, 200)
     == "0.00 m, 4.80 m, 595.2 m, 0.00 m. The scaffold is going to waste."
   for notch in 0..=1000 {
     world.reel(silk_at_notch(notch))
@@ -142,7 +133,7 @@ test "the thread of a worm that gave up is reeled to its end" {
 
 test "as the cocoon is reeled its wall thins, and the thread leaves it where it was laid" {
   set_time_limit(5m)
-  var world = reeled(:fork)
+  var world = reeled_to(Example.fork.scene(), 0)
   whole = world.thicknesses_left().sum()
   bends = copy world.worm.thread.bends
   expect world.bends_off() == 0 and world.focus() == bends[0].at.mm()

@@ -1,4 +1,5 @@
-import ../world { reeled }
+import ../scene { Example }
+import ../trials { reeled_to }
 
 fn winding_at(edit world: World, off: Silk) -> Winding {
   world.reel(off)
@@ -11,7 +12,7 @@ fn is_on_reel(winding: Winding, strand: Strand) -> Bool {
 
 test "one strand runs from the cocoon to the heap or the reel, and a break leaves a loose end" {
   set_time_limit(5m)
-  var world = reeled(:fork)
+  var world = reeled_to(Example.fork.scene(), 0)
   scaffold = winding_at(edit world, 3_000_000)
   expect scaffold.strands.size == 1 and scaffold.strands[0].to == scaffold.heap.top()
   expect scaffold.reel.skein == 0 and scaffold.flashes.is_empty()

@@ -1,7 +1,7 @@
 import ../ruler { clearance }
+import ../scene { Example }
 import ../support { limbs_of }
-import ../trials { Trial }
-import ../world { World }
+import ../trials { Trial, reeled_to, roomy_box }
 import ../worm/worm { Worm }
 import ./point { Point }
 
@@ -73,24 +73,18 @@ fn reeling_of(worm: Worm) -> Reeling {
   Reeling.of(worm.thread, worm.spinner?.first_bend else panic("it has begun its wall"))
 }
 
-fn finished(trial: Trial) -> Reeling {
-  var worm = World.of(trial.scene())?.worm else panic("it can begin")
-  worm.work_until(600 * meter)
-  reeling_of(worm)
-}
-
 fn in_decimeters(silk: Silk) -> Int { (silk + 50_000) / 100_000 }
 
 test "the fork reels in three lengths" {
   set_time_limit(5m)
-  lengths = finished(:example(:fork)).lengths
+  lengths = reeled_to(Example.fork.scene(), 0).reeling?.lengths else panic("it's being reeled")
   expect lengths.map(length => (in_decimeters(length.from), in_decimeters(length.to)))
     == [(137, 239), (389, 542), (543, 5700)]
 }
 
 test "in a roomy box nothing is pressed, and only the scaffold is waste" {
   set_time_limit(5m)
-  reeling = finished(:plotted([], [((-30, 30), (30, -30)), ((30, -30), (-30, 30))], (0, 0)))
+  reeling = reeled_to(roomy_box.scene(), 0).reeling else panic("it's being reeled")
   tally = reeling.tally(reelable)
   expect reeling.pressed.is_empty() and tally.lengths == 1
   expect tally.waste == reeling.scaffold and 5 * meter < tally.waste < 5_200_000
@@ -98,7 +92,7 @@ test "in a roomy box nothing is pressed, and only the scaffold is waste" {
 
 test "the narrow cell presses along both of its long walls, and nowhere else" {
   set_time_limit(5m)
-  places = finished(:example(:cell)).pressed.map(bend => bend.at)
+  places = reeled_to(Example.cell.scene(), 0).reeling?.pressed.map(bend => bend.at) else []
   expect places.any(at => at.y > 0) and places.any(at => at.y < 0)
   expect places.all(at => at.y.abs() >= 9250 and at.x.abs() < 15_000)
 }

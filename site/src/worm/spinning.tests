@@ -4,14 +4,9 @@ import ../rules/point { distance }
 import ../rules/room { Chamber }
 import ../rules/thread { Bend }
 import ../ruler { chamber_of, in_ball, is_figure_eight }
-import ../scene { Example }
 import ../trials { Trial, closed_box, first_trials }
 import ./shell { Shell }
 import ./worm { Worm }
-
-fn spun(example: Example, meters: Int) -> Worm {
-  Trial.example(example).spun(meters) else panic("each example has a support in reach")
-}
 
 // The silk in the first `count` bends that's within some micrometers of a place.
 fn silk_around(thread: Thread, place: Point, radius: Int, count: Int) -> Int {
@@ -96,10 +91,10 @@ test "at each turn the worm picks the thinnest patch near its head, and then goe
 
   // In this drawn scene, a row runs out of eights before it has got to its patch.
   worm = each(
-    spun(:corner, 30),
-    spun(:tight_gap, 30),
-    Trial.drawn(10237).spun(30, seed: 10237) else panic("a support is in reach"),
-  )
+    Trial.example(:corner).spun(30),
+    Trial.example(:tight_gap).spun(30),
+    Trial.drawn(10237).spun(30, seed: 10237),
+  ) else panic("a support is in reach")
 
   course = worm.spinner?.course else panic("it has begun the wall")
   expect course.turns.size > 40
@@ -154,7 +149,7 @@ test "the loops are still figure eights in a box that's barely wide enough for t
 }
 
 test "a worm that's out of reach of all its patches heads back to the middle" {
-  worm = spun(:lone_twig, 5)
+  worm = Trial.example(:lone_twig).spun(5) else panic("the twig is in reach")
   var thread = copy worm.thread, rng = random.new(1)
   middle = Vec3.of(worm.site.center(), 0)
   far = thread.bends.find_where(bend => (bend.at.mm() - middle).length() > 25)
@@ -166,6 +161,7 @@ test "a worm that's out of reach of all its patches heads back to the middle" {
     course: Course.new([Point.from_mm(middle)]),
   }
 
+  // It moves 0.8 mm with each eight, so these are more than enough to get back.
   for _ in 0..60 {
     eight = spinner.propose(thread, edit rng)
     expect thread.lay(eight.path, eight.hold)

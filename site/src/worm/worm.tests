@@ -4,24 +4,14 @@ import ../rules/card { Card }
 import ../ruler { crosses_a_box }
 import ../scene { Example, Scene }
 import ../support { Support, limbs_of }
-import ../trials { HandBox, Slipped, Trial, corner, first_trials, twig }
+import ../trials {
+  HandBox, Slipped, Trial, corner, first_trials, reeled_to, spun_to, twig, world_of,
+}
 import ../world { World }
-
-fn settled(example: Example) -> Worm {
-  scene = example.scene()
-  put = scene.worm else panic("each example has a worm")
-  Worm.settle(limbs_of(scene.supports), put, 1) else panic("each example has a support in reach")
-}
-
-fn rigged(example: Example) -> Worm {
-  var worm = settled(example)
-  worm.work_until(scaffold_silk)
-  worm
-}
 
 test "the scaffold is tied both to supports and to itself" {
   for example in Example.all {
-    bends = rigged(example).thread.bends
+    bends = spun_to(example.scene(), scaffold_silk).worm.thread.bends
     expect bends[bends.size - 1].spent >= scaffold_silk
     expect bends.count(bend => bend.hold is :support(_)) > 40
     expect bends.count(bend => bend.hold is :silk(_)) > 40
@@ -29,9 +19,7 @@ test "the scaffold is tied both to supports and to itself" {
 }
 
 test "silk is tied to both walls of a corner, and goes through neither" {
-  var worm = settled(:corner)
-  worm.work_until(30_000_000)
-  bends = worm.thread.bends
+  bends = spun_to(Example.corner.scene(), 30_000_000).worm.thread.bends
   expect bends.any(bend => bend.hold == :support(0)) and bends.any(bend => bend.hold == :support(1))
   expect bends.all(bend => bend.at.x > -22_000 and bend.at.y < 17_000)
 }
@@ -82,8 +70,7 @@ test "among any supports, a worm that can reach one gets well into its wall, thr
 test "no silk gets out of a box whose corners miss each other, if its walls overlap" {
   set_time_limit(2m)
   scene = each(Slipped.at_both_joints, Slipped.at_one_joint).scene()
-  var worm = World.of(scene)?.worm else panic("it has room")
-  worm.work_until(75_000_000)
+  worm = spun_to(scene, 75_000_000).worm
   expect worm.site is :oval(_) and not worm.is_done
   expect worm.thread.bends.all(bend => bend.at.x.abs() < 20_000 and bend.at.y.abs() < 14_000)
 }
@@ -107,8 +94,7 @@ test "silk still goes through a real gap between two corners, and reels as it al
   supports = [
     twig((-35, -10), (-10, -32)), corner((-20, 14), (14, -8)), corner((20, -14), (-14, 8)),
   ]
-  var world = World.of(Scene { supports, worm: vec2(0, 0) }) else panic("it has room")
-  while world.reeling is none { world.reel(570_000_000) }
+  world = reeled_to(Scene { supports, worm: vec2(0, 0) }, 570_000_000)
   on_twig = supports[0].limbs().size
   expect world.worm.thread.bends.any(bend => bend.hold is :support(rod) and rod < on_twig)
   expect reeling_sentence(world.tally()) == "Reeled 537.3 m in 2 lengths."
@@ -116,7 +102,7 @@ test "silk still goes through a real gap between two corners, and reels as it al
 
 // No scene is known to stop a worm, so this one's first fastening is shut in a box 0.2 mm across.
 pub fn caged_worm() -> Worm {
-  worm = settled(:fork)
+  worm = world_of(Example.fork.scene()).worm
   first = worm.thread.bends[0]
   :support(rod) = first.hold else panic("a thread starts on a support")
   corners = [(-100, -100), (100, -100), (100, 100), (-100, 100)].map(((x, y)) => Point {
@@ -131,7 +117,7 @@ pub fn caged_worm() -> Worm {
 
 // A worm that has given up this far into its wall.
 pub fn tired_worm(spent: Int) -> Worm {
-  var worm = settled(:fork)
+  var worm = world_of(Example.fork.scene()).worm
   worm.work_until(spent)
   Worm { ..worm, setbacks: patience + 1, is_done: true }
 }
@@ -147,11 +133,10 @@ test "a worm that can get nowhere gives up after 301 tries in a row, and then tr
   expect worm.is_done and worm.moves == moves
 }
 
-// A number that changes if any bend of the first 12 m does. It's 0 if the worm can't begin.
+// A number that changes if any bend of the first 12 m does.
 fn fingerprint(scene: Scene) -> Int {
-  var world = World.of(scene) else return 0, print = 0
-  world.show(12_000_000)
-  for bend in world.worm.thread.bends {
+  var print = 0
+  for bend in spun_to(scene, 12_000_000).worm.thread.bends {
     print = (print * 31 + bend.at.x + bend.at.y * 3 + bend.at.z * 7).floor_mod(1_000_003)
   }
 
