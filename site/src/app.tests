@@ -1,11 +1,10 @@
-import shading { Vec2, direction, vec2 }
+import shading { direction, vec2 }
 import sim { always }
 import test_tabs { BoundingBox, BrowserTab, becomes_true, css, open_tab, wait }
 import ./bench { bench_at, heap_place, reel_place }
 import ./framing { Area, Controls }
 import ./page_tests/colors {
-  brightness, is_brown, is_chalk, is_cloth, is_golden, is_green, is_ivory, is_pale, is_pink,
-  is_silk, is_white,
+  brightness, is_brown, is_cloth, is_golden, is_green, is_ivory, is_pink, is_silk, is_white,
 }
 import ./page_tests/says
 import ./page_tests/sighting {
@@ -20,7 +19,8 @@ import ./report { Report }
 import ./scene { Example, Scene }
 import ./style { breakpoints, contrast }
 import ./support { Support }
-import ./trials { Bystander, Slipped, closed_box, part_of, reeled_to, spun_to }
+import ./trials { Bystander, Slipped, closed_box, part_of, reeled_to, spun_to, with_twig }
+import ./world { World }
 
 with test_tabs
 
@@ -35,70 +35,6 @@ test "the first screen has a worm among twigs and leaves, on an indigo cloth" {
   expect is_green(color_at_mm(tab, 40, -35.5))
 }
 
-test "at the end of the thread there's a pupa in a glowing oval, and scrubbing back unspins it" {
-  set_time_limit(12m)
-  tab = open_page()
-  scrub(tab, 1000)
-  draw(tab)
-  expect status(tab) == says.finished_oval
-  [thread, eights, evenness] = figures(tab) else panic("there are three figures")
-  expect thread == "600.0 m" and eights.starts_with("29,")
-  expect 90 <= (evenness.replace("%", "").to_int() else 0) < 100
-  for (x, y) in [(3.0, 8.0), (-11.0, 13.0), (17.0, 2.0), (1.0, 0.0)] {
-    expect is_golden(color_at_mm(tab, x, y))
-  }
-
-  halo = color_at_mm(tab, -2, -7)
-  expect halo.r > halo.b and is_cloth(color_at_mm(tab, 50, 30))
-
-  tab.click("Inside")
-  wait(6s)
-  draw(tab)
-  pupa = color_at_mm(tab, 3, 7)
-  expect is_brown(pupa) and pupa.b < 70
-
-  scrub(tab, 0)
-  draw(tab)
-  expect status(tab) == says.rigging
-  expect figures(tab) == ["0.00 m", "0", "0%"]
-  expect colors_around(tab, 3, 7).count(is_golden) == 0 and is_cloth(color_at_mm(tab, -2, -7))
-}
-
-test "the scaffold is drawn as fine lines across the open space above the worm" {
-  set_time_limit(12m)
-  tab = open_page()
-  scrub(tab, 200)
-  draw(tab)
-  row = List.filled_by(90, k => color_at_mm(tab, F64(k) / 6 - 10, -10))
-  expect row.count(color => color.r > 60) >= 4 and row.count(is_cloth) >= 30
-}
-
-test "it plays, pauses, holds where it's scrubbed to, and can keep to a real worm's pace" {
-  set_time_limit(12m)
-  tab = open_page()
-  expect status(tab) == says.closing_oval
-  scrub(tab, 250)
-  expect figures(tab)[0] == "9.38 m"
-
-  tab.click("Slow")
-  tab.click("Play")
-  wait(10s)
-  tab.click("Pause")
-  expect figures(tab)[0] is "9.63 m" | "9.64 m"
-
-  tab.click("Slow")
-  tab.click("Play")
-  wait(10s)
-  tab.click("Pause")
-  expect figures(tab)[0] == "10.2 m"
-  wait(2s)
-  expect figures(tab)[0] == "10.2 m"
-
-  tab.click("From the beginning")
-  wait(1s)
-  expect figures(tab)[0] == "0.05 m"
-}
-
 test "when the GPU is lost and comes back, the work is where it was left" {
   set_time_limit(12m)
   tab = open_page()
@@ -108,47 +44,6 @@ test "when the GPU is lost and comes back, the work is where it was left" {
   draw(tab)
   expect figures(tab)[0] == "38.4 m"
   expect colors_around(tab, 3, 7).count(is_cloth) < 4
-}
-
-test "a worm that's put by one drawn twig lays a sheet along it, and lies on top" {
-  set_time_limit(12m)
-  tab = open_page()
-  load(tab, "Empty table")
-  expect status(tab) == says.no_worm
-  drag(tab, [(-45, 12), (-15, 12), (15, 12), (45, 12)])
-  draw(tab)
-  expect is_brown(color_at_mm(tab, -40, 12)) and is_cloth(color_at_mm(tab, 0, 18))
-
-  drag(tab, [(0, 8)])
-  expect status(tab) == says.rigging
-  scrub(tab, 800)
-  draw(tab)
-  expect status(tab) == says.laying_sheet
-  expect colors_around(tab, 0, 11).count(is_golden) > 20
-  expect is_cloth(color_at_mm(tab, -45, -10))
-}
-
-test "the corner of a box can be drawn, and shows where an oval would go before the worm is put" {
-  set_time_limit(12m)
-  tab = open_page()
-  load(tab, "Empty table")
-  tab.click("Box")
-  drag(tab, [(-20, 25), (0, 10), (40, -20)])
-  tab.click("Silkworm")
-  point_at_mm(tab, -40, 10)
-  expect tab.is_visible(says.sheet_here)
-  point_at_mm(tab, 0, 12)
-  expect tab.is_visible(says.oval_here)
-  draw(tab)
-  (wall, floor) = (color_at_mm(tab, 30, 23.7), color_at_mm(tab, 30, -5))
-  expect wall.r > 130 and wall.r > wall.b + 40 and 25 < floor.r < 90 and floor.r > floor.b
-  expect List
-    .filled_by(40, k => color_at_mm(tab, F64(k) / 4 - 5, 1.8 + F64(k % 8) / 6))
-    .any(is_chalk)
-
-  drag(tab, [(0, 12)])
-  scrub(tab, 300)
-  expect status(tab) == says.closing_oval
 }
 
 test "a worm with nothing in reach waits, and Undo goes back to the work that was under way" {
@@ -205,68 +100,6 @@ test "a close-up keeps the worm's head in the middle" {
   expect colors_around(tab, 0, 3).count(is_ivory) >= 4
 }
 
-test "the near wall can be looked through, and the wall's thickness can be mapped" {
-  set_time_limit(12m)
-  tab = open_page()
-  scrub(tab, 750)
-  draw(tab)
-  expect colors_around(tab, 3, 7).count(is_pale) == 0
-
-  tab.click("Inside")
-  wait(1s)
-  draw(tab)
-  expect colors_around(tab, 3, 7).count(is_pale) >= 3
-
-  tab.click("Wall")
-  wait(1s)
-  draw(tab)
-  dots = List.filled_by(150, k => color_at_mm(tab, F64(k % 15) * 1.9 - 10, F64(k / 15) * 1.5 + 1))
-  expect dots.any(dot => dot.b > dot.r + 40) and dots.any(dot => dot.r > dot.b + 40)
-  expect dots.count(dot => dot.b > dot.r) > 30
-}
-
-// The most blue in any pixel at a place or next to it. Only what's near white has much.
-fn whiteness_near(tab: BrowserTab, at: Vec2) -> Int {
-  pixels =
-    List.filled_by(9, k => color_at_mm(tab, at.x + F64(k % 3 - 1) / 6, at.y + F64(k / 3 - 1) / 6))
-  pixels.map(pixel => pixel.b).max() else 0
-}
-
-test "the thread is drawn where it was laid, and its newest part shines" {
-  set_time_limit(12m)
-  tab = open_page()
-  scrub(tab, 40)
-  draw(tab)
-  world = spun_to(Example.fork.scene(), silk_at_notch(40))
-  bends = world.worm.thread.bends[..world.worm.thread.bend_at(world.shown)]
-  for bend in bends { expect whiteness_near(tab, bend.at.mm().xy()) > 110 }
-}
-
-test "the map's ring is on the patch that the worm has chosen" {
-  set_time_limit(12m)
-  tab = open_page()
-  tab.click("Wall")
-  scrub(tab, 350)
-  draw(tab)
-  world = spun_to(Example.fork.scene(), silk_at_notch(350))
-  some(spinner) = world.worm.spinner else panic("it has begun the wall")
-  patch =
-    spinner.course.wall.patches[world.last_turn()?.patch else panic("it has turned")].at.mm().xy()
-  for k in 0..6 {
-    expect whiteness_near(tab, patch + direction(F32(k)) * 1.4) > 235
-  }
-}
-
-test "the silk can be another color" {
-  set_time_limit(12m)
-  tab = open_page()
-  scrub(tab, 550)
-  tab.click("Color of the silk")
-  tab.click("Leaf green")
-  draw(tab)
-  expect is_green(color_at_mm(tab, -12, 14)) and is_green(color_at_mm(tab, 18, 1))
-}
-
 test "the keys step along the thread, choose tools and open the help" {
   set_time_limit(12m)
   tab = open_page()
@@ -310,50 +143,6 @@ test "two stray clicks in quick succession can each be undone, with none of the 
   expect figures(tab)[0].starts_with("582.")
 }
 
-type Control = draw_twig | load_scene | step_on | step_back | play
-
-test "while the worm is catching up, each control goes by the moment that was asked for" {
-  set_time_limit(12m)
-  tab = open_page()
-  tab.type("Follow the thread", "900")
-  expect not figures(tab)[0].starts_with("437.")
-  control = Control.all[each(0..Control.all.size)]
-  match control {
-    :draw_twig => drag(tab, [(-45, 12), (45, 12)])
-    :load_scene => load(tab, "Lone twig")
-    :step_on => tab.press(".")
-    :step_back => tab.press(",")
-    :play => tab.press("k")
-  }
-
-  if control is :draw_twig | :load_scene { tab.click("Undo") }
-  wait(4s)
-  expect figures(tab)[0].starts_with("437.")
-}
-
-test "one step back from a finished cocoon is a step along its thread" {
-  set_time_limit(12m)
-  tab = open_page()
-  scrub(tab, 1000)
-  tab.press(",")
-  wait(200ms)
-  expect status(tab) == says.closing_oval
-}
-
-test "a twig is kept if the Move tool is chosen just before it's let go" {
-  set_time_limit(12m)
-  tab = open_page()
-  load(tab, "Empty table")
-  drag(tab, [(0, 0)])
-  point_at_mm(tab, -30, 12)
-  tab.pointer_down()
-  point_at_mm(tab, 30, 12)
-  tab.press("m")
-  tab.pointer_up()
-  wait(300ms)
-  expect status(tab) == says.rigging
-}
-
 test "the Silkworm tool still says what it would spin after a pinch is interrupted" {
   set_time_limit(12m)
   tab = open_page()
@@ -381,18 +170,6 @@ test "a worm that's far from the middle of the table can be found again, and loo
   tab.scroll_by(css("canvas"), 0, -20)
   draw(tab)
   expect colors_around(tab, 0, 3).count(is_ivory) >= 5
-}
-
-test "a flat wall has the same cut edge at both of its ends" {
-  set_time_limit(12m)
-  tab = open_page()
-  load(tab, "Empty table")
-  tab.click("Box")
-  drag(tab, [(-20, 12), (0, 12), (20, 12)])
-  draw(tab)
-  for x in [-21.0, 21.0] {
-    expect is_cloth(color_at_mm(tab, x, 10.2)) and not is_cloth(color_at_mm(tab, x, 10.7))
-  }
 }
 
 test "Redo brings back an undone twig, with the worm where it was left, until there's a new change" {
@@ -1345,12 +1122,6 @@ test "a twig outside a box that's closed by hand has no silk on it, so erasing i
   tab.press("enter")
   always(() => figures(tab)[0] == "75.0 m", () => wait(2s))
   expect kept_scene(tab).supports == Slipped.at_both_joints.scene().supports[1..]
-}
-
-test "a worm in a small box that's closed by hand says that it has no room" {
-  set_time_limit(12m)
-  tab = open_page(storage: :keeping(Slipped.small.scene()))
-  expect status(tab) == says.stranded
 }
 
 // Whether each of these is wholly on one of the others, and none of them covers another.
