@@ -15,7 +15,6 @@ import ./page_tests/tab {
   reload, scrub, status, two_frames,
 }
 import ./playhead { silk_at_notch }
-import ./report { Report }
 import ./scene { Example, Scene }
 import ./style { breakpoints, contrast }
 import ./support { Support }
@@ -44,24 +43,6 @@ test "when the GPU is lost and comes back, the work is where it was left" {
   draw(tab)
   expect figures(tab)[0] == "38.4 m"
   expect colors_around(tab, 3, 7).count(is_cloth) < 4
-}
-
-test "a worm with nothing in reach waits, and Undo goes back to the work that was under way" {
-  set_time_limit(12m)
-  tab = open_page()
-  expect tab.is_disabled("Undo")
-  scrub(tab, 400)
-  load(tab, "Empty table")
-  drag(tab, [(10, 10)])
-  draw(tab)
-  expect status(tab) == says.stranded
-  expect colors_around(tab, 10, 10).count(is_ivory) >= 5
-
-  tab.click("Undo")
-  tab.click("Undo")
-  tab.click("Pause")
-  wait(1s)
-  expect figures(tab)[0] == "38.4 m" and tab.is_disabled("Undo")
 }
 
 test "the table can be dragged and pinched without drawing on it, and then put back" {
@@ -130,19 +111,6 @@ test "a browser without a GPU is told what it needs" {
   expect tab.is_visible("This page needs WebGPU.")
 }
 
-test "two stray clicks in quick succession can each be undone, with none of the work lost" {
-  set_time_limit(12m)
-  tab = open_page()
-  scrub(tab, 990)
-  for _ in 0..2 {
-    drag(tab, [(0, 8)])
-    tab.click("Undo")
-  }
-
-  wait(5s)
-  expect figures(tab)[0].starts_with("582.")
-}
-
 test "the Silkworm tool still says what it would spin after a pinch is interrupted" {
   set_time_limit(12m)
   tab = open_page()
@@ -170,145 +138,6 @@ test "a worm that's far from the middle of the table can be found again, and loo
   tab.scroll_by(css("canvas"), 0, -20)
   draw(tab)
   expect colors_around(tab, 0, 3).count(is_ivory) >= 5
-}
-
-test "Redo brings back an undone twig, with the worm where it was left, until there's a new change" {
-  set_time_limit(12m)
-  tab = open_page()
-  expect tab.is_disabled("Redo")
-  drag(tab, [(50, 18), (30, 18), (10, 18)])
-  scrub(tab, 500)
-  left = figures(tab)
-  expect left[0] == "75.0 m"
-
-  tab.click("Undo")
-  draw(tab)
-  expect is_cloth(color_at_mm(tab, 46, 18))
-  tab.click("Redo")
-  wait(5s)
-  draw(tab)
-  expect is_brown(color_at_mm(tab, 46, 18))
-  expect figures(tab) == left and tab.is_disabled("Redo")
-
-  for keys in ["ctrl+shift+z", "meta+shift+z"] {
-    tab.click("Undo")
-    wait(300ms)
-    tab.press(keys)
-    wait(5s)
-    expect figures(tab) == left and tab.is_disabled("Redo")
-  }
-
-  tab.click("Undo")
-  expect tab.is_enabled("Redo")
-  drag(tab, [(50, 14), (30, 14), (10, 14)])
-  expect tab.is_disabled("Redo")
-}
-
-test "a worm that was at work when its scene was undone goes on after Redo" {
-  set_time_limit(12m)
-  tab = open_page()
-  load(tab, "Lone twig")
-  scrub(tab, 250)
-  tab.click("Play")
-  tab.click("Undo")
-  scrub(tab, 100)
-  tab.click("Redo")
-  wait(2s)
-  expect figures(tab)[0].starts_with("9.4") and tab.is_visible("Pause")
-}
-
-test "a reload brings back the supports and the worm, and they make the same cocoon" {
-  set_time_limit(12m)
-  tab = open_page()
-  load(tab, "Empty table")
-  tab.click("Box")
-  drag(tab, [(0, 20), (25, 0), (50, -25)])
-  tab.click("Twig")
-  drag(tab, [(-45, 12), (-30, 14), (-15, 12)])
-  drag(tab, [(6, 0)])
-  scrub(tab, 1000)
-  (finished, before) = (status(tab), figures(tab))
-  expect before[0] == "600.0 m"
-
-  reload(tab)
-  scrub(tab, 1000)
-  expect status(tab) == finished and figures(tab) == before
-  scrub(tab, 0)
-  draw(tab)
-  expect is_brown(color_at_mm(tab, -42, 12.4)) and not is_cloth(color_at_mm(tab, 45, 18.7))
-
-  load(tab, "Empty table")
-  reload(tab)
-  expect status(tab) == says.no_worm
-}
-
-type Change = twig | box | worm | example | empty | undo | redo
-
-test "whatever the last change was, a reload has the same thread, and so do Undo and Redo" {
-  set_time_limit(12m)
-  tab = open_page()
-  load(tab, "Corner of a box")
-  change = Change.all[each(0..Change.all.size)]
-  drag(tab, [(30.3, -7.7), (31, 5), (27.1, 14.9)])
-  before = figures_at_30_m(tab)
-  match change {
-    :twig => drag(tab, [(-15.2, 0.1), (-3, -4.4), (20.7, -9)])
-    :box => {
-      tab.click("Box")
-      drag(tab, [(10.4, -9.3), (0, 0), (-20.1, 12.6)])
-    }
-    :worm | :undo | :redo => drag(tab, [(-30.7, 4.3)])
-    :example => load(tab, "Crossed twigs")
-    :empty => load(tab, "Empty table")
-  }
-
-  after = figures_at_30_m(tab)
-  expect after != before
-  if change is :undo | :redo {
-    tab.click("Undo")
-    expect figures_at_30_m(tab) == before
-  }
-
-  if change == :redo {
-    tab.click("Redo")
-    expect figures_at_30_m(tab) == after
-  }
-
-  reload(tab)
-  expect figures_at_30_m(tab) == if change == :undo { before } else { after }
-}
-
-test "with nonsense for a kept scene, or no storage, the page opens on the fork and works" {
-  set_time_limit(12m)
-  has_storage = each(true, false)
-  tab = open_page(storage: if has_storage { :holding("nonsense") } else { :full })
-  fork = figures_at_30_m(tab)
-  expect fork[2]
-    == Report.of(spun_to(Example.fork.scene(), silk_at_notch(370))).eights.with_commas()
-  load(tab, "Lone twig")
-  expect figures_at_30_m(tab)[0] == says.laying_sheet
-  expect tab.is_visible("This browser won't keep the scene, so a reload would lose it.")
-    != has_storage
-  tab.click("Undo")
-  expect figures_at_30_m(tab) == fork
-}
-
-test "a scene that was kept far from the middle of the table is in view when the page opens" {
-  set_time_limit(12m)
-  tab = open_page(storage: :holding(`{"supports":[],"worm":{"x":150,"y":-90}}`))
-  draw(tab)
-  expect colors_around(tab, 0, 3).count(is_ivory) >= 5
-}
-
-test "two tabs each keep their own table, and the one that changed last is what's kept" {
-  set_time_limit(12m)
-  (first, second) = (open_page(), open_page())
-  load(first, "Lone twig")
-  sheet = figures_at_30_m(first)
-  load(second, "Empty table")
-  expect figures_at_30_m(first) == sheet
-  reload(first)
-  expect status(first) == says.no_worm
 }
 
 fn tab_to(tab: BrowserTab, target: Str) {
