@@ -19,7 +19,6 @@ import ./scene { Example, Scene }
 import ./style { breakpoints, contrast }
 import ./support { Support }
 import ./trials { Bystander, Slipped, closed_box, part_of, reeled_to, spun_to, with_twig }
-import ./world { World }
 
 with test_tabs
 
@@ -95,17 +94,6 @@ test "a browser without a GPU is told what it needs" {
   tab = open_tab("/")
   wait(100ms)
   expect tab.is_visible("This page needs WebGPU.")
-}
-
-test "the Silkworm tool still says what it would spin after a pinch is interrupted" {
-  set_time_limit(12m)
-  tab = open_page()
-  tab.click("Silkworm")
-  tab.finger_down(css("canvas"), 220, 240)
-  tab.finger_down(css("canvas"), 420, 240, finger: 2)
-  tab.cancel_touch()
-  point_at_mm(tab, 0, 0)
-  expect tab.is_visible(says.oval_here)
 }
 
 test "a worm that's far from the middle of the table can be found again, and looked at closely" {
@@ -1059,131 +1047,6 @@ test "a phone that's turned still shows the worm's work, unless the view has bee
   expect tab.is_enabled("Whole scene")
 }
 
-// A tap or a click on whatever is at a pixel of the window.
-fn tap_at(tab: BrowserTab, x: F64, y: F64, has_touch: Bool) {
-  if has_touch {
-    tab.finger_down(css("body"), x, y)
-    tab.finger_up()
-  } else {
-    tab.point_at(css("body"), x, y)
-    click(tab)
-  }
-
-  wait(200ms)
-}
-
-test "a tap on the caption doesn't put the worm down behind it, or erase a twig that it hides" {
-  set_time_limit(12m)
-  (across, down, x, y) = each((390, 700, 175.0, 92.0), (1100, 720, 410.0, 100.0))
-  has_touch = across == 390
-  tab = open_page(across: across, down: down, has_touch: has_touch)
-  scrub(tab, 500)
-  thread = tab.bounding_boxes(css(".figures dd"))[0]
-  tap_at(tab, thread.x + 20, thread.y + 10, has_touch)
-  expect figures(tab)[0] == "75.0 m"
-  tab.click("Erase")
-  tap_at(tab, x, y, has_touch)
-  expect figures(tab)[0] == "75.0 m" and tab.is_disabled("Undo")
-  expect tab.stored(:local, "scene") is none
-
-  // The keys are still heard.
-  tab.press("k")
-  expect tab.is_visible("Pause")
-}
-
-test "a twig that's begun on the table carries on across the caption, whose tip still works" {
-  set_time_limit(12m)
-  tab = open_page(across: 1100, down: 720)
-  load(tab, "Empty table")
-  tab.point_at(css("canvas"), 550, 90)
-  tab.pointer_down()
-  for x in [325.0, 100.0] { tab.point_at(css("canvas"), x, 90) }
-  tab.pointer_up()
-  [:twig(path)] = kept_scene(tab).supports else panic("there's one twig")
-  expect path.map(place => place.map(side => side.round()))
-    == [0, -25, -50].map(x => vec2(F32(x), -27))
-
-  tab.hover(css(".figures [data-tip]"))
-  wait(1s)
-  expect tab.is_visible(says.evenness_tip)
-}
-
-fn forecast_on(tab: BrowserTab) -> Text? {
-  tab.texts(css(".hint")).first_where(hint => hint.starts_with("Here it"))
-}
-
-test "nothing that's drawn over the table lets a press through, or has a forecast under it" {
-  set_time_limit(12m)
-  (across, down) = each((1100, 720), (640, 300))
-  tab = open_page(across: across, down: down, storage: :keeping(Example.lone_twig.scene()))
-  (open_x, open_y) = (F64(across) * 0.6, F64(down) * 0.5)
-  expect tab.count(css(plates)) == 5
-  for tool in ["Twig", "Silkworm"] {
-    tab.click(tool)
-    for box in tab.bounding_boxes(css(plates)) {
-      (x, y) = (box.x + box.width / 2, box.y + 1)
-      tap_at(tab, x, y, false)
-      expect forecast_on(tab) is none
-      tab.pointer_down()
-      tab.point_at(css("canvas"), open_x, open_y)
-      tab.pointer_up()
-      expect tab.is_disabled("Undo")
-    }
-  }
-
-  // The worm is carried across the caption, and then a click slips onto it from just outside.
-  caption = tab.bounding_box(css(".caption"))
-  (x, edge) = (caption.x + caption.width / 2, caption.y + caption.height)
-  tab.point_at(css("canvas"), open_x, open_y)
-  tab.pointer_down()
-  for (y, is_seen) in [(edge + 5, true), (edge - 5, false), (edge + 2, true)] {
-    tab.point_at(css("canvas"), x, y)
-    expect (forecast_on(tab) is not none) == is_seen
-  }
-
-  tab.pointer_up()
-  tab.click("Undo")
-  wait(300ms)
-  tab.point_at(css("canvas"), x, edge + 1)
-  tab.pointer_down()
-  tab.point_at(css("canvas"), x, edge - 1)
-  tab.pointer_up()
-  expect tab.is_disabled("Undo")
-}
-
-test "the forecast follows a close-up that moves under a still pointer, and a click does that" {
-  set_time_limit(12m)
-  tab = open_page(across: 1100, down: 720)
-  scrub(tab, 500)
-  tab.click("Silkworm")
-  point_at_mm(tab, 25, 22)
-  expect forecast_on(tab) == says.sheet_here
-  tab.press("c")
-  wait(8s)
-  expect forecast_on(tab) == says.oval_here
-
-  click(tab)
-  expect (kept_scene(tab).subject() - vec2(2, 17)).length() < 1
-  expect figures_at_30_m(tab)[0] == says.closing_oval
-}
-
-test "the ring stays around a still pointer while the table glides under it" {
-  set_time_limit(12m)
-  tab = open_page()
-  load(tab, "Empty table")
-  tab.click("Move")
-  drag(tab, [(0, 0), (20, 0)])
-  tab.click("Silkworm")
-  tab.click("Whole scene")
-  point_at_mm(tab, 0, 3)
-  wait(3s)
-  draw(tab)
-  for x in [-42.0, 42.0] {
-    across = List.filled_by(45, k => color_at_mm(tab, x + F64(k % 3 - 1) / 6, 3 + F64(k / 3) / 6))
-    expect across.any(color => color.b > 110)
-  }
-}
-
 test "a mark that's in plain sight still erases after Reel has moved the view" {
   set_time_limit(12m)
   tab = open_page(across: 1100, down: 720)
@@ -1192,41 +1055,4 @@ test "a mark that's in plain sight still erases after Reel has moved the view" {
   expect tab.is_visible("The mark is at -33, -7 mm.") and tab.is_visible("Reeled")
   tab.press("enter")
   expect tab.is_enabled("Undo") and kept_scene(tab) == part_of(:fork, [1, 2, 3])
-}
-
-type Upset = close_up | reel | zoom | resize | undo | redo | tool | click
-
-test "whatever changes under a still pointer, a click does what the hint then forecasts" {
-  set_time_limit(12m)
-  tab = open_page(across: 1100, down: 720)
-  upset = Upset.all[each(0..Upset.all.size)]
-  if upset is :undo | :redo { load(tab, "Empty table") }
-  if upset == :redo { tab.click("Undo") }
-  if upset != :tool { tab.click("Silkworm") }
-
-  // The pointer rests where each change makes a difference.
-  (x, y) = if upset == :reel { (660.0, 450.0) } else { (775.0, 531.0) }
-  tab.point_at(css("canvas"), x, y)
-  before = forecast_on(tab)
-  match upset {
-    :close_up => press_keys(tab, "k c")
-    :reel => press_keys(tab, "r")
-    :zoom => press_keys(tab, "+ + + + + +")
-    :resize => tab.resize(1500, 900)
-    :undo => press_keys(tab, "ctrl+z")
-    :redo => press_keys(tab, "ctrl+shift+z")
-    :tool => press_keys(tab, "w")
-    :click => tap_at(tab, x, y, false)
-  }
-
-  wait(4s)
-  said = forecast_on(tab)
-  click(tab)
-  expect said == match World.of(kept_scene(tab))?.worm.site {
-    some(:oval(_)) => says.oval_here
-    some(:sheet(_)) => says.sheet_here
-    none => says.nothing_here
-  }
-
-  expect said != before or upset == :click
 }

@@ -92,6 +92,19 @@ pub fn click(tab: BrowserTab) {
   tab.pointer_up()
 }
 
+// A tap or a click on whatever is at a pixel of the window.
+pub fn tap_at(tab: BrowserTab, x: F64, y: F64, has_touch: Bool) {
+  if has_touch {
+    tab.finger_down(css("body"), x, y)
+    tab.finger_up()
+  } else {
+    tab.point_at(css("body"), x, y)
+    click(tab)
+  }
+
+  wait(200ms)
+}
+
 // The rest go by where a place is in the usual view, even if the table has been moved since.
 pub fn color_at_mm(tab: BrowserTab, x: F64, y: F64) -> TestColor { Sighting.usual(tab).color(x, y) }
 

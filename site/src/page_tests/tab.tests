@@ -82,6 +82,10 @@ pub fn reeled_to_the_end(tab: BrowserTab) -> Text {
 pub fn figures(tab: BrowserTab) -> List<Text> { tab.texts(css(".figures dd")) }
 pub fn status(tab: BrowserTab) -> Text { tab.texts(css(".caption [role=status]")).join("") }
 
+pub fn forecast_on(tab: BrowserTab) -> Text? {
+  tab.texts(css(".hint")).first_where(hint => hint.starts_with("Here it"))
+}
+
 // The status and figures, which differ from one thread to another. The slider has to move, or the
 // worm plays on.
 pub fn figures_at_30_m(tab: BrowserTab) -> List<Text> {
