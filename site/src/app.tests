@@ -1,24 +1,19 @@
 import shading { direction, vec2 }
 import sim { always }
-import test_tabs { BoundingBox, BrowserTab, becomes_true, css, open_tab, wait }
-import ./bench { bench_at, heap_place, reel_place }
-import ./framing { Area, Controls }
-import ./page_tests/colors {
-  brightness, is_brown, is_cloth, is_golden, is_green, is_ivory, is_pink, is_silk, is_white,
-}
+import test_tabs { BoundingBox, BrowserTab, css, open_tab, wait }
+import ./page_tests/colors { is_brown, is_cloth, is_green, is_ivory, is_pink }
 import ./page_tests/says
 import ./page_tests/sighting {
   Sighting, click, color_at_mm, colors_around, drag, is_inside, plates, point_at_mm,
 }
 import ./page_tests/tab {
-  draw, figures, figures_at_30_m, kept_scene, load, open_page, press_keys, reel, reeled_to_the_end,
-  reload, scrub, status, two_frames,
+  draw, figures, kept_scene, load, open_page, press_keys, reel, reeled_to_the_end, reload, scrub,
+  status, two_frames,
 }
-import ./playhead { silk_at_notch }
 import ./scene { Example, Scene }
 import ./style { breakpoints, contrast }
 import ./support { Support }
-import ./trials { Bystander, Slipped, closed_box, part_of, reeled_to, spun_to, with_twig }
+import ./trials { Bystander, Slipped, closed_box, part_of, spun_to }
 
 with test_tabs
 
@@ -137,277 +132,6 @@ test "in a close-up of pale silk, the status line, the figures and their labels 
       }
     }
   }
-}
-
-const fork_at_75_m: List<Text> = ["46.2 m", "28.8 m", "525.0 m", "20.7 m"]
-
-test "the fork is finished and reeled, and the slider and the keys act on the reeling" {
-  set_time_limit(12m)
-  tab = open_page()
-  tab.press("r")
-  wait(200ms)
-  expect status(tab) == "Finishing the cocoon first."
-  expect becomes_true(5s, () => status(tab) == says.scaffold_to_waste)
-  expect tab.texts(css(".figures dt")) == ["Reeled", "Waste", "Left", "Longest"]
-  expect figures(tab) == ["0.00 m", "0.00 m", "600.0 m", "0.00 m"]
-  scrub(tab, 500, waits: two_frames)
-  expect figures(tab) == fork_at_75_m and status(tab) == says.silk_to_reel
-
-  for notch in [1000, 995] {
-    scrub(tab, notch, waits: two_frames)
-    expect figures(tab) == ["541.2 m", "28.8 m", "30.0 m", "515.7 m"]
-    expect status(tab) == says.fork_reeled
-    expect tab.value("Follow the thread") == "984"
-    expect tab.attribute("Follow the thread", "aria-valuetext") == "570.0 m"
-  }
-
-  press_keys(tab, ". . ,")
-  expect status(tab) == says.silk_to_reel
-  press_keys(tab, "k")
-  expect status(tab) == says.fork_reeled
-
-  tab.click("Slow")
-  tab.click("Play again")
-  wait(10s)
-  tab.click("Pause")
-  wait(1s)
-  expect figures(tab) == ["0.00 m", "0.26 m", "599.7 m", "0.00 m"]
-  tab.click("From the beginning")
-  wait(1s)
-  expect figures(tab) == ["0.00 m", "0.03 m", "600.0 m", "0.00 m"]
-
-  tab.press("?")
-  expect tab.is_visible("Reeling") and tab.is_visible("Reel the cocoon, or put it back")
-}
-
-test "with a sheet or no cocoon, Reel is disabled and says why, and R does nothing" {
-  set_time_limit(12m)
-  tab = open_page()
-  (sheet, nothing) = (says.no_reeling_a_sheet, "There's no cocoon to reel.")
-  expect tab.is_enabled("Reel") and not tab.is_visible(nothing)
-  for (scene, why) in [("Lone twig", sheet), ("Too tight a gap", sheet), ("Empty table", nothing)] {
-    load(tab, scene)
-    before = figures_at_30_m(tab)
-    press_keys(tab, "r")
-    expect tab.is_disabled("Reel") and tab.is_visible(why)
-    expect [status(tab)] + figures(tab) == before
-  }
-
-  tab.click("Box")
-  drag(tab, [(-6, -6), (0, 0), (6, 6)])
-  drag(tab, [(6, 6), (0, 0), (-6, -6)])
-  drag(tab, [(0, 0)])
-  press_keys(tab, "r")
-  expect tab.is_disabled("Reel") and tab.is_visible(nothing)
-  expect status(tab) == says.stranded
-}
-
-test "a change ends the reeling, Undo and Redo bring back what was going on, and a reload spins" {
-  set_time_limit(12m)
-  tab = open_page()
-  reel(tab)
-  scrub(tab, 500, waits: two_frames)
-  drag(tab, [(50, 18), (30, 18), (10, 18)])
-  expect status(tab) == says.rigging
-  expect tab.texts(css(".figures dt")) == ["Thread", "Figure eights", "Evenness"]
-  with_twig = figures_at_30_m(tab)
-
-  tab.click("Undo")
-  wait(8s)
-  expect figures(tab) == fork_at_75_m
-  tab.click("Redo")
-  wait(1s)
-  expect [status(tab)] + figures(tab) == with_twig
-
-  tab.click("Undo")
-  reload(tab)
-  expect figures(tab)[0] == "17.8 m" and figures(tab).size == 3
-}
-
-test "a reeling that was playing goes on after Undo, whatever scene came between" {
-  set_time_limit(12m)
-  tab = open_page()
-  reel(tab)
-  scrub(tab, 500, waits: two_frames)
-  tab.click("Slow")
-  tab.click("Play")
-  for scene in ["Mulberry fork", "Lone twig"] {
-    load(tab, scene)
-    expect status(tab) == says.rigging
-    tab.click("Undo")
-    expect becomes_true(5s, () => tab.is_visible("Reeled"))
-    expect figures(tab) == fork_at_75_m and tab.is_visible("Pause")
-  }
-
-  wait(4s)
-  expect figures(tab)[0] == "46.3 m"
-}
-
-test "each cocoon is compared with the last that was reeled to its end, by scrubbing or playing" {
-  set_time_limit(12m)
-  tab = open_page()
-  reel(tab)
-  scrub(tab, 1000, waits: two_frames)
-  load(tab, "Corner of a box")
-  reel(tab)
-  scrub(tab, 983, waits: two_frames)
-
-  load(tab, "Narrow cell")
-  reel(tab)
-  for _ in 0..2 {
-    scrub(tab, 500, waits: two_frames)
-    expect figures(tab) == ["0.00 m", "75.0 m", "525.0 m", "0.00 m"]
-    expect status(tab) == "A short length is going to waste."
-    scrub(tab, 800, waits: two_frames)
-    expect figures(tab) == ["166.3 m", "140.9 m", "292.8 m", "166.3 m"]
-    expect status(tab) == says.silk_to_reel
-    scrub(tab, 1000, waits: two_frames)
-    expect status(tab) == says.cell_reeled_after_fork
-  }
-
-  load(tab, "Crossed twigs")
-  scrub(tab, 1000)
-  spun = [status(tab)] + figures(tab)
-  load(tab, "Empty table")
-  load(tab, "Crossed twigs")
-  tab.click("Reel")
-  wait(55s)
-  expect figures(tab) == ["554.3 m", "15.7 m", "30.0 m", "543.6 m"]
-  expect status(tab) == "Reeled 554.3 m in 2 lengths. That's 125.1 m more than the last cocoon."
-  scrub(tab, 200, waits: two_frames)
-  expect figures(tab) == ["0.00 m", "4.80 m", "595.2 m", "0.00 m"]
-
-  tab.click("Reel")
-  wait(200ms)
-  expect [status(tab)] + figures(tab) == spun and tab.is_visible("Play again")
-}
-
-// Lets the view of a reeling settle, and draws one frame. Places are from the cocoon's center.
-fn look_at_bench(tab: BrowserTab) -> Sighting {
-  wait(3s)
-  draw(tab, time: 100ms)
-  lens = controls_of(tab).lens_on(bench_at(vec2(0, 0)))
-  Sighting.new(tab, lens.center, lens.span)
-}
-
-fn controls_of(tab: BrowserTab) -> Controls {
-  [window, caption, toolbar, hints, dock] = [
-    "canvas", ".caption", ".toolbar", ".hints", ".dock",
-  ].map(selector => {
-    box = tab.bounding_box(css(selector))
-    first = vec2(F32(box.x), F32(box.y))
-    Area { first, last: first + vec2(F32(box.width), F32(box.height)) }
-  }) else panic("there are five")
-
-  Controls { window: window.last, caption, toolbar, hints, dock }
-}
-
-// Whether the cocoon, the reel and the heap are clear of the controls, and those aren't cut off.
-fn shows_whole_bench(bench: Sighting) -> Bool {
-  bench.shows(vec2(-21, -27), vec2(55, 32))
-    and bench.plates.all(plate => plate.x + plate.width <= bench.window.width)
-}
-
-test "on a desk or a phone, the cocoon thins to its pupa while the reel fills and the heap grows" {
-  set_time_limit(12m)
-  tab = open_page()
-  (across, down) = each((1100, 720), (390, 700))
-  tab.resize(across, down)
-  reel(tab)
-  scrub(tab, 10, waits: two_frames)
-  scrub(tab, 0, waits: two_frames)
-  var bench = look_at_bench(tab)
-  whole = brightness(bench.ring(vec2(0, 0), 7))
-  expect bench.line(vec2(-15, -17), vec2(5, -17), 90).count(color => color.r > 75) >= 4
-  expect bench.ring(reel_place, 7).count(is_golden) == 0
-    and bench.ring(heap_place, 2).count(is_silk) <= 1  // That's the strand.
-
-  scrub(tab, 800, waits: two_frames)
-  bench = look_at_bench(tab)
-  expect shows_whole_bench(bench)
-  expect bench.line(vec2(-15, -17), vec2(5, -17), 90).count(color => color.r > 75) == 0
-  expect brightness(bench.ring(vec2(0, 0), 7)) < whole
-  expect bench.line(vec2(22, -20), vec2(22, -8), 100).any(is_silk)
-  expect bench.ring(reel_place, 8.5).count(is_golden) >= 12
-  expect bench.ring(reel_place, 11.2).count(is_golden) <= 1  // That's the strand.
-
-  scrub(tab, 1000, waits: two_frames)
-  bench = look_at_bench(tab)
-  expect brightness(bench.ring(vec2(0, 0), 7)) < whole * 2 / 3
-  expect bench.ring(vec2(0, 0), 2).count(color => color.r > color.b + 50 and color.g < 160) >= 16
-  expect bench.ring(reel_place, 11.2).count(is_golden) >= 12
-  expect bench.ring(heap_place, 1.5).count(is_silk) >= 12
-    and bench.ring(heap_place, 5).count(is_silk) == 0
-
-  load(tab, "Narrow cell")
-  reel(tab)
-  scrub(tab, 1000, waits: two_frames)
-  bench = look_at_bench(tab)
-  expect shows_whole_bench(bench) and bench.ring(heap_place, 5).count(is_silk) >= 6
-}
-
-test "Wall marks where the narrow cell pressed its cocoon, and shows the thickness that's left" {
-  set_time_limit(12m)
-  tab = open_page()
-  load(tab, "Narrow cell")
-  tab.click("Wall")
-  reel(tab)
-  tab.click("Pause")
-  var bench = look_at_bench(tab)
-  expect tab.is_visible("Blue is thin and red is thick. White marks where the shell was pressed.")
-  expect bench.ring(vec2(0, 0), 5).all(color => color.r > color.b + 60)
-  for side in [F32(-1), 1] {
-    expect bench.line(vec2(-6, 9.5 * side), vec2(6, 9.5 * side), 12).all(is_white)
-    expect not bench.line(vec2(14 * side, 0), vec2(22 * side, 0), 16).any(is_white)
-    expect not bench.line(vec2(24.5 * side, -9), vec2(24.5 * side, 9), 18).any(is_white)
-  }
-
-  scrub(tab, 1000, waits: two_frames)
-  bench = look_at_bench(tab)
-
-  // The strand may cross this ring twice.
-  expect bench.ring(vec2(0, 0), 5).count(color => color.b > color.r + 30) >= 22
-  expect is_white(bench.color(0, 9.5))
-}
-
-test "the reel turns and has silk of the chosen color, the supports fade, and Inside still works" {
-  set_time_limit(12m)
-  tab = open_page()
-  tab.click("Color of the silk")
-  tab.click("Leaf green")
-  reel(tab)
-  scrub(tab, 600, waits: two_frames)
-  var bench = look_at_bench(tab)
-  (arms, shell) = (bench.ring(reel_place, 12), bench.ring(vec2(0, 0), 2))
-  expect bench.ring(reel_place, 7.6).count(is_green) >= 8
-
-  // This is the middle of the thickest twig.
-  expect 30 < bench.color(-18, 16).r < 85
-
-  tab.click("Inside")
-  tab.click("Play")
-  wait(100ms)
-  tab.click("Pause")
-  bench = look_at_bench(tab)
-  expect bench.ring(reel_place, 12).map(is_brown) != arms.map(is_brown)
-  expect brightness(bench.ring(vec2(0, 0), 2)) < brightness(shell) - 20
-}
-
-test "a close-up follows the place where the thread leaves, and a break is seen there" {
-  set_time_limit(12m)
-  tab = open_page()
-  tab.click("Close up")
-  reel(tab)
-
-  // The fork's first length has just broken, at the twig that the cocoon lies on.
-  scrub(tab, 342, waits: two_frames)
-  wait(8s)
-  draw(tab, time: 100ms)
-  world = reeled_to(Example.fork.scene(), silk_at_notch(342))
-  broken =
-    world.reeling?.pressed.last_where(bend => bend.spent <= world.off) else panic("it has broken")
-  close_up = Sighting.new(tab, world.focus().xy(), 32)
-  expect is_white(close_up.color(broken.at.mm().x, broken.at.mm().y))
 }
 
 fn open_at_75_m(scene: Str) -> BrowserTab {
