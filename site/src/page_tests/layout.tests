@@ -26,6 +26,7 @@ fn layout_fault(tab: BrowserTab) -> Text? {
     return "a control is cut off or covered"
   }
 
+  if tab.count(css(".toolbar button")) != 9 { return "the toolbar is short of a button" }
   words = tab.bounding_boxes(css(".caption p, .figures dt, .figures dd"))
   if words.size < 7 or not are_laid_out(words, [tab.bounding_box(css(".caption"))]) {
     return "the status or a figure is cut off or covered"
@@ -48,10 +49,12 @@ fn sizes_to_try(side: Str, least: [Int]) -> List<Int> {
   Set.of(least + breakpoints("min-{side}") + breakpoints("max-{side}").map(size => size + 1)).keys()
 }
 
+// The last few are a common phone, and some widths in a window that's 700 pixels high.
 fn windows_to_try() -> List<(Int, Int)> {
-  sizes_to_try("width", [320, 640])
+  tightest = sizes_to_try("width", [320, 640])
     .flat_map(across => sizes_to_try("height", [300, 568]).map(down => (across, down)))
     .filter(((across, down)) => across >= 320 and down >= 568 or across >= 640 and down >= 300)
+  tightest + [(360, 740)] + [360, 390, 761, 921, 1001, 1100].map(across => (across, 700))
 }
 
 type Words = opening | comparison | sheet | no_worm
@@ -93,31 +96,6 @@ test "in any window, whatever the page says, each control is in view and the coc
   }
 
   expect faults == []
-}
-
-test "the controls fit on a phone" {
-  set_time_limit(12m)
-  tab = open_page()
-  tab.resize(360, 740)
-  wait(200ms)
-  for box in tab.bounding_boxes(css(".panel button, .panel input, .hint, .caption")) {
-    expect box.x >= 0 and box.x + box.width <= 360 and box.y + box.height <= 740
-  }
-}
-
-test "all of the toolbar is in view at any width, beside the longest status and four figures" {
-  set_time_limit(12m)
-  tab = open_page()
-  _ = reeled_to_the_end(tab)
-  load(tab, "Narrow cell")
-  _ = reeled_to_the_end(tab)
-  for across in [360, 390, 761, 921, 1001, 1100] {
-    tab.resize(across, 700)
-    wait(200ms)
-    buttons = tab.bounding_boxes(css(".toolbar button"))
-    expect buttons.size == 9
-    expect buttons.all(box => box.x >= 0 and box.x + box.width <= F64(across) and box.width >= 24)
-  }
 }
 
 test "on a phone that's held sideways, a sheet's extra hint pushes no control off the screen" {
