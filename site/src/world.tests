@@ -1,7 +1,7 @@
 import ./playhead { silk_at_notch }
 import ./report { Report, meters, reeling_sentence }
 import ./scene { Example }
-import ./trials { Trial, reeled_to, world_of }
+import ./trials { Trial, reeled_to, roomy_box, spun_to, world_of }
 import ./worm/worm { caged_worm, tired_worm }
 
 // A world around a worm that no scene gives.
@@ -122,6 +122,23 @@ test "the crossed twigs reel in two lengths, and at every notch the figures add 
     tally = world.tally() else panic("the cocoon is finished")
     expect tally.reeled + tally.waste + tally.left == world.worm.thread.end().spent
   }
+}
+
+// These notches are 5.09 m and 5.17 m along the thread, and an eight takes about 0.02 m.
+test "the scaffold ends just where the first figure eight begins, for the figures and for reeling" {
+  set_time_limit(5m)
+  var world = spun_to(roomy_box.scene(), silk_at_notch(204))
+  expect Report.of(world).stage == :rigging and meters(world.shown) == "5.09 m"
+  world.show(silk_at_notch(205))
+  expect Report.of(world).eights == 2 and meters(world.shown) == "5.17 m"
+
+  world = reeled_to(roomy_box.scene(), 0)
+  expect figures_at(edit world, 204)
+    == "0.00 m, 5.09 m, 594.9 m, 0.00 m. The scaffold is going to waste."
+  expect figures_at(edit world, 205)
+    == "0.06 m, 5.11 m, 594.8 m, 0.06 m. Silk is going to the reel."
+  expect figures_at(edit world, 1000)
+    == "564.9 m, 5.11 m, 30.0 m, 564.9 m. Reeled 564.9 m in 1 length."
 }
 
 test "the thread of a worm that gave up is reeled to its end" {

@@ -2,9 +2,10 @@
 import shading { vec2 }
 import test_tabs { css, wait }
 import ../scene { Example }
+import ../trials { part_of }
 import ./says
-import ./sighting { plates, tap_at }
-import ./tab { figures, forecast_on, kept_scene, load, open_page, scrub }
+import ./sighting { plates, point_at_mm, tap_at }
+import ./tab { figures, forecast_on, kept_scene, load, open_page, press_keys, scrub }
 
 with test_tabs
 
@@ -81,4 +82,28 @@ test "nothing that's drawn over the table lets a press through, or has a forecas
   tab.point_at(css("canvas"), x, edge - 1)
   tab.pointer_up()
   expect tab.is_disabled("Undo")
+}
+
+test "a worm that's carried onto the caption has no forecast there, but can be put down" {
+  set_time_limit(12m)
+  tab = open_page(across: 1100, down: 720)
+  load(tab, "Empty table")
+  tab.click("Silkworm")
+  point_at_mm(tab, 0, 3)
+  tab.pointer_down()
+  expect forecast_on(tab) == says.nothing_here
+  tab.point_at(css("canvas"), 190, 90)
+  expect forecast_on(tab) is none and tab.is_visible("Click to put the silkworm down.")
+  tab.pointer_up()
+  expect (kept_scene(tab).subject() - vec2(-40, -27)).length() < 0.001
+}
+
+test "the mark still erases where it's over the caption" {
+  set_time_limit(12m)
+  tab = open_page(across: 1100, down: 720)
+  press_keys(tab, "e shift+left {"left ".repeat(5)}shift+up shift+up shift+up")
+  expect tab.is_visible("The mark is at -15, -27 mm.")
+  expect tab.bounding_box(css(".mark")).overlaps(tab.bounding_box(css(".caption")))
+  tab.press("enter")
+  expect kept_scene(tab) == part_of(:fork, [0, 2, 3])
 }

@@ -1,6 +1,6 @@
 // The figures and the status of a reeling, and what starts and ends one.
 import test_tabs { becomes_true, css, wait }
-import ../trials { with_twig }
+import ../trials { roomy_box, with_twig }
 import ./says
 import ./sighting { drag }
 import ./tab {
@@ -48,6 +48,23 @@ test "the fork is finished and reeled, and the slider and the keys act on the re
 
   tab.press("?")
   expect tab.is_visible("Reeling") and tab.is_visible("Reel the cocoon, or put it back")
+}
+
+test "the scaffold ends at the same place on the slider, whether it's being spun or reeled" {
+  set_time_limit(12m)
+  tab = open_page(across: 1100, down: 720, storage: :keeping(roomy_box.scene()))
+  scrub(tab, 204)
+  expect figures(tab)[0] == "5.09 m" and status(tab) == says.rigging
+  scrub(tab, 205)
+  expect figures(tab)[..2] == ["5.17 m", "2"]
+
+  reel(tab)
+  scrub(tab, 204, waits: two_frames)
+  expect status(tab) == says.scaffold_to_waste
+  scrub(tab, 205, waits: two_frames)
+  expect figures(tab)[..2] == ["0.06 m", "5.11 m"]
+  scrub(tab, 1000, waits: two_frames)
+  expect figures(tab)[1] == "5.11 m"
 }
 
 test "with a sheet or no cocoon, Reel is disabled and says why, and R does nothing" {

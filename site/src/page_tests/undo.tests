@@ -1,9 +1,10 @@
 // Undo and Redo, while the worm spins.
+import shading { vec2 }
 import test_tabs { wait }
 import ./colors { is_brown, is_cloth, is_ivory }
 import ./says
 import ./sighting { color_at_mm, colors_around, drag }
-import ./tab { draw, figures, load, open_page, scrub, status }
+import ./tab { draw, figures, kept_scene, load, open_page, press_keys, scrub, status }
 
 with test_tabs
 
@@ -81,4 +82,17 @@ test "a worm that was at work when its scene was undone goes on after Redo" {
   tab.click("Redo")
   wait(2s)
   expect figures(tab)[0].starts_with("9.4") and tab.is_visible("Pause")
+}
+
+test "Undo goes back just 100 steps" {
+  set_time_limit(12m)
+  tab = open_page(across: 1100, down: 720)
+  press_keys(tab, "w{" right enter".repeat(101)}")
+  expect kept_scene(tab).worm == vec2(101, 3)
+  for _ in 0..100 {
+    expect tab.is_enabled("Undo")
+    tab.press("ctrl+z")
+  }
+
+  expect tab.is_disabled("Undo") and kept_scene(tab).worm == vec2(1, 3)
 }

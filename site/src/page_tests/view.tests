@@ -1,6 +1,6 @@
 // Which part of the table is shown: moving it, Close up, and Whole scene.
 import shading { direction, vec2 }
-import test_tabs { css, wait }
+import test_tabs { BoundingBox, BrowserTab, css, wait }
 import ../scene { Example, Scene }
 import ../support { Support }
 import ../trials { Bystander, spun_to }
@@ -8,8 +8,8 @@ import ./colors { is_brown, is_cloth, is_ivory }
 import ./says
 import ./sighting { Sighting, click, color_at_mm, colors_around, drag, point_at_mm }
 import ./tab {
-  draw, figures, kept_scene, load, open_page, press_keys, reel, reeled_to_the_end, reload, scrub,
-  status, two_frames,
+  catching_up, draw, figures, kept_scene, load, open_page, press_keys, reel, reeled_to_the_end,
+  reload, scrub, status, two_frames,
 }
 
 with test_tabs
@@ -201,4 +201,37 @@ test "in a small window, the view stays where it is as an erasing adds to a reel
   wait(8s)
   expect status(tab).ends_with("That's the same as the last cocoon.") and kept_scene(tab) == cell
   expect tab.bounding_box(css(".mark")) == mark
+}
+
+// Where the mark is drawn once the view has settled. That tells one view from another, and unlike
+// a measured Sighting it changes nothing.
+fn mark_on_show(tab: BrowserTab) -> BoundingBox {
+  press_keys(tab, "t left right")
+  wait(catching_up)
+  expect tab.is_visible("The mark is at 0, 3 mm.")
+  tab.bounding_box(css(".mark"))
+}
+
+test "a reeling that Undo brings back has the view that it had" {
+  set_time_limit(12m)
+  tab = open_page(across: 1100, down: 720)
+  reel(tab)
+  scrub(tab, 500)
+  reeling = mark_on_show(tab)
+  load(tab, "Lone twig")
+  expect mark_on_show(tab) != reeling
+  tab.click("Undo")
+  wait(catching_up)
+  expect figures(tab)[0] == "46.2 m" and tab.is_visible("Play")
+  expect tab.is_disabled("Whole scene") and mark_on_show(tab) == reeling
+}
+
+test "Undo doesn't bring the view back to a scene that's being spun, and Whole scene is enabled" {
+  set_time_limit(12m)
+  far = Scene { supports: [:corner(vec2(68, 17), vec2(130, -20))], worm: vec2(90, 0) }
+  tab = open_page(across: 1100, down: 720, storage: :keeping(far))
+  load(tab, "Lone twig")
+  before = mark_on_show(tab)
+  tab.click("Undo")
+  expect mark_on_show(tab) == before and kept_scene(tab) == far and tab.is_enabled("Whole scene")
 }

@@ -1,6 +1,7 @@
 import shading { vec2 }
-import ../report { reeling_sentence }
+import ../report { Report, meters, reeling_sentence }
 import ../rules/card { Card }
+import ../rules/thread { supply }
 import ../ruler { crosses_a_box }
 import ../scene { Example, Scene }
 import ../support { Support, limbs_of }
@@ -158,4 +159,23 @@ test "ovals, and sheets with no box, have the threads that they've always had" {
   sheets = scenes.map(without_boxes).filter(scene => World.of(scene)?.worm.site is some(:sheet(_)))
   expect sheets.map(fingerprint)
     == [639684, 275937, 427118, 65239, 865300, 388926, 46301, 680397, 879251, 547744, 95768]
+}
+
+test "an oval in a box that's closed by hand has the thread that it's always had" {
+  set_time_limit(4m)
+  world = reeled_to(Slipped.at_both_joints.scene(), supply)
+  expect Report.of(world) is Report { eights: 29_113, evenness: 96, .. }
+  expect reeling_sentence(world.tally()) == "Reeled 535.8 m in 2 lengths."
+  expect world.tally().map(tally => meters(tally.longest)) == "517.2 m"
+}
+
+test "a sheet by a short wall, or in a box that's closed by hand, has the thread that it's always had" {
+  set_time_limit(4m)
+  (trial, eights, evenness) = each(
+    (Trial.plotted([], [((-6, 10), (6, 10))], (0, 0)), 28_939, 86),
+    (Trial.plotted([], [((-10, 10), (10, -9)), ((10, -10), (-9, 10))], (0, 0)), 32_775, 90),
+  )
+
+  report = Report.of(spun_to(trial.scene(), supply))
+  expect report.stage == :finished_sheet and (report.eights, report.evenness) == (eights, evenness)
 }
