@@ -4,6 +4,7 @@ import shading { Vec2, Vec3, mix, vec2 }
 import ./rules/card { Card, half_thickness }
 import ./rules/point { Point, micrometers_per_mm }
 import ./rules/rod { Rod }
+import ./segment { Segment }
 
 pub const card_radius: F32 = F32(half_thickness) / F32(micrometers_per_mm)
 const longest_limb: F32 = 4
@@ -93,23 +94,13 @@ pub fn Limb.card(self) -> Card? {
 
 pub fn Limb.length(self) -> F32 { (@to - @from).length() }
 
+pub fn Limb.axis(self) -> Segment { Segment { from: @from, to: @to } }
+
 // The place on its axis that's nearest to another.
-pub fn Limb.nearest(self, place: Vec2) -> Vec2 {
-  span = @to - @from
-  @from + span * ((place - @from).dot(span) / max(span.length_squared(), 1e-6)).clamp(0, 1)
-}
+pub fn Limb.nearest(self, place: Vec2) -> Vec2 { @axis().nearest(place) }
 
 // How far it is from its surface to a place.
-pub fn Limb.gap_to(self, place: Vec2) -> F32 { (@nearest(place) - place).length() - @radius }
-
-// If the way from `from` to `to` crosses its axis, this is how far along the way, from 0 to 1.
-pub fn Limb.crossing(self, from: Vec2, to: Vec2) -> F32? {
-  (way, span) = (to - from, @to - @from)
-  turn = way.cross(span)
-  if turn == 0 { return none }
-  (along_way, along_limb) = ((@from - from).cross(span) / turn, (@from - from).cross(way) / turn)
-  if 0 < along_way <= 1 and 0 <= along_limb <= 1 { along_way } else { none }
-}
+pub fn Limb.gap_to(self, place: Vec2) -> F32 { @axis().distance_to(place) - @radius }
 
 // The unit vector straight out from a place on its axis, on the side that faces `viewer`.
 pub fn Limb.side_facing(self, at: Vec2, viewer: Vec2) -> Vec2 {
@@ -119,5 +110,5 @@ pub fn Limb.side_facing(self, at: Vec2, viewer: Vec2) -> Vec2 {
 
 // A worm can climb over a twig, but not over the wall of a box.
 pub fn is_blocked(limbs: [Limb], from: Vec2, to: Vec2) -> Bool {
-  limbs.any(limb => limb.is_card and limb.crossing(from, to) is not none)
+  limbs.any(limb => limb.is_card and limb.axis().crossing(from, to) is not none)
 }

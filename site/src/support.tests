@@ -20,12 +20,3 @@ test "a corner is two walls that meet at its apex" {
     Rod { from: apex, to: Point { x: -10_000, y: -5000 }, radius: 1500 },
   ]
 }
-
-test "a way crosses a limb only between the ends of both" {
-  limb = Limb { from: vec2(0, 0), to: vec2(10, 0), radius: 1 }
-  expect limb.crossing(vec2(5, -1), vec2(5, 3)) == 0.25
-  expect limb.crossing(vec2(11, -1), vec2(11, 3)) is none
-  expect limb.crossing(vec2(5, -3), vec2(5, -1)) is none
-  expect limb.crossing(vec2(0, 1), vec2(10, 1)) is none
-  expect limb.nearest(vec2(14, 3)) == vec2(10, 0)
-}

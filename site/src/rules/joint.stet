@@ -1,16 +1,17 @@
 // Where the walls of two corners touch or overlap. Silk may sink into a wall as far as its middle
 // line, and two of those needn't meet, so a seam runs through the card from one to the other.
+import ./barrier { Barrier }
 import ./card { Card, half_thickness }
 import ./point { Coordinate, Point }
 
 const thickness = 2 * half_thickness
 
 // It's none if there's a gap between their faces, or they start from the same apex.
-pub fn seam_between(card: Card, other: Card) -> Card? {
+pub fn seam_between(card: Card, other: Card) -> Barrier? {
   if card.from == other.from or is_out_of_touch(card, other.from, other.to) { return none }
   (from_x, to_x) = nearest_of(card.from.x, card.to.x, other.from.x, other.to.x)
   (from_y, to_y) = nearest_of(card.from.y, card.to.y, other.from.y, other.to.y)
-  Card { from: Point { x: from_x, y: from_y }, to: Point { x: to_x, y: to_y } }
+  Barrier { from: Point { x: from_x, y: from_y }, to: Point { x: to_x, y: to_y } }
 }
 
 // Whether all that's between `a` and `b` is over a wall's thickness from its middle line.
@@ -46,13 +47,12 @@ pub fn misses_seams(cards: [Card], a: Point, b: Point) -> Bool {
   near.all(card => near.all(other => seam_between(card, other)?.is_missed_by(a, b) else true))
 }
 
-// Whether a worm can go straight from `a` to `b` across no seam, and no wall that has one. If it
-// was put right on top of either, it can climb down on both sides.
+// Whether a worm can go straight from `a` to `b` across no seam, and no wall that has one.
 pub fn joints_let_by(cards: [Card], a: Point, b: Point) -> Bool {
   claim result == every card in cards {
     every other in cards {
       if seam_between(card, other) is some(seam) {
-        not is_crossed(seam, a, b) and not is_crossed(card, a, b)
+        not seam.is_crossed_by(a, b) and not card.middle_line().is_crossed_by(a, b)
       }
     }
   }
@@ -60,13 +60,9 @@ pub fn joints_let_by(cards: [Card], a: Point, b: Point) -> Bool {
   cards.all(
     card => is_out_of_touch(card, a, b) or cards.all(other => {
       seam = seam_between(card, other) else return true
-      not is_crossed(seam, a, b) and not is_crossed(card, a, b)
+      not seam.is_crossed_by(a, b) and not card.middle_line().is_crossed_by(a, b)
     })
   )
-}
-
-fn is_crossed(line: Card, a: Point, b: Point) -> Bool {
-  line.is_missed_by(a, a) and not line.is_missed_by(a, b)
 }
 
 // Whether the place (x, y) / parts is within `margin` of a wall's middle line, with square ends.

@@ -1,6 +1,7 @@
 // The thread, and the rules that it keeps. The worm only proposes where to go next. No other module
 // can write a Thread's fields, so these rules hold whatever the worm does.
-import ./card { Card, missed_all_along }
+import ./barrier { missed_all_along }
+import ./card { Card }
 import ./joint { misses_seams, seam_between }
 import ./point { Point, distance, is_within }
 import ./rod { Rod }
@@ -70,7 +71,7 @@ fn Berth.allows(self, from: Point, to: Point) -> Bool {
 }
 
 fn Berth.misses_cards(self, from: Point, to: Point) -> Bool {
-  @cards.all(card => card.is_missed_by(from, to)) and misses_seams(@cards, from, to)
+  @cards.all(card => card.middle_line().is_missed_by(from, to)) and misses_seams(@cards, from, to)
 }
 
 fn Thread.can_fasten(self, at: Point, hold: Hold) -> Bool {
@@ -221,9 +222,9 @@ pub proof fn never_through_a_box(
   require k + 1 < thread.bends.size and thread.berth.cards.has(card)
 
   spec (a, b) = (thread.bends[k].at, thread.bends[k + 1].at)
-  claim not card.meets(a, b, s, t, u, v)
+  claim not card.middle_line().meets(a, b, s, t, u, v)
 
-  missed_all_along(card, a, b, s, t, u, v)
+  missed_all_along(card.middle_line(), a, b, s, t, u, v)
 }
 
 // Or in the seam that joins the middle lines of two walls that touch, or above or below that.

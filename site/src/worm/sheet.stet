@@ -1,9 +1,10 @@
 // The shape of a flat sheet, which is whatever its scaffold covers well enough.
 import shading { Vec2, Vec3, vec2 }
-import ../rules/card { curl_radius }
+import ../rules/card { Card, curl_radius }
 import ../rules/joint { seam_between }
 import ../rules/point { Point, micrometers_per_mm }
 import ../rules/thread { Thread }
+import ../segment { Segment }
 import ../support { Limb, card_radius }
 
 // A sheet and its scaffold stay this close to the worm.
@@ -28,34 +29,34 @@ data Fence { outward: Vec2, distance: F32 }
 pub type Sheet {
   pub readonly at: Point,
   pub readonly center: Vec2,
-  walls: List<Limb>,
+  walls: List<Segment>,
   fences: List<Fence>,
 }
   claim identical(@center, @at.mm().xy())
 
 pub fn Sheet.new(at: Point, limbs: [Limb]) -> Sheet {
   center = at.mm().xy()
-  walls = limbs.filter(limb => limb.is_card).sorted_by(wall => wall.gap_to(center))
+  sorted = limbs.filter(limb => limb.is_card).sorted_by(wall => wall.gap_to(center))
+  (walls, cards) = (sorted.map(Limb.axis), sorted.filter_map(Limb.card))
   var fences = List<Fence>()
-  for wall in walls + seams_of(walls).sorted_by(seam => seam.gap_to(center)) {
+  for wall in walls + seams_of(cards).sorted_by(seam => seam.distance_to(center)) {
     // A wall that's all behind a nearer one's fence needs none of its own.
     ends = [wall.from - center, wall.to - center]
     if fences.any(fence => ends.all(end => end.dot(fence.outward) > fence.distance)) { continue }
     way = wall.nearest(center) - center
     fences.push(Fence {
       outward: way.normalize_or_zero(),
-      distance: way.length() - wall.radius * 0.5,
+      distance: way.length() - card_radius * 0.5,
     })
   }
 
   Sheet { at, center, walls, fences }
 }
 
-fn seams_of(walls: [Limb]) -> List<Limb> {
-  cards = walls.filter_map(Limb.card)
+fn seams_of(cards: [Card]) -> List<Segment> {
   cards
     .flat_map(card => cards.filter_map(other => seam_between(card, other)))
-    .map(seam => Limb { from: seam.from.mm().xy(), to: seam.to.mm().xy(), radius: card_radius })
+    .map(seam => Segment { from: seam.from.mm().xy(), to: seam.to.mm().xy() })
 }
 
 // The place in the sheet that's in line with another. A loop is flattened where it meets a fence.
@@ -117,7 +118,7 @@ fn Sheet.room_before(self, fence: Fence, place: Vec2) -> F32 {
 // How far it is to a wall, from the part of a fence that's nearest to a place.
 fn Sheet.open_air(self, fence: Fence, place: Vec2) -> F32 {
   on_fence = place + fence.outward * @room_before(fence, place)
-  max(@walls.map(wall => wall.gap_to(on_fence)).min() else 0, 0)
+  max(@walls.map(wall => wall.distance_to(on_fence) - card_radius).min() else 0, 0)
 }
 
 // Past the end of a wall, the sheet's edge leaves the fence at an angle, and then curves away. It
