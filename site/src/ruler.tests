@@ -31,6 +31,16 @@ pub fn clearance(limb: Limb, place: Vec3) -> F32 {
   outside.map(side => max(side - 1.5, 0)).length()
 }
 
+// A number that changes if any bend does.
+pub fn fingerprint(thread: Thread) -> Int {
+  var print = 0
+  for bend in thread.bends {
+    print = (print * 31 + bend.at.x + bend.at.y * 3 + bend.at.z * 7).floor_mod(1_000_003)
+  }
+
+  print
+}
+
 // The chamber that a thread is proved to keep out of. It's none for a sheet.
 pub fn chamber_of(thread: Thread) -> Chamber? {
   if thread.berth.room is :chamber(chamber) { chamber } else { none }

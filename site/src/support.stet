@@ -13,7 +13,8 @@ const longest_limb: F32 = 4
 // the rectangle from there to `opposite`.
 pub type Support = twig(path: List<Vec2>) | corner(apex: Vec2, opposite: Vec2)
 
-// A straight piece of a support. `start` is how far along the support it begins.
+// A straight piece of a support, as it's drawn and as the worm plans by it. `start` is how far
+// along the support it begins. The rules go by its Rod, and a box's wall by its Card too.
 pub data Limb { from: Vec2, to: Vec2, radius: F32, start: F32 = 0, is_card: Bool = false }
 
 pub fn Support.limbs(self) -> List<Limb> {
@@ -83,7 +84,7 @@ pub fn Limb.rod(self) -> Rod {
   }
 }
 
-// It's none for a piece of twig.
+// A box's wall as the rules have it. It's none for a piece of twig.
 pub fn Limb.card(self) -> Card? {
   claim (result is not none) == @is_card
   claim if result is some(card) { card.from == @rod().from and card.to == @rod().to }
@@ -106,9 +107,4 @@ pub fn Limb.gap_to(self, place: Vec2) -> F32 { @axis().distance_to(place) - @rad
 pub fn Limb.side_facing(self, at: Vec2, viewer: Vec2) -> Vec2 {
   side = (@to - @from).normalize()?.perpendicular() else vec2(0, -1)
   if side.dot(viewer - at) < 0 { -side } else { side }
-}
-
-// A worm can climb over a twig, but not over the wall of a box.
-pub fn is_blocked(limbs: [Limb], from: Vec2, to: Vec2) -> Bool {
-  limbs.any(limb => limb.is_card and limb.axis().crossing(from, to) is not none)
 }

@@ -47,17 +47,8 @@ proof fn square_is_as_large(offset: Int, least: Int) {
   claim offset * offset >= least * least
 }
 
-// Whether a worm can crawl straight from `a` to `b`. If it was put on top of this wall it climbs
-// down on the nearer side, or on either side from the very middle.
-pub fn Card.lets_by(self, a: Point, b: Point) -> Bool {
-  claim if result { not @middle_line().is_crossed_by(a, b) }
-
-  is_on_top = beyond_faces(a.x, @from.x, @to.x) == 0 and beyond_faces(a.y, @from.y, @to.y) == 0
-  not @middle_line().is_crossed_by(a, b)
-    and (is_on_top or @faces().all(face => face.is_missed_by(a, b)))
-}
-
-fn Card.faces(self) -> List<Barrier> {
+// Its four sides, two of which are its ends.
+pub fn Card.faces(self) -> List<Barrier> {
   (left, right) = (min(@from.x, @to.x) - half_thickness, max(@from.x, @to.x) + half_thickness)
   (top, bottom) = (min(@from.y, @to.y) - half_thickness, max(@from.y, @to.y) + half_thickness)
   corners =

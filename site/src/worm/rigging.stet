@@ -4,7 +4,8 @@ import random { Rng }
 import shading { Vec3, direction, sin, vec3 }
 import ../rules/point { Point, is_within }
 import ../rules/thread { Hold, Thread }
-import ../support { Limb, is_blocked }
+import ../support { Limb }
+import ./boxes { Boxes }
 import ./chance { between, either_sign }
 import ./sheet { sheet_radius }
 import ./shell { Shell, full_girth }
@@ -21,14 +22,14 @@ pub data Line { path: List<Point>, hold: Hold }
 
 pub type Rigger { pub readonly site: Site, pub readonly anchors: List<Anchor> }
 
-pub fn Rigger.new(take site: Site, limbs: [Limb]) -> Rigger {
+pub fn Rigger.new(take site: Site, limbs: [Limb], boxes: Boxes) -> Rigger {
   center = site.center()
   range = if site is :oval(_) { easy_reach } else { sheet_radius }
   anchors = footings_near(limbs, center, range).filter_map(footing => {
     limb = limbs[footing.limb]
     side = Vec3.of(footing.at + limb.side_facing(footing.at, center) * (limb.radius * 0.55), 0)
     at = Point.from_mm(if site is :sheet(sheet) { sheet.settle(side) } else { side })
-    if is_blocked(limbs, center, at.mm().xy()) or not limb.rod().touches(at) { return none }
+    if not boxes.let_see(site.at(), at) or not limb.rod().touches(at) { return none }
     if site is :sheet(sheet) and not sheet.has_slack_at(at.mm().xy()) { return none }
     Anchor { at, hold: :support(footing.limb) }
   })

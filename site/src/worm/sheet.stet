@@ -1,11 +1,10 @@
 // The shape of a flat sheet, which is whatever its scaffold covers well enough.
 import shading { Vec2, Vec3, vec2 }
-import ../rules/card { Card, curl_radius }
-import ../rules/joint { seam_between }
+import ../rules/card { curl_radius }
 import ../rules/point { Point, micrometers_per_mm }
 import ../rules/thread { Thread }
-import ../segment { Segment }
-import ../support { Limb, card_radius }
+import ../support { card_radius }
+import ./boxes { Boxes }
 
 // A sheet and its scaffold stay this close to the worm.
 pub const sheet_radius: F32 = 30
@@ -29,34 +28,26 @@ data Fence { outward: Vec2, distance: F32 }
 pub type Sheet {
   pub readonly at: Point,
   pub readonly center: Vec2,
-  walls: List<Segment>,
+  boxes: Boxes,
   fences: List<Fence>,
 }
   claim identical(@center, @at.mm().xy())
 
-pub fn Sheet.new(at: Point, limbs: [Limb]) -> Sheet {
+pub fn Sheet.new(at: Point, take boxes: Boxes) -> Sheet {
   center = at.mm().xy()
-  sorted = limbs.filter(limb => limb.is_card).sorted_by(wall => wall.gap_to(center))
-  (walls, cards) = (sorted.map(Limb.axis), sorted.filter_map(Limb.card))
   var fences = List<Fence>()
-  for wall in walls + seams_of(cards).sorted_by(seam => seam.distance_to(center)) {
-    // A wall that's all behind a nearer one's fence needs none of its own.
-    ends = [wall.from - center, wall.to - center]
+  for line in boxes.lines_around(center) {
+    // A line that's all behind a nearer one's fence needs none of its own.
+    ends = [line.from - center, line.to - center]
     if fences.any(fence => ends.all(end => end.dot(fence.outward) > fence.distance)) { continue }
-    way = wall.nearest(center) - center
+    way = line.nearest(center) - center
     fences.push(Fence {
       outward: way.normalize_or_zero(),
       distance: way.length() - card_radius * 0.5,
     })
   }
 
-  Sheet { at, center, walls, fences }
-}
-
-fn seams_of(cards: [Card]) -> List<Segment> {
-  cards
-    .flat_map(card => cards.filter_map(other => seam_between(card, other)))
-    .map(seam => Segment { from: seam.from.mm().xy(), to: seam.to.mm().xy() })
+  Sheet { at, center, boxes, fences }
 }
 
 // The place in the sheet that's in line with another. A loop is flattened where it meets a fence.
@@ -118,7 +109,7 @@ fn Sheet.room_before(self, fence: Fence, place: Vec2) -> F32 {
 // How far it is to a wall, from the part of a fence that's nearest to a place.
 fn Sheet.open_air(self, fence: Fence, place: Vec2) -> F32 {
   on_fence = place + fence.outward * @room_before(fence, place)
-  max(@walls.map(wall => wall.distance_to(on_fence) - card_radius).min() else 0, 0)
+  max(@boxes.gap_to(on_fence) else 0, 0)
 }
 
 // Past the end of a wall, the sheet's edge leaves the fence at an angle, and then curves away. It

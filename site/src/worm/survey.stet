@@ -8,7 +8,8 @@ import ../rules/joint { joints_let_by }
 import ../rules/point { Coordinate, Point, is_within, micrometers_per_mm }
 import ../rules/room { Chamber }
 import ../rules/thread { reach }
-import ../support { Limb, is_blocked }
+import ../support { Limb }
+import ./boxes { Boxes }
 import ./sheet { Sheet, sheet_radius }
 import ./shell {
   Shell, chamber_radius, full_girth, least_girth, sector_direction, sector_of, sectors,
@@ -96,25 +97,24 @@ pub fn survey(limbs: [Limb], put: Vec2) -> Site? {
   origin = Point.from_mm(Vec3.of(put, 0))
   closest = try limbs.min_by(limb => limb.gap_to(put))
   if closest.gap_to(put) > reach_mm { return none }
-  cards = limbs.filter_map(Limb.card)
-  if best_shell(limbs, cards, origin) is some(shell) and has_room(cards, shell.chamber.center) {
+  boxes = Boxes.among(limbs)
+  if best_shell(limbs, boxes, origin) is some(shell) and boxes.leave_room_at(shell.chamber.center) {
     return :oval(shell)
   }
 
   // It stops beside the support, on the side that it came from, or as near to that as there's room.
   on_axis = closest.nearest(put)
   beside = on_axis + closest.side_facing(on_axis, put) * (closest.radius + body_radius)
-  spots = spots_to_crawl_to(origin, Point.from_mm(Vec3.of(beside, 0)), cards)
+  spots = spots_to_crawl_to(origin, Point.from_mm(Vec3.of(beside, 0)), boxes.cards)
     .sorted_by(spot => (spot.mm().xy() - beside).length())
   found = try spots.first_where(
     spot => is_within(origin, spot, reach)
-      and has_room(cards, spot)
-      and cards.all(card => card.lets_by(origin, spot))
-      and joints_let_by(cards, origin, spot)
+      and boxes.leave_room_at(spot)
+      and boxes.let_crawl(origin, spot)
       and limbs.any(limb => limb.gap_to(spot.mm().xy()) < farthest_hold)
   )
 
-  :sheet(Sheet.new(found, limbs))
+  :sheet(Sheet.new(found, boxes))
 }
 
 // It shuffles at most 15 mm for an oval, and crawls at most 42 mm to spin a sheet.
@@ -124,9 +124,6 @@ pub spec fn is_near_enough(site: Site, put: Point) -> Bool {
     :sheet(sheet) => is_within(put, sheet.at, 42_000)
   }
 }
-
-// It can lie across a twig, so only boxes count.
-fn has_room(cards: [Card], spot: Point) -> Bool { cards.all(card => card.leaves_room_at(spot)) }
 
 // A grid through `goal`, over all that's in reach of `origin`. It also has the lines where each
 // wall leaves just enough room, since a box may have none to spare.
@@ -160,19 +157,19 @@ pub fn Prospect.at(limbs: [Limb], put: Vec2) -> Prospect {
 
 data Fit { chamber: Chamber, clearances: List<F32>, score: F32 }
 
-fn best_shell(limbs: [Limb], cards: [Card], origin: Point) -> Shell? {
+fn best_shell(limbs: [Limb], boxes: Boxes, origin: Point) -> Shell? {
   claim if result is some(shell) { is_within(origin, shell.chamber.center, 15_000) }
-  claim if result is some(shell) { joints_let_by(cards, origin, shell.chamber.center) }
+  claim if result is some(shell) { joints_let_by(boxes.cards, origin, shell.chamber.center) }
 
   put = origin.mm().xy()
   footings = footings_near(limbs, put, easy_reach + shuffle_mm)
   var fits = List<Fit>()
   for spot in spots_around(origin) {
     invariant every fit in fits { is_within(origin, fit.chamber.center, 15_000) }
-    invariant every fit in fits { joints_let_by(cards, origin, fit.chamber.center) }
+    invariant every fit in fits { joints_let_by(boxes.cards, origin, fit.chamber.center) }
 
+    if not boxes.let_reach(origin, spot) { continue }
     center = spot.mm().xy()
-    if is_blocked(limbs, put, center) or not joints_let_by(cards, origin, spot) { continue }
     clearances = clearances_around(center, footings)
     opening = widest_gap(clearances)
     if opening > widest_opening { continue }

@@ -8,6 +8,7 @@ import ../rules/point { Point }
 import ../rules/room { Room }
 import ../rules/thread { Berth, Thread }
 import ../support { Limb }
+import ./boxes { Boxes }
 import ./rigging { Line, Rigger }
 import ./spinning { Spinner }
 import ./survey { Site, is_near_enough, survey }
@@ -68,16 +69,11 @@ pub fn Worm.settle(limbs: [Limb], put: Vec2, seed: Int) -> Worm? {
 
   site = try survey(limbs, put)
   room: Room = if site is :oval(shell) { :chamber(shell.chamber) } else { :in_front }
-  berth = Berth {
-    at: site.at(),
-    room,
-    rods: limbs.map(Limb.rod),
-    cards: limbs.filter_map(Limb.card),
-  }
-
-  rigger = Rigger.new(site, limbs)
+  boxes = Boxes.among(limbs)
+  berth = Berth { at: site.at(), room, rods: limbs.map(Limb.rod), cards: boxes.cards }
+  rigger = Rigger.new(site, limbs, boxes)
   first = try rigger.anchors
-    .filter(anchor => joints_let_by(berth.cards, berth.at, anchor.at))
+    .filter(anchor => boxes.let_reach(berth.at, anchor.at))
     .min_by(anchor => (anchor.at.mm().xy() - put).length())
   :support(rod) = first.hold else return none
   Worm { site, thread: try Thread.start(berth, rod, first.at), rigger, rng: random.new(seed) }

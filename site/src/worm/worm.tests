@@ -2,7 +2,7 @@ import shading { vec2 }
 import ../report { Report, meters, reeling_sentence }
 import ../rules/card { Card }
 import ../rules/thread { supply }
-import ../ruler { crosses_a_box }
+import ../ruler { crosses_a_box, fingerprint }
 import ../scene { Example, Scene }
 import ../support { Support, limbs_of }
 import ../trials {
@@ -134,16 +134,6 @@ test "a worm that can get nowhere gives up after 301 tries in a row, and then tr
   expect worm.is_done and worm.moves == moves
 }
 
-// A number that changes if any bend of the first 12 m does.
-fn fingerprint(scene: Scene) -> Int {
-  var print = 0
-  for bend in spun_to(scene, 12_000_000).worm.thread.bends {
-    print = (print * 31 + bend.at.x + bend.at.y * 3 + bend.at.z * 7).floor_mod(1_000_003)
-  }
-
-  print
-}
-
 fn without_boxes(scene: Scene) -> Scene {
   Scene { ..scene, supports: scene.supports.filter(support => support is :twig(_)) }
 }
@@ -153,11 +143,11 @@ test "ovals, and sheets with no box, have the threads that they've always had" {
   set_time_limit(4m)
   scenes = first_trials(24).map(trial => trial.scene())
   ovals = scenes.filter(scene => World.of(scene)?.worm.site is some(:oval(_)))
-  expect ovals.map(fingerprint)
+  expect ovals.map(scene => fingerprint(spun_to(scene, 12_000_000).worm.thread))
     == [583664, 938530, 889382, 877038, 69849, 605547, 842, 448074, 422508, 44433]
 
   sheets = scenes.map(without_boxes).filter(scene => World.of(scene)?.worm.site is some(:sheet(_)))
-  expect sheets.map(fingerprint)
+  expect sheets.map(scene => fingerprint(spun_to(scene, 12_000_000).worm.thread))
     == [639684, 275937, 427118, 65239, 865300, 388926, 46301, 680397, 879251, 547744, 95768]
 }
 
