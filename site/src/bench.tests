@@ -10,10 +10,5 @@ test "even the outermost loops of a cocoon are in the rectangle that's brought i
   set_time_limit(6m)
   worm = trial.spun(7) else return
   if worm.site is :sheet(_) { return }
-
-  // The first eight starts on the scaffold.
-  first = worm.spinner?.first_bend else return
-  for bend in worm.thread.bends[first + 1..] {
-    expect is_on_bench(bend.at.mm().xy() - worm.site.center())
-  }
+  for bend in worm.wall_bends() { expect is_on_bench(bend.at.mm().xy() - worm.site.center()) }
 }

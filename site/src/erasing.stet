@@ -58,10 +58,7 @@ pub fn without(scene: Scene, erased: Size) -> Scene {
 // Whether any of the first `laid` of a worm's thread is fastened to one of the supports that it was
 // put among. Only the scaffold is tied to supports, so no more than that has to be spun.
 pub fn is_fastened(take worm: Worm, supports: [Support], support: Size, laid: Silk) -> Bool {
-  while worm.spinner is none and not worm.is_done and worm.thread.end().spent <= laid {
-    worm.work_until(worm.thread.end().spent + 1)
-  }
-
+  worm.work_on_scaffold(most: laid)
   (first, end) = (limbs_of(supports[..support]).size, limbs_of(supports[..support + 1]).size)
   worm.thread.bends.any(
     bend => bend.spent <= laid and bend.hold is :support(rod) and first <= rod < end

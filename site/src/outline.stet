@@ -40,7 +40,7 @@ pub fn Outline.foreseen(scene: Scene) -> Outline? {
   }
 
   // A sheet's shape is set by its scaffold, so that much has to be spun.
-  while worm.spinner is none and not worm.is_done { worm.work_until(worm.thread.end().spent + 1) }
+  worm.work_on_scaffold()
   patches = worm.spinner?.course.wall.patches.map(patch => patch.at) else []
   loops = (patches + [worm.thread.end().at])
     .flat_map(middle => ring(middle.mm().xy(), loop_stray))
@@ -50,11 +50,7 @@ pub fn Outline.foreseen(scene: Scene) -> Outline? {
 
 // The outline of what a worm has really spun.
 pub fn Outline.of(worm: Worm) -> Outline {
-  wall = worm.spinner.map(spinner => spinner.first_bend + 1) else worm.thread.bends.size
-  around(
-    worm.site.center(),
-    worm.thread.bends[wall..].map(bend => bend.at.mm()) + swing_on(worm.site),
-  )
+  around(worm.site.center(), worm.wall_bends().map(bend => bend.at.mm()) + swing_on(worm.site))
 }
 
 // Where the worm's body goes. In an oval, that's inside the silk.

@@ -1,5 +1,5 @@
 import ./ruler { is_in_view }
-import ./trials { Side, Trial, controls_in, first_trials, scrub_to }
+import ./trials { Side, Trial, controls_in, first_trials, scrub_to, wall_of }
 
 // The silk after the scaffold and the pupa, or else the worm that can't begin.
 fn parts_of(scene: Scene, meters: Int) -> List<Area> {
@@ -8,10 +8,9 @@ fn parts_of(scene: Scene, meters: Int) -> List<Area> {
   )
 
   scrub_to(edit world, meters * 1_000_000)
-  first = world.worm.spinner?.first_bend else panic("it has a wall")
   var pupa = copy world.body
   pupa.pupate(world.worm.site, 6)
-  world.worm.thread.bends[first + 1..].map(bend => square(bend.at.mm(), 0)) + parts_of_body(pupa)
+  wall_of(world.worm).map(bend => square(bend.at.mm(), 0)) + parts_of_body(pupa)
 }
 
 fn parts_of_body(body: Body) -> List<Area> {
@@ -48,9 +47,8 @@ test "a foreseen outline has all of the finished work in it, with no more than i
     expect 0 < foreseen.reaches[side] - spun.reaches[side] < foreseen.slack
   }
 
-  wall = worm.thread.bends[(worm.spinner?.first_bend else panic("it has a wall")) + 1..]
   Area { first, last } = spun.bounds()
-  expect wall
+  expect wall_of(worm)
     .map(bend => bend.at.mm())
     .all(at => first.x < at.x < last.x and first.y < at.y < last.y)
 }

@@ -35,12 +35,11 @@ pub fn Report.of(world: World) -> Report {
   claim (result.stage == :stuck) == (world.is_finished() and world.worm.has_given_up())
 
   stage = stage_of(world)
-  some(spinner) = world.worm.spinner else return Report { stage, spent: world.shown }
   if not world.is_spinning() { return Report { stage, spent: world.shown } }
   Report {
     stage,
     spent: world.shown,
-    eights: (world.worm.thread.bend_at(world.shown) - spinner.first_bend) / bends_per_eight,
+    eights: (world.worm.thread.bend_at(world.shown) - world.worm.scaffold_end) / bends_per_eight,
     evenness: world.last_turn().map(turn => evenness(turn.thicknesses)) else 0,
   }
 }

@@ -1,6 +1,6 @@
 import ./rules/thread { supply }
 import ./scene { Example }
-import ./trials { spun_to }
+import ./trials { spun_to, wall_of }
 import ./world { world_with }
 import ./worm/worm { caged_worm, tired_worm }
 
@@ -34,10 +34,9 @@ test "a worm that gives up on its wall is stuck only at the end of its thread, a
 
 test "the eights are counted by their fastenings, and a sheet is finished when its silk is spent" {
   world = spun_to(Example.tight_gap.scene(), supply)
-  first = world.worm.spinner?.first_bend else panic("it has a wall")
   report = Report.of(world)
   expect report.stage == :finished_sheet
-  expect report.eights == world.worm.thread.bends[first + 1..].count(bend => bend.hold != :loose)
+  expect report.eights == wall_of(world.worm).count(bend => bend.hold != :loose)
 }
 
 expect evenness([30, 60, 90]) == 50 and evenness([0, 0]) == 0 and evenness([]) == 0

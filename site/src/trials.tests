@@ -3,7 +3,7 @@ import math { tau }
 import random { Rng }
 import shading { Vec2, direction, vec2 }
 import ./framing { Area, Controls }
-import ./rules/thread { Silk }
+import ./rules/thread { Bend, Silk }
 import ./scene { Example, Scene }
 import ./support { Support, limbs_of }
 import ./world { World }
@@ -39,6 +39,12 @@ pub fn reeled_to(scene: Scene, off: Silk) -> World {
   })
 
   world
+}
+
+// The bends of a worm's figure eights, of which there have to be some.
+pub fn wall_of(worm: Worm) -> [Bend] {
+  expect worm.spinner is not none
+  worm.wall_bends()
 }
 
 pub type Spot = Int where -45 <= it <= 45

@@ -33,7 +33,7 @@ pub type World {
   claim every method { @worm.thread.continues(old @worm.thread) }
   // What's reeled is the worm's own thread, once that's finished.
   claim if @reeling is some(reeling) {
-    @is_finished() and reeling.is_of(@worm.thread, first_eight(@worm)) and @off <= reeling.end
+    @is_finished() and reeling.is_of(@worm.thread, @worm.scaffold_end) and @off <= reeling.end
   } else {
     @off == 0
   }
@@ -83,7 +83,7 @@ pub fn World.reel(edit self, off: Silk) {
   if @reeling is none {
     // A cocoon isn't reeled until its worm is a pupa.
     @rest(pupating_seconds)
-    @reeling = Reeling.of(@worm.thread, first_eight(@worm))
+    @reeling = Reeling.of(@worm.thread, @worm.scaffold_end)
   }
 
   if @reeling is some(reeling) { @off = min(off, reeling.end) }
@@ -124,9 +124,6 @@ pub spec fn World.is_level_with(self, other: World) -> Bool {
 }
 
 fn World.has_spent_all(self) -> Bool { @is_finished() and not @worm.has_given_up() }
-
-// The thread of a worm that gave up before its wall is all scaffold.
-fn first_eight(worm: Worm) -> Size { worm.spinner?.first_bend else worm.thread.bends.size - 1 }
 
 // It's none unless the cocoon is being reeled.
 pub fn World.tally(self) -> Tally? {
@@ -179,7 +176,7 @@ fn World.place_at(self, mark: Mark) -> Vec3 {
 
 // Whether the scaffold is finished, at the moment that's shown.
 pub fn World.is_spinning(self) -> Bool {
-  @worm.spinner is some(spinner) and @shown >= @worm.thread.bends[spinner.first_bend].spent
+  @worm.spinner is not none and @shown >= @worm.thread.bends[@worm.scaffold_end].spent
 }
 
 // The worm's latest choice of a patch, at the moment that's shown.

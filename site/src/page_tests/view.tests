@@ -3,7 +3,7 @@ import shading { direction, vec2 }
 import test_tabs { BoundingBox, BrowserTab, css, wait }
 import ../scene { Example, Scene }
 import ../support { Support }
-import ../trials { Bystander, spun_to }
+import ../trials { Bystander, spun_to, wall_of }
 import ./colors { is_brown, is_cloth, is_ivory }
 import ./says
 import ./sighting { Sighting, click, color_at_mm, colors_around, drag, point_at_mm }
@@ -72,8 +72,7 @@ test "a worm that's far from the middle of the table can be found again, and loo
 fn shows_work_of(seen: Sighting, scene: Scene) -> Bool {
   var world = spun_to(scene, 600_000_000)
   world.rest(6)
-  first = world.worm.spinner?.first_bend else panic("it has a wall")
-  silk = world.worm.thread.bends[first + 1..].map(bend => bend.at.mm().xy())
+  silk = wall_of(world.worm).map(bend => bend.at.mm().xy())
   silk.all(place => seen.shows(place, place)) and world.body.joints.size.all_below(k => {
     (joint, radius) = (world.body.joints[k].xy(), world.body.radius(k))
     seen.shows(joint - radius, joint + radius)

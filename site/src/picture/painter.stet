@@ -105,9 +105,7 @@ fn Painter.prepare(edit self, sight: Sight, world: World?) {
   if @props.supports != sight.supports { @props = Props.new(sight.supports) }
   highlighted: List<Support> = if sight.highlighted is some(support) { [support] } else { [] }
   if @highlighted.supports != highlighted { @highlighted = Props.new(highlighted) }
-  if world is some(shown) {
-    @strands.wind(shown.worm.thread, shown.worm.spinner?.first_bend else Int.max_value())
-  }
+  if world is some(shown) { @strands.wind(shown.worm.thread, shown.worm.scaffold_end) }
 }
 
 inline fn small_picture(edit frame: Frame, shot: Shot, draw: fn(edit RenderPass)) -> Texture {

@@ -23,15 +23,15 @@ pub type Strands { reels: List<gpu.Buffer<Bead>> = [], wound: Size = 0 }
 
 pub fn Strands.new() -> Strands { Strands {} }
 
-// Sends up whatever has been added to the thread. Its wall begins at `first_eight`.
-pub fn Strands.wind(edit self, thread: Thread, first_eight: Int) {
+// Sends up whatever has been added to the thread. Its scaffold ends at bend number `scaffold_end`.
+pub fn Strands.wind(edit self, thread: Thread, scaffold_end: Int) {
   count = thread.bends.size
   if count == @wound { return }
   @reels.truncate(max(@wound - 2, 0) / reel_size)
   for start in @reels.size * reel_size..count by reel_size {
     beads = List.filled_by(min(count - start, reel_size) + 3, k => {
       bend = (start + k - 1).clamp(0, count - 1)
-      Bead { at: thread.bends[bend].at.mm(), gauge: gauge_at(bend, first_eight) }
+      Bead { at: thread.bends[bend].at.mm(), gauge: gauge_at(bend, scaffold_end) }
     })
 
     @reels.push(gpu.Buffer.of(beads))
@@ -42,9 +42,9 @@ pub fn Strands.wind(edit self, thread: Thread, first_eight: Int) {
 
 // The thread grows finer as the worm empties, though a loop here and there is stouter than the
 // rest.
-fn gauge_at(bend: Int, first_eight: Int) -> F32 {
-  if bend <= first_eight { return 0.01 + random(bend / 24).powi(2) * 0.018 }
-  eight = (bend - first_eight) / bends_per_eight
+fn gauge_at(bend: Int, scaffold_end: Int) -> F32 {
+  if bend <= scaffold_end { return 0.01 + random(bend / 24).powi(2) * 0.018 }
+  eight = (bend - scaffold_end) / bends_per_eight
   (0.003 + 0.008 / (1 + F32(eight) / 500)) * (0.8 + random(eight).powi(16) * 7)
 }
 

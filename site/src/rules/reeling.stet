@@ -35,13 +35,13 @@ spec fn is_fit(length: Length, scaffold: Silk, breaks: [Bend], end: Silk) -> Boo
     and every bend in breaks { not (length.from < bend.spent < length.to) }
 }
 
-// The first figure eight starts from bend number `first_eight`.
-pub fn Reeling.of(thread: Thread, first_eight: Size) -> Reeling {
-  claim result.is_of(thread, first_eight)
+// The scaffold runs as far as bend number `scaffold_end`.
+pub fn Reeling.of(thread: Thread, scaffold_end: Size) -> Reeling {
+  claim result.is_of(thread, scaffold_end)
 
-  (scaffold, spent) = (thread.bends[first_eight].spent, thread.end().spent)
+  (scaffold, spent) = (thread.bends[scaffold_end].spent, thread.end().spent)
   end = min(spent, reelable)
-  pressed = pressed_among(thread.bends[first_eight + 1..], thread.berth)
+  pressed = pressed_among(thread.bends[scaffold_end + 1..], thread.berth)
 
   // The breaks are in order, since the bends are.
   prove every j in 0..thread.bends.size {
@@ -52,12 +52,12 @@ pub fn Reeling.of(thread: Thread, first_eight: Size) -> Reeling {
 }
 
 // Whether it's this thread that comes off, with a break at each pressed bend after its scaffold.
-pub spec fn Reeling.is_of(self, thread: Thread, first_eight: Size) -> Bool {
-  first_eight < thread.bends.size
-    and @scaffold == thread.bends[first_eight].spent
+pub spec fn Reeling.is_of(self, thread: Thread, scaffold_end: Size) -> Bool {
+  scaffold_end < thread.bends.size
+    and @scaffold == thread.bends[scaffold_end].spent
     and @spent == thread.end().spent
     and @pressed
-      == thread.bends[first_eight + 1..].filter(bend => is_pressed(bend.at, thread.berth))
+      == thread.bends[scaffold_end + 1..].filter(bend => is_pressed(bend.at, thread.berth))
 }
 
 fn fit_lengths(scaffold: Silk, breaks: [Bend], end: Silk) -> List<Length> {
@@ -162,20 +162,20 @@ pub fn Reeling.is_reeled_at(self, place: Int) -> Bool {
 pub proof fn reeled_silk_is_sound(
   reeling: Reeling,
   thread: Thread,
-  first_eight: Size,
+  scaffold_end: Size,
   length: Length,
   k: Size,
 ) {
-  require reeling.is_of(thread, first_eight)
+  require reeling.is_of(thread, scaffold_end)
     and reeling.lengths.has(length)
     and k < thread.bends.size
   claim length.to - length.from >= 10_000_000 and length.to <= thread.end().spent
   claim if length.from < thread.bends[k].spent < length.to {
-    k > first_eight and not is_pressed(thread.bends[k].at, thread.berth)
+    k > scaffold_end and not is_pressed(thread.bends[k].at, thread.berth)
   }
 
-  if k <= first_eight {
-    spent_in_order(thread, k, first_eight)
+  if k <= scaffold_end {
+    spent_in_order(thread, k, scaffold_end)
   } else if is_pressed(thread.bends[k].at, thread.berth) {
     prove reeling.pressed.has(thread.bends[k])
   }

@@ -2,7 +2,6 @@ import ../ruler { clearance }
 import ../scene { Example }
 import ../support { limbs_of }
 import ../trials { Trial, reeled_to, roomy_box }
-import ../worm/worm { Worm }
 import ./point { Point }
 
 const meter = 1_000_000
@@ -69,10 +68,6 @@ test "a length counts as reeled or as waste from its first millimeter" {
   }
 }
 
-fn reeling_of(worm: Worm) -> Reeling {
-  Reeling.of(worm.thread, worm.spinner?.first_bend else panic("it has begun its wall"))
-}
-
 fn in_decimeters(silk: Silk) -> Int { (silk + 50_000) / 100_000 }
 
 test "the fork reels in three lengths" {
@@ -100,10 +95,9 @@ test "the narrow cell presses along both of its long walls, and nowhere else" {
 test "in any scene, the bends that are pressed are those that a ruler finds" (trial: Trial) {
   set_time_limit(6m)
   worm = trial.spun(7) else return
-  first = worm.spinner?.first_bend else return
-  (limbs, pressed) =
-    (limbs_of(trial.scene().supports), Set.of(reeling_of(worm).pressed.map(bend => bend.at)))
-  for bend in worm.thread.bends[first + 1..] {
+  limbs = limbs_of(trial.scene().supports)
+  pressed = Set.of(Reeling.of(worm.thread, worm.scaffold_end).pressed.map(bend => bend.at))
+  for bend in worm.wall_bends() {
     nearest = limbs.map(limb => clearance(limb, bend.at.mm())).min() else panic("it has a support")
 
     // The supports' places are rounded to micrometers, and the ruler's aren't.

@@ -23,7 +23,6 @@ data Row { sway: Vec3 = Vec3.zero(), eights_left: Int = 0 }
 // `middle` is where the last eight was centered.
 pub type Spinner {
   pub readonly course: Course,
-  pub readonly first_bend: Size,
   pub readonly site: Site,
   footholds: Footholds = Footholds.new(),
   middle: Vec3,
@@ -32,26 +31,20 @@ pub type Spinner {
 
 pub fn Spinner.new(take site: Site, scaffold: Thread) -> Spinner {
   claim result.course.is_true_to(scaffold.bends) and identical(result.site, site)
-  claim result.first_bend == scaffold.bends.size - 1
 
   patches = match site {
     :oval(shell) => shell.patches()
     :sheet(sheet) => sheet.patches(scaffold)
   }
 
-  Spinner {
-    course: Course.new(patches.map(Point.from_mm)),
-    first_bend: scaffold.bends.size - 1,
-    site,
-    middle: scaffold.end().at.mm(),
-  }
+  Spinner { course: Course.new(patches.map(Point.from_mm)), site, middle: scaffold.end().at.mm() }
 }
 
 // The next eight to try.
 pub fn Spinner.propose(edit self, thread: Thread, edit rng: Rng) -> Line {
   proved require @course.is_true_to(thread.bends)
   claim @course.is_true_to(thread.bends) and identical(@site, old @site)
-  claim @first_bend == old @first_bend and result.hold is :silk(_)
+  claim result.hold is :silk(_)
 
   @course.feel(thread)
   @footholds.catch_up(thread)

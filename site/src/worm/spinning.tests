@@ -62,7 +62,7 @@ test "a worm spends all its silk, on a flat sheet or on a closed and even oval a
   }
 
   chamber = chamber_of(worm.thread) else panic("an oval has a chamber")
-  wall = worm.thread.bends[worm.spinner?.first_bend else panic("it has a wall")..]
+  wall = worm.thread.bends[worm.scaffold_end..]
   expect wall.all(bend => 1 <= in_ball(chamber, bend.at.mm()).length() < 1.6)
   expect bends_by_direction(chamber, wall).all(count => count > 80)
 
@@ -75,9 +75,8 @@ test "a worm spends all its silk, on a flat sheet or on a closed and even oval a
 // never got there and so never turned again.
 fn expect_short_rows(worm: Worm) {
   some(spinner) = worm.spinner else panic("it has begun the wall")
-  ends = [spinner.first_bend]
-    + spinner.course.turns.map(turn => turn.bend)
-    + [worm.thread.bends.size - 1]
+  ends =
+    [worm.scaffold_end] + spinner.course.turns.map(turn => turn.bend) + [worm.thread.bends.size - 1]
   for k in 1..ends.size { expect ends[k] - ends[k - 1] <= 40 * bends_per_eight }
 }
 
@@ -119,7 +118,7 @@ test "at each turn the worm picks the thinnest patch near its head, and then goe
 // next, and an oval's are seen from the middle of its chamber.
 fn percent_eights(worm: Worm) -> Int {
   bends = worm.thread.bends
-  var start = worm.spinner?.first_bend else panic("it has begun the wall"), loops = 0, eights = 0
+  var start = worm.scaffold_end, loops = 0, eights = 0
   for end in start + 1..bends.size - 1 {
     if bends[end].hold == :loose { continue }
     places = bends[start..end + 2].map(bend => bend.at.mm())
@@ -156,6 +155,7 @@ test "a worm that's out of reach of all its patches heads back to the middle" {
     else panic("it's wide")
   expect thread.lay([thread.bends[far].at], :silk(far))
 
+  start = thread.bends.size - 1
   var spinner = Spinner {
     ..Spinner.new(worm.site, thread),
     course: Course.new([Point.from_mm(middle)]),
@@ -167,6 +167,6 @@ test "a worm that's out of reach of all its patches heads back to the middle" {
     expect thread.lay(eight.path, eight.hold)
   }
 
-  expect spinner.course.turns[0].bend > spinner.first_bend
+  expect spinner.course.turns[0].bend > start
   expect (thread.end().at.mm() - middle).length() < 6
 }

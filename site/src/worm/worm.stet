@@ -6,7 +6,7 @@ import ../rules/course { stays_true }
 import ../rules/joint { joints_let_by }
 import ../rules/point { Point }
 import ../rules/room { Room }
-import ../rules/thread { Berth, Thread }
+import ../rules/thread { Bend, Berth, Silk, Thread, supply }
 import ../support { Limb }
 import ./boxes { Boxes }
 import ./rigging { Line, Rigger }
@@ -23,9 +23,11 @@ const shortest_eight = 25_000
 const patience = 300
 const shortest_move = 1000
 
+// The scaffold runs as far as bend number `scaffold_end`, where the first figure eight starts.
 pub type Worm {
   pub readonly site: Site,
   pub readonly thread: Thread,
+  pub readonly scaffold_end: Size = 0,
   pub readonly is_done: Bool = false,
   pub readonly spinner: Spinner? = none,
   pub readonly moves: Size = 0,
@@ -51,16 +53,16 @@ pub type Worm {
   claim @is_done == (@setbacks > patience or @thread.left < 25_000)
   // It steers by the thread that it has really laid, with none of it left out.
   claim if @spinner is some(spinner) { spinner.course.is_true_to(@thread.bends) }
+  // All of its thread is scaffold until it has begun its wall.
+  claim @scaffold_end < @thread.bends.size
+  claim if @spinner is none { @scaffold_end == @thread.bends.size - 1 }
   // Only its scaffold is tied to supports.
-  claim if @spinner is some(spinner) {
-    spinner.first_bend < @thread.bends.size
-      and every k in spinner.first_bend + 1..@thread.bends.size {
-        @thread.bends[k].hold is not :support(_)
-      }
+  claim every k in @scaffold_end + 1..@thread.bends.size {
+    @thread.bends[k].hold is not :support(_)
   }
   // Once it has begun its wall, it never goes back to the scaffold.
   claim every method {
-    if old @spinner is some(earlier) { @spinner?.first_bend == earlier.first_bend }
+    if old @spinner is not none { @spinner is not none and @scaffold_end == old @scaffold_end }
   }
 
 // Puts a worm down, and has it make its first fastening. It's none if there's nothing to reach.
@@ -103,9 +105,22 @@ pub fn Worm.work_until(edit self, spent: Int) {
   }
 }
 
+// Works on until the scaffold is finished, or more than `most` of it has been laid.
+pub fn Worm.work_on_scaffold(edit self, most: Silk = supply) {
+  while @spinner is none and not @is_done and @thread.end().spent <= most {
+    @work_until(@thread.end().spent + 1)
+  }
+}
+
+// The bends of its figure eights.
+pub fn Worm.wall_bends(self) -> [Bend] { @thread.bends[@scaffold_end + 1..] }
+
 // Makes one move, which is a line of the scaffold or a figure eight. It may come to nothing.
 fn Worm.work(edit self) {
   claim @moves == old @moves + 1
+
+  // No figure eight is counted as scaffold.
+  claim if @spinner is not none { @scaffold_end == old @scaffold_end }
 
   // Each move uses up some silk or some patience, which is why the work comes to an end.
   claim @thread.left < old @thread.left
@@ -124,6 +139,7 @@ fn Worm.work(edit self) {
   had = @thread.left
   spec before = @thread.bends
   if proposal is some(line) { _ = @thread.lay(line.path, line.hold) }
+  if @spinner is none { @scaffold_end = @thread.bends.size - 1 }
   prove if @spinner is some(spinner) { spinner.course.is_true_to(@thread.bends) } by {
     if @spinner is some(spinner) { stays_true(spinner.course, before, @thread.bends) }
   }
