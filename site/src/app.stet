@@ -16,8 +16,10 @@ import ./controls/transport { Figures, Transport }
 import ./controls/views { Views }
 import ./framing { Area, Controls }
 import ./handover { Handover, Work }
+import ./looks
 import ./picture/painter { Painter, Sight }
 import ./player
+import ./spindle
 import ./studio
 import ./viewer
 import ./world { World }
@@ -77,8 +79,8 @@ task play {
 
     world = work.world
     viewer.glide(world.map(shown => shown.focus().xy()), F32(seconds))
-    viewer.fade(F32(seconds))
-    viewer.turn_reel(F32(seconds))
+    looks.fade(F32(seconds))
+    spindle.turn(F32(seconds))
     graphics.resize_to_display(canvas, most_pixels)
     painter.draw(canvas, sight_of(world, F32(now / 1000)), world)
   }
@@ -105,12 +107,12 @@ fn sight_of(world: World?, time: F32) -> Sight {
   stranded = if world is none { studio.scene.worm } else { none }
   Sight {
     lens: viewer.lens,
-    tint: tint_of(viewer.breed),
-    opened: viewer.opened,
-    mapped: viewer.mapped,
-    faded: viewer.faded,
+    tint: tint_of(looks.breed),
+    opened: looks.opened,
+    mapped: looks.mapped,
+    faded: looks.faded,
     trail: player.playhead.trail(),
-    turned: viewer.turned,
+    turned: spindle.turned,
     lingering: player.playhead.lingering(),
     supports: studio.supports,
     highlighted: pointing.target.map(support => studio.scene.supports[support]),

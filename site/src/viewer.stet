@@ -1,8 +1,6 @@
-// The state of looking: where the lens is, and how the silk is shown.
-import math { tau }
+// Where the lens is, and where it's heading.
 import shading { Vec2, vec2 }
-import ./bench { bench_at, peg_radius }
-import ./breed { Breed }
+import ./bench { bench_at }
 import ./framing { Controls }
 import ./lens { Lens }
 import ./outline { Outline }
@@ -16,29 +14,10 @@ import ./world { World }
 // It's parked where home was once work on the scene begins, so a click doesn't move the table.
 type Aim = held | home | parked(Lens) | head
 
-pub table Showing | label: Str | tip: Str {
-  silk            | "Silk"     | "See the cocoon as it is"
-  inside          | "Inside"   | "Look through the near half of the wall"
-  wall            | "Wall"     | "See how thick the worm finds each patch"
-}
-
 const close_up_span: F32 = 32
 
 pub var lens = Lens {}
 var aim = Aim.home
-pub var showing = Showing.silk
-pub var breed = Breed.golden
-
-// How far the near wall has faded out, and the map of the wall has faded in, from 0 to 1.
-pub var opened: F32 = 0
-pub var mapped: F32 = 0
-
-// How far the supports have faded back for reeling.
-pub var faded: F32 = 0
-
-// How far the reel has turned, in radians, and how much silk it had at the last frame.
-pub var turned: F32 = 0
-var wound = 0
 
 // Where the controls were at the last frame, and all the room that they've taken since home was
 // last asked for.
@@ -92,9 +71,6 @@ pub fn toggle_close_up() {
   if @aim == :head { go_home() } else { @aim = :head }
 }
 
-pub fn show(chosen: Showing) { @showing = chosen }
-pub fn choose_breed(chosen: Breed) { @breed = chosen }
-
 pub fn go_home() {
   @aim = :home
   @taken = none
@@ -141,19 +117,6 @@ pub fn zoom(magnify: F32, around: Vec2) {
   window = vec2(@lens.span, @lens.span)
   point = around - @lens.center + window / 2
   drag(point, point, magnify, window)
-}
-
-pub fn fade(seconds: F32) {
-  @opened = (@opened + seconds * (if @showing == :inside { 3 } else { -3 })).clamp(0, 1)
-  @mapped = (@mapped + seconds * (if @showing == :wall { 3 } else { -3 })).clamp(0, 1)
-  @faded = (@faded + seconds * (if player.tally is none { -3 } else { 3 })).clamp(0, 1)
-}
-
-// The reel turns as it takes up silk, but never so fast that its arms would seem to go backward.
-pub fn turn_reel(seconds: F32) {
-  (reeled, most) = (player.tally?.reeled else 0, min(seconds * 9, 0.4))
-  @turned = (@turned + (F32(reeled - @wound) / 1000 / peg_radius).clamp(-most, most)).floor_mod(tau)
-  @wound = reeled
 }
 
 // Moves the lens on by one frame. `head` is none if there's no worm to follow.

@@ -3,9 +3,10 @@ import browser
 import icons { Icon }
 import widgets/dialog
 import widgets/shortcuts { Command }
+import ../looks { Showing }
 import ../player
 import ../studio { Tool }
-import ../viewer { Showing }
+import ../viewer
 import ./mark
 import ./table_top
 
@@ -108,7 +109,7 @@ pub fn press(event: KeyEvent) {
       studio.choose(tool)
       Window.focus(mark.table_id)
     }
-    :show(showing) => viewer.show(showing)
+    :show(showing) => looks.show(showing)
     :close_up => viewer.toggle_close_up()
     :undo => studio.take_back()
     :redo => studio.bring_back()

@@ -1,10 +1,10 @@
 // The controls for setting out a scene.
 import icons { Icon }
 import widgets/menus
+import ../looks
 import ../player
 import ../scene { Example }
 import ../studio { Tool }
-import ../viewer
 import ../worm/survey { Prospect }
 import ./keys { HelpButton }
 import ./mark
@@ -66,7 +66,7 @@ pub view Hint() {
   <p class="hint" aria-live="polite">
     if pointing.prospect is some(prospect) {
       {forecast(prospect)}
-    } else if viewer.showing == :wall {
+    } else if looks.showing == :wall {
       "Blue is thin and red is thick. "
       if player.tally is none {
         "The dots are within its reach, and the ring is the thinnest of those."

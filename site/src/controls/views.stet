@@ -2,16 +2,17 @@
 import icons { Icon }
 import widgets/menus
 import ../breed { Breed }
-import ../viewer { Showing }
+import ../looks { Showing }
+import ../viewer
 
 pub view Views() {
   <div class="views" role="toolbar" aria-label="View">
     for showing in Showing.all {
       <button
         class="ghost"
-        aria-pressed={viewer.showing == showing}
+        aria-pressed={looks.showing == showing}
         data-tip={showing.tip}
-        on.click={viewer.show(showing)}
+        on.click={looks.show(showing)}
       >
         {showing.label}
       </button>
@@ -19,7 +20,7 @@ pub view Views() {
     <menus.Menu class="icon ghost" aria-label="Color of the silk" data-tip="Color of the silk">
       view label() { <Icon name={icons.palette}/> }
       for breed in Breed.all {
-        <menus.RadioItem checked={viewer.breed == breed} on.click={viewer.choose_breed(breed)}>
+        <menus.RadioItem checked={looks.breed == breed} on.click={looks.choose_breed(breed)}>
           {breed.label}
         </menus.RadioItem>
       }
