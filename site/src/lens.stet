@@ -45,15 +45,38 @@ pub fn Lens.brought_in(self, place: Vec2) -> Vec2 {
 
 // Magnifies the picture, and moves it so that what was under `from` comes to be under `to`.
 pub fn Lens.dragged(self, from: Vec2, to: Vec2, magnify: F32, window: Vec2, subject: Vec2) -> Lens {
-  zoomed = Lens { ..self, span: (@span / magnify).clamp(closest, widest) }
+  closer = @magnified(magnify)
   shift =
-    (from - window / 2) * @mm_per_pixel(window) - (to - window / 2) * zoomed.mm_per_pixel(window)
-  center = vec2(shifted(@center.x, shift.x, subject.x), shifted(@center.y, shift.y, subject.y))
-  Lens { ..zoomed, center }
+    (from - window / 2) * @mm_per_pixel(window) - (to - window / 2) * closer.mm_per_pixel(window)
+  closer.moved(shift, subject)
+}
+
+// Magnifies the picture around a place on the table, which stays where it is in the window.
+pub fn Lens.zoomed(self, magnify: F32, pivot: Vec2, subject: Vec2) -> Lens {
+  (closer, offset) = (@magnified(magnify), pivot - @center)
+  closer.moved(offset - offset * (closer.span / @span), subject)
+}
+
+// Moves over the table by some millimeters. A lens that was fitted to a tiny room may be wider than
+// the widest, and then it closes in too, toward its top left.
+pub fn Lens.shifted(self, by: Vec2, subject: Vec2) -> Lens {
+  closer = @magnified(1)
+  closer.moved(by + (closer.span - @span) / 2, subject)
+}
+
+fn Lens.magnified(self, magnify: F32) -> Lens {
+  Lens { ..self, span: (@span / magnify).clamp(closest, widest) }
+}
+
+fn Lens.moved(self, by: Vec2, subject: Vec2) -> Lens {
+  Lens {
+    ..self,
+    center: vec2(in_range(@center.x, by.x, subject.x), in_range(@center.y, by.y, subject.y)),
+  }
 }
 
 // A lens that's already out of range, because the subject has moved, isn't snatched back.
-fn shifted(from: F32, shift: F32, subject: F32) -> F32 {
+fn in_range(from: F32, shift: F32, subject: F32) -> F32 {
   (from + shift).clamp(min(min(subject, 0) - range, from), max(max(subject, 0) + range, from))
 }
 

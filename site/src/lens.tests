@@ -14,6 +14,26 @@ test "what's under the pointer stays under it through a drag and a zoom" {
   expect moved.span == 25 and moved.place_at(to, wide) == lens.place_at(from, wide)
 }
 
+type Span = Int where 12 <= it <= 600
+type Offset = Int where -150 <= it <= 150
+
+test "the keys move and zoom it as a drag would, in a window with one pixel to the millimeter" (
+  span: Span,
+  x: Offset,
+  y: Offset,
+) {
+  (start, by) = (Lens { ..lens, span: F32(span) }, vec2(F32(x), F32(y)))
+  window = vec2(start.span, start.span)
+  expect is_same(start.shifted(by, middle), start.dragged(by, vec2(0, 0), 1, window, middle))
+  for magnify in [F32(0.8), 1.25] {
+    point = by + window / 2
+    zoomed = start.zoomed(magnify, start.center + by, middle)
+    expect is_same(zoomed, start.dragged(point, point, magnify, window, middle))
+  }
+}
+
+fn is_same(a: Lens, b: Lens) -> Bool { a.span == b.span and (a.center - b.center).length() < 0.001 }
+
 test "the table can't be lost" {
   expect lens.dragged(vec2(0, 0), vec2(9000, 0), 0.01, wide, middle).center.x == -120
   expect [0.001, 1000].map(by => lens.dragged(wide, wide, F32(by), wide, middle).span) == [180, 12]

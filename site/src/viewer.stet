@@ -106,17 +106,18 @@ pub fn unpark() {
 }
 
 pub fn drag(from: Vec2, to: Vec2, magnify: F32, window: Vec2) {
-  @lens = @lens.dragged(from, to, magnify, window, studio.scene.subject())
-  @aim = :held
+  hold(@lens.dragged(from, to, magnify, window, studio.scene.subject()))
 }
 
-// These two go by millimeters, as a drag would in a window with one pixel to each.
-pub fn shift(by: Vec2) { drag(by, vec2(0, 0), 1, vec2(@lens.span, @lens.span)) }
+pub fn shift(by: Vec2) { hold(@lens.shifted(by, studio.scene.subject())) }
 
-pub fn zoom(magnify: F32, around: Vec2) {
-  window = vec2(@lens.span, @lens.span)
-  point = around - @lens.center + window / 2
-  drag(point, point, magnify, window)
+pub fn zoom(magnify: F32, pivot: Vec2) {
+  hold(@lens.zoomed(magnify, pivot, studio.scene.subject()))
+}
+
+fn hold(moved: Lens) {
+  @lens = moved
+  @aim = :held
 }
 
 // Moves the lens on by one frame. `head` is none if there's no worm to follow.
