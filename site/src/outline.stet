@@ -84,15 +84,17 @@ pub fn Outline.bounds(self) -> Area {
   }
 }
 
-// Whether a lens has all of the work in the window and clear of the controls. It's none if that's
-// too close to call.
-pub fn Outline.is_shown_by(self, lens: Lens, controls: Controls) -> Bool? {
-  if @fits(lens, controls) { return true }
+// Whether all of the work is in the window and clear of the controls. It's too close to call if
+// that depends on the slack.
+pub type Fit = clear | partly_hidden | too_close_to_call
+
+pub fn Outline.fit_in(self, lens: Lens, controls: Controls) -> Fit {
+  if @is_clear(lens, controls) { return :clear }
   least = Outline { center: @center, reaches: @reaches.map(reach => reach - @slack) }
-  if least.fits(lens, controls) { none } else { false }
+  if least.is_clear(lens, controls) { :too_close_to_call } else { :partly_hidden }
 }
 
-fn Outline.fits(self, lens: Lens, controls: Controls) -> Bool {
+fn Outline.is_clear(self, lens: Lens, controls: Controls) -> Bool {
   camera = lens.camera(controls.window)
   mm_per_pixel = camera.size / controls.window
   Area { first: camera.top_left, last: camera.top_left + camera.size }.holds(@bounds())

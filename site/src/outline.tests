@@ -33,7 +33,7 @@ test "in any scene and any window, the whole scene has the worm's work clear of 
   (outline, usual, parts) = (outline_of(scene), Lens.on(scene.subject()), parts_of(scene, 10))
   fitted = controls.lens_on(outline.bounds())
   expect parts.all(part => is_in_view(part, fitted, controls))
-  if outline.is_shown_by(usual, controls) == true {
+  if outline.fit_in(usual, controls) == :clear {
     expect parts.all(part => is_in_view(part, usual, controls))
   }
 }
