@@ -78,7 +78,7 @@ test "from the first frame, no more of the body leaves its room than it takes to
   var world = World.of(trial.scene()) else return, playhead = Playhead.at(0)
   while world.shown < 5_600_000 {
     playhead.advance(0.1, if world.is_spinning() { :spinning } else { :rigging }, true)
-    world.show(playhead.spent, ease: playhead.head_ease(0.1))
+    world.show(playhead.along, ease: playhead.head_ease(0.1))
 
     // The head gets 5 mm from the middle of a chamber for nothing, and 2.2 mm farther for each
     // link.

@@ -29,7 +29,7 @@ var last_result: Silk? = none
 pub live end = if @is_reeling { reelable } else { supply }
 
 // How much of the thread the worm has laid, at the moment that was asked for.
-pub live laid = if @is_reeling { supply } else { @playhead.spent }
+pub live laid = if @is_reeling { supply } else { @playhead.along }
 
 pub live status = if @is_reeling {
   reeling_sentence(@tally, last: @last_result)
@@ -56,8 +56,8 @@ pub fn toggle_reeling() -> Bool {
   true
 }
 
-pub fn play_from(spent: Silk) {
-  @playhead = Playhead.at(spent)
+pub fn play_from(along: Silk) {
+  @playhead = Playhead.at(along)
   @is_playing = true
 }
 
@@ -67,19 +67,19 @@ pub fn rewind() { @playhead = Playhead.at(0) }
 
 pub fn play_or_pause() {
   if @is_finished { return start_over() }
-  @playhead = Playhead.at(@playhead.spent)
+  @playhead = Playhead.at(@playhead.along)
   @is_playing = not @is_playing
 }
 
 pub fn toggle_slow() { @is_slow = not @is_slow }
 
 // Scrubbing holds the thread where it's let go.
-pub fn scrub_to(spent: Silk) {
-  @playhead = Playhead.at(min(spent, @end))
+pub fn scrub_to(along: Silk) {
+  @playhead = Playhead.at(min(along, @end))
   @is_playing = false
 }
 
-pub fn step_by(silk: Int) { scrub_to((@playhead.spent + silk).clamp(0, supply)) }
+pub fn step_by(silk: Int) { scrub_to((@playhead.along + silk).clamp(0, supply)) }
 
 // Takes note of a new scene's world. Reel may have been pressed for it while the GPU was away.
 pub fn take_up(world: World?) {
@@ -121,7 +121,7 @@ fn spin_on(edit world: World, seconds: F64) {
     @playhead.advance(seconds, if world.is_spinning() { :spinning } else { :rigging }, not @is_slow)
   }
 
-  world.show(@playhead.spent, ease: @playhead.head_ease(seconds))
+  world.show(@playhead.along, ease: @playhead.head_ease(seconds))
   world.rest(F32(seconds))
 
   // A thread ends a little short of the whole supply, and a step back has to start from its end.
@@ -134,7 +134,7 @@ fn reel_on(edit world: World, scene: Scene?, seconds: F64) {
     @playhead.advance(seconds, :reeling, not @is_slow)
   }
 
-  world.reel(@playhead.spent)
+  world.reel(@playhead.along)
   @tally = world.tally()
   if @tally is some(now) and now.flow == :ended {
     @playhead = Playhead.at(world.off)

@@ -9,10 +9,11 @@ pub table Phase | slowest: F64 | fastest: F64 | growth: F64 {
   reeling       | 26_000       | 20_000_000   | 0.35
 }
 
-// `warmed` is how many seconds it has been speeding up for.
-pub type Playhead { pub readonly spent: Silk = 0, warmed: F64 = 0, phase: Phase = :rigging }
+// `along` is how far along the thread it is. That's the silk that's spent while spinning, and the
+// silk that has come off while reeling. `warmed` is how many seconds it has been speeding up for.
+pub type Playhead { pub readonly along: Silk = 0, warmed: F64 = 0, phase: Phase = :rigging }
 
-pub fn Playhead.at(spent: Silk) -> Playhead { Playhead { spent } }
+pub fn Playhead.at(along: Silk) -> Playhead { Playhead { along } }
 
 pub fn Playhead.pace(self) -> F64 {
   min(@phase.slowest * (@warmed * @phase.growth).exp(), @phase.fastest)
@@ -35,7 +36,7 @@ pub fn Playhead.lingering(self) -> F32 { F32(max(@pace() * 0.5, 400_000)) }
 pub fn Playhead.advance(edit self, seconds: F64, phase: Phase, may_hurry: Bool) {
   @warmed = if may_hurry and phase == @phase { min(@warmed + seconds, 60) } else { 0 }
   @phase = phase
-  @spent = (F64(@spent) + @pace() * seconds).round().to_int_clamped(0, supply)
+  @along = (F64(@along) + @pace() * seconds).round().to_int_clamped(0, supply)
 }
 
 // The scrubber has this many notches. They're closest together at the start, where a few meters of
@@ -47,7 +48,7 @@ pub fn silk_at_notch(notch: Int) -> Silk {
 }
 
 // An `end` that's between two notches has the later one, so that the slider can be put back there.
-pub fn notch_of(spent: Silk, end: Silk = supply) -> Int {
-  notch = (F64(spent) / F64(supply)).cbrt() * F64(notches)
-  (if spent == end { notch.ceil() } else { notch.round() }).to_int_clamped(0, notches)
+pub fn notch_of(along: Silk, end: Silk = supply) -> Int {
+  notch = (F64(along) / F64(supply)).cbrt() * F64(notches)
+  (if along == end { notch.ceil() } else { notch.round() }).to_int_clamped(0, notches)
 }

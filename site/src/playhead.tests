@@ -7,17 +7,17 @@ fn play(edit playhead: Playhead, seconds: Int, phase: Phase, may_hurry: Bool = t
 test "it speeds up, slows down for the first eights, and gets to the end in under three minutes" {
   var playhead = Playhead.at(0)
   play(edit playhead, 18, :rigging)
-  expect playhead.pace() == 500_000 and 5_000_000 < playhead.spent < 6_000_000
+  expect playhead.pace() == 500_000 and 5_000_000 < playhead.along < 6_000_000
   play(edit playhead, 1, :spinning)
   expect playhead.pace() < 31_000
   play(edit playhead, 140, :spinning)
-  expect playhead.spent == supply
+  expect playhead.along == supply
 }
 
 test "when it's told not to hurry, it keeps to 26 mm a second" {
   var playhead = Playhead.at(1000)
   play(edit playhead, 100, :spinning, may_hurry: false)
-  expect playhead.spent == 2_601_000
+  expect playhead.along == 2_601_000
 }
 
 test "the scrubber runs from the thread's beginning to its end, and stays on the notch it's put at" {
@@ -28,9 +28,9 @@ test "the scrubber runs from the thread's beginning to its end, and stays on the
 test "reeling is slow at first, and takes 45 seconds" {
   var playhead = Playhead.at(0)
   play(edit playhead, 3, :reeling)
-  expect playhead.spent < 150_000
+  expect playhead.along < 150_000
   play(edit playhead, 42, :reeling)
-  expect playhead.spent >= reelable
+  expect playhead.along >= reelable
 }
 
 test "while reeling, the scrubber stays on each notch as far as the first that's past 570 m" {

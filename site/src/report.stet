@@ -20,7 +20,7 @@ pub data Report { stage: Stage = :no_worm, spent: Silk = 0, eights: Int = 0, eve
 
 pub fn Report.of(world: World) -> Report {
   // The figure is the length of the thread that's shown.
-  claim world.mark().is_along(world.worm.thread.bends, result.spent)
+  claim world.tip_position().is_along(world.worm.thread.bends, result.spent)
 
   // It's called finished only when all the silk is spent and shown, but for the last 25 mm.
   claim if result.stage is :finished_oval | :finished_sheet { result.spent > 599_975_000 }

@@ -21,7 +21,7 @@ pub table Tool | label: Str | hint: Str {
 }
 
 // Undoing or redoing a change also goes back to how far the worm, or the reeling, had got.
-data Version { scene: Scene, spent: Silk, was_playing: Bool, was_reeling: Bool }
+data Version { scene: Scene, along: Silk, was_playing: Bool, was_reeling: Bool }
 
 // It's read only as the page opens, so another tab's work doesn't replace what's on this table.
 live kept = storage.slot("scene", Kept.of(Example.fork.scene()), shows_notice: false)
@@ -52,7 +52,7 @@ pub fn choose(chosen: Tool) { @tool = chosen }
 fn current_version() -> Version {
   Version {
     scene: @scene,
-    spent: player.playhead.spent,
+    along: player.playhead.along,
     was_playing: player.is_playing,
     was_reeling: player.is_reeling,
   }
@@ -105,7 +105,7 @@ fn return_to(version: Version, plays: Bool) {
   set_out_afresh(version.scene)
   player.set_reeling(version.was_reeling)
   if version.was_reeling { viewer.unpark() }
-  if plays { player.play_from(version.spent) } else { player.scrub_to(version.spent) }
+  if plays { player.play_from(version.along) } else { player.scrub_to(version.along) }
 }
 
 pub fn put_worm(at: Vec2) { change_to(Scene { ..@scene, worm: at }) }

@@ -5,7 +5,7 @@ import shading { Vec3 }
 import ./body { Body, pupating_seconds }
 import ./rules/course { Turn }
 import ./rules/reeling { Reeling, Tally }
-import ./rules/thread { Mark, Silk, supply }
+import ./rules/thread { Position, Silk, supply }
 import ./scene { Scene }
 import ./support { limbs_of }
 import ./worm/worm { Worm, after, moves_add_up, only_grows }
@@ -142,36 +142,37 @@ pub fn World.rest(edit self, seconds: F32) {
 
 pub fn World.is_finished(self) -> Bool { @worm.is_done and @shown == @worm.thread.end().spent }
 
-// What's shown is the start of the thread, as far as this mark.
-pub fn World.mark(self) -> Mark {
+// What's shown is the start of the thread, as far as this position.
+pub fn World.tip_position(self) -> Position {
   claim result.is_along(@worm.thread.bends, @shown)
 
-  @worm.thread.mark_at(@shown)
+  @worm.thread.position_at(@shown)
 }
 
 // How many bends are shown. The fraction is how far the tip is toward the next.
-pub fn World.progress(self) -> F64 { @progress_at(@mark()) }
+pub fn World.progress(self) -> F64 { @progress_at(@tip_position()) }
 
 // How many have been reeled off, and so are left out.
-pub fn World.bends_off(self) -> F64 { @progress_at(@worm.thread.mark_at(@off)) }
+pub fn World.bends_off(self) -> F64 { @progress_at(@worm.thread.position_at(@off)) }
 
-fn World.progress_at(self, mark: Mark) -> F64 {
+fn World.progress_at(self, position: Position) -> F64 {
   bends = @worm.thread.bends
-  next = bends.get(mark.bend + 1) else return F64(mark.bend)
-  F64(mark.bend) + F64(mark.past) / F64(next.spent - bends[mark.bend].spent)
+  next = bends.get(position.bend + 1) else return F64(position.bend)
+  F64(position.bend) + F64(position.past) / F64(next.spent - bends[position.bend].spent)
 }
 
 // Where the thread that's shown comes to an end.
-pub fn World.tip(self) -> Vec3 { @place_at(@mark()) }
+pub fn World.tip(self) -> Vec3 { @place_at(@tip_position()) }
 
 // What a close-up follows: the worm's head, or the place where the thread leaves the cocoon.
 pub fn World.focus(self) -> Vec3 {
-  if @reeling is none { @body.joints[0] } else { @place_at(@worm.thread.mark_at(@off)) }
+  if @reeling is none { @body.joints[0] } else { @place_at(@worm.thread.position_at(@off)) }
 }
 
-fn World.place_at(self, mark: Mark) -> Vec3 {
-  (bends, k) = (@worm.thread.bends, mark.bend)
-  bends[k].at.mm().mix(bends[min(k + 1, bends.size - 1)].at.mm(), F32(@progress_at(mark) - F64(k)))
+fn World.place_at(self, position: Position) -> Vec3 {
+  (bends, k) = (@worm.thread.bends, position.bend)
+  share = F32(@progress_at(position) - F64(k))
+  bends[k].at.mm().mix(bends[min(k + 1, bends.size - 1)].at.mm(), share)
 }
 
 // Whether the scaffold is finished, at the moment that's shown.

@@ -29,10 +29,10 @@ pub view Transport() {
     <input
       type="range"
       aria-label="Follow the thread"
-      aria-valuetext={meters(player.playhead.spent)}
+      aria-valuetext={meters(player.playhead.along)}
       min="0"
       max={notches}
-      value={notch_of(player.playhead.spent, end: player.end)}
+      value={notch_of(player.playhead.along, end: player.end)}
       on.input={player.scrub_to(silk_at_notch(value))}
       on.keydown={if event.key.starts_with("Arrow") { event.stop_propagation() }}
     />

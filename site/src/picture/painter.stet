@@ -14,8 +14,8 @@ import ./cocoon { Cocoon }
 import ./guides { draw_guides }
 import ./light { Shot }
 import ./props { Props }
+import ./ribbon { Ribbon }
 import ./silk { sums_of, wet_shine }
-import ./strands { Strands }
 import ./wall_map { WallMap, dyed }
 import ./winding { Winding }
 
@@ -38,10 +38,10 @@ pub data Sight {
 }
 
 // A painter keeps one world's thread on the GPU, so a new world needs a new painter.
-pub type Painter { props: Props, highlighted: Props, strands: Strands }
+pub type Painter { props: Props, highlighted: Props, ribbon: Ribbon }
 
 pub fn Painter.new() -> Painter {
-  Painter { props: Props.new([]), highlighted: Props.new([]), strands: Strands.new() }
+  Painter { props: Props.new([]), highlighted: Props.new([]), ribbon: Ribbon.new() }
 }
 
 pub fn Painter.draw(edit self, canvas: HTMLCanvasElement, sight: Sight, world: World?) {
@@ -105,7 +105,7 @@ fn Painter.prepare(edit self, sight: Sight, world: World?) {
   if @props.supports != sight.supports { @props = Props.new(sight.supports) }
   highlighted: List<Support> = if sight.highlighted is some(support) { [support] } else { [] }
   if @highlighted.supports != highlighted { @highlighted = Props.new(highlighted) }
-  if world is some(shown) { @strands.wind(shown.worm.thread, shown.worm.scaffold_end) }
+  if world is some(shown) { @ribbon.send(shown.worm.thread, shown.worm.scaffold_end) }
 }
 
 inline fn small_picture(edit frame: Frame, shot: Shot, draw: fn(edit RenderPass)) -> Texture {
@@ -123,7 +123,7 @@ inline fn blurrable_picture(edit frame: Frame, draw: fn(edit RenderPass)) -> Tex
 fn Painter.add_up_silk(self, edit pass: RenderPass, shot: Shot, world: World) {
   center = Vec3.of(world.worm.site.center(), 0)
   curve: F32 = if world.worm.site is :oval(_) { 1 } else { 0 }
-  @strands.draw(
+  @ribbon.draw(
     edit pass,
     shot,
     world.bends_off(),
@@ -173,7 +173,7 @@ fn Painter.table(
 fn Painter.draw_wet_silk(self, edit pass: RenderPass, cocoon: Cocoon, world: World, trail: F32) {
   if world.is_finished() { return }
   tip = world.progress()
-  @strands.draw(edit pass, cocoon.shot, (tip - trail).floor(), tip, fiber => {
+  @ribbon.draw(edit pass, cocoon.shot, (tip - trail).floor(), tip, fiber => {
     wet_shine(fiber, trail, cocoon.tint) * (1 - cocoon.hides(fiber.at))
   })
 }

@@ -3,7 +3,7 @@
 import shading { Rgba, Vec3, exp, mix, rgba, saturate, smoothstep, vec3 }
 import ../breed { Tint }
 import ./light { toward_lamp }
-import ./strands { Fiber }
+import ./ribbon { Fiber }
 
 // What one fiber adds to the sums. `center` is that of an oval, and `curve` is 0 for a flat sheet.
 pub fn sums_of(fiber: Fiber, center: Vec3, curve: F32) -> Rgba {

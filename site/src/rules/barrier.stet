@@ -1,4 +1,4 @@
-// A line on the table that silk can't cross, at any height. It has no thickness, and may be the
+// A line on the table that isn't to be crossed, at any height. It has no thickness, and may be the
 // middle line of a box's wall, one of that wall's faces, or a seam between two walls.
 import ./point { Point }
 

@@ -1,5 +1,5 @@
-// Every support is made of straight rods with round ends. A twig is a chain of them, and the corner
-// of a box is two.
+// What silk can be fastened to: straight rods with round ends. A twig is a chain of them. A box's
+// wall has square ends, as card.stet says, and its rod is the largest that fits inside it.
 import ./point { Point, is_within, squared_distance }
 
 pub type Radius = Int where 0 <= it <= 10_000

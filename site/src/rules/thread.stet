@@ -148,20 +148,20 @@ pub fn Thread.bend_at(self, spent: Silk) -> Size {
 }
 
 // A place on the thread, which is `past` micrometers beyond a bend.
-pub data Mark { bend: Size, past: Int }
+pub data Position { bend: Size, past: Int }
 
 // The place that the thread had reached when this much silk had been spent.
-pub fn Thread.mark_at(self, spent: Silk) -> Mark {
+pub fn Thread.position_at(self, spent: Silk) -> Position {
   proved require spent <= @end().spent
   claim result.is_along(@bends, spent)
 
   bend = @bend_at(spent)
   proof spent_is_length(self, bend)
-  Mark { bend, past: spent - @bends[bend].spent }
+  Position { bend, past: spent - @bends[bend].spent }
 }
 
 // Whether it's on the path through these bends, and this far from the path's start.
-pub spec fn Mark.is_along(self, bends: [Bend], length: Int) -> Bool {
+pub spec fn Position.is_along(self, bends: [Bend], length: Int) -> Bool {
   @bend < bends.size
     and length_up_to(bends, @bend) + @past == length
     and if @bend + 1 == bends.size {

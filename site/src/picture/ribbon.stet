@@ -8,8 +8,8 @@ import ./curve { curve_through }
 import ./light { Shot }
 import ./line { Edge }
 
-// The thread is sent up in reels of this many bends, so that only the last has to be sent again.
-const reel_size = 4096
+// The thread is sent up in buffers of this many bends, so that only the last has to be sent again.
+const bends_per_buffer = 4096
 
 // The ribbon never has more pieces than this, each of which is two triangles.
 const most_pieces = 900_000.0
@@ -17,27 +17,27 @@ const most_pieces = 900_000.0
 // `gauge` is the thread's width in millimeters.
 data Bead { at: Vec3, gauge: F32 }
 
-// A reel also has one bend from before its own and two from after, to shape its first and last
-// curves.
-pub type Strands { reels: List<gpu.Buffer<Bead>> = [], wound: Size = 0 }
+// A buffer also has one bend from before its own and two from after, to shape its first and last
+// curves. `sent` is how many bends the GPU has.
+pub type Ribbon { buffers: List<gpu.Buffer<Bead>> = [], sent: Size = 0 }
 
-pub fn Strands.new() -> Strands { Strands {} }
+pub fn Ribbon.new() -> Ribbon { Ribbon {} }
 
 // Sends up whatever has been added to the thread. Its scaffold ends at bend number `scaffold_end`.
-pub fn Strands.wind(edit self, thread: Thread, scaffold_end: Int) {
+pub fn Ribbon.send(edit self, thread: Thread, scaffold_end: Int) {
   count = thread.bends.size
-  if count == @wound { return }
-  @reels.truncate(max(@wound - 2, 0) / reel_size)
-  for start in @reels.size * reel_size..count by reel_size {
-    beads = List.filled_by(min(count - start, reel_size) + 3, k => {
+  if count == @sent { return }
+  @buffers.truncate(max(@sent - 2, 0) / bends_per_buffer)
+  for start in @buffers.size * bends_per_buffer..count by bends_per_buffer {
+    beads = List.filled_by(min(count - start, bends_per_buffer) + 3, k => {
       bend = (start + k - 1).clamp(0, count - 1)
       Bead { at: thread.bends[bend].at.mm(), gauge: gauge_at(bend, scaffold_end) }
     })
 
-    @reels.push(gpu.Buffer.of(beads))
+    @buffers.push(gpu.Buffer.of(beads))
   }
 
-  @wound = count
+  @sent = count
 }
 
 // The thread grows finer as the worm empties, though a loop here and there is stouter than the
@@ -53,7 +53,7 @@ pub data Fiber { at: Vec3, heading: Vec3, gauge: F32, behind: F32 }
 
 // Draws the thread from bend `from` to bend `to`, which needn't be whole. A pixel gets the fiber's
 // color, scaled by how much of the pixel the thread covers.
-pub inline fn Strands.draw(
+pub inline fn Ribbon.draw(
   self,
   edit pass: RenderPass,
   shot: Shot,
@@ -64,12 +64,12 @@ pub inline fn Strands.draw(
   // Each stretch is cut into more pieces as the viewer comes closer, as far as the budget allows.
   affordable = F32(most_pieces / max(to - from, 1)).floor()
   pieces = min((0.3 / shot.pixel).sqrt().round(), affordable).to_int_clamped(1, 5)
-  for index, reel in @reels {
-    start = index * reel_size
+  for index, buffer in @buffers {
+    start = index * bends_per_buffer
     (first, tip) = (F32(max(from - F64(start), 0)), F32(to - F64(start)))
-    last = min(tip, F32(reel_size))
+    last = min(tip, F32(bends_per_buffer))
     if last <= first { continue }
-    steps = ((last - first) * F32(pieces)).ceil().to_int_clamped(1, 5 * reel_size)
+    steps = ((last - first) * F32(pieces)).ceil().to_int_clamped(1, 5 * bends_per_buffer)
     pass.draw(
       :triangle_strip,
       2 * steps + 2,
@@ -77,7 +77,7 @@ pub inline fn Strands.draw(
       :sum,
       (corner, _) => {
         along = min(first + F32(corner / 2) / F32(pieces), last)
-        fiber = try fiber_at(reel, along, tip)
+        fiber = try fiber_at(buffer, along, tip)
         side: F32 = if corner % 2 == 0 { -1 } else { 1 }
         half_width = max(shot.pixel * 0.9, fiber.gauge)
         across = fiber.heading.xy().normalize_or_zero().perpendicular() * (side * half_width)
@@ -89,9 +89,9 @@ pub inline fn Strands.draw(
   }
 }
 
-fn fiber_at(reel: gpu.Buffer<Bead>, along: F32, tip: F32) -> Fiber? {
-  k = (along - 0.001).to_int_clamped(0, reel_size)
-  beads = reel.items()
+fn fiber_at(buffer: gpu.Buffer<Bead>, along: F32, tip: F32) -> Fiber? {
+  k = (along - 0.001).to_int_clamped(0, bends_per_buffer)
+  beads = buffer.items()
   (a, b, c, d) =
     (try beads.get(k), try beads.get(k + 1), try beads.get(k + 2), try beads.get(k + 3))
   (at, heading) = curve_through(a.at, b.at, c.at, d.at, along - F32(k))
