@@ -100,6 +100,8 @@ test "erasing a twig with no silk on it leaves a paused worm and its work just a
 
   tab.click("Erase")
   drag(tab, [(30, -10)])
+
+  // The first look is at the old work, and the second is after the new has taken over.
   for _ in 0..2 {
     draw(tab, time: 100ms)
     expect is_cloth(color_at_mm(tab, 25, -10))

@@ -7,6 +7,7 @@ import ./tab { draw, figures, load, open_page, press_keys, scrub, status }
 
 with test_tabs
 
+// The page has fewer than 30 places for Tab to stop at.
 fn tab_to(tab: BrowserTab, target: Str) {
   for _ in 0..30 {
     if tab.is_focused(target) { return }

@@ -100,6 +100,8 @@ test "each cocoon is compared with the last that was reeled to its end, by scrub
 
   load(tab, "Narrow cell")
   reel(tab)
+
+  // Getting to the end a second time mustn't have it compared with itself.
   for _ in 0..2 {
     scrub(tab, 500, waits: two_frames)
     expect figures(tab) == ["0.00 m", "75.0 m", "525.0 m", "0.00 m"]

@@ -1,6 +1,7 @@
 // Which part of the table is shown: moving it, Close up, and Whole scene.
 import shading { direction, vec2 }
 import test_tabs { BoundingBox, BrowserTab, css, wait }
+import ../rules/thread { supply }
 import ../scene { Example, Scene }
 import ../support { Support }
 import ../trials { Bystander, spun_to, wall_of }
@@ -8,8 +9,8 @@ import ./colors { is_brown, is_cloth, is_ivory }
 import ./says
 import ./sighting { Sighting, click, color_at_mm, colors_around, drag, point_at_mm }
 import ./tab {
-  catching_up, draw, figures, kept_scene, load, open_page, press_keys, reel, reeled_to_the_end,
-  reload, scrub, status, two_frames,
+  Storage, catching_up, draw, figures, kept_scene, load, open_page, press_keys, reel,
+  reeled_to_the_end, reload, scrub, status, two_frames,
 }
 
 with test_tabs
@@ -70,7 +71,7 @@ test "a worm that's far from the middle of the table can be found again, and loo
 
 // Whether it shows the pupa, and all the silk after the scaffold.
 fn shows_work_of(seen: Sighting, scene: Scene) -> Bool {
-  var world = spun_to(scene, 600_000_000)
+  var world = spun_to(scene, supply)
   world.rest(6)
   silk = wall_of(world.worm).map(bend => bend.at.mm().xy())
   silk.all(place => seen.shows(place, place)) and world.body.joints.size.all_below(k => {
@@ -114,10 +115,8 @@ test "Whole scene and a reload show a sheet that the worm crawled far to spin" {
   )
 
   // This leaves the twig on the table, in the view that Empty table has.
-  tab = open_page(across: across, down: down, has_touch: across == 390, storage: :keeping(Scene {
-    supports: [:twig([from, to])],
-  }))
-
+  storage = Storage.keeping(Scene { supports: [:twig([from, to])] })
+  tab = open_page(across: across, down: down, has_touch: across == 390, storage: storage)
   load(tab, "Empty table")
   tab.click("Undo")
   wait(3s)

@@ -25,7 +25,7 @@ pub fn Boxes.among(limbs: [Limb]) -> Boxes {
 }
 
 // Whether a worm at `from` counts a place among those that it could tie its scaffold to. Only a
-// middle line hides one. A place behind a joint counts, though no line to it is ever laid, because
+// middle line hides one. A place behind a joint counts, even if no line can get there, because
 // the worm picks from them all by number, and so would pick others if one were left out.
 pub fn Boxes.let_see(self, from: Point, to: Point) -> Bool {
   not @drawn.any(wall => wall.crossing(from.mm().xy(), to.mm().xy()) is not none)
@@ -61,8 +61,7 @@ pub fn Boxes.leave_room_at(self, place: Point) -> Bool {
   @cards.all(card => card.leaves_room_at(place))
 }
 
-// How far a place is from the nearest wall, counting its ends as round. It's none if there's no
-// box.
+// How far a place is from the nearest wall, if there's one, counting its ends as round.
 pub fn Boxes.gap_to(self, place: Vec2) -> F32? {
   @drawn.map(wall => wall.distance_to(place) - card_radius).min()
 }
