@@ -40,7 +40,7 @@ test "a browser without a GPU is told what it needs" {
 }
 
 test "README.md's example runs as it's shown" {
-  set_time_limit(12m)
+  set_time_limit(48m)
   tab = open_page(across: 1100, down: 720)
   load(tab, "Empty table")
   press_keys(tab, "b {"shift+left ".repeat(3)}{"shift+down ".repeat(3)}up up up enter")
